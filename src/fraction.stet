@@ -1,0 +1,71 @@
+// Exact fractions of any size, so that no share is ever rounded.
+import big { Nat }
+
+// A fraction that is 0 or more, in its lowest terms.
+pub type Fraction { pub readonly numerator: Nat, pub readonly denominator: Nat }
+  claim @denominator.value() > 0
+
+pub fn Fraction.new(numerator: Nat, denominator: Nat) -> Fraction {
+  require not denominator.is_zero()
+  claim result.numerator.value() * denominator.value()
+    == result.denominator.value() * numerator.value()
+
+  divisor = numerator.gcd(denominator)
+  Fraction {
+    numerator: divide_exactly(numerator, divisor),
+    denominator: divide_exactly(denominator, divisor),
+  }
+}
+
+// The library's gcd is only tested, so its answer is checked here.
+fn divide_exactly(number: Nat, divisor: Nat) -> Nat {
+  claim result.value() * divisor.value() == number.value() and divisor.value() > 0
+
+  division = number.div_rem(divisor) else panic("a common divisor isn't 0")
+  if not division.remainder.is_zero() { panic("a common divisor leaves no remainder") }
+  division.quotient
+}
+
+pub fn Fraction.of(numerator: u64, denominator: u64 = 1) -> Fraction {
+  require denominator > 0
+
+  Fraction(Nat.from_u64(numerator), Nat.from_u64(denominator))
+}
+
+pub fn Fraction.is_zero(self) -> Bool { @numerator.is_zero() }
+
+pub fn Fraction.is_one(self) -> Bool { @numerator.compare(@denominator) == 0 }
+
+pub fn Fraction.add(self, other: Fraction) -> Fraction {
+  Fraction(
+    @numerator.mul(other.denominator).add(other.numerator.mul(@denominator)),
+    @denominator.mul(other.denominator),
+  )
+}
+
+pub fn Fraction.mul(self, other: Fraction) -> Fraction {
+  Fraction(@numerator.mul(other.numerator), @denominator.mul(other.denominator))
+}
+
+// Returns none if `other` is 0.
+pub fn Fraction.div(self, other: Fraction) -> Fraction? {
+  if other.is_zero() { return none }
+  Fraction(@numerator.mul(other.denominator), @denominator.mul(other.numerator))
+}
+
+// Returns 1 minus this fraction, or none if it's more than 1.
+pub fn Fraction.complement(self) -> Fraction? {
+  Fraction(try @denominator.checked_sub(@numerator), @denominator)
+}
+
+pub fn total(fractions: [Fraction]) -> Fraction {
+  var sum = Fraction.of(0)
+  for fraction in fractions { sum = sum.add(fraction) }
+  sum
+}
+
+pub Fraction is Shown {
+  fn text(self) -> Text {
+    if @denominator.to_u64() == 1 { "{@numerator}" } else { "{@numerator}/{@denominator}" }
+  }
+}
