@@ -1,0 +1,71 @@
+// What may be the name of a person or a thing, and when two names are the same.
+//
+// The rules are strict so that a condition, as in "Ann unless she remarries", is refused and isn't
+// taken for part of a name. Any name at all can be written in quotes.
+import unicode
+import ./words { Word }
+
+// `key` is equal for two spellings of the same name.
+pub data Name { text: Text, key: Text }
+
+pub fn Name.new(text: Str) -> Name {
+  plain = unicode.name_key(text).replace("’", "'").replace(". ", " ").trim_suffix(".")
+  Name { text, key: plain.trim_prefix("the ") }
+}
+
+// These words change what a sentence means, so no name has them.
+const reserved: [Str] = [
+  "after", "all", "and", "anyone", "before", "but", "each", "else", "everyone", "everything",
+  "except", "excluding", "half", "i", "if", "less", "minus", "my", "nobody", "not", "nothing",
+  "only", "or", "other", "otherwise", "plus", "provided", "remainder", "remaining", "residue",
+  "rest", "some", "than", "then", "to", "unless", "until", "when", "while", "without",
+]
+
+// These may be in lower case inside a person's name, as in "the Friends of the Library".
+const particles: [Str] = [
+  "al", "bin", "da", "de", "del", "den", "der", "di", "du", "la", "of", "the", "van", "von",
+]
+
+// After a comma, one of these would look like another person.
+const suffixes: [Str] = ["inc", "inc.", "jr", "jr.", "llc", "ltd", "ltd.", "sr", "sr."]
+
+const determiners: [Str] = ["my", "our", "the"]
+
+// A person's or an organization's name has capitals.
+pub fn person(words: [Word]) -> Name? {
+  if words is [only] and only.is_quoted { return Name(only.text) }
+  last = try words.last()
+  is_name = is_capitalized(last)
+    and not words[0].is_one_of(suffixes)
+    and words.all(word => is_plain(word) and (is_capitalized(word) or word.is_one_of(particles)))
+  if is_name { joined(words) } else { none }
+}
+
+// A thing's name leaves out the "my" or "the" that it may begin with.
+pub fn thing(words: [Word]) -> Name? {
+  own_words = if (try words.first()).is_one_of(determiners) { words[1..] } else { words }
+  if own_words is [only] and only.is_quoted { return Name(only.text) }
+  is_name = not own_words.is_empty()
+    and own_words.all(word => is_plain(word) and not word.is_one_of(determiners))
+  if is_name { joined(own_words) } else { none }
+}
+
+fn joined(words: [Word]) -> Name { Name(words.map(word => word.text).join(" ")) }
+
+fn is_plain(word: Word) -> Bool {
+  not word.is_quoted
+    and not word.is_one_of(reserved)
+    and word.text.char_list().all(is_name_char)
+    and word.text.char_list().any(char => unicode.is_letter(char) or char.is_digit())
+}
+
+fn is_name_char(char: Char) -> Bool {
+  char is '-' | '.' | '\'' | '’'
+    or unicode.is_printable(char) and not unicode.is_punctuation_or_symbol(char)
+}
+
+// "d'Arcy" counts, and so does a word in a script that has no capitals.
+fn is_capitalized(word: Word) -> Bool {
+  chars = word.text.char_list()
+  chars.any(unicode.is_letter) and (chars.any(unicode.is_upper) or not chars.any(unicode.is_lower))
+}
