@@ -1,0 +1,156 @@
+// Reads one line as one sentence. A line that doesn't fit a pattern exactly is refused with a hint.
+import ./fraction { Fraction }
+import ./names { Name }
+import ./quantity { Money, read_fraction, read_money }
+import ./words { Words }
+
+pub type Sentence = note | owns(List<Possession>) | gives(items: List<Item>, recipients: List<Name>)
+
+pub data Possession { name: Name, worth: Money? = none }
+
+pub data Item { portion: Portion, subject: Subject }
+
+// `rest` is what the other gifts of the same thing leave.
+pub type Portion = fraction(Fraction) | money(Money) | rest
+
+pub type Subject = thing(Name) | everything | remainder
+
+pub table Unreadable | hint: Str {
+  unknown_start      | `Begin with "I own", "I leave" or "If", or with # for a note.`
+  open_quote         | "Put a name between a pair of quotes."
+  two_sentences      | "Put each sentence on a line of its own."
+  no_thing           | `Name a thing, as in "my savings". Put an unusual name in quotes.`
+  no_source          | `Say where the money is, as in "$500 from my savings".`
+  no_place           | `Say where the money is, as in "$500 in savings".`
+  zero_portion       | "A gift has to be more than nothing."
+  unclear_portion    | `Say how much of each thing, as in "half of my car and all of my boat".`
+  no_recipient       | `Go on with "to" and a name.`
+  no_name            | "Give a name with capitals, or in quotes, and no conditions."
+  no_and             | `Put "and" before the last item of a list.`
+  repeated_name      | "This names the same person twice."
+  extra_words        | "The sentence should end after its last name."
+}
+
+pub fn parse(line: Str) -> Sentence {
+  if line.trim().starts_with("#") { return :note }
+  var words = Words.of(line) else fail Unreadable.open_quote
+  if words.is_done() { return :note }
+  if has_second_sentence(words) { fail Unreadable.two_sentences }
+
+  sentence: Sentence = if words.accept(["i own", "i have"]) {
+    :owns(read_list(edit words, (edit rest) => read_possession(edit rest)))
+  } else if words.accept(["i leave", "i give"]) {
+    read_gift(edit words)
+  } else {
+    fail Unreadable.unknown_start
+  }
+
+  if not words.is_done() { fail Unreadable.extra_words }
+  sentence
+}
+
+fn has_second_sentence(words: Words) -> Bool {
+  all = words.remaining()
+  any at in 1..all.size {
+    all[at - 1].text.ends_with(".") and all[at].is_one_of(["i", "if"])
+  }
+}
+
+// Reads "A", "A and B" or "A, B and C".
+fn read_list<T: Owned>(
+  edit words: Words,
+  read_item: fn(edit Words) -> T fails Unreadable,
+) -> List<T> {
+  var items: List<T> = [read_item(edit words)], is_complete = true
+  while words.starts_with(",") or words.starts_with("and") {
+    is_complete = words.accept([", and", "and"])
+    if not is_complete { words.skip(1) }
+    items.push(read_item(edit words))
+  }
+
+  if not is_complete { fail Unreadable.no_and }
+  items
+}
+
+fn read_possession(edit words: Words) -> Possession {
+  worth = read_money(edit words)
+  if worth is not none and not words.accept(["in"]) { fail Unreadable.no_place }
+  Possession { name: read_thing(edit words), worth }
+}
+
+fn read_thing(edit words: Words) -> Name {
+  names.thing(words.take_until([",", "and", "to"])) else fail Unreadable.no_thing
+}
+
+fn read_gift(edit words: Words) -> Sentence {
+  var follows_portion = false
+  items = read_list(edit words, (edit rest) => {
+    portion = read_portion(edit rest)
+
+    // In "half of my car and my boat", the half may or may not be of the boat too.
+    if portion is none and follows_portion { fail Unreadable.unclear_portion }
+    follows_portion = portion is some(given) and given != :fraction(Fraction.of(1))
+    subject = read_subject(edit rest)
+    if portion is some(:money(_) | :rest) and subject is not :thing(_) { fail Unreadable.no_thing }
+    Item { portion: portion else :fraction(Fraction.of(1)), subject }
+  })
+
+  if not words.accept(["to"]) { fail Unreadable.no_recipient }
+  :gives(items, read_recipients(edit words))
+}
+
+const remainder_phrases: [Str] = [
+  "the remainder of my estate",
+  "the residue of my estate",
+  "the rest of my estate",
+  "the remainder",
+  "the residue",
+  "the rest",
+  "everything else",
+  "anything else",
+]
+
+const everything_phrases: [Str] = ["everything i own", "everything", "my estate"]
+
+// Returns none if the words don't say how much.
+fn read_portion(edit words: Words) -> Portion? {
+  if words.accept(["all of", "all"]) { return :fraction(Fraction.of(1)) }
+  if read_money(edit words) is some(money) {
+    if money.amount.is_zero() { fail Unreadable.zero_portion }
+    if not words.accept(["from", "of"]) { fail Unreadable.no_source }
+    return :money(money)
+  }
+
+  if read_fraction(edit words) is some(fraction) {
+    if fraction.is_zero() { fail Unreadable.zero_portion }
+    _ = words.accept(["of"])
+    return :fraction(fraction)
+  }
+
+  for phrase in ["the rest of", "the remainder of"] {
+    if not words.starts_with("{phrase} my estate") and words.accept([phrase]) { return :rest }
+  }
+
+  none
+}
+
+fn read_subject(edit words: Words) -> Subject {
+  if words.accept(remainder_phrases) { return :remainder }
+  if words.accept(everything_phrases) { return :everything }
+  :thing(read_thing(edit words))
+}
+
+fn read_recipients(edit words: Words) -> List<Name> {
+  recipients = read_people(edit words, ["equally", "in"])
+  _ = words.accept(["equally", "in equal shares"])
+  recipients
+}
+
+fn read_people(edit words: Words, stops: [Str]) -> List<Name> {
+  people = read_list(edit words, (edit rest) => {
+    names.person(rest.take_until([",", "and"] + stops)) else fail Unreadable.no_name
+  })
+
+  if Set.of(people.map(person => person.key)).size < people.size { fail Unreadable.repeated_name }
+  people
+}
