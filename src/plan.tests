@@ -1,0 +1,58 @@
+// Lists each property, and the fractions of it that are given.
+fn promised(text: Str) -> Text {
+  plan = Plan.of(text)
+  plan.properties
+    .map(
+      property => "{property.name.text} {property.gifts.map(gift => "{gift.fraction}").join("+")}"
+    )
+    .map(entry => copy entry.trim())
+    .join(", ")
+}
+
+test "an empty text still has something to leave" { expect promised("") == "anything else" }
+
+test "money is a fraction of what the thing is worth, wherever that's said" {
+  expect promised("I leave $500 from my savings to Ann.\nI have $2,000 in savings.")
+    == "savings 1/4, anything else"
+}
+
+test "the rest of a thing is what its other gifts leave" {
+  rest = "I leave the rest of my savings to Bob.\n"
+  expect promised("{rest}I leave a third of my savings to Ann.") == "savings 2/3+1/3, anything else"
+  expect promised("{rest}I leave my savings to Ann.") == "savings 0+1, anything else"
+  expect promised("{rest}{rest}") == "savings 1+1, anything else"
+}
+
+test "everything includes what's named later, and what isn't named at all" {
+  expect promised("I leave half of everything to Ann.\nI leave my car to Bob.")
+    == "car 1/2+1, anything else 1/2"
+}
+
+test "a person is one person in any spelling" {
+  plan = Plan.of("I leave my car to the Red Cross.\nI leave my boat to RED CROSS and Ann.")
+  expect plan.people.map(person => person.text) == ["the Red Cross", "Ann"]
+}
+
+test "a sentence with money from a thing of unknown worth is left out whole" {
+  worth = each("I own my savings", "I have €900 in savings", "I have $0 in savings")
+  plan = Plan.of("{worth} and my car.\nI leave my car and $5 from my savings to Ann.")
+  expect plan.remarks == [(1, :unknown_worth("savings", '$'))]
+  expect plan.people.is_empty() and plan.properties.all(property => property.gifts.is_empty())
+}
+
+test "a thing has one worth" {
+  expect Plan.of("I have $5 in cash.\nI have $6 in cash.").remarks == [(1, :second_worth("cash"))]
+  expect Plan.of("I have $5 in cash and $6 in cash.").remarks == [(0, :second_worth("cash"))]
+  expect Plan.of("I own my cash.\nI have $6 in cash.").remarks.is_empty()
+}
+
+test "a thing that's missing from her list is pointed out" {
+  expect Plan.of("I own my photos.\nI leave my fotos to Ann.").remarks
+    == [(1, :not_listed("fotos"))]
+  expect Plan.of("I leave my fotos to Ann.").remarks.is_empty()
+}
+
+test "a line that can't be read is pointed out, and gives nothing" {
+  plan = Plan.of("# A note\n\nI leave my car to Ann, maybe.")
+  expect plan.remarks == [(2, :unreadable(:no_name))] and plan.people.is_empty()
+}
