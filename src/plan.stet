@@ -2,7 +2,7 @@
 import ./fraction { Fraction }
 import ./names { Name }
 import ./quantity { Money }
-import ./sentence { Item, Possession, Sentence, Unreadable }
+import ./sentence { Item, Possession, Sentence, Substitution, Unreadable }
 
 // Lines are counted from 0.
 pub type Line = Size
@@ -14,6 +14,7 @@ pub data Plan {
   // The last of these is always "anything else", which stands for all that the text doesn't name.
   properties: List<Property> = [],
   remainder_gifts: List<Gift> = [],
+  substitutes: List<Substitute> = [],
   remarks: List<(Line, Remark)> = [],
 }
 
@@ -31,17 +32,33 @@ pub type Pot = property(PropertyId) | remainder
 pub data Gift { line: Line, fraction: Fraction, recipients: List<PersonId> }
   where not recipients.is_empty()
 
+// If all of `absent` are, `heirs` equally share this fraction of what any of them would get from
+// `pot`, or from any pot if that's none.
+pub data Substitute {
+  line: Line,
+  absent: List<PersonId>,
+  pot: Pot?,
+  fraction: Fraction,
+  heirs: List<Heir>,
+} where not heirs.is_empty()
+
+pub type Heir = person(PersonId) | remainder
+
+pub fn Substitute.covers(self, pot: Pot) -> Bool { @pot is none or @pot == pot }
+
 pub type Remark =
   | unreadable(Unreadable)
   | unknown_worth(thing: Text, currency: Char)
   | second_worth(thing: Text)
+  | unknown_thing(thing: Text)
   | not_listed(thing: Text)
+  | has_no_share(PersonId, Pot?)
 
 // Returns true if the sentence was left out of the plan, and false if this is only a warning.
 pub fn Remark.is_refusal(self) -> Bool {
   match self {
-    :unreadable(_) | :unknown_worth(..) | :second_worth(_) => true
-    :not_listed(_) => false
+    :unreadable(_) | :unknown_worth(..) | :second_worth(_) | :unknown_thing(_) => true
+    :not_listed(_) | :has_no_share(..) => false
   }
 }
 
@@ -54,6 +71,10 @@ pub fn Plan.gifts_from(self, pot: Pot) -> [Gift] {
 
 pub fn Plan.property_ids(self) -> List<PropertyId> {
   List.filled_by(@properties.size, at => PropertyId.at(@properties, at))
+}
+
+pub fn Plan.pots(self) -> List<Pot> {
+  @property_ids().map(id => Pot.property(id)) + [Pot.remainder]
 }
 
 // The order of the sentences doesn't matter, so all of the property is found before any gift.
@@ -81,12 +102,17 @@ pub fn Plan.of(text: Str) -> Plan {
   plan.properties.push(Property { name: Name("anything else") })
 
   for (line, parsed) in sentences {
-    if parsed is :gives(items, recipients) {
-      plan.add_gifts(line, items, recipients) catch remark { plan.remarks.push((line, remark)) }
+    match parsed {
+      :gives(items, recipients) => plan.add_gifts(line, items, recipients)
+      :substitutes(substitution) => plan.add_substitute(line, substitution)
+      :owns(_) | :note => {}
+    } catch remark {
+      plan.remarks.push((line, remark))
     }
   }
 
   for edit property in plan.properties { property.fill_in_rest() }
+  plan.remarks.append(plan.idle_substitutes())
   plan
 }
 
@@ -186,4 +212,35 @@ fn Property.fill_in_rest(edit self) {
   for edit gift in @gifts {
     if gift.fraction.is_zero() { gift.fraction = rest }
   }
+}
+
+fn Plan.add_substitute(edit self, line: Line, said: Substitution) {
+  pot: Pot? = match said.subject {
+    :thing(name) => :property(@find_property(name) else fail Remark.unknown_thing(name.text))
+    :remainder => :remainder
+    :everything => none
+  }
+
+  absent = said.absent.map(name => @person_id(name))
+  heirs: List<Heir> = match said.heirs {
+    :people(people) => people.map(name => Heir.person(@person_id(name)))
+    :remainder => [:remainder]
+  }
+
+  @substitutes.push(Substitute { line, absent, pot, fraction: said.fraction, heirs })
+}
+
+// A substitute for someone who is never given anything is usually a misspelled name.
+fn Plan.idle_substitutes(self) -> List<(Line, Remark)> {
+  @substitutes.filter_map(substitute => {
+    pots = @pots().filter(pot => substitute.covers(pot))
+    person =
+      try substitute.absent.first_where(person => not pots.any(pot => @may_receive(person, pot)))
+    (substitute.line, Remark.has_no_share(person, substitute.pot))
+  })
+}
+
+fn Plan.may_receive(self, person: PersonId, pot: Pot) -> Bool {
+  @gifts_from(pot).any(gift => gift.recipients.has(person))
+    or @substitutes.any(other => other.covers(pot) and other.heirs.has(:person(person)))
 }

@@ -56,3 +56,14 @@ test "a line that can't be read is pointed out, and gives nothing" {
   plan = Plan.of("# A note\n\nI leave my car to Ann, maybe.")
   expect plan.remarks == [(2, :unreadable(:no_name))] and plan.people.is_empty()
 }
+
+test "a substitute for someone who has no such share is pointed out" {
+  gifts = "I leave my car to Ann.\nI leave the rest to Bob.\n"
+  expect Plan.of("{gifts}If Ann dies first, her share of my car goes to Bob.").remarks.is_empty()
+  expect Plan.of("{gifts}If Anne dies first, her share goes to Bob.").remarks
+    is [(2, :has_no_share(_, none))]
+  expect Plan.of("{gifts}If Bob dies first, his share of my car goes to Ann.").remarks
+    is [(2, :has_no_share(_, some(:property(_))))]
+  expect Plan.of("{gifts}If Ann dies first, her share of my cat goes to Bob.").remarks
+    == [(2, :unknown_thing("cat"))]
+}

@@ -4,7 +4,11 @@ import ./names { Name }
 import ./quantity { Money, read_fraction, read_money }
 import ./words { Words }
 
-pub type Sentence = note | owns(List<Possession>) | gives(items: List<Item>, recipients: List<Name>)
+pub type Sentence =
+  | note
+  | owns(List<Possession>)
+  | gives(items: List<Item>, recipients: List<Name>)
+  | substitutes(Substitution)
 
 pub data Possession { name: Name, worth: Money? = none }
 
@@ -14,6 +18,11 @@ pub data Item { portion: Portion, subject: Subject }
 pub type Portion = fraction(Fraction) | money(Money) | rest
 
 pub type Subject = thing(Name) | everything | remainder
+
+// If all of the `absent` die first, this fraction of their shares of `subject` goes to `heirs`.
+pub data Substitution { absent: List<Name>, fraction: Fraction, subject: Subject, heirs: Heirs }
+
+pub type Heirs = people(List<Name>) | remainder
 
 pub table Unreadable | hint: Str {
   unknown_start      | `Begin with "I own", "I leave" or "If", or with # for a note.`
@@ -28,6 +37,10 @@ pub table Unreadable | hint: Str {
   no_name            | "Give a name with capitals, or in quotes, and no conditions."
   no_and             | `Put "and" before the last item of a list.`
   repeated_name      | "This names the same person twice."
+  no_condition       | `Go on with "dies first", or for two people "both die first".`
+  no_share           | `Go on with "her share", or "his share of my car".`
+  not_their_share    | `Write "their shares", since this is about more than one person.`
+  no_heir            | `Go on with "goes to" and a name, or "goes to the remainder".`
   extra_words        | "The sentence should end after its last name."
 }
 
@@ -41,6 +54,8 @@ pub fn parse(line: Str) -> Sentence {
     :owns(read_list(edit words, (edit rest) => read_possession(edit rest)))
   } else if words.accept(["i leave", "i give"]) {
     read_gift(edit words)
+  } else if words.accept(["if"]) {
+    :substitutes(read_substitution(edit words))
   } else {
     fail Unreadable.unknown_start
   }
@@ -79,7 +94,7 @@ fn read_possession(edit words: Words) -> Possession {
 }
 
 fn read_thing(edit words: Words) -> Name {
-  names.thing(words.take_until([",", "and", "to"])) else fail Unreadable.no_thing
+  names.thing(words.take_until([",", "and", "to", "goes", "go"])) else fail Unreadable.no_thing
 }
 
 fn read_gift(edit words: Words) -> Sentence {
@@ -121,11 +136,7 @@ fn read_portion(edit words: Words) -> Portion? {
     return :money(money)
   }
 
-  if read_fraction(edit words) is some(fraction) {
-    if fraction.is_zero() { fail Unreadable.zero_portion }
-    _ = words.accept(["of"])
-    return :fraction(fraction)
-  }
+  if read_fraction_of(edit words) is some(fraction) { return :fraction(fraction) }
 
   for phrase in ["the rest of", "the remainder of"] {
     if not words.starts_with("{phrase} my estate") and words.accept([phrase]) { return :rest }
@@ -134,14 +145,54 @@ fn read_portion(edit words: Words) -> Portion? {
   none
 }
 
+fn read_fraction_of(edit words: Words) -> Fraction? {
+  fraction = try read_fraction(edit words)
+  if fraction.is_zero() { fail Unreadable.zero_portion }
+  _ = words.accept(["of"])
+  fraction
+}
+
 fn read_subject(edit words: Words) -> Subject {
   if words.accept(remainder_phrases) { return :remainder }
   if words.accept(everything_phrases) { return :everything }
   :thing(read_thing(edit words))
 }
 
+fn read_substitution(edit words: Words) -> Substitution {
+  absent = read_people(edit words, ["dies", "die", "is", "are", "both", "all"])
+  _ = words.accept(["both", "all"])
+  if not words.accept(conditions) { fail Unreadable.no_condition }
+  _ = words.accept([", then", ",", "then"])
+
+  fraction = read_fraction_of(edit words) else Fraction.of(1)
+  is_singular = words.accept(["her", "his", "its"])
+  if is_singular and absent.size > 1 { fail Unreadable.not_their_share }
+  has_owner = is_singular or words.accept(["their"])
+  if not (has_owner and words.accept(["share", "shares", "gift", "gifts"])) {
+    fail Unreadable.no_share
+  }
+
+  subject: Subject = if words.accept(["of"]) { read_subject(edit words) } else { :everything }
+  if not words.accept(["goes to", "go to"]) { fail Unreadable.no_heir }
+
+  // "The rest" isn't allowed here, since it could also mean the other people.
+  heirs: Heirs = if words.accept(["the remainder", "the residue"]) {
+    :remainder
+  } else {
+    :people(read_recipients(edit words))
+  }
+
+  _ = words.accept(["instead"])
+  Substitution { absent, fraction, subject, heirs }
+}
+
+const conditions: [Str] = [
+  "dies first", "die first", "dies before me", "die before me", "is absent", "are absent",
+  "are both absent", "are all absent",
+]
+
 fn read_recipients(edit words: Words) -> List<Name> {
-  recipients = read_people(edit words, ["equally", "in"])
+  recipients = read_people(edit words, ["equally", "in", "instead"])
   _ = words.accept(["equally", "in equal shares"])
   recipients
 }

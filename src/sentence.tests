@@ -29,6 +29,10 @@ fn reading(line: Str) -> Text {
     :note => "note"
     :owns(possessions) => "owns {possessions.map(shown_possession).join("; ")}"
     :gives(items, recipients) => "{items.map(shown_item).join("; ")} > {listed(recipients)}"
+    :substitutes(said) => {
+      heirs = if said.heirs is :people(people) { listed(people) } else { "REMAINDER" }
+      "{listed(said.absent)}: {said.fraction} {shown_subject(said.subject)} > {heirs}"
+    }
   }
 }
 
@@ -58,30 +62,47 @@ test "gifts of the remainder" {
   expect reading("I leave two thirds of {remainder} to Ann.") == "2/3 REMAINDER > Ann"
 }
 
+test "substitutes" {
+  expect reading("If Ann dies first, her share goes to Bob.") == "Ann: 1 EVERYTHING > Bob"
+  expect reading(
+    "If Al dies before me then half of his share of my car goes to Bob and Cy instead."
+  ) == "Al: 1/2 car > Bob+Cy"
+  expect reading("If Ann and Bob both die first, their shares of the rest go to Cy.")
+    == "Ann+Bob: 1 REMAINDER > Cy"
+  expect reading("If the Zoo is absent, its gift goes to the remainder.")
+    == "the Zoo: 1 EVERYTHING > REMAINDER"
+}
+
 test reading {
-  "Ann gets my car."                               => "unknown_start"
-  `I leave my car to "Ann.`                        => "open_quote"
-  "I leave my car to Ann. I leave my boat to Bob." => "two_sentences"
-  "I leave"                                        => "no_thing"
-  "I leave nothing to Ann."                        => "no_thing"
-  "I leave some of my savings to Ann."             => "no_thing"
-  "I leave $5 from the remainder to Ann."          => "no_thing"
-  "I leave $500 to Ann."                           => "no_source"
-  "I have $500."                                   => "no_place"
-  "I leave 0% of my car to Ann."                   => "zero_portion"
-  "I leave half of my car and my boat to Ann."     => "unclear_portion"
-  "I leave my car"                                 => "no_recipient"
-  "I leave everything but my car to Ann."          => "no_recipient"
-  "I leave half of the rest of my savings to Ann." => "no_recipient"
-  "I leave my car to Ann if she marries."          => "no_name"
-  "I leave my car to Ann and my boat to Bob."      => "no_name"
-  "I leave my car to Ann or Bob."                  => "no_name"
-  "I leave my car to Smith, Ann."                  => "no_and"
-  "I leave my car to Ann and ANN."                 => "repeated_name"
-  "I leave my car to Ann in trust."                => "extra_words"
+  "If Ann or Bob dies first, her share goes to Cy." => "no_name"
+  "If Ann dies first, her share goes to the rest."  => "no_name"
+  "If Ann dies, her share goes to Bob."             => "no_condition"
+  "If Ann dies first, my car goes to Bob."          => "no_share"
+  "If Ann and Bob die first, her share goes to Cy." => "not_their_share"
+  "If Ann dies first, her share lapses."            => "no_heir"
+  "Ann gets my car."                                => "unknown_start"
+  `I leave my car to "Ann.`                         => "open_quote"
+  "I leave my car to Ann. I leave my boat to Bob."  => "two_sentences"
+  "I leave"                                         => "no_thing"
+  "I leave nothing to Ann."                         => "no_thing"
+  "I leave some of my savings to Ann."              => "no_thing"
+  "I leave $5 from the remainder to Ann."           => "no_thing"
+  "I leave $500 to Ann."                            => "no_source"
+  "I have $500."                                    => "no_place"
+  "I leave 0% of my car to Ann."                    => "zero_portion"
+  "I leave half of my car and my boat to Ann."      => "unclear_portion"
+  "I leave my car"                                  => "no_recipient"
+  "I leave everything but my car to Ann."           => "no_recipient"
+  "I leave half of the rest of my savings to Ann."  => "no_recipient"
+  "I leave my car to Ann if she marries."           => "no_name"
+  "I leave my car to Ann and my boat to Bob."       => "no_name"
+  "I leave my car to Ann or Bob."                   => "no_name"
+  "I leave my car to Smith, Ann."                   => "no_and"
+  "I leave my car to Ann and ANN."                  => "repeated_name"
+  "I leave my car to Ann in trust."                 => "extra_words"
 }
 
 test "any text is read or refused" (line: Text) {
-  start = each("", "I own ", "I leave ", "I leave my car to ")
+  start = each("", "I own ", "I leave ", "I leave my car to ", "If ", "If Ann dies first, ")
   expect not reading("{start}{line}").is_empty()
 }
