@@ -1,6 +1,6 @@
 // Works out who gets what when certain people are absent.
 import ./fraction { Fraction }
-import ./plan { Gift, Line, PersonId, Plan, Pot }
+import ./plan { Gift, Heir, Line, PersonId, Plan, Pot, Substitute }
 import ./shares { Shares, all_to, apportion, evenly }
 
 // Where a share ends up.
@@ -10,29 +10,35 @@ pub type Fate = person(PersonId) | gap(Gap)
 pub data Gap { cause: Cause, lines: List<Line> }
 
 pub type Cause =
-  | not_given            // The gifts of the remainder don't cover all of it.
-  | promised_twice(Pot)  // The pot's gifts come to more than all of it.
-  | no_substitute(PersonId)
+  | not_given                  // The gifts of the remainder don't cover all of it.
+  | promised_twice(Pot)        // The pot's gifts come to more than all of it.
+  | no_substitute(PersonId)    // No sentence passes on this part of an absent person's share.
+  | passed_on_twice(PersonId)  // The substitutes are given more than all of that share.
+  | circle(Heir)               // The share would go back to where it has already been.
+
+// One pot in one circumstance. `remainder` is how the remainder is divided, or none if that's the
+// pot.
+data Setting { plan: read Plan, absent: [PersonId], pot: Pot, remainder: read Shares<Fate>? }
 
 // Returns the division of each of the plan's properties.
 pub fn divide(plan: Plan, absent: [PersonId]) -> List<Shares<Fate>> {
   remainder = divide_remainder(plan, absent)
-  plan.property_ids().map(id => divide_pot(plan, absent, :property(id), remainder))
+  plan.property_ids()
+    .map(id => Setting { plan, absent, pot: :property(id), remainder }.divide_pot())
 }
 
-pub fn divide_remainder(plan: Plan, absent: [PersonId]) -> Shares<Fate> {
-  divide_pot(plan, absent, :remainder, none)
+fn divide_remainder(plan: Plan, absent: [PersonId]) -> Shares<Fate> {
+  Setting { plan, absent, pot: :remainder, remainder: none }.divide_pot()
 }
 
-// `remainder` is how the remainder is divided, or none if that's the pot.
-fn divide_pot(plan: Plan, absent: [PersonId], pot: Pot, remainder: Shares<Fate>?) -> Shares<Fate> {
-  gifts = plan.gifts_from(pot)
-  by_gift = by_sentence(gifts.map(gift => gift.fraction))
-    else return gap(:promised_twice(pot), gifts.map(gift => gift.line))
-
+fn Setting.divide_pot(self) -> Shares<Fate> {
+  gifts = @plan.gifts_from(@pot)
+  lines = gifts.map(gift => gift.line)
+  by_gift =
+    by_sentence(gifts.map(gift => gift.fraction)) else return gap(:promised_twice(@pot), lines)
   by_gift.subdivide(position => match position {
-    some(at) => follow_gift(absent, gifts[at])
-    none => remainder else gap(:not_given, gifts.map(gift => gift.line))
+    some(at) => @follow_gift(gifts[at])
+    none => @remainder else gap(:not_given, lines)
   })
 }
 
@@ -41,14 +47,103 @@ fn by_sentence(fractions: [Fraction]) -> Shares<Int?>? {
   apportion<Int?>(List.filled_by(fractions.size, at => (some(at), fractions[at])), none)
 }
 
-fn follow_gift(absent: [PersonId], gift: Gift) -> Shares<Fate> {
-  evenly(gift.recipients).subdivide(person => {
-    if absent.has(person) {
-      gap(:no_substitute(person), [gift.line])
-    } else {
-      all_to(Fate.person(person))
-    }
+fn Setting.follow_gift(self, gift: Gift) -> Shares<Fate> {
+  evenly(gift.recipients).subdivide(person => @follow_share(person, gift.line))
+}
+
+// The absent people and the sentences that a share has passed through.
+data Trail { passed: List<PersonId> = [], lines: List<Line> = [] }
+
+fn Trail.join(self, other: Trail) -> Trail {
+  Trail { passed: sorted_set(@passed + other.passed), lines: sorted_set(@lines + other.lines) }
+}
+
+type Stop = settled(Fate) | waiting(PersonId, Trail)
+
+// Moves one recipient's share from substitute to substitute, a step at a time, until all of it has
+// settled.
+fn Setting.follow_share(self, recipient: PersonId, line: Line) -> Shares<Fate> {
+  var stops = @hand_to(:person(recipient), Trail { lines: [line] })
+
+  // Each step adds an absent person to every trail, and no trail has anyone twice.
+  for _ in @absent {
+    if not stops.units.any((stop, _) => stop is :waiting(..)) { break }
+    stops = join_trails(stops).subdivide(stop => match stop {
+      :settled(_) => all_to(stop)
+      :waiting(person, trail) => @pass_on(person, trail)
+    })
+  }
+
+  stops.subdivide(stop => match stop {
+    :settled(fate) => all_to(fate)
+    :waiting(..) => panic("a share settles within one step for each absent person")
   })
+}
+
+// Parts that reach the same person at the same step go on together. Following each route by itself
+// would take exponential time in a large family.
+fn join_trails(stops: Shares<Stop>) -> Shares<Stop> {
+  var trails = Map<PersonId, Trail>()
+  for stop, _ in stops.units {
+    if stop is :waiting(person, trail) {
+      trails[person] = trail.join(trails.get(person) else Trail {})
+    }
+  }
+
+  stops.subdivide(stop => match stop {
+    :settled(_) => all_to(stop)
+    :waiting(person, _) => all_to(Stop.waiting(person, trails[person]))
+  })
+}
+
+// Divides an absent person's share among their substitutes.
+fn Setting.pass_on(self, person: PersonId, trail: Trail) -> Shares<Stop> {
+  substitutes = @substitutes_for(person)
+  lines = trail.lines + substitutes.map(substitute => substitute.line)
+  by_substitute = by_sentence(substitutes.map(substitute => substitute.fraction))
+    else return settled(gap(:passed_on_twice(person), lines))
+
+  by_substitute.subdivide(position => match position {
+    some(at) => {
+      onward = trail.join(Trail { passed: [person], lines: [substitutes[at].line] })
+      evenly(substitutes[at].heirs).subdivide(heir => @hand_to(heir, onward))
+    }
+    none => settled(gap(:no_substitute(person), lines))
+  })
+}
+
+fn Setting.hand_to(self, heir: Heir, trail: Trail) -> Shares<Stop> {
+  match heir {
+    :remainder => settled(@remainder else gap(:circle(heir), trail.lines))
+    :person(id) if not @absent.has(id) => all_to(Stop.settled(:person(id)))
+    :person(id) if trail.passed.has(id) => settled(gap(:circle(heir), trail.lines))
+    :person(id) => all_to(Stop.waiting(id, trail))
+  }
+}
+
+// Returns the sentences that say where this absent person's share of the pot goes.
+fn Setting.substitutes_for(self, person: PersonId) -> List<Substitute> {
+  applicable = @plan.substitutes.filter(substitute => {
+    substitute.absent.has(person)
+      and substitute.absent.all(other => @absent.has(other))
+      and substitute.covers(@pot)
+  })
+
+  applicable.filter(rule => not applicable.any(other => is_exception(other, rule)))
+}
+
+// A sentence is an exception to one that covers all of its cases and more.
+fn is_exception(narrow: Substitute, broad: Substitute) -> Bool {
+  includes(broad, narrow) and not includes(narrow, broad)
+}
+
+fn includes(outer: Substitute, inner: Substitute) -> Bool {
+  outer.absent.all(person => inner.absent.has(person))
+    and (outer.pot is none or outer.pot == inner.pot)
+}
+
+fn settled(fates: Shares<Fate>) -> Shares<Stop> {
+  fates.subdivide(fate => all_to(Stop.settled(fate)))
 }
 
 fn gap(cause: Cause, lines: [Line]) -> Shares<Fate> {

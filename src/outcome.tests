@@ -8,6 +8,9 @@ fn shown(plan: Plan, fate: Fate) -> Text {
         :not_given => "not given"
         :promised_twice(_) => "promised twice"
         :no_substitute(id) => "no substitute for {plan.people[id].text}"
+        :passed_on_twice(id) => "two substitutes for {plan.people[id].text}"
+        :circle(:person(id)) => "circle to {plan.people[id].text}"
+        :circle(:remainder) => "circle to the remainder"
       }
 
       "({cause} at {found.lines.map(line => "{line + 1}").join(" ")})"
@@ -60,4 +63,76 @@ test "a remainder that's promised twice doesn't spoil the other gifts" {
 test "an absent person's share goes neither to the others nor to the remainder" {
   lines = ["I leave my car to Ann and Bob.", "I leave the rest to Cy."]
   expect car(lines, ["Ann"]) == "1/2 (no substitute for Ann at 1), 1/2 Bob"
+}
+
+fn passes(from: Str, to: Str) -> Text { "If {from} dies first, their share goes to {to}." }
+
+const car_to_ann = "I leave my car to Ann."
+
+test "a share follows a chain of substitutes as far as it has to" {
+  lines = [car_to_ann, passes("Ann", "Bob and Cy"), passes("Bob", "Di")]
+  expect car(lines, ["Bob"]) == "1 Ann"
+  expect car(lines, ["Ann"]) == "1/2 Bob, 1/2 Cy"
+  expect car(lines, ["Ann", "Bob"]) == "1/2 Di, 1/2 Cy"
+  expect car(lines, ["Ann", "Bob", "Di"]) == "1/2 (no substitute for Di at 1 2 3), 1/2 Cy"
+}
+
+test "a circle of substitutes is a gap" {
+  lines = [car_to_ann, passes("Ann", "Bob"), passes("Bob", "Ann")]
+  expect car(lines, ["Ann"]) == "1 Bob"
+  expect car(lines, ["Ann", "Bob"]) == "1 (circle to Ann at 1 2 3)"
+  expect car([car_to_ann, passes("Ann", "Ann")], ["Ann"]) == "1 (circle to Ann at 1 2)"
+}
+
+test "what leaves a circle still arrives" {
+  lines = [car_to_ann, passes("Ann", "Bob"), passes("Bob", "Ann and Cy")]
+  expect car(lines, ["Ann", "Bob"]) == "1/2 (circle to Ann at 1 2 3), 1/2 Cy"
+}
+
+test "two routes to one person aren't a circle" {
+  lines = [car_to_ann, passes("Ann", "Bob and Cy"), passes("Bob", "Cy"), passes("Cy", "Di")]
+  expect car(lines, ["Ann", "Bob", "Cy"]) == "1 Di"
+}
+
+test "a share can be sent to the remainder, but not out of it and back" {
+  lines = [car_to_ann, passes("Ann", "the remainder"), "I leave the rest to Ann and Bob."]
+  expect car(lines, ["Ann"]) == "1/2 (circle to the remainder at 2 3), 1/2 Bob"
+}
+
+test "substitutes may be given too little of a share, or too much" {
+  half = "If Ann dies first, half of her share goes to Bob."
+  expect car([car_to_ann, half], ["Ann"]) == "1/2 Bob, 1/2 (no substitute for Ann at 1 2)"
+  expect car([car_to_ann, half, passes("Ann", "Cy")], ["Ann"])
+    == "1 (two substitutes for Ann at 1 2 3)"
+}
+
+test "a narrower sentence is an exception to a broader one" {
+  broad = passes("Ann", "Bob")
+  of_car = "If Ann dies first, her share of my car goes to Cy."
+  of_both = "If Ann and Bob both die first, their shares go to Di."
+  expect car([car_to_ann, broad, of_car], ["Ann"]) == "1 Cy"
+  expect car([car_to_ann, broad, of_both], ["Ann"]) == "1 Bob"
+  expect car([car_to_ann, broad, of_both], ["Ann", "Bob"]) == "1 Di"
+  expect car([car_to_ann, of_car, of_both], ["Ann", "Bob"])
+    == "1 (two substitutes for Ann at 1 2 3)"
+}
+
+test "a share of a thing isn't a share of the remainder" {
+  lines = [
+    "I leave half of my car to Ann.",
+    "I leave the rest to Ann.",
+    "If Ann dies first, her share of my car goes to Bob.",
+    "If Ann dies first, her share of the remainder goes to Cy.",
+  ]
+  expect car(lines, ["Ann"]) == "1/2 Bob, 1/2 Cy"
+}
+
+test "a large family with many routes through it is worked out quickly" {
+  family = List.filled_by(25, at => "P{at}")
+  chain = List.filled_by(24, at => passes(family[at], family[at + 1..].join(" and ")))
+  expect car(["I leave my car to P0."] + chain, family[..24].map(name => name[..])) == "1 P24"
+
+  circle = family.map(name => passes(name, family.join(" and ")))
+  expect car(["I leave my car to P0."] + circle, family[..24].map(name => name[..]))
+    .contains("circle")
 }
