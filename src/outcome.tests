@@ -1,4 +1,4 @@
-import ./plan { PropertyId }
+import ./model
 
 fn shown(plan: Plan, fate: Fate) -> Text {
   match fate {
@@ -135,4 +135,38 @@ test "a large family with many routes through it is worked out quickly" {
   circle = family.map(name => passes(name, family.join(" and ")))
   expect car(["I leave my car to P0."] + circle, family[..24].map(name => name[..]))
     .contains("circle")
+}
+
+// Returns each person's amount, and "nobody"'s, as the model counts them.
+fn amounts(plan: Plan, division: Shares<Fate>) -> Map<Text, Int> {
+  var found = Map<Text, Int>()
+  for (fate, fraction) in division.fractions() {
+    name: Text = if fate is :person(id) { plan.people[id].text } else { "nobody" }
+    amount = "{fraction.mul(Fraction.of(u64(model.whole)))}".to_int() else panic("it divides")
+    found.get_or_insert(name, 0) += amount
+  }
+
+  found
+}
+
+test "shares agree with the model, whoever is absent" (seed: u64, marks: [Bool; 5]) {
+  wishes = model.random_wishes(seed)
+  plan = Plan.of(wishes.text())
+  expect not plan.remarks.any(((_, remark)) => remark.is_refusal())
+
+  absent = List
+    .filled_by(plan.people.size, at => PersonId.at(plan.people, at))
+    .filter(id => marks[Int(id)])
+  for at, division in divide(plan, absent) {
+    found = amounts(plan, division)
+    expected = wishes.who_gets(model.things[at], absent.map(id => plan.people[id].text))
+    if absent.size <= 3 {
+      expect found == expected
+    } else {
+      // Routes that meet go on together, so a circle may cost more, but it's never made up.
+      expect found.has("nobody") == expected.has("nobody")
+      expect if not expected.has("nobody") { found == expected }
+      expect found.all((name, amount) => name == "nobody" or amount <= expected[name])
+    }
+  }
 }

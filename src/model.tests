@@ -1,0 +1,124 @@
+// Random wishes, and a slow, plain account of who gets what under them. It uses none of the
+// program's code, counts in whole numbers, and follows each route by itself.
+import random
+
+pub const people: [Str] = ["Ann", "Bob", "Cy", "Di", "Ed"]
+pub const things: [Str] = ["car", "boat", "anything else"]
+
+// A share is divided by at most 3, twice at each of at most 12 steps, so this always divides.
+pub const whole = 36.pow(12)
+
+// A source is "car", "boat", "everything" or "the remainder", and so may a lone heir be the last.
+data Bequest { source: Text, divisor: Int, heirs: List<Text> }
+data Fallback { condition: List<Text>, bequest: Bequest }
+pub type Wishes { gifts: List<Bequest>, fallbacks: List<Fallback> }
+
+fn some_people(edit rng: random.Rng, most: Int) -> List<Text> {
+  var chosen = people.map(name => copy name)
+  rng.shuffle(edit chosen)
+  chosen.truncate(1 + rng.below(most))
+  chosen
+}
+
+fn pick(edit rng: random.Rng, choices: [Str]) -> Text { choices[rng.below(choices.size)] }
+
+pub fn random_wishes(seed: u64) -> Wishes {
+  var rng = random.new(seed), wishes = Wishes { gifts: [], fallbacks: [] }
+  for _ in 0..rng.below(6) {
+    source = pick(edit rng, ["car", "car", "boat", "the remainder", "the remainder", "everything"])
+    wishes.gifts.push(Bequest {
+      source,
+      divisor: 1 + rng.below(3),
+      heirs: some_people(edit rng, 3),
+    })
+  }
+
+  for _ in 0..rng.below(10) {
+    source = pick(edit rng, ["everything", "everything", "everything", "car", "the remainder"])
+    heirs: List<Text> = if rng.below(8) == 0 { ["the remainder"] } else { some_people(edit rng, 3) }
+    divisor = if rng.below(4) == 0 { 2 } else { 1 }
+    condition = some_people(edit rng, if rng.below(3) == 0 { 2 } else { 1 })
+    wishes.fallbacks.push(Fallback { condition, bequest: Bequest { source, divisor, heirs } })
+  }
+
+  wishes
+}
+
+pub fn Wishes.text(self) -> Text {
+  var text = "I own my car and my boat.\n"
+  for gift in @gifts {
+    text.add("I leave 1/{gift.divisor} of {gift.source} to {gift.heirs.join(" and ")}.\n")
+  }
+
+  for Fallback { condition, bequest } in @fallbacks {
+    text.add("If {condition.join(" and ")} die first, 1/{bequest.divisor} of their shares")
+    text.add(" of {bequest.source} go to {bequest.heirs.join(" and ")}.\n")
+  }
+
+  text
+}
+
+// Returns how much of a thing, out of `whole`, each person gets, and how much "nobody" does.
+pub fn Wishes.who_gets(self, thing: Str, absent: [Text]) -> Map<Text, Int> {
+  var tally = Tally { wishes: self, absent, amounts: Map() }
+  tally.share_out(thing, whole)
+  tally.amounts
+}
+
+type Tally { wishes: read Wishes, absent: [Text], amounts: Map<Text, Int> }
+
+fn Tally.credit(edit self, name: Str, amount: Int) {
+  if amount > 0 { @amounts.get_or_insert(name, 0) += amount }
+}
+
+fn Tally.share_out(edit self, source: Str, amount: Int) {
+  is_remainder = source == "the remainder"
+  gifts = @wishes.gifts.filter(gift => {
+    gift.source == source or gift.source == "everything" and not is_remainder
+  })
+
+  left = @carry_out(gifts, source, amount, []) else return @credit("nobody", amount)
+  if is_remainder { @credit("nobody", left) } else { @share_out("the remainder", left) }
+}
+
+// Returns what the bequests leave, or does nothing and returns none if they ask for too much.
+fn Tally.carry_out(
+  edit self,
+  bequests: [Bequest],
+  source: Str,
+  amount: Int,
+  route: [Text],
+) -> Int? {
+  if bequests.sum(bequest => 6 / bequest.divisor) > 6 { return none }
+  for bequest in bequests {
+    for heir in bequest.heirs {
+      @give(heir, source, amount / bequest.divisor / bequest.heirs.size, route)
+    }
+  }
+
+  amount - bequests.sum(bequest => amount / bequest.divisor)
+}
+
+fn Tally.give(edit self, heir: Text, source: Str, amount: Int, route: [Text]) {
+  if route.has(heir) or heir == source { return @credit("nobody", amount) }
+  if heir == "the remainder" { return @share_out(heir, amount) }
+  if not @absent.has(heir) { return @credit(heir, amount) }
+
+  relevant = @wishes.fallbacks.filter(fallback => {
+    fallback.condition.has(heir)
+      and Set.of(@absent).has_all(Set.of(fallback.condition))
+      and (fallback.bequest.source == source or fallback.bequest.source == "everything")
+  })
+
+  narrowest = relevant.filter(fallback => not relevant.any(other => {
+    demands(other).size > demands(fallback).size and demands(other).has_all(demands(fallback))
+  }))
+
+  bequests = narrowest.map(fallback => fallback.bequest)
+  @credit("nobody", @carry_out(bequests, source, amount, route + [heir]) else amount)
+}
+
+// All that has to be so for a sentence to apply.
+fn demands(fallback: Fallback) -> Set<Text> {
+  Set.of((fallback.condition + [fallback.bequest.source]).filter(word => word != "everything"))
+}
