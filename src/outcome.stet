@@ -1,6 +1,6 @@
 // Works out who gets what when certain people are absent.
 import ./fraction { Fraction }
-import ./plan { Gift, Heir, Line, PersonId, Plan, Pot, Substitute }
+import ./plan { Gift, Heir, Line, PersonId, Plan, Pot, PropertyId, Substitute }
 import ./shares { Shares, all_to, apportion, evenly }
 
 // Where a share ends up.
@@ -20,8 +20,43 @@ pub type Cause =
 // pot.
 data Setting { plan: read Plan, absent: [PersonId], pot: Pot, remainder: read Shares<Fate>? }
 
+// A person may inherit only if they're present, and a sentence that applies names them for it.
+pub spec fn may_inherit(plan: Plan, absent: [PersonId], pot: Pot, person: PersonId) -> Bool {
+  not absent.has(person)
+    and (is_named(plan, absent, pot, person) or is_named(plan, absent, :remainder, person))
+}
+
+pub spec fn is_named(plan: Plan, absent: [PersonId], pot: Pot, person: PersonId) -> Bool {
+  (any gift in written_gifts(plan, pot) { gift.recipients.has(person) })
+    or any substitute in plan.substitutes {
+      substitute.heirs.has(:person(person))
+        and (substitute.pot is none or substitute.pot == pot)
+        and every other in substitute.absent { absent.has(other) }
+    }
+}
+
+pub spec fn written_gifts(plan: Plan, pot: Pot) -> [Gift] {
+  match pot {
+    :property(id) => if plan.properties.get(Int(id)) is some(property) {
+      property.gifts
+    } else {
+      []
+    }
+    :remainder => plan.remainder_gifts
+  }
+}
+
 // Returns the division of each of the plan's properties.
 pub fn divide(plan: Plan, absent: [PersonId]) -> List<Shares<Fate>> {
+  claim result.size == plan.properties.size
+  claim every at, division in result {
+    every person: PersonId {
+      if division.has(:person(person)) {
+        may_inherit(plan, absent, :property(PropertyId.at(plan.properties, at)), person)
+      }
+    }
+  }
+
   remainder = divide_remainder(plan, absent)
   plan.property_ids()
     .map(id => Setting { plan, absent, pot: :property(id), remainder }.divide_pot())
@@ -31,7 +66,22 @@ fn divide_remainder(plan: Plan, absent: [PersonId]) -> Shares<Fate> {
   Setting { plan, absent, pot: :remainder, remainder: none }.divide_pot()
 }
 
+// The fates that a share of this pot may have.
+spec fn Setting.allows(self, fate: Fate) -> Bool {
+  (if fate is :person(person) {
+    not @absent.has(person) and is_named(@plan, @absent, @pot, person)
+  }) or @remainder is some(remainder) and remainder.has(fate)
+}
+
+spec fn Setting.allows_stop(self, stop: Stop) -> Bool {
+  if stop is :settled(fate) { @allows(fate) }
+}
+
 fn Setting.divide_pot(self) -> Shares<Fate> {
+  claim every fate: Fate {
+    if result.has(fate) { @allows(fate) }
+  }
+
   gifts = @plan.gifts_from(@pot)
   lines = gifts.map(gift => gift.line)
   by_gift =
@@ -48,6 +98,11 @@ fn by_sentence(fractions: [Fraction]) -> Shares<Int?>? {
 }
 
 fn Setting.follow_gift(self, gift: Gift) -> Shares<Fate> {
+  proved require every person in gift.recipients { is_named(@plan, @absent, @pot, person) }
+  claim every fate: Fate {
+    if result.has(fate) { @allows(fate) }
+  }
+
   evenly(gift.recipients).subdivide(person => @follow_share(person, gift.line))
 }
 
@@ -63,10 +118,19 @@ type Stop = settled(Fate) | waiting(PersonId, Trail)
 // Moves one recipient's share from substitute to substitute, a step at a time, until all of it has
 // settled.
 fn Setting.follow_share(self, recipient: PersonId, line: Line) -> Shares<Fate> {
+  proved require is_named(@plan, @absent, @pot, recipient)
+  claim every fate: Fate {
+    if result.has(fate) { @allows(fate) }
+  }
+
   var stops = @hand_to(:person(recipient), Trail { lines: [line] })
 
   // Each step adds an absent person to every trail, and no trail has anyone twice.
   for _ in @absent {
+    invariant every stop: Stop {
+      if stops.has(stop) { @allows_stop(stop) }
+    }
+
     if not stops.units.any((stop, _) => stop is :waiting(..)) { break }
     stops = join_trails(stops).subdivide(stop => match stop {
       :settled(_) => all_to(stop)
@@ -83,6 +147,10 @@ fn Setting.follow_share(self, recipient: PersonId, line: Line) -> Shares<Fate> {
 // Parts that reach the same person at the same step go on together. Following each route by itself
 // would take exponential time in a large family.
 fn join_trails(stops: Shares<Stop>) -> Shares<Stop> {
+  claim every fate: Fate {
+    if result.has(:settled(fate)) { stops.has(:settled(fate)) }
+  }
+
   var trails = Map<PersonId, Trail>()
   for stop, _ in stops.units {
     if stop is :waiting(person, trail) {
@@ -98,21 +166,40 @@ fn join_trails(stops: Shares<Stop>) -> Shares<Stop> {
 
 // Divides an absent person's share among their substitutes.
 fn Setting.pass_on(self, person: PersonId, trail: Trail) -> Shares<Stop> {
+  claim every stop: Stop {
+    if result.has(stop) { @allows_stop(stop) }
+  }
+
   substitutes = @substitutes_for(person)
   lines = trail.lines + substitutes.map(substitute => substitute.line)
   by_substitute = by_sentence(substitutes.map(substitute => substitute.fraction))
     else return settled(gap(:passed_on_twice(person), lines))
 
   by_substitute.subdivide(position => match position {
-    some(at) => {
-      onward = trail.join(Trail { passed: [person], lines: [substitutes[at].line] })
-      evenly(substitutes[at].heirs).subdivide(heir => @hand_to(heir, onward))
-    }
+    some(at) => @carry_out(substitutes[at], trail.join(Trail { passed: [person] }))
     none => settled(gap(:no_substitute(person), lines))
   })
 }
 
+fn Setting.carry_out(self, substitute: Substitute, trail: Trail) -> Shares<Stop> {
+  proved require every id: PersonId {
+    if substitute.heirs.has(:person(id)) { is_named(@plan, @absent, @pot, id) }
+  }
+
+  claim every stop: Stop {
+    if result.has(stop) { @allows_stop(stop) }
+  }
+
+  onward = trail.join(Trail { lines: [substitute.line] })
+  evenly(substitute.heirs).subdivide(heir => @hand_to(heir, onward))
+}
+
 fn Setting.hand_to(self, heir: Heir, trail: Trail) -> Shares<Stop> {
+  proved require if heir is :person(id) { is_named(@plan, @absent, @pot, id) }
+  claim every stop: Stop {
+    if result.has(stop) { @allows_stop(stop) }
+  }
+
   match heir {
     :remainder => settled(@remainder else gap(:circle(heir), trail.lines))
     :person(id) if not @absent.has(id) => all_to(Stop.settled(:person(id)))
@@ -123,6 +210,12 @@ fn Setting.hand_to(self, heir: Heir, trail: Trail) -> Shares<Stop> {
 
 // Returns the sentences that say where this absent person's share of the pot goes.
 fn Setting.substitutes_for(self, person: PersonId) -> List<Substitute> {
+  claim every substitute in result {
+    every id: PersonId {
+      if substitute.heirs.has(:person(id)) { is_named(@plan, @absent, @pot, id) }
+    }
+  }
+
   applicable = @plan.substitutes.filter(substitute => {
     substitute.absent.has(person)
       and substitute.absent.all(other => @absent.has(other))
@@ -143,10 +236,18 @@ fn includes(outer: Substitute, inner: Substitute) -> Bool {
 }
 
 fn settled(fates: Shares<Fate>) -> Shares<Stop> {
+  claim every fate: Fate {
+    if result.has(:settled(fate)) { fates.has(fate) }
+  }
+
   fates.subdivide(fate => all_to(Stop.settled(fate)))
 }
 
 fn gap(cause: Cause, lines: [Line]) -> Shares<Fate> {
+  claim every fate: Fate {
+    if result.has(fate) { fate is :gap(_) }
+  }
+
   all_to(Fate.gap(Gap { cause, lines: sorted_set(lines) }))
 }
 

@@ -28,7 +28,12 @@ pub fn evenly<T: Key + Copy + Owned>(holders: [T]) -> Shares<T> {
   claim every holder: T { result.has(holder) == holders.has(holder) }
 
   var units = Map<T, Nat>()
-  for holder in holders { add_units(edit units, holder, Nat.from_u64(1)) }
+  for at, holder in holders {
+    invariant every other: T { units.has(other) == holders[..at].has(other) }
+
+    add_units(edit units, holder, Nat.from_u64(1))
+  }
+
   Shares { whole: Nat.from_u64(u64(holders.size)), units }
 }
 
@@ -66,33 +71,38 @@ pub fn apportion<T: Key + Copy + Owned>(promises: [(T, Fraction)], leftover: T) 
 }
 
 // Divides each holder's share in the way that `divide` says for that holder.
-pub fn Shares.subdivide<T: Key + Copy + Owned, U: Key + Copy + Owned>(
+pub inline fn Shares.subdivide<T: Key + Copy + Owned, U: Key + Copy + Owned>(
   self,
-  divide: pure fn(T) -> Shares<U>,
+  divide: fn(T) -> Shares<U>,
 ) -> Shares<U> {
+  @combine(@units.keys().map(divide))
+}
+
+// Divides each holder's share in the way that's at the same position in `divisions`.
+fn Shares.combine<T: Key, U: Key + Copy + Owned>(self, divisions: [Shares<U>]) -> Shares<U> {
+  require divisions.size == @units.size
   claim every holder: U {
     if result.has(holder) {
-      any outer, _ in @units { divide(outer).has(holder) }
+      any division in divisions { division.has(holder) }
     }
   }
 
-  // Each of this whole's units becomes `fineness` of the result's.
+  // Each unit of this whole becomes `fineness` of the result's.
   var units = Map<U, Nat>(), fineness = Nat.from_u64(1)
-  parts = @units.entry_list()
+  parts = @units.values()
   for at, part in parts {
     invariant fineness.value() > 0
-    invariant total(units) == parts[..at].sum(done => done.value.value()) * fineness.value()
+    invariant total(units) == parts[..at].sum(done => done.value()) * fineness.value()
     invariant every holder: U {
       if units.has(holder) {
-        any source, _ in @units { divide(source).has(holder) }
+        any division in divisions { division.has(holder) }
       }
     }
 
-    inner = divide(part.key)
-    factors = Fraction(fineness, inner.whole)
+    factors = Fraction(fineness, divisions[at].whole)
     fineness = fineness.mul(factors.denominator)
     scale(edit units, factors.denominator)
-    add_scaled(edit units, inner.units, part.value.mul(factors.numerator))
+    add_scaled(edit units, divisions[at].units, part.mul(factors.numerator))
   }
 
   Shares { whole: @whole.mul(fineness), units }
