@@ -14,7 +14,7 @@ pub type Cause =
   | promised_twice(Pot)        // The pot's gifts come to more than all of it.
   | no_substitute(PersonId)    // No sentence passes on this part of an absent person's share.
   | passed_on_twice(PersonId)  // The substitutes are given more than all of that share.
-  | circle(Heir)               // The share would go back to where it has already been.
+  | circle                     // The share would go back to where it has already been.
 
 // One pot in one circumstance. `remainder` is how the remainder is divided, or none if that's the
 // pot.
@@ -201,9 +201,10 @@ fn Setting.hand_to(self, heir: Heir, trail: Trail) -> Shares<Stop> {
   }
 
   match heir {
-    :remainder => settled(@remainder else gap(:circle(heir), trail.lines))
+    :remainder if @remainder is some(remainder) => settled(reached_by(remainder, trail.lines))
+    :remainder => settled(gap(:circle, trail.lines))
     :person(id) if not @absent.has(id) => all_to(Stop.settled(:person(id)))
-    :person(id) if trail.passed.has(id) => settled(gap(:circle(heir), trail.lines))
+    :person(id) if trail.passed.has(id) => settled(gap(:circle, trail.lines))
     :person(id) => all_to(Stop.waiting(id, trail))
   }
 }
@@ -233,6 +234,18 @@ fn is_exception(narrow: Substitute, broad: Substitute) -> Bool {
 fn includes(outer: Substitute, inner: Substitute) -> Bool {
   outer.absent.all(person => inner.absent.has(person))
     and (outer.pot is none or outer.pot == inner.pot)
+}
+
+// Makes the sentences that led to these shares responsible for their gaps too.
+fn reached_by(fates: Shares<Fate>, lines: [Line]) -> Shares<Fate> {
+  claim every person: PersonId {
+    if result.has(:person(person)) { fates.has(:person(person)) }
+  }
+
+  fates.subdivide(fate => match fate {
+    :person(_) => all_to(fate)
+    :gap(found) => gap(found.cause, found.lines + lines)
+  })
 }
 
 fn settled(fates: Shares<Fate>) -> Shares<Stop> {

@@ -9,8 +9,7 @@ fn shown(plan: Plan, fate: Fate) -> Text {
         :promised_twice(_) => "promised twice"
         :no_substitute(id) => "no substitute for {plan.people[id].text}"
         :passed_on_twice(id) => "two substitutes for {plan.people[id].text}"
-        :circle(:person(id)) => "circle to {plan.people[id].text}"
-        :circle(:remainder) => "circle to the remainder"
+        :circle => "circle"
       }
 
       "({cause} at {found.lines.map(line => "{line + 1}").join(" ")})"
@@ -80,13 +79,13 @@ test "a share follows a chain of substitutes as far as it has to" {
 test "a circle of substitutes is a gap" {
   lines = [car_to_ann, passes("Ann", "Bob"), passes("Bob", "Ann")]
   expect car(lines, ["Ann"]) == "1 Bob"
-  expect car(lines, ["Ann", "Bob"]) == "1 (circle to Ann at 1 2 3)"
-  expect car([car_to_ann, passes("Ann", "Ann")], ["Ann"]) == "1 (circle to Ann at 1 2)"
+  expect car(lines, ["Ann", "Bob"]) == "1 (circle at 1 2 3)"
+  expect car([car_to_ann, passes("Ann", "Ann")], ["Ann"]) == "1 (circle at 1 2)"
 }
 
 test "what leaves a circle still arrives" {
   lines = [car_to_ann, passes("Ann", "Bob"), passes("Bob", "Ann and Cy")]
-  expect car(lines, ["Ann", "Bob"]) == "1/2 (circle to Ann at 1 2 3), 1/2 Cy"
+  expect car(lines, ["Ann", "Bob"]) == "1/2 (circle at 1 2 3), 1/2 Cy"
 }
 
 test "two routes to one person aren't a circle" {
@@ -96,7 +95,7 @@ test "two routes to one person aren't a circle" {
 
 test "a share can be sent to the remainder, but not out of it and back" {
   lines = [car_to_ann, passes("Ann", "the remainder"), "I leave the rest to Ann and Bob."]
-  expect car(lines, ["Ann"]) == "1/2 (circle to the remainder at 2 3), 1/2 Bob"
+  expect car(lines, ["Ann"]) == "1/2 (circle at 1 2 3), 1/2 Bob"
 }
 
 test "substitutes may be given too little of a share, or too much" {
@@ -154,9 +153,7 @@ test "shares agree with the model, whoever is absent" (seed: u64, marks: [Bool; 
   plan = Plan.of(wishes.text())
   expect not plan.remarks.any(((_, remark)) => remark.is_refusal())
 
-  absent = List
-    .filled_by(plan.people.size, at => PersonId.at(plan.people, at))
-    .filter(id => marks[Int(id)])
+  absent = plan.person_ids().filter(id => marks[Int(id)])
   for at, division in divide(plan, absent) {
     found = amounts(plan, division)
     expected = wishes.who_gets(model.things[at], absent.map(id => plan.people[id].text))

@@ -25,6 +25,15 @@ pub data Property {
   gifts: List<Gift> = [],
 }
 
+// Returns the lines that list or give this property, in order.
+pub fn Property.lines(self) -> List<Line> {
+  var lines = @gifts.map(gift => gift.line)
+  if @listed_at is some(line) { lines.push(line) }
+  lines.sort()
+  lines.dedup()
+  lines
+}
+
 // What a gift comes out of. The remainder is whatever each property's own gifts leave.
 pub type Pot = property(PropertyId) | remainder
 
@@ -67,6 +76,10 @@ pub fn Plan.gifts_from(self, pot: Pot) -> [Gift] {
     :property(id) => @properties[id].gifts
     :remainder => @remainder_gifts
   }
+}
+
+pub fn Plan.person_ids(self) -> List<PersonId> {
+  List.filled_by(@people.size, at => PersonId.at(@people, at))
 }
 
 pub fn Plan.property_ids(self) -> List<PropertyId> {

@@ -1,0 +1,75 @@
+import ./model
+
+fn findings_of(plan: Plan) -> List<Finding> {
+  var survey = Survey(plan)
+  while not survey.is_done() { survey.advance(plan, 3) }
+  survey.findings()
+}
+
+// Lists who is absent, what's lost, and the responsible lines.
+fn listed(lines: [Str]) -> List<Text> {
+  plan = Plan.of(lines.join("\n"))
+  findings_of(plan).map(finding => {
+    who = finding.absent.map(id => plan.people[id].text).join("+")
+    what = finding.losses.map(((id, fraction)) => "{fraction} {plan.properties[id].name.text}")
+    "{who}: {what.join(", ")} at {finding.gap.lines.map(line => "{line + 1}").join(" ")}"
+  })
+}
+
+test "with no gift of the remainder, a thing's own sentences are responsible" {
+  expect listed(["I own my car and my boat.", "I own my hat.", "I leave half of my hat to Ann."])
+    == [": 1 car, 1 boat at 1", ": 1/2 hat at 2 3", ": 1 anything else at ", "Ann: 1/2 hat at 3"]
+}
+
+test "a pair is listed only for what neither absence loses by itself" {
+  expect listed([
+    "I leave my car to Ann.",
+    "I leave the rest to Bob.",
+    "If Ann dies first, her share goes to Cy.",
+  ]) == ["Bob: 1 anything else at 2", "Ann+Cy: 1 car at 1 3"]
+}
+
+test "a sentence that sends a share to the remainder is responsible for it too" {
+  expect listed([
+    "I leave my car to Ann.",
+    "I leave the rest to Bob.",
+    "If Ann dies first, her share goes to the remainder.",
+  ]) == ["Bob: 1 anything else at 2", "Ann+Bob: 1 car at 1 2 3"]
+}
+
+test "a sentence about both people closes their circle" {
+  circle: List<Str> = [
+    "I leave everything to Ann and Bob.",
+    "If Ann dies first, her share goes to Bob.",
+    "If Bob dies first, his share goes to Ann.",
+  ]
+  expect listed(circle) == ["Ann+Bob: 1 anything else at 1 2 3"]
+  expect listed(circle + ["If Ann and Bob both die first, their shares go to Cy."]).is_empty()
+}
+
+test "the findings are the model's losses" (seed: u64) {
+  wishes = model.random_wishes(seed)
+  plan = Plan.of(wishes.text())
+  findings = findings_of(plan)
+  names = findings.map(finding => finding.absent.map(id => plan.people[id].text))
+
+  // None is made up.
+  for at, finding in findings {
+    for (id, fraction) in finding.losses {
+      lost = wishes.who_gets(model.things[Int(id)], names[at]).get("nobody") else 0
+      expect lost > 0
+        and fraction.div(Fraction.of(u64(lost), u64(model.whole)))?.complement() is not none
+    }
+  }
+
+  // And none is missed.
+  for pair in model.people.flat_map(one => model.people.map(other => [copy one, copy other])) {
+    for thing_at, thing in model.things {
+      if not wishes.who_gets(thing, pair).has("nobody") { continue }
+      expect any at in 0..findings.size {
+        names[at].all(name => pair.has(name))
+          and findings[at].losses.any(loss => Int(loss.0) == thing_at)
+      }
+    }
+  }
+}
