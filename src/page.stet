@@ -1,0 +1,175 @@
+// The text being edited, wrapped into rows, and scrolled so that its cursor is in view.
+import unicode
+import extra/tui { Editor, Frame, Run, Style }
+import ./plan { Line }
+
+// A line, and one of the rows that it takes up on the screen.
+type Position = (Line, Size)
+
+pub type Page {
+  editor: Editor,
+  top: Position = (0, 0),
+  // Up and Down aim for this column, even after passing a shorter row.
+  goal_column: Size? = none,
+}
+
+pub fn Page.new(text: Str) -> Page {
+  var editor = Editor.with_text(text, [])
+  editor.set_cursor(0)
+  Page { editor }
+}
+
+pub fn Page.text(self) -> Text { @editor.text() }
+
+// How the text's lines fall on a screen of a certain size. Only lines that are asked for are
+// wrapped.
+pub type Layout { lines: List<Text>, gutter: Size, text_width: Size, height: Size }
+
+pub fn Page.layout(self, columns: Size, height: Size) -> Layout {
+  // A tab is drawn as a space, which has the same size in bytes.
+  lines = @text().replace("\t", " ").split('\n').map(line => copy line)
+  gutter = max("{lines.size}".size, 2) + 1
+
+  // One column is kept for a cursor at the end of a row.
+  Layout { lines, gutter, text_width: max(columns - gutter - 1, 1), height }
+}
+
+// Returns at least one row. Joined together, the rows are the text.
+fn wrap(text: Str, width: Size) -> List<Text> {
+  rows = tui.wrap([Run { text }], width).map(row => row.map(run => run.text).join(""))
+  if rows.is_empty() { [""] } else { rows }
+}
+
+fn Layout.text_rows(self, line: Line) -> List<Text> { wrap(@lines[line], @text_width) }
+
+fn Layout.row_count(self, line: Line) -> Size { @text_rows(line).size }
+
+// Returns the position that's `rows` below this one, or the first or last if there's none so far.
+fn Layout.step(self, from: Position, rows: Int) -> Position {
+  var line = from.0, row = from.1 + rows
+  while row < 0 and line > 0 {
+    line -= 1
+    row += @row_count(line)
+  }
+
+  while row >= @row_count(line) and line < @lines.size - 1 {
+    row -= @row_count(line)
+    line += 1
+  }
+
+  (line, row.clamp(0, @row_count(line) - 1))
+}
+
+// Returns the offset in the text that's nearest to this column of this position.
+fn Layout.offset_at(self, position: Position, column: Int) -> Size {
+  rows = @text_rows(position.0)
+  row = min(position.1, rows.size - 1)
+  var graphemes = unicode.graphemes(rows[row]).list()
+
+  // The end of a row that wraps is the start of the next one.
+  if row < rows.size - 1 { _ = graphemes.pop() }
+
+  var offset = @line_start(position.0) + rows[..row].sum(text => text.size), width = 0
+  for grapheme in graphemes {
+    width += tui.display_width(grapheme)
+    if width > column { break }
+    offset += grapheme.size
+  }
+
+  offset
+}
+
+fn Layout.line_start(self, line: Line) -> Size { @lines[..line].sum(text => text.size + 1) }
+
+pub fn Page.cursor_line(self) -> Line { @editor.before_cursor.count("\n") }
+
+// Returns the cursor's position and column.
+fn Page.cursor(self, layout: Layout) -> (Position, Size) {
+  line = @cursor_line()
+  rows = layout.text_rows(line)
+  var row = 0, offset = @editor.before_cursor.size - layout.line_start(line)
+  while row < rows.size - 1 and offset >= rows[row].size {
+    offset -= rows[row].size
+    row += 1
+  }
+
+  // Spaces at the end of a row may pass its edge.
+  ((line, row), min(tui.display_width(rows[row][..offset]), layout.text_width))
+}
+
+// Returns false if the event isn't one for editing.
+pub fn Page.handle(edit self, event: tui.Event, layout: Layout) -> Bool {
+  if rows_moved_by(event, layout.height) is some(rows) {
+    @move_by(rows, layout)
+    return true
+  }
+
+  @goal_column = none
+  match event {
+    :key(:enter, _) => {
+      at = @editor.before_cursor.size
+      _ = @editor.replace(at, at, "\n")
+      @editor.end_undo_step()
+    }
+    :key(:home, :ctrl) => @editor.set_cursor(0)
+    :key(:end, :ctrl) => @editor.set_cursor(@text().size)
+    :key(:char('z'), :ctrl) => _ = @editor.undo()
+    :key(:char('r'), :ctrl) => _ = @editor.redo()
+    :mouse(mouse) if mouse.act is :press(:left) => {
+      @editor.set_cursor(
+        layout.offset_at(layout.step(@top, mouse.row), mouse.column - layout.gutter)
+      )
+    }
+    else => return @editor.handle_event(event)
+  }
+
+  true
+}
+
+fn rows_moved_by(event: tui.Event, height: Size) -> Int? {
+  match event {
+    :key(:up, :plain) => -1
+    :key(:down, :plain) => 1
+    :key(:page_up, :plain) => -height
+    :key(:page_down, :plain) => height
+    :mouse(mouse) if mouse.act is :scroll_up => -3
+    :mouse(mouse) if mouse.act is :scroll_down => 3
+    else => none
+  }
+}
+
+fn Page.move_by(edit self, rows: Int, layout: Layout) {
+  (position, column) = @cursor(layout)
+  goal = @goal_column else column
+  @editor.set_cursor(layout.offset_at(layout.step(position, rows), goal))
+  @goal_column = goal
+}
+
+// Scrolls as little as it can to show the cursor, and then the rest of the cursor's line.
+pub fn Page.scroll_to_cursor(edit self, layout: Layout) {
+  (cursor, _) = @cursor(layout)
+  line_end = (cursor.0, layout.row_count(cursor.0) - 1)
+  top = min(max(@top, layout.step(line_end, 1 - layout.height)), cursor)
+
+  // An edit may have shortened the top line.
+  @top = layout.step(top, 0)
+}
+
+pub fn Page.draw(self, edit frame: Frame, layout: Layout, has_focus: Bool) {
+  ((cursor_line, cursor_row), cursor_column) = @cursor(layout)
+  var y = -@top.1
+  for line in @top.0..layout.lines.size {
+    if y >= layout.height { break }
+    number = "{line + 1}".pad_start(layout.gutter - 1)
+    frame.put(0, y, number, Style { bold: line == cursor_line, dim: line != cursor_line })
+    for row, text in layout.text_rows(line) {
+      frame.put_row(layout.gutter, y + row, [Run { text }])
+    }
+
+    if has_focus and line == cursor_line {
+      frame.cursor = (layout.gutter + cursor_column, y + cursor_row)
+    }
+
+    y += layout.row_count(line)
+  }
+}

@@ -1,0 +1,84 @@
+fn key(pressed: tui.Key) -> tui.Event { :key(pressed, :plain) }
+
+// Draws the page after these events, with | at the cursor.
+fn drawn(text: Str, events: [tui.Event], columns: Size = 14, rows: Size = 4) -> List<Text> {
+  var page = Page(text)
+  for event in events {
+    _ = page.handle(event, page.layout(columns, rows))
+    page.scroll_to_cursor(page.layout(columns, rows))
+  }
+
+  var frame = Frame.new((columns, rows))
+  page.draw(edit frame, page.layout(columns, rows), true)
+  (x, y) = frame.cursor else panic("it has the focus")
+  expect 0 <= y < rows
+  frame.put(x, y, "|", Style {})
+  frame.text().lines().map(line => copy line.trim_end()).filter(line => not line.is_empty())
+}
+
+test "a long line wraps between words, and Down moves by rows" {
+  expect drawn("one two three\nfour", [key(:right), key(:down)])
+    == [" 1 one two", "   t|ree", " 2 four"]
+}
+
+test "the cursor keeps its column past a short line" {
+  expect drawn("abcd\n\nefghi", [key(:end), key(:down), key(:down)])
+    == [" 1 abcd", " 2", " 3 efgh|"]
+}
+
+test "Enter splits a line, and can be undone and redone" {
+  split = [key(:right), key(:enter)]
+  undo = tui.Event.key(:char('z'), :ctrl)
+  expect drawn("abc", split) == [" 1 a", " 2 |c"]
+  expect drawn("abc", split + [undo]) == [" 1 a|c"]
+  expect drawn("abc", split + [undo, :key(:char('r'), :ctrl)]) == [" 1 a", " 2 |c"]
+}
+
+test "the page scrolls to the cursor" {
+  expect drawn("a\nb\nc\nd\ne\nf", [:key(:end, :ctrl)]) == [" 3 c", " 4 d", " 5 e", " 6 f|"]
+  expect drawn("a\nb\nc\nd\ne\nf", [:key(:end, :ctrl), key(:page_up)])[0] == " 2 b|"
+}
+
+fn click(column: Int, row: Int) -> tui.Event {
+  :mouse(tui.MouseEvent { act: :press(:left), column, row, mods: :plain })
+}
+
+test "a click puts the cursor there, counting wide letters twice" {
+  expect drawn("x\n王芳ab", [click(7, 1)]) == [" 1 x", " 2 王芳|b"]
+}
+
+type Move =
+  | up
+  | down
+  | page_up
+  | page_down
+  | left
+  | right
+  | enter
+  | backspace
+  | delete
+  | paste(Text)
+  | click(u8, u8)
+
+test "the cursor stays in view, whatever is typed" (
+  text: Text,
+  moves: List<Move>,
+  columns: u8,
+  rows: u8,
+) {
+  events = moves.map(move => match move {
+    :up => key(:up)
+    :down => key(:down)
+    :page_up => key(:page_up)
+    :page_down => key(:page_down)
+    :left => key(:left)
+    :right => key(:right)
+    :enter => key(:enter)
+    :backspace => key(:backspace)
+    :delete => key(:delete)
+    :paste(pasted) => tui.Event.paste(pasted)
+    :click(column, row) => click(column, row)
+  })
+
+  _ = drawn(text, events, Int(columns % 40), 1 + Int(rows % 8))
+}
