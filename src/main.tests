@@ -1,38 +1,93 @@
-// These tests run the real main on a fake terminal. Time is simulated, so waiting takes no time.
-import sockets { FakeSignals }
-import system { FakeEnv, FakeLog, FakeStdin, FakeStdout }
-import unix { FakeTerminal }
-
-with Env = FakeEnv.new(),
-  Log = FakeLog.new(),
-  Signals = FakeSignals.new(),
-  Stdin = FakeStdin { input: [], stays_open: true },
-  Stdout, Console = FakeStdout.new(),
-  Terminal = FakeTerminal.new()
-
-test "Ctrl-Q quits, and the terminal is put back" {
-  // If the key were lost, the program would rightly keep running.
-  run_as_written()
-  Stdin.after(1s, "# hello")
-  Stdin.after(2s, "\x11")
-  expect main() == 0 and Terminal.mode is :normal
-  expect Stdout.out.contains("hello")
+// These tests run the real main on a simulated machine.
+import extra/tui
+import server/scenarios {
+  HostProcess, becomes_true, read_file, read_file_bytes, run_command, set_disk_fault, start_command,
+  write_file,
 }
 
-test "Ctrl-C isn't a success" {
-  run_as_written()
-  Stdin.after(1s, "\x03")
-  expect main() == 130
+const quit = "\x11"
+
+fn shows(editor: HostProcess, text: Str) -> Bool {
+  becomes_true(3s, () => {
+    var pane = tui.Pane.new(80, 24, 0)
+    _ = pane.push(editor.terminal_output().bytes)
+    pane.frame(0).text().contains(text)
+  })
 }
 
-test "the terminal is put back after SIGTERM" {
-  run_as_written()  // If the signal were lost, the program would rightly keep running.
-  Signals.after(1s, :term)
-  _ = main()
-  expect Terminal.mode is :normal and Signals.exit_signal == :term
+fn start_typing(text: Str) -> HostProcess {
+  editor = start_command("wishes.txt", has_terminal: true)
+  expect shows(editor, "Who Gets What")
+  editor.type_text(text)
+  expect shows(editor, text)
+  editor
 }
 
-test "it says so if there's no terminal" {
-  Terminal.attached = false
-  expect main() == 1 and Log.lines.any(line => line.contains("can't use the terminal"))
+test "the last keys are saved at Ctrl-Q or Ctrl-C, and are there the next time" with scenarios {
+  scenarios.run(main, autostart: false, () => {
+    first = start_typing("# one")
+    first.type_text(quit)
+    expect first.wait_for_exit(1s) == 0 and read_file("wishes.txt") == "# one"
+
+    second = start_typing("# two")
+    second.type_text("\x03")
+    expect second.wait_for_exit(1s) == 130 and read_file("wishes.txt") == "# two# one"
+  })
+}
+
+test "the last keys are saved after a signal" with scenarios {
+  scenarios.run(main, autostart: false, () => {
+    editor = start_typing("# one")
+    editor.signal(each(:term, :hup))
+    _ = editor.wait_for_exit(6s)
+    expect read_file("wishes.txt") == "# one"
+  })
+}
+
+test "what's shown as saved survives a power cut" with scenarios {
+  scenarios.run(main, autostart: false, () => {
+    editor = start_typing("# one")
+    expect shows(editor, "· saved")
+    scenarios.power_loss()
+    expect read_file("wishes.txt") == "# one"
+  })
+}
+
+test "of two editors that save at once, one is told, and may overwrite" with scenarios {
+  scenarios.run(main, autostart: false, () => {
+    editors = [start_typing("#a"), start_typing("#b")]
+    for editor in editors { editor.type_text("\x13") }
+    expect becomes_true(3s, () => read_file("wishes.txt") is not none)
+
+    (loser, text) = if read_file("wishes.txt") == "#b" { (0, "#a") } else { (1, "#b") }
+    expect shows(editors[loser], "Not saved: another program changed the file")
+    expect read_file("wishes.txt") != text
+    editors[loser].type_text("\x0f")
+    expect shows(editors[loser], "· saved") and read_file("wishes.txt") == text
+  })
+}
+
+test "text that can't be saved is printed at the end" with scenarios {
+  scenarios.run(main, autostart: false, () => {
+    set_disk_fault(:full)
+    editor = start_typing("# one")
+    expect shows(editor, "Not saved")
+    editor.type_text(quit)
+    expect editor.wait_for_exit(1s) == 1 and shows(editor, "# one") and not shows(editor, "quit")
+  })
+}
+
+test "a file that isn't text is left alone" with scenarios {
+  scenarios.run(main, autostart: false, () => {
+    write_file("photo.jpg", [0xff, 0xd8])
+    expect run_command("photo.jpg", has_terminal: true).exit_code == 1
+    expect read_file_bytes("photo.jpg") == [0xff, 0xd8]
+  })
+}
+
+test "it says so if there's no terminal" with scenarios {
+  scenarios.run(main, autostart: false, () => {
+    result = run_command("wishes.txt")
+    expect result.exit_code == 1 and result.stderr.contains("can't use the terminal")
+  })
 }

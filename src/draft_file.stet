@@ -1,0 +1,72 @@
+// The plain text file that holds the wishes.
+import file_changes { Snapshot }
+import io
+
+pub type DraftFile {
+  // What the file held when it was last read or written, and the same as text for the editor.
+  on_disk: Snapshot,
+  pub readonly text: Text,
+  // Why the latest save failed.
+  pub readonly problem: Problem? = none,
+}
+
+pub type Problem = changed_elsewhere | failed(reason: Text)
+
+// Wishes are private, so only their owner can read a new file.
+const new_file_mode = 0o600
+
+// A missing file is an empty draft, and isn't created until there's something to save.
+pub fn DraftFile.open(path: Path) -> DraftFile {
+  on_disk = file_changes.snapshot(path)
+  text = (on_disk.bytes else []).utf8() else fail io.error(path, :not_utf8)
+  DraftFile {
+    on_disk,
+    text: text.trim_prefix("\u{feff}").replace("\r\n", "\n").replace("\r", "\n"),
+  }
+}
+
+// Saves the text, unless another program has changed the file. A failure is kept in `problem`,
+// since editing goes on, and the save is tried again.
+pub fn DraftFile.save(edit self, path: Path, text: Str) {
+  if text == @text and @problem is not some(:failed(_)) {
+    @problem = none
+    return
+  }
+
+  @replace(path, text) catch e { @problem = problem_of(e) }
+}
+
+// Saves the text in place of whatever the file now holds.
+pub fn DraftFile.overwrite(edit self, path: Path, text: Str) {
+  {
+    @on_disk = file_changes.snapshot(path)
+    @replace(path, text)
+  } catch e {
+    @problem = problem_of(e)
+  }
+}
+
+fn DraftFile.replace(edit self, path: Path, text: Str) {
+  @on_disk.replace_if_unchanged(path, text, mode: new_file_mode) catch e {
+    // A save can fail after the new file is in place, which mustn't look like someone else's
+    // change.
+    now = file_changes.snapshot(path) catch _ { fail e }
+    if now.bytes == text.bytes { @on_disk = now }
+    fail e
+  }
+
+  self = DraftFile { on_disk: Snapshot { bytes: copy text.bytes }, text }
+}
+
+fn problem_of(error: io.Error) -> Problem {
+  if error.reason is :changed { :changed_elsewhere } else { :failed("{error}") }
+}
+
+pub Problem is Shown {
+  fn text(self) -> Text {
+    match self {
+      :changed_elsewhere => "another program changed the file"
+      :failed(reason) => reason
+    }
+  }
+}

@@ -1,0 +1,47 @@
+import system { FakeDisk }
+
+with Fs, Disk, FileInfo, FileControl = FakeDisk.new()
+
+test "a file isn't created or rewritten until its text changes" {
+  var blank = DraftFile.open("new.txt")
+  blank.save("new.txt", "")
+  expect not io.exists("new.txt")
+
+  io.save("old.txt", "\u{feff}a\r\nb")
+  var file = DraftFile.open("old.txt")
+  expect file.text == "a\nb"
+  file.save("old.txt", "a\nb")
+  expect io.read("old.txt") == "\u{feff}a\r\nb".bytes
+}
+
+test "of two editors, the second to save has to choose to overwrite" {
+  var first = DraftFile.open("w.txt"), second = DraftFile.open("w.txt")
+  first.save("w.txt", "first")
+  second.save("w.txt", "second")
+  expect second.problem == :changed_elsewhere and io.read_text("w.txt") == "first"
+
+  second.overwrite("w.txt", "second")
+  expect second.problem is none and io.read_text("w.txt") == "second"
+}
+
+test "a save that fails at any point can be tried again" {
+  io.save("w.txt", "old")
+  var file = DraftFile.open("w.txt")
+  Fs.failing_changes = [each(0..12)]
+  file.save("w.txt", "new")
+  Fs.failing_changes = []
+
+  text = each("old", "new", "newer")
+  file.save("w.txt", text)
+  expect file.problem is none and io.read_text("w.txt") == text
+}
+
+test "a power cut leaves the old text or the new" {
+  io.save("w.txt", "old")
+  var file = DraftFile.open("w.txt")
+  Disk.power_loss_after = each(0..10)
+  file.save("w.txt", "new")
+  Disk.restart(each(0..10))
+  kept = io.read_text("w.txt")
+  expect kept == "new" or kept == "old" and file.problem is not none
+}
