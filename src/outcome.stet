@@ -62,6 +62,31 @@ pub fn divide(plan: Plan, absent: [PersonId]) -> List<Shares<Fate>> {
     .map(id => Setting { plan, absent, pot: :property(id), remainder }.divide_pot())
 }
 
+pub data DividedGift { pot: Pot, gift: Gift, shares: Shares<Fate> }
+
+// Returns how each gift is divided. Those from a pot that's promised twice don't take effect, and
+// are left out.
+pub fn divide_gifts(plan: Plan, absent: [PersonId]) -> List<DividedGift> {
+  remainder = divide_remainder(plan, absent)
+  var divided = List<DividedGift>()
+  for pot in plan.pots() {
+    gifts = plan.gifts_from(pot)
+    if by_sentence(gifts.map(gift => gift.fraction)) is none { continue }
+    setting = Setting {
+      plan,
+      absent,
+      pot,
+      remainder: if pot is :remainder { none } else { remainder },
+    }
+
+    for gift in gifts {
+      divided.push(DividedGift { pot, gift, shares: setting.follow_gift(gift) })
+    }
+  }
+
+  divided
+}
+
 fn divide_remainder(plan: Plan, absent: [PersonId]) -> Shares<Fate> {
   Setting { plan, absent, pot: :remainder, remainder: none }.divide_pot()
 }

@@ -1,0 +1,109 @@
+// The notes that stand beside each sentence: who gets what by it, and what's wrong with it.
+import extra/tui { Style }
+import ./fraction { Fraction }
+import ./outcome { Fate }
+import ./plan { Line, PersonId, Plan, Pot, Substitute }
+import ./survey { Finding }
+import ./wording
+
+// The marks tell notes apart where there's no color.
+pub table Tone | mark: Str | style: Style {
+  question     | "?"       | Style { color: :magenta }
+  share        | "→"       | Style { color: :green }
+  loss         | "✗"       | Style { color: :red, bold: true }
+  reading      | "·"       | Style { dim: true }
+  gap          | "!"       | Style { color: :yellow }
+}
+
+pub data Note { tone: Tone, text: Text }
+
+pub type Margin { notes: Map<Line, List<Note>> = Map() }
+
+// More than this many gaps would crowd out the text, so the others are only counted here.
+const gaps_per_line = 3
+
+pub fn Margin.new(plan: Plan, absent: [PersonId], findings: [Finding], last_line: Line) -> Margin {
+  var margin = Margin {}
+  for (line, remark) in plan.remarks { margin.add(line, :question, wording.remark(plan, remark)) }
+  margin.add_shares(plan, absent)
+  for substitute in plan.substitutes {
+    margin.add(substitute.line, :reading, reading(plan, substitute))
+  }
+
+  margin.add_findings(plan, findings, last_line)
+  margin
+}
+
+pub fn Margin.beside(self, line: Line) -> [Note] { @notes.get(line) else [] }
+
+fn Margin.add(edit self, line: Line, tone: Tone, take text: Text) {
+  @notes.get_or_insert(line, []).push(Note { tone, text })
+}
+
+fn Margin.add_shares(edit self, plan: Plan, absent: [PersonId]) {
+  var by_line = Map<Line, Map<Fate, Map<Pot, Fraction>>>()
+  for divided in outcome.divide_gifts(plan, absent) {
+    for (fate, fraction) in divided.shares.fractions() {
+      edit held = by_line.get_or_insert(divided.gift.line, Map()).get_or_insert(fate, Map())
+      held[divided.pot] =
+        fraction.mul(divided.gift.fraction).add(held.get(divided.pot) else Fraction.of(0))
+    }
+  }
+
+  for line, by_fate in by_line { @add_fates(plan, line, by_fate) }
+}
+
+// People who get the same are put in one note.
+fn Margin.add_fates(edit self, plan: Plan, line: Line, by_fate: Map<Fate, Map<Pot, Fraction>>) {
+  var receivers = Map<Text, List<PersonId>>(), losses = List<Text>()
+  for fate, held in by_fate {
+    portions =
+      held.map((pot, fraction) => (pot, fraction)).filter(portion => not portion.1.is_zero())
+    if portions.is_empty() { continue }
+    what = wording.portions(plan, portions)
+    match fate {
+      :person(id) => receivers.get_or_insert(what, []).push(id)
+      :gap(gap) => losses.push("Nobody: {what}. {wording.reason(plan, gap.cause)}")
+    }
+  }
+
+  if receivers.is_empty() and losses.is_empty() {
+    @add(line, :question, "The other gifts leave nothing for this.")
+  }
+
+  for what, ids in receivers {
+    @add(
+      line,
+      :share,
+      "{wording.people(plan, ids)}{if ids.size > 1 { ", each" } else { "" }}: {what}",
+    )
+  }
+
+  for loss in losses { @add(line, :loss, loss) }
+}
+
+fn reading(plan: Plan, substitute: Substitute) -> Text {
+  heirs: List<Text> = substitute.heirs.map(heir => match heir {
+    :person(id) => plan.people[id].text
+    :remainder => "the remainder"
+  })
+
+  "{wording.listed(heirs)} in place of {wording.people(plan, substitute.absent)}"
+}
+
+// A gap that no sentence is responsible for goes where the missing sentence would: at the end.
+fn Margin.add_findings(edit self, plan: Plan, findings: [Finding], last_line: Line) {
+  var counts = Map<Line, Int>()
+  for finding in findings {
+    for line in if finding.gap.lines.is_empty() { [last_line] } else { finding.gap.lines } {
+      counts.increment(line)
+      if counts[line] <= gaps_per_line { @add(line, :gap, wording.finding(plan, finding)) }
+    }
+  }
+
+  for line, count in counts {
+    if count > gaps_per_line {
+      @add(line, :gap, "And {count - gaps_per_line} more, under Gaps.")
+    }
+  }
+}

@@ -1,0 +1,89 @@
+// Puts shares, gaps and remarks into words.
+import ./fraction { Fraction }
+import ./outcome { Cause }
+import ./plan { PersonId, Plan, Pot, Remark }
+import ./quantity { Money }
+import ./survey { Finding }
+
+// Returns "A", "A and B" or "A, B and C".
+pub fn listed(items: [Text]) -> Text {
+  last = items.last() else return ""
+  if items.size == 1 { last } else { "{items[..items.size - 1].join(", ")} and {last}" }
+}
+
+pub fn people(plan: Plan, ids: [PersonId]) -> Text { listed(ids.map(id => plan.people[id].text)) }
+
+// Returns "Ann is absent" or "Ann and Bob are absent".
+pub fn absence(plan: Plan, absent: [PersonId]) -> Text {
+  "{people(plan, absent)} {if absent.size == 1 { "is" } else { "are" }} absent"
+}
+
+pub fn pot_name(plan: Plan, pot: Pot) -> Text {
+  match pot {
+    :property(id) => plan.properties[id].name.text
+    :remainder => "the remainder"
+  }
+}
+
+// Returns a text such as "car; 1/2 each of savings ($500) and boat".
+pub fn portions(plan: Plan, held: [(Pot, Fraction)]) -> Text {
+  held
+    .group_by(((_, fraction)) => fraction)
+    .map((fraction, group) => {
+      things = listed(group.map(((pot, _)) => with_worth(plan, pot, fraction)))
+      if fraction.is_one() {
+        things
+      } else {
+        "{fraction} {if group.size == 1 { "of" } else { "each of" }} {things}"
+      }
+    })
+    .join("; ")
+}
+
+fn with_worth(plan: Plan, pot: Pot, fraction: Fraction) -> Text {
+  if pot is :property(id) and plan.properties[id].worth is some(worth) {
+    return "{pot_name(plan, pot)} ({Money { ..worth, amount: worth.amount.mul(fraction) }})"
+  }
+
+  pot_name(plan, pot)
+}
+
+pub fn finding(plan: Plan, found: Finding) -> Text {
+  headline = match found.gap.cause {
+    :promised_twice(_) | :passed_on_twice(_) => "Promised twice"
+    :not_given | :no_substitute(_) | :circle => "Left to nobody"
+  }
+
+  condition = if found.absent.is_empty() { "" } else { " if {absence(plan, found.absent)}" }
+  lost = portions(plan, found.losses.map(((id, fraction)) => (Pot.property(id), fraction)))
+  "{headline}{condition}: {lost}. {reason(plan, found.gap.cause)}"
+}
+
+pub fn reason(plan: Plan, cause: Cause) -> Text {
+  match cause {
+    :not_given => "No gift of the remainder covers it."
+    :promised_twice(pot) => {
+      total = fraction.total(plan.gifts_from(pot).map(gift => gift.fraction))
+      "The gifts of {pot_name(plan, pot)} come to {total} times the whole."
+    }
+    :no_substitute(id) => "{plan.people[id].text} has no substitute for it."
+    :passed_on_twice(id) => "The substitutes for {plan.people[id].text} overlap."
+    :circle => "The substitutes go in a circle."
+  }
+}
+
+pub fn remark(plan: Plan, said: Remark) -> Text {
+  detail: Text = match said {
+    :unreadable(problem) => problem.hint
+    :unknown_worth(thing, currency) =>
+      "First say what it's worth, as in \"I have {currency}900 in {thing}\"."
+    :second_worth(thing) => "The worth of {thing} is already given."
+    :unknown_thing(thing) => "You don't list or give \"{thing}\". Check the spelling."
+    :not_listed(thing) => "\"{thing}\" isn't among the things you own. Check the spelling."
+    :has_no_share(id, none) => "Nothing is left to {plan.people[id].text}. Check the spelling."
+    :has_no_share(id, some(pot)) =>
+      "No gift of {pot_name(plan, pot)} reaches {plan.people[id].text}."
+  }
+
+  if said.is_refusal() { "Not counted. {detail}" } else { detail }
+}
