@@ -1,6 +1,65 @@
 // The editor's state, and what the user can do to it. There are no ports here.
-import ./page { Page }
+import extra/tui
+import ./margin { Margin }
+import ./page { Layout, Page }
+import ./plan { Plan }
+import ./survey { Finding, Survey }
 
-pub type App { pub page: Page }
+// The state is copied at every key, so whatever is worked out from the text is shared, as a Frozen.
+pub type App {
+  pub readonly page: Page,
+  pub readonly plan: Frozen<Plan>,
+  pub readonly survey: Frozen<Survey>,
+  // These are empty until the survey is done.
+  pub readonly findings: Frozen<List<Finding>> = Frozen.of([]),
+  pub readonly margin: Frozen<Margin> = Frozen.of(Margin.empty()),
+}
 
-pub fn App.new(text: Str) -> App { App { page: Page(text) } }
+// Roughly how many shares are worked out between one key and the next. It's enough to survey an
+// ordinary family at once.
+const shares_per_batch = 20_000
+
+pub fn App.new(text: Str) -> App {
+  plan = Plan.of(text)
+  var app = App { page: Page(text), survey: Frozen.of(Survey(plan)), plan: Frozen.of(plan) }
+  app.try_batch()
+  app.update_margin()
+  app
+}
+
+// Returns false if the event isn't one for editing.
+pub fn App.handle(edit self, event: tui.Event, layout: Layout) -> Bool {
+  before = @page.text()
+  is_handled = @page.handle(event, layout)
+  if @page.text() != before { @reread() }
+  is_handled
+}
+
+pub fn App.scroll_to_cursor(edit self, layout: Layout) { @page.scroll_to_cursor(layout) }
+
+fn App.reread(edit self) {
+  plan = Plan.of(@page.text())
+  if plan != @plan.value {
+    @survey = Frozen.of(Survey(plan))
+    @plan = Frozen.of(plan)
+    @findings = Frozen.of([])
+    @try_batch()
+  }
+
+  @update_margin()
+}
+
+pub fn App.continue_survey(edit self) {
+  @try_batch()
+  if @survey.is_done() { @update_margin() }
+}
+
+fn App.try_batch(edit self) {
+  count = shares_per_batch.ceil_div(@plan.properties.size * (@plan.people.size + 1))
+  @survey.edit_value(survey => survey.advance(@plan, count))
+  if @survey.is_done() { @findings = Frozen.of(@survey.findings()) }
+}
+
+fn App.update_margin(edit self) {
+  @margin = Frozen.of(Margin(@plan, [], @findings, last_line: @page.text().count("\n")))
+}

@@ -22,6 +22,8 @@ pub type Margin { notes: Map<Line, List<Note>> = Map() }
 // More than this many gaps would crowd out the text, so the others are only counted here.
 const gaps_per_line = 3
 
+pub fn Margin.empty() -> Margin { Margin {} }
+
 pub fn Margin.new(plan: Plan, absent: [PersonId], findings: [Finding], last_line: Line) -> Margin {
   var margin = Margin {}
   for (line, remark) in plan.remarks { margin.add(line, :question, wording.remark(plan, remark)) }

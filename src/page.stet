@@ -1,6 +1,8 @@
-// The text being edited, wrapped into rows, and scrolled so that its cursor is in view.
+// The text being edited, wrapped into rows beside its margin, and scrolled so that its cursor is in
+// view.
 import unicode
 import extra/tui { Editor, Frame, Run, Style }
+import ./margin { Margin }
 import ./plan { Line }
 
 // A line, and one of the rows that it takes up on the screen.
@@ -23,15 +25,27 @@ pub fn Page.text(self) -> Text { @editor.text() }
 
 // How the text's lines fall on a screen of a certain size. Only lines that are asked for are
 // wrapped.
-pub type Layout { lines: List<Text>, gutter: Size, text_width: Size, height: Size }
+pub type Layout {
+  lines: List<Text>,
+  gutter: Size,
+  text_width: Size,
+  margin: Frozen<Margin>,
+  note_width: Size,
+  height: Size,
+}
 
-pub fn Page.layout(self, columns: Size, height: Size) -> Layout {
+// The rule between the text and the margin, a note's mark, and a space after each.
+const margin_indent = 4
+
+pub fn Page.layout(self, margin: Frozen<Margin>, columns: Size, height: Size) -> Layout {
   // A tab is drawn as a space, which has the same size in bytes.
   lines = @text().replace("\t", " ").split('\n').map(line => copy line)
   gutter = max("{lines.size}".size, 2) + 1
 
   // One column is kept for a cursor at the end of a row.
-  Layout { lines, gutter, text_width: max(columns - gutter - 1, 1), height }
+  room = columns - gutter - 1 - margin_indent
+  text_width = max(room / 2, 1)
+  Layout { lines, gutter, text_width, margin, note_width: max(room - text_width, 1), height }
 }
 
 // Returns at least one row. Joined together, the rows are the text.
@@ -42,7 +56,20 @@ fn wrap(text: Str, width: Size) -> List<Text> {
 
 fn Layout.text_rows(self, line: Line) -> List<Text> { wrap(@lines[line], @text_width) }
 
-fn Layout.row_count(self, line: Line) -> Size { @text_rows(line).size }
+fn Layout.note_rows(self, line: Line) -> List<Run> {
+  var rows = List<Run>()
+  for note in @margin.beside(line) {
+    for at, text in wrap(note.text, @note_width) {
+      mark = if at == 0 { note.tone.mark } else { " " }
+      rows.push(Run { text: "{mark} {text}", style: note.tone.style })
+    }
+  }
+
+  rows
+}
+
+// A line takes up as many rows as its text or its notes need.
+fn Layout.row_count(self, line: Line) -> Size { max(@text_rows(line).size, @note_rows(line).size) }
 
 // Returns the position that's `rows` below this one, or the first or last if there's none so far.
 fn Layout.step(self, from: Position, rows: Int) -> Position {
@@ -141,7 +168,14 @@ fn rows_moved_by(event: tui.Event, height: Size) -> Int? {
 fn Page.move_by(edit self, rows: Int, layout: Layout) {
   (position, column) = @cursor(layout)
   goal = @goal_column else column
-  @editor.set_cursor(layout.offset_at(layout.step(position, rows), goal))
+  var target = layout.step(position, rows)
+
+  // Going down, the cursor skips the rows that have only notes.
+  if rows > 0 and target.1 >= layout.text_rows(target.0).size and target.0 < layout.lines.size - 1 {
+    target = (target.0 + 1, 0)
+  }
+
+  @editor.set_cursor(layout.offset_at(target, goal))
   @goal_column = goal
 }
 
@@ -157,6 +191,9 @@ pub fn Page.scroll_to_cursor(edit self, layout: Layout) {
 
 pub fn Page.draw(self, edit frame: Frame, layout: Layout, has_focus: Bool) {
   ((cursor_line, cursor_row), cursor_column) = @cursor(layout)
+  rule = layout.gutter + layout.text_width + 1
+  for row in 0..layout.height { frame.put(rule, row, "│", Style { dim: true }) }
+
   var y = -@top.1
   for line in @top.0..layout.lines.size {
     if y >= layout.height { break }
@@ -166,6 +203,7 @@ pub fn Page.draw(self, edit frame: Frame, layout: Layout, has_focus: Bool) {
       frame.put_row(layout.gutter, y + row, [Run { text }])
     }
 
+    for row, note in layout.note_rows(line) { frame.put_row(rule + 2, y + row, [note]) }
     if has_focus and line == cursor_line {
       frame.cursor = (layout.gutter + cursor_column, y + cursor_row)
     }

@@ -1,19 +1,23 @@
 fn key(pressed: tui.Key) -> tui.Event { :key(pressed, :plain) }
 
 // Draws the page after these events, with | at the cursor.
-fn drawn(text: Str, events: [tui.Event], columns: Size = 14, rows: Size = 4) -> List<Text> {
+fn drawn(text: Str, events: [tui.Event], columns: Size = 28, rows: Size = 4) -> List<Text> {
+  margin = Frozen.of(Margin.empty())
   var page = Page(text)
   for event in events {
-    _ = page.handle(event, page.layout(columns, rows))
-    page.scroll_to_cursor(page.layout(columns, rows))
+    _ = page.handle(event, page.layout(margin, columns, rows))
+    page.scroll_to_cursor(page.layout(margin, columns, rows))
   }
 
   var frame = Frame.new((columns, rows))
-  page.draw(edit frame, page.layout(columns, rows), true)
+  page.draw(edit frame, page.layout(margin, columns, rows), true)
   (x, y) = frame.cursor else panic("it has the focus")
   expect 0 <= y < rows
   frame.put(x, y, "|", Style {})
-  frame.text().lines().map(line => copy line.trim_end()).filter(line => not line.is_empty())
+  frame.text()
+    .lines()
+    .map(line => copy line.trim_end().trim_suffix("│").trim_end())
+    .filter(line => not line.is_empty())
 }
 
 test "a long line wraps between words, and Down moves by rows" {

@@ -7,13 +7,14 @@ pub fn show(edit app: App) {
   text_area(edit app)
   if ui.is_pressed(:char('q'), mods: :ctrl, help: "quit") { ui.quit() }
   ui.key_help()
+  if not app.survey.is_done() and ui.every("survey", 1ms) { app.continue_survey() }
 }
 
 fn text_area(edit app: App) {
   ui.control("text", width: :fill, height: :fill, has_focus => ui.with_size((columns, rows) => {
-    ui.on_event(event => app.page.handle(event, app.page.layout(columns, rows)))
-    layout = app.page.layout(columns, rows)
-    app.page.scroll_to_cursor(layout)
+    ui.on_event(event => app.handle(event, app.page.layout(app.margin, columns, rows)))
+    layout = app.page.layout(app.margin, columns, rows)
+    app.scroll_to_cursor(layout)
     ui.canvas((edit frame) => app.page.draw(edit frame, layout, has_focus))
   }))
 }

@@ -26,3 +26,36 @@ test "Ctrl-Q quits" {
   _ = desk.press("\x11")
   expect desk.session.has_quit()
 }
+
+// Returns the row of the screen that has this text.
+fn row_with(screen: Str, text: Str) -> Text {
+  screen.lines().first_where(row => row.contains(text)) else ""
+}
+
+test "the margin follows the text as it's typed" {
+  var desk = Desk("")
+  expect row_with(desk.press("I leave my car"), "I leave").contains("? Not counted.")
+  expect row_with(desk.press(" to Ann"), "I leave").contains("→ Ann: car")
+  expect row_with(desk.press(" and Bob."), "I leave").contains("→ Ann and Bob, each: 1/2 of car")
+  expect row_with(desk.press("\rI leave my car to Cy."), "Ann and Bob.")
+    .contains("! Promised twice: car.")
+}
+
+test "Up and Down skip the rows that have only notes" {
+  var desk = Desk("I leave my car to Ann and Bob.\n# two")
+  _ = desk.press("\x1b[B")
+  expect desk.app.page.cursor_line() == 1
+  _ = desk.press("\x1b[A")
+  expect desk.app.page.cursor_line() == 0
+}
+
+test "a long survey goes on between keys" {
+  var desk = Desk("I leave everything to {List.filled_by(40, at => "P{at}").join(" and ")}.")
+  expect not desk.app.survey.is_done()
+  while not desk.app.survey.is_done() {
+    desk.session.advance(1ms)
+    _ = desk.press("")
+  }
+
+  expect desk.press("").contains("And 37 more")
+}
