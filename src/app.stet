@@ -2,17 +2,22 @@
 import extra/tui
 import ./margin { Margin }
 import ./page { Layout, Page }
-import ./plan { Plan }
+import ./plan { PersonId, Plan }
+import ./roster { Roster }
 import ./survey { Finding, Survey }
 
 // The state is copied at every key, so whatever is worked out from the text is shared, as a Frozen.
 pub type App {
   pub readonly page: Page,
+  // The keys of the names that are marked absent. Ids would change as the text is edited.
+  marked: Set<Text> = Set(),
   pub readonly plan: Frozen<Plan>,
   pub readonly survey: Frozen<Survey>,
   // These are empty until the survey is done.
   pub readonly findings: Frozen<List<Finding>> = Frozen.of([]),
   pub readonly margin: Frozen<Margin> = Frozen.of(Margin.empty()),
+  pub readonly roster: Frozen<Roster> = Frozen.of(Roster {}),
+  pub selected_person: Size = 0,
 }
 
 // Roughly how many shares are worked out between one key and the next. It's enough to survey an
@@ -23,7 +28,7 @@ pub fn App.new(text: Str) -> App {
   plan = Plan.of(text)
   var app = App { page: Page(text), survey: Frozen.of(Survey(plan)), plan: Frozen.of(plan) }
   app.try_batch()
-  app.update_margin()
+  app.update_shares()
   app
 }
 
@@ -46,12 +51,12 @@ fn App.reread(edit self) {
     @try_batch()
   }
 
-  @update_margin()
+  @update_shares()
 }
 
 pub fn App.continue_survey(edit self) {
   @try_batch()
-  if @survey.is_done() { @update_margin() }
+  if @survey.is_done() { @update_shares() }
 }
 
 fn App.try_batch(edit self) {
@@ -60,6 +65,23 @@ fn App.try_batch(edit self) {
   if @survey.is_done() { @findings = Frozen.of(@survey.findings()) }
 }
 
-fn App.update_margin(edit self) {
-  @margin = Frozen.of(Margin(@plan, [], @findings, last_line: @page.text().count("\n")))
+pub fn App.absent(self) -> List<PersonId> {
+  @plan.person_ids().filter(id => @marked.has(@plan.people[id].key))
+}
+
+pub fn App.set_absent(edit self, absent: [PersonId]) {
+  @marked = Set.of(absent.map(id => copy @plan.people[id].key))
+  @update_shares()
+}
+
+pub fn App.toggle_selected_person(edit self) {
+  entry = @roster.entries.get(@selected_person) else return
+  others = @absent().filter(id => id != entry.person)
+  @set_absent(if entry.is_absent { others } else { others + [entry.person] })
+}
+
+fn App.update_shares(edit self) {
+  absent = @absent()
+  @roster = Frozen.of(Roster(@plan, absent))
+  @margin = Frozen.of(Margin(@plan, absent, @findings, last_line: @page.text().count("\n")))
 }

@@ -59,3 +59,30 @@ test "a long survey goes on between keys" {
 
   expect desk.press("").contains("And 37 more")
 }
+
+const car_wishes = """
+  I leave everything to Ann and Bob.
+  If Ann dies first, her share goes to Cy.
+  """
+
+test "marking people absent changes the shares, and not the text" {
+  var desk = Desk(car_wishes)
+  expect row_with(desk.press(""), "[ ] Cy").contains("nothing")
+
+  without_ann = desk.press("\t ")
+  expect without_ann.contains("Who gets what if Ann is absent") and without_ann.contains("[x] Ann")
+  expect row_with(without_ann, "[ ] Cy").contains("1/2 of anything else")
+  expect row_with(without_ann, "I leave").contains("→ Cy and Bob, each: 1/2 of anything else")
+
+  expect desk.press("\x1b[B ").contains("✗  Nobody  1/2 of anything else")
+  expect not desk.press(" ").contains("Nobody")
+  expect not desk.press("c").contains("[x]")
+  expect desk.app.page.text() == car_wishes
+}
+
+test "a mark stays with its person as the text changes" {
+  var desk = Desk(car_wishes)
+  _ = desk.press("\t \x1b")
+  screen = desk.press("\rI leave my hat to Di.\r")
+  expect screen.contains("[ ] Di") and screen.contains("[x] Ann")
+}
