@@ -6,6 +6,8 @@ import ./plan { PersonId, Plan }
 import ./roster { Roster }
 import ./survey { Finding, Survey }
 
+pub type Panel = people | gaps
+
 // The state is copied at every key, so whatever is worked out from the text is shared, as a Frozen.
 pub type App {
   pub readonly page: Page,
@@ -17,7 +19,9 @@ pub type App {
   pub readonly findings: Frozen<List<Finding>> = Frozen.of([]),
   pub readonly margin: Frozen<Margin> = Frozen.of(Margin.empty()),
   pub readonly roster: Frozen<Roster> = Frozen.of(Roster {}),
+  pub panel: Panel = :people,
   pub selected_person: Size = 0,
+  pub selected_finding: Size = 0,
 }
 
 // Roughly how many shares are worked out between one key and the next. It's enough to survey an
@@ -80,8 +84,15 @@ pub fn App.toggle_selected_person(edit self) {
   @set_absent(if entry.is_absent { others } else { others + [entry.person] })
 }
 
+// Marks the people absent who cause the selected gap, and goes to its last sentence.
+pub fn App.try_selected_finding(edit self) {
+  finding = copy (@findings.get(@selected_finding) else return)
+  @set_absent(finding.absent)
+  @page.go_to(finding.gap.lines.last() else @page.last_line())
+}
+
 fn App.update_shares(edit self) {
   absent = @absent()
   @roster = Frozen.of(Roster(@plan, absent))
-  @margin = Frozen.of(Margin(@plan, absent, @findings, last_line: @page.text().count("\n")))
+  @margin = Frozen.of(Margin(@plan, absent, @findings, @page.last_line()))
 }

@@ -23,6 +23,14 @@ pub fn Page.new(text: Str) -> Page {
 
 pub fn Page.text(self) -> Text { @editor.text() }
 
+pub fn Page.last_line(self) -> Line { @text().count("\n") }
+
+// Puts the cursor at the start of a line.
+pub fn Page.go_to(edit self, line: Line) {
+  @editor.set_cursor(@text().split('\n').list()[..line].sum(text => text.size + 1))
+  @goal_column = none
+}
+
 // How the text's lines fall on a screen of a certain size. Only lines that are asked for are
 // wrapped.
 pub type Layout {

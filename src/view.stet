@@ -8,16 +8,33 @@ import ./wording
 // This runs several times for each key or timer.
 pub fn show(edit app: App) {
   text_area(edit app)
-  people_panel(edit app)
-  if ui.has_focus("text") {
-    if ui.is_pressed(:tab, help: "people") { ui.focus("list") }
-  } else if ui.is_pressed(:escape, help: "text") {
-    ui.focus("text")
+  match app.panel {
+    :people => people_panel(edit app)
+    :gaps => gaps_panel(edit app)
   }
 
+  status_line(app)
+  focus_keys(edit app)
   if ui.is_pressed(:char('q'), mods: :ctrl, help: "quit") { ui.quit() }
   ui.key_help()
   if not app.survey.is_done() and ui.every("survey", 1ms) { app.continue_survey() }
+}
+
+// Tab goes from the text to the people, to the gaps and back. The two panels take turns in one
+// place, and their lists have one name, so the focus stays there when they change.
+fn focus_keys(edit app: App) {
+  if ui.has_focus("text") {
+    app.panel = :people
+    if ui.is_pressed(:tab, help: "people") { ui.focus("list") }
+    return
+  }
+
+  match app.panel {
+    :people => if ui.is_pressed(:tab, help: "gaps") { app.panel = :gaps }
+    :gaps => if ui.is_pressed(:tab) { ui.focus("text") }
+  }
+
+  if ui.is_pressed(:escape, help: "text") { ui.focus("text") }
 }
 
 fn text_area(edit app: App) {
@@ -69,5 +86,49 @@ fn share_row(mark: Str, name: Str, name_width: Size, gets: Str, style: Style) {
     ui.label(mark, style: style)
     ui.label(name, style: Style { ..style, bold: true }, width: :fixed(name_width + 1))
     ui.text(gets, style: style, width: :fill)
+  })
+}
+
+fn gaps_panel(edit app: App) {
+  ui.panel("Gaps", height: panel_height, () => {
+    app.selected_finding = ui.list("list", app.findings.size, app.selected_finding, at => {
+      finding = app.findings[at]
+      ui.text(
+        "{Tone.gap.mark} {wording.finding(app.plan, finding)} ({wording.lines(finding.gap.lines)})"
+      )
+    })
+
+    if ui.is_pressed(:enter, help: "try it") {
+      app.try_selected_finding()
+      ui.focus("text")
+    }
+  })
+}
+
+fn status_line(app: App) {
+  uncounted = app.plan.remarks.filter(((_, remark)) => remark.is_refusal()).map(((line, _)) => line)
+  total = app.survey.circumstances.size
+  (summary, style) = if not app.survey.is_done() {
+    (
+      "Trying absences: {app.survey.tried.with_commas()} of {total.with_commas()}…",
+      Tone.reading.style,
+    )
+  } else if not app.findings.is_empty() {
+    (
+      "{app.findings.size.with_noun("gap", "gaps")} found, trying each absence and each pair.",
+      Tone.gap.style,
+    )
+  } else if not uncounted.is_empty() {
+    ("No gaps in the other sentences.", Tone.question.style)
+  } else {
+    ("No gaps, whichever one or two people are absent.", Tone.share.style)
+  }
+
+  ui.row(gap: 1, padding: (1, 0), () => {
+    if not uncounted.is_empty() {
+      ui.label("Not counted: {wording.lines(uncounted.sorted())}.", style: Tone.question.style)
+    }
+
+    ui.label(summary, style: style)
   })
 }

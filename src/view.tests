@@ -51,7 +51,7 @@ test "Up and Down skip the rows that have only notes" {
 
 test "a long survey goes on between keys" {
   var desk = Desk("I leave everything to {List.filled_by(40, at => "P{at}").join(" and ")}.")
-  expect not desk.app.survey.is_done()
+  expect desk.press("").contains("Trying absences")
   while not desk.app.survey.is_done() {
     desk.session.advance(1ms)
     _ = desk.press("")
@@ -85,4 +85,28 @@ test "a mark stays with its person as the text changes" {
   _ = desk.press("\t \x1b")
   screen = desk.press("\rI leave my hat to Di.\r")
   expect screen.contains("[ ] Di") and screen.contains("[x] Ann")
+}
+
+test "a gap can be tried from the list" {
+  var desk = Desk(car_wishes, (120, 30))
+  expect desk.press("").contains("2 gaps found")
+  expect row_with(desk.press("\t\t"), "(lines 1 and 2)").contains("if Ann and Cy are absent")
+
+  screen = desk.press("\x1b[B\r")
+  expect screen.contains("Who gets what if Ann and Cy are absent") and screen.contains("Nobody")
+  expect desk.app.page.cursor_line() == 1 and desk.session.focused_name() == "text"
+}
+
+test "Tab goes round, even when the lists are empty" {
+  var desk = Desk("")
+  expect desk.press("\t\t").contains("Gaps")
+  expect desk.press("\t# back").contains("# back")
+}
+
+test "there's no all-clear while a sentence isn't counted" {
+  var desk = Desk("{car_wishes.replace(" and Bob", "")}\nIf Cy dies first, his share goes to Di.")
+  expect desk.press("").contains("No gaps, whichever")
+  screen = desk.press("Perhaps ")
+  expect screen.contains("Not counted: line 1.") and not screen.contains("No gaps, whichever")
+  expect desk.press("\r").contains("Not counted: line 1. No gaps in the other sentences.")
 }

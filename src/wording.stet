@@ -1,7 +1,7 @@
 // Puts shares, gaps and remarks into words.
 import ./fraction { Fraction }
 import ./outcome { Cause }
-import ./plan { PersonId, Plan, Pot, Remark }
+import ./plan { Line, PersonId, Plan, Pot, Remark }
 import ./quantity { Money }
 import ./survey { Finding }
 
@@ -9,6 +9,12 @@ import ./survey { Finding }
 pub fn listed(items: [Text]) -> Text {
   last = items.last() else return ""
   if items.size == 1 { last } else { "{items[..items.size - 1].join(", ")} and {last}" }
+}
+
+// People count lines from 1.
+pub fn lines(numbers: [Line]) -> Text {
+  if numbers.is_empty() { return "no line" }
+  "{if numbers.size == 1 { "line" } else { "lines" }} {listed(numbers.map(line => "{line + 1}"))}"
 }
 
 pub fn people(plan: Plan, ids: [PersonId]) -> Text { listed(ids.map(id => plan.people[id].text)) }
