@@ -20,6 +20,7 @@ pub type App {
   pub readonly margin: Frozen<Margin> = Frozen.of(Margin.empty()),
   pub readonly roster: Frozen<Roster> = Frozen.of(Roster {}),
   pub panel: Panel = :people,
+  pub shows_help: Bool = false,
   pub selected_person: Size = 0,
   pub selected_finding: Size = 0,
 }

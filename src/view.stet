@@ -2,6 +2,7 @@
 import extra/term_ui as ui
 import extra/tui { Style }
 import ./app { App }
+import ./help
 import ./margin { Tone }
 import ./wording
 
@@ -15,8 +16,10 @@ pub fn show(edit app: App) {
 
   status_line(app)
   focus_keys(edit app)
+  if ui.is_pressed(:function(1), help: "patterns") { app.shows_help = true }
   if ui.is_pressed(:char('q'), mods: :ctrl, help: "quit") { ui.quit() }
   ui.key_help()
+  if app.shows_help { help.dialog(edit app.shows_help) }
   if not app.survey.is_done() and ui.every("survey", 1ms) { app.continue_survey() }
 }
 
@@ -56,6 +59,7 @@ fn people_panel(edit app: App) {
     (app.plan.people.map(name => tui.display_width(name.text)).max() else 0).clamp(6, widest_name)
 
   ui.panel("Who gets what{supposing}", height: panel_height, () => {
+    if app.roster.entries.is_empty() { help.introduction() }
     app.selected_person = ui.list("list", app.roster.entries.size, app.selected_person, at => {
       entry = app.roster.entries[at]
       name = app.plan.people[entry.person].text

@@ -110,3 +110,11 @@ test "there's no all-clear while a sentence isn't counted" {
   expect screen.contains("Not counted: line 1.") and not screen.contains("No gaps, whichever")
   expect desk.press("\r").contains("Not counted: line 1. No gaps in the other sentences.")
 }
+
+test "a blank page shows how to begin, and F1 shows every pattern" {
+  var desk = Desk("", (80, 24))
+  expect desk.press("").contains("I leave my photo archive to Ann.")
+  patterns = desk.press("\x1bOP")
+  expect patterns.contains("What you own") and patterns.contains("# Ask the lawyer")
+  expect not desk.press("\x1b").contains("What you own")
+}
