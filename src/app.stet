@@ -45,6 +45,14 @@ pub fn App.handle(edit self, event: tui.Event, layout: Layout) -> Bool {
   is_handled
 }
 
+pub fn App.undo(edit self) {
+  if @page.undo() { @reread() }
+}
+
+pub fn App.redo(edit self) {
+  if @page.redo() { @reread() }
+}
+
 pub fn App.scroll_to_cursor(edit self, layout: Layout) { @page.scroll_to_cursor(layout) }
 
 fn App.reread(edit self) {

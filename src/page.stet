@@ -148,8 +148,6 @@ pub fn Page.handle(edit self, event: tui.Event, layout: Layout) -> Bool {
     }
     :key(:home, :ctrl) => @editor.set_cursor(0)
     :key(:end, :ctrl) => @editor.set_cursor(@text().size)
-    :key(:char('z'), :ctrl) => _ = @editor.undo()
-    :key(:char('r'), :ctrl) => _ = @editor.redo()
     :mouse(mouse) if mouse.act is :press(:left) => {
       @editor.set_cursor(
         layout.offset_at(layout.step(@top, mouse.row), mouse.column - layout.gutter)
@@ -160,6 +158,10 @@ pub fn Page.handle(edit self, event: tui.Event, layout: Layout) -> Bool {
 
   true
 }
+
+// These return false if there's nothing to undo or redo.
+pub fn Page.undo(edit self) -> Bool { @editor.undo() }
+pub fn Page.redo(edit self) -> Bool { @editor.redo() }
 
 fn rows_moved_by(event: tui.Event, height: Size) -> Int? {
   match event {

@@ -30,12 +30,8 @@ test "the cursor keeps its column past a short line" {
     == [" 1 abcd", " 2", " 3 efgh|"]
 }
 
-test "Enter splits a line, and can be undone and redone" {
-  split = [key(:right), key(:enter)]
-  undo = tui.Event.key(:char('z'), :ctrl)
-  expect drawn("abc", split) == [" 1 a", " 2 |c"]
-  expect drawn("abc", split + [undo]) == [" 1 a|c"]
-  expect drawn("abc", split + [undo, :key(:char('r'), :ctrl)]) == [" 1 a", " 2 |c"]
+test "Enter splits a line" {
+  expect drawn("abc", [key(:right), key(:enter)]) == [" 1 a", " 2 |c"]
 }
 
 test "the page scrolls to the cursor" {

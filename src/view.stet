@@ -8,14 +8,21 @@ import ./wording
 
 // This runs several times for each key or timer.
 pub fn show(edit app: App) {
-  text_area(edit app)
-  match app.panel {
-    :people => people_panel(edit app)
-    :gaps => gaps_panel(edit app)
-  }
+  ui.with_size((_, rows) => {
+    text_area(edit app)
+    match app.panel {
+      :people => people_panel(edit app, panel_height(app.roster.entries.size, rows))
+      :gaps => gaps_panel(edit app, panel_height(app.findings.size, rows))
+    }
+  })
 
   status_line(app)
   focus_keys(edit app)
+  if ui.is_pressed(:char('z'), mods: :ctrl, help: if ui.has_focus("text") { "undo" } else { "" }) {
+    app.undo()
+  }
+
+  if ui.is_pressed(:char('r'), mods: :ctrl) { app.redo() }
   if ui.is_pressed(:function(1), help: "patterns") { app.shows_help = true }
   if ui.is_pressed(:char('q'), mods: :ctrl, help: "quit") { ui.quit() }
   ui.key_help()
@@ -49,16 +56,20 @@ fn text_area(edit app: App) {
   }))
 }
 
-const panel_height = ui.Length.percent(36)
+// A panel has room for two rows of each item, unless that would crowd out the text.
+fn panel_height(items: Size, rows: Size) -> ui.Length {
+  :fixed(min(2 * max(items, 2) + 3, rows * 3 / 7))
+}
+
 const widest_name = 24
 
-fn people_panel(edit app: App) {
+fn people_panel(edit app: App, height: ui.Length) {
   absent = app.absent()
   supposing = if absent.is_empty() { "" } else { " if {wording.absence(app.plan, absent)}" }
   name_width =
     (app.plan.people.map(name => tui.display_width(name.text)).max() else 0).clamp(6, widest_name)
 
-  ui.panel("Who gets what{supposing}", height: panel_height, () => {
+  ui.panel("Who gets what{supposing}", height: height, () => {
     if app.roster.entries.is_empty() { help.introduction() }
     app.selected_person = ui.list("list", app.roster.entries.size, app.selected_person, at => {
       entry = app.roster.entries[at]
@@ -80,8 +91,8 @@ fn people_panel(edit app: App) {
       share_row(" {Tone.loss.mark} ", "Nobody", name_width, lost, Tone.loss.style)
     }
 
-    if ui.is_pressed(:char(' '), help: "mark absent") { app.toggle_selected_person() }
-    if ui.is_pressed(:char('c'), help: "clear marks") { app.set_absent([]) }
+    if ui.is_pressed(:char(' '), help: "absent") { app.toggle_selected_person() }
+    if ui.is_pressed(:char('c'), help: "clear") { app.set_absent([]) }
   })
 }
 
@@ -93,8 +104,8 @@ fn share_row(mark: Str, name: Str, name_width: Size, gets: Str, style: Style) {
   })
 }
 
-fn gaps_panel(edit app: App) {
-  ui.panel("Gaps", height: panel_height, () => {
+fn gaps_panel(edit app: App, height: ui.Length) {
+  ui.panel("Gaps", height: height, () => {
     app.selected_finding = ui.list("list", app.findings.size, app.selected_finding, at => {
       finding = app.findings[at]
       ui.text(

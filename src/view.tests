@@ -118,3 +118,14 @@ test "a blank page shows how to begin, and F1 shows every pattern" {
   expect patterns.contains("What you own") and patterns.contains("# Ask the lawyer")
   expect not desk.press("\x1b").contains("What you own")
 }
+
+test "an edit can be undone and redone, wherever the focus is" {
+  var desk = Desk("I leave my car to Ann.")
+  expect desk.press("\x05\x7f\rx").contains("→ Ann: car")
+  expect desk.app.page.text() == "I leave my car to Ann\nx"
+
+  _ = desk.press(each("", "\t"))
+  _ = desk.press("\x1a\x1a")
+  expect desk.app.page.text() == "I leave my car to Ann"
+  expect not desk.press("\x12\x12").contains("No gaps") and desk.app.page.text().ends_with("Ann\nx")
+}
