@@ -129,3 +129,46 @@ test "an edit can be undone and redone, wherever the focus is" {
   expect desk.app.page.text() == "I leave my car to Ann"
   expect not desk.press("\x12\x12").contains("No gaps") and desk.app.page.text().ends_with("Ann\nx")
 }
+
+const sample = embed "../examples/wishes.txt"
+
+const some_keys: [Str] = [
+  "\t",
+  "\t",
+  " ",
+  " ",
+  "c",
+  "\r",
+  "\x1b",
+  "\x1b[A",
+  "\x1b[B",
+  "\x1b[B",
+  "\x1b[6~",
+  "\x1b[1;5F",
+  "\x05",
+  "\x0b",
+  "\x15",
+  "\x17",
+  "\x7f",
+  "\x1b[3~",
+  "\x1a",
+  "\x12",
+  "\x1bOP",
+  "I leave half of it to Zoë.\r",
+]
+
+type Choices = List<u8> where it.size <= 30
+
+test "whatever is pressed, what's shown is for the text as it stands" (
+  choices: Choices,
+  columns: u8,
+  rows: u8,
+) {
+  var desk = Desk(sample.utf8() else panic("it's text"), (Int(columns % 100), Int(rows % 40)))
+  for choice in choices { _ = desk.press(some_keys[choice % some_keys.size]) }
+
+  var fresh = App(desk.app.page.text())
+  fresh.set_absent(desk.app.absent())
+  expect desk.app.plan == fresh.plan and desk.app.findings == fresh.findings
+  expect desk.app.roster == fresh.roster and desk.app.margin == fresh.margin
+}
