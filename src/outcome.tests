@@ -148,12 +148,7 @@ fn amounts(plan: Plan, division: Shares<Fate>) -> Map<Text, Int> {
   found
 }
 
-test "shares agree with the model, whoever is absent" (seed: u64, marks: [Bool; 5]) {
-  wishes = model.random_wishes(seed)
-  plan = Plan.of(wishes.text())
-  expect not plan.remarks.any(((_, remark)) => remark.is_refusal())
-
-  absent = plan.person_ids().filter(id => marks[Int(id)])
+fn compare_with_model(wishes: model.Wishes, plan: Plan, absent: [PersonId]) {
   for at, division in divide(plan, absent) {
     found = amounts(plan, division)
     expected = wishes.who_gets(model.things[at], absent.map(id => plan.people[id].text))
@@ -165,5 +160,14 @@ test "shares agree with the model, whoever is absent" (seed: u64, marks: [Bool; 
       expect if not expected.has("nobody") { found == expected }
       expect found.all((name, amount) => name == "nobody" or amount <= expected[name])
     }
+  }
+}
+
+test "shares agree with the model, whoever is absent" (seed: u64) {
+  wishes = model.random_wishes(seed)
+  plan = Plan.of(wishes.text())
+  expect not plan.remarks.any(((_, remark)) => remark.is_refusal())
+  for marks in 0..(1 << plan.people.size) {
+    compare_with_model(wishes, plan, plan.person_ids().filter(id => (marks >> Int(id)) % 2 == 1))
   }
 }
