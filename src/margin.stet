@@ -27,6 +27,7 @@ pub fn Margin.empty() -> Margin { Margin {} }
 pub fn Margin.new(plan: Plan, absent: [PersonId], findings: [Finding], last_line: Line) -> Margin {
   var margin = Margin {}
   for (line, remark) in plan.remarks { margin.add(line, :question, wording.remark(plan, remark)) }
+  margin.add_possessions(plan)
   margin.add_shares(plan, absent)
   for substitute in plan.substitutes {
     margin.add(substitute.line, :reading, reading(plan, substitute))
@@ -40,6 +41,13 @@ pub fn Margin.beside(self, line: Line) -> [Note] { @notes.get(line) else [] }
 
 fn Margin.add(edit self, line: Line, tone: Tone, take text: Text) {
   @notes.get_or_insert(line, []).push(Note { tone, text })
+}
+
+fn Margin.add_possessions(edit self, plan: Plan) {
+  for listed_at, properties in plan.properties.group_by(property => property.listed_at) {
+    line = listed_at else continue
+    @add(line, :reading, properties.map(property => property.name.text).join("; "))
+  }
 }
 
 fn Margin.add_shares(edit self, plan: Plan, absent: [PersonId]) {

@@ -56,3 +56,7 @@ test "a sentence that does nothing says so" {
   expect notes(["I leave the rest of my car to Bob.", "I leave my car to Ann."])
     == ["? The other gifts leave nothing for this."]
 }
+
+test "a list of property shows how it was read" {
+  expect notes(["I own my photo and video archive."])[0] == "· photo; video archive"
+}

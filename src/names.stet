@@ -31,6 +31,12 @@ const suffixes: [Str] = ["inc", "inc.", "jr", "jr.", "llc", "ltd", "ltd.", "sr",
 
 const determiners: [Str] = ["my", "our", "the"]
 
+// What begins with one of these, as "a dog" or "no children" does, isn't one particular thing.
+const vague_starts: [Str] = [
+  "a", "an", "any", "her", "his", "it", "its", "most", "no", "that", "their", "them", "this",
+  "one", "two", "three", "four", "five", "six", "seven", "eight", "nine", "ten",
+]
+
 // A person's or an organization's name has capitals.
 pub fn person(words: [Word]) -> Name? {
   if words is [only] and only.is_quoted { return Name(only.text) }
@@ -43,7 +49,12 @@ pub fn person(words: [Word]) -> Name? {
 
 // A thing's name leaves out the "my" or "the" that it may begin with.
 pub fn thing(words: [Word]) -> Name? {
-  own_words = if (try words.first()).is_one_of(determiners) { words[1..] } else { words }
+  first = try words.first()
+  if first.is_one_of(vague_starts) or not first.is_quoted and first.text[0].is_digit() {
+    return none
+  }
+
+  own_words = if first.is_one_of(determiners) { words[1..] } else { words }
   if own_words is [only] and only.is_quoted { return Name(only.text) }
   is_name = not own_words.is_empty()
     and own_words.all(word => is_plain(word) and not word.is_one_of(determiners))

@@ -27,6 +27,10 @@ test person_named {
 fn thing_named(text: Str) -> Text { thing(words_of(text))?.text else "refused" }
 
 test thing_named {
+  "my 1967 guitar"              => "1967 guitar"
+  "500 dollars"                 => "refused"
+  "no children"                 => "refused"
+  "it"                          => "refused"
   "my photo archive"            => "photo archive"
   "example.com"                 => "example.com"
   `my "letters to and from Al"` => "letters to and from Al"

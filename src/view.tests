@@ -154,7 +154,7 @@ const some_keys: [Str] = [
   "\x1a",
   "\x12",
   "\x1bOP",
-  "I leave half of it to Zoë.\r",
+  "I leave half of my hat to Zoë.\r",
 ]
 
 type Choices = List<u8> where it.size <= 30
