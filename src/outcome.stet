@@ -64,11 +64,19 @@ pub fn divide(plan: Plan, absent: [PersonId]) -> List<Shares<Fate>> {
 
 pub data DividedGift { pot: Pot, gift: Gift, shares: Shares<Fate> }
 
+pub spec fn goes_as_written(plan: Plan, absent: [PersonId], divided: DividedGift) -> Bool {
+  every person: PersonId {
+    if divided.shares.has(:person(person)) { may_inherit(plan, absent, divided.pot, person) }
+  }
+}
+
 // Returns how each gift is divided. Those from a pot that's promised twice don't take effect, and
 // are left out.
 pub fn divide_gifts(plan: Plan, absent: [PersonId]) -> List<DividedGift> {
+  claim every divided in result { goes_as_written(plan, absent, divided) }
+
   remainder = divide_remainder(plan, absent)
-  var divided = List<DividedGift>()
+  var all = List<DividedGift>()
   for pot in plan.pots() {
     gifts = plan.gifts_from(pot)
     if by_sentence(gifts.map(gift => gift.fraction)) is none { continue }
@@ -80,11 +88,11 @@ pub fn divide_gifts(plan: Plan, absent: [PersonId]) -> List<DividedGift> {
     }
 
     for gift in gifts {
-      divided.push(DividedGift { pot, gift, shares: setting.follow_gift(gift) })
+      all.push(DividedGift { pot, gift, shares: setting.follow_gift(gift) })
     }
   }
 
-  divided
+  all
 }
 
 fn divide_remainder(plan: Plan, absent: [PersonId]) -> Shares<Fate> {
@@ -148,7 +156,13 @@ fn Setting.follow_share(self, recipient: PersonId, line: Line) -> Shares<Fate> {
     if result.has(fate) { @allows(fate) }
   }
 
-  var stops = @hand_to(:person(recipient), Trail { lines: [line] })
+  // Someone who is present loses none of a gift to a substitute or a gap.
+  claim every fate: Fate {
+    if result.has(fate) and not @absent.has(recipient) { fate == :person(recipient) }
+  }
+
+  if not @absent.has(recipient) { return all_to(Fate.person(recipient)) }
+  var stops = all_to(Stop.waiting(recipient, Trail { lines: [line] }))
 
   // Each step adds an absent person to every trail, and no trail has anyone twice.
   for _ in @absent {
