@@ -1,6 +1,6 @@
 // Types into the built program, PROGRAM, on a terminal of its own, and checks what it draws.
 //
-// Keep this to starting, a key or two and quitting. Test whole screens with a ui.Session.
+// The text is far larger than a real one: 61 people, 30 things and 1,892 circumstances to try.
 import exec
 import io
 import net
@@ -16,7 +16,26 @@ fn wait_for(terminal: net.Conn, edit screen: tui.Pane, text: Str) {
   }
 }
 
+const people = 60
+
+// Each person's substitute is the next, and another sentence covers the two together.
+fn large_wishes() -> Text {
+  var text = ""
+  for at in 0..people / 2 { text.add("I leave half of my thing{at} to P{at}.\n") }
+  for at in 0..people { text.add("I leave 1/{people} of the remainder to P{at}.\n") }
+  for at in 0..people {
+    text.add("If P{at} dies first, her share goes to P{(at + 1) % people}.\n")
+  }
+
+  for at in 0..people {
+    text.add("If P{at} and P{(at + 1) % people} both die first, their shares go to the Zoo.\n")
+  }
+
+  text
+}
+
 fn main() {
+  io.save("wishes.txt", large_wishes())
   program = settings.program("PROGRAM") else panic("PROGRAM isn't set")
   options = exec.Start {
     input: :terminal,
@@ -29,13 +48,18 @@ fn main() {
   :started(child) = exec.start("{program} wishes.txt", options) else panic("it didn't start")
   terminal = Exec.stream(child, :input) else panic("it has no terminal")
   var screen = tui.Pane.new(80, 24, 0)
-  wait_for(terminal, edit screen, "quit")
-  terminal.add("# hello".bytes)
-  wait_for(terminal, edit screen, "# hello")
+  wait_for(terminal, edit screen, "No gaps, whichever")
+
+  gift = "I leave my thing0 to P9."
+  terminal.add("{gift}\r".bytes)
+  wait_for(terminal, edit screen, "Promised twice: thing0.")
+  wait_for(terminal, edit screen, "1 gap found")
+  terminal.add("\t ".bytes)
+  wait_for(terminal, edit screen, "Who gets what if P9 is absent")
   terminal.add("\x11".bytes)
 
   // Read to the end, since it can't end while the terminal's buffer is full.
   while tasks.limit_waits(10s, () => terminal.next()) is not none {}
   if not exec.wait_for_end(child) is :exited(0) { panic("it didn't end cleanly") }
-  if io.read_text("wishes.txt") != "# hello" { panic("it didn't save the text") }
+  if io.read_text("wishes.txt") != "{gift}\n{large_wishes()}" { panic("it didn't save the text") }
 }
