@@ -99,6 +99,10 @@ fn divide_remainder(plan: Plan, absent: [PersonId]) -> Shares<Fate> {
   Setting { plan, absent, pot: :remainder, remainder: none }.divide_pot()
 }
 
+spec fn Setting.names(self, heir: Heir) -> Bool {
+  if heir is :person(id) { is_named(@plan, @absent, @pot, id) }
+}
+
 // The fates that a share of this pot may have.
 spec fn Setting.allows(self, fate: Fate) -> Bool {
   (if fate is :person(person) {
@@ -131,9 +135,10 @@ fn by_sentence(fractions: [Fraction]) -> Shares<Int?>? {
 }
 
 fn Setting.follow_gift(self, gift: Gift) -> Shares<Fate> {
-  proved require every person in gift.recipients { is_named(@plan, @absent, @pot, person) }
-  claim every fate: Fate {
-    if result.has(fate) { @allows(fate) }
+  claim if (every person in gift.recipients { is_named(@plan, @absent, @pot, person) }) {
+    every fate: Fate {
+      if result.has(fate) { @allows(fate) }
+    }
   }
 
   evenly(gift.recipients).subdivide(person => @follow_share(person, gift.line))
@@ -151,9 +156,10 @@ type Stop = settled(Fate) | waiting(PersonId, Trail)
 // Moves one recipient's share from substitute to substitute, a step at a time, until all of it has
 // settled.
 fn Setting.follow_share(self, recipient: PersonId, line: Line) -> Shares<Fate> {
-  proved require is_named(@plan, @absent, @pot, recipient)
-  claim every fate: Fate {
-    if result.has(fate) { @allows(fate) }
+  claim if is_named(@plan, @absent, @pot, recipient) {
+    every fate: Fate {
+      if result.has(fate) { @allows(fate) }
+    }
   }
 
   // Someone who is present loses none of a gift to a substitute or a gap.
@@ -221,12 +227,10 @@ fn Setting.pass_on(self, person: PersonId, trail: Trail) -> Shares<Stop> {
 }
 
 fn Setting.carry_out(self, substitute: Substitute, trail: Trail) -> Shares<Stop> {
-  proved require every id: PersonId {
-    if substitute.heirs.has(:person(id)) { is_named(@plan, @absent, @pot, id) }
-  }
-
-  claim every stop: Stop {
-    if result.has(stop) { @allows_stop(stop) }
+  claim if (every heir in substitute.heirs { @names(heir) }) {
+    every stop: Stop {
+      if result.has(stop) { @allows_stop(stop) }
+    }
   }
 
   onward = trail.join(Trail { lines: [substitute.line] })
@@ -234,9 +238,10 @@ fn Setting.carry_out(self, substitute: Substitute, trail: Trail) -> Shares<Stop>
 }
 
 fn Setting.hand_to(self, heir: Heir, trail: Trail) -> Shares<Stop> {
-  proved require if heir is :person(id) { is_named(@plan, @absent, @pot, id) }
-  claim every stop: Stop {
-    if result.has(stop) { @allows_stop(stop) }
+  claim if @names(heir) {
+    every stop: Stop {
+      if result.has(stop) { @allows_stop(stop) }
+    }
   }
 
   match heir {
@@ -251,9 +256,7 @@ fn Setting.hand_to(self, heir: Heir, trail: Trail) -> Shares<Stop> {
 // Returns the sentences that say where this absent person's share of the pot goes.
 fn Setting.substitutes_for(self, person: PersonId) -> List<Substitute> {
   claim every substitute in result {
-    every id: PersonId {
-      if substitute.heirs.has(:person(id)) { is_named(@plan, @absent, @pot, id) }
-    }
+    every heir in substitute.heirs { @names(heir) }
   }
 
   applicable = @plan.substitutes.filter(substitute => {
