@@ -177,10 +177,26 @@ fn Setting.follow_share(self, recipient: PersonId, line: Line) -> Shares<Fate> {
     }
 
     if not stops.units.any((stop, _) => stop is :waiting(..)) { break }
-    stops = join_trails(stops).subdivide(stop => match stop {
-      :settled(_) => all_to(stop)
-      :waiting(person, trail) => @pass_on(person, trail)
-    })
+    stops = @step(join_trails(stops))
+  }
+
+  fates_of(stops)
+}
+
+fn Setting.step(self, stops: Shares<Stop>) -> Shares<Stop> {
+  claim every stop: Stop {
+    if result.has(stop) { stops.has(stop) or @allows_stop(stop) }
+  }
+
+  stops.subdivide(stop => match stop {
+    :settled(_) => all_to(stop)
+    :waiting(person, trail) => @pass_on(person, trail)
+  })
+}
+
+fn fates_of(stops: Shares<Stop>) -> Shares<Fate> {
+  claim every fate: Fate {
+    if result.has(fate) { stops.has(:settled(fate)) }
   }
 
   stops.subdivide(stop => match stop {
