@@ -172,3 +172,57 @@ test "whatever is pressed, what's shown is for the text as it stands" (
   expect desk.app.plan == fresh.plan and desk.app.findings == fresh.findings
   expect desk.app.roster == fresh.roster and desk.app.margin == fresh.margin
 }
+
+// Returns the rows of "Who gets what".
+fn Desk.shares(self) -> List<Text> {
+  rows = @app.roster.entries.map(entry => "{@app.plan.people[entry.person].text}: {entry.gets}")
+  if @app.roster.unassigned is some(lost) { rows + ["Nobody: {lost}"] } else { rows }
+}
+
+// Returns the numbers of the lines that have a note with this text beside them.
+fn Desk.lines_noting(self, text: Str) -> List<Int> {
+  List.filled_by(@app.page.last_line() + 1, line => line + 1).filter(number => {
+    @app.margin.beside(number - 1).any(note => "{note.tone.mark} {note.text}".contains(text))
+  })
+}
+
+fn with_savings(gifts: [Str]) -> Desk { Desk("I have $60,000 in savings.\n{gifts.join("\n")}") }
+
+test "savings that are left equally to two people reach them" {
+  desk = with_savings([
+    "I leave my savings {each("equally", "in equal shares")} to Ann and Bob.",
+    "I leave the remainder to Cy.",
+  ])
+
+  expect desk.shares()
+    == ["Ann: 1/2 of savings ($30,000)", "Bob: 1/2 of savings ($30,000)", "Cy: anything else"]
+  expect desk.lines_noting("?").is_empty()
+}
+
+test "a gift of my entire estate promises the savings too" {
+  desk = with_savings(["I leave my entire estate to Ann.", "I leave my savings to Bob."])
+  expect desk.lines_noting("Promised twice: savings") == [2, 3]
+  expect desk.shares() == ["Ann: anything else", "Bob: ", "Nobody: savings ($60,000)"]
+}
+
+test "a gift in trust isn't counted, so its savings go with the balance" {
+  desk = with_savings([
+    "I leave my savings in trust to Ann.",
+    "I leave the balance equally to Bob and Cy.",
+  ])
+
+  expect desk.lines_noting("Not counted. This is a matter for the lawyer.") == [2]
+  half = "1/2 each of savings ($30,000) and anything else"
+  expect desk.shares() == ["Bob: {half}", "Cy: {half}"]
+}
+
+test "a name in quotes, or one that only begins like a phrase, is a thing" {
+  desk = Desk("""
+    I own "the balance" and my property in Spain.
+    I leave "the balance" to Ann.
+    I leave my property in Spain to Bob.
+    """)
+
+  expect desk.shares() == ["Ann: the balance", "Bob: property in Spain", "Nobody: anything else"]
+  expect desk.lines_noting("?").is_empty()
+}
