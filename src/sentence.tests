@@ -106,3 +106,79 @@ test "any text is read or refused" (line: Text) {
   start = each("", "I own ", "I leave ", "I leave my car to ", "If ", "If Ann dies first, ")
   expect not reading("{start}{line}").is_empty()
 }
+
+// Each way to write what's given, and what it means.
+const subjects: [(Str, Str)] = [
+  ("my savings", "savings"),
+  ("everything", "EVERYTHING"),
+  ("my estate", "EVERYTHING"),
+  ("my entire estate", "EVERYTHING"),
+  ("My Whole Estate", "EVERYTHING"),
+  ("all my property", "EVERYTHING"),
+  ("all of my property", "EVERYTHING"),
+  ("all my assets", "EVERYTHING"),
+  ("all of my assets", "EVERYTHING"),
+  ("the remainder", "REMAINDER"),
+  ("the rest of my estate", "REMAINDER"),
+  ("my residuary estate", "REMAINDER"),
+  ("the balance", "REMAINDER"),
+  // These only look like other wording.
+  ("my property", "property"),
+  ("my property in Spain", "property in Spain"),
+  ("my whole estate in Spain", "whole estate in Spain"),
+  ("the balance bike", "balance bike"),
+  ("my jointly owned boat", "jointly owned boat"),
+  ("my equally old car", "equally old car"),
+  ("my shares in Trust Bank", "shares in Trust Bank"),
+  ("my policy for life insurance", "policy for life insurance"),
+  (`"the balance"`, "the balance"),
+  (`"all my assets"`, "all my assets"),
+  (`my "savings equally"`, "savings equally"),
+  (`"Art for Life"`, "Art for Life"),
+]
+
+test "what's given means the same wherever it's written, and however it's shared" {
+  (said, meant) = each(subjects)
+  for to in ["to", "equally to", "in equal shares to"] {
+    expect reading("I leave {said} {to} Ann and Bob.") == "1 {meant} > Ann+Bob"
+    expect reading("I leave half of {said} {to} Ann and Bob.") == "1/2 {meant} > Ann+Bob"
+    expect reading("I leave all of {said} {to} Ann and Bob.") == "1 {meant} > Ann+Bob"
+    expect reading("I leave my car and {said} {to} Ann and Bob.") == "1 car; 1 {meant} > Ann+Bob"
+    expect reading("I leave {said}, my car and my hat {to} Ann.") == "1 {meant}; 1 car; 1 hat > Ann"
+    expect reading("If Cy dies first, his share of {said} goes {to} Ann and Bob.")
+      == "Cy: 1 {meant} > Ann+Bob"
+  }
+}
+
+test "no gift is counted on terms that need a lawyer, whatever is given" {
+  (said, _) = each(subjects)
+  for terms in ["jointly", "in trust", "For Life", "equally in trust", "for life in equal shares"] {
+    for ending in ["to Ann and Bob", "and my car to Ann", "for Ann", "with Bob to Ann", ""] {
+      expect reading("I leave {said} {terms} {ending}.") == "needs_lawyer"
+      expect reading("I leave half of {said}, {terms}, {ending}.") == "needs_lawyer"
+    }
+  }
+}
+
+test "a share can go to the remainder in other words, but a name stays a name" {
+  passed = "If Ann dies first, her share goes to"
+  for heir in ["the balance", "my residuary estate", "the balance instead"] {
+    expect reading("{passed} {heir}.") == "Ann: 1 EVERYTHING > REMAINDER"
+  }
+
+  expect reading("{passed} the Balance Fund.") == "Ann: 1 EVERYTHING > the Balance Fund"
+  expect reading("{passed} \"the balance\".") == "Ann: 1 EVERYTHING > the balance"
+}
+
+test "other words for everything or the remainder are never a thing that's owned or drawn on" {
+  said = each("everything", "my entire estate", "all my assets", "the remainder", "the balance")
+  expect reading("I own {said}.") == "no_thing"
+  expect reading("I have $5 in {said} and my car.") == "no_thing"
+  expect reading("I leave $5 from {said} to Ann.") == "no_thing"
+  expect reading("I leave the rest of {said} to Ann.") == "no_thing"
+}
+
+test "all of a property that's named is only that property" {
+  expect reading("I leave {each("all", "all of")} my property in Spain equally to Ann and Bob.")
+    == "1 property in Spain > Ann+Bob"
+}
