@@ -18,6 +18,8 @@
 ## Other rules
 - The order of the sentences makes no difference to anyone's share.
 - Names match whatever their case, a leading "the" or the periods after abbreviations. An organization can be absent, just as a person can.
+- "Jointly", "in trust" and "for life" are part of a thing's name if the name goes on after them, as in "my shares in Trust Bank". Going on with "for", "with", "in", "until" or "equally", as in "in trust for Ann", is still a matter for the lawyer.
+- A share can go "equally to" its substitutes, as a gift can. Like "everything" and "the remainder", their other names can't be listed as things that I own, or have money taken from them.
 - "Her share" includes what she'd get as someone else's substitute. "Her share of my savings" is only what she'd get from gifts of the savings, and not through the remainder.
 - A share that's sent from the remainder back to the remainder is a circle.
 - Parts of one share that reach the same absent person at the same step go on together, and count as having passed through everyone that any of them did. So with four or more absent people in a circle, its gap may be larger than following each route would make it.

@@ -27,9 +27,16 @@ Put one sentence on each line. A sentence that doesn't fit a pattern gets a hint
     If Ann and Bob both die first, their shares go to Di.
     # A line like this is a note.
 
-People who are listed together share equally. Names have capitals, or else go in quotes. The
-remainder is whatever the specific gifts leave, including "anything else" that you haven't named. A
-gift of "everything" is a gift of each thing, named or not.
+People who are listed together share equally, and you may say so with "equally" or "in equal shares",
+before "to" or after the names. Names have capitals, or else go in quotes. A name in quotes is always
+just a name.
+
+The remainder is whatever the specific gifts leave, including "anything else" that you haven't named.
+It can also be called "my residuary estate" or "the balance". A gift of "everything" is a gift of each
+thing, named or not, and so is one of "my entire estate", "my whole estate", "all (of) my property" or
+"all (of) my assets". Only the whole phrase counts, so "my property in Spain" is a thing.
+
+A gift of something "jointly", "in trust" or "for life" isn't counted. That's a matter for the lawyer.
 
 | Key | What it does |
 |-|-|

@@ -31,6 +31,7 @@ pub table Unreadable | hint: Str {
   no_thing           | `Name a thing, as in "my savings". Put an unusual name in quotes.`
   no_source          | `Say where the money is, as in "$500 from my savings".`
   no_place           | `Say where the money is, as in "$500 in savings".`
+  needs_lawyer       | "This is a matter for the lawyer. Only outright gifts are worked out here."
   zero_portion       | "A gift has to be more than nothing."
   unclear_portion    | `Say how much of each thing, as in "half of my car and all of my boat".`
   no_recipient       | `Go on with "to" and a name.`
@@ -93,11 +94,36 @@ fn read_possession(edit words: Words) -> Possession {
   Possession { name: read_thing(edit words), worth }
 }
 
+// Whoever comes after any of these shares equally.
+const to_phrases: [Str] = ["to", "equally to", "in equal shares to"]
+
+const thing_ends: List<Str> = [",", "and", "goes", "go"] + to_phrases
+
 fn read_thing(edit words: Words) -> Name {
-  names.thing(words.take_until([",", "and", "to", "goes", "go"])) else fail Unreadable.no_thing
+  if words.starts_with_whole(remainder_synonyms + everything_synonyms, thing_ends) {
+    fail Unreadable.no_thing
+  }
+
+  names.thing(words.take_until(thing_ends)) else fail Unreadable.no_thing
+}
+
+const legal_terms: [Str] = ["jointly", "in trust", "for life"]
+
+// Before any other word, a term is part of a name, as in "my shares in Trust Bank".
+const legal_term_ends: [Str] = [",", "and", "to", "equally", "for", "in", "until", "with"]
+
+// Returns true if a legal term comes before the recipients.
+fn has_legal_term(take words: Words) -> Bool {
+  while not words.is_done() and not words.starts_with("to") {
+    if words.starts_with_whole(legal_terms, legal_term_ends) { return true }
+    words.skip(1)
+  }
+
+  false
 }
 
 fn read_gift(edit words: Words) -> Sentence {
+  if has_legal_term(words) { fail Unreadable.needs_lawyer }
   var follows_portion = false
   items = read_list(edit words, (edit rest) => {
     portion = read_portion(edit rest)
@@ -110,7 +136,7 @@ fn read_gift(edit words: Words) -> Sentence {
     Item { portion: portion else :fraction(Fraction.of(1)), subject }
   })
 
-  if not words.accept(["to"]) { fail Unreadable.no_recipient }
+  if not words.accept(to_phrases) { fail Unreadable.no_recipient }
   :gives(items, read_recipients(edit words))
 }
 
@@ -127,9 +153,25 @@ const remainder_phrases: [Str] = [
 
 const everything_phrases: [Str] = ["everything i own", "everything", "my estate"]
 
+// These count only as whole phrases, since they may begin a thing, as in "the balance bike".
+const remainder_synonyms: [Str] = ["my residuary estate", "the balance"]
+
+const everything_synonyms: [Str] = [
+  "my entire estate", "my whole estate", "all my property", "all of my property", "all my assets",
+  "all of my assets",
+]
+
 // Returns none if the words don't say how much.
 fn read_portion(edit words: Words) -> Portion? {
-  if words.accept(["all of", "all"]) { return :fraction(Fraction.of(1)) }
+  if words.starts_with("all") {
+    // In "all my property", the subject needs the "all" too.
+    if not words.starts_with_whole(everything_synonyms, thing_ends) {
+      _ = words.accept(["all of", "all"])
+    }
+
+    return :fraction(Fraction.of(1))
+  }
+
   if read_money(edit words) is some(money) {
     if money.amount.is_zero() { fail Unreadable.zero_portion }
     if not words.accept(["from", "of"]) { fail Unreadable.no_source }
@@ -155,6 +197,8 @@ fn read_fraction_of(edit words: Words) -> Fraction? {
 fn read_subject(edit words: Words) -> Subject {
   if words.accept(remainder_phrases) { return :remainder }
   if words.accept(everything_phrases) { return :everything }
+  if words.accept_whole(remainder_synonyms, thing_ends) { return :remainder }
+  if words.accept_whole(everything_synonyms, thing_ends) { return :everything }
   :thing(read_thing(edit words))
 }
 
@@ -173,14 +217,12 @@ fn read_substitution(edit words: Words) -> Substitution {
   }
 
   subject: Subject = if words.accept(["of"]) { read_subject(edit words) } else { :everything }
-  if not words.accept(["goes to", "go to"]) { fail Unreadable.no_heir }
+  if not (words.accept(["goes", "go"]) and words.accept(to_phrases)) { fail Unreadable.no_heir }
 
   // "The rest" isn't allowed here, since it could also mean the other people.
-  heirs: Heirs = if words.accept(["the remainder", "the residue"]) {
-    :remainder
-  } else {
-    :people(read_recipients(edit words))
-  }
+  is_to_remainder = words.accept(["the remainder", "the residue"])
+    or words.accept_whole(remainder_synonyms, ["instead"])
+  heirs: Heirs = if is_to_remainder { :remainder } else { :people(read_recipients(edit words)) }
 
   _ = words.accept(["instead"])
   Substitution { absent, fraction, subject, heirs }

@@ -139,10 +139,11 @@ const subjects: [(Str, Str)] = [
 
 test "what's given means the same wherever it's written, and however it's shared" {
   (said, meant) = each(subjects)
+  all_of_it = if said == "my property" { "EVERYTHING" } else { meant }
   for to in ["to", "equally to", "in equal shares to"] {
     expect reading("I leave {said} {to} Ann and Bob.") == "1 {meant} > Ann+Bob"
     expect reading("I leave half of {said} {to} Ann and Bob.") == "1/2 {meant} > Ann+Bob"
-    expect reading("I leave all of {said} {to} Ann and Bob.") == "1 {meant} > Ann+Bob"
+    expect reading("I leave all of {said} {to} Ann and Bob.") == "1 {all_of_it} > Ann+Bob"
     expect reading("I leave my car and {said} {to} Ann and Bob.") == "1 car; 1 {meant} > Ann+Bob"
     expect reading("I leave {said}, my car and my hat {to} Ann.") == "1 {meant}; 1 car; 1 hat > Ann"
     expect reading("If Cy dies first, his share of {said} goes {to} Ann and Bob.")

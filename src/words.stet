@@ -63,20 +63,40 @@ pub fn Words.accept(edit self, phrases: [Str]) -> Bool {
   true
 }
 
-pub fn Words.starts_with(self, phrase: Str) -> Bool {
-  var at = @at
-  for expected in phrase.words() {
-    if not (@all.get(at) is some(word) and word.is_one_of([expected])) { return false }
-    at += 1
-  }
-
+// Like `accept`, but only for a phrase that's followed by one of the `ends`, or by nothing.
+pub fn Words.accept_whole(edit self, phrases: [Str], ends: [Str]) -> Bool {
+  @at = @end_of_whole(phrases, ends) else return false
   true
+}
+
+pub fn Words.starts_with(self, phrase: Str) -> Bool { @end_of(@at, phrase) is not none }
+
+pub fn Words.starts_with_whole(self, phrases: [Str], ends: [Str]) -> Bool {
+  @end_of_whole(phrases, ends) is not none
 }
 
 // Steps over the words before the next of the `stops`, or over all of them, and returns them.
 pub fn Words.take_until(edit self, stops: [Str]) -> List<Word> {
-  count = @remaining().find_where(word => word.is_one_of(stops)) else @remaining().size
-  taken = copy @remaining()[..count]
-  @skip(count)
-  taken
+  start = @at
+  while not @is_stop(@at, stops) { @skip(1) }
+  copy @all[start..@at]
+}
+
+// Returns the position after the phrase, or none if the phrase isn't at `start`.
+fn Words.end_of(self, start: Size, phrase: Str) -> Size? {
+  var at = start
+  for expected in phrase.words() {
+    if not (@all.get(at) is some(word) and word.is_one_of([expected])) { return none }
+    at += 1
+  }
+
+  at
+}
+
+fn Words.end_of_whole(self, phrases: [Str], ends: [Str]) -> Size? {
+  phrases.filter_map(phrase => @end_of(@at, phrase)).first_where(end => @is_stop(end, ends))
+}
+
+fn Words.is_stop(self, at: Size, stops: [Str]) -> Bool {
+  at == @all.size or stops.any(stop => @end_of(at, stop) is not none)
 }
