@@ -226,3 +226,12 @@ test "a name in quotes, or one that only begins like a phrase, is a thing" {
   expect desk.shares() == ["Ann: the balance", "Bob: property in Spain", "Nobody: anything else"]
   expect desk.lines_noting("?").is_empty()
 }
+
+test "a gift that's missing from a list of money alone is pointed out, and still counts" {
+  var desk =
+    with_savings(["I leave my savings account to Ann.", "I leave my residuary estate to Bob."])
+
+  expect desk.shares() == ["Ann: savings account", "Bob: savings ($60,000) and anything else"]
+  expect desk.lines_noting("isn't among the things you own. Check the spelling.") == [2]
+  expect desk.press("").contains("Check line 2.")
+}
