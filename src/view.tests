@@ -1,4 +1,5 @@
 // A Session runs the view with no terminal.
+import ./plan { Line }
 
 type Desk { app: App, session: ui.Session }
 
@@ -234,4 +235,67 @@ test "a gift that's missing from a list of money alone is pointed out, and still
   expect desk.shares() == ["Ann: savings account", "Bob: savings ($60,000) and anything else"]
   expect desk.lines_noting("isn't among the things you own. Check the spelling.") == [2]
   expect desk.press("").contains("Check line 2.")
+}
+
+type Thing = savings | cash | car
+
+type Statement =
+  | owns(Thing)
+  | has_money_in(Thing)
+  | leaves(Thing, Thing)
+  | leaves_half(Thing)
+  | unreadable_list(Thing)
+
+type Statements = List<Statement> where it.size <= 6
+
+fn Statement.text(self) -> Text {
+  match self {
+    :owns(thing) => "I own my {thing}."
+    :has_money_in(thing) => "I have $10 in {thing}."
+    :leaves(one, other) => "I leave my {one} and my {other} to Ann."
+    :leaves_half(thing) => "I leave half of my {thing} equally to Ann and Bob."
+    :unreadable_list(thing) => "I own some of my {thing}."
+  }
+}
+
+test "once anything is listed, just the gifts that aren't are pointed out" (said: Statements) {
+  var desk = Desk(said.map(statement => statement.text()).join("\n"), (200, 30))
+  listed = said.filter_map(statement => match statement {
+    :owns(thing) | :has_money_in(thing) => some(thing)
+    else => none
+  })
+
+  var warned = List<Line>()
+  for line, statement in said {
+    given: List<Thing> = match statement {
+      :leaves(one, other) => [one, other]
+      :leaves_half(thing) => [thing]
+      else => []
+    }
+
+    for thing in Thing.all {
+      is_missing = not listed.is_empty() and given.has(thing) and not listed.has(thing)
+      expect desk.lines_noting("\"{thing}\" isn't among the things").has(line + 1) == is_missing
+      if is_missing { warned.push_unique(line) }
+    }
+  }
+
+  screen = desk.press("")
+  if warned.is_empty() {
+    expect not screen.contains("Check line")
+  } else {
+    expect screen.contains("Check {wording.lines(warned)}.")
+  }
+}
+
+test "the status line names the lines with each kind of warning, apart from the uncounted ones" {
+  var desk = with_savings([
+    "If Anne dies first, her share goes to Bob.",
+    "I leave my savings to Ann.",
+    "I leave the rest of my savings to Bob.",
+    "I leave my hat to Cy.",
+    "I leave my hat.",
+  ])
+
+  expect desk.press("").contains("Not counted: line 6. Check lines 2, 4 and 5. 3 gaps found")
 }
