@@ -14,6 +14,7 @@
 5. If one or two absences would leave something to nobody, or promise it twice, I'm told so beside the sentences that cause it.
 6. A sentence that the editor can't read is pointed out, and never guessed at.
 7. What I type isn't lost, and doesn't silently overwrite someone else's changes to the file.
+8. If I've listed what I own, a gift of something that isn't on the list is always pointed out.
 
 ## Other rules
 - The order of the sentences makes no difference to anyone's share.
@@ -26,7 +27,7 @@
 - A sum of money is a fraction of what the thing is said to be worth, in the same currency. Shares are exact, and money that's rounded to a cent says "about".
 - A gap is listed under the fewest absences that cause it. The margin shows three for each sentence, and the list of gaps has them all. One that no sentence causes stands beside the last line.
 - A very large text is surveyed between keys. Its gaps appear when that's done, and the status line shows the progress.
-- A thing that's given but missing from an "I own" list, or a substitute for someone who gets nothing, draws a warning and still counts.
+- A substitute for someone who gets nothing, or a gift of the rest of a thing when there's none, draws a warning and still counts. The status line names those lines too.
 - Marks of absence aren't saved.
 - The text is saved within a second of a change, and at the end. If it can't be, the top row says so, and on quitting the text is printed and the exit code is 1.
 - A new file can be read only by its owner. A file that isn't UTF-8 is refused, and an edited one is saved with LF line endings.

@@ -38,6 +38,10 @@ thing, named or not, and so is one of "my entire estate", "my whole estate", "al
 
 A gift of something "jointly", "in trust" or "for life" isn't counted. That's a matter for the lawyer.
 
+Any other wording is taken as a thing's name, and only a list of what you own lets the editor question
+it. So write one. Once there's any counted "I own" or "I have" sentence, even of money alone, each thing
+that's given but not listed draws a warning, and still counts. The status line names the lines to check.
+
 | Key | What it does |
 |-|-|
 | Tab, Esc | Go from the text to the people and the gaps; go back to the text |

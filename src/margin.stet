@@ -8,7 +8,8 @@ import ./wording
 
 // The marks tell notes apart where there's no color.
 pub table Tone | mark: Str | style: Style {
-  question     | "?"       | Style { color: :magenta }
+  refusal      | "?"       | Style { color: :magenta }
+  warning      | "?"       | Style { color: :magenta }
   share        | "→"       | Style { color: :green }
   loss         | "✗"       | Style { color: :red, bold: true }
   reading      | "·"       | Style { dim: true }
@@ -26,7 +27,14 @@ pub fn Margin.empty() -> Margin { Margin {} }
 
 pub fn Margin.new(plan: Plan, absent: [PersonId], findings: [Finding], last_line: Line) -> Margin {
   var margin = Margin {}
-  for (line, remark) in plan.remarks { margin.add(line, :question, wording.remark(plan, remark)) }
+  for (line, remark) in plan.remarks {
+    margin.add(
+      line,
+      if remark.is_refusal() { :refusal } else { :warning },
+      wording.remark(plan, remark),
+    )
+  }
+
   margin.add_possessions(plan)
   margin.add_shares(plan, absent)
   for substitute in plan.substitutes {
@@ -38,6 +46,11 @@ pub fn Margin.new(plan: Plan, absent: [PersonId], findings: [Finding], last_line
 }
 
 pub fn Margin.beside(self, line: Line) -> [Note] { @notes.get(line) else [] }
+
+// Returns the lines that have a note of this tone, in order.
+pub fn Margin.lines_with(self, tone: Tone) -> List<Line> {
+  @notes.keys().filter(line => @beside(line).any(note => note.tone == tone)).sorted()
+}
 
 fn Margin.add(edit self, line: Line, tone: Tone, take text: Text) {
   @notes.get_or_insert(line, []).push(Note { tone, text })
@@ -78,7 +91,7 @@ fn Margin.add_fates(edit self, plan: Plan, line: Line, by_fate: Map<Fate, Map<Po
   }
 
   if receivers.is_empty() and losses.is_empty() {
-    @add(line, :question, "The other gifts leave nothing for this.")
+    @add(line, :warning, "The other gifts leave nothing for this.")
   }
 
   for what, ids in receivers {

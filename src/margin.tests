@@ -12,7 +12,7 @@ fn notes(lines: [Str], absent: [Int] = []) -> List<Text> {
 test "a gift shows each recipient's share, and what it's worth" {
   expect notes([
     "I leave my car and $100 from my cash to Ann, Bob and Cy.",
-    "I have $300 in cash.",
+    "I have $300 in cash and my car.",
   ])[0] == "→ Ann, Bob and Cy, each: 1/9 of cash (about $33.33); 1/3 of car"
   expect notes(["I leave a tenth of my car and a tenth of my car to Ann."])[0]
     == "→ Ann: 1/5 of car"

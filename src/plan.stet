@@ -166,10 +166,9 @@ fn Plan.add_possessions(edit self, line: Line, possessions: [Possession]) {
 }
 
 // A thing needn't be listed before it's given. But where there is a list, a thing that's missing
-// from it may be a misspelling, which would hide a double promise. Sums of money alone aren't a
-// list.
+// from it may be a misspelling or wording that we don't know, which would hide a double promise.
 fn Plan.add_things_given(edit self, line: Line, items: [Item]) {
-  has_list = @properties.any(property => property.listed_at is not none and property.worth is none)
+  has_list = @properties.any(property => property.listed_at is not none)
   for item in items {
     :thing(name) = item.subject else continue
     id = @property_id(name)

@@ -121,7 +121,8 @@ fn gaps_panel(edit app: App, height: ui.Length) {
 }
 
 fn status_line(app: App) {
-  uncounted = app.plan.remarks.filter(((_, remark)) => remark.is_refusal()).map(((line, _)) => line)
+  uncounted = app.margin.lines_with(:refusal)
+  warned = app.margin.lines_with(:warning)
   total = app.survey.circumstances.size
   (summary, style) = if not app.survey.is_done() {
     (
@@ -134,14 +135,18 @@ fn status_line(app: App) {
       Tone.gap.style,
     )
   } else if not uncounted.is_empty() {
-    ("No gaps in the other sentences.", Tone.question.style)
+    ("No gaps in the other sentences.", Tone.refusal.style)
   } else {
     ("No gaps, whichever one or two people are absent.", Tone.share.style)
   }
 
   ui.row(gap: 1, padding: (1, 0), () => {
     if not uncounted.is_empty() {
-      ui.label("Not counted: {wording.lines(uncounted.sorted())}.", style: Tone.question.style)
+      ui.label("Not counted: {wording.lines(uncounted)}.", style: Tone.refusal.style)
+    }
+
+    if not warned.is_empty() {
+      ui.label("Check {wording.lines(warned)}.", style: Tone.warning.style)
     }
 
     ui.label(summary, style: style)
