@@ -299,3 +299,49 @@ test "the status line names the lines with each kind of warning, apart from the 
 
   expect desk.press("").contains("Not counted: line 6. Check lines 2, 4 and 5. 3 gaps found")
 }
+
+fn Desk.gaps(self) -> List<Text> {
+  @app.findings.map(found => wording.finding(@app.plan, found))
+}
+
+test "a circle that takes three absences is listed, and can be tried" {
+  wishes = """
+    I leave everything to Ann, Bob and Cy.
+    If Ann dies first, her share goes to Bob.
+    If Bob dies first, his share goes to Cy.
+    If Cy dies first, his share goes to Ann.
+    """
+
+  var desk = Desk(wishes, (140, 30))
+  gap =
+    "Left to nobody if Ann, Bob and Cy are absent: anything else. The substitutes go in a circle."
+  expect desk.gaps() == [gap] and desk.lines_noting(gap) == [1, 2, 3, 4]
+  expect desk.press("").contains("1 gap found")
+  expect desk.press("\t\t").contains("{gap} (lines 1, 2, 3 and 4)")
+  expect desk.press("\r").contains("Who gets what if Ann, Bob and Cy are absent")
+
+  var closed = Desk("{wishes}\nIf Ann, Bob and Cy all die first, their shares go to Di.")
+  expect closed.press("").contains("No gaps")
+}
+
+const two_behind_sam = """
+  I leave everything to Sam.
+  If Sam dies first, his share goes to Ann and Bob.
+  If Ann dies first, her share goes to Bob.
+  If Bob dies first, his share goes to Ann.
+  """
+
+test "a circle of two behind a first choice is listed" {
+  desk = Desk(two_behind_sam)
+  gap =
+    "Left to nobody if Sam, Ann and Bob are absent: anything else. The substitutes go in a circle."
+  expect desk.gaps() == [gap] and desk.lines_noting(gap) == [1, 2, 3, 4]
+
+  var closed = Desk("{two_behind_sam}\nIf Ann and Bob both die first, their shares go to Di.")
+  expect closed.press("").contains("No gaps")
+}
+
+test "a circle that no gift reaches isn't listed" {
+  expect Desk(two_behind_sam.replace("to Ann and Bob", "to Di")).gaps()
+    == ["Left to nobody if Sam and Di are absent: anything else. Di has no substitute for it."]
+}
