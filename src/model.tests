@@ -13,8 +13,8 @@ data Bequest { source: Text, divisor: Int, heirs: List<Text> }
 data Fallback { condition: List<Text>, bequest: Bequest }
 pub type Wishes { gifts: List<Bequest>, fallbacks: List<Fallback> }
 
-fn some_people(edit rng: random.Rng, most: Int) -> List<Text> {
-  var chosen = people.map(name => copy name)
+fn some_people(edit rng: random.Rng, most: Int, among: [Str] = people) -> List<Text> {
+  var chosen = among.map(name => copy name)
   rng.shuffle(edit chosen)
   chosen.truncate(1 + rng.below(most))
   chosen
@@ -44,6 +44,37 @@ pub fn random_wishes(seed: u64) -> Wishes {
   wishes
 }
 
+pub const larger_family: List<Str> = people + ["Flo", "Gus"]
+
+// Few gifts, and a substitute for everyone, so that there are long routes and separate circles.
+pub fn chained_wishes(seed: u64) -> Wishes {
+  var rng = random.new(seed), wishes = Wishes { gifts: [], fallbacks: [] }
+  for _ in 0..=rng.below(2) {
+    source = pick(edit rng, ["car", "the remainder", "everything"])
+    heirs = some_people(edit rng, 2, larger_family)
+    wishes.gifts.push(Bequest { source, divisor: 1 + rng.below(2), heirs })
+  }
+
+  for person in larger_family {
+    wishes.fallbacks.push(chain_link(edit rng, [person], "everything"))
+  }
+
+  for _ in 0..rng.below(8) {
+    source = pick(edit rng, ["everything", "everything", "car", "the remainder"])
+    condition = some_people(edit rng, 3, larger_family)
+    wishes.fallbacks.push(chain_link(edit rng, condition, source))
+  }
+
+  wishes
+}
+
+fn chain_link(edit rng: random.Rng, condition: List<Text>, source: Str) -> Fallback {
+  others = larger_family.filter(name => not condition.has(name))
+  heirs: List<Text> =
+    if rng.below(12) == 0 { ["the remainder"] } else { some_people(edit rng, 2, others) }
+  Fallback { condition, bequest: Bequest { source, divisor: 1 + rng.below(2), heirs } }
+}
+
 pub fn Wishes.text(self) -> Text {
   var text = "I own my car and my boat.\n"
   for gift in @gifts {
@@ -65,7 +96,19 @@ pub fn Wishes.who_gets(self, thing: Str, absent: [Text]) -> Map<Text, Int> {
   tally.amounts
 }
 
-type Tally { wishes: read Wishes, absent: [Text], amounts: Map<Text, Int> }
+// Returns the people in each circle that some part of a thing goes round.
+pub fn Wishes.circles(self, thing: Str, absent: [Text]) -> List<List<Text>> {
+  var tally = Tally { wishes: self, absent, amounts: Map() }
+  tally.share_out(thing, whole)
+  tally.circles
+}
+
+type Tally {
+  wishes: read Wishes,
+  absent: [Text],
+  amounts: Map<Text, Int>,
+  circles: List<List<Text>> = [],
+}
 
 fn Tally.credit(edit self, name: Str, amount: Int) {
   if amount > 0 { @amounts.get_or_insert(name, 0) += amount }
@@ -100,7 +143,11 @@ fn Tally.carry_out(
 }
 
 fn Tally.give(edit self, heir: Text, source: Str, amount: Int, route: [Text]) {
-  if route.has(heir) or heir == source { return @credit("nobody", amount) }
+  if route.has(heir) or heir == source {
+    if amount > 0 { @circles.push_unique(route[(route.find(heir) else 0)..].sorted()) }
+    return @credit("nobody", amount)
+  }
+
   if heir == "the remainder" { return @share_out(heir, amount) }
   if not @absent.has(heir) { return @credit(heir, amount) }
 

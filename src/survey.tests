@@ -73,3 +73,55 @@ test "the findings are the model's losses" (seed: u64) {
     }
   }
 }
+
+fn compare_circles_with_model(wishes: model.Wishes) {
+  plan = Plan.of(wishes.text())
+  var listed_people = Set<Text>()
+
+  // Each listed circle happens, and needs all of its absences. No other gap needs more than two.
+  for finding in findings_of(plan) {
+    if finding.gap.cause is not :circle {
+      expect finding.absent.size <= 2
+      continue
+    }
+
+    absent = finding.absent.map(id => plan.people[id].text)
+    replaced = plan.substitutes
+      .filter(substitute => finding.gap.lines.has(substitute.line))
+      .flat_map(substitute => substitute.absent.map(id => plan.people[id].text))
+    for (id, _) in finding.losses {
+      circles = wishes.circles(model.things[Int(id)], absent)
+        .filter(circle => circle.all(name => replaced.has(name)))
+      expect not circles.is_empty()
+      for circle in circles { listed_people.extend(circle) }
+    }
+
+    expect happens(plan, finding, finding.absent)
+    expect finding.absent.size <= 2
+      or finding.absent.all(
+        one => not happens(plan, finding, finding.absent.filter(id => id != one))
+      )
+  }
+
+  // And whoever is absent, each circle shares a person with one that's listed.
+  for marks in 0..(1 << plan.people.size) {
+    absent =
+      plan.person_ids().filter(id => (marks >> Int(id)) % 2 == 1).map(id => plan.people[id].text)
+    for thing in model.things {
+      for circle in wishes.circles(thing, absent) {
+        expect circle.any(name => listed_people.has(name))
+      }
+    }
+  }
+}
+
+// Returns true if marking these people absent shows just the finding's losses for its gap.
+fn happens(plan: Plan, finding: Finding, absent: [PersonId]) -> Bool {
+  divisions = outcome.divide(plan, absent)
+  finding.losses.all(((id, lost)) => divisions[Int(id)].fractions().has((:gap(finding.gap), lost)))
+}
+
+test "the circles are the model's, however many are absent" (seed: u64) {
+  compare_circles_with_model(model.random_wishes(seed))
+  compare_circles_with_model(model.chained_wishes(seed))
+}
