@@ -70,8 +70,12 @@ pub fn chained_wishes(seed: u64) -> Wishes {
 
 fn chain_link(edit rng: random.Rng, condition: List<Text>, source: Str) -> Fallback {
   others = larger_family.filter(name => not condition.has(name))
-  heirs: List<Text> =
-    if rng.below(12) == 0 { ["the remainder"] } else { some_people(edit rng, 2, others) }
+  heirs: List<Text> = if rng.below(12) == 0 {
+    ["the remainder"]
+  } else {
+    some_people(edit rng, 2, others)
+  }
+
   Fallback { condition, bequest: Bequest { source, divisor: 1 + rng.below(2), heirs } }
 }
 
@@ -144,7 +148,10 @@ fn Tally.carry_out(
 
 fn Tally.give(edit self, heir: Text, source: Str, amount: Int, route: [Text]) {
   if route.has(heir) or heir == source {
-    if amount > 0 { @circles.push_unique(route[(route.find(heir) else 0)..].sorted()) }
+    if amount > 0 {
+      @circles.push_unique(route[(route.find(heir) else 0)..].sorted())
+    }
+
     return @credit("nobody", amount)
   }
 

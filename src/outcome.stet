@@ -275,10 +275,21 @@ fn Setting.substitutes_for(self, person: PersonId) -> List<Substitute> {
     every heir in substitute.heirs { @names(heir) }
   }
 
-  applicable = @plan.substitutes.filter(substitute => {
+  in_force(@plan.substitutes, @absent, @pot, person)
+}
+
+// Returns those of the `substitutes` that apply to this person's share, and have no exception that
+// does.
+pub fn in_force(
+  substitutes: [Substitute],
+  absent: [PersonId],
+  pot: Pot,
+  person: PersonId,
+) -> List<Substitute> {
+  applicable = substitutes.filter(substitute => {
     substitute.absent.has(person)
-      and substitute.absent.all(other => @absent.has(other))
-      and substitute.covers(@pot)
+      and substitute.absent.all(other => absent.has(other))
+      and substitute.covers(pot)
   })
 
   applicable.filter(rule => not applicable.any(other => is_exception(other, rule)))
