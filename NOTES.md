@@ -10,11 +10,12 @@
 1. For each thing I own, what people get and what nobody gets add up to exactly the whole.
 2. Nobody gets anything unless a sentence of mine names them for it.
 3. Someone who is absent gets nothing.
-4. A circle of substitutes is shown as a gap, and never hangs the editor.
+4. A circle of substitutes that a gift can reach is reported as a gap, and never hangs the editor. If there are too many routes to try, I'm told so.
 5. If one or two absences would leave something to nobody, or promise it twice, I'm told so beside the sentences that cause it.
 6. A sentence that the editor can't read is pointed out, and never guessed at.
 7. What I type isn't lost, and doesn't silently overwrite someone else's changes to the file.
 8. If I've listed what I own, a gift of something that isn't on the list is always pointed out.
+9. No gap is listed that doesn't happen under the absences that it names.
 
 ## Other rules
 - The order of the sentences makes no difference to anyone's share.
@@ -26,6 +27,7 @@
 - Parts of one share that reach the same absent person at the same step go on together, and count as having passed through everyone that any of them did. So with four or more absent people in a circle, its gap may be larger than following each route would make it.
 - A sum of money is a fraction of what the thing is said to be worth, in the same currency. Shares are exact, and money that's rounded to a cent says "about".
 - A gap is listed under the fewest absences that cause it. The margin shows three for each sentence, and the list of gaps has them all. One that no sentence causes stands beside the last line.
+- A circle of three or more absences is listed by the way in that takes the fewest, with what it loses under just those absences. The people on the way in aren't part of it, so separate circles behind one first choice are each listed.
 - A very large text is surveyed between keys. Its gaps appear when that's done, and the status line shows the progress.
 - A substitute for someone who gets nothing, or a gift of the rest of a thing when there's none, draws a warning and still counts. The status line names those lines too.
 - Marks of absence aren't saved.

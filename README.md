@@ -1,9 +1,10 @@
 # Who Gets What
 
 A terminal editor for plain-language gift instructions. As you type, the margin shows each
-recipient's share. The editor also tries each single absence and each pair, and lists whatever would
-be left to nobody, or promised twice, beside the sentences responsible. It assumes no legal default.
-It's for preparing to meet a lawyer, and what it saves isn't a will.
+recipient's share. The editor also tries each single absence and each pair, and looks for circles of
+substitutes. It lists whatever would be left to nobody, or promised twice, beside the sentences
+responsible. It assumes no legal default. It's for preparing to meet a lawyer, and what it saves isn't
+a will.
 
     stet build
     cp examples/wishes.txt my-wishes.txt    # It has a few gaps to find.
@@ -52,6 +53,16 @@ that's given but not listed draws a warning, and still counts. The status line n
 | Ctrl-S, Ctrl-Q | Save now; save and quit |
 | Ctrl-O | Overwrite the file, if another program has changed it |
 
+## Circles
+A circle of substitutes that a gift can reach is listed as a gap, however many absences it takes.
+Where circles share a person, only one of them may be listed. No other gap that takes three or more
+absences is listed, though you can still mark people absent to see one.
+
+There's one limit. In looking for a person's circle, the editor follows only the first 100 routes that
+it finds through any one person. It counts them separately for each thing, and for the circle itself
+and the way to it from a gift. If that may have hidden a circle, the status line says "Not every circle
+was tried."
+
 ## What's proved
 These hold for any sentences, once they've been read, and for any set of absent people.
 - For each thing, the assigned and unassigned shares add up to exactly the whole.
@@ -63,8 +74,11 @@ These hold for any sentences, once they've been read, and for any set of absent 
 ## What's only tested, or checked as it runs
 - The size of each share, that a circle is a gap, and that each gap in those circumstances is
   reported. These are compared with a plain model on random wishes.
-- Reading the sentences, the lines that a gap is put beside, and the totals, wording and money on
-  the screen.
+- That every circle that a gift can reach is listed, or shares a person with one that is, and that
+  each listed gap happens. These are compared with the model under every set of absences, for up to
+  seven people.
+- Reading the sentences, the warnings, the lines that a gap is put beside, and the totals, wording and
+  money on the screen.
 - Saving, including a full disk, a power cut, a signal and two editors on one file.
 - Each call checks that a fraction reduces exactly, and that a share has stopped moving after one
-  step for each absent person.
+  step for each absent person. A circle is listed only once its absences have been tried.

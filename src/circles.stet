@@ -21,8 +21,6 @@ pub type Search {
   turn: Turn = Turn {},
   // This is true if the limit on routes may have hidden a circle.
   pub readonly is_partial: Bool = false,
-  // Roughly how many links have been looked at.
-  pub readonly effort: Int = 0,
 }
 
 // The search for one person's circle.
@@ -48,23 +46,24 @@ pub fn Search.new(plan: Plan) -> Search {
 
 pub fn Search.is_done(self) -> Bool { @turn.waiting.is_empty() and @unsettled.is_empty() }
 
-// Does a little more of the search, and returns a circle if that finds one.
-pub fn Search.step(edit self) -> Circle? {
+// Does a little more of the search, and returns a circle if that finds one. Adds to `effort`
+// roughly how many links it looked at.
+pub fn Search.step(edit self, edit effort: Int) -> Circle? {
   route = @turn.waiting.pop(has_fewer_absences) else {
-    @start_turn()
+    @start_turn(edit effort)
     return none
   }
 
   links = route.circle + route.approach
-  @effort += links.size
+  effort += links.size
   if links.first_where(link => @routes.has_overlap(link.from, route.absent)) is some(blocked) {
-    for wider in @ways_past_overlap(route, blocked.from) { @offer(wider) }
+    for wider in @ways_past_overlap(route, blocked.from) { @offer(wider, edit effort) }
   } else if route.has_gone_round() and @routes.sources.has(route.earliest()) {
     @unsettled.retain(person => not route.circle.any(link => link.from.holder == :person(person)))
     @turn = Turn {}
     return Circle { absent: route.absent.sorted(), lines: route.circle.map(link => link.line) }
   } else {
-    for longer in @extensions(route) { @offer(longer) }
+    for longer in @extensions(route) { @offer(longer, edit effort) }
   }
 
   if @turn.waiting.is_empty() and @turn.arrivals.any((_, count) => count > routes_per_place) {
@@ -76,17 +75,17 @@ pub fn Search.step(edit self) -> Circle? {
 
 fn has_fewer_absences(one: Route, other: Route) -> Bool { one.absent.size < other.absent.size }
 
-fn Search.start_turn(edit self) {
+fn Search.start_turn(edit self, edit effort: Int) {
   person = @unsettled.keys().min() else return
   places = @routes.places()
   starts = places.filter(place => place.holder == :person(person))
   downstream = graph.reachable(starts, place => {
     links = @routes.links_from(place)
-    @effort += links.size
+    effort += links.size
     links.map(link => link.to).filter(next => next.pot == place.pot and @is_unsettled(next))
   })
 
-  @effort += places.size
+  effort += places.size
   @unsettled.swap_remove(person)
   @turn = Turn {
     downstream,
@@ -120,13 +119,13 @@ fn Search.ways_past_overlap(self, route: Route, place: Place) -> List<Route> {
 }
 
 // Queues the route, unless it's closed off or too many others have come to the same place.
-fn Search.offer(edit self, take route: Route) {
-  @effort += 1
+fn Search.offer(edit self, take route: Route, edit effort: Int) {
+  effort += 1
   edit arrivals = @turn.arrivals.get_or_insert((route.earliest(), route.has_gone_round()), 0)
   if arrivals > routes_per_place { return }
 
   links = route.circle + route.approach
-  @effort += links.size
+  effort += links.size
   if not links.all(link => @routes.is_open(link, route.absent)) { return }
   arrivals += 1
   if arrivals <= routes_per_place { @turn.waiting.push(route, has_fewer_absences) }

@@ -10,9 +10,9 @@ fn family(size: Int) -> List<Text> { List.filled_by(size, at => "P{at}") }
 fn found(lines: [Text]) -> List<Text> {
   plan = Plan.of(lines.join("\n"))
   expect not plan.remarks.any(((_, remark)) => remark.is_refusal())
-  var search = Search(plan), circles = List<Text>()
+  var search = Search(plan), circles = List<Text>(), effort = 0
   while not search.is_done() {
-    circle = search.step() else continue
+    circle = search.step(edit effort) else continue
     circles.push(circle.absent.map(id => plan.people[id].text).join("+"))
   }
 

@@ -58,8 +58,17 @@ pub fn divide(plan: Plan, absent: [PersonId]) -> List<Shares<Fate>> {
   }
 
   remainder = divide_remainder(plan, absent)
-  plan.property_ids()
-    .map(id => Setting { plan, absent, pot: :property(id), remainder }.divide_pot())
+  plan.property_ids().map(id => divide_property(plan, absent, id, remainder))
+}
+
+// `remainder` is what `divide_remainder` returns for the same absences.
+pub fn divide_property(
+  plan: Plan,
+  absent: [PersonId],
+  id: PropertyId,
+  remainder: Shares<Fate>,
+) -> Shares<Fate> {
+  Setting { plan, absent, pot: :property(id), remainder }.divide_pot()
 }
 
 pub data DividedGift { pot: Pot, gift: Gift, shares: Shares<Fate> }
@@ -95,7 +104,7 @@ pub fn divide_gifts(plan: Plan, absent: [PersonId]) -> List<DividedGift> {
   all
 }
 
-fn divide_remainder(plan: Plan, absent: [PersonId]) -> Shares<Fate> {
+pub fn divide_remainder(plan: Plan, absent: [PersonId]) -> Shares<Fate> {
   Setting { plan, absent, pot: :remainder, remainder: none }.divide_pot()
 }
 

@@ -125,3 +125,18 @@ test "the circles are the model's, however many are absent" (seed: u64) {
   compare_circles_with_model(model.random_wishes(seed))
   compare_circles_with_model(model.chained_wishes(seed))
 }
+
+test "a circle isn't listed again under absences that only another one needs" {
+  // In these wishes, one sentence makes a circle for the car, and a longer one for the remainder.
+  compare_circles_with_model(model.random_wishes(9632094973950454627))
+}
+
+test "a smaller circle inside a listed one isn't put down to all of its absences" {
+  expect listed([
+    "I leave everything to Ann and Bob.",
+    "If Ann dies first, her share goes to Bob.",
+    "If Bob dies first, his share goes to Cy.",
+    "If Cy dies first, his share goes to Di.",
+    "If Di dies first, her share goes to Ann and Bob.",
+  ]) == ["Ann+Bob+Cy+Di: 3/4 anything else at 1 2 3 4 5"]
+}

@@ -124,11 +124,13 @@ fn status_line(app: App) {
   uncounted = app.margin.lines_with(:refusal)
   warned = app.margin.lines_with(:warning)
   total = app.survey.circumstances.size
-  (summary, style) = if not app.survey.is_done() {
+  (summary, style) = if app.survey.tried < total {
     (
       "Trying absences: {app.survey.tried.with_commas()} of {total.with_commas()}…",
       Tone.reading.style,
     )
+  } else if not app.survey.is_done() {
+    ("Looking for circles…", Tone.reading.style)
   } else if not app.findings.is_empty() {
     (
       "{app.findings.size.with_noun("gap", "gaps")} found, trying each absence and each pair.",
@@ -147,6 +149,10 @@ fn status_line(app: App) {
 
     if not warned.is_empty() {
       ui.label("Check {wording.lines(warned)}.", style: Tone.warning.style)
+    }
+
+    if app.survey.is_partial() {
+      ui.label("Not every circle was tried.", style: Tone.gap.style)
     }
 
     ui.label(summary, style: style)

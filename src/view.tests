@@ -345,3 +345,31 @@ test "a circle that no gift reaches isn't listed" {
   expect Desk(two_behind_sam.replace("to Ann and Bob", "to Di")).gaps()
     == ["Left to nobody if Sam and Di are absent: anything else. Di has no substitute for it."]
 }
+
+// Sam's share comes back to him by 512 routes, each closed off by its first and last people.
+fn tangled_wishes() -> Text {
+  var text = "I leave everything to Sam.\nIf Sam dies first, his share goes to L0 and R0.\n"
+  for side in ["L", "R"] {
+    text.add("If {side}0 and End both die first, their shares go to Di.\n")
+    for at in 0..9 {
+      next = if at == 8 { "End" } else { "L{at + 1} and R{at + 1}" }
+      text.add("If {side}{at} dies first, her share goes to {next}.\n")
+    }
+  }
+
+  "{text}If End dies first, his share goes to Sam."
+}
+
+test "the search for circles goes on between keys, and says if it left routes untried" {
+  var desk = Desk(tangled_wishes(), (80, 24))
+  expect desk.press("").contains("Looking for circles…") and not desk.press("").contains("No gaps")
+  while not desk.app.survey.is_done() {
+    desk.session.advance(1ms)
+    _ = desk.press("")
+  }
+
+  expect desk.press("")
+    .contains("Not every circle was tried. No gaps, whichever one or two people are absent.")
+  var small = Desk(two_behind_sam)
+  expect not small.press("").contains("Not every circle")
+}
