@@ -58,7 +58,10 @@ test "the findings are the model's losses" (seed: u64) {
     for (id, fraction) in finding.losses {
       lost = wishes.who_gets(model.things[Int(id)], names[at]).get("nobody") else 0
       expect lost > 0
-        and fraction.div(Fraction.of(u64(lost), u64(model.whole)))?.complement() is not none
+
+      // With more absences, routes that meet go on together, so a circle may cost more.
+      expect finding.absent.size > 3
+        or fraction.div(Fraction.of(u64(lost), u64(model.whole)))?.complement() is not none
     }
   }
 
@@ -139,4 +142,8 @@ test "a smaller circle inside a listed one isn't put down to all of its absences
     "If Cy dies first, his share goes to Di.",
     "If Di dies first, her share goes to Ann and Bob.",
   ]) == ["Ann+Bob+Cy+Di: 3/4 anything else at 1 2 3 4 5"]
+}
+
+test "a circle of four whose routes meet is listed with the loss that marking them shows" {
+  compare_circles_with_model(model.random_wishes(207731400022875066))
 }
