@@ -1,6 +1,7 @@
 // Types into the built program, PROGRAM, on a terminal of its own, and checks what it draws.
 //
 // The text is far larger than a real one: 61 people, 30 things and 1,892 circumstances to try.
+// Then a circle of 60 more people is added.
 import exec
 import io
 import net
@@ -34,6 +35,16 @@ fn large_wishes() -> Text {
   text
 }
 
+// The Zoo's substitutes go round only if all of them are absent.
+fn long_circle() -> Text {
+  var text = "If the Zoo is absent, its share goes to Q0.\n"
+  for at in 0..people {
+    text.add("If Q{at} dies first, her share goes to Q{(at + 1) % people}.\n")
+  }
+
+  text
+}
+
 fn main() {
   io.save("wishes.txt", large_wishes())
   program = settings.program("PROGRAM") else panic("PROGRAM isn't set")
@@ -54,6 +65,10 @@ fn main() {
   terminal.add("{gift}\r".bytes)
   wait_for(terminal, edit screen, "Promised twice: thing0.")
   wait_for(terminal, edit screen, "1 gap found")
+
+  // Without P0 and P1, three gifts reach the circle: theirs of the remainder, and thing1.
+  terminal.add("\x1b[200~{long_circle().replace("\n", "\r")}\x1b[201~".bytes)
+  wait_for(terminal, edit screen, "4 gaps found")
   terminal.add("\t ".bytes)
   wait_for(terminal, edit screen, "Who gets what if P9 is absent")
   terminal.add("\x11".bytes)
@@ -61,5 +76,7 @@ fn main() {
   // Read to the end, since it can't end while the terminal's buffer is full.
   while tasks.limit_waits(10s, () => terminal.next()) is not none {}
   if not exec.wait_for_end(child) is :exited(0) { panic("it didn't end cleanly") }
-  if io.read_text("wishes.txt") != "{gift}\n{large_wishes()}" { panic("it didn't save the text") }
+  if io.read_text("wishes.txt") != "{gift}\n{long_circle()}{large_wishes()}" {
+    panic("it didn't save the text")
+  }
 }
