@@ -1,11 +1,5 @@
 # Notes
 
-## Open questions about the spec
-- **Does a gift that fails fall into the remainder?** In law it usually does, but that's a legal default. Here it's a gap, unless a sentence sends it there. Nor do the others who share a gift take an absent person's part.
-- **Who gets property that's promised more than once over?** Nobody. Preferring the later sentence, or cutting every gift down, would be a default, so all of that property is unassigned until the sentences agree, whoever is absent.
-- **What if two substitute sentences cover the same share?** One that names more absent people, or one piece of property, is read as an exception to a broader one. If neither is narrower in that way, both count, and the share may be promised twice.
-- **How much of a share does a circle lose?** Only the part that would come back to someone it has already passed through. What the same sentences send to people who are present still reaches them.
-
 ## Rules that must always hold
 1. For each thing I own, what people get and what nobody gets add up to exactly the whole.
 2. Nobody gets anything unless a sentence of mine names them for it.
@@ -18,6 +12,10 @@
 9. No gap is listed that doesn't happen under the absences that it names.
 
 ## Other rules
+- A gift that fails is a gap, and doesn't fall into the remainder unless a sentence sends it there. Nor do the others who share a gift take an absent person's part.
+- Property that's promised more than once over goes to nobody. All of it is unassigned until the sentences agree, whoever is absent.
+- A substitute sentence that names more absent people, or one piece of property, is an exception to a broader one. If neither of two is narrower in that way, both count, and the share may be promised twice.
+- A circle loses only the part of a share that would come back to someone it has already passed through. What the same sentences send to people who are present still reaches them.
 - The order of the sentences makes no difference to anyone's share.
 - Names match whatever their case, a leading "the" or the periods after abbreviations. An organization can be absent, just as a person can.
 - "Jointly", "in trust" and "for life" are part of a thing's name if the name goes on after them, as in "my shares in Trust Bank". Going on with "for", "with", "in", "until" or "equally", as in "in trust for Ann", is still a matter for the lawyer.
@@ -28,7 +26,7 @@
 - A sum of money is a fraction of what the thing is said to be worth, in the same currency. Shares are exact, and money that's rounded to a cent says "about".
 - A gap is listed under the fewest absences that cause it. The margin shows three for each sentence, and the list of gaps has them all. One that no sentence causes stands beside the last line.
 - A circle of three or more absences is listed by the way in that takes the fewest, with what it loses under just those absences. The people on the way in aren't part of it, so separate circles behind one first choice are each listed.
-- A very large text is surveyed between keys. Its gaps appear when that's done, and the status line shows the progress.
+- A very large or tangled text is surveyed between keys. Its gaps appear when that's done, and the status line shows the progress.
 - A substitute for someone who gets nothing, or a gift of the rest of a thing when there's none, draws a warning and still counts. The status line names those lines too.
 - Marks of absence aren't saved.
 - The text is saved within a second of a change, and at the end. If it can't be, the top row says so, and on quitting the text is printed and the exit code is 1.
