@@ -67,3 +67,9 @@ test "a substitute for someone who has no such share is pointed out" {
   expect Plan.of("{gifts}If Ann dies first, her share of my cat goes to Bob.").remarks
     == [(2, :unknown_thing("cat"))]
 }
+
+test "\"anything else\" in quotes is just a name" {
+  passed = `If Ann dies first, her share of "anything else" goes to Bob.`
+  expect Plan.of("I leave everything to Ann.\n{passed}").remarks
+    == [(1, :unknown_thing("anything else"))]
+}
