@@ -112,7 +112,8 @@ pub fn Plan.of(text: Str) -> Plan {
     if parsed is :gives(items, _) { plan.add_things_given(line, items) }
   }
 
-  plan.properties.push(Property { name: Name("anything else") })
+  // This has no key, so that a thing in quotes is never taken for it.
+  plan.properties.push(Property { name: Name { text: "anything else", key: "" } })
 
   for (line, parsed) in sentences {
     match parsed {
