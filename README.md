@@ -3,8 +3,8 @@
 A terminal editor for plain-language gift instructions. As you type, the margin shows each
 recipient's share. The editor also tries each single absence and each pair, and looks for circles of
 substitutes. It lists whatever would be left to nobody, or promised twice, beside the sentences
-responsible. It assumes no legal default. It's for preparing to meet a lawyer, and what it saves isn't
-a will.
+responsible. It assumes no legal default. It's for preparing to meet a lawyer, and what it saves
+isn't a will.
 
     stet build
     cp examples/wishes.txt my-wishes.txt    # It has a few gaps to find.
@@ -28,20 +28,23 @@ Put one sentence on each line. A sentence that doesn't fit a pattern gets a hint
     If Ann and Bob both die first, their shares go to Di.
     # A line like this is a note.
 
-People who are listed together share equally, and you may say so with "equally" or "in equal shares",
-before "to" or after the names. Names have capitals, or else go in quotes. A name in quotes is always
-just a name.
+People who are listed together share equally, and you may say so with "equally" or "in equal
+shares", before "to" or after the names. Names have capitals, or else go in quotes. A name in quotes
+is always just a name.
 
-The remainder is whatever the specific gifts leave, including "anything else" that you haven't named.
-It can also be called "my residuary estate" or "the balance". A gift of "everything" is a gift of each
-thing, named or not, and so is one of "my entire estate", "my whole estate", "all (of) my property" or
-"all (of) my assets". Only the whole phrase counts, so "my property in Spain" is a thing.
+The remainder is whatever the specific gifts leave, including "anything else" that you haven't
+named. It can also be called "my residuary estate" or "the balance". A gift of "everything" is a
+gift of each thing, named or not, and so is one of "my entire estate", "my whole estate", "all (of)
+my property" or "all (of) my assets". Only the whole phrase counts, so "my property in Spain" is a
+thing.
 
-A gift of something "jointly", "in trust" or "for life" isn't counted. That's a matter for the lawyer.
+A gift of something "jointly", "in trust" or "for life" isn't counted. That's a matter for the
+lawyer.
 
-Any other wording is taken as a thing's name, and only a list of what you own lets the editor question
-it. So write one. Once there's any counted "I own" or "I have" sentence, even of money alone, each thing
-that's given but not listed draws a warning, and still counts. The status line names the lines to check.
+Any other wording is taken as a thing's name, and only a list of what you own lets the editor
+question it. So write one. Once there's any counted "I own" or "I have" sentence, even of money
+alone, each thing that's given but not listed draws a warning, and still counts. The status line
+names the lines to check.
 
 | Key | What it does |
 |-|-|
@@ -55,13 +58,13 @@ that's given but not listed draws a warning, and still counts. The status line n
 
 ## Circles
 A circle of substitutes that a gift can reach is listed as a gap, however many absences it takes.
-Where circles share a person, only one of them may be listed. No other gap that takes three or more
-absences is listed, though you can still mark people absent to see one.
+Where circles share a person, one of them may stand for the others. No other gap that takes three or
+more absences is listed, though you can still mark people absent to see one.
 
-There's one limit. In looking for a person's circle, the editor follows only the first 100 routes that
-it finds through any one person. It counts them separately for each thing, and for the circle itself
-and the way to it from a gift. If that may have hidden a circle, the status line says "Not every circle
-was tried."
+There's one limit. In looking for a person's circle, the editor follows only the first 100 routes
+that it finds through any one person. It counts them separately for each thing, and for the circle
+itself and the way to it from a gift. If that may have hidden a circle, the status line says "Not
+every circle was tried."
 
 ## What's proved
 These hold for any sentences, once they've been read, and for any set of absent people.
@@ -77,8 +80,8 @@ These hold for any sentences, once they've been read, and for any set of absent 
 - That every circle that a gift can reach is listed, or shares a person with one that is, and that
   each listed gap happens. These are compared with the model under every set of absences, for up to
   seven people.
-- Reading the sentences, the warnings, the lines that a gap is put beside, and the totals, wording and
-  money on the screen.
+- Reading the sentences, the warnings, the lines that a gap is put beside, and the totals, wording
+  and money on the screen.
 - Saving, including a full disk, a power cut, a signal and two editors on one file.
 - Each call checks that a fraction reduces exactly, and that a share has stopped moving after one
   step for each absent person. A circle is listed only once its absences have been tried.
