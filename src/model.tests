@@ -5,11 +5,17 @@ import random
 pub const people: [Str] = ["Ann", "Bob", "Cy", "Di", "Ed"]
 pub const things: [Str] = ["car", "boat", "anything else"]
 
-// A share is divided by at most 3, twice at each of at most 12 steps, so this always divides.
+// A share is divided by a factor of 36 at each of at most 12 steps, so this always divides.
 pub const whole = 36.pow(12)
 
+type Portion = one_over(Int) | cents(Int) | rest
+
+fn worth_in_cents(thing: Str) -> Int {
+  if thing == "car" { 600_00 } else { 1_200_30 }
+}
+
 // A source is "car", "boat", "everything" or "the remainder", and so may a lone heir be the last.
-data Bequest { source: Text, divisor: Int, heirs: List<Text> }
+data Bequest { source: Text, size: Portion, heirs: List<Text> }
 data Fallback { condition: List<Text>, bequest: Bequest }
 pub type Wishes { gifts: List<Bequest>, fallbacks: List<Fallback> }
 
@@ -28,7 +34,7 @@ pub fn random_wishes(seed: u64) -> Wishes {
     source = pick(edit rng, ["car", "car", "boat", "the remainder", "the remainder", "everything"])
     wishes.gifts.push(Bequest {
       source,
-      divisor: 1 + rng.below(3),
+      size: :one_over(1 + rng.below(3)),
       heirs: some_people(edit rng, 3),
     })
   }
@@ -36,9 +42,9 @@ pub fn random_wishes(seed: u64) -> Wishes {
   for _ in 0..rng.below(10) {
     source = pick(edit rng, ["everything", "everything", "everything", "car", "the remainder"])
     heirs: List<Text> = if rng.below(8) == 0 { ["the remainder"] } else { some_people(edit rng, 3) }
-    divisor = if rng.below(4) == 0 { 2 } else { 1 }
+    size = Portion.one_over(if rng.below(4) == 0 { 2 } else { 1 })
     condition = some_people(edit rng, if rng.below(3) == 0 { 2 } else { 1 })
-    wishes.fallbacks.push(Fallback { condition, bequest: Bequest { source, divisor, heirs } })
+    wishes.fallbacks.push(Fallback { condition, bequest: Bequest { source, size, heirs } })
   }
 
   wishes
@@ -52,7 +58,7 @@ pub fn chained_wishes(seed: u64) -> Wishes {
   for _ in 0..=rng.below(2) {
     source = pick(edit rng, ["car", "the remainder", "everything"])
     heirs = some_people(edit rng, 2, larger_family)
-    wishes.gifts.push(Bequest { source, divisor: 1 + rng.below(2), heirs })
+    wishes.gifts.push(Bequest { source, size: :one_over(1 + rng.below(2)), heirs })
   }
 
   for person in larger_family {
@@ -76,21 +82,47 @@ fn chain_link(edit rng: random.Rng, condition: List<Text>, source: Str) -> Fallb
     some_people(edit rng, 2, others)
   }
 
-  Fallback { condition, bequest: Bequest { source, divisor: 1 + rng.below(2), heirs } }
+  Fallback { condition, bequest: Bequest { source, size: :one_over(1 + rng.below(2)), heirs } }
+}
+
+// Adds sums of money, and gifts of the rest of a thing, anywhere among the other gifts.
+pub fn Wishes.with_money(take self, seed: u64) -> Wishes {
+  var rng = random.new(~seed)
+  for _ in 0..=rng.below(3) {
+    source = pick(edit rng, ["car", "boat", "boat"])
+    size: Portion = match rng.below(12) {
+      0..=4 => :rest
+      5 => :cents(worth_in_cents(source) / 6 * (5 + rng.below(3)))
+      else => :cents(worth_in_cents(source) / 6 * (1 + rng.below(3)))
+    }
+
+    gift = Bequest { source, size, heirs: some_people(edit rng, 2) }
+    @gifts.insert(rng.below(@gifts.size + 1), gift)
+  }
+
+  self
 }
 
 pub fn Wishes.text(self) -> Text {
-  var text = "I own my car and my boat.\n"
+  var text = "I have $600 in my car and $1,200.30 in my boat.\n"
   for gift in @gifts {
-    text.add("I leave 1/{gift.divisor} of {gift.source} to {gift.heirs.join(" and ")}.\n")
+    text.add("I leave {written(gift.size)} {gift.source} to {gift.heirs.join(" and ")}.\n")
   }
 
   for Fallback { condition, bequest } in @fallbacks {
-    text.add("If {condition.join(" and ")} die first, 1/{bequest.divisor} of their shares")
+    text.add("If {condition.join(" and ")} die first, {written(bequest.size)} their shares")
     text.add(" of {bequest.source} go to {bequest.heirs.join(" and ")}.\n")
   }
 
   text
+}
+
+fn written(size: Portion) -> Text {
+  match size {
+    :one_over(divisor) => "1/{divisor} of"
+    :cents(cents) => "${cents / 100}.{(cents % 100).zero_pad(2)} from"
+    :rest => "the rest of"
+  }
 }
 
 // Returns how much of a thing, out of `whole`, each person gets, and how much "nobody" does.
@@ -136,14 +168,23 @@ fn Tally.carry_out(
   amount: Int,
   route: [Text],
 ) -> Int? {
-  if bequests.sum(bequest => 6 / bequest.divisor) > 6 { return none }
+  if bequests.sum(bequest => sixths(bequest, bequests)) > 6 { return none }
   for bequest in bequests {
     for heir in bequest.heirs {
-      @give(heir, source, amount / bequest.divisor / bequest.heirs.size, route)
+      @give(heir, source, amount / 6 * sixths(bequest, bequests) / bequest.heirs.size, route)
     }
   }
 
-  amount - bequests.sum(bequest => amount / bequest.divisor)
+  amount - bequests.sum(bequest => amount / 6 * sixths(bequest, bequests))
+}
+
+// Returns how much one of the bequests from a source asks for.
+fn sixths(bequest: Bequest, all: [Bequest]) -> Int {
+  match bequest.size {
+    :one_over(divisor) => 6 / divisor
+    :cents(cents) => 6 * cents / worth_in_cents(bequest.source)
+    :rest => max(6 - all.filter(other => other.size != :rest).sum(other => sixths(other, all)), 0)
+  }
 }
 
 fn Tally.give(edit self, heir: Text, source: Str, amount: Int, route: [Text]) {

@@ -163,11 +163,18 @@ fn compare_with_model(wishes: model.Wishes, plan: Plan, absent: [PersonId]) {
   }
 }
 
-test "shares agree with the model, whoever is absent" (seed: u64) {
-  wishes = model.random_wishes(seed)
+fn compare_whoever_is_absent(wishes: model.Wishes) {
   plan = Plan.of(wishes.text())
   expect not plan.remarks.any(((_, remark)) => remark.is_refusal())
   for marks in 0..(1 << plan.people.size) {
     compare_with_model(wishes, plan, plan.person_ids().filter(id => (marks >> Int(id)) % 2 == 1))
   }
+}
+
+test "shares agree with the model, whoever is absent" (seed: u64) {
+  compare_whoever_is_absent(model.random_wishes(seed))
+}
+
+test "so do sums of money, and gifts of the rest of a thing" (seed: u64) {
+  compare_whoever_is_absent(model.random_wishes(seed).with_money(seed))
 }

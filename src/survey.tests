@@ -129,6 +129,11 @@ test "the circles are the model's, however many are absent" (seed: u64) {
   compare_circles_with_model(model.chained_wishes(seed))
 }
 
+test "sums of money and the rest of a thing reach just the model's circles" (seed: u64) {
+  compare_circles_with_model(model.random_wishes(seed).with_money(seed))
+  compare_circles_with_model(model.chained_wishes(seed).with_money(seed))
+}
+
 test "a circle isn't listed again under absences that only another one needs" {
   // In these wishes, one sentence makes a circle for the car, and a longer one for the remainder.
   compare_circles_with_model(model.random_wishes(9632094973950454627))
