@@ -1,12 +1,13 @@
 // Random wishes, and a slow, plain account of who gets what under them. It uses none of the
-// program's code, counts in whole numbers, and follows each route by itself.
+// program's code, and counts in whole numbers. It gives that account twice: `who_gets` follows each
+// route by itself, and `fates` has routes that meet go on together, as NOTES.md says.
 import random
 
 pub const people: [Str] = ["Ann", "Bob", "Cy", "Di", "Ed"]
 pub const things: [Str] = ["car", "boat", "anything else"]
 
-// A share is divided by a factor of 36 at each of at most 12 steps, so this always divides.
-pub const whole = 36.pow(12)
+// A share is divided by a factor of 36 at each of at most 16 steps, so this always divides.
+pub const whole = i128(36.pow(8)) * 36.pow(8)
 
 type Portion = one_over(Int) | cents(Int) | rest
 
@@ -15,7 +16,7 @@ fn worth_in_cents(thing: Str) -> Int {
 }
 
 // A source is "car", "boat", "everything" or "the remainder", and so may a lone heir be the last.
-data Bequest { source: Text, size: Portion, heirs: List<Text> }
+data Bequest { source: Text, size: Portion, heirs: List<Text>, line: Int = 0 }
 data Fallback { condition: List<Text>, bequest: Bequest }
 pub type Wishes { gifts: List<Bequest>, fallbacks: List<Fallback> }
 
@@ -47,7 +48,7 @@ pub fn random_wishes(seed: u64) -> Wishes {
     wishes.fallbacks.push(Fallback { condition, bequest: Bequest { source, size, heirs } })
   }
 
-  wishes
+  wishes.numbered()
 }
 
 pub const larger_family: List<Str> = people + ["Flo", "Gus"]
@@ -71,7 +72,7 @@ pub fn chained_wishes(seed: u64) -> Wishes {
     wishes.fallbacks.push(chain_link(edit rng, condition, source))
   }
 
-  wishes
+  wishes.numbered()
 }
 
 fn chain_link(edit rng: random.Rng, condition: List<Text>, source: Str) -> Fallback {
@@ -100,6 +101,13 @@ pub fn Wishes.with_money(take self, seed: u64) -> Wishes {
     @gifts.insert(rng.below(@gifts.size + 1), gift)
   }
 
+  @numbered()
+}
+
+// The list of things is on line 0.
+fn Wishes.numbered(take self) -> Wishes {
+  for at in 0..@gifts.size { @gifts[at].line = 1 + at }
+  for at in 0..@fallbacks.size { @fallbacks[at].bequest.line = 1 + @gifts.size + at }
   self
 }
 
@@ -126,7 +134,7 @@ fn written(size: Portion) -> Text {
 }
 
 // Returns how much of a thing, out of `whole`, each person gets, and how much "nobody" does.
-pub fn Wishes.who_gets(self, thing: Str, absent: [Text]) -> Map<Text, Int> {
+pub fn Wishes.who_gets(self, thing: Str, absent: [Text]) -> Map<Text, i128> {
   var tally = Tally { wishes: self, absent, amounts: Map() }
   tally.share_out(thing, whole)
   tally.amounts
@@ -142,22 +150,22 @@ pub fn Wishes.circles(self, thing: Str, absent: [Text]) -> List<List<Text>> {
 type Tally {
   wishes: read Wishes,
   absent: [Text],
-  amounts: Map<Text, Int>,
+  amounts: Map<Text, i128>,
   circles: List<List<Text>> = [],
 }
 
-fn Tally.credit(edit self, name: Str, amount: Int) {
+fn Tally.credit(edit self, name: Str, amount: i128) {
   if amount > 0 { @amounts.get_or_insert(name, 0) += amount }
 }
 
-fn Tally.share_out(edit self, source: Str, amount: Int) {
-  is_remainder = source == "the remainder"
-  gifts = @wishes.gifts.filter(gift => {
-    gift.source == source or gift.source == "everything" and not is_remainder
-  })
-
+fn Tally.share_out(edit self, source: Str, amount: i128) {
+  gifts = @wishes.gifts_of(source)
   left = @carry_out(gifts, source, amount, []) else return @credit("nobody", amount)
-  if is_remainder { @credit("nobody", left) } else { @share_out("the remainder", left) }
+  if source == "the remainder" {
+    @credit("nobody", left)
+  } else {
+    @share_out("the remainder", left)
+  }
 }
 
 // Returns what the bequests leave, or does nothing and returns none if they ask for too much.
@@ -165,9 +173,9 @@ fn Tally.carry_out(
   edit self,
   bequests: [Bequest],
   source: Str,
-  amount: Int,
+  amount: i128,
   route: [Text],
-) -> Int? {
+) -> i128? {
   if bequests.sum(bequest => sixths(bequest, bequests)) > 6 { return none }
   for bequest in bequests {
     for heir in bequest.heirs {
@@ -175,7 +183,7 @@ fn Tally.carry_out(
     }
   }
 
-  amount - bequests.sum(bequest => amount / 6 * sixths(bequest, bequests))
+  amount / 6 * (6 - bequests.sum(bequest => sixths(bequest, bequests)))
 }
 
 // Returns how much one of the bequests from a source asks for.
@@ -187,7 +195,7 @@ fn sixths(bequest: Bequest, all: [Bequest]) -> Int {
   }
 }
 
-fn Tally.give(edit self, heir: Text, source: Str, amount: Int, route: [Text]) {
+fn Tally.give(edit self, heir: Text, source: Str, amount: i128, route: [Text]) {
   if route.has(heir) or heir == source {
     if amount > 0 {
       @circles.push_unique(route[(route.find(heir) else 0)..].sorted())
@@ -199,9 +207,20 @@ fn Tally.give(edit self, heir: Text, source: Str, amount: Int, route: [Text]) {
   if heir == "the remainder" { return @share_out(heir, amount) }
   if not @absent.has(heir) { return @credit(heir, amount) }
 
-  relevant = @wishes.fallbacks.filter(fallback => {
-    fallback.condition.has(heir)
-      and Set.of(@absent).has_all(Set.of(fallback.condition))
+  bequests = @wishes.fallbacks_of(heir, source, @absent)
+  @credit("nobody", @carry_out(bequests, source, amount, route + [heir]) else amount)
+}
+
+fn Wishes.gifts_of(self, source: Str) -> List<Bequest> {
+  @gifts.filter(gift => {
+    gift.source == source or gift.source == "everything" and source != "the remainder"
+  })
+}
+
+fn Wishes.fallbacks_of(self, person: Text, source: Str, absent: [Text]) -> List<Bequest> {
+  relevant = @fallbacks.filter(fallback => {
+    fallback.condition.has(person)
+      and Set.of(absent).has_all(Set.of(fallback.condition))
       and (fallback.bequest.source == source or fallback.bequest.source == "everything")
   })
 
@@ -209,11 +228,104 @@ fn Tally.give(edit self, heir: Text, source: Str, amount: Int, route: [Text]) {
     demands(other).size > demands(fallback).size and demands(other).has_all(demands(fallback))
   }))
 
-  bequests = narrowest.map(fallback => fallback.bequest)
-  @credit("nobody", @carry_out(bequests, source, amount, route + [heir]) else amount)
+  narrowest.map(fallback => fallback.bequest)
 }
 
 // All that has to be so for a sentence to apply.
 fn demands(fallback: Fallback) -> Set<Text> {
   Set.of((fallback.condition + [fallback.bequest.source]).filter(word => word != "everything"))
+}
+
+// A gap's lines are counted from 0, and are in order.
+pub type Fate = person(Text) | gap(reason: Text, lines: List<Int>)
+
+// Returns how much of a thing, out of `whole`, ends up each way.
+pub fn Wishes.fates(self, thing: Str, absent: [Text]) -> Map<Fate, i128> {
+  var ledger = Ledger { wishes: self, absent, amounts: Map() }
+  ledger.share_out(thing, whole, [])
+  ledger.amounts
+}
+
+type Ledger { wishes: read Wishes, absent: [Text], amounts: Map<Fate, i128> }
+
+// An amount that has come to `holder`, through these absent people and these sentences.
+data Part { holder: Text, amount: i128, passed: List<Text>, lines: List<Int> }
+
+fn Ledger.credit(edit self, fate: Fate, amount: i128) {
+  if amount > 0 { @amounts.get_or_insert(fate, 0) += amount }
+}
+
+fn Ledger.lose(edit self, reason: Str, lines: [Int], amount: i128) {
+  @credit(:gap(reason, Set.of(lines).keys().sorted()), amount)
+}
+
+// `sent_by` are the sentences that brought the amount to this source.
+fn Ledger.share_out(edit self, source: Str, amount: i128, sent_by: List<Int>) {
+  gifts = @wishes.gifts_of(source)
+  lines = sent_by + gifts.map(gift => gift.line)
+  left = 6 - gifts.sum(gift => sixths(gift, gifts))
+  if left < 0 { return @lose("{source} promised twice", lines, amount) }
+
+  for gift in gifts {
+    for holder in gift.heirs {
+      share = amount / 6 * sixths(gift, gifts) / gift.heirs.size
+      @follow(source, Part { holder, amount: share, passed: [], lines: sent_by + [gift.line] })
+    }
+  }
+
+  if source == "the remainder" {
+    @lose("not given", lines, amount / 6 * left)
+  } else {
+    @share_out("the remainder", amount / 6 * left, sent_by)
+  }
+}
+
+fn Ledger.follow(edit self, source: Str, share: Part) {
+  var parts: List<Part> = [share]
+  while not parts.is_empty() {
+    var waiting = List<Part>()
+    for part in parts {
+      if part.passed.has(part.holder) or part.holder == source {
+        @lose("circle", part.lines, part.amount)
+      } else if part.holder == "the remainder" {
+        @share_out(part.holder, part.amount, part.lines)
+      } else if @absent.has(part.holder) {
+        waiting.push(part)
+      } else {
+        @credit(:person(part.holder), part.amount)
+      }
+    }
+
+    parts = []
+    for _, met in waiting.group_by(part => copy part.holder) {
+      parts.append(@pass_on(source, together(met)))
+    }
+  }
+}
+
+fn together(parts: [Part]) -> Part {
+  Part {
+    holder: parts[0].holder,
+    amount: parts.sum(part => part.amount),
+    passed: parts.flat_map(part => part.passed),
+    lines: parts.flat_map(part => part.lines),
+  }
+}
+
+fn Ledger.pass_on(edit self, source: Str, part: Part) -> List<Part> {
+  bequests = @wishes.fallbacks_of(part.holder, source, @absent)
+  lines = part.lines + bequests.map(bequest => bequest.line)
+  left = 6 - bequests.sum(bequest => sixths(bequest, bequests))
+  if left < 0 {
+    @lose("two substitutes for {part.holder}", lines, part.amount)
+    return []
+  }
+
+  @lose("no substitute for {part.holder}", lines, part.amount / 6 * left)
+  bequests.flat_map(bequest => bequest.heirs.map(holder => Part {
+    holder,
+    amount: part.amount / 6 * sixths(bequest, bequests) / bequest.heirs.size,
+    passed: part.passed + [part.holder],
+    lines: part.lines + [bequest.line],
+  }))
 }

@@ -1,3 +1,4 @@
+import ./in_model
 import ./model
 
 fn shown(plan: Plan, fate: Fate) -> Text {
@@ -137,21 +138,28 @@ test "a large family with many routes through it is worked out quickly" {
 }
 
 // Returns each person's amount, and "nobody"'s, as the model counts them.
-fn amounts(plan: Plan, division: Shares<Fate>) -> Map<Text, Int> {
-  var found = Map<Text, Int>()
+fn amounts(plan: Plan, division: Shares<Fate>) -> Map<Text, i128> {
+  var found = Map<Text, i128>()
   for (fate, fraction) in division.fractions() {
     name: Text = if fate is :person(id) { plan.people[id].text } else { "nobody" }
-    amount = "{fraction.mul(Fraction.of(u64(model.whole)))}".to_int() else panic("it divides")
-    found.get_or_insert(name, 0) += amount
+    found.get_or_insert(name, 0) += in_model.amount(fraction)
   }
 
   found
 }
 
 fn compare_with_model(wishes: model.Wishes, plan: Plan, absent: [PersonId]) {
+  names = in_model.names(plan, absent)
   for at, division in divide(plan, absent) {
+    // Each share and each gap is the model's, with the same size, reason and lines.
+    fates = Map.of(division.fractions(), ((fate, fraction)) => {
+      (in_model.fate(plan, fate), in_model.amount(fraction))
+    })
+
+    expect fates == wishes.fates(model.things[at], names)
+
     found = amounts(plan, division)
-    expected = wishes.who_gets(model.things[at], absent.map(id => plan.people[id].text))
+    expected = wishes.who_gets(model.things[at], names)
     if absent.size <= 3 {
       expect found == expected
     } else {
@@ -164,11 +172,8 @@ fn compare_with_model(wishes: model.Wishes, plan: Plan, absent: [PersonId]) {
 }
 
 fn compare_whoever_is_absent(wishes: model.Wishes) {
-  plan = Plan.of(wishes.text())
-  expect not plan.remarks.any(((_, remark)) => remark.is_refusal())
-  for marks in 0..(1 << plan.people.size) {
-    compare_with_model(wishes, plan, plan.person_ids().filter(id => (marks >> Int(id)) % 2 == 1))
-  }
+  plan = in_model.plan_of(wishes)
+  for absent in in_model.absences(plan) { compare_with_model(wishes, plan, absent) }
 }
 
 test "shares agree with the model, whoever is absent" (seed: u64) {
@@ -177,4 +182,8 @@ test "shares agree with the model, whoever is absent" (seed: u64) {
 
 test "so do sums of money, and gifts of the rest of a thing" (seed: u64) {
   compare_whoever_is_absent(model.random_wishes(seed).with_money(seed))
+}
+
+test "so do long chains of substitutes" (seed: u64) {
+  compare_whoever_is_absent(model.chained_wishes(seed))
 }

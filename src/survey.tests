@@ -1,3 +1,4 @@
+import ./in_model
 import ./model
 
 fn findings_of(plan: Plan) -> List<Finding> {
@@ -60,8 +61,7 @@ test "the findings are the model's losses" (seed: u64) {
       expect lost > 0
 
       // With more absences, routes that meet go on together, so a circle may cost more.
-      expect finding.absent.size > 3
-        or fraction.div(Fraction.of(u64(lost), u64(model.whole)))?.complement() is not none
+      expect finding.absent.size > 3 or in_model.amount(fraction) <= lost
     }
   }
 

@@ -1,0 +1,50 @@
+// Puts the program's answers in the model's terms, so that the two can be compared.
+import big { Nat }
+import ./fraction { Fraction }
+import ./model
+import ./outcome { Fate }
+import ./plan { PersonId, Plan }
+
+// Returns the plan that the wishes are read as, with none of them refused.
+pub fn plan_of(wishes: model.Wishes) -> Plan {
+  plan = Plan.of(wishes.text())
+  expect not plan.remarks.any(((_, remark)) => remark.is_refusal())
+  plan
+}
+
+// Returns each set of people who might be absent.
+pub fn absences(plan: Plan) -> List<List<PersonId>> {
+  List.filled_by(1 << plan.people.size, marks => {
+    plan.person_ids().filter(id => (marks >> Int(id)) % 2 == 1)
+  })
+}
+
+pub fn names(plan: Plan, people: [PersonId]) -> List<Text> {
+  people.map(id => plan.people[id].text)
+}
+
+// Returns this fraction of the model's whole.
+pub fn amount(fraction: Fraction) -> i128 {
+  whole = Nat.parse_decimal("{model.whole}") else panic("it's a number")
+  division = whole.mul(fraction.numerator).div_rem(fraction.denominator) else panic("it isn't 0")
+  expect division.remainder.is_zero()
+  division.quotient.to_integer().to_i128() else panic("it's no more than the whole")
+}
+
+pub fn fate(plan: Plan, found: Fate) -> model.Fate {
+  match found {
+    :person(id) => :person(plan.people[id].text)
+    :gap(gap) => {
+      reason: Text = match gap.cause {
+        :not_given => "not given"
+        :promised_twice(:property(id)) => "{plan.properties[id].name.text} promised twice"
+        :promised_twice(:remainder) => "the remainder promised twice"
+        :no_substitute(id) => "no substitute for {plan.people[id].text}"
+        :passed_on_twice(id) => "two substitutes for {plan.people[id].text}"
+        :circle => "circle"
+      }
+
+      :gap(reason, gap.lines.map(line => Int(line)))
+    }
+  }
+}
