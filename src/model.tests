@@ -329,3 +329,28 @@ fn Ledger.pass_on(edit self, source: Str, part: Part) -> List<Part> {
     lines: part.lines + [bequest.line],
   }))
 }
+
+pub data Loss { thing: Text, gap: Fate, amount: i128 }
+
+// Returns all that goes to nobody. If no sentence causes a gap, the thing's own are responsible.
+pub fn Wishes.losses(self, absent: [Text]) -> List<Loss> {
+  things.flat_map(thing => @fates(thing, absent).filter_map((fate, amount) => {
+    :gap(reason, lines) = fate else return none
+    Loss {
+      thing,
+      gap: :gap(reason, if lines.is_empty() { @lines_of(thing) } else { lines }),
+      amount,
+    }
+  }))
+}
+
+fn Wishes.lines_of(self, thing: Str) -> List<Int> {
+  given_at = @gifts_of(thing).map(gift => gift.line)
+  if thing == "anything else" { given_at } else { [0] + given_at }
+}
+
+// Returns wishes of each kind.
+pub fn samples(seed: u64) -> List<Wishes> {
+  plain = [random_wishes(seed), chained_wishes(seed)]
+  plain + plain.map(wishes => wishes.with_money(seed))
+}

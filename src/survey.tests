@@ -77,6 +77,46 @@ test "the findings are the model's losses" (seed: u64) {
   }
 }
 
+fn losses_of(plan: Plan, finding: Finding) -> List<model.Loss> {
+  finding.losses.map(((id, fraction)) => model.Loss {
+    thing: plan.properties[id].name.text,
+    gap: in_model.fate(plan, :gap(finding.gap)),
+    amount: in_model.amount(fraction),
+  })
+}
+
+// Returns the model's losses for these absences, apart from those that one or none of them causes.
+fn new_losses(wishes: model.Wishes, absent: [Text]) -> List<model.Loss> {
+  var known = List<model.Loss>()
+  if absent.size > 0 { known.append(wishes.losses([])) }
+  if absent.size > 1 { known.append(absent.flat_map(name => wishes.losses([name]))) }
+  wishes.losses(absent).filter(loss => not known.has(loss))
+}
+
+fn compare_findings_with_model(wishes: model.Wishes) {
+  plan = in_model.plan_of(wishes)
+  findings = findings_of(plan)
+  for absent in in_model.absences(plan) {
+    here = findings.filter(finding => finding.absent == absent)
+    if absent.size > 2 and here.is_empty() { continue }
+
+    // With more than two absences, only some gaps are listed, but each with all that it loses.
+    gaps = here.map(finding => in_model.fate(plan, :gap(finding.gap)))
+    expected = new_losses(wishes, in_model.names(plan, absent))
+      .filter(loss => absent.size <= 2 or gaps.has(loss.gap))
+    found = here.flat_map(finding => losses_of(plan, finding))
+    expect Set.of(found) == Set.of(expected) and found.size == expected.size
+    expect Set.of(gaps).size == gaps.size and here.all(finding => not finding.losses.is_empty())
+  }
+
+  expect findings.all(finding => in_model.absences(plan).has(finding.absent))
+  expect findings.map(finding => finding.absent.size).is_sorted()
+}
+
+test "the findings have all of each loss, once, with its size, reason and lines" (seed: u64) {
+  for wishes in model.samples(seed) { compare_findings_with_model(wishes) }
+}
+
 fn compare_circles_with_model(wishes: model.Wishes) {
   plan = Plan.of(wishes.text())
   var listed_people = Set<Text>()
@@ -151,4 +191,5 @@ test "a smaller circle inside a listed one isn't put down to all of its absences
 
 test "a circle of four whose routes meet is listed with the loss that marking them shows" {
   compare_circles_with_model(model.random_wishes(207731400022875066))
+  compare_findings_with_model(model.random_wishes(207731400022875066))
 }
