@@ -1,3 +1,6 @@
+import ./in_model
+import ./model
+import ./roster { Roster }
 import ./survey { Survey }
 
 // Returns the notes beside the first line, with the people at these positions absent.
@@ -59,4 +62,94 @@ test "a sentence that does nothing says so" {
 
 test "a list of property shows how it was read" {
   expect notes(["I own my photo and video archive."])[0] == "· photo; video archive"
+}
+
+// Reads how much of a pot there is in a text such as "car ($600); 1/2 each of boat and hat".
+fn portion_of(pot: Str, portions: Str) -> Fraction {
+  portion =
+    portions.split_text("; ").first_where(part => part.contains(pot)) else return Fraction.of(0)
+  (above, some(below)) = portion.cut(' ').0.cut('/') else return Fraction.of(1)
+  Fraction.of(above.to_u64() else panic("a number"), below.to_u64() else panic("a number"))
+}
+
+// Adds up how much of a pot the notes give to a person, or to "Nobody".
+fn noted(all: [Note], name: Str, pot: Str) -> Fraction {
+  fraction.total(all.filter_map(note => {
+    (who, some(what)) = note.text.cut_text(": ") else return none
+    if note.tone is :share | :loss and who.contains(name) {
+      // A loss goes on to its reason.
+      portion_of(pot, what.cut_text(". ").0)
+    } else {
+      none
+    }
+  }))
+}
+
+// Adds up what's noted for a thing's own gifts, and for its part of the remainder.
+fn total_noted(all: [Note], names: [Text], name: Str, thing: Str) -> Fraction {
+  given = fraction.total(names.map(anyone => noted(all, anyone, thing)))
+  left = given.complement() else panic("the margin gives more than the whole")
+  noted(all, name, thing).add(left.mul(noted(all, name, "the remainder")))
+}
+
+fn compare_with_roster(wishes: model.Wishes, marks: u8) {
+  plan = in_model.plan_of(wishes)
+  absent = plan.person_ids().filter(id => (marks >> Int(id)) % 2 == 1)
+  margin = Margin(plan, absent, [], 0)
+  roster = Roster(plan, absent)
+  all = margin.notes.values().flat_map(beside => beside)
+  people = in_model.names(plan, plan.person_ids())
+  for thing in model.things {
+    fates = wishes.fates(thing, in_model.names(plan, absent))
+    is_void = fates.any((fate, _) => fate is :gap(why, _) and why == "{thing} promised twice")
+    var shown = List<Fraction>()
+    for at, name in people {
+      gets = portion_of(thing, roster.entries[at].gets)
+      expect in_model.amount(gets) == (fates.get(:person(name)) else 0)
+      expect gets
+        == if is_void {
+          noted(all, name, thing)
+        } else {
+          total_noted(all, people + ["Nobody"], name, thing)
+        }
+
+      shown.push(gets)
+    }
+
+    expect fraction.total(shown + [portion_of(thing, roster.unassigned else "")]).is_one()
+  }
+
+  // With its losses, the margin accounts for all of each gift, unless the pot is promised twice.
+  for pot in plan.pots() {
+    given = fraction.total(plan.gifts_from(pot).map(gift => gift.fraction))
+    in_margin = (people + ["Nobody"]).map(name => noted(all, name, wording.pot_name(plan, pot)))
+    expect fraction.total(in_margin)
+      == if given.complement() is none { Fraction.of(0) } else { given }
+  }
+}
+
+test "the margin's shares add up to the list of people's, as they're worded" (
+  seed: u64,
+  marks: u8,
+) {
+  for wishes in model.samples(seed) { compare_with_roster(wishes, marks) }
+}
+
+test "each gap is beside each of its sentences, or is counted there" (seed: u64) {
+  wishes = model.random_wishes(seed).with_money(seed)
+  plan = in_model.plan_of(wishes)
+  last_line = wishes.text().lines().size
+  var survey = Survey(plan)
+  while not survey.is_done() { survey.advance(plan, 9) }
+  findings = survey.findings()
+  margin = Margin(plan, [], findings, last_line)
+  for line in 0..=last_line {
+    here = findings.filter(finding => {
+      finding.gap.lines.has(line) or finding.gap.lines.is_empty() and line == last_line
+    })
+
+    var expected = here.first_items(3).map(finding => wording.finding(plan, finding))
+    if here.size > 3 { expected.push("And {here.size - 3} more, under Gaps.") }
+    expect margin.beside(line).filter(note => note.tone is :gap).map(note => note.text) == expected
+  }
 }
