@@ -13,7 +13,6 @@ pub type App {
   pub readonly page: Page,
   // The keys of the names that are marked absent. Ids would change as the text is edited.
   marked: Set<Text> = Set(),
-  pub readonly plan: Frozen<Plan>,
   pub readonly survey: Frozen<Survey>,
   // These are empty until the survey is done.
   pub readonly findings: Frozen<List<Finding>> = Frozen.of([]),
@@ -30,12 +29,14 @@ pub type App {
 const shares_per_batch = 20_000
 
 pub fn App.new(text: Str) -> App {
-  plan = Plan.of(text)
-  var app = App { page: Page(text), survey: Frozen.of(Survey(plan)), plan: Frozen.of(plan) }
+  var app = App { page: Page(text), survey: Frozen.of(Survey(Plan.of(text))) }
   app.try_batch()
   app.update_shares()
   app
 }
+
+// Returns what the text says. The survey holds it, so the two are never out of step.
+pub fn App.plan(self) -> read Plan { @survey.plan.value }
 
 // Returns false if the event isn't one for editing.
 pub fn App.handle(edit self, event: tui.Event, layout: Layout) -> Bool {
@@ -57,9 +58,8 @@ pub fn App.scroll_to_cursor(edit self, layout: Layout) { @page.scroll_to_cursor(
 
 fn App.reread(edit self) {
   plan = Plan.of(@page.text())
-  if plan != @plan.value {
+  if plan != @plan() {
     @survey = Frozen.of(Survey(plan))
-    @plan = Frozen.of(plan)
     @findings = Frozen.of([])
     @try_batch()
   }
@@ -73,17 +73,17 @@ pub fn App.continue_survey(edit self) {
 }
 
 fn App.try_batch(edit self) {
-  count = shares_per_batch.ceil_div(@plan.properties.size * (@plan.people.size + 1))
-  @survey.edit_value(survey => survey.advance(@plan, count))
+  count = shares_per_batch.ceil_div(@plan().properties.size * (@plan().people.size + 1))
+  @survey.edit_value(survey => survey.advance(count))
   if @survey.is_done() { @findings = Frozen.of(@survey.findings()) }
 }
 
 pub fn App.absent(self) -> List<PersonId> {
-  @plan.person_ids().filter(id => @marked.has(@plan.people[id].key))
+  @plan().person_ids().filter(id => @marked.has(@plan().people[id].key))
 }
 
 pub fn App.set_absent(edit self, absent: [PersonId]) {
-  @marked = Set.of(absent.map(id => copy @plan.people[id].key))
+  @marked = Set.of(absent.map(id => copy @plan().people[id].key))
   @update_shares()
 }
 
@@ -102,6 +102,6 @@ pub fn App.try_selected_finding(edit self) {
 
 fn App.update_shares(edit self) {
   absent = @absent()
-  @roster = Frozen.of(Roster(@plan, absent))
-  @margin = Frozen.of(Margin(@plan, absent, @findings, @page.last_line()))
+  @roster = Frozen.of(Roster(@plan(), absent))
+  @margin = Frozen.of(Margin(@plan(), absent, @findings, @page.last_line()))
 }

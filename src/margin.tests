@@ -7,7 +7,7 @@ import ./survey { Survey }
 fn notes(lines: [Str], absent: [Int] = []) -> List<Text> {
   plan = Plan.of(lines.join("\n"))
   var survey = Survey(plan)
-  survey.advance(plan, survey.circumstances.size)
+  survey.advance(survey.circumstances.size)
   margin = Margin(plan, absent.map(at => plan.person_ids()[at]), survey.findings(), lines.size - 1)
   margin.beside(0).map(note => "{note.tone.mark} {note.text}")
 }
@@ -140,7 +140,7 @@ test "each gap is beside each of its sentences, or is counted there" (seed: u64)
   plan = in_model.plan_of(wishes)
   last_line = wishes.text().lines().size
   var survey = Survey(plan)
-  while not survey.is_done() { survey.advance(plan, 9) }
+  while not survey.is_done() { survey.advance(9) }
   findings = survey.findings()
   margin = Margin(plan, [], findings, last_line)
   for line in 0..=last_line {

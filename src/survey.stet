@@ -11,6 +11,7 @@ pub data Finding { absent: List<PersonId>, gap: Gap, losses: List<(PropertyId, F
 
 // A survey is done in batches, so that a long one doesn't hold up typing.
 pub type Survey {
+  pub readonly plan: Frozen<Plan>,
   pub readonly circumstances: Frozen<List<List<PersonId>>>,
   pub readonly tried: Size = 0,
   // This starts once the circumstances have all been tried.
@@ -29,8 +30,8 @@ data Trial { circle: Circle, remainder: Shares<Fate>, divided: Size = 0, losses:
 // Roughly how many moves of a share are looked at for circles in one batch.
 const moves_per_batch = 5_000
 
-pub fn Survey.new(plan: Plan) -> Survey {
-  Survey { circumstances: Frozen.of(circumstances(plan.person_ids())) }
+pub fn Survey.new(take plan: Plan) -> Survey {
+  Survey { circumstances: Frozen.of(circumstances(plan.person_ids())), plan: Frozen.of(plan) }
 }
 
 // Each circumstance comes after those that have only some of its absences.
@@ -63,12 +64,12 @@ pub fn Survey.findings(self) -> List<Finding> {
 }
 
 // Tries up to `count` more circumstances. If none are left, it goes on to look for circles.
-pub fn Survey.advance(edit self, plan: Plan, count: Size) {
+pub fn Survey.advance(edit self, count: Size) {
   for _ in 0..count {
     absent = @circumstances.get(@tried) else break
     var losses: Losses = Map()
-    for at, division in outcome.divide(plan, absent) {
-      @add_new_losses(edit losses, plan, absent, PropertyId.at(plan.properties, at), division)
+    for at, division in outcome.divide(@plan, absent) {
+      @add_new_losses(edit losses, absent, PropertyId.at(@plan.properties, at), division)
     }
 
     if not losses.is_empty() {
@@ -78,38 +79,38 @@ pub fn Survey.advance(edit self, plan: Plan, count: Size) {
     @tried += 1
   }
 
-  if @tried == @circumstances.size { @look_for_circles(plan) }
+  if @tried == @circumstances.size { @look_for_circles() }
 }
 
-fn Survey.look_for_circles(edit self, plan: Plan) {
-  var search = @search.take() else Search(plan), moves = 0
+fn Survey.look_for_circles(edit self) {
+  var search = @search.take() else Search(@plan), moves = 0
   while moves < moves_per_batch {
     if @trial.take() is some(trial) {
-      moves += trial.circle.absent.size * plan.people.size
-      @continue_trial(plan, trial)
+      moves += trial.circle.absent.size * @plan.people.size
+      @continue_trial(trial)
     } else if search.is_done() {
       break
     } else if search.step(edit moves) is some(circle) and circle.absent.size > 2 {
-      moves += circle.absent.size * plan.people.size
-      @trial = Trial { remainder: outcome.divide_remainder(plan, circle.absent), circle }
+      moves += circle.absent.size * @plan.people.size
+      @trial = Trial { remainder: outcome.divide_remainder(@plan, circle.absent), circle }
     }
   }
 
   @search = search
 }
 
-fn Survey.continue_trial(edit self, plan: Plan, take trial: Trial) {
+fn Survey.continue_trial(edit self, take trial: Trial) {
   absent = trial.circle.absent
-  id = PropertyId.at(plan.properties, trial.divided)
-  division = outcome.divide_property(plan, absent, id, trial.remainder)
-  @add_new_losses(edit trial.losses, plan, absent, id, division)
+  id = PropertyId.at(@plan.properties, trial.divided)
+  division = outcome.divide_property(@plan, absent, id, trial.remainder)
+  @add_new_losses(edit trial.losses, absent, id, division)
   trial.divided += 1
-  if trial.divided < plan.properties.size {
+  if trial.divided < @plan.properties.size {
     @trial = trial
     return
   }
 
-  for gap in own_gaps(plan, trial.circle, trial.losses.keys()) {
+  for gap in own_gaps(@plan, trial.circle, trial.losses.keys()) {
     @found.get_or_insert(absent, []).push_unique(Finding { absent, gap, losses: trial.losses[gap] })
   }
 }
@@ -131,7 +132,6 @@ fn own_gaps(plan: Plan, circle: Circle, gaps: [Gap]) -> List<Gap> {
 fn Survey.add_new_losses(
   self,
   edit losses: Losses,
-  plan: Plan,
   absent: [PersonId],
   id: PropertyId,
   division: Shares<Fate>,
@@ -139,7 +139,7 @@ fn Survey.add_new_losses(
   for fate, units in division.units {
     :gap(found) = fate else continue
     gap = if found.lines.is_empty() {
-      Gap { ..found, lines: plan.properties[id].lines() }
+      Gap { ..found, lines: @plan.properties[id].lines() }
     } else {
       found
     }

@@ -3,7 +3,7 @@ import ./model
 
 fn findings_of(plan: Plan) -> List<Finding> {
   var survey = Survey(plan)
-  while not survey.is_done() { survey.advance(plan, 3) }
+  while not survey.is_done() { survey.advance(3) }
   survey.findings()
 }
 

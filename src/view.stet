@@ -65,15 +65,15 @@ const widest_name = 24
 
 fn people_panel(edit app: App, height: ui.Length) {
   absent = app.absent()
-  supposing = if absent.is_empty() { "" } else { " if {wording.absence(app.plan, absent)}" }
+  supposing = if absent.is_empty() { "" } else { " if {wording.absence(app.plan(), absent)}" }
   name_width =
-    (app.plan.people.map(name => tui.display_width(name.text)).max() else 0).clamp(6, widest_name)
+    (app.plan().people.map(name => tui.display_width(name.text)).max() else 0).clamp(6, widest_name)
 
   ui.panel("Who gets what{supposing}", height: height, () => {
     if app.roster.entries.is_empty() { help.introduction() }
     app.selected_person = ui.list("list", app.roster.entries.size, app.selected_person, at => {
       entry = app.roster.entries[at]
-      name = app.plan.people[entry.person].text
+      name = app.plan().people[entry.person].text
       if entry.is_absent {
         share_row("[x]", name, name_width, "absent", Style { dim: true })
       } else {
@@ -109,7 +109,7 @@ fn gaps_panel(edit app: App, height: ui.Length) {
     app.selected_finding = ui.list("list", app.findings.size, app.selected_finding, at => {
       finding = app.findings[at]
       ui.text(
-        "{Tone.gap.mark} {wording.finding(app.plan, finding)} ({wording.lines(finding.gap.lines)})"
+        "{Tone.gap.mark} {wording.finding(app.plan(), finding)} ({wording.lines(finding.gap.lines)})"
       )
     })
 

@@ -170,13 +170,13 @@ test "whatever is pressed, what's shown is for the text as it stands" (
 
   var fresh = App(desk.app.page.text())
   fresh.set_absent(desk.app.absent())
-  expect desk.app.plan == fresh.plan and desk.app.findings == fresh.findings
+  expect desk.app.plan() == fresh.plan() and desk.app.findings == fresh.findings
   expect desk.app.roster == fresh.roster and desk.app.margin == fresh.margin
 }
 
 // Returns the rows of "Who gets what".
 fn Desk.shares(self) -> List<Text> {
-  rows = @app.roster.entries.map(entry => "{@app.plan.people[entry.person].text}: {entry.gets}")
+  rows = @app.roster.entries.map(entry => "{@app.plan().people[entry.person].text}: {entry.gets}")
   if @app.roster.unassigned is some(lost) { rows + ["Nobody: {lost}"] } else { rows }
 }
 
@@ -301,7 +301,7 @@ test "the status line names the lines with each kind of warning, apart from the 
 }
 
 fn Desk.gaps(self) -> List<Text> {
-  @app.findings.map(found => wording.finding(@app.plan, found))
+  @app.findings.map(found => wording.finding(@app.plan(), found))
 }
 
 test "a circle that takes three absences is listed, and can be tried" {
