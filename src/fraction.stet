@@ -1,14 +1,25 @@
 // Exact fractions of any size, so that no share is ever rounded.
 import big { Nat }
+import ./ratio { Ratio, ratio }
 
 // A fraction that is 0 or more, in its lowest terms.
 pub type Fraction { pub readonly numerator: Nat, pub readonly denominator: Nat }
   claim @denominator.value() > 0
 
+pub spec fn Fraction.value(self) -> Ratio { ratio(@numerator.value(), @denominator.value()) }
+
 pub fn Fraction.new(numerator: Nat, denominator: Nat) -> Fraction {
   require not denominator.is_zero()
   claim result.numerator.value() * denominator.value()
     == result.denominator.value() * numerator.value()
+  claim result.value() == ratio(numerator.value(), denominator.value()) by {
+    ratio.same_ratio(
+      result.numerator.value(),
+      result.denominator.value(),
+      numerator.value(),
+      denominator.value(),
+    )
+  }
 
   divisor = numerator.gcd(denominator)
   Fraction {

@@ -132,10 +132,12 @@ fn Setting.divide_pot(self) -> Shares<Fate> {
   lines = gifts.map(gift => gift.line)
   by_gift =
     by_sentence(gifts.map(gift => gift.fraction)) else return gap(:promised_twice(@pot), lines)
-  by_gift.subdivide(position => match position {
+  divisions = by_gift.list_holders().map(position => match position {
     some(at) => @follow_gift(gifts[at])
     none => @remainder else gap(:not_given, lines)
   })
+
+  by_gift.subdivide(divisions)
 }
 
 // Divides a whole among the positions of these fractions. What they leave goes to none.
@@ -150,7 +152,9 @@ fn Setting.follow_gift(self, gift: Gift) -> Shares<Fate> {
     }
   }
 
-  evenly(gift.recipients).subdivide(person => @follow_share(person, gift.line))
+  by_person = evenly(gift.recipients)
+  divisions = by_person.list_holders().map(person => @follow_share(person, gift.line))
+  by_person.subdivide(divisions)
 }
 
 // The absent people and the sentences that a share has passed through.
@@ -197,10 +201,12 @@ fn Setting.step(self, stops: Shares<Stop>) -> Shares<Stop> {
     if result.has(stop) { stops.has(stop) or @allows_stop(stop) }
   }
 
-  stops.subdivide(stop => match stop {
+  divisions = stops.list_holders().map(stop => match stop {
     :settled(_) => all_to(stop)
     :waiting(person, trail) => @pass_on(person, trail)
   })
+
+  stops.subdivide(divisions)
 }
 
 fn fates_of(stops: Shares<Stop>) -> Shares<Fate> {
@@ -208,10 +214,12 @@ fn fates_of(stops: Shares<Stop>) -> Shares<Fate> {
     if result.has(fate) { stops.has(:settled(fate)) }
   }
 
-  stops.subdivide(stop => match stop {
+  divisions = stops.list_holders().map(stop => match stop {
     :settled(fate) => all_to(fate)
     :waiting(..) => panic("a share settles within one step for each absent person")
   })
+
+  stops.subdivide(divisions)
 }
 
 // Parts that reach the same person at the same step go on together. Following each route by itself
@@ -228,10 +236,12 @@ fn join_trails(stops: Shares<Stop>) -> Shares<Stop> {
     }
   }
 
-  stops.subdivide(stop => match stop {
+  divisions = stops.list_holders().map(stop => match stop {
     :settled(_) => all_to(stop)
     :waiting(person, _) => all_to(Stop.waiting(person, trails[person]))
   })
+
+  stops.subdivide(divisions)
 }
 
 // Divides an absent person's share among their substitutes.
@@ -245,10 +255,12 @@ fn Setting.pass_on(self, person: PersonId, trail: Trail) -> Shares<Stop> {
   by_substitute = by_sentence(substitutes.map(substitute => substitute.fraction))
     else return settled(gap(:passed_on_twice(person), lines))
 
-  by_substitute.subdivide(position => match position {
+  divisions = by_substitute.list_holders().map(position => match position {
     some(at) => @carry_out(substitutes[at], trail.join(Trail { passed: [person] }))
     none => settled(gap(:no_substitute(person), lines))
   })
+
+  by_substitute.subdivide(divisions)
 }
 
 fn Setting.carry_out(self, substitute: Substitute, trail: Trail) -> Shares<Stop> {
@@ -259,7 +271,9 @@ fn Setting.carry_out(self, substitute: Substitute, trail: Trail) -> Shares<Stop>
   }
 
   onward = trail.join(Trail { lines: [substitute.line] })
-  evenly(substitute.heirs).subdivide(heir => @hand_to(heir, onward))
+  by_heir = evenly(substitute.heirs)
+  divisions = by_heir.list_holders().map(heir => @hand_to(heir, onward))
+  by_heir.subdivide(divisions)
 }
 
 fn Setting.hand_to(self, heir: Heir, trail: Trail) -> Shares<Stop> {
@@ -320,10 +334,12 @@ fn reached_by(fates: Shares<Fate>, lines: [Line]) -> Shares<Fate> {
     if result.has(:person(person)) { fates.has(:person(person)) }
   }
 
-  fates.subdivide(fate => match fate {
+  divisions = fates.list_holders().map(fate => match fate {
     :person(_) => all_to(fate)
     :gap(found) => gap(found.cause, found.lines + lines)
   })
+
+  fates.subdivide(divisions)
 }
 
 fn settled(fates: Shares<Fate>) -> Shares<Stop> {
@@ -331,7 +347,8 @@ fn settled(fates: Shares<Fate>) -> Shares<Stop> {
     if result.has(:settled(fate)) { fates.has(fate) }
   }
 
-  fates.subdivide(fate => all_to(Stop.settled(fate)))
+  divisions = fates.list_holders().map(fate => all_to(Stop.settled(fate)))
+  fates.subdivide(divisions)
 }
 
 fn gap(cause: Cause, lines: [Line]) -> Shares<Fate> {

@@ -25,8 +25,7 @@ test "promises can't come to more than the whole" {
 }
 
 test "shares that reach one holder by two routes are added" {
-  divided =
-    evenly([1, 2]).subdivide(holder => if holder == 1 { evenly([2, 3, 4]) } else { all_to(2) })
+  divided = evenly([1, 2]).subdivide([evenly([2, 3, 4]), all_to(2)])
   expect shown(divided) == "2: 2/3, 3: 1/6, 4: 1/6"
 }
 
