@@ -1,7 +1,11 @@
 // Works out who gets what when certain people are absent.
+import ./due { Case, Claimant, has_no_circle }
 import ./fraction { Fraction }
 import ./plan { Gift, Heir, Line, PersonId, Plan, Pot, PropertyId, Substitute }
-import ./shares { Shares, all_to, apportion, evenly }
+import ./ratio { Ratio, average, one, total, zero }
+import ./shares { Shares, all_to, apportion, evenly, is_all_to, is_even, is_subdivision }
+
+part proofs/outcome
 
 // Where a share ends up.
 pub type Fate = person(PersonId) | gap(Gap)
@@ -46,6 +50,20 @@ pub spec fn written_gifts(plan: Plan, pot: Pot) -> [Gift] {
   }
 }
 
+// Unless a gift leads to a circle, each person gets exactly what the sentences give them.
+pub spec fn is_as_due(
+  plan: Plan,
+  absent: [PersonId],
+  id: PropertyId,
+  division: Shares<Fate>,
+) -> Bool {
+  if has_no_circle(plan, absent, :property(id)) {
+    every person: PersonId {
+      division.share(:person(person)) == due.due(plan, absent, id, person)
+    }
+  }
+}
+
 // Returns the division of each of the plan's properties.
 pub fn divide(plan: Plan, absent: [PersonId]) -> List<Shares<Fate>> {
   claim result.size == plan.properties.size
@@ -55,6 +73,10 @@ pub fn divide(plan: Plan, absent: [PersonId]) -> List<Shares<Fate>> {
         may_inherit(plan, absent, :property(PropertyId.at(plan.properties, at)), person)
       }
     }
+  }
+
+  claim every at, division in result {
+    is_as_due(plan, absent, PropertyId.at(plan.properties, at), division)
   }
 
   remainder = divide_remainder(plan, absent)
@@ -73,6 +95,17 @@ pub fn divide_property(
 
 pub data DividedGift { pot: Pot, gift: Gift, shares: Shares<Fate> }
 
+// Unless it or the remainder leads to a circle, a gift gives each person exactly their due from it.
+pub spec fn gift_is_as_due(plan: Plan, absent: [PersonId], divided: DividedGift) -> Bool {
+  case = Case { plan, absent, pot: divided.pot }
+  if case.gift_settles(divided.gift) and Case { plan, absent, pot: :remainder }.all_settle() {
+    every person: PersonId {
+      divided.shares.share(:person(person))
+        == case.due_from_gift(divided.gift, Claimant.of(plan, absent, divided.pot, person))
+    }
+  }
+}
+
 pub spec fn goes_as_written(plan: Plan, absent: [PersonId], divided: DividedGift) -> Bool {
   every person: PersonId {
     if divided.shares.has(:person(person)) { may_inherit(plan, absent, divided.pot, person) }
@@ -83,6 +116,7 @@ pub spec fn goes_as_written(plan: Plan, absent: [PersonId], divided: DividedGift
 // are left out.
 pub fn divide_gifts(plan: Plan, absent: [PersonId]) -> List<DividedGift> {
   claim every divided in result { goes_as_written(plan, absent, divided) }
+  claim every divided in result { gift_is_as_due(plan, absent, divided) }
 
   remainder = divide_remainder(plan, absent)
   var all = List<DividedGift>()
@@ -128,21 +162,31 @@ fn Setting.divide_pot(self) -> Shares<Fate> {
     if result.has(fate) { @allows(fate) }
   }
 
+  claim @divides_pot(result)
+
   gifts = @plan.gifts_from(@pot)
   lines = gifts.map(gift => gift.line)
-  by_gift =
-    by_sentence(gifts.map(gift => gift.fraction)) else return gap(:promised_twice(@pot), lines)
+  fractions = gifts.map(gift => gift.fraction)
+  proof gifts_add_up(@case(), fractions)
+  by_gift = by_sentence(fractions) else return gap(:promised_twice(@pot), lines)
   divisions = by_gift.list_holders().map(position => match position {
     some(at) => @follow_gift(gifts[at])
     none => @remainder else gap(:not_given, lines)
   })
 
-  by_gift.subdivide(divisions)
+  divided = by_gift.subdivide(divisions)
+  proof pot_is_divided(self, fractions, by_gift, divisions, divided)
+  divided
 }
 
 // Divides a whole among the positions of these fractions. What they leave goes to none.
 fn by_sentence(fractions: [Fraction]) -> Shares<Int?>? {
-  apportion<Int?>(List.filled_by(fractions.size, at => (some(at), fractions[at])), none)
+  claim (result is none) == sum_of(fractions).is_over_one()
+  claim if result is some(by_position) { is_by_position(by_position, fractions) }
+
+  promises = List<(Int?, Fraction)>.filled_by(fractions.size, at => (some(at), fractions[at]))
+  proof one_promise_each(promises, fractions)
+  apportion<Int?>(promises, none)
 }
 
 fn Setting.follow_gift(self, gift: Gift) -> Shares<Fate> {
@@ -152,15 +196,21 @@ fn Setting.follow_gift(self, gift: Gift) -> Shares<Fate> {
     }
   }
 
+  claim @follows_gift(result, gift)
+
   by_person = evenly(gift.recipients)
   divisions = by_person.list_holders().map(person => @follow_share(person, gift.line))
-  by_person.subdivide(divisions)
+  divided = by_person.subdivide(divisions)
+  proof gift_is_followed(self, gift, by_person, divisions, divided)
+  divided
 }
 
 // The absent people and the sentences that a share has passed through.
 data Trail { passed: List<PersonId> = [], lines: List<Line> = [] }
 
 fn Trail.join(self, other: Trail) -> Trail {
+  claim every person in result.passed { @passed.has(person) or other.passed.has(person) }
+
   Trail { passed: sorted_set(@passed + other.passed), lines: sorted_set(@lines + other.lines) }
 }
 
@@ -180,20 +230,34 @@ fn Setting.follow_share(self, recipient: PersonId, line: Line) -> Shares<Fate> {
     if result.has(fate) and not @absent.has(recipient) { fate == :person(recipient) }
   }
 
+  claim @follows_share(result, recipient)
+
+  proof unfold_for_present(self, recipient)
   if not @absent.has(recipient) { return all_to(Fate.person(recipient)) }
-  var stops = all_to(Stop.waiting(recipient, Trail { lines: [line] }))
+  start = Stop.waiting(recipient, Trail { lines: [line] })
+  var stops = all_to(start)
+  spec var steps_left = @absent.size
+  proof share_sets_out(self, recipient, start, stops)
 
   // Each step adds an absent person to every trail, and no trail has anyone twice.
-  for _ in @absent {
+  for _done, _ in @absent {
     invariant every stop: Stop {
       if stops.has(stop) { @allows_stop(stop) }
     }
 
+    invariant steps_left == @absent.size - _done and @is_under_way(stops, recipient, steps_left)
+
     if not stops.units.any((stop, _) => stop is :waiting(..)) { break }
-    stops = @step(join_trails(stops))
+    joined = join_trails(stops)
+    next = @step(joined)
+    proof share_goes_on(self, recipient, stops, joined, next, steps_left)
+    stops = next
+    spec steps_left -= 1
   }
 
-  fates_of(stops)
+  fates = fates_of(stops)
+  proof share_arrives(self, recipient, stops, fates, steps_left)
+  fates
 }
 
 fn Setting.step(self, stops: Shares<Stop>) -> Shares<Stop> {
@@ -201,12 +265,16 @@ fn Setting.step(self, stops: Shares<Stop>) -> Shares<Stop> {
     if result.has(stop) { stops.has(stop) or @allows_stop(stop) }
   }
 
+  claim @is_next_step(result, stops)
+
   divisions = stops.list_holders().map(stop => match stop {
     :settled(_) => all_to(stop)
     :waiting(person, trail) => @pass_on(person, trail)
   })
 
-  stops.subdivide(divisions)
+  divided = stops.subdivide(divisions)
+  proof step_is_taken(self, stops, divisions, divided)
+  divided
 }
 
 fn fates_of(stops: Shares<Stop>) -> Shares<Fate> {
@@ -214,12 +282,16 @@ fn fates_of(stops: Shares<Stop>) -> Shares<Fate> {
     if result.has(fate) { stops.has(:settled(fate)) }
   }
 
+  claim is_settled_as(stops, result)
+
   divisions = stops.list_holders().map(stop => match stop {
     :settled(fate) => all_to(fate)
     :waiting(..) => panic("a share settles within one step for each absent person")
   })
 
-  stops.subdivide(divisions)
+  divided = stops.subdivide(divisions)
+  proof fates_are_kept(stops, divisions, divided)
+  divided
 }
 
 // Parts that reach the same person at the same step go on together. Following each route by itself
@@ -229,8 +301,12 @@ fn join_trails(stops: Shares<Stop>) -> Shares<Stop> {
     if result.has(:settled(fate)) { stops.has(:settled(fate)) }
   }
 
+  claim is_joined(result, stops)
+
   var trails = Map<PersonId, Trail>()
   for stop, _ in stops.units {
+    invariant every person, trail in trails { is_made_of_trails(trail, person, stops) }
+
     if stop is :waiting(person, trail) {
       trails[person] = trail.join(trails.get(person) else Trail {})
     }
@@ -241,7 +317,9 @@ fn join_trails(stops: Shares<Stop>) -> Shares<Stop> {
     :waiting(person, _) => all_to(Stop.waiting(person, trails[person]))
   })
 
-  stops.subdivide(divisions)
+  divided = stops.subdivide(divisions)
+  proof trails_are_joined(stops, trails, divisions, divided)
+  divided
 }
 
 // Divides an absent person's share among their substitutes.
@@ -250,17 +328,29 @@ fn Setting.pass_on(self, person: PersonId, trail: Trail) -> Shares<Stop> {
     if result.has(stop) { @allows_stop(stop) }
   }
 
+  claim @passes_on(result, person, trail)
+
   substitutes = @substitutes_for(person)
   lines = trail.lines + substitutes.map(substitute => substitute.line)
-  by_substitute = by_sentence(substitutes.map(substitute => substitute.fraction))
-    else return settled(gap(:passed_on_twice(person), lines))
+  fractions = substitutes.map(substitute => substitute.fraction)
+  proof substitutes_add_up(@case(), person, fractions)
+  by_substitute = by_sentence(fractions) else {
+    lost = lose(:passed_on_twice(person), lines)
+    proof overlap_is_lost(self, person, trail, lost)
+    return lost
+  }
 
+  onward = trail.join(Trail { passed: [person] })
   divisions = by_substitute.list_holders().map(position => match position {
-    some(at) => @carry_out(substitutes[at], trail.join(Trail { passed: [person] }))
-    none => settled(gap(:no_substitute(person), lines))
+    some(at) => @carry_out(substitutes[at], onward)
+    none => lose(:no_substitute(person), lines)
   })
 
-  by_substitute.subdivide(divisions)
+  divided = by_substitute.subdivide(divisions)
+  proof share_is_passed_on(
+    self, person, trail, onward, fractions, by_substitute, divisions, divided,
+  )
+  divided
 }
 
 fn Setting.carry_out(self, substitute: Substitute, trail: Trail) -> Shares<Stop> {
@@ -270,10 +360,14 @@ fn Setting.carry_out(self, substitute: Substitute, trail: Trail) -> Shares<Stop>
     }
   }
 
+  claim @carries_out(result, substitute, trail)
+
   onward = trail.join(Trail { lines: [substitute.line] })
   by_heir = evenly(substitute.heirs)
   divisions = by_heir.list_holders().map(heir => @hand_to(heir, onward))
-  by_heir.subdivide(divisions)
+  divided = by_heir.subdivide(divisions)
+  proof sentence_is_carried_out(self, substitute, trail, onward, by_heir, divisions, divided)
+  divided
 }
 
 fn Setting.hand_to(self, heir: Heir, trail: Trail) -> Shares<Stop> {
@@ -283,13 +377,18 @@ fn Setting.hand_to(self, heir: Heir, trail: Trail) -> Shares<Stop> {
     }
   }
 
-  match heir {
+  claim @hands_to(result, heir, trail)
+
+  stops = match heir {
     :remainder if @remainder is some(remainder) => settled(reached_by(remainder, trail.lines))
-    :remainder => settled(gap(:circle, trail.lines))
+    :remainder => lose(:circle, trail.lines)
     :person(id) if not @absent.has(id) => all_to(Stop.settled(:person(id)))
-    :person(id) if trail.passed.has(id) => settled(gap(:circle, trail.lines))
+    :person(id) if trail.passed.has(id) => lose(:circle, trail.lines)
     :person(id) => all_to(Stop.waiting(id, trail))
   }
+
+  proof heir_is_handed_to(self, heir, trail, stops)
+  stops
 }
 
 // Returns the sentences that say where this absent person's share of the pot goes.
@@ -298,6 +397,9 @@ fn Setting.substitutes_for(self, person: PersonId) -> List<Substitute> {
     every heir in substitute.heirs { @names(heir) }
   }
 
+  claim identical(result, @case().governing(person))
+
+  proof unfold @case().governing(person)
   in_force(@plan.substitutes, @absent, @pot, person)
 }
 
@@ -309,17 +411,28 @@ pub fn in_force(
   pot: Pot,
   person: PersonId,
 ) -> List<Substitute> {
+  claim identical(
+    result,
+    substitutes.filter(rule => due.governs(substitutes, absent, pot, person, rule)),
+  )
+
   applicable = substitutes.filter(substitute => {
     substitute.absent.has(person)
       and substitute.absent.all(other => absent.has(other))
       and substitute.covers(pot)
   })
 
-  applicable.filter(rule => not applicable.any(other => is_exception(other, rule)))
+  prove identical(applicable, substitutes.filter(rule => due.applies(rule, absent, pot, person)))
+  narrowest = applicable.filter(rule => not applicable.any(other => is_exception(other, rule)))
+  prove identical(narrowest, applicable.filter(rule => due.has_no_exception(applicable, rule)))
+  proof due.narrowest_govern(substitutes, absent, pot, person)
+  narrowest
 }
 
 // A sentence is an exception to one that covers all of its cases and more.
 fn is_exception(narrow: Substitute, broad: Substitute) -> Bool {
+  claim result == due.is_narrower(narrow, broad)
+
   includes(broad, narrow) and not includes(narrow, broad)
 }
 
@@ -334,12 +447,23 @@ fn reached_by(fates: Shares<Fate>, lines: [Line]) -> Shares<Fate> {
     if result.has(:person(person)) { fates.has(:person(person)) }
   }
 
+  claim every person: PersonId {
+    result.share(:person(person)) == fates.share(:person(person))
+  }
+
   divisions = fates.list_holders().map(fate => match fate {
     :person(_) => all_to(fate)
     :gap(found) => gap(found.cause, found.lines + lines)
   })
 
-  fates.subdivide(divisions)
+  divided = fates.subdivide(divisions)
+  prove every person: PersonId {
+    divided.share(:person(person)) == fates.share(:person(person))
+  } by {
+    shares.share_of_renamed(divided, fates, divisions, :person(person), :person(person))
+  }
+
+  divided
 }
 
 fn settled(fates: Shares<Fate>) -> Shares<Stop> {
@@ -347,8 +471,18 @@ fn settled(fates: Shares<Fate>) -> Shares<Stop> {
     if result.has(:settled(fate)) { fates.has(fate) }
   }
 
+  claim is_settled_as(result, fates)
+
   divisions = fates.list_holders().map(fate => all_to(Stop.settled(fate)))
-  fates.subdivide(divisions)
+  divided = fates.subdivide(divisions)
+  proof fates_are_settled(fates, divisions, divided)
+  divided
+}
+
+fn lose(cause: Cause, lines: [Line]) -> Shares<Stop> {
+  claim is_lost(result, cause)
+
+  all_to(Stop.settled(:gap(Gap { cause, lines: sorted_set(lines) })))
 }
 
 fn gap(cause: Cause, lines: [Line]) -> Shares<Fate> {
@@ -356,10 +490,14 @@ fn gap(cause: Cause, lines: [Line]) -> Shares<Fate> {
     if result.has(fate) { fate is :gap(_) }
   }
 
+  claim every person: PersonId { result.share(:person(person)) == zero() }
+
   all_to(Fate.gap(Gap { cause, lines: sorted_set(lines) }))
 }
 
 fn sorted_set<T: Ordered + Equal + Copy + Owned>(items: [T]) -> List<T> {
+  claim every item in result { items.has(item) }
+
   var set = items.sorted()
   set.dedup()
   set

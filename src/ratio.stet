@@ -215,6 +215,12 @@ pub proof fn times_a_sum(x: Ratio, y: Ratio, z: Ratio) {
   )
 }
 
+pub proof fn one_more_term<T: Exact>(items: [T], item: T, f: fn(T) -> Ratio) {
+  claim total(items + [item], f) == total(items, f).plus(f(item))
+
+  prove identical((items + [item])[..items.size], items)
+}
+
 pub proof fn same_total<T: Exact>(items: [T], f: fn(T) -> Ratio, g: fn(T) -> Ratio) {
   require every item in items { f(item) == g(item) }
   claim total(items, f) == total(items, g)

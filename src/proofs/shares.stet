@@ -171,7 +171,7 @@ proof fn listed_once<T: Key>(shares: Shares<T>, holder: T, term: fn(T) -> Ratio)
 }
 
 // A mean can be added up from the sources of the shares, in place of their holders.
-pub proof fn mean_by_source<T: Key, S: Exact>(
+proof fn mean_by_source<T: Key, S: Exact>(
   shares: Shares<T>,
   sources: [S],
   holder_of: fn(S) -> T,
@@ -234,10 +234,7 @@ pub proof fn mean_by_source<T: Key, S: Exact>(
 }
 
 pub proof fn mean_of_one<T: Key>(shares: Shares<T>, holder: T, value: fn(T) -> Ratio) {
-  require every other: T {
-    shares.share(other) == if other == holder { one() } else { zero() }
-  }
-
+  require is_all_to(shares, holder)
   claim shares.mean(value) == value(holder)
 
   ratio.zero_times_anything()
@@ -272,28 +269,30 @@ pub proof fn same_mean<T: Key>(shares: Shares<T>, f: fn(T) -> Ratio, g: fn(T) ->
 }
 
 // Holders with no share make no difference to a mean.
-proof fn mean_among<T: Key>(shares: Shares<T>, wider: Shares<T>, value: fn(T) -> Ratio) {
-  require every holder: T {
-    if shares.has(holder) { wider.has(holder) }
+pub proof fn mean_among<T: Key>(shares: Shares<T>, wider: [T], value: fn(T) -> Ratio) {
+  require every holder in shares.holders() { wider.has(holder) }
+  require every at in 0..wider.size {
+    every earlier in 0..at { wider[earlier] != wider[at] }
   }
 
-  claim shares.mean(value)
-    == total(wider.holders(), holder => shares.share(holder).times(value(holder)))
+  claim shares.mean(value) == total(wider, holder => shares.share(holder).times(value(holder)))
 
-  prove every holder in wider.holders() {
-    shares.has(holder) or shares.share(holder) == zero()
-  } by {
+  prove every holder in wider { shares.has(holder) or shares.share(holder) == zero() } by {
     listed_if_not_zero(shares, holder)
   }
 
   prove every holder in shares.holders() {
     shares.share(holder)
-      == total(wider.holders(), other => if other == holder { shares.share(other) } else { zero() })
+      == total(wider, other => if other == holder { shares.share(other) } else { zero() })
   } by {
-    listed_once(wider, holder, other => if other == holder { shares.share(other) } else { zero() })
+    ratio.lone_term(
+      wider,
+      wider.find_where(other => other == holder) else -1,
+      other => if other == holder { shares.share(other) } else { zero() },
+    )
   }
 
-  mean_by_source(shares, wider.holders(), holder => holder, holder => shares.share(holder), value)
+  mean_by_source(shares, wider, holder => holder, holder => shares.share(holder), value)
 }
 
 // An heir's share is the mean of what each holder's division gives them.
@@ -395,7 +394,7 @@ proof fn scaled_mean<T: Key>(
   claim total(wider.holders(), holder => factor.times(shares.share(holder)).times(value(holder)))
     == factor.times(shares.mean(value))
 
-  mean_among(shares, wider, value)
+  mean_among(shares, wider.holders(), value)
   prove every holder in wider.holders() {
     factor.times(shares.share(holder)).times(value(holder))
       == factor.times(shares.share(holder).times(value(holder)))
@@ -444,4 +443,34 @@ proof fn parts_add_up<T: Key>(holders: [T], holder: T, whole: Int, part: fn(T) -
   parts_add_up(earlier, holder, whole, part)
   ratio.add_units(earlier.count_of(holder), 0, whole)
   ratio.add_units(earlier.count_of(holder), 1, whole)
+}
+
+// If one holder's share goes to the heir, whole, and no other's does, that's the heir's share.
+pub proof fn share_of_renamed<T: Key, U: Key>(
+  divided: Shares<U>,
+  shares: Shares<T>,
+  divisions: [Shares<U>],
+  heir: U,
+  holder: T,
+) {
+  require is_subdivision(divided, shares, divisions)
+  require every at, other in shares.holders() {
+    divisions[at].share(heir) == if other == holder { one() } else { zero() }
+  }
+
+  claim divided.share(heir) == shares.share(holder)
+
+  share_of_subdivided(divided, shares, divisions, heir, other => if other == holder {
+    one()
+  } else {
+    zero()
+  })
+
+  mean_for_one(shares, holder, other => if other == holder { one() } else { zero() })
+}
+
+pub spec fn is_all_to<T: Key>(shares: Shares<T>, holder: T) -> Bool {
+  (every other: T { shares.has(other) == (other == holder) }) and every other: T {
+    shares.share(other) == if other == holder { one() } else { zero() }
+  }
 }
