@@ -13,6 +13,13 @@ pub spec fn has_no_circle(plan: Plan, absent: [PersonId], pot: Pot) -> Bool {
   Case { plan, absent, pot }.all_settle() and Case { plan, absent, pot: :remainder }.all_settle()
 }
 
+// Some part of the property goes round a circle, of people or back to the remainder.
+pub spec fn reaches_circle(plan: Plan, absent: [PersonId], id: PropertyId) -> Bool {
+  in_remainder = Case { plan, absent, pot: :remainder }.leads_round(true)
+  case = Case { plan, absent, pot: :property(id) }
+  case.leads_round(in_remainder) or in_remainder and case.given().rest() != zero()
+}
+
 // One pot, with these people absent.
 pub spec data Case { plan: Plan, absent: [PersonId], pot: Pot }
 
@@ -153,6 +160,32 @@ pub spec fn Case.all_settle(self) -> Bool {
   every gift in @gifts() { @gift_settles(gift) }
 }
 
+// One of the pot's gifts leads to a circle. `in_remainder` says whether going to the remainder
+// does.
+pub spec fn Case.leads_round(self, in_remainder: Bool) -> Bool {
+  not @given().is_over_one() and any gift in @gifts() {
+    gift.fraction.value() != zero() and @gift_goes_round(gift, in_remainder)
+  }
+}
+
+pub spec fn Case.gift_goes_round(self, gift: Gift, in_remainder: Bool) -> Bool {
+  any recipient in gift.recipients { @goes_round(:person(recipient), in_remainder, @absent.size) }
+}
+
+// Some part of the heir's share passes through more than `steps` absent people, or comes to a
+// remainder that leads to a circle.
+pub spec fn Case.goes_round(self, heir: Heir, in_remainder: Bool, steps: Int) -> Bool {
+  opaque
+
+  decreases steps
+
+  :person(holder) = heir else return in_remainder
+  if steps <= 0 { return @absent.has(holder) }
+  any next: Heir {
+    @passes(holder, next) and @goes_round(next, in_remainder, steps - 1)
+  }
+}
+
 // The fewest steps in which the holder's share settles, given that it does in `steps`.
 pub spec fn Case.depth(self, holder: PersonId, steps: Int) -> Int {
   opaque
@@ -270,4 +303,31 @@ proof fn filter_twice<T: Exact>(
 ) {
   require every item in items { both(item) == (first(item) and second(item)) }
   claim identical(items.filter(first).filter(second), items.filter(both))
+}
+
+// A circle among people is one whatever the remainder does.
+pub proof fn leads_round_anyway(case: Case) {
+  claim if case.leads_round(false) { case.leads_round(true) }
+
+  prove every heir: Heir {
+    if case.goes_round(heir, false, case.absent.size) {
+      case.goes_round(heir, true, case.absent.size)
+    }
+  } by {
+    goes_round_anyway(case, heir, case.absent.size)
+  }
+}
+
+proof fn goes_round_anyway(case: Case, heir: Heir, steps: Int) {
+  decreases steps
+  claim if case.goes_round(heir, false, steps) { case.goes_round(heir, true, steps) }
+
+  unfold case.goes_round(heir, false, steps)
+  unfold case.goes_round(heir, true, steps)
+  if steps <= 0 { return }
+  prove every next: Heir {
+    if case.goes_round(next, false, steps - 1) { case.goes_round(next, true, steps - 1) }
+  } by {
+    goes_round_anyway(case, next, steps - 1)
+  }
 }

@@ -1,11 +1,11 @@
 // Works out who gets what when certain people are absent.
-import ./due { Case, Claimant, has_no_circle }
+import ./due { Case, Claimant, has_no_circle, reaches_circle }
 import ./fraction { Fraction }
 import ./plan { Gift, Heir, Line, PersonId, Plan, Pot, PropertyId, Substitute }
 import ./ratio { Ratio, average, one, total, zero }
 import ./shares { Shares, all_to, apportion, evenly, is_all_to, is_even, is_subdivision }
 
-part proofs/outcome
+part proofs/outcome, proofs/going_round
 
 // Where a share ends up.
 pub type Fate = person(PersonId) | gap(Gap)
@@ -64,6 +64,12 @@ pub spec fn is_as_due(
   }
 }
 
+spec fn is_circle(fate: Fate) -> Bool { fate is :gap(found) and found.cause is :circle }
+
+pub spec fn has_circle(division: Shares<Fate>) -> Bool {
+  any fate in division.holders() { is_circle(fate) }
+}
+
 // Returns the division of each of the plan's properties.
 pub fn divide(plan: Plan, absent: [PersonId]) -> List<Shares<Fate>> {
   claim result.size == plan.properties.size
@@ -79,6 +85,11 @@ pub fn divide(plan: Plan, absent: [PersonId]) -> List<Shares<Fate>> {
     is_as_due(plan, absent, PropertyId.at(plan.properties, at), division)
   }
 
+  // A circle that any part of a property can reach is a gap.
+  claim every at, division in result {
+    if reaches_circle(plan, absent, PropertyId.at(plan.properties, at)) { has_circle(division) }
+  }
+
   remainder = divide_remainder(plan, absent)
   plan.property_ids().map(id => divide_property(plan, absent, id, remainder))
 }
@@ -90,6 +101,12 @@ pub fn divide_property(
   id: PropertyId,
   remainder: Shares<Fate>,
 ) -> Shares<Fate> {
+  claim if is_remainder(plan, absent, remainder) {
+    is_as_due(plan, absent, id, result)
+      and if reaches_circle(plan, absent, id) { has_circle(result) }
+  }
+
+  proof due.leads_round_anyway(Case { plan, absent, pot: :property(id) })
   Setting { plan, absent, pot: :property(id), remainder }.divide_pot()
 }
 
@@ -139,6 +156,8 @@ pub fn divide_gifts(plan: Plan, absent: [PersonId]) -> List<DividedGift> {
 }
 
 pub fn divide_remainder(plan: Plan, absent: [PersonId]) -> Shares<Fate> {
+  claim is_remainder(plan, absent, result)
+
   Setting { plan, absent, pot: :remainder, remainder: none }.divide_pot()
 }
 
@@ -162,7 +181,7 @@ fn Setting.divide_pot(self) -> Shares<Fate> {
     if result.has(fate) { @allows(fate) }
   }
 
-  claim @divides_pot(result)
+  claim @divides_pot(result), @shows_circle_of_pot(result)
 
   gifts = @plan.gifts_from(@pot)
   lines = gifts.map(gift => gift.line)
@@ -176,6 +195,7 @@ fn Setting.divide_pot(self) -> Shares<Fate> {
 
   divided = by_gift.subdivide(divisions)
   proof pot_is_divided(self, fractions, by_gift, divisions, divided)
+  proof pot_shows_circle(self, fractions, by_gift, divisions, divided)
   divided
 }
 
@@ -196,12 +216,13 @@ fn Setting.follow_gift(self, gift: Gift) -> Shares<Fate> {
     }
   }
 
-  claim @follows_gift(result, gift)
+  claim @follows_gift(result, gift), @shows_circle_of_gift(result, gift)
 
   by_person = evenly(gift.recipients)
   divisions = by_person.list_holders().map(person => @follow_share(person, gift.line))
   divided = by_person.subdivide(divisions)
   proof gift_is_followed(self, gift, by_person, divisions, divided)
+  proof gift_shows_circle(self, gift, by_person, divisions, divided)
   divided
 }
 
@@ -230,7 +251,7 @@ fn Setting.follow_share(self, recipient: PersonId, line: Line) -> Shares<Fate> {
     if result.has(fate) and not @absent.has(recipient) { fate == :person(recipient) }
   }
 
-  claim @follows_share(result, recipient)
+  claim @follows_share(result, recipient), @shows_circle_of_share(result, recipient)
 
   proof unfold_for_present(self, recipient)
   if not @absent.has(recipient) { return all_to(Fate.person(recipient)) }
@@ -247,16 +268,20 @@ fn Setting.follow_share(self, recipient: PersonId, line: Line) -> Shares<Fate> {
 
     invariant steps_left == @absent.size - _done and @is_under_way(stops, recipient, steps_left)
 
+    invariant if @goes_round(:person(recipient), @absent.size) { @has_stuck(stops, steps_left) }
+
     if not stops.units.any((stop, _) => stop is :waiting(..)) { break }
     joined = join_trails(stops)
     next = @step(joined)
     proof share_goes_on(self, recipient, stops, joined, next, steps_left)
+    proof stuck_stays_stuck(self, stops, joined, next, steps_left)
     stops = next
     spec steps_left -= 1
   }
 
   fates = fates_of(stops)
   proof share_arrives(self, recipient, stops, fates, steps_left)
+  proof stuck_once_settled(self, stops, fates, steps_left)
   fates
 }
 
@@ -265,7 +290,7 @@ fn Setting.step(self, stops: Shares<Stop>) -> Shares<Stop> {
     if result.has(stop) { stops.has(stop) or @allows_stop(stop) }
   }
 
-  claim @is_next_step(result, stops)
+  claim @is_next_step(result, stops), @keeps_stuck(result, stops)
 
   divisions = stops.list_holders().map(stop => match stop {
     :settled(_) => all_to(stop)
@@ -274,6 +299,7 @@ fn Setting.step(self, stops: Shares<Stop>) -> Shares<Stop> {
 
   divided = stops.subdivide(divisions)
   proof step_is_taken(self, stops, divisions, divided)
+  proof step_keeps_stuck(self, stops, divisions, divided)
   divided
 }
 
@@ -328,7 +354,7 @@ fn Setting.pass_on(self, person: PersonId, trail: Trail) -> Shares<Stop> {
     if result.has(stop) { @allows_stop(stop) }
   }
 
-  claim @passes_on(result, person, trail)
+  claim @passes_on(result, person, trail), @sticks_after(result, person)
 
   substitutes = @substitutes_for(person)
   lines = trail.lines + substitutes.map(substitute => substitute.line)
@@ -337,6 +363,7 @@ fn Setting.pass_on(self, person: PersonId, trail: Trail) -> Shares<Stop> {
   by_substitute = by_sentence(fractions) else {
     lost = lose(:passed_on_twice(person), lines)
     proof overlap_is_lost(self, person, trail, lost)
+    proof overlap_goes_nowhere(self, person)
     return lost
   }
 
@@ -350,6 +377,7 @@ fn Setting.pass_on(self, person: PersonId, trail: Trail) -> Shares<Stop> {
   proof share_is_passed_on(
     self, person, trail, onward, fractions, by_substitute, divisions, divided,
   )
+  proof substitutes_stick(self, person, fractions, by_substitute, divisions, divided)
   divided
 }
 
@@ -360,13 +388,14 @@ fn Setting.carry_out(self, substitute: Substitute, trail: Trail) -> Shares<Stop>
     }
   }
 
-  claim @carries_out(result, substitute, trail)
+  claim @carries_out(result, substitute, trail), @sticks_with_heirs(result, substitute)
 
   onward = trail.join(Trail { lines: [substitute.line] })
   by_heir = evenly(substitute.heirs)
   divisions = by_heir.list_holders().map(heir => @hand_to(heir, onward))
   divided = by_heir.subdivide(divisions)
   proof sentence_is_carried_out(self, substitute, trail, onward, by_heir, divisions, divided)
+  proof heirs_stick(self, substitute, by_heir, divisions, divided)
   divided
 }
 
@@ -377,7 +406,7 @@ fn Setting.hand_to(self, heir: Heir, trail: Trail) -> Shares<Stop> {
     }
   }
 
-  claim @hands_to(result, heir, trail)
+  claim @hands_to(result, heir, trail), @sticks_with(result, heir)
 
   stops = match heir {
     :remainder if @remainder is some(remainder) => settled(reached_by(remainder, trail.lines))
@@ -388,6 +417,7 @@ fn Setting.hand_to(self, heir: Heir, trail: Trail) -> Shares<Stop> {
   }
 
   proof heir_is_handed_to(self, heir, trail, stops)
+  proof heir_sticks(self, heir, trail, stops)
   stops
 }
 
@@ -451,6 +481,8 @@ fn reached_by(fates: Shares<Fate>, lines: [Line]) -> Shares<Fate> {
     result.share(:person(person)) == fates.share(:person(person))
   }
 
+  claim if has_circle(fates) { has_circle(result) }
+
   divisions = fates.list_holders().map(fate => match fate {
     :person(_) => all_to(fate)
     :gap(found) => gap(found.cause, found.lines + lines)
@@ -472,6 +504,7 @@ fn settled(fates: Shares<Fate>) -> Shares<Stop> {
   }
 
   claim is_settled_as(result, fates)
+  claim if has_circle(fates) { has_settled_circle(result) }
 
   divisions = fates.list_holders().map(fate => all_to(Stop.settled(fate)))
   divided = fates.subdivide(divisions)
@@ -480,7 +513,7 @@ fn settled(fates: Shares<Fate>) -> Shares<Stop> {
 }
 
 fn lose(cause: Cause, lines: [Line]) -> Shares<Stop> {
-  claim is_lost(result, cause)
+  claim is_lost(result, cause), has_settled_circle(result) == (cause is :circle)
 
   all_to(Stop.settled(:gap(Gap { cause, lines: sorted_set(lines) })))
 }
@@ -491,6 +524,7 @@ fn gap(cause: Cause, lines: [Line]) -> Shares<Fate> {
   }
 
   claim every person: PersonId { result.share(:person(person)) == zero() }
+  claim has_circle(result) == (cause is :circle)
 
   all_to(Fate.gap(Gap { cause, lines: sorted_set(lines) }))
 }

@@ -62,6 +62,9 @@ pub spec fn Ratio.is_over_one(self) -> Bool { @above > @below }
 // Returns what this leaves of the whole, which is nothing if it's over one.
 pub spec fn Ratio.rest(self) -> Ratio {
   opaque
+
+  claim if @is_over_one() { result == zero() } by { zero_terms(0, @below) }
+
   ratio(max(@below - @above, 0), @below)
 }
 

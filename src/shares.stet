@@ -24,6 +24,12 @@ pub spec fn Shares.holders<T: Key>(self) -> [T] {
   @units.entry_list().map(entry => entry.key)
 }
 
+pub spec fn Shares.position<T: Key>(self, holder: T) -> Int {
+  claim if @has(holder) { 0 <= result < @units.size and @holders()[result] == holder }
+
+  @holders().find_where(other => other == holder) else -1
+}
+
 // The average of some value of each holder's, weighted by their shares.
 pub spec fn Shares.mean<T: Key>(self, value: fn(T) -> Ratio) -> Ratio {
   total(@holders(), holder => @share(holder).times(value(holder)))

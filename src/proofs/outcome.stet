@@ -167,6 +167,16 @@ spec fn Setting.divides_pot(self, fates: Shares<Fate>) -> Bool {
   }
 }
 
+pub spec fn is_remainder(plan: Plan, absent: [PersonId], fates: Shares<Fate>) -> Bool {
+  case = Case { plan, absent, pot: :remainder }
+  (if case.leads_round(true) { has_circle(fates) })
+    and if case.all_settle() {
+      every person: PersonId {
+        fates.share(:person(person)) == case.due(Claimant { person, of_remainder: zero() })
+      }
+    }
+}
+
 proof fn pot_is_divided(
   setting: Setting,
   fractions: [Fraction],
@@ -285,6 +295,12 @@ proof fn unfold_for_present(setting: Setting, recipient: PersonId) {
   } by {
     unfold setting.case()
       .due_from(:person(recipient), setting.claimant(person), setting.absent.size)
+  }
+
+  claim if setting.goes_round(:person(recipient), setting.absent.size) {
+    setting.absent.has(recipient)
+  } by {
+    only_the_absent_go_round(setting, recipient, setting.absent.size)
   }
 }
 
