@@ -5,7 +5,7 @@ import ./plan { Gift, Heir, Line, PersonId, Plan, Pot, PropertyId, Substitute }
 import ./ratio { Ratio, average, one, total, zero }
 import ./shares { Shares, all_to, apportion, evenly, is_all_to, is_even, is_subdivision }
 
-part proofs/outcome, proofs/going_round
+part proofs/outcome, proofs/going_round, proofs/agreement
 
 // Where a share ends up.
 pub type Fate = person(PersonId) | gap(Gap)
@@ -85,6 +85,10 @@ pub fn divide(plan: Plan, absent: [PersonId]) -> List<Shares<Fate>> {
     is_as_due(plan, absent, PropertyId.at(plan.properties, at), division)
   }
 
+  claim every at, division in result {
+    identical(division, divide_alone(plan, absent, PropertyId.at(plan.properties, at)))
+  }
+
   // A circle that any part of a property can reach is a gap.
   claim every at, division in result {
     if reaches_circle(plan, absent, PropertyId.at(plan.properties, at)) { has_circle(division) }
@@ -92,6 +96,11 @@ pub fn divide(plan: Plan, absent: [PersonId]) -> List<Shares<Fate>> {
 
   remainder = divide_remainder(plan, absent)
   plan.property_ids().map(id => divide_property(plan, absent, id, remainder))
+}
+
+// Returns the division of one property, for claims to refer to.
+pub fn divide_alone(plan: Plan, absent: [PersonId], id: PropertyId) -> Shares<Fate> {
+  divide_property(plan, absent, id, divide_remainder(plan, absent))
 }
 
 // `remainder` is what `divide_remainder` returns for the same absences.
@@ -105,6 +114,8 @@ pub fn divide_property(
     is_as_due(plan, absent, id, result)
       and if reaches_circle(plan, absent, id) { has_circle(result) }
   }
+
+  claim Setting { plan, absent, pot: :property(id), remainder }.is_sum_of_gifts(result)
 
   proof due.leads_round_anyway(Case { plan, absent, pot: :property(id) })
   Setting { plan, absent, pot: :property(id), remainder }.divide_pot()
@@ -129,17 +140,54 @@ pub spec fn goes_as_written(plan: Plan, absent: [PersonId], divided: DividedGift
   }
 }
 
+// How much of a pot these gifts give a person, which is what the margin shows.
+pub spec fn given_by(gifts: [DividedGift], pot: Pot, person: PersonId) -> Ratio {
+  total(gifts, divided => part_given(divided, pot, person))
+}
+
+spec fn part_given(divided: DividedGift, pot: Pot, person: PersonId) -> Ratio {
+  if divided.pot != pot { return zero() }
+  divided.gift.fraction.value().times(divided.shares.share(:person(person)))
+}
+
+// Each person's share of the property is what its own gifts give them, and what the remainder's
+// give them of the rest.
+pub spec fn add_up_to(
+  gifts: [DividedGift],
+  plan: Plan,
+  id: PropertyId,
+  division: Shares<Fate>,
+) -> Bool {
+  rest = Case { plan, absent: [], pot: :property(id) }.given().rest()
+  every person: PersonId {
+    division.share(:person(person)) == given_by(gifts, :property(id), person)
+      .plus(rest.times(given_by(gifts, :remainder, person)))
+  }
+}
+
 // Returns how each gift is divided. Those from a pot that's promised twice don't take effect, and
 // are left out.
 pub fn divide_gifts(plan: Plan, absent: [PersonId]) -> List<DividedGift> {
   claim every divided in result { goes_as_written(plan, absent, divided) }
   claim every divided in result { gift_is_as_due(plan, absent, divided) }
 
+  // The margin agrees with the list of people, even where there's a circle.
+  claim every at, division in divide(plan, absent) {
+    add_up_to(result, plan, PropertyId.at(plan.properties, at), division)
+  } by {
+    gifts_agree(plan, absent, divide_remainder(plan, absent), result)
+  }
+
   remainder = divide_remainder(plan, absent)
+  pots = plan.pots()
   var all = List<DividedGift>()
-  for pot in plan.pots() {
-    gifts = plan.gifts_from(pot)
-    if by_sentence(gifts.map(gift => gift.fraction)) is none { continue }
+  for at, pot in pots {
+    invariant every divided in all {
+      goes_as_written(plan, absent, divided) and gift_is_as_due(plan, absent, divided)
+    }
+
+    invariant has_gifts_of(all, pots[..at], plan, absent, remainder)
+
     setting = Setting {
       plan,
       absent,
@@ -147,16 +195,37 @@ pub fn divide_gifts(plan: Plan, absent: [PersonId]) -> List<DividedGift> {
       remainder: if pot is :remainder { none } else { remainder },
     }
 
-    for gift in gifts {
-      all.push(DividedGift { pot, gift, shares: setting.follow_gift(gift) })
-    }
+    gifts = setting.divide_gifts()
+    proof setting_of_pot(setting, remainder)
+    proof one_more_pot(all, pots[..at], plan, absent, remainder, pot, gifts)
+    prove pots[..at + 1] == pots[..at] + [pot]
+    all.append(gifts)
   }
 
   all
 }
 
+fn Setting.divide_gifts(self) -> List<DividedGift> {
+  claim every divided in result {
+    divided.pot == @pot and @follows_gift(divided.shares, divided.gift) and every fate: Fate {
+      if divided.shares.has(fate) { @allows(fate) }
+    }
+  }
+
+  claim every person: PersonId { given_by(result, @pot, person) == @by_gifts(person) }
+
+  gifts = @plan.gifts_from(@pot)
+  fractions = gifts.map(gift => gift.fraction)
+  proof gifts_add_up(@case(), fractions)
+  if by_sentence(fractions) is none { return [] }
+  all = gifts.map(gift => DividedGift { pot: @pot, gift, shares: @follow_gift(gift) })
+  proof gifts_are_listed(self, all)
+  all
+}
+
 pub fn divide_remainder(plan: Plan, absent: [PersonId]) -> Shares<Fate> {
   claim is_remainder(plan, absent, result)
+  claim Setting { plan, absent, pot: :remainder, remainder: none }.is_sum_of_gifts(result)
 
   Setting { plan, absent, pot: :remainder, remainder: none }.divide_pot()
 }
@@ -181,7 +250,7 @@ fn Setting.divide_pot(self) -> Shares<Fate> {
     if result.has(fate) { @allows(fate) }
   }
 
-  claim @divides_pot(result), @shows_circle_of_pot(result)
+  claim @divides_pot(result), @shows_circle_of_pot(result), @is_sum_of_gifts(result)
 
   gifts = @plan.gifts_from(@pot)
   lines = gifts.map(gift => gift.line)
@@ -196,6 +265,7 @@ fn Setting.divide_pot(self) -> Shares<Fate> {
   divided = by_gift.subdivide(divisions)
   proof pot_is_divided(self, fractions, by_gift, divisions, divided)
   proof pot_shows_circle(self, fractions, by_gift, divisions, divided)
+  proof pot_is_sum_of_gifts(self, fractions, by_gift, divisions, divided)
   divided
 }
 

@@ -87,6 +87,9 @@ pub fn Plan.property_ids(self) -> List<PropertyId> {
 }
 
 pub fn Plan.pots(self) -> List<Pot> {
+  claim result.size == @properties.size + 1 and result[@properties.size] is :remainder
+  claim every at in 0..@properties.size { result[at] == :property(PropertyId.at(@properties, at)) }
+
   @property_ids().map(id => Pot.property(id)) + [Pot.remainder]
 }
 

@@ -224,6 +224,17 @@ pub proof fn one_more_term<T: Exact>(items: [T], item: T, f: fn(T) -> Ratio) {
   prove identical((items + [item])[..items.size], items)
 }
 
+pub proof fn joined_totals<T: Exact>(these: [T], those: [T], f: fn(T) -> Ratio) {
+  claim total(these + those, f) == total(these, f).plus(total(those, f))
+
+  plus_zero(total(these, f))
+  if those.size == 0 { return }
+  earlier = those[..those.size - 1]
+  joined_totals(these, earlier, f)
+  prove identical((these + those)[..these.size + those.size - 1], these + earlier)
+  plus_regrouped(total(these, f), total(earlier, f), f(those[those.size - 1]))
+}
+
 pub proof fn same_total<T: Exact>(items: [T], f: fn(T) -> Ratio, g: fn(T) -> Ratio) {
   require every item in items { f(item) == g(item) }
   claim total(items, f) == total(items, g)
