@@ -86,7 +86,7 @@ pub fn divide(plan: Plan, absent: [PersonId]) -> List<Shares<Fate>> {
   }
 
   claim every at, division in result {
-    identical(division, divide_alone(plan, absent, PropertyId.at(plan.properties, at)))
+    identical(some(division), division_of(plan, absent, PropertyId.at(plan.properties, at)))
   }
 
   // A circle that any part of a property can reach is a gap.
@@ -98,9 +98,15 @@ pub fn divide(plan: Plan, absent: [PersonId]) -> List<Shares<Fate>> {
   plan.property_ids().map(id => divide_property(plan, absent, id, remainder))
 }
 
-// Returns the division of one property, for claims to refer to.
-pub fn divide_alone(plan: Plan, absent: [PersonId], id: PropertyId) -> Shares<Fate> {
-  divide_property(plan, absent, id, divide_remainder(plan, absent))
+// Returns the division of one property, for claims to refer to. To a proof, it's none if the call
+// doesn't return.
+pub fn division_of(plan: Plan, absent: [PersonId], id: PropertyId) -> Shares<Fate>? {
+  divide_property(plan, absent, id, try remainder_of(plan, absent))
+}
+
+// The same for the remainder.
+pub fn remainder_of(plan: Plan, absent: [PersonId]) -> Shares<Fate>? {
+  divide_remainder(plan, absent)
 }
 
 // `remainder` is what `divide_remainder` returns for the same absences.

@@ -1,0 +1,284 @@
+part of survey
+
+spec fn has_every_circumstance(plan: Plan, circumstances: [List<PersonId>]) -> Bool {
+  opaque
+  every absent: List<PersonId> {
+    if is_to_be_tried(plan, absent) { circumstances.has(absent) }
+  }
+}
+
+proof fn circumstances_are_all_there(plan: Plan, people: [PersonId], all: [List<PersonId>]) {
+  require people.size == plan.people.size, every at, person in people { Int(person) == at }
+  require all.has([]), every person in people { all.has([person]) }
+  require every second in 0..people.size {
+    every first in 0..second { all.has([people[first], people[second]]) }
+  }
+
+  claim has_every_circumstance(plan, all)
+
+  unfold has_every_circumstance(plan, all)
+  prove every absent: List<PersonId> {
+    if is_to_be_tried(plan, absent) { all.has(absent) }
+  } by {
+    if absent.size == 0 { prove absent == [] }
+    if absent.size == 1 { prove absent == [people[Int(absent[0])]] }
+    if absent.size == 2 {
+      prove absent == [people[Int(absent[0])], people[Int(absent[1])]]
+    }
+  }
+}
+
+// What has been found
+
+spec fn holds(found: Found, finding: Finding) -> Bool {
+  found.get(finding.absent) is some(findings) and findings.has(finding)
+}
+
+spec fn keeps_all(found: Found, earlier: Found) -> Bool {
+  every finding: Finding {
+    if holds(earlier, finding) { holds(found, finding) }
+  }
+}
+
+spec fn are_true(plan: Plan, found: Found) -> Bool {
+  every absent, findings in found {
+    every finding in findings { finding.absent == absent and is_true(plan, finding) }
+  }
+}
+
+spec fn is_covered(
+  found: Found,
+  absent: [PersonId],
+  gap: Gap,
+  id: PropertyId,
+  size: Ratio,
+) -> Bool {
+  any finding: Finding {
+    holds(found, finding) and finding.gap == gap and reports(finding, absent, gap, id, size)
+  }
+}
+
+spec fn is_found(
+  found: Found,
+  absent: [PersonId],
+  id: PropertyId,
+  fate: Fate,
+  size: Ratio,
+) -> Bool {
+  if fate is :gap(gap) {
+    any finding: Finding {
+      holds(found, finding) and reports(finding, absent, gap, id, size)
+    }
+  }
+}
+
+spec fn are_found(plan: Plan, found: Found, absent: [PersonId], id: PropertyId) -> Bool {
+  outcome.division_of(plan, absent, id) is some(division)
+    and every fate in division.holders() { is_found(found, absent, id, fate, division.share(fate)) }
+}
+
+spec fn are_covered(plan: Plan, tried: [List<PersonId>], found: Found) -> Bool {
+  opaque
+  every absent in tried {
+    every id: PropertyId {
+      if Int(id) < plan.properties.size { are_found(plan, found, absent, id) }
+    }
+  }
+}
+
+proof fn still_covered(plan: Plan, tried: [List<PersonId>], earlier: Found, found: Found) {
+  require are_covered(plan, tried, earlier), keeps_all(found, earlier)
+  claim are_covered(plan, tried, found)
+
+  unfold are_covered(plan, tried, earlier)
+  unfold are_covered(plan, tried, found)
+}
+
+proof fn findings_are_listed(survey: Survey, all: [Finding]) {
+  spec plan = survey.plan.value
+
+  require every finding: Finding {
+    all.has(finding) == any _, findings in survey.found { findings.has(finding) }
+  }
+
+  claim every finding in all { is_true(plan, finding) }
+  claim if survey.search is not none {
+    every absent: List<PersonId> {
+      if is_to_be_tried(plan, absent) { are_reported(plan, absent, all) }
+    }
+  }
+
+  unfold has_every_circumstance(plan, survey.circumstances.value)
+  unfold are_covered(plan, survey.circumstances.value[..survey.tried], survey.found)
+  prove every finding: Finding {
+    if holds(survey.found, finding) { all.has(finding) }
+  }
+}
+
+// The losses of the circumstance that's being tried
+
+spec fn all_happen(plan: Plan, absent: [PersonId], losses: Losses) -> Bool {
+  every gap, lost in losses {
+    lost.size > 0 and every loss in lost { happens(plan, absent, gap, loss) }
+  }
+}
+
+spec fn is_fair(plan: Plan, trial: Trial) -> Bool {
+  identical(some(trial.remainder), outcome.remainder_of(plan, trial.circle.absent))
+    and all_happen(plan, trial.circle.absent, trial.losses)
+}
+
+spec fn has(losses: Losses, gap: Gap, loss: Loss) -> Bool {
+  losses.get(gap) is some(lost) and lost.has(loss)
+}
+
+spec fn keeps_losses(losses: Losses, earlier: Losses) -> Bool {
+  every gap, lost in earlier {
+    every loss in lost { has(losses, gap, loss) }
+  }
+}
+
+spec fn is_with_loss(losses: Losses, earlier: Losses, gap: Gap, loss: Loss) -> Bool {
+  losses.get(gap) == some((earlier.get(gap) else []) + [loss])
+    and every other: Gap { other == gap or losses.get(other) == earlier.get(other) }
+}
+
+spec fn is_among(losses: Losses, id: PropertyId, found: Gap, size: Ratio) -> Bool {
+  any gap, lost in losses {
+    is_listed_as(found, gap) and any loss in lost { loss.0 == id and loss.1.value() == size }
+  }
+}
+
+// If the fate is a gap, it was found before, or it's among these losses.
+spec fn is_met(
+  found: Found,
+  losses: Losses,
+  absent: [PersonId],
+  id: PropertyId,
+  fate: Fate,
+  size: Ratio,
+) -> Bool {
+  opaque
+  is_found(found, absent, id, fate, size) or fate is :gap(gap) and is_among(losses, id, gap, size)
+}
+
+spec fn are_met(
+  plan: Plan,
+  found: Found,
+  losses: Losses,
+  absent: [PersonId],
+  id: PropertyId,
+) -> Bool {
+  outcome.division_of(plan, absent, id) is some(division) and every fate in division.holders() {
+    is_met(found, losses, absent, id, fate, division.share(fate))
+  }
+}
+
+proof fn stays_met(found: Found, earlier: Losses, losses: Losses, absent: [PersonId]) {
+  require keeps_losses(losses, earlier)
+  claim every id: PropertyId {
+    every fate: Fate {
+      every size: Ratio {
+        if is_met(found, earlier, absent, id, fate, size) {
+          is_met(found, losses, absent, id, fate, size)
+        }
+      }
+    }
+  } by {
+    unfold is_met(found, earlier, absent, id, fate, size)
+    unfold is_met(found, losses, absent, id, fate, size)
+  }
+}
+
+proof fn one_more_loss(
+  plan: Plan,
+  absent: [PersonId],
+  found: Found,
+  earlier: Losses,
+  losses: Losses,
+  met: Gap,
+  gap: Gap,
+  loss: Loss,
+) {
+  require all_happen(plan, absent, earlier),
+    happens(plan, absent, gap, loss),
+    is_listed_as(met, gap)
+  require is_with_loss(losses, earlier, gap, loss)
+    or identical(losses, earlier) and is_covered(found, absent, gap, loss.0, loss.1.value())
+  claim all_happen(plan, absent, losses), keeps_losses(losses, earlier)
+  claim is_met(found, losses, absent, loss.0, :gap(met), loss.1.value())
+  claim every fate: Fate {
+    every size: Ratio {
+      if is_met(found, earlier, absent, loss.0, fate, size) {
+        is_met(found, losses, absent, loss.0, fate, size)
+      }
+    }
+  }
+
+  unfold is_met(found, losses, absent, loss.0, :gap(met), loss.1.value())
+  stays_met(found, earlier, losses, absent)
+}
+
+proof fn still_met(plan: Plan, found: Found, earlier: Losses, losses: Losses, absent: [PersonId]) {
+  require keeps_losses(losses, earlier)
+  claim every id: PropertyId {
+    if Int(id) < plan.properties.size and are_met(plan, found, earlier, absent, id) {
+      are_met(plan, found, losses, absent, id)
+    }
+  }
+
+  stays_met(found, earlier, losses, absent)
+}
+
+proof fn met_is_found(
+  earlier: Found,
+  losses: Losses,
+  found: Found,
+  absent: List<PersonId>,
+  id: PropertyId,
+  fate: Fate,
+  size: Ratio,
+) {
+  require keeps_all(found, earlier), is_met(earlier, losses, absent, id, fate, size)
+  require every gap, lost in losses { holds(found, Finding { absent, gap, losses: lost }) }
+  claim is_found(found, absent, id, fate, size)
+
+  unfold is_met(earlier, losses, absent, id, fate, size)
+}
+
+proof fn one_more_covered(
+  plan: Plan,
+  circumstances: [List<PersonId>],
+  tried: Int,
+  earlier: Found,
+  losses: Losses,
+  found: Found,
+) {
+  require 0 <= tried < circumstances.size,
+    are_covered(plan, circumstances[..tried], found),
+    keeps_all(found, earlier)
+
+  spec absent = circumstances[tried]
+
+  require every id: PropertyId {
+    if Int(id) < plan.properties.size { are_met(plan, earlier, losses, absent, id) }
+  }
+
+  require every gap, lost in losses { holds(found, Finding { absent, gap, losses: lost }) }
+
+  claim are_covered(plan, circumstances[..tried + 1], found)
+
+  unfold are_covered(plan, circumstances[..tried], found)
+  unfold are_covered(plan, circumstances[..tried + 1], found)
+  prove every id: PropertyId {
+    if Int(id) < plan.properties.size { are_found(plan, found, absent, id) }
+  } by {
+    if outcome.division_of(plan, absent, id) is some(division) {
+      prove every fate in division.holders() {
+        is_found(found, absent, id, fate, division.share(fate))
+      } by {
+        met_is_found(earlier, losses, found, absent, id, fate, division.share(fate))
+      }
+    }
+  }
+}
