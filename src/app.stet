@@ -1,6 +1,7 @@
 // The editor's state, and what the user can do to it. There are no ports here.
 import extra/tui
 import ./margin { Margin }
+import ./outcome
 import ./page { Layout, Page }
 import ./plan { PersonId, Plan }
 import ./roster { Roster }
@@ -23,6 +24,9 @@ pub type App {
   pub selected_person: Size = 0,
   pub selected_finding: Size = 0,
 }
+  // The gaps that are shown are the survey's, and are never left over from an earlier text.
+  claim every finding in @findings.value { survey.is_true(@survey.plan.value, finding) }
+  claim if @survey.is_done() { survey.is_complete(@survey.plan.value, @findings.value) }
 
 // Roughly how many shares are worked out between one key and the next. It's enough to survey an
 // ordinary family at once.
@@ -74,8 +78,24 @@ pub fn App.continue_survey(edit self) {
 
 fn App.try_batch(edit self) {
   count = shares_per_batch.ceil_div(@plan().properties.size * (@plan().people.size + 1))
-  @survey.edit_value(survey => survey.advance(count))
+  @survey.edit_value(ongoing => ongoing.advance(count))
   if @survey.is_done() { @findings = Frozen.of(@survey.findings()) }
+}
+
+// Returns true if the status line may say "No gaps".
+pub fn App.has_no_gaps(self) -> Bool {
+  // Then all of each thing goes to people, whichever one or two are absent.
+  claim if result {
+    every absent: List<PersonId> {
+      if survey.is_to_be_tried(@plan(), absent) {
+        every division in outcome.divide(@plan(), absent) {
+          every fate in division.holders() { fate is :person(_) }
+        }
+      }
+    }
+  }
+
+  @survey.is_done() and @findings.is_empty()
 }
 
 pub fn App.absent(self) -> List<PersonId> {

@@ -33,6 +33,12 @@ pub spec fn is_true(plan: Plan, finding: Finding) -> Bool {
     and every loss in finding.losses { happens(plan, finding.absent, finding.gap, loss) }
 }
 
+pub spec fn is_complete(plan: Plan, findings: [Finding]) -> Bool {
+  every absent: List<PersonId> {
+    if is_to_be_tried(plan, absent) { are_reported(plan, absent, findings) }
+  }
+}
+
 // Each gap that these absences leave is among the findings, in full, under them or some of them.
 pub spec fn are_reported(plan: Plan, absent: [PersonId], findings: [Finding]) -> Bool {
   every id: PropertyId {
@@ -100,7 +106,7 @@ data Trial { circle: Circle, remainder: Shares<Fate>, divided: Size = 0, losses:
 const moves_per_batch = 5_000
 
 pub fn Survey.new(take plan: Plan) -> Survey {
-  claim identical(result.plan.value, plan)
+  claim identical(result.plan.value, plan) and not result.is_done()
 
   people = plan.person_ids()
   all = circumstances(people)
@@ -138,11 +144,7 @@ pub fn Survey.findings(self) -> List<Finding> {
   claim every finding in result { is_true(@plan.value, finding) }
 
   // Whatever one or two absences would leave to nobody, or promise twice, is listed.
-  claim if @is_done() {
-    every absent: List<PersonId> {
-      if is_to_be_tried(@plan.value, absent) { are_reported(@plan.value, absent, result) }
-    }
-  }
+  claim if @is_done() { is_complete(@plan.value, result) }
 
   all = @found.values().flat_map(findings => findings).sorted_by(finding => finding.absent.size)
   proof findings_are_listed(self, all)

@@ -131,7 +131,7 @@ fn status_line(app: App) {
     )
   } else if not app.survey.is_done() {
     ("Looking for circles…", Tone.reading.style)
-  } else if not app.findings.is_empty() {
+  } else if not app.has_no_gaps() {
     (
       "{app.findings.size.with_noun("gap", "gaps")} found, trying each absence and each pair.",
       Tone.gap.style,

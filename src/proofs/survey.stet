@@ -102,11 +102,7 @@ proof fn findings_are_listed(survey: Survey, all: [Finding]) {
   }
 
   claim every finding in all { is_true(plan, finding) }
-  claim if survey.search is not none {
-    every absent: List<PersonId> {
-      if is_to_be_tried(plan, absent) { are_reported(plan, absent, all) }
-    }
-  }
+  claim if survey.search is not none { is_complete(plan, all) }
 
   unfold has_every_circumstance(plan, survey.circumstances.value)
   unfold are_covered(plan, survey.circumstances.value[..survey.tried], survey.found)
