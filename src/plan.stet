@@ -4,6 +4,8 @@ import ./names { Name }
 import ./quantity { Money }
 import ./sentence { Item, Possession, Sentence, Substitution, Unreadable }
 
+part proofs/plan
+
 // Lines are counted from 0.
 pub type Line = Size
 pub type PersonId = index of Plan.people
@@ -93,44 +95,156 @@ pub fn Plan.pots(self) -> List<Pot> {
   @property_ids().map(id => Pot.property(id)) + [Pot.remainder]
 }
 
-// The order of the sentences doesn't matter, so all of the property is found before any gift.
 pub fn Plan.of(text: Str) -> Plan {
-  var plan = Plan {}, sentences = List<(Line, Sentence)>()
+  spec lines = text.lines()
+
+  // A line that can't be read is pointed out.
+  claim every line, content in lines {
+    if sentence.parse(content) fails problem { result.remarks.has((line, :unreadable(problem))) }
+  }
+
+  claim points_out_unlisted(result.remarks, read_lines(text).0)
+
+  (sentences, refusals) = read_lines(text)
+  Plan.from(sentences, refusals)
+}
+
+// Returns each line's sentence. One that can't be read says no more than a note, and has a remark.
+fn read_lines(text: Str) -> (List<Sentence>, List<(Line, Remark)>) {
+  claim result.0.size == text.lines().size
+  claim every line, content in text.lines() {
+    (if sentence.parse(content) returns parsed { result.0[line] == parsed })
+      and if sentence.parse(content) fails problem {
+        result.0[line] is :note and result.1.has((line, :unreadable(problem)))
+      }
+  }
+
+  claim every remark in result.1 { remark.1 is :unreadable(_) }
+
+  var sentences = List<Sentence>(), refusals = List<(Line, Remark)>()
   for line, content in text.lines() {
     parsed = sentence.parse(content) catch problem {
-      plan.remarks.push((line, :unreadable(problem)))
-      continue
+      refusals.push((line, :unreadable(problem)))
+      Sentence.note
     }
 
-    sentences.push((line, parsed))
+    sentences.push(parsed)
   }
 
-  for (line, parsed) in sentences {
+  (sentences, refusals)
+}
+
+// If any list of possessions is counted, each gift of a thing that's on no such list has a remark.
+spec fn points_out_unlisted(remarks: [(Line, Remark)], sentences: [Sentence]) -> Bool {
+  if (any line in 0..sentences.size { counted_list(remarks, sentences, line).size > 0 }) {
+    every line, said in sentences {
+      if said is :gives(items, _) {
+        every item in items {
+          if item.subject is :thing(name) and not is_listed(remarks, sentences, name) {
+            has_warning(remarks, line, name)
+          }
+        }
+      }
+    }
+  }
+}
+
+// What the sentence on this line says that I own, unless it's refused.
+spec fn counted_list(remarks: [(Line, Remark)], sentences: [Sentence], line: Int) -> [Possession] {
+  if sentences.get(line) is some(:owns(possessions)) and not is_refused_list(remarks, line) {
+    possessions
+  } else {
+    []
+  }
+}
+
+spec fn is_refused_list(remarks: [(Line, Remark)], line: Int) -> Bool {
+  any remark in remarks { remark.0 == line and remark.1 is :second_worth(_) }
+}
+
+spec fn is_listed(remarks: [(Line, Remark)], sentences: [Sentence], name: Name) -> Bool {
+  any line in 0..sentences.size {
+    any owned in counted_list(remarks, sentences, line) { owned.name.key == name.key }
+  }
+}
+
+spec fn has_warning(remarks: [(Line, Remark)], line: Int, name: Name) -> Bool {
+  any remark in remarks {
+    remark.0 == line and remark.1 is :not_listed(thing) and thing == name.text
+  }
+}
+
+// The order of the sentences doesn't matter, so all of the property is found before any gift.
+fn Plan.from(sentences: [Sentence], take refusals: List<(Line, Remark)>) -> Plan {
+  proved require every remark in refusals { remark.1 is :unreadable(_) }
+  claim every remark in refusals { result.remarks.has(remark) }
+  claim points_out_unlisted(result.remarks, sentences)
+
+  var plan = Plan { remarks: refusals }
+  plan.add_lists(sentences)
+  spec with_lists = plan
+  plan.add_all_things_given(sentences)
+  spec with_things = plan
+  plan.add_instructions(sentences)
+  proof unlisted_is_pointed_out(sentences, with_lists, with_things, plan)
+  plan
+}
+
+fn Plan.add_lists(edit self, sentences: [Sentence]) {
+  proved require @properties.is_empty(), every remark in @remarks { remark.1 is :unreadable(_) }
+  claim every remark in old @remarks { @remarks.has(remark) }
+  claim @has_lists(sentences, sentences.size)
+
+  for line, parsed in sentences {
+    invariant every remark in old @remarks { @remarks.has(remark) }
+    invariant every remark in @remarks { remark.1 is :unreadable(_) or remark.0 < line }
+    invariant @has_lists(sentences, line)
+
+    spec before = self
     if parsed is :owns(possessions) {
-      plan.add_possessions(line, possessions) catch remark { plan.remarks.push((line, remark)) }
+      @add_possessions(line, possessions) catch remark { @remarks.push((line, remark)) }
     }
+
+    proof one_more_list(sentences, line, before, self)
+  }
+}
+
+fn Plan.add_all_things_given(edit self, sentences: [Sentence]) {
+  claim only_adds(@remarks, old @remarks)
+  claim every line, said in sentences {
+    if said is :gives(items, _) { (old self).warns_of(@remarks, line, items) }
   }
 
-  for (line, parsed) in sentences {
-    if parsed is :gives(items, _) { plan.add_things_given(line, items) }
+  for line, parsed in sentences {
+    invariant only_adds(@remarks, old @remarks) and @has_same_list(old self)
+    invariant every done in 0..line {
+      if sentences[done] is :gives(items, _) { (old self).warns_of(@remarks, done, items) }
+    }
+
+    if parsed is :gives(items, _) { @add_things_given(line, items) }
   }
+}
+
+fn Plan.add_instructions(edit self, sentences: [Sentence]) {
+  claim only_adds(@remarks, old @remarks)
 
   // This has no key, so that a thing in quotes is never taken for it.
-  plan.properties.push(Property { name: Name { text: "anything else", key: "" } })
+  @properties.push(Property { name: Name { text: "anything else", key: "" } })
 
-  for (line, parsed) in sentences {
+  for line, parsed in sentences {
+    invariant only_adds(@remarks, old @remarks)
+
     match parsed {
-      :gives(items, recipients) => plan.add_gifts(line, items, recipients)
-      :substitutes(substitution) => plan.add_substitute(line, substitution)
+      :gives(items, recipients) => @add_gifts(line, items, recipients)
+      :substitutes(substitution) => @add_substitute(line, substitution)
       :owns(_) | :note => {}
     } catch remark {
-      plan.remarks.push((line, remark))
+      @remarks.push((line, remark))
     }
   }
 
-  for edit property in plan.properties { property.fill_in_rest() }
-  plan.remarks.append(plan.idle_substitutes())
-  plan
+  for edit property in @properties { property.fill_in_rest() }
+  @remarks.append(@idle_substitutes())
 }
 
 fn Plan.find_property(self, name: Name) -> PropertyId? {
@@ -138,6 +252,12 @@ fn Plan.find_property(self, name: Name) -> PropertyId? {
 }
 
 fn Plan.property_id(edit self, name: Name) -> PropertyId {
+  claim Int(result) < @properties.size and @properties[result].name.key == name.key
+  claim identical(@properties, old @properties)
+    or identical(@properties, old @properties + [Property { name }])
+      and Int(result) == old @properties.size
+  claim identical(@remarks, old @remarks)
+
   if @find_property(name) is some(id) { return id }
   @properties.push(Property { name })
   PropertyId.at(@properties, @properties.size - 1)
@@ -153,6 +273,13 @@ fn Plan.person_id(edit self, name: Name) -> PersonId {
 }
 
 fn Plan.add_possessions(edit self, line: Line, possessions: [Possession]) {
+  claim identical(@remarks, old @remarks)
+  claim if fails remark {
+    remark is :second_worth(_) and identical(@properties, old @properties)
+  }
+
+  claim if succeeds { @has_added(old self, possessions) }
+
   for at, owned in possessions {
     has_worth = @find_property(owned.name) is some(id) and @properties[id].worth is not none
       or possessions[..at].any(
@@ -161,7 +288,9 @@ fn Plan.add_possessions(edit self, line: Line, possessions: [Possession]) {
     if has_worth and owned.worth is not none { fail Remark.second_worth(owned.name.text) }
   }
 
-  for owned in possessions {
+  for _done, owned in possessions {
+    invariant identical(@remarks, old @remarks) and @has_added(old self, possessions[.._done])
+
     id = @property_id(owned.name)
     edit property = @properties[id]
     property.worth = property.worth else owned.worth
@@ -172,8 +301,14 @@ fn Plan.add_possessions(edit self, line: Line, possessions: [Possession]) {
 // A thing needn't be listed before it's given. But where there is a list, a thing that's missing
 // from it may be a misspelling or wording that we don't know, which would hide a double promise.
 fn Plan.add_things_given(edit self, line: Line, items: [Item]) {
+  claim only_adds(@remarks, old @remarks) and @has_same_list(old self)
+  claim (old self).warns_of(@remarks, line, items)
+
   has_list = @properties.any(property => property.listed_at is not none)
-  for item in items {
+  for _done, item in items {
+    invariant only_adds(@remarks, old @remarks) and @has_same_list(old self)
+    invariant (old self).warns_of(@remarks, line, items[.._done])
+
     :thing(name) = item.subject else continue
     id = @property_id(name)
     if has_list and @properties[id].listed_at is none {
@@ -183,6 +318,9 @@ fn Plan.add_things_given(edit self, line: Line, items: [Item]) {
 }
 
 fn Plan.add_gifts(edit self, line: Line, items: [Item], recipient_names: [Name]) {
+  claim identical(@remarks, old @remarks)
+  claim if fails remark { remark is :unknown_worth(..) }
+
   // This may fail, so it comes first, and a sentence is never half added.
   parts = items.flat_map(item => @parts_of(item))
   recipients = recipient_names.map(name => @person_id(name))
@@ -232,6 +370,9 @@ fn Property.fill_in_rest(edit self) {
 }
 
 fn Plan.add_substitute(edit self, line: Line, said: Substitution) {
+  claim identical(@remarks, old @remarks)
+  claim if fails remark { remark is :unknown_thing(_) }
+
   pot: Pot? = match said.subject {
     :thing(name) => :property(@find_property(name) else fail Remark.unknown_thing(name.text))
     :remainder => :remainder
@@ -249,6 +390,8 @@ fn Plan.add_substitute(edit self, line: Line, said: Substitution) {
 
 // A substitute for someone who is never given anything is usually a misspelled name.
 fn Plan.idle_substitutes(self) -> List<(Line, Remark)> {
+  claim every remark in result { remark.1 is :has_no_share(..) }
+
   @substitutes.filter_map(substitute => {
     pots = @pots().filter(pot => substitute.covers(pot))
     person =
