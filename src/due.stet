@@ -295,6 +295,29 @@ pub proof fn narrowest_govern(all: [Substitute], absent: [PersonId], pot: Pot, h
   )
 }
 
+// Only the sentences that suppose the holder to be absent have any say in who governs.
+pub proof fn only_own_govern(case: Case, holder: PersonId) {
+  spec all = case.plan.substitutes
+  spec own = all.filter(rule => rule.absent.has(holder))
+  claim identical(
+    own.filter(rule => governs(own, case.absent, case.pot, holder, rule)),
+    case.governing(holder),
+  )
+
+  unfold case.governing(holder)
+  prove every rule in all {
+    governs(all, case.absent, case.pot, holder, rule)
+      == (rule.absent.has(holder) and governs(own, case.absent, case.pot, holder, rule))
+  }
+
+  filter_twice(
+    all,
+    rule => rule.absent.has(holder),
+    rule => governs(own, case.absent, case.pot, holder, rule),
+    rule => governs(all, case.absent, case.pot, holder, rule),
+  )
+}
+
 proof fn filter_twice<T: Exact>(
   items: [T],
   first: fn(T) -> Bool,

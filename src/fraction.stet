@@ -43,11 +43,26 @@ pub fn Fraction.of(numerator: u64, denominator: u64 = 1) -> Fraction {
   Fraction(Nat.from_u64(numerator), Nat.from_u64(denominator))
 }
 
-pub fn Fraction.is_zero(self) -> Bool { @numerator.is_zero() }
+pub fn Fraction.is_zero(self) -> Bool {
+  claim result == (@value() == ratio.zero()) by {
+    ratio.zero_terms(@numerator.value(), @denominator.value())
+  }
+
+  @numerator.is_zero()
+}
 
 pub fn Fraction.is_one(self) -> Bool { @numerator.compare(@denominator) == 0 }
 
 pub fn Fraction.add(self, other: Fraction) -> Fraction {
+  claim result.value() == @value().plus(other.value()) by {
+    ratio.add_terms(
+      @numerator.value(),
+      @denominator.value(),
+      other.numerator.value(),
+      other.denominator.value(),
+    )
+  }
+
   Fraction(
     @numerator.mul(other.denominator).add(other.numerator.mul(@denominator)),
     @denominator.mul(other.denominator),
@@ -55,6 +70,15 @@ pub fn Fraction.add(self, other: Fraction) -> Fraction {
 }
 
 pub fn Fraction.mul(self, other: Fraction) -> Fraction {
+  claim result.value() == @value().times(other.value()) by {
+    ratio.multiply_terms(
+      @numerator.value(),
+      @denominator.value(),
+      other.numerator.value(),
+      other.denominator.value(),
+    )
+  }
+
   Fraction(@numerator.mul(other.numerator), @denominator.mul(other.denominator))
 }
 
@@ -66,12 +90,29 @@ pub fn Fraction.div(self, other: Fraction) -> Fraction? {
 
 // Returns 1 minus this fraction, or none if it's more than 1.
 pub fn Fraction.complement(self) -> Fraction? {
+  claim (result is none) == @value().is_over_one()
+      and if result is some(rest) { rest.value() == @value().rest() } by {
+    ratio.rest_terms(@numerator.value(), @denominator.value())
+  }
+
   Fraction(try @denominator.checked_sub(@numerator), @denominator)
 }
 
+pub spec fn sum_of(fractions: [Fraction]) -> Ratio {
+  ratio.total(fractions, fraction => fraction.value())
+}
+
 pub fn total(fractions: [Fraction]) -> Fraction {
+  claim result.value() == sum_of(fractions)
+
   var sum = Fraction.of(0)
-  for fraction in fractions { sum = sum.add(fraction) }
+  for _at, fraction in fractions {
+    invariant sum.value() == sum_of(fractions[.._at])
+
+    prove identical(fractions[.._at + 1][.._at], fractions[.._at])
+    sum = sum.add(fraction)
+  }
+
   sum
 }
 

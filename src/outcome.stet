@@ -1,6 +1,6 @@
 // Works out who gets what when certain people are absent.
 import ./due { Case, Claimant, has_no_circle, reaches_circle }
-import ./fraction { Fraction }
+import ./fraction { Fraction, sum_of }
 import ./plan { Gift, Heir, Line, PersonId, Plan, Pot, PropertyId, Substitute }
 import ./ratio { Ratio, average, one, total, zero }
 import ./shares { Shares, all_to, apportion, evenly, is_all_to, is_even, is_subdivision }

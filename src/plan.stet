@@ -51,7 +51,7 @@ pub data Substitute {
   pot: Pot?,
   fraction: Fraction,
   heirs: List<Heir>,
-} where not heirs.is_empty()
+} where not heirs.is_empty() and not fraction.is_zero()
 
 pub type Heir = person(PersonId) | remainder
 

@@ -1,8 +1,12 @@
 // Every move that a share of a gift might make, whoever is absent.
 import graph
-import ./fraction
+import ./due { Case, reaches_circle }
+import ./fraction { Fraction }
 import ./outcome
-import ./plan { Gift, Heir, Line, PersonId, Plan, Pot, Substitute }
+import ./plan { Gift, Heir, Line, PersonId, Plan, Pot, PropertyId, Substitute }
+import ./ratio { zero }
+
+part proofs/routes
 
 // Where a share of a pot is: with a person, or in the remainder.
 pub data Place { pot: Pot, holder: Heir }
@@ -14,26 +18,35 @@ const in_remainder = Place { pot: :remainder, holder: :remainder }
 pub data Link { from: Place, to: Place, line: Line }
 
 pub type Routes {
+  pub readonly plan: ProofOnly<Plan>,
   // Where the shares are before anyone's absence moves them.
   pub readonly sources: Set<Place>,
   // The sentences that suppose each person to be absent.
-  substitutes: Map<PersonId, List<Substitute>> = Map(),
+  substitutes: Map<PersonId, List<Substitute>>,
   // These have only the places that the sources lead to.
   outgoing: Map<Place, List<Link>> = Map(),
   incoming: Map<Place, List<Link>> = Map(),
 }
+  claim every place in @sources { is_source(@plan, place) }
+  claim are_by_person(@substitutes, @plan.substitutes)
+  claim every place, links in @incoming {
+    every link in links { link.to == place and is_link(@plan, link) }
+  }
 
 pub fn Routes.new(plan: Plan) -> Routes {
-  var routes = Routes { sources: sources(plan) }
-  for substitute in plan.substitutes {
-    for person in substitute.absent {
-      routes.substitutes.get_or_insert(person, []).push(substitute)
-    }
+  claim identical(result.plan, plan)
+
+  var routes = Routes {
+    plan: proof_only(plan),
+    sources: sources(plan),
+    substitutes: by_person(plan.substitutes),
   }
 
   _ = graph.reachable(routes.sources.keys(), place => {
+    invariant identical(routes.plan, plan)
+
     links = routes.find_links(plan, place)
-    for link in links { routes.incoming.get_or_insert(link.to, []).push(link) }
+    for link in links { routes.add_incoming(link) }
     routes.outgoing[place] = links
     links.map(link => link.to)
   })
@@ -41,12 +54,51 @@ pub fn Routes.new(plan: Plan) -> Routes {
   routes
 }
 
+fn by_person(substitutes: [Substitute]) -> Map<PersonId, List<Substitute>> {
+  claim are_by_person(result, substitutes)
+
+  var grouped = Map<PersonId, List<Substitute>>()
+  for _at, substitute in substitutes {
+    invariant are_by_person(grouped, substitutes[.._at])
+
+    spec before = grouped
+    people = Set.of(substitute.absent)
+    for person in people {
+      invariant every other: PersonId {
+        identical(
+          about(grouped, other),
+          about(before, other)
+            + if people.has(other) and not _rest.has(other) { [substitute] } else { [] },
+        )
+      }
+
+      grouped.get_or_insert(person, []).push(substitute)
+    }
+
+    prove identical(substitutes[.._at + 1], substitutes[.._at] + [substitute])
+  }
+
+  grouped
+}
+
+fn Routes.add_incoming(edit self, link: Link) {
+  proved require is_link(@plan, link)
+  claim identical(@plan, old @plan)
+
+  @incoming.get_or_insert(link.to, []).push(link)
+}
+
 // Things that no substitute sentence singles out all move alike, so the first stands for the
 // others.
 fn sources(plan: Plan) -> Set<Place> {
+  claim every place in result { is_source(plan, place) }
+
   singled_out = Set.of(plan.substitutes.filter_map(substitute => substitute.pot))
   var found = Set<Place>(), first_ordinary: Pot? = none
   for id in plan.property_ids() {
+    invariant every place in found { is_source(plan, place) }
+    invariant if first_ordinary is some(first) { is_ordinary(plan, first) }
+
     var pot = Pot.property(id)
     if not singled_out.has(pot) {
       pot = first_ordinary else pot
@@ -54,24 +106,47 @@ fn sources(plan: Plan) -> Set<Place> {
     }
 
     gifts = plan.properties[id].gifts
-    left = fraction.total(gifts.map(gift => gift.fraction)).complement() else continue
-    for gift in gifts { found.extend(recipients(gift, pot)) }
+    left = left_by(plan, :property(id)) else continue
+    prove move_alike(plan, pot, :property(id))
+    for gift in gifts {
+      invariant every place in found { is_source(plan, place) }
+
+      places = recipients(gift, pot)
+      prove every place in places { is_source_of(plan, id, place) }
+      found.extend(places)
+    }
+
+    prove if not left.is_zero() { is_source_of(plan, id, in_remainder) }
     if not left.is_zero() { found.add(in_remainder) }
   }
 
   found
 }
 
+// Returns what the pot's gifts leave, or none if it's promised twice.
+fn left_by(plan: Plan, pot: Pot) -> Fraction? {
+  spec given = Case { plan, absent: [], pot }.given()
+  claim (result is none) == given.is_over_one()
+  claim if result is some(left) { left.value() == given.rest() }
+
+  fractions = plan.gifts_from(pot).map(gift => gift.fraction)
+  proof outcome.gifts_add_up(Case { plan, absent: [], pot }, fractions)
+  fraction.total(fractions).complement()
+}
+
 fn recipients(gift: Gift, pot: Pot) -> List<Place> {
+  claim every place in result { place.pot == pot and gives(gift, place.holder) }
+
   if gift.fraction.is_zero() { return [] }
   gift.recipients.map(person => Place { pot, holder: :person(person) })
 }
 
 fn Routes.find_links(self, plan: Plan, from: Place) -> List<Link> {
+  claim every link in result { is_link(plan, link) }
+
   if from == in_remainder {
-    gifts = plan.remainder_gifts
-    if fraction.total(gifts.map(gift => gift.fraction)).complement() is none { return [] }
-    return gifts.flat_map(gift => {
+    if left_by(plan, :remainder) is none { return [] }
+    return plan.remainder_gifts.flat_map(gift => {
       recipients(gift, :remainder).map(to => Link { from, to, line: gift.line })
     })
   }
@@ -95,7 +170,11 @@ pub fn Routes.places(self) -> List<Place> { @outgoing.keys() }
 
 pub fn Routes.links_from(self, place: Place) -> [Link] { @outgoing.get(place) else [] }
 
-pub fn Routes.links_to(self, place: Place) -> [Link] { @incoming.get(place) else [] }
+pub fn Routes.links_to(self, place: Place) -> [Link] {
+  claim every link in result { link.to == place and is_link(@plan, link) }
+
+  @incoming.get(place) else []
+}
 
 pub fn Routes.substitutes_at(self, place: Place) -> [Substitute] {
   :person(person) = place.holder else return []
@@ -112,17 +191,33 @@ pub fn Routes.condition(self, link: Link) -> [PersonId] {
 // Returns true if the link's sentence applies, and no narrower one takes its place. Once a narrower
 // one does, no further absence opens the link again.
 pub fn Routes.is_open(self, link: Link, absent: [PersonId]) -> Bool {
+  claim if result { is_in_force(@plan, absent, link) }
+
   link.from == in_remainder
-    or @in_force(link.from, absent).any(substitute => substitute.line == link.line)
+    or @in_force(link.from, absent)
+      .any(substitute => substitute.line == link.line and substitute.heirs.has(link.to.holder))
 }
 
 // Returns true if the share stops here because its substitutes are given more than all of it.
 pub fn Routes.has_overlap(self, place: Place, absent: [PersonId]) -> Bool {
-  fraction.total(@in_force(place, absent).map(substitute => substitute.fraction)).complement()
-    is none
+  claim result == overlaps(@plan, absent, place)
+
+  fractions = @in_force(place, absent).map(substitute => substitute.fraction)
+  proof if place.holder is :person(person) {
+    outcome.substitutes_add_up(Case { plan: @plan, absent, pot: place.pot }, person, fractions)
+  }
+
+  fraction.total(fractions).complement() is none
 }
 
 fn Routes.in_force(self, place: Place, absent: [PersonId]) -> List<Substitute> {
+  claim if place.holder is :person(person) {
+    identical(result, Case { plan: @plan, absent, pot: place.pot }.governing(person))
+  } else {
+    result.size == 0
+  }
+
   :person(person) = place.holder else return []
+  proof due.only_own_govern(Case { plan: @plan, absent, pot: place.pot }, person)
   outcome.in_force(@substitutes_at(place), absent, place.pot, person)
 }

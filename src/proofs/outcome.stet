@@ -19,8 +19,6 @@ spec fn Setting.claimant(self, person: PersonId) -> Claimant {
 
 // Dividing among sentences
 
-spec fn sum_of(fractions: [Fraction]) -> Ratio { total(fractions, fraction => fraction.value()) }
-
 spec fn size_at(fractions: [Fraction], position: Int?) -> Ratio {
   at = position else return sum_of(fractions).rest()
   if fractions.get(at) is some(fraction) { fraction.value() } else { zero() }
@@ -131,7 +129,7 @@ proof fn mean_by_position<S: Exact>(
   )
 }
 
-proof fn gifts_add_up(case: Case, fractions: [Fraction]) {
+pub proof fn gifts_add_up(case: Case, fractions: [Fraction]) {
   require fractions.size == case.gifts().size
   require every at, gift in case.gifts() { fractions[at] == gift.fraction }
   claim sum_of(fractions) == case.given()
@@ -144,7 +142,7 @@ proof fn gifts_add_up(case: Case, fractions: [Fraction]) {
   )
 }
 
-proof fn substitutes_add_up(case: Case, holder: PersonId, fractions: [Fraction]) {
+pub proof fn substitutes_add_up(case: Case, holder: PersonId, fractions: [Fraction]) {
   require fractions.size == case.governing(holder).size
   require every at, substitute in case.governing(holder) { fractions[at] == substitute.fraction }
   claim sum_of(fractions) == case.passed_on(holder)
