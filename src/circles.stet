@@ -4,7 +4,7 @@
 // a gift, so a circle that's closed off is dropped before any of the ways into it are tried.
 import graph
 import ./plan { Line, PersonId, Plan }
-import ./routes { Link, Place, Routes }
+import ./routes { Link, Place, Routes, has_circle, is_in_force, is_link, leaves }
 
 // A share goes round by the sentences on `lines`, if these people are absent.
 pub data Circle { absent: List<PersonId>, lines: List<Line> }
@@ -14,7 +14,7 @@ pub data Circle { absent: List<PersonId>, lines: List<Line> }
 const routes_per_place = 100
 
 pub type Search {
-  routes: Frozen<Routes>,
+  pub readonly routes: Frozen<Routes>,
   // The people who have had no turn, and aren't in a circle that was found. Of circles that share a
   // person one is enough, so only a circle of these people is still wanted.
   unsettled: Set<PersonId>,
@@ -22,6 +22,10 @@ pub type Search {
   // This is true if the limit on routes may have hidden a circle.
   pub readonly is_partial: Bool = false,
 }
+  claim every route in @turn.waiting.items() {
+    route.is_joined(@routes.plan) and route.is_open(@routes.plan)
+  }
+  claim every method { identical(@routes, old @routes) }
 
 // The search for one person's circle.
 data Turn {
@@ -40,7 +44,20 @@ data Route {
   absent: List<PersonId>,
 }
 
+// Each link is a move that a share might make, to the start or to where another link begins.
+spec fn Route.is_joined(self, plan: Plan) -> Bool {
+  every link in @circle + @approach {
+    is_link(plan, link) and (link.to == @start or leaves(@circle + @approach, link.to))
+  }
+}
+
+spec fn Route.is_open(self, plan: Plan) -> Bool {
+  every link in @circle + @approach { is_in_force(plan, @absent, link) }
+}
+
 pub fn Search.new(plan: Plan) -> Search {
+  claim identical(result.routes.plan, plan)
+
   Search { routes: Frozen.of(Routes(plan)), unsettled: Set.of(plan.person_ids()) }
 }
 
@@ -49,6 +66,9 @@ pub fn Search.is_done(self) -> Bool { @turn.waiting.is_empty() and @unsettled.is
 // Does a little more of the search, and returns a circle if that finds one. Adds to `effort`
 // roughly how many links it looked at.
 pub fn Search.step(edit self, edit effort: Int) -> Circle? {
+  // A circle that's found is one that a share really goes round.
+  claim if result is some(circle) { has_circle(@routes.plan, circle.absent) }
+
   route = @turn.waiting.pop(has_fewer_absences) else {
     @start_turn(edit effort)
     return none
@@ -61,6 +81,14 @@ pub fn Search.step(edit self, edit effort: Int) -> Circle? {
   } else if route.has_gone_round() and @routes.sources.has(route.earliest()) {
     @unsettled.retain(person => not route.circle.any(link => link.from.holder == :person(person)))
     @turn = Turn {}
+    prove leaves(links, route.start) and leaves(links, route.earliest())
+    proof routes.endless_is_circle(
+      @routes.plan,
+      route.absent,
+      route.absent.sorted(),
+      links,
+      route.earliest(),
+    )
     return Circle { absent: route.absent.sorted(), lines: route.circle.map(link => link.line) }
   } else {
     for longer in @extensions(route) { @offer(longer, edit effort) }
@@ -99,6 +127,10 @@ fn Search.is_unsettled(self, place: Place) -> Bool {
 
 // Returns the routes that begin one link earlier than this one.
 fn Search.extensions(self, route: Route) -> List<Route> {
+  proved require route.is_joined(@routes.plan)
+  claim every longer in result { longer.is_joined(@routes.plan) }
+
+  prove route.earliest() == route.start or leaves(route.circle + route.approach, route.earliest())
   @routes.links_to(route.earliest()).filter_map(link => {
     if route.has_gone_round() {
       if link.from == route.start or passes(route.approach, link.from) { return none }
@@ -113,6 +145,9 @@ fn Search.extensions(self, route: Route) -> List<Route> {
 
 // Another absence may bring in a narrower sentence that ends the overlap, and lets the share go on.
 fn Search.ways_past_overlap(self, route: Route, place: Place) -> List<Route> {
+  proved require route.is_joined(@routes.plan)
+  claim every wider in result { wider.is_joined(@routes.plan) }
+
   @routes.substitutes_at(place)
     .map(substitute => route.supposing(substitute.absent))
     .filter(wider => wider.absent.size > route.absent.size)
@@ -120,6 +155,8 @@ fn Search.ways_past_overlap(self, route: Route, place: Place) -> List<Route> {
 
 // Queues the route, unless it's closed off or too many others have come to the same place.
 fn Search.offer(edit self, take route: Route, edit effort: Int) {
+  proved require route.is_joined(@routes.plan)
+
   effort += 1
   edit arrivals = @turn.arrivals.get_or_insert((route.earliest(), route.has_gone_round()), 0)
   if arrivals > routes_per_place { return }

@@ -1,10 +1,12 @@
 // Tries everyone present, each single absence and each pair, and then each circle that takes more
 // absences, and collects the gaps.
 import ./circles { Circle, Search }
+import ./due
 import ./fraction { Fraction }
 import ./outcome { Fate, Gap }
 import ./plan { PersonId, Plan, PropertyId }
 import ./ratio { Ratio }
+import ./routes
 import ./shares { Shares }
 
 part proofs/survey
@@ -89,7 +91,10 @@ pub type Survey {
   claim are_covered(@plan.value, @circumstances.value[..@tried], @found)
   // No finding is made up.
   claim are_true(@plan.value, @found)
-  claim if @trial is some(trial) { is_fair(@plan.value, trial) }
+  claim if @trial is some(trial) {
+    is_fair(@plan.value, trial) and is_on_track(@plan.value, @found, trial)
+  }
+  claim if @search is some(search) { identical(search.routes.plan, @plan.value) }
   claim every method {
     identical(@plan, old @plan) and identical(@circumstances, old @circumstances)
   }
@@ -202,6 +207,8 @@ fn Survey.look_for_circles(edit self) {
 
   var search = @search.take() else Search(@plan), moves = 0
   while moves < moves_per_batch {
+    invariant identical(search.routes.plan, @plan.value)
+
     if @trial.take() is some(trial) {
       moves += trial.circle.absent.size * @plan.people.size
       @continue_trial(trial)
@@ -217,19 +224,30 @@ fn Survey.look_for_circles(edit self) {
 }
 
 fn Survey.continue_trial(edit self, take trial: Trial) {
-  proved require is_fair(@plan.value, trial)
+  proved require @trial is none
+  proved require is_fair(@plan.value, trial) and is_on_track(@plan.value, @found, trial)
+
+  // The search and the shares agree: by the end of its trial, a circle is listed.
+  claim if @trial is none { lists_circle(@found, trial.circle.absent) }
 
   absent = trial.circle.absent
   id = PropertyId.at(@plan.properties, trial.divided)
   division = outcome.divide_property(@plan, absent, id, trial.remainder)
+  spec before = trial
   @add_new_losses(edit trial.losses, absent, id, division)
   trial.divided += 1
+  proof trial_goes_on(@plan.value, @found, before, trial, id, division)
   if trial.divided < @plan.properties.size {
     @trial = trial
     return
   }
 
-  for gap in own_gaps(@plan, trial.circle, trial.losses.keys()) {
+  spec earlier = @found
+  gaps = own_gaps(@plan, trial.circle, trial.losses.keys())
+  for _at, gap in gaps {
+    invariant @trial is none and keeps_all(@found, earlier)
+    invariant _at == 0 or lists_circle(@found, absent)
+
     @record(Finding { absent, gap, losses: trial.losses[gap] })
   }
 }
@@ -242,11 +260,15 @@ fn Survey.record(edit self, take finding: Finding) {
   spec before = @found
   @found.get_or_insert(finding.absent, []).push_unique(finding)
   proof still_covered(@plan.value, @circumstances.value[..@tried], before, @found)
+  proof if @trial is some(trial) { still_on_track(@plan.value, before, @found, trial) }
 }
 
 // A circle's absences may also set off other circles, which don't need them all. Its own gaps are
 // those with the most of its sentences, and then those whose sentences suppose the most absences.
 fn own_gaps(plan: Plan, circle: Circle, gaps: [Gap]) -> List<Gap> {
+  claim every gap in result { gap.cause is :circle and gaps.has(gap) }
+  claim if (any gap in gaps { gap.cause is :circle }) { result.size > 0 }
+
   by_fit = gaps.filter(gap => gap.cause is :circle).group_by(gap => {
     lines = Set.of(gap.lines)
     supposed = plan.substitutes
@@ -255,7 +277,8 @@ fn own_gaps(plan: Plan, circle: Circle, gaps: [Gap]) -> List<Gap> {
     (circle.lines.count(line => lines.has(line)), Set.of(supposed).size)
   })
 
-  by_fit[by_fit.keys().max() else panic("the search finds only circles that happen")]
+  // There are none only if the circle's losses are all listed already, under fewer absences.
+  by_fit[by_fit.keys().max() else return []]
 }
 
 fn Survey.add_new_losses(
