@@ -28,6 +28,11 @@ pub fn DraftFile.open(path: Path) -> DraftFile {
 // Saves the text, unless another program has changed the file. A failure is kept in `problem`,
 // since editing goes on, and the save is tried again.
 pub fn DraftFile.save(edit self, path: Path, text: Str) {
+  // If there's no problem to show, this text was saved just now, or is what the file last held.
+  claim if @problem is none { @text == text }
+  claim if @problem is none and text != old @text { Snapshot.replace_if_unchanged returned _ }
+  claim never uses files except [Snapshot.replace_if_unchanged, file_changes.snapshot]
+
   if text == @text and @problem is not some(:failed(_)) {
     @problem = none
     return

@@ -1,3 +1,4 @@
+import random
 import ./in_model
 import ./model
 
@@ -186,4 +187,25 @@ test "so do sums of money, and gifts of the rest of a thing" (seed: u64) {
 
 test "so do long chains of substitutes" (seed: u64) {
   compare_whoever_is_absent(model.chained_wishes(seed))
+}
+
+// Returns what each person gets of each thing, by their names, since ids follow the text's order.
+fn by_name(lines: [Str], absent_names: [Str]) -> Map<Text, Map<Text, i128>> {
+  plan = Plan.of(lines.join("\n"))
+  absent = plan.person_ids().filter(id => absent_names.has(plan.people[id].text))
+  divisions = divide(plan, absent)
+  Map.of(plan.property_ids(), id => {
+    (copy plan.properties[id].name.text, amounts(plan, divisions[Int(id)]))
+  })
+}
+
+test "the order of the sentences makes no difference to anyone's share" (seed: u64) {
+  var rng = random.new(seed)
+  for wishes in model.samples(seed) {
+    text = wishes.text()
+    var shuffled = text.lines()
+    rng.shuffle(edit shuffled)
+    absent = model.larger_family.filter(_ => rng.below(3) > 0)
+    expect by_name(shuffled, absent) == by_name(text.lines(), absent)
+  }
 }
