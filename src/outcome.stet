@@ -297,6 +297,7 @@ fn Setting.follow_gift(self, gift: Gift) -> Shares<Fate> {
   by_person = evenly(gift.recipients)
   divisions = by_person.list_holders().map(person => @follow_share(person, gift.line))
   divided = by_person.subdivide(divisions)
+  proof recipients_are_allowed(self, gift, by_person, divisions, divided)
   proof gift_is_followed(self, gift, by_person, divisions, divided)
   proof gift_shows_circle(self, gift, by_person, divisions, divided)
   divided
@@ -470,6 +471,7 @@ fn Setting.carry_out(self, substitute: Substitute, trail: Trail) -> Shares<Stop>
   by_heir = evenly(substitute.heirs)
   divisions = by_heir.list_holders().map(heir => @hand_to(heir, onward))
   divided = by_heir.subdivide(divisions)
+  proof heirs_are_allowed(self, substitute, by_heir, divisions, divided)
   proof sentence_is_carried_out(self, substitute, trail, onward, by_heir, divisions, divided)
   proof heirs_stick(self, substitute, by_heir, divisions, divided)
   divided

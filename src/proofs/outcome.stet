@@ -1017,3 +1017,57 @@ proof fn heir_is_handed_to(setting: Setting, heir: Heir, trail: Trail, next: Sha
     }
   }
 }
+
+// Who may get something
+
+proof fn recipients_are_allowed(
+  setting: Setting,
+  gift: Gift,
+  by_person: Shares<PersonId>,
+  divisions: [Shares<Fate>],
+  divided: Shares<Fate>,
+) {
+  require is_even(by_person, gift.recipients), is_subdivision(divided, by_person, divisions)
+  require every at, person in by_person.holders() {
+    if setting.names(:person(person)) {
+      every fate: Fate {
+        if divisions[at].has(fate) { setting.allows(fate) }
+      }
+    }
+  }
+
+  claim if (every person in gift.recipients { setting.names(:person(person)) }) {
+    every fate: Fate {
+      if divided.has(fate) { setting.allows(fate) }
+    }
+  }
+
+  // This is slow to find unaided.
+  prove every person in by_person.holders() { gift.recipients.has(person) }
+}
+
+proof fn heirs_are_allowed(
+  setting: Setting,
+  substitute: Substitute,
+  by_heir: Shares<Heir>,
+  divisions: [Shares<Stop>],
+  next: Shares<Stop>,
+) {
+  require is_even(by_heir, substitute.heirs), is_subdivision(next, by_heir, divisions)
+  require every at, heir in by_heir.holders() {
+    if setting.names(heir) {
+      every stop: Stop {
+        if divisions[at].has(stop) { setting.allows_stop(stop) }
+      }
+    }
+  }
+
+  claim if (every heir in substitute.heirs { setting.names(heir) }) {
+    every stop: Stop {
+      if next.has(stop) { setting.allows_stop(stop) }
+    }
+  }
+
+  // This is slow to find unaided.
+  prove every heir in by_heir.holders() { substitute.heirs.has(heir) }
+}

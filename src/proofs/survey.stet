@@ -109,6 +109,28 @@ proof fn findings_are_listed(survey: Survey, all: [Finding]) {
   prove every finding: Finding {
     if holds(survey.found, finding) { all.has(finding) }
   }
+
+  if survey.search is none { return }
+
+  // Taking one circumstance at a time keeps the search short.
+  prove every absent: List<PersonId> {
+    if is_to_be_tried(plan, absent) { are_reported(plan, absent, all) }
+  } by {
+    prove survey.circumstances.value[..survey.tried].has(absent)
+    found_is_reported(plan, survey.found, absent, all)
+  }
+}
+
+proof fn found_is_reported(plan: Plan, found: Found, absent: [PersonId], all: [Finding]) {
+  require every finding: Finding {
+    if holds(found, finding) { all.has(finding) }
+  }
+
+  require every id: PropertyId {
+    if Int(id) < plan.properties.size { are_found(plan, found, absent, id) }
+  }
+
+  claim are_reported(plan, absent, all)
 }
 
 // The losses of the circumstance that's being tried
