@@ -81,7 +81,6 @@ pub fn Search.step(edit self, edit effort: Int) -> Circle? {
   } else if route.has_gone_round() and @routes.sources.has(route.earliest()) {
     @unsettled.retain(person => not route.circle.any(link => link.from.holder == :person(person)))
     @turn = Turn {}
-    prove leaves(links, route.start) and leaves(links, route.earliest())
     proof routes.endless_is_circle(
       @routes.plan,
       route.absent,

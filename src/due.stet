@@ -212,7 +212,6 @@ pub proof fn due_by_as_total(
     substitute.fraction.value().times(case.due_from_heirs(substitute, claimant, steps))
   })
 
-  unfold case.due_by(substitutes, claimant, steps)
   if substitutes.size == 0 { return }
   due_by_as_total(case, substitutes[..substitutes.size - 1], claimant, steps)
   due_from_each_as_total(case, substitutes[substitutes.size - 1].heirs, claimant, steps)
@@ -222,7 +221,6 @@ proof fn due_from_each_as_total(case: Case, heirs: [Heir], claimant: Claimant, s
   claim case.due_from_each(heirs, claimant, steps)
     == total(heirs, heir => case.due_from(heir, claimant, steps))
 
-  unfold case.due_from_each(heirs, claimant, steps)
   if heirs.size > 0 {
     due_from_each_as_total(case, heirs[..heirs.size - 1], claimant, steps)
   }
@@ -233,8 +231,6 @@ pub proof fn settles_given_longer(case: Case, holder: PersonId, steps: Int, long
   decreases steps
   claim case.settles(holder, longer)
 
-  unfold case.settles(holder, steps)
-  unfold case.settles(holder, longer)
   if not case.absent.has(holder) { return }
   prove every next: PersonId {
     if case.passes(holder, :person(next)) { case.settles(next, longer - 1) }
@@ -248,7 +244,6 @@ proof fn depth_is_least(case: Case, holder: PersonId, steps: Int) {
   claim 0 <= case.depth(holder, steps) <= steps and case.settles(holder, case.depth(holder, steps))
   claim case.depth(holder, steps) == 0 or not case.settles(holder, case.depth(holder, steps) - 1)
 
-  unfold case.depth(holder, steps)
   if steps > 0 and case.settles(holder, steps - 1) { depth_is_least(case, holder, steps - 1) }
 }
 
@@ -260,15 +255,9 @@ pub proof fn each_step_is_nearer(case: Case, holder: PersonId, next: PersonId, s
   claim case.depth(next, case.absent.size) < case.depth(holder, case.absent.size)
 
   all = case.absent.size
-  unfold case.settles(holder, steps)
-  settles_given_longer(case, holder, steps, all)
   settles_given_longer(case, next, steps - 1, all)
   depth_is_least(case, holder, all)
   depth_is_least(case, next, all)
-  unfold case.settles(holder, case.depth(holder, all))
-  if case.depth(next, all) >= case.depth(holder, all) {
-    settles_given_longer(case, next, case.depth(holder, all) - 1, case.depth(next, all) - 1)
-  }
 }
 
 pub spec fn has_no_exception(others: [Substitute], rule: Substitute) -> Bool {
@@ -281,11 +270,6 @@ pub proof fn narrowest_govern(all: [Substitute], absent: [PersonId], pot: Pot, h
     applicable.filter(rule => has_no_exception(applicable, rule)),
     all.filter(rule => governs(all, absent, pot, holder, rule)),
   )
-
-  prove every rule in all {
-    governs(all, absent, pot, holder, rule)
-      == (applies(rule, absent, pot, holder) and has_no_exception(applicable, rule))
-  }
 
   filter_twice(
     all,
@@ -303,12 +287,6 @@ pub proof fn only_own_govern(case: Case, holder: PersonId) {
     own.filter(rule => governs(own, case.absent, case.pot, holder, rule)),
     case.governing(holder),
   )
-
-  unfold case.governing(holder)
-  prove every rule in all {
-    governs(all, case.absent, case.pot, holder, rule)
-      == (rule.absent.has(holder) and governs(own, case.absent, case.pot, holder, rule))
-  }
 
   filter_twice(
     all,
@@ -345,8 +323,6 @@ proof fn goes_round_anyway(case: Case, heir: Heir, steps: Int) {
   decreases steps
   claim if case.goes_round(heir, false, steps) { case.goes_round(heir, true, steps) }
 
-  unfold case.goes_round(heir, false, steps)
-  unfold case.goes_round(heir, true, steps)
   if steps <= 0 { return }
   prove every next: Heir {
     if case.goes_round(next, false, steps - 1) { case.goes_round(next, true, steps - 1) }

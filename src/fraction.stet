@@ -44,9 +44,7 @@ pub fn Fraction.of(numerator: u64, denominator: u64 = 1) -> Fraction {
 }
 
 pub fn Fraction.is_zero(self) -> Bool {
-  claim result == (@value() == ratio.zero()) by {
-    ratio.zero_terms(@numerator.value(), @denominator.value())
-  }
+  claim result == (@value() == ratio.zero())
 
   @numerator.is_zero()
 }
@@ -109,7 +107,6 @@ pub fn total(fractions: [Fraction]) -> Fraction {
   for _at, fraction in fractions {
     invariant sum.value() == sum_of(fractions[.._at])
 
-    prove identical(fractions[.._at + 1][.._at], fractions[.._at])
     sum = sum.add(fraction)
   }
 

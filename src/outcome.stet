@@ -343,8 +343,10 @@ fn Setting.follow_share(self, recipient: PersonId, line: Line) -> Shares<Fate> {
       if stops.has(stop) { @allows_stop(stop) }
     }
 
+    // With no circle ahead, what each person has, plus what they're still due, never changes.
     invariant steps_left == @absent.size - _done and @is_under_way(stops, recipient, steps_left)
 
+    // With one ahead, some part has been lost to a circle, or is still on its way to one.
     invariant if @goes_round(:person(recipient), @absent.size) { @has_stuck(stops, steps_left) }
 
     if not stops.units.any((stop, _) => stop is :waiting(..)) { break }
@@ -440,7 +442,6 @@ fn Setting.pass_on(self, person: PersonId, trail: Trail) -> Shares<Stop> {
   by_substitute = by_sentence(fractions) else {
     lost = lose(:passed_on_twice(person), lines)
     proof overlap_is_lost(self, person, trail, lost)
-    proof overlap_goes_nowhere(self, person)
     return lost
   }
 
@@ -507,7 +508,6 @@ fn Setting.substitutes_for(self, person: PersonId) -> List<Substitute> {
 
   claim identical(result, @case().governing(person))
 
-  proof unfold @case().governing(person)
   in_force(@plan.substitutes, @absent, @pot, person)
 }
 
@@ -532,7 +532,6 @@ pub fn in_force(
 
   prove identical(applicable, substitutes.filter(rule => due.applies(rule, absent, pot, person)))
   narrowest = applicable.filter(rule => not applicable.any(other => is_exception(other, rule)))
-  prove identical(narrowest, applicable.filter(rule => due.has_no_exception(applicable, rule)))
   proof due.narrowest_govern(substitutes, absent, pot, person)
   narrowest
 }

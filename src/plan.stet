@@ -182,11 +182,8 @@ fn Plan.from(sentences: [Sentence], take refusals: List<(Line, Remark)>) -> Plan
 
   var plan = Plan { remarks: refusals }
   plan.add_lists(sentences)
-  spec with_lists = plan
   plan.add_all_things_given(sentences)
-  spec with_things = plan
   plan.add_instructions(sentences)
-  proof unlisted_is_pointed_out(sentences, with_lists, with_things, plan)
   plan
 }
 
@@ -196,16 +193,11 @@ fn Plan.add_lists(edit self, sentences: [Sentence]) {
   claim @has_lists(sentences, sentences.size)
 
   for line, parsed in sentences {
-    invariant every remark in old @remarks { @remarks.has(remark) }
     invariant every remark in @remarks { remark.1 is :unreadable(_) or remark.0 < line }
-    invariant @has_lists(sentences, line)
 
-    spec before = self
     if parsed is :owns(possessions) {
       @add_possessions(line, possessions) catch remark { @remarks.push((line, remark)) }
     }
-
-    proof one_more_list(sentences, line, before, self)
   }
 }
 
@@ -217,9 +209,6 @@ fn Plan.add_all_things_given(edit self, sentences: [Sentence]) {
 
   for line, parsed in sentences {
     invariant only_adds(@remarks, old @remarks) and @has_same_list(old self)
-    invariant every done in 0..line {
-      if sentences[done] is :gives(items, _) { (old self).warns_of(@remarks, done, items) }
-    }
 
     if parsed is :gives(items, _) { @add_things_given(line, items) }
   }
@@ -305,10 +294,7 @@ fn Plan.add_things_given(edit self, line: Line, items: [Item]) {
   claim (old self).warns_of(@remarks, line, items)
 
   has_list = @properties.any(property => property.listed_at is not none)
-  for _done, item in items {
-    invariant only_adds(@remarks, old @remarks) and @has_same_list(old self)
-    invariant (old self).warns_of(@remarks, line, items[.._done])
-
+  for item in items {
     :thing(name) = item.subject else continue
     id = @property_id(name)
     if has_list and @properties[id].listed_at is none {

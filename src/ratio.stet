@@ -23,11 +23,8 @@ proof fn lowest_terms_are_unique(a: Int, b: Int, c: Int, d: Int) {
   decreases b
   claim lowest_terms(a, b) == lowest_terms(c, d)
 
-  unfold lowest_terms(a, b)
-  unfold lowest_terms(c, d)
   division_is_unique(a * d, b * d, a / b, a % b * d)
   division_is_unique(c * b, b * d, c / d, c % d * b)
-  prove a / b == c / d and a % b * d == c % d * b
   if a % b > 0 { lowest_terms_are_unique(b, a % b, d, c % d) }
 }
 
@@ -82,15 +79,9 @@ pub proof fn same_ratio(a: Int, b: Int, c: Int, d: Int) {
   claim ratio(a, b) == ratio(c, d)
 
   lowest_terms_are_unique(a, b, c, d)
-  unfold ratio(a, b)
-  unfold ratio(c, d)
 }
 
-pub proof fn own_terms(x: Ratio) {
-  claim x == ratio(x.above, x.below)
-
-  unfold ratio(x.above, x.below)
-}
+pub proof fn own_terms(x: Ratio) { claim x == ratio(x.above, x.below) }
 
 pub proof fn add_terms(a: Int, b: Int, c: Int, d: Int) {
   require a >= 0, b > 0, c >= 0, d > 0
@@ -98,9 +89,6 @@ pub proof fn add_terms(a: Int, b: Int, c: Int, d: Int) {
 
   x = ratio(a, b)
   y = ratio(c, d)
-  unfold x.plus(y)
-  multiply_both_sides(x.above * b, a * x.below, y.below * d)
-  multiply_both_sides(y.above * d, c * y.below, x.below * b)
   same_ratio(x.above * y.below + y.above * x.below, x.below * y.below, a * d + c * b, b * d)
 }
 
@@ -118,9 +106,6 @@ pub proof fn multiply_terms(a: Int, b: Int, c: Int, d: Int) {
 
   x = ratio(a, b)
   y = ratio(c, d)
-  unfold x.times(y)
-  multiply_both_sides(x.above * b, a * x.below, y.above * d)
-  multiply_both_sides(y.above * d, c * y.below, a * x.below)
   same_ratio(x.above * y.above, x.below * y.below, a * c, b * d)
 }
 
@@ -130,25 +115,18 @@ pub proof fn rest_terms(a: Int, b: Int) {
   claim ratio(a, b).rest() == ratio(max(b - a, 0), b)
 
   x = ratio(a, b)
-  unfold x.rest()
-  scaling_keeps_order(a, b, x.below)
-  scaling_keeps_order(x.above, x.below, b)
   same_ratio(max(x.below - x.above, 0), x.below, max(b - a, 0), b)
 }
 
 pub proof fn zero_terms(a: Int, b: Int) {
   require a >= 0, b > 0
   claim (ratio(a, b) == zero()) == (a == 0)
-
-  if a == 0 { same_ratio(a, b, 0, 1) }
 }
 
 pub proof fn plus_zero(x: Ratio) {
   claim x.plus(zero()) == x and zero().plus(x) == x
 
   own_terms(x)
-  add_terms(x.above, x.below, 0, 1)
-  add_terms(0, 1, x.above, x.below)
 }
 
 pub proof fn times_zero_or_one(x: Ratio) {
@@ -157,34 +135,18 @@ pub proof fn times_zero_or_one(x: Ratio) {
 
   own_terms(x)
   multiply_terms(x.above, x.below, 0, 1)
-  multiply_terms(0, 1, x.above, x.below)
   multiply_terms(x.above, x.below, 1, 1)
-  multiply_terms(1, 1, x.above, x.below)
   zero_terms(0, x.below)
 }
 
 pub proof fn zero_times_anything() {
-  claim every x: Ratio { zero().times(x) == zero() and x.times(zero()) == zero() } by {
-    times_zero_or_one(x)
-  }
-}
-
-pub proof fn either_order(x: Ratio, y: Ratio) {
-  claim x.plus(y) == y.plus(x) and x.times(y) == y.times(x)
-
-  unfold x.plus(y)
-  unfold y.plus(x)
-  unfold x.times(y)
-  unfold y.times(x)
+  claim every x: Ratio { zero().times(x) == zero() and x.times(zero()) == zero() }
 }
 
 pub proof fn plus_regrouped(x: Ratio, y: Ratio, z: Ratio) {
   claim x.plus(y).plus(z) == x.plus(y.plus(z))
 
   own_terms(x)
-  own_terms(z)
-  unfold x.plus(y)
-  unfold y.plus(z)
   add_terms(x.above * y.below + y.above * x.below, x.below * y.below, z.above, z.below)
   add_terms(x.above, x.below, y.above * z.below + z.above * y.below, y.below * z.below)
 }
@@ -193,9 +155,6 @@ pub proof fn times_regrouped(x: Ratio, y: Ratio, z: Ratio) {
   claim x.times(y).times(z) == x.times(y.times(z))
 
   own_terms(x)
-  own_terms(z)
-  unfold x.times(y)
-  unfold y.times(z)
   multiply_terms(x.above * y.above, x.below * y.below, z.above, z.below)
   multiply_terms(x.above, x.below, y.above * z.above, y.below * z.below)
 }
@@ -204,9 +163,6 @@ pub proof fn times_a_sum(x: Ratio, y: Ratio, z: Ratio) {
   claim x.times(y.plus(z)) == x.times(y).plus(x.times(z))
 
   own_terms(x)
-  unfold y.plus(z)
-  unfold x.times(y)
-  unfold x.times(z)
   above = y.above * z.below + z.above * y.below
   multiply_terms(x.above, x.below, above, y.below * z.below)
   add_terms(x.above * y.above, x.below * y.below, x.above * z.above, x.below * z.below)
@@ -220,8 +176,6 @@ pub proof fn times_a_sum(x: Ratio, y: Ratio, z: Ratio) {
 
 pub proof fn one_more_term<T: Exact>(items: [T], item: T, f: fn(T) -> Ratio) {
   claim total(items + [item], f) == total(items, f).plus(f(item))
-
-  prove identical((items + [item])[..items.size], items)
 }
 
 pub proof fn joined_totals<T: Exact>(these: [T], those: [T], f: fn(T) -> Ratio) {
@@ -231,7 +185,6 @@ pub proof fn joined_totals<T: Exact>(these: [T], those: [T], f: fn(T) -> Ratio) 
   if those.size == 0 { return }
   earlier = those[..those.size - 1]
   joined_totals(these, earlier, f)
-  prove identical((these + those)[..these.size + those.size - 1], these + earlier)
   plus_regrouped(total(these, f), total(earlier, f), f(those[those.size - 1]))
 }
 
@@ -275,15 +228,11 @@ pub proof fn stays_over_one<T: Exact>(items: [T], count: Int, f: fn(T) -> Ratio)
   if count == items.size { return }
   earlier = items[..items.size - 1]
   stays_over_one(earlier, count, f)
-  prove earlier[..count] == items[..count]
   sum_is_no_less(total(earlier, f), f(items[items.size - 1]))
 }
 
 proof fn sum_is_no_less(x: Ratio, y: Ratio) {
   claim if x.is_over_one() { x.plus(y).is_over_one() }
-
-  unfold x.plus(y)
-  rest_terms(x.above * y.below + y.above * x.below, x.below * y.below)
 }
 
 pub proof fn scaled_total<T: Exact>(
@@ -295,7 +244,6 @@ pub proof fn scaled_total<T: Exact>(
   require every item in items { scaled(item) == factor.times(f(item)) }
   claim total(items, scaled) == factor.times(total(items, f))
 
-  times_zero_or_one(factor)
   if items.size == 0 { return }
   scaled_total(items[..items.size - 1], factor, f, scaled)
   times_a_sum(factor, total(items[..items.size - 1], f), f(items[items.size - 1]))
@@ -321,11 +269,8 @@ pub proof fn added_totals<T: Exact>(
 proof fn middle_swapped(a: Ratio, b: Ratio, c: Ratio, d: Ratio) {
   claim a.plus(b).plus(c.plus(d)) == a.plus(c).plus(b.plus(d))
 
-  plus_regrouped(a, b, c.plus(d))
   plus_regrouped(b, c, d)
-  either_order(b, c)
   plus_regrouped(c, b, d)
-  plus_regrouped(a, c, b.plus(d))
 }
 
 proof fn by_rows_or_columns<R: Exact, C: Exact>(rows: [R], columns: [C], cell: fn(R, C) -> Ratio) {
@@ -376,10 +321,5 @@ pub proof fn product_by_rows_or_columns<R: Exact, C: Exact>(
 proof fn total_times<T: Exact>(items: [T], f: fn(T) -> Ratio, factor: Ratio) {
   claim total(items, f).times(factor) == total(items, item => f(item).times(factor))
 
-  prove every item in items { f(item).times(factor) == factor.times(f(item)) } by {
-    either_order(f(item), factor)
-  }
-
   scaled_total(items, factor, f, item => f(item).times(factor))
-  either_order(total(items, f), factor)
 }

@@ -107,16 +107,11 @@ fn sources(plan: Plan) -> Set<Place> {
 
     gifts = plan.properties[id].gifts
     left = left_by(plan, :property(id)) else continue
-    prove move_alike(plan, pot, :property(id))
     for gift in gifts {
-      invariant every place in found { is_source(plan, place) }
-
       places = recipients(gift, pot)
-      prove every place in places { is_source_of(plan, id, place) }
       found.extend(places)
     }
 
-    prove if not left.is_zero() { is_source_of(plan, id, in_remainder) }
     if not left.is_zero() { found.add(in_remainder) }
   }
 

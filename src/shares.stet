@@ -74,9 +74,7 @@ pub fn evenly<T: Key + Copy + Owned>(holders: [T]) -> Shares<T> {
 
   var units = Map<T, Nat>()
   for at, holder in holders {
-    invariant every other: T { units.has(other) == holders[..at].has(other) }
     invariant every other: T { units_of(units, other) == holders[..at].count_of(other) }
-    invariant lists_no_zero(units)
 
     add_units(edit units, holder, Nat.from_u64(1))
   }
@@ -120,11 +118,11 @@ pub fn apportion<T: Key + Copy + Owned>(promises: [(T, Fraction)], leftover: T) 
       }
     }
 
-    invariant lists_no_zero(units) and remaining.value() <= whole.value()
+    // The units are exactly the promises so far, in all and for each holder.
     invariant promised(promises[..at]) == ratio(whole.value() - remaining.value(), whole.value())
-    invariant every other: T {
-      promised_to(promises[..at], other) == ratio(units_of(units, other), whole.value())
-    }
+      and every other: T {
+        promised_to(promises[..at], other) == ratio(units_of(units, other), whole.value())
+      }
 
     // Both factors bring their denominator up to the lowest one in common.
     factors = Fraction(whole, fraction.denominator)
@@ -228,15 +226,7 @@ fn add_scaled<T: Key + Copy + Owned>(edit units: Map<T, Nat>, added: Map<T, Nat>
       == units_of(old units, holder) + units_of(added, holder) * factor.value()
   }
 
-  for holder, held in added {
-    invariant every other: T {
-      units_of(units, other)
-        == units_of(old units, other)
-          + if _rest.has(other) { 0 } else { units_of(added, other) * factor.value() }
-    }
-
-    add_units(edit units, holder, held.mul(factor))
-  }
+  for holder, held in added { add_units(edit units, holder, held.mul(factor)) }
 }
 
 fn scale<T: Key + Copy + Owned>(edit units: Map<T, Nat>, factor: Nat) {

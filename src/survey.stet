@@ -160,9 +160,7 @@ pub fn Survey.findings(self) -> List<Finding> {
 pub fn Survey.advance(edit self, count: Size) {
   claim @tried == min(old @tried + count, @circumstances.size)
 
-  for _done in 0..count {
-    invariant @tried == old @tried + _done
-
+  for _ in 0..count {
     if @tried == @circumstances.size { break }
     @try_next()
   }
@@ -177,7 +175,7 @@ fn Survey.try_next(edit self) {
   absent = copy @circumstances[@tried]
   var losses: Losses = Map()
   for at, division in outcome.divide(@plan, absent) {
-    invariant all_happen(@plan.value, absent, losses)
+    // Each gap in the properties so far is among these losses, or was found under fewer absences.
     invariant every id: PropertyId {
       if Int(id) < at { are_met(@plan.value, @found, losses, absent, id) }
     }
@@ -189,7 +187,6 @@ fn Survey.try_next(edit self) {
 
   spec earlier = @found
   for gap, lost in losses {
-    invariant keeps_all(@found, earlier)
     invariant every done, all in losses {
       _rest.has(done) or holds(@found, Finding { absent, gap: done, losses: all })
     }
@@ -207,8 +204,6 @@ fn Survey.look_for_circles(edit self) {
 
   var search = @search.take() else Search(@plan), moves = 0
   while moves < moves_per_batch {
-    invariant identical(search.routes.plan, @plan.value)
-
     if @trial.take() is some(trial) {
       moves += trial.circle.absent.size * @plan.people.size
       @continue_trial(trial)

@@ -118,8 +118,6 @@ proof fn setting_of_pot(setting: Setting, remainder: Shares<Fate>) {
   claim every person: PersonId {
     by_gifts_of(setting.plan, setting.absent, remainder, setting.pot, person)
       == setting.by_gifts(person)
-  } by {
-    cases setting.pot
   }
 }
 
@@ -156,8 +154,6 @@ proof fn one_more_pot(
 
   claim has_gifts_of(all + gifts, pots + [pot], plan, absent, remainder)
 
-  unfold has_gifts_of(all, pots, plan, absent, remainder)
-  unfold has_gifts_of(all + gifts, pots + [pot], plan, absent, remainder)
   prove every other: Pot {
     every person: PersonId {
       given_by(all + gifts, other, person)
@@ -170,7 +166,6 @@ proof fn one_more_pot(
     }
 
     ratio.plus_zero(given_by(all, other, person))
-    ratio.plus_zero(given_by(gifts, other, person))
   }
 }
 

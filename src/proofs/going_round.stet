@@ -27,12 +27,6 @@ spec fn has_settled_circle(stops: Shares<Stop>) -> Bool {
   any stop in stops.holders() { stop is :settled(fate) and is_circle(fate) }
 }
 
-proof fn only_the_absent_go_round(setting: Setting, holder: PersonId, steps: Int) {
-  claim if setting.goes_round(:person(holder), steps) { setting.absent.has(holder) }
-
-  unfold setting.case().goes_round(:person(holder), setting.remainder_goes_round(), steps)
-}
-
 proof fn circle_in_part<T: Key>(
   divided: Shares<Fate>,
   whole: Shares<T>,
@@ -41,8 +35,6 @@ proof fn circle_in_part<T: Key>(
 ) {
   require is_subdivision(divided, whole, divisions), whole.has(holder)
   claim if has_circle(divisions[whole.position(holder)]) { has_circle(divided) }
-
-  prove every fate in divisions[whole.position(holder)].holders() { divided.holders().has(fate) }
 }
 
 proof fn stuck_in_part<T: Key>(
@@ -153,8 +145,6 @@ proof fn stuck_stays_stuck(
     setting.keeps_stuck(next, joined)
   claim if setting.has_stuck(stops, steps) { setting.has_stuck(next, steps - 1) }
 
-  unfold is_joined(joined, stops)
-  unfold setting.keeps_stuck(next, joined)
   if not setting.has_stuck(stops, steps) { return }
   prove every how: Joining {
     if is_joined_by(joined, stops, how) { setting.has_stuck(joined, steps) }
@@ -178,7 +168,6 @@ proof fn joining_keeps_stuck(
   } by {
     prove how.divisions[at].has(rejoined(stop, how.trails))
     prove joined.holders().has(rejoined(stop, how.trails))
-    prove setting.is_stuck(rejoined(stop, how.trails), steps)
   }
 }
 
@@ -190,12 +179,6 @@ proof fn stuck_once_settled(
 ) {
   require is_settled_as(stops, fates)
   claim if setting.has_stuck(stops, steps) { has_circle(fates) }
-
-  prove every stop in stops.holders() { stop is :settled(fate) and fates.holders().has(fate) } by {
-    prove stops.has(stop)
-    shares.listed_if_not_zero(stops, stop)
-    if stop is :settled(fate) { shares.listed_if_not_zero(fates, fate) }
-  }
 }
 
 // One step
@@ -232,7 +215,6 @@ proof fn step_keeps_stuck(
       if setting.is_stuck(stop, steps) { setting.has_stuck(next, steps - 1) }
     } by {
       stuck_in_part(setting, next, stops, divisions, stop, steps - 1)
-      if stop is :settled(_) { prove divisions[stops.position(stop)].holders().has(stop) }
     }
   }
 }
@@ -242,15 +224,6 @@ proof fn step_keeps_stuck(
 spec fn Setting.sticks_after(self, next: Shares<Stop>, holder: PersonId) -> Bool {
   every steps in 1..=@absent.size {
     if @goes_round(:person(holder), steps) { @has_stuck(next, steps - 1) }
-  }
-}
-
-proof fn overlap_goes_nowhere(setting: Setting, holder: PersonId) {
-  require setting.case().passed_on(holder).is_over_one()
-  claim every steps in 1..=setting.absent.size {
-    not setting.goes_round(:person(holder), steps)
-  } by {
-    unfold setting.case().goes_round(:person(holder), setting.remainder_goes_round(), steps)
   }
 }
 
@@ -279,7 +252,6 @@ proof fn substitutes_stick(
   prove every steps in 1..=setting.absent.size {
     if setting.goes_round(:person(holder), steps) { setting.has_stuck(next, steps - 1) }
   } by {
-    unfold setting.case().goes_round(:person(holder), setting.remainder_goes_round(), steps)
     prove every index, substitute in governing {
       if substitute.fraction.value() != zero() and setting.heirs_go_round(substitute, steps - 1) {
         setting.has_stuck(next, steps - 1)
@@ -341,13 +313,4 @@ proof fn heir_sticks(setting: Setting, heir: Heir, trail: Trail, next: Shares<St
   }
 
   claim setting.sticks_with(next, heir)
-
-  prove every steps in 0..setting.absent.size {
-    if setting.goes_round(heir, steps) { setting.has_stuck(next, steps) }
-  } by {
-    unfold setting.case().goes_round(heir, setting.remainder_goes_round(), steps)
-    if heir is :person(id) and not has_settled_circle(next) {
-      prove next.holders().has(:waiting(id, trail))
-    }
-  }
 }

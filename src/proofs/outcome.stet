@@ -50,8 +50,6 @@ proof fn one_promise_each(promises: [(Int?, Fraction)], fractions: [Fraction]) {
     } else {
       zero()
     })
-
-    ratio.plus_zero(size_at(fractions, position))
   }
 }
 
@@ -59,8 +57,6 @@ proof fn positions_have_something(by_position: Shares<Int?>, fractions: [Fractio
   require is_by_position(by_position, fractions)
   claim every position: Int? {
     by_position.has(position) == (size_at(fractions, position) != zero())
-  } by {
-    shares.listed_if_not_zero(by_position, position)
   }
 }
 
@@ -290,15 +286,10 @@ proof fn unfold_for_present(setting: Setting, recipient: PersonId) {
       setting.case().due_from(:person(recipient), setting.claimant(person), setting.absent.size)
         == if recipient == person { one() } else { zero() }
     }
-  } by {
-    unfold setting.case()
-      .due_from(:person(recipient), setting.claimant(person), setting.absent.size)
   }
 
   claim if setting.goes_round(:person(recipient), setting.absent.size) {
     setting.absent.has(recipient)
-  } by {
-    only_the_absent_go_round(setting, recipient, setting.absent.size)
   }
 }
 
@@ -347,7 +338,6 @@ proof fn share_sets_out(setting: Setting, recipient: PersonId, start: Stop, stop
   require start is :waiting(holder, trail) and holder == recipient and trail.passed.size == 0
   claim setting.is_under_way(stops, recipient, setting.absent.size)
 
-  unfold setting.is_under_way(stops, recipient, setting.absent.size)
   owed_at_one_stop(setting, stops, start, setting.absent.size)
 }
 
@@ -372,9 +362,6 @@ proof fn share_goes_on(
   require is_joined(joined, stops), setting.is_next_step(next, joined)
   claim setting.is_under_way(next, recipient, steps - 1)
 
-  unfold setting.is_under_way(stops, recipient, steps)
-  unfold setting.is_under_way(next, recipient, steps - 1)
-  unfold setting.is_next_step(next, joined)
   joining_keeps_course(setting, joined, stops, steps)
 }
 
@@ -388,7 +375,6 @@ proof fn share_arrives(
   require setting.is_under_way(stops, recipient, steps), is_settled_as(stops, fates)
   claim setting.follows_share(fates, recipient)
 
-  unfold setting.is_under_way(stops, recipient, steps)
   owed_once_settled(setting, stops, fates, steps)
 }
 
@@ -450,7 +436,6 @@ proof fn owed_once_lost(setting: Setting, stops: Shares<Stop>, cause: Cause, ste
       :settled(:person(person)),
       stop => setting.owed_at(stop, person, steps),
     )
-    shares.listed_if_not_zero(stops, :settled(:person(person)))
   }
 }
 
@@ -498,8 +483,6 @@ proof fn trails_are_joined(
 ) {
   require is_joined_by(joined, stops, Joining { trails, divisions })
   claim is_joined(joined, stops)
-
-  unfold is_joined(joined, stops)
 }
 
 proof fn joining_keeps_course(
@@ -511,7 +494,6 @@ proof fn joining_keeps_course(
   require is_joined(joined, stops)
   claim setting.is_same_course(joined, stops, steps)
 
-  unfold is_joined(joined, stops)
   prove every how: Joining {
     if is_joined_by(joined, stops, how) { setting.is_same_course(joined, stops, steps) }
   } by {
@@ -579,10 +561,6 @@ proof fn joined_trail_is_on_course(
 ) {
   require setting.are_on_course(stops, steps), is_made_of_trails(trail, holder, stops)
   claim every earlier in trail.passed { setting.depth(earlier) > setting.depth(holder) }
-
-  prove every stop in stops.holders() { setting.stop_is_on_course(stop, steps) } by {
-    prove stops.has(stop)
-  }
 }
 
 // One step
@@ -616,7 +594,6 @@ proof fn step_is_taken(
   require every at, stop in stops.holders() { setting.moves(divisions[at], stop) }
   claim setting.is_next_step(next, stops)
 
-  unfold setting.is_next_step(next, stops)
   prove every steps in 1..=setting.absent.size {
     if setting.are_on_course(stops, steps) {
       setting.are_on_course(next, steps - 1) and every person: PersonId {
@@ -669,12 +646,7 @@ proof fn move_keeps_course(setting: Setting, next: Shares<Stop>, stop: Stop, ste
     setting.owed(next, person, steps - 1) == setting.owed_at(stop, person, steps)
   }
 
-  if stop is :waiting(holder, trail) {
-    unfold setting.passes_on(next, holder, trail)
-    prove setting.is_passed_on(next, holder, steps)
-  } else {
-    owed_at_one_stop(setting, next, stop, steps - 1)
-  }
+  if stop is :waiting(holder, trail) {} else { owed_at_one_stop(setting, next, stop, steps - 1) }
 }
 
 // One absent person's substitutes
@@ -698,16 +670,10 @@ proof fn overlap_is_lost(setting: Setting, holder: PersonId, trail: Trail, lost:
   require setting.case().passed_on(holder).is_over_one(), is_lost(lost, :passed_on_twice(holder))
   claim setting.passes_on(lost, holder, trail)
 
-  unfold setting.passes_on(lost, holder, trail)
   prove every steps in 1..=setting.absent.size {
     if setting.absent.has(holder) { setting.is_passed_on(lost, holder, steps) }
   } by {
     owed_once_lost(setting, lost, :passed_on_twice(holder), steps - 1)
-    prove every person: PersonId {
-      setting.case().due_from(:person(holder), setting.claimant(person), steps) == zero()
-    } by {
-      unfold setting.case().due_from(:person(holder), setting.claimant(person), steps)
-    }
   }
 }
 
@@ -750,7 +716,6 @@ proof fn share_is_passed_on(
   require every earlier in onward.passed { earlier == holder or trail.passed.has(earlier) }
   claim setting.passes_on(next, holder, trail)
 
-  unfold setting.passes_on(next, holder, trail)
   prove every steps in 1..=setting.absent.size {
     if setting.absent.has(holder) and setting.is_on_course(holder, trail, steps) {
       setting.is_passed_on(next, holder, steps)
@@ -780,7 +745,6 @@ proof fn substitutes_keep_course(
 
   case = setting.case()
   governing = case.governing(holder)
-  positions_have_something(by_substitute, fractions)
   prove every at, position in by_substitute.holders() {
     setting.are_on_course(divisions[at], steps - 1) and every person: PersonId {
       setting.owed(divisions[at], person, steps - 1) == value_at(
@@ -803,7 +767,6 @@ proof fn substitutes_keep_course(
       == case.due_from(:person(holder), setting.claimant(person), steps)
   } by {
     claimant = setting.claimant(person)
-    unfold case.due_from(:person(holder), claimant, steps)
     shares.mean_of_subdivided(
       next,
       by_substitute,
@@ -857,7 +820,6 @@ proof fn substitute_keeps_course(
 
   claim setting.is_carried_out(next, substitute, steps - 1)
 
-  unfold setting.carries_out(next, substitute, onward)
   prove every heir in substitute.heirs { setting.heir_is_on_course(heir, onward, steps - 1) } by {
     if heir is :person(id) { due.each_step_is_nearer(case, holder, id, steps) }
   }
@@ -909,7 +871,6 @@ proof fn sentence_is_carried_out(
   claim setting.carries_out(next, substitute, trail)
 
   case = setting.case()
-  unfold setting.carries_out(next, substitute, trail)
   prove every steps in 0..setting.absent.size {
     if (every heir in substitute.heirs { setting.heir_is_on_course(heir, trail, steps) }) {
       setting.is_carried_out(next, substitute, steps)
@@ -919,7 +880,6 @@ proof fn sentence_is_carried_out(
       setting.is_handed_to(divisions[at], heir, steps)
     } by {
       unfold setting.hands_to(divisions[at], heir, onward)
-      prove setting.heir_is_on_course(heir, onward, steps)
     }
 
     heirs_keep_course(setting, substitute, by_heir, divisions, next, steps)
@@ -990,7 +950,6 @@ proof fn heir_is_handed_to(setting: Setting, heir: Heir, trail: Trail, next: Sha
 
   claim setting.hands_to(next, heir, trail)
 
-  unfold setting.hands_to(next, heir, trail)
   prove every steps in 0..setting.absent.size {
     if setting.heir_is_on_course(heir, trail, steps) { setting.is_handed_to(next, heir, steps) }
   } by {
@@ -998,7 +957,6 @@ proof fn heir_is_handed_to(setting: Setting, heir: Heir, trail: Trail, next: Sha
       setting.owed(next, person, steps)
         == setting.case().due_from(heir, setting.claimant(person), steps)
     } by {
-      unfold setting.case().due_from(heir, setting.claimant(person), steps)
       if heir is :person(id) {
         owed_at_one_stop(
           setting,

@@ -44,25 +44,6 @@ spec fn is_listed_before(
   }
 }
 
-proof fn one_more_list(sentences: [Sentence], line: Int, earlier: Plan, plan: Plan) {
-  require 0 <= line < sentences.size,
-    earlier.has_lists(sentences, line),
-    not is_refused_list(earlier.remarks, line)
-  require every other in 0..line {
-    is_refused_list(plan.remarks, other) == is_refused_list(earlier.remarks, other)
-  }
-
-  require plan.has_added(earlier, counted_list(plan.remarks, sentences, line))
-  claim plan.has_lists(sentences, line + 1)
-
-  prove every other in 0..line {
-    identical(
-      counted_list(plan.remarks, sentences, other),
-      counted_list(earlier.remarks, sentences, other),
-    )
-  }
-}
-
 // Any property that has been added isn't on a list.
 spec fn Plan.has_same_list(self, earlier: Plan) -> Bool {
   @properties.size >= earlier.properties.size and every at, property in @properties {
@@ -85,32 +66,5 @@ spec fn Plan.warns_of(self, remarks: [(Line, Remark)], line: Int, items: [Item])
     if @has_list() and item.subject is :thing(name) and not @lists(name.key) {
       has_warning(remarks, line, name)
     }
-  }
-}
-
-proof fn unlisted_is_pointed_out(
-  sentences: [Sentence],
-  with_lists: Plan,
-  with_things: Plan,
-  plan: Plan,
-) {
-  require with_lists.has_lists(sentences, sentences.size)
-  require only_adds(with_things.remarks, with_lists.remarks),
-    only_adds(plan.remarks, with_things.remarks)
-  require every line, said in sentences {
-    if said is :gives(items, _) { with_lists.warns_of(with_things.remarks, line, items) }
-  }
-
-  claim points_out_unlisted(plan.remarks, sentences)
-
-  prove every line in 0..sentences.size {
-    is_refused_list(plan.remarks, line) == is_refused_list(with_lists.remarks, line)
-  }
-
-  prove every line in 0..sentences.size {
-    identical(
-      counted_list(plan.remarks, sentences, line),
-      counted_list(with_lists.remarks, sentences, line),
-    )
   }
 }

@@ -93,23 +93,12 @@ proof fn link_passes(case: Case, absent: [PersonId], link: Link, holder: PersonI
 
   all = case.plan.substitutes
   own = Case { plan: case.plan, absent, pot: link.from.pot }
-  unfold case.governing(holder)
-  unfold own.governing(holder)
-  prove every rule in all {
-    due.applies(rule, case.absent, case.pot, holder)
-      == due.applies(rule, own.absent, own.pot, holder)
-  }
 
   filter_same(
     all,
     rule => due.governs(all, case.absent, case.pot, holder, rule),
     rule => due.governs(all, own.absent, own.pot, holder, rule),
   )
-
-  prove identical(case.governing(holder), own.governing(holder))
-  prove every rule in all { rule.fraction.value() != zero() } by {
-    ratio.zero_terms(rule.fraction.numerator.value(), rule.fraction.denominator.value())
-  }
 }
 
 proof fn endless_goes_round(
@@ -126,7 +115,6 @@ proof fn endless_goes_round(
   decreases steps
   claim case.goes_round(place.holder, in_circle, steps)
 
-  unfold case.goes_round(place.holder, in_circle, steps)
   if links.first_where(link => link.from == place) is some(link)
       and place.holder is :person(holder) {
     link_passes(case, absent, link, holder)

@@ -43,7 +43,6 @@ proof fn one_more_promise<T: Key>(
   above = promises[at].1.numerator.value()
   below = promises[at].1.denominator.value()
   factor = factors.numerator.value()
-  prove promises[..at + 1][..at] == promises[..at]
   in_finer_units(whole - remaining, whole, above, below, finer, factor)
   ratio.rest_terms((whole - remaining) * finer + added, whole * finer)
   ratio.stays_over_one(promises, at + 1, promise => promise.1.value())
@@ -74,8 +73,6 @@ proof fn with_leftover<T: Key>(units: Map<T, Nat>, whole: Int, remaining: Int) {
     ratio.plus_zero(ratio(units_of(units, holder), whole))
     ratio.add_units(units_of(units, holder), remaining, whole)
   }
-
-  ratio.rest_terms(whole - remaining, whole)
 }
 
 // The first `count` holders' shares, each with the way that it's divided.
@@ -154,8 +151,6 @@ proof fn one_more_division<T: Key, U: Key>(
 // Someone has a share if it's more than nothing.
 pub proof fn listed_if_not_zero<T: Key>(shares: Shares<T>, holder: T) {
   claim shares.has(holder) == (shares.share(holder) != zero())
-
-  ratio.zero_terms(units_of(shares.units, holder), shares.whole.value())
 }
 
 // Each holder is listed once.
@@ -237,9 +232,7 @@ pub proof fn mean_of_one<T: Key>(shares: Shares<T>, holder: T, value: fn(T) -> R
   require is_all_to(shares, holder)
   claim shares.mean(value) == value(holder)
 
-  ratio.zero_times_anything()
   ratio.times_zero_or_one(value(holder))
-  listed_if_not_zero(shares, holder)
   listed_once(shares, holder, other => shares.share(other).times(value(other)))
 }
 
@@ -257,17 +250,6 @@ pub proof fn mean_for_one<T: Key>(shares: Shares<T>, holder: T, value: fn(T) -> 
   listed_once(shares, holder, other => shares.share(other).times(value(other)))
 }
 
-pub proof fn same_mean<T: Key>(shares: Shares<T>, f: fn(T) -> Ratio, g: fn(T) -> Ratio) {
-  require every holder in shares.holders() { f(holder) == g(holder) }
-  claim shares.mean(f) == shares.mean(g)
-
-  ratio.same_total(
-    shares.holders(),
-    holder => shares.share(holder).times(f(holder)),
-    holder => shares.share(holder).times(g(holder)),
-  )
-}
-
 // Holders with no share make no difference to a mean.
 pub proof fn mean_among<T: Key>(shares: Shares<T>, wider: [T], value: fn(T) -> Ratio) {
   require every holder in shares.holders() { wider.has(holder) }
@@ -276,10 +258,6 @@ pub proof fn mean_among<T: Key>(shares: Shares<T>, wider: [T], value: fn(T) -> R
   }
 
   claim shares.mean(value) == total(wider, holder => shares.share(holder).times(value(holder)))
-
-  prove every holder in wider { shares.has(holder) or shares.share(holder) == zero() } by {
-    listed_if_not_zero(shares, holder)
-  }
 
   prove every holder in shares.holders() {
     shares.share(holder)

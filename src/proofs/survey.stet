@@ -16,11 +16,9 @@ proof fn circumstances_are_all_there(plan: Plan, people: [PersonId], all: [List<
 
   claim has_every_circumstance(plan, all)
 
-  unfold has_every_circumstance(plan, all)
   prove every absent: List<PersonId> {
     if is_to_be_tried(plan, absent) { all.has(absent) }
   } by {
-    if absent.size == 0 { prove absent == [] }
     if absent.size == 1 { prove absent == [people[Int(absent[0])]] }
     if absent.size == 2 {
       prove absent == [people[Int(absent[0])], people[Int(absent[1])]]
@@ -89,9 +87,6 @@ spec fn are_covered(plan: Plan, tried: [List<PersonId>], found: Found) -> Bool {
 proof fn still_covered(plan: Plan, tried: [List<PersonId>], earlier: Found, found: Found) {
   require are_covered(plan, tried, earlier), keeps_all(found, earlier)
   claim are_covered(plan, tried, found)
-
-  unfold are_covered(plan, tried, earlier)
-  unfold are_covered(plan, tried, found)
 }
 
 proof fn findings_are_listed(survey: Survey, all: [Finding]) {
@@ -104,19 +99,12 @@ proof fn findings_are_listed(survey: Survey, all: [Finding]) {
   claim every finding in all { is_true(plan, finding) }
   claim if survey.search is not none { is_complete(plan, all) }
 
-  unfold has_every_circumstance(plan, survey.circumstances.value)
-  unfold are_covered(plan, survey.circumstances.value[..survey.tried], survey.found)
-  prove every finding: Finding {
-    if holds(survey.found, finding) { all.has(finding) }
-  }
-
   if survey.search is none { return }
 
   // Taking one circumstance at a time keeps the search short.
   prove every absent: List<PersonId> {
     if is_to_be_tried(plan, absent) { are_reported(plan, absent, all) }
   } by {
-    prove survey.circumstances.value[..survey.tried].has(absent)
     found_is_reported(plan, survey.found, absent, all)
   }
 }
@@ -203,9 +191,6 @@ proof fn stays_met(found: Found, earlier: Losses, losses: Losses, absent: [Perso
         }
       }
     }
-  } by {
-    unfold is_met(found, earlier, absent, id, fate, size)
-    unfold is_met(found, losses, absent, id, fate, size)
   }
 }
 
@@ -261,8 +246,6 @@ proof fn met_is_found(
   require keeps_all(found, earlier), is_met(earlier, losses, absent, id, fate, size)
   require every gap, lost in losses { holds(found, Finding { absent, gap, losses: lost }) }
   claim is_found(found, absent, id, fate, size)
-
-  unfold is_met(earlier, losses, absent, id, fate, size)
 }
 
 proof fn one_more_covered(
@@ -287,8 +270,6 @@ proof fn one_more_covered(
 
   claim are_covered(plan, circumstances[..tried + 1], found)
 
-  unfold are_covered(plan, circumstances[..tried], found)
-  unfold are_covered(plan, circumstances[..tried + 1], found)
   prove every id: PropertyId {
     if Int(id) < plan.properties.size { are_found(plan, found, absent, id) }
   } by {
