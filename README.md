@@ -67,21 +67,45 @@ itself and the way to it from a gift. If that may have hidden a circle, the stat
 every circle was tried."
 
 ## What's proved
-These hold for any sentences, once they've been read, and for any set of absent people.
+These hold for any sentences, once they've been read, and for any set of absent people. They're
+about the numbers and lists behind the screen, and about calls that finish.
+
+**Shares**
 - For each thing, the assigned and unassigned shares add up to exactly the whole.
 - Someone who is absent gets nothing.
 - Nobody gets part of a thing unless a gift names them for it or for the remainder, or they're named
   as a substitute for it or for the remainder in a sentence whose people are all absent.
-- The list of circumstances to try has everyone present, each single absence and each pair.
+- Each person gets exactly what the gifts, the substitutes and the remainder give them, as
+  src/due.stet sets that out. This stops at circles: if a gift of the thing or of the remainder
+  leads to a circle of absent people, the sizes of that thing's shares are only tested.
+- If any part of a thing can reach a circle, that thing has a gap whose reason is a circle.
+- The margin and the list of people agree, circles or not. What a person gets of a thing is what its
+  gifts give them, plus what the remainder's gifts give them of the rest.
+
+**Gaps**
+- Once the survey is done, each gap with everyone present, or with any one or two people absent, is
+  listed with its reason and its whole size, under those absences or some of them.
+- Each listed gap happens under the absences that it names, with that reason and exactly that size.
+- The editor only concludes that there are no gaps if the survey is done, and all of each thing goes
+  to people whichever one or two are absent.
+- Each circle that the search finds is one that some share really goes round.
+
+**Reading and saving**
+- A line that the reader refuses gets a remark.
+- Once any list of what you own is counted, each gift of a thing that's on no such list gets one.
+- An ordinary save that reports no problem has replaced the file, or had no change to save. It
+  writes only by the call that first checks for someone else's changes.
 
 ## What's only tested, or checked as it runs
-- The size of each share, that a circle is a gap, and that each gap in those circumstances is
-  reported. These are compared with a plain model on random wishes.
-- That every circle that a gift can reach is listed, or shares a person with one that is, and that
-  each listed gap happens. These are compared with the model under every set of absences, for up to
-  seven people.
-- Reading the sentences, the warnings, the lines that a gap is put beside, and the totals, wording
-  and money on the screen.
-- Saving, including a full disk, a power cut, a signal and two editors on one file.
+- Reading each sentence, and turning it into gifts, including sums of money and "the rest of" a
+  thing.
+- The sizes of shares where there's a circle, and each gap's reason and lines. These are compared
+  exactly with a plain model, on random wishes of up to seven people, under every set of absences.
+  The list of gaps is compared with it too, including that none is listed twice.
+- That every circle that a gift can reach is listed, or shares a person with one that is, under the
+  fewest absences, and that the search ends. This uses the same model.
+- That the survey is of the text as it stands, the other warnings, and all that's on the screen: the
+  totals, wording and money, the status line, and the lines that a gap is put beside.
+- The rest of saving, including a full disk, a power cut, a signal and two editors on one file.
 - Each call checks that a fraction reduces exactly, and that a share has stopped moving after one
-  step for each absent person. A circle is listed only once its absences have been tried.
+  step for each absent person.
