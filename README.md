@@ -102,8 +102,8 @@ about the numbers and lists behind the screen, and about calls that finish.
 - The sizes of shares where there's a circle, and each gap's reason and lines. These are compared
   exactly with a plain model, on random wishes of up to seven people, under every set of absences.
   The list of gaps is compared with it too, including that none is listed twice.
-- That every circle that a gift can reach is listed, or shares a person with one that is, under the
-  fewest absences, and that the search ends. This uses the same model.
+- That every circle that a gift can reach is listed, or shares a person with one that is, that it
+  needs all of the absences that it names, and that the search ends. This uses the same model.
 - That the survey is of the text as it stands, the other warnings, and all that's on the screen: the
   totals, wording and money, the status line, and the lines that a gap is put beside.
 - The rest of saving, including a full disk, a power cut, a signal and two editors on one file.
