@@ -67,6 +67,20 @@ test "of two editors that save at once, one is told, and may overwrite" with sce
   })
 }
 
+test "saved text that another program replaces isn't given up without a word" with scenarios {
+  scenarios.run(main, autostart: false, () => {
+    editor = start_typing("# mine")
+    expect shows(editor, "· saved")
+    write_file("wishes.txt", "# theirs")
+    editor.type_text("\x13")
+    expect shows(editor, "Not saved: another program changed the file")
+
+    editor.type_text(quit)
+    expect editor.wait_for_exit(1s) == 1 and shows(editor, "# mine") and not shows(editor, "quit")
+    expect read_file("wishes.txt") == "# theirs"
+  })
+}
+
 test "text that can't be saved is printed at the end" with scenarios {
   scenarios.run(main, autostart: false, () => {
     set_disk_fault(:full)
