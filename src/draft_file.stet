@@ -18,19 +18,31 @@ const new_file_mode = 0o600
 // A missing file is an empty draft, and isn't created until there's something to save.
 pub fn DraftFile.open(path: Path) -> DraftFile {
   on_disk = file_changes.snapshot(path)
-  text = (on_disk.bytes else []).utf8() else fail io.error(path, :not_utf8)
-  DraftFile {
-    on_disk,
-    text: text.trim_prefix("\u{feff}").replace("\r\n", "\n").replace("\r", "\n"),
-  }
+  text = text_in(on_disk) else fail io.error(path, :not_utf8)
+  DraftFile { on_disk, text }
+}
+
+// Returns none if the file isn't UTF-8.
+fn text_in(file: Snapshot) -> Text? {
+  text = try (file.bytes else []).utf8()
+  text.trim_prefix("\u{feff}").replace("\r\n", "\n").replace("\r", "\n")
 }
 
 // Saves the text, unless another program has changed the file. A failure is kept in `problem`,
 // since editing goes on, and the save is tried again.
 pub fn DraftFile.save(edit self, path: Path, text: Str) {
-  // If there's no problem to show, this text was saved just now, or is what the file last held.
+  // If there's no problem to show, this text was written to the file just now, or was found there.
   claim if @problem is none { @text == text }
-  claim if @problem is none and text != old @text { Snapshot.replace_if_unchanged returned _ }
+  claim if @problem is none {
+    Snapshot.replace_if_unchanged returned _
+      or any file_changes.snapshot(_) returned found { text_in(found) == text }
+  }
+
+  // It writes only this text, and only over what the editor last read or wrote.
+  claim before Snapshot.replace_if_unchanged(expected, _, written) {
+    expected.bytes == old @on_disk.bytes and written == text.bytes
+  }
+
   claim never uses files except [Snapshot.replace_if_unchanged, file_changes.snapshot]
 
   if text == @text and @problem is not some(:failed(_)) {

@@ -45,3 +45,43 @@ test "a power cut leaves the old text or the new" {
   kept = io.read_text("w.txt")
   expect kept == "new" or kept == "old" and file.problem is not none
 }
+
+type Version = empty | one | two
+type Act = saves(Version) | overwrites(Version) | other_writes(Version) | other_removes
+
+fn Version.contents(self) -> Text {
+  if self is :empty { "" } else { @name }
+}
+
+fn held() -> Text? {
+  if io.exists("w.txt") { io.read_text("w.txt") } else { none }
+}
+
+test "whatever others do, saved text is in the file, and theirs isn't lost" (acts: List<Act>) {
+  var file = DraftFile.open("w.txt"), mine = held()
+  for act in acts {
+    before = held()
+    match act {
+      :other_writes(version) => io.save("w.txt", version.contents())
+      :other_removes => io.remove("w.txt")
+      :overwrites(version) => {
+        file.overwrite("w.txt", version.contents())
+        mine = held()
+        expect file.problem is none and mine == version.contents()
+      }
+      :saves(version) => {
+        file.save("w.txt", version.contents())
+        expect if file.problem is none { (held() else "") == version.contents() }
+        if before == mine {
+          expect file.problem is none
+          mine = held()
+        } else {
+          expect held() == before
+
+          // It's no conflict that someone else has written just what I'm saving.
+          if held() == version.contents() { mine = held() }
+        }
+      }
+    }
+  }
+}
