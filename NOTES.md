@@ -30,4 +30,5 @@
 - A substitute for someone who gets nothing, or a gift of the rest of a thing when there's none, draws a warning and still counts. The status line names those lines too.
 - Marks of absence aren't saved.
 - The text is saved within a second of a change, and at the end. If it can't be, the top row says so, and on quitting the text is printed and the exit code is 1.
+- Another program's change to the file, or its removal, is noticed at the next save: after a change, at Ctrl-S or at the end. My text then counts as not saved, even if I haven't changed it.
 - A new file can be read only by its owner. A file that isn't UTF-8 is refused, and an edited one is saved with LF line endings.

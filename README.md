@@ -93,8 +93,9 @@ about the numbers and lists behind the screen, and about calls that finish.
 **Reading and saving**
 - A line that the reader refuses gets a remark.
 - Once any list of what you own is counted, each gift of a thing that's on no such list gets one.
-- An ordinary save that reports no problem has replaced the file, or had no change to save. It
-  writes only by the call that first checks for someone else's changes.
+- An ordinary save that reports no problem has just written the text to the file, or found it
+  there. It writes only that text, and only by the call that first checks that the file is as the
+  editor last read or wrote it.
 
 ## What's only tested, or checked as it runs
 - Reading each sentence, and turning it into gifts, including sums of money and "the rest of" a

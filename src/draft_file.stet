@@ -45,12 +45,18 @@ pub fn DraftFile.save(edit self, path: Path, text: Str) {
 
   claim never uses files except [Snapshot.replace_if_unchanged, file_changes.snapshot]
 
-  if text == @text and @problem is not some(:failed(_)) {
-    @problem = none
-    return
+  {
+    if @is_stored(path, text) { @problem = none } else { @replace(path, text) }
+  } catch e {
+    @problem = problem_of(e)
   }
+}
 
-  @replace(path, text) catch e { @problem = problem_of(e) }
+// Returns true if the text was read or written in full, and the file hasn't changed since.
+fn DraftFile.is_stored(self, path: Path, text: Str) -> Bool {
+  if text != @text or @problem is some(:failed(_)) { return false }
+  now = file_changes.snapshot(path)
+  now.bytes == @on_disk.bytes and text_in(now) == text
 }
 
 // Saves the text in place of whatever the file now holds.
