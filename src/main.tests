@@ -91,6 +91,16 @@ test "text that can't be saved is printed at the end" with scenarios {
   })
 }
 
+test "the reason that it couldn't be saved is given in plain words" with scenarios {
+  scenarios.run(main, autostart: false, () => {
+    editor = start_command("gone/w.txt", has_terminal: true)
+    expect shows(editor, "Who Gets What")
+    editor.type_text("# one{quit}")
+    expect editor.wait_for_exit(1s) == 1
+    expect editor.terminal_output().contains(`printed above: "gone/w.txt": no such file or folder`)
+  })
+}
+
 test "a file that isn't text is left alone" with scenarios {
   scenarios.run(main, autostart: false, () => {
     write_file("photo.jpg", [0xff, 0xd8])
