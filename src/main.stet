@@ -5,6 +5,7 @@ import cli
 import io
 import printf
 import screen_io { ScreenIo }
+import system
 import terminal
 import extra/term_ui as ui
 import extra/tui { Style }
@@ -74,7 +75,8 @@ fn main() -> u8 {
   state.file.save(path, text)
   if state.file.problem is some(problem) {
     for line in text.lines() { Console.print(printf.replace_control_chars(line)) }
-    return io.report(1, "who-gets-what: not saved, so your text is printed above: {problem}")
+    reason = system.unquoted_line("{problem}")
+    return io.report(1, "who-gets-what: not saved, so your text is printed above: {reason}")
   }
 
   match ending {
