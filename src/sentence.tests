@@ -183,3 +183,8 @@ test "all of a property that's named is only that property" {
   expect reading("I leave {each("all", "all of")} my property in Spain equally to Ann and Bob.")
     == "1 property in Spain > Ann+Bob"
 }
+
+test "a legal term in capitals isn't part of the recipient's name" {
+  expect reading("I LEAVE MY HOUSE TO ANN FOR LIFE.") == "needs_lawyer"
+  expect reading("I leave my boat to Ann and Bob Jointly.") == "needs_lawyer"
+}
