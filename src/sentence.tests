@@ -188,3 +188,19 @@ test "a legal term in capitals isn't part of the recipient's name" {
   expect reading("I LEAVE MY HOUSE TO ANN FOR LIFE.") == "needs_lawyer"
   expect reading("I leave my boat to Ann and Bob Jointly.") == "needs_lawyer"
 }
+
+test "no share is counted on terms that need a lawyer, after whichever name they stand" {
+  terms = each("jointly", "Jointly", "in trust", "In Trust", "for life", "For Life")
+  start = each("I leave my car to", "If Cy dies first, his share goes to")
+  for heirs in ["Ann {terms}", "Ann {terms} and Bob", "Ann, {terms}, and Bob", `"Al" ` + terms] {
+    for ending in [".", " equally.", " instead."] {
+      line = "{start} {heirs}{ending}"
+      expect reading(line) == "needs_lawyer" and reading(line.upper_ascii()) == "needs_lawyer"
+    }
+  }
+}
+
+test "a recipient's name may have a legal term in it, if it goes on or is in quotes" {
+  expect reading("I leave my car to the Fit For Life Club.") == "1 car > the Fit For Life Club"
+  expect reading(`I leave my car to "Water For Life".`) == "1 car > Water For Life"
+}
