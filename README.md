@@ -38,8 +38,8 @@ gift of each thing, named or not, and so is one of "my entire estate", "my whole
 my property" or "all (of) my assets". Only the whole phrase counts, so "my property in Spain" is a
 thing.
 
-A gift of something "jointly", "in trust" or "for life" isn't counted. That's a matter for the
-lawyer.
+A gift or a substitute's share that's left "jointly", "in trust" or "for life" isn't counted. That's
+a matter for the lawyer.
 
 Any other wording is taken as a thing's name, and only a list of what you own lets the editor
 question it. So write one. Once there's any counted "I own" or "I have" sentence, even of money

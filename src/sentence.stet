@@ -110,11 +110,12 @@ fn read_thing(edit words: Words) -> Name {
 const legal_terms: [Str] = ["jointly", "in trust", "for life"]
 
 // Before any other word, a term is part of a name, as in "my shares in Trust Bank".
-const legal_term_ends: [Str] = [",", "and", "to", "equally", "for", "in", "until", "with"]
+const legal_term_ends: [Str] = [
+  ",", "and", "to", "equally", "for", "in", "instead", "until", "with",
+]
 
-// Returns true if a legal term comes before the recipients.
 fn has_legal_term(take words: Words) -> Bool {
-  while not words.is_done() and not words.starts_with("to") {
+  while not words.is_done() {
     if words.starts_with_whole(legal_terms, legal_term_ends) { return true }
     words.skip(1)
   }
@@ -203,6 +204,7 @@ fn read_subject(edit words: Words) -> Subject {
 }
 
 fn read_substitution(edit words: Words) -> Substitution {
+  if has_legal_term(words) { fail Unreadable.needs_lawyer }
   absent = read_people(edit words, ["dies", "die", "is", "are", "both", "all"])
   _ = words.accept(["both", "all"])
   if not words.accept(conditions) { fail Unreadable.no_condition }

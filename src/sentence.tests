@@ -99,7 +99,8 @@ test reading {
   "I leave my car to Ann or Bob."                   => "no_name"
   "I leave my car to Smith, Ann."                   => "no_and"
   "I leave my car to Ann and ANN."                  => "repeated_name"
-  "I leave my car to Ann in trust."                 => "extra_words"
+  "I leave my car to Ann in trust."                 => "needs_lawyer"
+  "I leave my car to Ann in June."                  => "extra_words"
 }
 
 test "any text is read or refused" (line: Text) {
