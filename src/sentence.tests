@@ -205,3 +205,8 @@ test "a recipient's name may have a legal term in it, if it goes on or is in quo
   expect reading("I leave my car to the Fit For Life Club.") == "1 car > the Fit For Life Club"
   expect reading(`I leave my car to "Water For Life".`) == "1 car > Water For Life"
 }
+
+test "the letters after a name aren't another person" {
+  expect reading("I leave my car to John Smith, III and Bob.") == "no_name"
+  expect reading("I leave my car to Ann Lee, M.D. and Bob.") == "no_name"
+}
