@@ -210,3 +210,45 @@ test "the letters after a name aren't another person" {
   expect reading("I leave my car to John Smith, III and Bob.") == "no_name"
   expect reading("I leave my car to Ann Lee, M.D. and Bob.") == "no_name"
 }
+
+test "however the letters after a name are written, and wherever, they aren't a person" {
+  letters = each(
+    "Jr",
+    "Sr",
+    "II",
+    "III",
+    "IV",
+    "Esq",
+    "M.D",
+    "Ph.D",
+    "D.D.S",
+    "R.N",
+    "C.P.A",
+    "O.B.E",
+    "Inc",
+    "Ltd",
+    "Co",
+    "Corp",
+    "L.L.C",
+    "L.L.P",
+    "P.L.C",
+  )
+
+  bare = letters.replace(".", "")
+  for written in [bare, bare.upper_ascii(), "{letters}."] {
+    name = "Lee, {written}"
+    expect reading("I leave my car to {name} and Bob.") == "no_name"
+    expect reading("I leave my car to Bob, {name}, and Cy.") == "no_name"
+    expect reading("If {name} and Bob die first, their shares go to Cy.") == "no_name"
+    expect reading("If Cy dies first, his share goes to {name} and Bob.") == "no_name"
+
+    // Without the comma, or in quotes, it's one person.
+    expect reading("I leave my car to Lee {written} and Bob.") == "1 car > Lee {written}+Bob"
+    expect reading("I leave my car to \"{name}\" and Bob.") == "1 car > {name.trim_suffix(".")}+Bob"
+  }
+}
+
+test "a name may begin like the letters after one, or be initials" {
+  expect reading("I leave my car to Ann, Md. Rahman, JJ and MIT.")
+    == "1 car > Ann+Md. Rahman+JJ+MIT"
+}
