@@ -29,6 +29,12 @@ const particles: [Str] = [
 // After a comma, one of these would look like another person.
 const suffixes: [Str] = ["inc", "inc.", "jr", "jr.", "llc", "ltd", "ltd.", "sr", "sr."]
 
+// So would these, with or without periods. But they may begin a name, as in "Md. Rahman".
+const qualifications: [Str] = [
+  "cbe", "co", "corp", "cpa", "dds", "esq", "ii", "iii", "iv", "jd", "kc", "llc", "llp", "mbe",
+  "md", "obe", "phd", "plc", "qc", "rn",
+]
+
 const determiners: [Str] = ["my", "our", "the"]
 
 // What begins with one of these, as "a dog" or "no children" does, isn't one particular thing.
@@ -43,6 +49,7 @@ pub fn person(words: [Word]) -> Name? {
   last = try words.last()
   is_name = is_capitalized(last)
     and not words[0].is_one_of(suffixes)
+    and not words.all(is_qualification)
     and words.all(word => is_plain(word) and (is_capitalized(word) or word.is_one_of(particles)))
   if is_name { joined(words) } else { none }
 }
@@ -62,6 +69,10 @@ pub fn thing(words: [Word]) -> Name? {
 }
 
 fn joined(words: [Word]) -> Name { Name(words.map(word => word.text).join(" ")) }
+
+fn is_qualification(word: Word) -> Bool {
+  Word { ..word, text: word.text.replace(".", "") }.is_one_of(qualifications)
+}
 
 fn is_plain(word: Word) -> Bool {
   not word.is_quoted
