@@ -73,3 +73,8 @@ test "\"anything else\" in quotes is just a name" {
   expect Plan.of("I leave everything to Ann.\n{passed}").remarks
     == [(1, :unknown_thing("anything else"))]
 }
+
+test "a thing is promised twice whether or not its initials have periods" {
+  expect promised("I leave my U.S. bonds to Ann.\nI leave my US bonds to Bob.")
+    == "U.S. bonds 1+1, anything else"
+}
