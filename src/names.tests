@@ -47,3 +47,27 @@ test "spellings of one name have one key" {
   expect Name("Ann").key != Name("Anne").key
   expect Name("a.bc").key != Name("ab.c").key
 }
+
+type Letter = a | j | s
+type Initials = List<Letter> where 1 <= it.size <= 4
+type Spelling = closed_up | periods | spaces | periods_and_spaces
+
+fn spell(initials: Initials, spelling: Spelling) -> Text {
+  letters = initials.map(letter => letter.name.upper_ascii())
+  match spelling {
+    :closed_up => letters.join("")
+    :periods => "{letters.join(".")}."
+    :spaces => letters.join(" ")
+    :periods_and_spaces => "{letters.join(". ")}."
+  }
+}
+
+test "initials match if their letters do, however they're set" (one: Initials, other: Initials) {
+  first = spell(one, each(Spelling.all))
+  spelling = each(Spelling.all)
+  for (before, after) in [("", ""), ("the ", ""), ("", " Smith"), ("Dr. Ann ", " Lee")] {
+    key = Name("{before}{first}{after}").key
+    expect key == Name("{before}{spell(one, spelling)}{after}").key
+    expect (key == Name("{before}{spell(other, spelling)}{after}").key) == (one == other)
+  }
+}
