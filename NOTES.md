@@ -17,7 +17,7 @@
 - A substitute sentence that names more absent people, or one piece of property, is an exception to a broader one. If neither of two is narrower in that way, both count, and the share may be promised twice.
 - A circle loses only the part of a share that would come back to someone it has already passed through. What the same sentences send to people who are present still reaches them.
 - The order of the sentences makes no difference to anyone's share.
-- Names match whatever their case, a leading "the" or the periods after abbreviations. An organization can be absent, just as a person can.
+- Names match whatever their case, a leading "the", the periods after abbreviations or the spaces between initials. An organization can be absent, just as a person can.
 - The usual letters after a name, such as "Jr.", "III" or "M.D.", are refused if they stand by themselves after a comma. The name needs quotes, or no comma.
 - "Jointly", "in trust" and "for life" are part of a name if the name goes on after them, as in "my shares in Trust Bank". Going on with "for", "with", "in", "until", "equally" or "instead", as in "in trust for Ann", is still a matter for the lawyer. A name that ends in one, such as "Water For Life", needs quotes.
 - A share can go "equally to" its substitutes, as a gift can. Like "everything" and "the remainder", their other names can't be listed as things that I own, or have money taken from them.

@@ -9,8 +9,18 @@ import ./words { Word }
 pub data Name { text: Text, key: Text }
 
 pub fn Name.new(text: Str) -> Name {
-  plain = unicode.name_key(text).replace("’", "'").replace(". ", " ").trim_suffix(".")
-  Name { text, key: plain.trim_prefix("the ") }
+  var key = "", follows_initials = false
+  for spelled in unicode.name_key(text).replace("’", "'").words() {
+    // Initials run together, so that "J. R.", "J.R." and "JR" are the same.
+    word = spelled.trim_suffix(".")
+    is_initials =
+      word.split('.').all(piece => piece.char_list() is [one] and unicode.is_letter(one))
+    if not key.is_empty() and not (is_initials and follows_initials) { key.add(" ") }
+    key.add(if is_initials { word.replace(".", "") } else { word })
+    follows_initials = is_initials
+  }
+
+  Name { text, key: key.trim_prefix("the ") }
 }
 
 // These words change what a sentence means, so no name has them.
