@@ -252,3 +252,7 @@ test "a name may begin like the letters after one, or be initials" {
   expect reading("I leave my car to Ann, Md. Rahman, JJ and MIT.")
     == "1 car > Ann+Md. Rahman+JJ+MIT"
 }
+
+test "my estate isn't a thing that can be listed" {
+  expect reading("I own my estate and my car.") == "no_thing"
+}
