@@ -256,3 +256,15 @@ test "a name may begin like the letters after one, or be initials" {
 test "my estate isn't a thing that can be listed" {
   expect reading("I own my estate and my car.") == "no_thing"
 }
+
+test "whatever can be listed as a thing is that thing when it's given" {
+  phrases = everything_phrases + everything_synonyms + remainder_phrases + remainder_synonyms
+  for said in subjects.map(subject => subject.0) + phrases {
+    given = reading("I leave {said} to Ann.")
+    if reading("I own {said}.").strip_prefix("owns ") is some(thing) {
+      expect given == "1 {thing} > Ann"
+    } else {
+      expect given == "1 EVERYTHING > Ann" or given == "1 REMAINDER > Ann"
+    }
+  }
+}
