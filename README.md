@@ -34,8 +34,8 @@ is always just a name.
 
 The remainder is whatever the specific gifts leave, including "anything else" that you haven't
 named. It can also be called "my residuary estate" or "the balance". A gift of "everything" is a
-gift of each thing, named or not, and so is one of "my entire estate", "my whole estate", "all (of)
-my property" or "all (of) my assets". Only the whole phrase counts, so "my property in Spain" is a
+gift of each thing, named or not, and so is one of "my (entire or whole) estate", "all (of) my
+property" or "all (of) my assets". Only the whole phrase counts, so "my property in Spain" is a
 thing.
 
 A gift or a substitute's share that's left "jointly", "in trust" or "for life" isn't counted. That's

@@ -99,11 +99,11 @@ const to_phrases: [Str] = ["to", "equally to", "in equal shares to"]
 
 const thing_ends: List<Str> = [",", "and", "goes", "go"] + to_phrases
 
-fn read_thing(edit words: Words) -> Name {
-  if words.starts_with_whole(remainder_synonyms + everything_synonyms, thing_ends) {
-    fail Unreadable.no_thing
-  }
+const not_things: List<Str> =
+  everything_phrases + everything_synonyms + remainder_phrases + remainder_synonyms
 
+fn read_thing(edit words: Words) -> Name {
+  if words.starts_with_whole(not_things, thing_ends) { fail Unreadable.no_thing }
   names.thing(words.take_until(thing_ends)) else fail Unreadable.no_thing
 }
 
