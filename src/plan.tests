@@ -78,3 +78,9 @@ test "a thing is promised twice whether or not its initials have periods" {
   expect promised("I leave my U.S. bonds to Ann.\nI leave my US bonds to Bob.")
     == "U.S. bonds 1+1, anything else"
 }
+
+test "which of two worths comes first makes no difference" {
+  gift = "I leave $50 from my cash to Ann."
+  expect promised("I have $100 in cash.\nI have $200 in cash.\n{gift}")
+    == promised("I have $200 in cash.\nI have $100 in cash.\n{gift}")
+}
