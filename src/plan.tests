@@ -1,3 +1,5 @@
+import random
+
 // Lists each property, and the fractions of it that are given.
 fn promised(text: Str) -> Text {
   plan = Plan.of(text)
@@ -83,4 +85,37 @@ test "which of two worths comes first makes no difference" {
   gift = "I leave $50 from my cash to Ann."
   expect promised("I have $100 in cash.\nI have $200 in cash.\n{gift}")
     == promised("I have $200 in cash.\nI have $100 in cash.\n{gift}")
+}
+
+type Thing = cash | car
+type Dollars = Int where 1 <= it <= 3
+type Statement = has(Dollars, Thing) | has_both(Dollars) | owns(Thing) | leaves(Dollars, Thing)
+type Statements = List<Statement> where it.size <= 6
+
+fn Statement.text(self) -> Text {
+  match self {
+    :has(dollars, thing) => "I have ${dollars} in {thing}."
+    :has_both(dollars) => "I have ${dollars} in cash and $4 in my car."
+    :owns(thing) => "I own my {thing}."
+    :leaves(dollars, thing) => "I leave ${dollars} from my {thing} to Ann."
+  }
+}
+
+// Returns what's made of the sentences, in terms that don't depend on where each one stands.
+fn conclusions(lines: [Text]) -> List<Text> {
+  plan = Plan.of(lines.join("\n"))
+  var found = plan.remarks.map(((line, remark)) => "{lines[line]} {remark.is_refusal()}")
+  for property in plan.properties {
+    if property.worth is some(worth) { found.push("{property.name.text} {worth}") }
+    for gift in property.gifts { found.push("{lines[gift.line]} {gift.fraction}") }
+  }
+
+  found.sorted()
+}
+
+test "the same lists and sums are counted in any order" (said: Statements, seed: u64) {
+  lines = said.map(statement => statement.text())
+  var shuffled = copy lines, rng = random.new(seed)
+  rng.shuffle(edit shuffled)
+  expect conclusions(shuffled) == conclusions(lines)
 }
