@@ -25,6 +25,7 @@
 - A share that's sent from the remainder back to the remainder is a circle.
 - Parts of one share that reach the same absent person at the same step go on together, and count as having passed through everyone that any of them did. So with four or more absent people in a circle, its gap may be larger than following each route would make it.
 - A sum of money is a fraction of what the thing is said to be worth, in the same currency. Shares are exact, and money that's rounded to a cent says "about".
+- If a thing's worth is given more than once, none of the sentences that give it is counted.
 - A gap is listed under the fewest absences that cause it. The margin shows three for each sentence, and the list of gaps has them all. One that no sentence causes stands beside the last line.
 - A circle of three or more absences is listed by the way in that takes the fewest, with what it loses under just those absences. The people on the way in aren't part of it, so separate circles behind one first choice are each listed.
 - A very large or tangled text is surveyed between keys. Its gaps appear when that's done, and the status line shows the progress.

@@ -192,13 +192,27 @@ fn Plan.add_lists(edit self, sentences: [Sentence]) {
   claim every remark in old @remarks { @remarks.has(remark) }
   claim @has_lists(sentences, sentences.size)
 
+  worths = count_worths(sentences)
   for line, parsed in sentences {
     invariant every remark in @remarks { remark.1 is :unreadable(_) or remark.0 < line }
 
     if parsed is :owns(possessions) {
-      @add_possessions(line, possessions) catch remark { @remarks.push((line, remark)) }
+      @add_possessions(line, possessions, worths) catch remark { @remarks.push((line, remark)) }
     }
   }
+}
+
+// Returns how many times a worth is given, by the key of the thing's name.
+fn count_worths(sentences: [Sentence]) -> Map<Text, Int> {
+  var counts = Map<Text, Int>()
+  for parsed in sentences {
+    :owns(possessions) = parsed else continue
+    for owned in possessions {
+      if owned.worth is not none { counts.increment(owned.name.key) }
+    }
+  }
+
+  counts
 }
 
 fn Plan.add_all_things_given(edit self, sentences: [Sentence]) {
@@ -261,7 +275,7 @@ fn Plan.person_id(edit self, name: Name) -> PersonId {
   PersonId.at(@people, @people.size - 1)
 }
 
-fn Plan.add_possessions(edit self, line: Line, possessions: [Possession]) {
+fn Plan.add_possessions(edit self, line: Line, possessions: [Possession], worths: Map<Text, Int>) {
   claim identical(@remarks, old @remarks)
   claim if fails remark {
     remark is :second_worth(_) and identical(@properties, old @properties)
@@ -269,12 +283,10 @@ fn Plan.add_possessions(edit self, line: Line, possessions: [Possession]) {
 
   claim if succeeds { @has_added(old self, possessions) }
 
-  for at, owned in possessions {
-    has_worth = @find_property(owned.name) is some(id) and @properties[id].worth is not none
-      or possessions[..at].any(
-        other => other.name.key == owned.name.key and other.worth is not none
-      )
-    if has_worth and owned.worth is not none { fail Remark.second_worth(owned.name.text) }
+  for owned in possessions {
+    if owned.worth is not none and worths[owned.name.key] > 1 {
+      fail Remark.second_worth(owned.name.text)
+    }
   }
 
   for _done, owned in possessions {

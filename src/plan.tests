@@ -43,7 +43,8 @@ test "a sentence with money from a thing of unknown worth is left out whole" {
 }
 
 test "a thing has one worth" {
-  expect Plan.of("I have $5 in cash.\nI have $6 in cash.").remarks == [(1, :second_worth("cash"))]
+  expect Plan.of("I have $5 in cash.\nI have $6 in cash.").remarks
+    == [(0, :second_worth("cash")), (1, :second_worth("cash"))]
   expect Plan.of("I have $5 in cash and $6 in cash.").remarks == [(0, :second_worth("cash"))]
   expect Plan.of("I own my cash.\nI have $6 in cash.").remarks.is_empty()
 }

@@ -261,7 +261,8 @@ fn Statement.text(self) -> Text {
 test "once anything is listed, just the gifts that aren't are pointed out" (said: Statements) {
   var desk = Desk(said.map(statement => statement.text()).join("\n"), (200, 30))
   listed = said.filter_map(statement => match statement {
-    :owns(thing) | :has_money_in(thing) => some(thing)
+    :owns(thing) => some(thing)
+    :has_money_in(thing) if said.count(other => other == statement) == 1 => some(thing)
     else => none
   })
 

@@ -83,7 +83,7 @@ pub fn remark(plan: Plan, said: Remark) -> Text {
     :unreadable(problem) => problem.hint
     :unknown_worth(thing, currency) =>
       "First say what it's worth, as in \"I have {currency}900 in {thing}\"."
-    :second_worth(thing) => "The worth of {thing} is already given."
+    :second_worth(thing) => "The worth of {thing} is given more than once."
     :unknown_thing(thing) => "You don't list or give \"{thing}\". Check the spelling."
     :not_listed(thing) => "\"{thing}\" isn't among the things you own. Check the spelling."
     :has_no_share(id, none) => "Nothing is left to {plan.people[id].text}. Check the spelling."
