@@ -120,3 +120,14 @@ test "the same lists and sums are counted in any order" (said: Statements, seed:
   rng.shuffle(edit shuffled)
   expect conclusions(shuffled) == conclusions(lines)
 }
+
+test "a substitute for a share that the first choice never has is pointed out" {
+  plan = Plan.of("""
+    I leave my car to Ann.
+    I leave my boat to Ed.
+    If Ann dies first, her share goes to Bob.
+    If Bob dies first, his share of my boat goes to Cy.
+    """)
+
+  expect plan.remarks is [(3, :has_no_share(_, some(:property(_))))]
+}
