@@ -1,4 +1,6 @@
 import random
+import ./in_model
+import ./outcome
 
 // Lists each property, and the fractions of it that are given.
 fn promised(text: Str) -> Text {
@@ -130,4 +132,37 @@ test "a substitute for a share that the first choice never has is pointed out" {
     """)
 
   expect plan.remarks is [(3, :has_no_share(_, some(:property(_))))]
+}
+
+table Person | heir: Str {
+  ann        | "Ann"
+  bob        | "Bob"
+  cy         | "Cy"
+  di         | "Di"
+}
+
+type Handover = (Person, Thing, Person)
+type Handovers = List<Handover> where it.size <= 6
+
+// No two of these overlap, and neither is an exception to the other.
+fn handover_text(handover: Handover) -> Text {
+  (from, thing, to) = handover
+  source = if from is :ann | :cy { "everything" } else { thing.name }
+  "If {from.heir} dies first, 1/6 of their share of {source} goes to {to.heir}."
+}
+
+test "a substitute is questioned just if no absences bring anything to pass on" (
+  first: Person,
+  second: Person,
+  handovers: Handovers,
+) {
+  gifts = "I leave my cash to {first.heir}.\nI leave my car to {second.heir}.\n"
+  plan = Plan.of(gifts + handovers.map(handover_text).join("\n"))
+  divided = in_model.absences(plan).flat_map(absent => outcome.divide_gifts(plan, absent))
+  expect plan.substitutes.size == handovers.size
+  for substitute in plan.substitutes {
+    person = substitute.absent[0]
+    may_get = divided.any(gift => substitute.covers(gift.pot) and gift.shares.has(:person(person)))
+    expect plan.remarks.has((substitute.line, :has_no_share(person, substitute.pot))) != may_get
+  }
 }
