@@ -1,4 +1,5 @@
 // What a whole text says: its people, its property and its gifts, with every name looked up.
+import graph
 import ./fraction { Fraction }
 import ./names { Name }
 import ./quantity { Money }
@@ -390,15 +391,26 @@ fn Plan.add_substitute(edit self, line: Line, said: Substitution) {
 fn Plan.idle_substitutes(self) -> List<(Line, Remark)> {
   claim every remark in result { remark.1 is :has_no_share(..) }
 
+  reached = Map.of(@pots(), pot => (pot, @possible_heirs(pot)))
   @substitutes.filter_map(substitute => {
-    pots = @pots().filter(pot => substitute.covers(pot))
-    person =
-      try substitute.absent.first_where(person => not pots.any(pot => @may_receive(person, pot)))
+    person = try substitute.absent.first_where(person => {
+      not reached.any((pot, heirs) => substitute.covers(pot) and heirs.has(:person(person)))
+    })
+
     (substitute.line, Remark.has_no_share(person, substitute.pot))
   })
 }
 
-fn Plan.may_receive(self, person: PersonId, pot: Pot) -> Bool {
-  @gifts_from(pot).any(gift => gift.recipients.has(person))
-    or @substitutes.any(other => other.covers(pot) and other.heirs.has(:person(person)))
+// Returns those whom the pot's gifts name, their substitutes for it, and so on.
+fn Plan.possible_heirs(self, pot: Pot) -> Set<Heir> {
+  named = @gifts_from(pot).flat_map(gift => gift.recipients.map(id => Heir.person(id)))
+  graph.reachable(named, heir => {
+    var next = List<Heir>()
+    :person(id) = heir else return next
+    for substitute in @substitutes {
+      if substitute.covers(pot) and substitute.absent.has(id) { next.extend(substitute.heirs) }
+    }
+
+    next
+  })
 }
