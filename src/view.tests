@@ -374,3 +374,13 @@ test "the search for circles goes on between keys, and says if it left routes un
   var small = Desk(two_behind_sam)
   expect not small.press("").contains("Not every circle")
 }
+
+test "a gift of the remainder is questioned if everything is already given" {
+  var desk = Desk("I leave everything to Ann.\nI leave the remainder to Bob.")
+  expect desk.shares() == ["Ann: anything else", "Bob: "]
+  expect desk.lines_noting("? The other gifts leave nothing for this.") == [2]
+  expect desk.press("").contains("Check line 2.")
+
+  twice = Desk("{desk.app.page.text()}\nI leave the remainder to Cy.")
+  expect twice.lines_noting("? The other gifts leave nothing for this.") == [2, 3]
+}
