@@ -1,6 +1,6 @@
 import random
 import ./in_model
-import ./outcome
+import ./outcome { Fate }
 
 // Lists each property, and the fractions of it that are given.
 fn promised(text: Str) -> Text {
@@ -165,4 +165,27 @@ test "a substitute is questioned just if no absences bring anything to pass on" 
     may_get = divided.any(gift => substitute.covers(gift.pot) and gift.shares.has(:person(person)))
     expect plan.remarks.has((substitute.line, :has_no_share(person, substitute.pot))) != may_get
   }
+}
+
+test "a gift of the remainder is questioned just if no absences bring it anything" (
+  first: Person,
+  handovers: Handovers,
+  lapses: (Person, Thing)?,
+  halves: List<Thing>,
+) {
+  var lines: List<Text> = ["I leave the remainder to Zoe.", "I own my cash and my car."]
+  lines.push("I leave {each("all", "half")} of everything to {first.heir}.")
+  lines.append(halves.first_items(2).map(thing => "I leave half of my {thing} to Ed."))
+  lines.append(handovers.first_items(5).map(handover_text))
+  if lapses is some((from, thing)) {
+    lines.push(handover_text((from, thing, :di)).replace("to Di", "to the remainder"))
+  }
+
+  plan = Plan.of(lines.join("\n"))
+  zoe = Fate.person(plan.person_ids()[0])
+  may_get = in_model.absences(plan).any(absent => {
+    outcome.divide(plan, absent).any(division => division.has(zoe))
+  })
+
+  expect plan.remarks.any(((line, remark)) => line == 0 and not remark.is_refusal()) != may_get
 }
