@@ -29,7 +29,7 @@
 - A gap is listed under the fewest absences that cause it. The margin shows three for each sentence, and the list of gaps has them all. One that no sentence causes stands beside the last line.
 - A circle of three or more absences is listed by the way in that takes the fewest, with what it loses under just those absences. The people on the way in aren't part of it, so separate circles behind one first choice are each listed.
 - A very large or tangled text is surveyed between keys. Its gaps appear when that's done, and the status line shows the progress.
-- A substitute for someone who gets nothing, or a gift of the rest of a thing when there's none, draws a warning and still counts. The status line names those lines too.
+- A substitute for someone whom no gift or chain of substitutes leads to draws a warning and still counts. So does a gift of the rest of a thing when there's none, or of the remainder when everything is given and no share can be sent there. The status line names those lines too.
 - Marks of absence aren't saved.
 - The text is saved within a second of a change, and at the end. If it can't be, the top row says so, and on quitting the text is printed and the exit code is 1.
 - Another program's change to the file, or its removal, is noticed at the next save: after a change, at Ctrl-S or at the end. My text then counts as not saved, even if I haven't changed it.

@@ -65,12 +65,13 @@ pub type Remark =
   | unknown_thing(thing: Text)
   | not_listed(thing: Text)
   | has_no_share(PersonId, Pot?)
+  | no_remainder
 
 // Returns true if the sentence was left out of the plan, and false if this is only a warning.
 pub fn Remark.is_refusal(self) -> Bool {
   match self {
     :unreadable(_) | :unknown_worth(..) | :second_worth(_) | :unknown_thing(_) => true
-    :not_listed(_) | :has_no_share(..) => false
+    :not_listed(_) | :has_no_share(..) | :no_remainder => false
   }
 }
 
@@ -249,6 +250,7 @@ fn Plan.add_instructions(edit self, sentences: [Sentence]) {
 
   for edit property in @properties { property.fill_in_rest() }
   @remarks.append(@idle_substitutes())
+  @remarks.append(@idle_remainder_gifts())
 }
 
 fn Plan.find_property(self, name: Name) -> PropertyId? {
@@ -399,6 +401,19 @@ fn Plan.idle_substitutes(self) -> List<(Line, Remark)> {
 
     (substitute.line, Remark.has_no_share(person, substitute.pot))
   })
+}
+
+// There's no remainder if all of everything is given, and no substitute sends a share back to it.
+fn Plan.idle_remainder_gifts(self) -> List<(Line, Remark)> {
+  claim every remark in result { remark.1 is :no_remainder }
+
+  for id in @property_ids() {
+    left =
+      fraction.total(@properties[id].gifts.map(gift => gift.fraction)).complement() else continue
+    if not left.is_zero() or @possible_heirs(:property(id)).has(:remainder) { return [] }
+  }
+
+  @remainder_gifts.map(gift => (gift.line, Remark.no_remainder))
 }
 
 // Returns those whom the pot's gifts name, their substitutes for it, and so on.

@@ -78,6 +78,8 @@ pub fn reason(plan: Plan, cause: Cause) -> Text {
   }
 }
 
+pub const nothing_left = "The other gifts leave nothing for this."
+
 pub fn remark(plan: Plan, said: Remark) -> Text {
   detail: Text = match said {
     :unreadable(problem) => problem.hint
@@ -89,6 +91,7 @@ pub fn remark(plan: Plan, said: Remark) -> Text {
     :has_no_share(id, none) => "Nothing is left to {plan.people[id].text}. Check the spelling."
     :has_no_share(id, some(pot)) =>
       "No gift of {pot_name(plan, pot)} reaches {plan.people[id].text}."
+    :no_remainder => nothing_left
   }
 
   if said.is_refusal() { "Not counted. {detail}" } else { detail }
