@@ -384,3 +384,16 @@ test "a gift of the remainder is questioned if everything is already given" {
   twice = Desk("{desk.app.page.text()}\nI leave the remainder to Cy.")
   expect twice.lines_noting("? The other gifts leave nothing for this.") == [2, 3]
 }
+
+test "Down reaches the end of notes that are taller than the screen, and Up comes back" {
+  wishes = """
+    I have $60,000 in savings, my photo archive and my domain names.
+    I leave everything to Ann, Bob, Cy and Di.
+    """
+
+  var desk = Desk(wishes, (80, 24))
+  before = desk.press("\x1b[1;5F")
+  expect not before.contains("And 1 more")
+  expect desk.press("\x1b[B".repeat(9)).contains("And 1 more, under Gaps.")
+  expect desk.press("\x1b[5~") == before
+}
