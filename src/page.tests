@@ -1,3 +1,5 @@
+import ./app { App }
+
 fn key(pressed: tui.Key) -> tui.Event { :key(pressed, :plain) }
 
 // Draws the page after these events, with | at the cursor.
@@ -81,4 +83,36 @@ test "the cursor stays in view, whatever is typed" (
   })
 
   _ = drawn(text, events, Int(columns % 40), 1 + Int(rows % 8))
+}
+
+type Heirs = Int where 0 <= it <= 5
+type Gifts = List<Heirs> where 1 <= it.size <= 3
+
+test "going down shows every note, with the cursor in view" (gifts: Gifts, across: u8, down: u8) {
+  (columns, rows) = (30 + Int(across % 70), 1 + Int(down % 14))
+  text = List
+    .filled_by(gifts.size, line => {
+      "I leave my t{line} to {List.filled_by(gifts[line], at => "P{line}x{at}").join(" and ")}."
+    })
+    .join("\n")
+
+  margin = App(text).margin
+  var page = Page(text), unseen = List<Text>()
+  for line in 0..gifts.size {
+    unseen.append(page.layout(margin, columns, rows).note_rows(line).map(row => row.text))
+  }
+
+  for _ in 0..unseen.size + text.size {
+    layout = page.layout(margin, columns, rows)
+    page.scroll_to_cursor(layout)
+    var frame = Frame.new((columns, rows))
+    page.draw(edit frame, layout, true)
+    expect frame.cursor is some((_, y)) and 0 <= y < rows
+    screen = frame.text()
+    unseen.retain(row => not screen.contains(row.trim_end()))
+    if unseen.is_empty() { break }
+    _ = page.handle(key(:down), layout)
+  }
+
+  expect unseen.is_empty()
 }
