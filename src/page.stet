@@ -13,6 +13,8 @@ pub type Page {
   top: Position = (0, 0),
   // Up and Down aim for this column, even after passing a shorter row.
   goal_column: Size? = none,
+  // If the cursor's line has more notes than fit, this many of their rows are scrolled away.
+  note_scroll: Size = 0,
 }
 
 pub fn Page.new(text: Str) -> Page {
@@ -28,7 +30,7 @@ pub fn Page.last_line(self) -> Line { @text().count("\n") }
 // Puts the cursor at the start of a line.
 pub fn Page.go_to(edit self, line: Line) {
   @editor.set_cursor(@text().split('\n').list()[..line].sum(text => text.size + 1))
-  @goal_column = none
+  (@goal_column, @note_scroll) = (none, 0)
 }
 
 // How the text's lines fall on a screen of a certain size. Only lines that are asked for are
@@ -39,6 +41,8 @@ pub type Layout {
   text_width: Size,
   margin: Frozen<Margin>,
   note_width: Size,
+  // The cursor's line, and the first row of its notes that's shown.
+  first_note: Position,
   height: Size,
 }
 
@@ -53,7 +57,9 @@ pub fn Page.layout(self, margin: Frozen<Margin>, columns: Size, height: Size) ->
   // One column is kept for a cursor at the end of a row.
   room = columns - gutter - 1 - margin_indent
   text_width = max(room / 2, 1)
-  Layout { lines, gutter, text_width, margin, note_width: max(room - text_width, 1), height }
+  note_width = max(room - text_width, 1)
+  first_note = (@cursor_line(), @note_scroll)
+  Layout { lines, gutter, text_width, margin, note_width, first_note, height }
 }
 
 // Returns at least one row. Joined together, the rows are the text.
@@ -71,6 +77,10 @@ fn Layout.note_rows(self, line: Line) -> List<Run> {
       mark = if at == 0 { note.tone.mark } else { " " }
       rows.push(Run { text: "{mark} {text}", style: note.tone.style })
     }
+  }
+
+  if line == @first_note.0 {
+    rows.remove_range(0, min(@first_note.1, max(rows.size - @height, 0)))
   }
 
   rows
@@ -135,11 +145,11 @@ fn Page.cursor(self, layout: Layout) -> (Position, Size) {
 // Returns false if the event isn't one for editing.
 pub fn Page.handle(edit self, event: tui.Event, layout: Layout) -> Bool {
   if rows_moved_by(event, layout.height) is some(rows) {
-    @move_by(rows, layout)
+    if not @scroll_notes(rows, layout) { @move_by(rows, layout) }
     return true
   }
 
-  @goal_column = none
+  (@goal_column, @note_scroll) = (none, 0)
   match event {
     :key(:enter, _) => {
       at = @editor.before_cursor.size
@@ -175,6 +185,17 @@ fn rows_moved_by(event: tui.Event, height: Size) -> Int? {
   }
 }
 
+// From a line's last row, going down first brings up any of its notes that are below the screen.
+// Returns false if there are none to scroll in this direction.
+fn Page.scroll_notes(edit self, rows: Int, layout: Layout) -> Bool {
+  ((line, row), _) = @cursor(layout)
+  is_last_row = row == layout.text_rows(line).size - 1
+  hidden = if is_last_row { max(layout.row_count(line) - row - layout.height, 0) } else { 0 }
+  scrolled = rows.clamp(-@note_scroll, hidden)
+  @note_scroll += scrolled
+  scrolled != 0
+}
+
 fn Page.move_by(edit self, rows: Int, layout: Layout) {
   (position, column) = @cursor(layout)
   goal = @goal_column else column
@@ -187,6 +208,7 @@ fn Page.move_by(edit self, rows: Int, layout: Layout) {
 
   @editor.set_cursor(layout.offset_at(target, goal))
   @goal_column = goal
+  if target.0 != position.0 { @note_scroll = 0 }
 }
 
 // Scrolls as little as it can to show the cursor, and then the rest of the cursor's line.
