@@ -397,3 +397,11 @@ test "Down reaches the end of notes that are taller than the screen, and Up come
   expect desk.press("\x1b[B".repeat(9)).contains("And 1 more, under Gaps.")
   expect desk.press("\x1b[5~") == before
 }
+
+test "a crowded status line still says that not every circle was tried" {
+  var desk = Desk("{tangled_wishes()}\nOops.\nIf Zed dies first, his share goes to Di.", (80, 24))
+  while not desk.app.survey.is_done() { desk.app.continue_survey() }
+  screen = desk.press("")
+  expect screen.contains("Not counted: line 24.") and screen.contains("Check line 25.")
+  expect screen.contains("Not every circle was tried.")
+}
