@@ -405,3 +405,23 @@ test "a crowded status line still says that not every circle was tried" {
   expect screen.contains("Not counted: line 24.") and screen.contains("Check line 25.")
   expect screen.contains("Not every circle was tried.")
 }
+
+type Few = Int where 0 <= it <= 3
+
+test "each part of the status is whole, if the screen is as wide as that part" (
+  unread: Few,
+  warned: Few,
+  extra_columns: u8,
+) {
+  text = "Oops.\n".repeat(unread) + "If Zed dies first, his share goes to Di.\n".repeat(warned)
+  var desk = Desk("{text}I leave everything to Ann.", (50 + Int(extra_columns % 60), 24))
+  screen = desk.press("")
+  expect screen.contains("1 gap found, trying each absence and each pair.")
+  expect if unread > 0 {
+    screen.contains("Not counted: {wording.lines(List.filled_by(unread, at => at))}.")
+  }
+
+  expect if warned > 0 {
+    screen.contains("Check {wording.lines(List.filled_by(warned, at => unread + at))}.")
+  }
+}
