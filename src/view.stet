@@ -142,19 +142,27 @@ fn status_line(app: App) {
     ("No gaps, whichever one or two people are absent.", Tone.share.style)
   }
 
-  ui.row(gap: 1, padding: (1, 0), () => {
-    if not uncounted.is_empty() {
-      ui.label("Not counted: {wording.lines(uncounted)}.", style: Tone.refusal.style)
-    }
+  var parts = List<(Text, Style)>()
+  if not uncounted.is_empty() {
+    parts.push(("Not counted: {wording.lines(uncounted)}.", Tone.refusal.style))
+  }
 
-    if not warned.is_empty() {
-      ui.label("Check {wording.lines(warned)}.", style: Tone.warning.style)
-    }
+  if not warned.is_empty() {
+    parts.push(("Check {wording.lines(warned)}.", Tone.warning.style))
+  }
 
-    if app.survey.is_partial() {
-      ui.label("Not every circle was tried.", style: Tone.gap.style)
-    }
+  if app.survey.is_partial() { parts.push(("Not every circle was tried.", Tone.gap.style)) }
+  parts.push((summary, style))
+  side_by_side_or_stacked(parts)
+}
 
-    ui.label(summary, style: style)
+fn side_by_side_or_stacked(labels: [(Text, Style)]) {
+  ui.with_size(height: :fit, (columns, _) => {
+    fits = labels.sum(label => tui.display_width(label.0) + 1) < columns
+    for row in labels.chunks(if fits { labels.size } else { 1 }) {
+      ui.row(gap: 1, padding: (1, 0), () => {
+        for (text, style) in row { ui.label(text, style: style) }
+      })
+    }
   })
 }
