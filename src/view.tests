@@ -425,3 +425,17 @@ test "each part of the status is whole, if the screen is as wide as that part" (
     screen.contains("Check {wording.lines(List.filled_by(warned, at => unread + at))}.")
   }
 }
+
+// A quarter of each thing goes to Ann, and the rest to nobody.
+fn partly_given(things: Int) -> Text {
+  owned = List.filled_by(things, at => "${4 * (at + 1)} in my collection{at}")
+  "I have {owned.join(" and ")}.\nI leave a quarter of the remainder to Ann."
+}
+
+test "a share that's too long for its panel can be read in full" {
+  var desk = Desk(partly_given(12), (80, 24))
+  expect not desk.press("\t").contains("collection11 ($12)")
+  expect desk.press("m").contains("collection11 ($12)")
+  _ = desk.press("\x1b")
+  expect desk.press(" ").contains("[x] Ann")
+}
