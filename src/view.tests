@@ -439,3 +439,34 @@ test "a share that's too long for its panel can be read in full" {
   _ = desk.press("\x1b")
   expect desk.press(" ").contains("[x] Ann")
 }
+
+type ThingCount = Int where 1 <= it <= 40
+
+test "all of a share, of what nobody gets and of a gap can be seen" (
+  things: ThingCount,
+  across: u8,
+  down: u8,
+) {
+  var desk = Desk(partly_given(things), (40 + Int(across % 60), 12 + Int(down % 20)))
+  roster = copy desk.app.roster
+  (keys, wanted) = each(
+    ("\t", "Ann {roster.entries[0].gets} Nobody {roster.unassigned else ""}"),
+    ("\t\t", "{desk.gaps()[0]} (line 2)"),
+  )
+
+  // Its words come into view in order, at least by scrolling down.
+  _ = desk.press(keys)
+  var unseen = wanted.words().map(word => copy word).reversed(), screen = desk.press("m")
+  for _ in 0..unseen.size {
+    var below = screen[..]
+    while unseen.last() is some(word) and below.cut_text(word).1 is some(after) {
+      below = after
+      _ = unseen.pop()
+    }
+
+    if unseen.is_empty() { break }
+    screen = desk.press("\x1b[B")
+  }
+
+  expect unseen.is_empty()
+}
