@@ -51,6 +51,7 @@ names the lines to check.
 | Tab, Esc | Go from the text to the people and the gaps; go back to the text |
 | Space, c | Among the people: mark one as absent or present; clear the marks |
 | Enter | Among the gaps: mark the people who cause it, and go to its sentence |
+| m | Among the people or the gaps: show the selected one in full |
 | Down, Up | At the end of a sentence whose notes don't fit: scroll through them first |
 | F1 | Show the patterns |
 | Ctrl-Z, Ctrl-R | Undo; redo |

@@ -21,6 +21,8 @@ pub type App {
   pub readonly roster: Frozen<Roster> = Frozen.of(Roster {}),
   pub panel: Panel = :people,
   pub shows_help: Bool = false,
+  // The paragraphs of a share or a gap that's being shown in full, if there is one.
+  pub in_full: List<Text> = [],
   pub selected_person: Size = 0,
   pub selected_finding: Size = 0,
 }

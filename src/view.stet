@@ -4,6 +4,8 @@ import extra/tui { Style }
 import ./app { App }
 import ./help
 import ./margin { Tone }
+import ./roster { Entry }
+import ./survey { Finding }
 import ./wording
 
 // This runs several times for each key or timer.
@@ -27,6 +29,7 @@ pub fn show(edit app: App) {
   if ui.is_pressed(:char('q'), mods: :ctrl, help: "quit") { ui.quit() }
   ui.key_help()
   if app.shows_help { help.dialog(edit app.shows_help) }
+  if not app.in_full.is_empty() { in_full_dialog(edit app.in_full) }
   if not app.survey.is_done() and ui.every("survey", 1ms) { app.continue_survey() }
 }
 
@@ -74,17 +77,8 @@ fn people_panel(edit app: App, height: ui.Length) {
     app.selected_person = ui.list("list", app.roster.entries.size, app.selected_person, at => {
       entry = app.roster.entries[at]
       name = app.plan().people[entry.person].text
-      if entry.is_absent {
-        share_row("[x]", name, name_width, "absent", Style { dim: true })
-      } else {
-        share_row(
-          "[ ]",
-          name,
-          name_width,
-          if entry.gets.is_empty() { "nothing" } else { entry.gets },
-          Style {},
-        )
-      }
+      mark = if entry.is_absent { "[x]" } else { "[ ]" }
+      share_row(mark, name, name_width, what_is_got(entry), Style { dim: entry.is_absent })
     })
 
     if app.roster.unassigned is some(lost) {
@@ -93,7 +87,23 @@ fn people_panel(edit app: App, height: ui.Length) {
 
     if ui.is_pressed(:char(' '), help: "absent") { app.toggle_selected_person() }
     if ui.is_pressed(:char('c'), help: "clear") { app.set_absent([]) }
+    if ui.is_pressed(:char('m'), help: "more") { app.in_full = selected_share(app) }
   })
+}
+
+fn what_is_got(entry: Entry) -> Text {
+  if entry.is_absent { "absent" } else if entry.gets.is_empty() { "nothing" } else { entry.gets }
+}
+
+// Returns what the selected person gets, and what nobody does.
+fn selected_share(app: App) -> List<Text> {
+  var paragraphs = List<Text>()
+  if app.roster.entries.get(app.selected_person) is some(entry) {
+    paragraphs.push("{app.plan().people[entry.person].text}: {what_is_got(entry)}")
+  }
+
+  if app.roster.unassigned is some(lost) { paragraphs.push("Nobody: {lost}") }
+  paragraphs
 }
 
 fn share_row(mark: Str, name: Str, name_width: Size, gets: Str, style: Style) {
@@ -107,16 +117,34 @@ fn share_row(mark: Str, name: Str, name_width: Size, gets: Str, style: Style) {
 fn gaps_panel(edit app: App, height: ui.Length) {
   ui.panel("Gaps", height: height, () => {
     app.selected_finding = ui.list("list", app.findings.size, app.selected_finding, at => {
-      finding = app.findings[at]
-      ui.text(
-        "{Tone.gap.mark} {wording.finding(app.plan(), finding)} ({wording.lines(finding.gap.lines)})"
-      )
+      ui.text(gap_text(app, app.findings[at]))
     })
 
     if ui.is_pressed(:enter, help: "try it") {
       app.try_selected_finding()
       ui.focus("text")
     }
+
+    if ui.is_pressed(:char('m'), help: "more")
+        and app.findings.get(app.selected_finding) is some(finding) {
+      app.in_full = [gap_text(app, finding)]
+    }
+  })
+}
+
+fn gap_text(app: App, finding: Finding) -> Text {
+  "{Tone.gap.mark} {wording.finding(app.plan(), finding)} ({wording.lines(finding.gap.lines)})"
+}
+
+// A list scrolls only from item to item, so this is the way to read one that's taller than it.
+fn in_full_dialog(edit paragraphs: List<Text>) {
+  ui.dialog("in full", "In full", width: :percent(90), height: :percent(80), () => {
+    ui.scroll("paragraphs", () => {
+      for paragraph in paragraphs { ui.text(paragraph) }
+    })
+
+    if ui.is_pressed(:escape, help: "close") or ui.is_pressed(:char('m')) { paragraphs = [] }
+    ui.key_help()
   })
 }
 

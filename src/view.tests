@@ -139,6 +139,7 @@ const some_keys: [Str] = [
   " ",
   " ",
   "c",
+  "m",
   "\r",
   "\x1b",
   "\x1b[A",
