@@ -95,6 +95,17 @@ test "two routes to one person aren't a circle" {
   expect car(lines, ["Ann", "Bob", "Cy"]) == "1 Di"
 }
 
+test "a part that has never been to Bob reaches his substitute, though another part has" {
+  lines = [
+    car_to_ann,
+    passes("Ann", "Bob and Cy"),
+    passes("Bob", "Di and Ed"),
+    passes("Cy", "Di"),
+    passes("Di", "Bob"),
+  ]
+  expect car(lines, ["Ann", "Bob", "Cy", "Di"]).contains("1/2 Ed")
+}
+
 test "a share can be sent to the remainder, but not out of it and back" {
   lines = [car_to_ann, passes("Ann", "the remainder"), "I leave the rest to Ann and Bob."]
   expect car(lines, ["Ann"]) == "1/2 (circle at 1 2 3), 1/2 Bob"
