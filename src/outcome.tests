@@ -170,16 +170,7 @@ fn compare_with_model(wishes: model.Wishes, plan: Plan, absent: [PersonId]) {
 
     expect fates == wishes.fates(model.things[at], names)
 
-    found = amounts(plan, division)
-    expected = wishes.who_gets(model.things[at], names)
-    if absent.size <= 3 {
-      expect found == expected
-    } else {
-      // Routes that meet go on together, so a circle may cost more, but it's never made up.
-      expect found.has("nobody") == expected.has("nobody")
-      expect if not expected.has("nobody") { found == expected }
-      expect found.all((name, amount) => name == "nobody" or amount <= expected[name])
-    }
+    expect amounts(plan, division) == wishes.who_gets(model.things[at], names)
   }
 }
 

@@ -58,10 +58,7 @@ test "the findings are the model's losses" (seed: u64) {
   for at, finding in findings {
     for (id, fraction) in finding.losses {
       lost = wishes.who_gets(model.things[Int(id)], names[at]).get("nobody") else 0
-      expect lost > 0
-
-      // With more absences, routes that meet go on together, so a circle may cost more.
-      expect finding.absent.size > 3 or in_model.amount(fraction) <= lost
+      expect lost > 0 and in_model.amount(fraction) <= lost
     }
   }
 
