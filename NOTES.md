@@ -23,7 +23,7 @@
 - A share can go "equally to" its substitutes, as a gift can. Like "everything" and "the remainder", their other names can't be listed as things that I own, or have money taken from them.
 - "Her share" includes what she'd get as someone else's substitute. "Her share of my savings" is only what she'd get from gifts of the savings, and not through the remainder.
 - A share that's sent from the remainder back to the remainder is a circle.
-- Parts of one share that reach the same absent person at the same step go on together, and count as having passed through everyone that any of them did. So with four or more absent people in a circle, its gap may be larger than following each route would make it.
+- Parts of one share that reach the same absent person through the same people go on together, and a gap of theirs stands beside all of their sentences.
 - A sum of money is a fraction of what the thing is said to be worth, in the same currency. Shares are exact, and money that's rounded to a cent says "about".
 - If a thing's worth is given more than once, none of the sentences that give it is counted.
 - A gap is listed under the fewest absences that cause it. The margin shows three for each sentence, and the list of gaps has them all. One that no sentence causes stands beside the last line.

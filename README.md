@@ -63,10 +63,15 @@ A circle of substitutes that a gift can reach is listed as a gap, however many a
 Where circles share a person, one of them may stand for the others. No other gap that takes three or
 more absences is listed, though you can still mark people absent to see one.
 
-There's one limit. In looking for a person's circle, the editor follows only the first 100 routes
+There are two limits. In looking for a person's circle, the editor follows only the first 100 routes
 that it finds through any one person. It counts them separately for each thing, and for the circle
 itself and the way to it from a gift. If that may have hidden a circle, the status line says "Not
 every circle was tried."
+
+The other takes eight or more absent people. If a share is on its way by over 100 routes at once,
+counting those to one person through the same people as one, the parts that meet are taken to have
+passed through everyone that any of them did. A circle's gap may then be shown as too large, and the
+others' shares as too small. The screen doesn't say when that has happened.
 
 ## What's proved
 These hold for any sentences, once they've been read, and for any set of absent people. They're

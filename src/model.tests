@@ -1,6 +1,6 @@
 // Random wishes, and a slow, plain account of who gets what under them. It uses none of the
 // program's code, and counts in whole numbers. It gives that account twice: `who_gets` follows each
-// route by itself, and `fates` has routes that meet go on together, as NOTES.md says.
+// route by itself, and `fates` joins routes through the same people, to find each gap's lines.
 import random
 
 pub const people: [Str] = ["Ann", "Bob", "Cy", "Di", "Ed"]
@@ -297,7 +297,7 @@ fn Ledger.follow(edit self, source: Str, share: Part) {
     }
 
     parts = []
-    for _, met in waiting.group_by(part => copy part.holder) {
+    for _, met in waiting.group_by(part => (copy part.holder, part.passed.sorted())) {
       parts.append(@pass_on(source, together(met)))
     }
   }
@@ -307,7 +307,7 @@ fn together(parts: [Part]) -> Part {
   Part {
     holder: parts[0].holder,
     amount: parts.sum(part => part.amount),
-    passed: parts.flat_map(part => part.passed),
+    passed: parts[0].passed,
     lines: parts.flat_map(part => part.lines),
   }
 }

@@ -399,8 +399,29 @@ fn fates_of(stops: Shares<Stop>) -> Shares<Fate> {
   divided
 }
 
-// Parts that reach the same person at the same step go on together. Following each route by itself
-// would take exponential time in a large family.
+// Who has a part, and whom it has passed through.
+type Meeting = (PersonId, List<PersonId>)
+
+// There may be exponentially many meetings, but it takes eight absent people to pass this limit.
+// README.md gives it.
+const most_meetings = 100
+
+// Past the limit, all of a person's parts meet, so a circle may take one that hasn't gone round.
+fn meeting(person: PersonId, trail: Trail, is_crowded: Bool) -> Meeting {
+  (person, if is_crowded { [] } else { trail.passed })
+}
+
+fn count_meetings(stops: Shares<Stop>) -> Size {
+  var meetings = Set<Meeting>()
+  for stop, _ in stops.units {
+    if stop is :waiting(person, trail) { meetings.add(meeting(person, trail, false)) }
+  }
+
+  meetings.size
+}
+
+// Parts that have come to one person through the same people go on together, since they'll fare
+// alike.
 fn join_trails(stops: Shares<Stop>) -> Shares<Stop> {
   claim every fate: Fate {
     if result.has(:settled(fate)) { stops.has(:settled(fate)) }
@@ -408,22 +429,25 @@ fn join_trails(stops: Shares<Stop>) -> Shares<Stop> {
 
   claim is_joined(result, stops)
 
-  var trails = Map<PersonId, Trail>()
+  is_crowded = count_meetings(stops) > most_meetings
+  var trails = Map<Meeting, Trail>()
   for stop, _ in stops.units {
-    invariant every person, trail in trails { is_made_of_trails(trail, person, stops) }
+    invariant every met, trail in trails { is_made_of_trails(trail, met.0, stops) }
 
     if stop is :waiting(person, trail) {
-      trails[person] = trail.join(trails.get(person) else Trail {})
+      met = meeting(person, trail, is_crowded)
+      trails[met] = trail.join(trails.get(met) else Trail {})
     }
   }
 
   divisions = stops.list_holders().map(stop => match stop {
     :settled(_) => all_to(stop)
-    :waiting(person, _) => all_to(Stop.waiting(person, trails[person]))
+    :waiting(person, trail) =>
+      all_to(Stop.waiting(person, trails[meeting(person, trail, is_crowded)]))
   })
 
   divided = stops.subdivide(divisions)
-  proof trails_are_joined(stops, trails, divisions, divided)
+  proof trails_are_joined(stops, trails, is_crowded, divisions, divided)
   divided
 }
 

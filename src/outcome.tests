@@ -149,6 +149,25 @@ test "a large family with many routes through it is worked out quickly" {
     .contains("circle")
 }
 
+test "the last of a family who all stand in for each other gets her share, up to the limit" {
+  others = each(1..=10)
+  family = List.filled_by(others + 1, at => "P{at}")
+  handovers = family.map(name => passes(name, family.filter(other => other != name).join(" and ")))
+  plan = Plan.of((["I leave my car to P0."] + handovers).join("\n"))
+  last = Fate.person(plan.person_ids()[others])
+  got = divide(plan, plan.person_ids()[..others])[0].fractions().first_where(held => held.0 == last)
+    else panic("she always gets something")
+
+  // At each step, one part goes to her, and one to each absent person that it hasn't been to.
+  var owed = Fraction.of(0)
+  for unvisited in 0..others {
+    owed =
+      owed.mul(Fraction.of(u64(unvisited))).add(Fraction.of(1)).mul(Fraction.of(1, u64(others)))
+  }
+
+  expect if others < 8 { got.1 == owed } else { got.1.div(owed)?.complement() is not none }
+}
+
 // Returns each person's amount, and "nobody"'s, as the model counts them.
 fn amounts(plan: Plan, division: Shares<Fate>) -> Map<Text, i128> {
   var found = Map<Text, i128>()

@@ -166,8 +166,8 @@ proof fn joining_keeps_stuck(
   prove every at, stop in stops.holders() {
     if setting.is_stuck(stop, steps) { setting.has_stuck(joined, steps) }
   } by {
-    prove how.divisions[at].has(rejoined(stop, how.trails))
-    prove joined.holders().has(rejoined(stop, how.trails))
+    prove how.divisions[at].has(rejoined(stop, how))
+    prove joined.holders().has(rejoined(stop, how))
   }
 }
 

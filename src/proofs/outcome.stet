@@ -452,22 +452,21 @@ spec fn has_come_through(stops: Shares<Stop>, holder: PersonId, earlier: PersonI
   }
 }
 
-spec fn rejoined(stop: Stop, trails: Map<PersonId, Trail>) -> Stop {
-  if stop is :waiting(holder, _) and trails.get(holder) is some(trail) {
+spec fn rejoined(stop: Stop, how: Joining) -> Stop {
+  if stop is :waiting(holder, own)
+      and how.trails.get(meeting(holder, own, how.is_crowded)) is some(trail) {
     :waiting(holder, trail)
   } else {
     stop
   }
 }
 
-spec data Joining { trails: Map<PersonId, Trail>, divisions: [Shares<Stop>] }
+spec data Joining { trails: Map<Meeting, Trail>, is_crowded: Bool, divisions: [Shares<Stop>] }
 
 spec fn is_joined_by(joined: Shares<Stop>, stops: Shares<Stop>, how: Joining) -> Bool {
   is_subdivision(joined, stops, how.divisions)
-    and (every holder, trail in how.trails { is_made_of_trails(trail, holder, stops) })
-    and every at, stop in stops.holders() {
-      is_all_to(how.divisions[at], rejoined(stop, how.trails))
-    }
+    and (every met, trail in how.trails { is_made_of_trails(trail, met.0, stops) })
+    and every at, stop in stops.holders() { is_all_to(how.divisions[at], rejoined(stop, how)) }
 }
 
 spec fn is_joined(joined: Shares<Stop>, stops: Shares<Stop>) -> Bool {
@@ -477,11 +476,12 @@ spec fn is_joined(joined: Shares<Stop>, stops: Shares<Stop>) -> Bool {
 
 proof fn trails_are_joined(
   stops: Shares<Stop>,
-  trails: Map<PersonId, Trail>,
+  trails: Map<Meeting, Trail>,
+  is_crowded: Bool,
   divisions: [Shares<Stop>],
   joined: Shares<Stop>,
 ) {
-  require is_joined_by(joined, stops, Joining { trails, divisions })
+  require is_joined_by(joined, stops, Joining { trails, is_crowded, divisions })
   claim is_joined(joined, stops)
 }
 
@@ -527,7 +527,7 @@ proof fn this_joining_keeps_course(
     prove every at, stop in stops.holders() {
       setting.owed(how.divisions[at], person, steps) == setting.owed_at(stop, person, steps)
     } by {
-      owed_at_one_stop(setting, how.divisions[at], rejoined(stop, how.trails), steps)
+      owed_at_one_stop(setting, how.divisions[at], rejoined(stop, how), steps)
     }
 
     shares.mean_of_subdivided(
@@ -540,11 +540,10 @@ proof fn this_joining_keeps_course(
   }
 
   if not setting.are_on_course(stops, steps) { return }
-  prove every stop in stops.holders() {
-    setting.stop_is_on_course(rejoined(stop, how.trails), steps)
-  } by {
+  prove every stop in stops.holders() { setting.stop_is_on_course(rejoined(stop, how), steps) } by {
     prove setting.stop_is_on_course(stop, steps)
-    if stop is :waiting(holder, _) and how.trails.get(holder) is some(trail) {
+    if stop is :waiting(holder, own)
+        and how.trails.get(meeting(holder, own, how.is_crowded)) is some(trail) {
       joined_trail_is_on_course(setting, stops, holder, trail, steps)
     }
   }
