@@ -34,9 +34,9 @@ is always just a name.
 
 The remainder is whatever the specific gifts leave, including "anything else" that you haven't
 named. It can also be called "my residuary estate" or "the balance". A gift of "everything" is a
-gift of each thing, named or not, and so is one of "my (entire or whole) estate", "all (of) my
-property" or "all (of) my assets". Only the whole phrase counts, so "my property in Spain" is a
-thing.
+gift of each thing, named or not, and so is one of "my estate", "my entire estate", "my whole
+estate", "all (of) my property" or "all (of) my assets". Only the whole phrase counts, so "my
+property in Spain" is a thing.
 
 A gift or a substitute's share that's left "jointly", "in trust" or "for life" isn't counted. That's
 a matter for the lawyer.
@@ -95,7 +95,8 @@ about the numbers and lists behind the screen, and about calls that finish.
 - Each listed gap happens under the absences that it names, with that reason and exactly that size.
 - The editor only concludes that there are no gaps if the survey is done, and all of each thing goes
   to people whichever one or two are absent.
-- Each circle that the search finds is one that some share really goes round.
+- Whenever the search finds a circle, some share really goes round a circle with those people
+  absent. That it's the same circle is only tested.
 
 **Reading and saving**
 - A line that the reader refuses gets a remark.
@@ -105,10 +106,11 @@ about the numbers and lists behind the screen, and about calls that finish.
   editor last read or wrote it.
 
 ## What's only tested, or checked as it runs
-- Reading each sentence, and turning it into gifts, including sums of money and "the rest of" a
-  thing.
+- Reading each sentence, and turning it into gifts, including sums of money, "the rest of" a
+  thing, which lists are counted, and when two names are the same.
 - The sizes of shares where there's a circle, and each gap's reason and lines. These are compared
   exactly with a plain model, on random wishes of up to seven people, under every set of absences.
+  Nothing checks those sizes in general for eight or more absences.
   The list of gaps is compared with it too, including that none is listed twice.
 - That every circle that a gift can reach is listed, or shares a person with one that is, that it
   needs all of the absences that it names, and that the search ends. This uses the same model.

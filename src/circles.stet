@@ -66,7 +66,7 @@ pub fn Search.is_done(self) -> Bool { @turn.waiting.is_empty() and @unsettled.is
 // Does a little more of the search, and returns a circle if that finds one. Adds to `effort`
 // roughly how many links it looked at.
 pub fn Search.step(edit self, edit effort: Int) -> Circle? {
-  // A circle that's found is one that a share really goes round.
+  // With the absences that it names, a share really goes round some circle.
   claim if result is some(circle) { has_circle(@routes.plan, circle.absent) }
 
   route = @turn.waiting.pop(has_fewer_absences) else {
