@@ -1,5 +1,10 @@
 # Notes
 
+## Open questions about the spec
+- **Should the screen say when a circle's gap may be too large?** With eight or more absent people who stand in for each other, following every route could hang the editor, so past the limit in README.md the others' shares may be shown too small. Only README.md says so. The alternative is to mark those shares, or not to show them.
+- **Should an unlikely name be questioned?** Any words with capitals are a name, so "to Ann. Maybe." and "TO ANN PER STIRPES" each make a new person, and "to St Mary's, Boston and Bob" makes three. The margin shows how it was read, with no warning. The alternative is a list of people, like the list of what I own.
+- **Should a gift be questioned when nothing is listed?** "I leave twenty percent of savings to Ann" gives her a thing of that name, and with no list there's no warning. The alternative is to ask for a list first.
+
 ## Rules that must always hold
 1. For each thing I own, what people get and what nobody gets add up to exactly the whole.
 2. Nobody gets anything unless a sentence of mine names them for it.
