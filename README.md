@@ -110,8 +110,8 @@ about the numbers and lists behind the screen, and about calls that finish.
   thing, which lists are counted, and when two names are the same.
 - The sizes of shares where there's a circle, and each gap's reason and lines. These are compared
   exactly with a plain model, on random wishes of up to seven people, under every set of absences.
-  Nothing checks those sizes in general for eight or more absences.
-  The list of gaps is compared with it too, including that none is listed twice.
+  The list of gaps is compared with it too, including that none is listed twice. For eight or more
+  absences, those sizes are checked in just one family.
 - That every circle that a gift can reach is listed, or shares a person with one that is, that it
   needs all of the absences that it names, and that the search ends. This uses the same model.
 - That the survey is of the text as it stands, the other warnings, and all that's on the screen: the

@@ -292,9 +292,7 @@ fn Plan.add_possessions(edit self, line: Line, possessions: [Possession], worths
     }
   }
 
-  for _done, owned in possessions {
-    invariant identical(@remarks, old @remarks) and @has_added(old self, possessions[.._done])
-
+  for owned in possessions {
     id = @property_id(owned.name)
     edit property = @properties[id]
     property.worth = property.worth else owned.worth

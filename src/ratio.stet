@@ -310,12 +310,6 @@ pub proof fn product_by_rows_or_columns<R: Exact, C: Exact>(
   } by {
     total_times(columns, column => cell(row, column), factor(row))
   }
-
-  same_total(
-    rows,
-    row => total(columns, column => cell(row, column)).times(factor(row)),
-    row => total(columns, column => cell(row, column).times(factor(row))),
-  )
 }
 
 proof fn total_times<T: Exact>(items: [T], f: fn(T) -> Ratio, factor: Ratio) {

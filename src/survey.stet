@@ -187,6 +187,7 @@ fn Survey.try_next(edit self) {
 
   spec earlier = @found
   for gap, lost in losses {
+    // Each gap so far is recorded, with all of its losses.
     invariant every done, all in losses {
       _rest.has(done) or holds(@found, Finding { absent, gap: done, losses: all })
     }

@@ -109,6 +109,8 @@ proof fn mean_by_position<S: Exact>(
     none,
     position => by_position.share(position).times(value(position)),
   )
+
+  // The mean has a term for each position, and one for what the fractions leave.
   prove by_position.share(none) == sum_of(fractions).rest()
   prove by_position.mean(value)
     == total(all, position => by_position.share(position).times(value(position)))
@@ -969,7 +971,6 @@ proof fn heir_is_handed_to(setting: Setting, heir: Heir, trail: Trail, next: Sha
           :settled(:person(person)),
           stop => setting.owed_at(stop, person, steps),
         )
-        shares.listed_if_not_zero(next, :settled(:person(person)))
       }
     }
   }
