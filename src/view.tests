@@ -401,7 +401,7 @@ test "Down reaches the end of notes that are taller than the screen, and Up come
 
 test "a crowded status line still says that not every circle was tried" {
   var desk = Desk("{tangled_wishes()}\nOops.\nIf Zed dies first, his share goes to Di.", (80, 24))
-  while not desk.app.survey.is_done() { desk.app.continue_survey() }
+  desk.finish_survey()
   screen = desk.press("")
   expect screen.contains("Not counted: line 24.") and screen.contains("Check line 25.")
   expect screen.contains("Not every circle was tried.")
@@ -470,4 +470,74 @@ test "all of a share, of what nobody gets and of a gap can be seen" (
   }
 
   expect unseen.is_empty()
+}
+
+const eight: [Str] = ["Ann", "Bob", "Cy", "Di", "Ed", "Flo", "Gus", "Hal"]
+const shares_warning = "Too many routes: shares may be too small."
+const size_warning = "This size is an estimate."
+
+// Each of the family's shares goes to all of the others and Zed.
+fn standing_in(family: [Str]) -> Text {
+  family
+    .map(name => {
+      others = family.filter(other => other != name).join(", ")
+      "If {name} dies first, her share goes to {others} and Zed."
+    })
+    .join("\n")
+}
+
+// Marks the first people in the list, and leaves the last of them selected.
+fn marking(count: Int) -> Text { "\t " + "\x1b[B ".repeat(count - 1) }
+
+// Returns true if the screen has this text, on one row or wrapped over several.
+fn says(screen: Str, text: Str) -> Bool {
+  screen.replace("│", " ").words().list().join(" ").contains(text)
+}
+
+test "shares that the limit on routes has changed have a warning, while they're shown" {
+  var desk = Desk("I leave everything to Ann.\n{standing_in(eight)}", (each(40, 100), 30))
+  expect says(desk.press(marking(8)), shares_warning)
+  expect not says(desk.press(" "), "Too many")
+  expect says(desk.press(" "), shares_warning)
+
+  // The gift becomes a note.
+  _ = desk.press("\x1b")
+  expect not says(desk.press("#"), "Too many")
+}
+
+test "seven who all stand in for each other have exact shares, and no warning" {
+  var desk = Desk("I leave everything to Ann.\n{standing_in(eight[..7])}")
+  expect not says(desk.press(marking(7)), "Too many")
+  expect desk.shares()[7..]
+    == ["Zed: 355081/823543 of anything else", "Nobody: 468462/823543 of anything else"]
+}
+
+test "a plain chain of ten absent people has no warning" {
+  chain = eight + ["Ida", "Jo", "Zed"]
+  links = List.filled_by(10, at => "If {chain[at]} dies first, her share goes to {chain[at + 1]}.")
+  var desk = Desk("I leave everything to Ann.\n{links.join("\n")}")
+  expect not says(desk.press(marking(10)), "Too many")
+  expect desk.shares().last() == "Zed: anything else"
+}
+
+const all_eight_absent = "If Ann, Bob, Cy, Di, Ed, Flo, Gus and Hal all die first, their shares "
+  + "go to Ann, Bob, Cy, Di, Ed, Flo, Gus, Hal and Zed."
+
+fn Desk.finish_survey(edit self) {
+  while not @app.survey.is_done() { @app.continue_survey() }
+}
+
+test "a gap that the limit on routes has changed says so, wherever its size is shown" {
+  var desk = Desk("I leave everything to Ann.\n{all_eight_absent}", (140, 30))
+  desk.finish_survey()
+  estimate = "1559/2187 of anything else. {size_warning}"
+  expect desk.gaps().map(gap => gap.contains(size_warning)) == [false, true]
+  expect desk.lines_noting(estimate) == [1, 2]
+  expect says(desk.press("\t\t").cut_text("Gaps").1 else "", estimate)
+
+  expect not says(desk.press("m").cut_text("In full").1 else size_warning, size_warning)
+  _ = desk.press("m\x1b[B")
+  expect says(desk.press("m").cut_text("In full").1 else "", estimate)
+  _ = desk.press("m")
+  expect says(desk.press("\r"), shares_warning)
 }
