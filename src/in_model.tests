@@ -4,6 +4,7 @@ import ./fraction { Fraction }
 import ./model
 import ./outcome { Fate }
 import ./plan { PersonId, Plan }
+import ./shares { Shares }
 
 // Returns the plan that the wishes are read as, with none of them refused.
 pub fn plan_of(wishes: model.Wishes) -> Plan {
@@ -47,4 +48,8 @@ pub fn fate(plan: Plan, found: Fate) -> model.Fate {
       :gap(reason, gap.lines.map(line => Int(line)))
     }
   }
+}
+
+pub fn fates(plan: Plan, division: Shares<Fate>) -> Map<model.Fate, i128> {
+  Map.of(division.fractions(), ((held_by, fraction)) => (fate(plan, held_by), amount(fraction)))
 }

@@ -86,6 +86,34 @@ fn chain_link(edit rng: random.Rng, condition: List<Text>, source: Str) -> Fallb
   Fallback { condition, bequest: Bequest { source, size: :one_over(1 + rng.below(2)), heirs } }
 }
 
+pub const clan: List<Str> = larger_family + ["Hal", "Ida"]
+
+// Each source has seven to nine people who stand in for each other, so that a share may be on a
+// great many routes at once. Dividing by 9 counts as two steps, but there are only nine of those.
+pub fn tangled_wishes(seed: u64) -> Wishes {
+  var rng = random.new(seed), wishes = Wishes { gifts: [], fallbacks: [] }
+  for source in ["car", "boat", "the remainder"] {
+    if rng.below(3) == 0 { continue }
+    members = clan[..7 + rng.below(3)]
+    heirs = some_people(edit rng, 1, members)
+    wishes.gifts.push(Bequest { source, size: :one_over(1 + rng.below(2)), heirs })
+
+    // One sentence is about them all, or each has their own.
+    all = members.map(name => copy name)
+    conditions: List<List<Text>> = if rng.below(2) == 0 { [all] } else { all.map(name => [name]) }
+    heir_count = [3, 6, 9, 9][rng.below(4)]
+    for condition in conditions {
+      var others = (clan + ["Zed"]).map(name => copy name)
+      rng.shuffle(edit others)
+      others.truncate(heir_count)
+      bequest = Bequest { source, size: :one_over(1), heirs: others }
+      wishes.fallbacks.push(Fallback { condition, bequest })
+    }
+  }
+
+  wishes.numbered()
+}
+
 // Adds sums of money, and gifts of the rest of a thing, anywhere among the other gifts.
 pub fn Wishes.with_money(take self, seed: u64) -> Wishes {
   var rng = random.new(~seed)
@@ -246,7 +274,14 @@ pub fn Wishes.fates(self, thing: Str, absent: [Text]) -> Map<Fate, i128> {
   ledger.amounts
 }
 
-type Ledger { wishes: read Wishes, absent: [Text], amounts: Map<Fate, i128> }
+// Returns the most routes that any share of a thing is on at once, as README.md counts them.
+pub fn Wishes.most_routes(self, thing: Str, absent: [Text]) -> Int {
+  var ledger = Ledger { wishes: self, absent, amounts: Map() }
+  ledger.share_out(thing, whole, [])
+  ledger.most_routes
+}
+
+type Ledger { wishes: read Wishes, absent: [Text], amounts: Map<Fate, i128>, most_routes: Int = 0 }
 
 // An amount that has come to `holder`, through these absent people and these sentences.
 data Part { holder: Text, amount: i128, passed: List<Text>, lines: List<Int> }
@@ -296,10 +331,10 @@ fn Ledger.follow(edit self, source: Str, share: Part) {
       }
     }
 
+    routes = waiting.group_by(part => (copy part.holder, part.passed.sorted()))
+    if share.amount > 0 { @most_routes = max(@most_routes, routes.size) }
     parts = []
-    for _, met in waiting.group_by(part => (copy part.holder, part.passed.sorted())) {
-      parts.append(@pass_on(source, together(met)))
-    }
+    for _, met in routes { parts.append(@pass_on(source, together(met))) }
   }
 }
 

@@ -183,11 +183,7 @@ fn compare_with_model(wishes: model.Wishes, plan: Plan, absent: [PersonId]) {
   names = in_model.names(plan, absent)
   for at, division in divide(plan, absent) {
     // Each share and each gap is the model's, with the same size, reason and lines.
-    fates = Map.of(division.fractions(), ((fate, fraction)) => {
-      (in_model.fate(plan, fate), in_model.amount(fraction))
-    })
-
-    expect fates == wishes.fates(model.things[at], names)
+    expect in_model.fates(plan, division) == wishes.fates(model.things[at], names)
 
     expect amounts(plan, division) == wishes.who_gets(model.things[at], names)
   }

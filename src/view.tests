@@ -1,4 +1,7 @@
 // A Session runs the view with no terminal.
+import ./in_model
+import ./model
+import ./outcome
 import ./plan { Line }
 
 type Desk { app: App, session: ui.Session }
@@ -540,4 +543,73 @@ test "a gap that the limit on routes has changed says so, wherever its size is s
   expect says(desk.press("m").cut_text("In full").1 else "", estimate)
   _ = desk.press("m")
   expect says(desk.press("\r"), shares_warning)
+}
+
+test "the shares are the model's or have a warning, which needs over 100 routes" (
+  seed: u64,
+  across: u8,
+  down: u8,
+) {
+  wishes = model.tangled_wishes(seed)
+  var desk = Desk(wishes.text(), (20 + Int(across % 100), 12 + Int(down % 20)))
+  plan = copy desk.app.plan()
+  absent = plan.person_ids().filter(id => model.clan.has(plan.people[id].text))
+  desk.app.set_absent(absent)
+  is_warned = says(desk.press(""), shares_warning)
+
+  // The margin shows how the remainder is divided, even if nothing is left for it.
+  divisions = outcome.divide(plan, absent) + [outcome.divide_remainder(plan, absent)]
+  sources = model.things + ["the remainder"]
+  names = in_model.names(plan, absent)
+  if is_warned {
+    expect sources.any(source => wishes.most_routes(source, names) > 100)
+  } else {
+    for at, source in sources {
+      expect in_model.fates(plan, divisions[at]) == wishes.fates(source, names)
+    }
+  }
+}
+
+test "a listed gap's size is the model's or is called an estimate, which needs over 100 routes" (
+  seed: u64,
+) {
+  wishes = model.tangled_wishes(seed)
+  var desk = Desk(wishes.text())
+  desk.finish_survey()
+  plan = desk.app.plan()
+  for finding in desk.app.findings.value {
+    names = in_model.names(plan, finding.absent)
+    if gap_text(desk.app, finding).contains(size_warning) {
+      expect finding.losses.any(loss => wishes.most_routes(model.things[Int(loss.0)], names) > 100)
+    } else {
+      for (id, lost) in finding.losses {
+        expect wishes.losses(names).has(model.Loss {
+          thing: plan.properties[id].name.text,
+          gap: in_model.fate(plan, :gap(finding.gap)),
+          amount: in_model.amount(lost),
+        })
+      }
+    }
+  }
+}
+
+test "no estimate is on the screen without a warning, however it's cut off, scrolled or covered" (
+  choices: Choices,
+  across: u8,
+  down: u8,
+) {
+  things = List.filled_by(3, at => "${at + 1} in my collection{at}").join(" and ")
+  text = "I leave everything to Ann.\n{all_eight_absent}\nI have {things}."
+  var desk = Desk(text, (40 + Int(across % 100), 12 + Int(down % 20)))
+  desk.finish_survey()
+  is_marked = each(false, true)
+  if is_marked { desk.app.set_absent(desk.app.findings[1].absent) }
+
+  keys = ["\t", "\t", "\x1b[B", "\x1b[B", "\x1b[6~", "m", "\x1b", "\x1bOP"]
+  for key in choices.map(choice => keys[choice % keys.size]) {
+    if key == "m" and desk.session.focused_name() == "text" { continue }
+    screen = desk.press(key)
+    expect if screen.contains("/2187") { screen.contains("estimate") }
+    expect says(screen, shares_warning) == is_marked
+  }
 }
