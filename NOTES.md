@@ -1,7 +1,6 @@
 # Notes
 
 ## Open questions about the spec
-- **Should the screen say when a circle's gap may be too large?** With eight or more absent people who stand in for each other, following every route could hang the editor, so past the limit in README.md the others' shares may be shown too small. Only README.md says so. The alternative is to mark those shares, or not to show them.
 - **Should an unlikely name be questioned?** Any words with capitals are a name, so "to Ann. Maybe." and "TO ANN PER STIRPES" each make a new person, and "to St Mary's, Boston and Bob" makes three. The margin shows how it was read, with no warning. The alternative is a list of people, like the list of what I own.
 - **Should a gift be questioned when nothing is listed?** "I leave twenty percent of savings to Ann" gives her a thing of that name, and with no list there's no warning. The alternative is to ask for a list first.
 
@@ -15,6 +14,7 @@
 7. What I type isn't lost, and doesn't silently overwrite someone else's changes to the file.
 8. If I've listed what I own, a gift of something that isn't on the list is always pointed out.
 9. No gap is listed that doesn't happen under the absences that it names.
+10. Every share and every gap's size on the screen is exact, or the screen says that it may not be.
 
 ## Other rules
 - A gift that fails is a gap, and doesn't fall into the remainder unless a sentence sends it there. Nor do the others who share a gift take an absent person's part.
@@ -29,6 +29,8 @@
 - "Her share" includes what she'd get as someone else's substitute. "Her share of my savings" is only what she'd get from gifts of the savings, and not through the remainder.
 - A share that's sent from the remainder back to the remainder is a circle.
 - Parts of one share that reach the same absent person through the same people go on together, and a gap of theirs stands beside all of their sentences.
+- A share that passes the limit on routes counts as an estimate only if some of it goes to nobody. The status line then warns even if only the margin shows that share. A listed gap is an estimate if any share of one of its things is.
+- The warnings about estimates have rows of their own, wrap on a narrow screen, and stay in sight while the patterns or an item in full are showing.
 - A sum of money is a fraction of what the thing is said to be worth, in the same currency. Shares are exact, and money that's rounded to a cent says "about".
 - If a thing's worth is given more than once, none of the sentences that give it is counted.
 - A gap is listed under the fewest absences that cause it. The margin shows three for each sentence, and the list of gaps has them all. One that no sentence causes stands beside the last line.

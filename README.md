@@ -71,7 +71,9 @@ every circle was tried."
 The other takes eight or more absent people. If a share is on its way by over 100 routes at once,
 counting those to one person through the same people as one, the parts that meet are taken to have
 passed through everyone that any of them did. A circle's gap may then be shown as too large, and the
-others' shares as too small. The screen doesn't say when that has happened.
+others' shares as too small. While that may be so for the people you've marked absent, the status
+line says "Too many routes: shares may be too small." A listed gap that it may have changed says
+"This size is an estimate.", and the status line says that there are such gaps.
 
 ## What's proved
 These hold for any sentences, once they've been read, and for any set of absent people. They're
@@ -92,7 +94,8 @@ about the numbers and lists behind the screen, and about calls that finish.
 **Gaps**
 - Once the survey is done, each gap with everyone present, or with any one or two people absent, is
   listed with its reason and its whole size, under those absences or some of them.
-- Each listed gap happens under the absences that it names, with that reason and exactly that size.
+- Each listed gap happens under the absences that it names, with that reason, and with the size that
+  marking those people absent gives it. Past the limit on routes, both are the same estimate.
 - The editor only concludes that there are no gaps if the survey is done, and all of each thing goes
   to people whichever one or two are absent.
 - Whenever the search finds a circle, some share really goes round a circle with those people
@@ -110,8 +113,9 @@ about the numbers and lists behind the screen, and about calls that finish.
   thing, which lists are counted, and when two names are the same.
 - The sizes of shares where there's a circle, and each gap's reason and lines. These are compared
   exactly with a plain model, on random wishes of up to seven people, under every set of absences.
-  The list of gaps is compared with it too, including that none is listed twice. For eight or more
-  absences, those sizes are checked in just one family.
+  The list of gaps is compared with it too, including that none is listed twice.
+- That a figure is exact unless the screen warns of it, and that it warns only past the limit on
+  routes. This is compared with the model on tangles of up to nine absent people.
 - That every circle that a gift can reach is listed, or shares a person with one that is, that it
   needs all of the absences that it names, and that the search ends. This uses the same model.
 - That the survey is of the text as it stands, the other warnings, and all that's on the screen: the

@@ -18,7 +18,11 @@ pub table Tone | mark: Str | style: Style {
 
 pub data Note { tone: Tone, text: Text }
 
-pub type Margin { notes: Map<Line, List<Note>> = Map() }
+pub type Margin {
+  notes: Map<Line, List<Note>> = Map(),
+  // This is about the shares beside the gifts.
+  pub readonly has_estimates: Bool = false,
+}
 
 // More than this many gaps would crowd out the text, so the others are only counted here.
 const gaps_per_line = 3
@@ -66,6 +70,7 @@ fn Margin.add_possessions(edit self, plan: Plan) {
 fn Margin.add_shares(edit self, plan: Plan, absent: [PersonId]) {
   var by_line = Map<Line, Map<Fate, Map<Pot, Fraction>>>()
   for divided in outcome.divide_gifts(plan, absent) {
+    if divided.shares.is_estimate and not divided.gift.fraction.is_zero() { @has_estimates = true }
     for (fate, fraction) in divided.shares.fractions() {
       edit held = by_line.get_or_insert(divided.gift.line, Map()).get_or_insert(fate, Map())
       held[divided.pot] =

@@ -333,7 +333,7 @@ fn Setting.follow_share(self, recipient: PersonId, line: Line) -> Shares<Fate> {
   proof unfold_for_present(self, recipient)
   if not @absent.has(recipient) { return all_to(Fate.person(recipient)) }
   start = Stop.waiting(recipient, Trail { lines: [line] })
-  var stops = all_to(start)
+  var stops = all_to(start), was_crowded = false
   spec var steps_left = @absent.size
   proof share_sets_out(self, recipient, start, stops)
 
@@ -350,7 +350,9 @@ fn Setting.follow_share(self, recipient: PersonId, line: Line) -> Shares<Fate> {
     invariant if @goes_round(:person(recipient), @absent.size) { @has_stuck(stops, steps_left) }
 
     if not stops.units.any((stop, _) => stop is :waiting(..)) { break }
-    joined = join_trails(stops)
+    is_crowded = count_meetings(stops) > most_meetings
+    if is_crowded { was_crowded = true }
+    joined = join_trails(stops, is_crowded)
     next = @step(joined)
     proof share_goes_on(self, recipient, stops, joined, next, steps_left)
     proof stuck_stays_stuck(self, stops, joined, next, steps_left)
@@ -361,7 +363,13 @@ fn Setting.follow_share(self, recipient: PersonId, line: Line) -> Shares<Fate> {
   fates = fates_of(stops)
   proof share_arrives(self, recipient, stops, fates, steps_left)
   proof stuck_once_settled(self, stops, fates, steps_left)
-  fates
+
+  // Crowding only changes what goes to a gap, so a share that all reaches people is still exact.
+  if was_crowded and fates.units.any((fate, _) => fate is :gap(_)) {
+    fates.as_estimate()
+  } else {
+    fates
+  }
 }
 
 fn Setting.step(self, stops: Shares<Stop>) -> Shares<Stop> {
@@ -422,14 +430,13 @@ fn count_meetings(stops: Shares<Stop>) -> Size {
 
 // Parts that have come to one person through the same people go on together, since they'll fare
 // alike.
-fn join_trails(stops: Shares<Stop>) -> Shares<Stop> {
+fn join_trails(stops: Shares<Stop>, is_crowded: Bool) -> Shares<Stop> {
   claim every fate: Fate {
     if result.has(:settled(fate)) { stops.has(:settled(fate)) }
   }
 
   claim is_joined(result, stops)
 
-  is_crowded = count_meetings(stops) > most_meetings
   var trails = Map<Meeting, Trail>()
   for stop, _ in stops.units {
     invariant every met, trail in trails { is_made_of_trails(trail, met.0, stops) }

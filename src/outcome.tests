@@ -155,7 +155,8 @@ test "the last of a family who all stand in for each other gets her share, up to
   handovers = family.map(name => passes(name, family.filter(other => other != name).join(" and ")))
   plan = Plan.of((["I leave my car to P0."] + handovers).join("\n"))
   last = Fate.person(plan.person_ids()[others])
-  got = divide(plan, plan.person_ids()[..others])[0].fractions().first_where(held => held.0 == last)
+  division = divide(plan, plan.person_ids()[..others])[0]
+  got = division.fractions().first_where(held => held.0 == last)
     else panic("she always gets something")
 
   // At each step, one part goes to her, and one to each absent person that it hasn't been to.
@@ -166,6 +167,7 @@ test "the last of a family who all stand in for each other gets her share, up to
   }
 
   expect if others < 8 { got.1 == owed } else { got.1.div(owed)?.complement() is not none }
+  expect division.is_estimate == (others >= 8)
 }
 
 // Returns each person's amount, and "nobody"'s, as the model counts them.
@@ -225,4 +227,38 @@ test "the order of the sentences makes no difference to anyone's share" (seed: u
     absent = model.larger_family.filter(_ => rng.below(3) > 0)
     expect by_name(shuffled, absent) == by_name(text.lines(), absent)
   }
+}
+
+// Nine people who all stand in for each other, as to this source.
+fn tangle(source: Str) -> List<Text> {
+  model.clan.map(name => {
+    "If {name} dies first, her share of {source} goes to {model.clan.join(", ")} and Zed."
+  })
+}
+
+// Returns the things whose shares are estimates when all but Zed are absent.
+fn estimated(lines: [Text]) -> List<Text> {
+  plan = Plan.of(lines.join("\n"))
+  divisions = divide(plan, plan.person_ids().filter(id => plan.people[id].text != "Zed"))
+  plan.property_ids()
+    .filter(id => divisions[Int(id)].is_estimate)
+    .map(id => { plan.properties[id].name.text })
+}
+
+test "an estimate of the remainder makes one of just the things that go with it" {
+  expect estimated(
+    tangle("the remainder") + [
+      "I leave the remainder to Ann.",
+      "I leave my car to Zed.",
+      "I leave half of my boat to Zed.",
+      "I leave my hat to Bob.",
+      "If Bob dies first, his share of my hat goes to the remainder.",
+    ]
+  ) == ["boat", "hat", "anything else"]
+}
+
+test "a share that all reaches people is no estimate, however many routes it takes" {
+  family = List.filled_by(12, at => "P{at}") + ["Zed"]
+  chain = List.filled_by(12, at => passes(family[at], family[at + 1..].join(" and ")))
+  expect estimated(chain + ["I leave my car to P0."]).is_empty()
 }

@@ -6,11 +6,12 @@ import ./wording
 
 pub data Entry { person: PersonId, is_absent: Bool, gets: Text }
 
-pub data Roster { entries: List<Entry> = [], unassigned: Text? = none }
+pub data Roster { entries: List<Entry> = [], unassigned: Text? = none, has_estimates: Bool = false }
 
 pub fn Roster.new(plan: Plan, absent: [PersonId]) -> Roster {
   var held = Map<PersonId, List<(Pot, Fraction)>>(), unassigned = List<(Pot, Fraction)>()
-  for at, division in outcome.divide(plan, absent) {
+  divisions = outcome.divide(plan, absent)
+  for at, division in divisions {
     pot = Pot.property(PropertyId.at(plan.properties, at))
     var lost = Fraction.of(0)
     for (fate, fraction) in division.fractions() {
@@ -32,5 +33,6 @@ pub fn Roster.new(plan: Plan, absent: [PersonId]) -> Roster {
   Roster {
     entries,
     unassigned: if unassigned.is_empty() { none } else { wording.portions(plan, unassigned) },
+    has_estimates: divisions.any(division => division.is_estimate),
   }
 }

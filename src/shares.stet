@@ -6,7 +6,12 @@ import ./ratio { Ratio, one, ratio, total, zero }
 part proofs/shares
 
 // Each holder has `units` out of `whole`.
-pub type Shares<T: Key> { pub readonly whole: Nat, pub readonly units: Map<T, Nat> }
+pub type Shares<T: Key> {
+  pub readonly whole: Nat,
+  pub readonly units: Map<T, Nat>,
+  // Some of these units may belong to another holder.
+  pub readonly is_estimate: Bool = false,
+}
   // The shares add up to exactly the whole.
   claim @whole.value() > 0 and @units.values().sum(held => held.value()) == @whole.value()
   // Nobody is listed for getting nothing.
@@ -46,6 +51,10 @@ pub fn Shares.list_holders<T: Key + Copy + Owned>(self) -> List<T> {
 // Returns each holder's fraction of the whole, in the order that they first got something.
 pub fn Shares.fractions<T: Key + Copy + Owned>(self) -> List<(T, Fraction)> {
   @units.map((holder, held) => (holder, Fraction(held, @whole)))
+}
+
+pub fn Shares.as_estimate<T: Key + Copy + Owned>(take self) -> Shares<T> {
+  Shares { ..self, is_estimate: true }
 }
 
 pub fn all_to<T: Key + Copy + Owned>(holder: T) -> Shares<T> {
@@ -160,6 +169,9 @@ pub fn Shares.subdivide<T: Key, U: Key + Copy + Owned>(self, divisions: [Shares<
   require divisions.size == @units.size
   claim is_subdivision(result, self, divisions)
 
+  // Whatever is worked out from an estimate is one too, and nothing else is.
+  claim result.is_estimate == (@is_estimate or any division in divisions { division.is_estimate })
+
   // Each unit of this whole becomes `fineness` of the result's.
   var units = Map<U, Nat>(), fineness = Nat.from_u64(1)
   parts = @units.values()
@@ -182,7 +194,8 @@ pub fn Shares.subdivide<T: Key, U: Key + Copy + Owned>(self, divisions: [Shares<
     add_scaled(edit units, divisions[at].units, part.mul(factors.numerator))
   }
 
-  Shares { whole: @whole.mul(fineness), units }
+  is_estimate = @is_estimate or divisions.any(division => division.is_estimate)
+  Shares { whole: @whole.mul(fineness), units, is_estimate }
 }
 
 spec fn unit_count<T: Key>(units: Map<T, Nat>) -> Int { units.values().sum(held => held.value()) }

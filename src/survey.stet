@@ -12,7 +12,13 @@ import ./shares { Shares }
 part proofs/survey
 
 // What goes to nobody, for one reason, when these people are absent.
-pub data Finding { absent: List<PersonId>, gap: Gap, losses: List<Loss> }
+pub data Finding {
+  absent: List<PersonId>,
+  gap: Gap,
+  losses: List<Loss>,
+  // Only a circle's trial has enough absences to pass the limit on routes.
+  is_estimate: Bool = false,
+}
 
 pub type Loss = (PropertyId, Fraction)
 
@@ -105,7 +111,13 @@ type Losses = Map<Gap, List<Loss>>
 
 // What a circle loses. With many people absent that's slow to work out, so it's done a property at
 // a time.
-data Trial { circle: Circle, remainder: Shares<Fate>, divided: Size = 0, losses: Losses = Map() }
+data Trial {
+  circle: Circle,
+  remainder: Shares<Fate>,
+  divided: Size = 0,
+  losses: Losses = Map(),
+  estimated: Set<PropertyId> = Set(),
+}
 
 // Roughly how many moves of a share are looked at for circles in one batch.
 const moves_per_batch = 5_000
@@ -231,6 +243,7 @@ fn Survey.continue_trial(edit self, take trial: Trial) {
   division = outcome.divide_property(@plan, absent, id, trial.remainder)
   spec before = trial
   @add_new_losses(edit trial.losses, absent, id, division)
+  if division.is_estimate { trial.estimated.add(id) }
   trial.divided += 1
   proof trial_goes_on(@plan.value, @found, before, trial, id, division)
   if trial.divided < @plan.properties.size {
@@ -244,7 +257,9 @@ fn Survey.continue_trial(edit self, take trial: Trial) {
     invariant @trial is none and keeps_all(@found, earlier)
     invariant _at == 0 or lists_circle(@found, absent)
 
-    @record(Finding { absent, gap, losses: trial.losses[gap] })
+    losses = trial.losses[gap]
+    is_estimate = losses.any(loss => trial.estimated.has(loss.0))
+    @record(Finding { absent, gap, losses, is_estimate })
   }
 }
 

@@ -19,6 +19,8 @@ pub fn show(edit app: App) {
   })
 
   status_line(app)
+  has_dialog = app.shows_help or not app.in_full.is_empty()
+  if not has_dialog { estimate_warnings(app) }
   focus_keys(edit app)
   if ui.is_pressed(:char('z'), mods: :ctrl, help: if ui.has_focus("text") { "undo" } else { "" }) {
     app.undo()
@@ -30,6 +32,9 @@ pub fn show(edit app: App) {
   ui.key_help()
   if app.shows_help { help.dialog(edit app.shows_help) }
   if not app.in_full.is_empty() { in_full_dialog(edit app.in_full) }
+
+  // A dialog may cover the status line, and still leave some figures in sight.
+  if has_dialog { ui.overlay(:bottom_left, () => estimate_warnings(app)) }
   if not app.survey.is_done() and ui.every("survey", 1ms) { app.continue_survey() }
 }
 
@@ -182,6 +187,22 @@ fn status_line(app: App) {
   if app.survey.is_partial() { parts.push(("Not every circle was tried.", Tone.gap.style)) }
   parts.push((summary, style))
   side_by_side_or_stacked(parts)
+}
+
+// The last rows of the status line. They wrap, so that they're never cut off.
+fn estimate_warnings(app: App) {
+  if app.roster.has_estimates or app.margin.has_estimates {
+    warning_row("Too many routes: shares may be too small.")
+  }
+
+  // Each such gap says so itself, but its last rows may be out of sight.
+  if app.findings.any(finding => finding.is_estimate) {
+    warning_row("Some gaps' sizes are estimates.")
+  }
+}
+
+fn warning_row(text: Str) {
+  ui.row(padding: (1, 0), () => ui.text(text, style: Tone.loss.style, width: :fill))
 }
 
 fn side_by_side_or_stacked(labels: [(Text, Style)]) {

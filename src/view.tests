@@ -530,6 +530,17 @@ fn Desk.finish_survey(edit self) {
   while not @app.survey.is_done() { @app.continue_survey() }
 }
 
+// Returns the rows of the item that's shown in full, without what's on either side of them.
+fn in_dialog(screen: Str) -> Text {
+  rows = screen.lines()
+  top = rows.find_where(row => row.contains("╭ In full")) else panic("it isn't open")
+  left = rows[top].cut_text("╭ In full").0.char_count()
+  width = (rows[top].cut_text("╭ In full").1 else "").cut_text("╮").0.char_count() + 9
+  rows[top + 1..top + 5]
+    .map(row => row.char_list()[left..left + width].map(char => "{char}").join(""))
+    .join("\n")
+}
+
 test "a gap that the limit on routes has changed says so, wherever its size is shown" {
   var desk = Desk("I leave everything to Ann.\n{all_eight_absent}", (140, 30))
   desk.finish_survey()
@@ -538,9 +549,10 @@ test "a gap that the limit on routes has changed says so, wherever its size is s
   expect desk.lines_noting(estimate) == [1, 2]
   expect says(desk.press("\t\t").cut_text("Gaps").1 else "", estimate)
 
-  expect not says(desk.press("m").cut_text("In full").1 else size_warning, size_warning)
+  first = in_dialog(desk.press("m"))
+  expect says(first, "if Ann is absent") and not first.contains("estimate")
   _ = desk.press("m\x1b[B")
-  expect says(desk.press("m").cut_text("In full").1 else "", estimate)
+  expect says(in_dialog(desk.press("m")), estimate)
   _ = desk.press("m")
   expect says(desk.press("\r"), shares_warning)
 }
@@ -612,4 +624,14 @@ test "no estimate is on the screen without a warning, however it's cut off, scro
     expect if screen.contains("/2187") { screen.contains("estimate") }
     expect says(screen, shares_warning) == is_marked
   }
+}
+
+test "the margin's estimate has a warning even if nobody gets any of it, unless it isn't shown" {
+  family = standing_in(eight)
+  var desk = Desk("I leave the remainder to Ann.\n{family}\nI leave everything to Zed.")
+  expect says(desk.press(marking(8)), shares_warning)
+  expect desk.lines_noting("→ Zed: 753/2048 of the remainder") == [1]
+
+  var idle = Desk("I leave the rest of my car to Ann.\n{family}\nI leave my car to Zed.")
+  expect not says(idle.press(marking(8)), "Too many")
 }

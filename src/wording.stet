@@ -62,7 +62,8 @@ pub fn finding(plan: Plan, found: Finding) -> Text {
 
   condition = if found.absent.is_empty() { "" } else { " if {absence(plan, found.absent)}" }
   lost = portions(plan, found.losses.map(((id, fraction)) => (Pot.property(id), fraction)))
-  "{headline}{condition}: {lost}. {reason(plan, found.gap.cause)}"
+  caveat = if found.is_estimate { " This size is an estimate." } else { "" }
+  "{headline}{condition}: {lost}.{caveat} {reason(plan, found.gap.cause)}"
 }
 
 pub fn reason(plan: Plan, cause: Cause) -> Text {
