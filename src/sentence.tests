@@ -268,3 +268,17 @@ test "whatever can be listed as a thing is that thing when it's given" {
     }
   }
 }
+
+test "per stirpes and per capita are matters for the lawyer, and not part of a person" {
+  expect reading("I leave my boat to Ann per stirpes.") == "needs_lawyer"
+  expect reading("I leave my boat to Ann Per Stirpes.") == "needs_lawyer"
+  expect reading("If Ann dies first, her share goes to Bob and Cy per capita.") == "needs_lawyer"
+  expect reading("I leave my Per Capita Fund shares to Ann.") == "1 Per Capita Fund shares > Ann"
+}
+
+test "No One isn't a person" {
+  expect reading("I leave my car to No One.") == "no_name"
+  expect reading("If Ann dies first, her share goes to NONE.") == "no_name"
+  expect reading(`I leave my car to "No One".`) == "1 car > No One"
+  expect reading("I leave my car to Peter Noone.") == "1 car > Peter Noone"
+}
