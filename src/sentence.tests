@@ -191,7 +191,18 @@ test "a legal term in capitals isn't part of the recipient's name" {
 }
 
 test "no share is counted on terms that need a lawyer, after whichever name they stand" {
-  terms = each("jointly", "Jointly", "in trust", "In Trust", "for life", "For Life")
+  terms = each(
+    "jointly",
+    "Jointly",
+    "in trust",
+    "In Trust",
+    "for life",
+    "For Life",
+    "per stirpes",
+    "Per Stirpes",
+    "per capita",
+    "Per Capita",
+  )
   start = each("I leave my car to", "If Cy dies first, his share goes to")
   for heirs in ["Ann {terms}", "Ann {terms} and Bob", "Ann, {terms}, and Bob", `"Al" ` + terms] {
     for ending in [".", " equally.", " instead."] {
@@ -281,4 +292,65 @@ test "No One isn't a person" {
   expect reading("If Ann dies first, her share goes to NONE.") == "no_name"
   expect reading(`I leave my car to "No One".`) == "1 car > No One"
   expect reading("I leave my car to Peter Noone.") == "1 car > Peter Noone"
+}
+
+// Each place where a name can stand is marked with @.
+const name_places: [Str] = [
+  "I own @.",
+  "I have $5 in my car and $5 in @.",
+  "I leave @ to Ann.",
+  "I leave half of @ equally to Ann.",
+  "I leave my car to @.",
+  "I leave my car to the @ in equal shares.",
+  "I leave my car to @ and Bob.",
+  "I leave my car to Ann, @, and Bob.",
+  "If @ dies first, her share goes to Bob.",
+  "If Ann and @ both die first, their shares go to Bob.",
+  "If Ann dies first, her share of @ goes to Bob.",
+  "If Ann dies first, her share goes to @ instead.",
+]
+
+// Returns the text with a capital wherever these bits are set.
+fn in_mixed_case(text: Str, capitals: u16) -> Text {
+  List
+    .filled_by(text.size, at => {
+      if (capitals >> (at % 16)) % 2 == 1 {
+        text[at..at + 1].upper_ascii()
+      } else {
+        text[at..at + 1].lower_ascii()
+      }
+    })
+    .join("")
+}
+
+test "each word for nobody is refused as Nobody is, wherever it stands and in any case" (
+  capitals: u16,
+) {
+  word = in_mixed_case(each("no one", "no-one", "none"), capitals)
+  for place in name_places {
+    refusal = reading(place.replace("@", "Nobody"))
+    expect refusal == "no_name" or refusal == "no_thing"
+    expect reading(place.replace("@", word)) == refusal
+
+    // In quotes, or in a longer name, it's read as any other name is.
+    usual = place.replace("the @", "@")
+    for (written, name) in [
+      ("\"{word}\"", word),
+      ("Al {word.upper_ascii()}", "Al {word.upper_ascii()}"),
+    ] {
+      expect reading(usual.replace("@", written))
+        == reading(usual.replace("@", "Zed")).replace("Zed", name)
+    }
+  }
+}
+
+test "each legal term is read as \"for life\" is, wherever it stands" {
+  term = each("PER STIRPES", "PER CAPITA")
+  for place in name_places {
+    for name in ["@", "Al @", "Al, @,", "@ Fund", "Al @ With Cy", "Al @ For Cy", `"Al @"`] {
+      line = place.replace("@", name)
+      expect reading(line.replace("@", term))
+        == reading(line.replace("@", "FOR LIFE")).replace("FOR LIFE", term)
+    }
+  }
 }
