@@ -1,8 +1,7 @@
 # Notes
 
 ## Open questions about the spec
-- **Should an unlikely name be questioned?** Any words with capitals are a name, so "to Ann. Maybe." and "TO ANN PER STIRPES" each make a new person, and "to St Mary's, Boston and Bob" makes three. The margin shows how it was read, with no warning. The alternative is a list of people, like the list of what I own.
-- **Should a gift be questioned when nothing is listed?** "I leave twenty percent of savings to Ann" gives her a thing of that name, and with no list there's no warning. The alternative is to ask for a list first.
+None.
 
 ## Rules that must always hold
 1. For each thing I own, what people get and what nobody gets add up to exactly the whole.
@@ -24,7 +23,8 @@
 - The order of the sentences makes no difference to anyone's share.
 - Names match whatever their case, a leading "the", the periods after abbreviations or the spaces between initials. An organization can be absent, just as a person can.
 - The usual letters after a name, such as "Jr.", "III" or "M.D.", are refused if they stand by themselves after a comma. The name needs quotes, or no comma.
-- "Jointly", "in trust" and "for life" are part of a name if the name goes on after them, as in "my shares in Trust Bank". Going on with "for", "with", "in", "until", "equally" or "instead", as in "in trust for Ann", is still a matter for the lawyer. A name that ends in one, such as "Water For Life", needs quotes.
+- "No One", "No-One" and "None" can't be the whole name of a person or a thing without quotes, even after "the".
+- "Jointly", "in trust", "for life", "per stirpes" and "per capita" are part of a name if the name goes on after them, as in "my shares in Trust Bank". Going on with "for", "with", "in", "until", "equally" or "instead", as in "in trust for Ann", is still a matter for the lawyer. A name that ends in one, such as "Water For Life", needs quotes.
 - A share can go "equally to" its substitutes, as a gift can. Like "everything" and "the remainder", their other names can't be listed as things that I own, or have money taken from them.
 - "Her share" includes what she'd get as someone else's substitute. "Her share of my savings" is only what she'd get from gifts of the savings, and not through the remainder.
 - A share that's sent from the remainder back to the remainder is a circle.

@@ -30,7 +30,10 @@ Put one sentence on each line. A sentence that doesn't fit a pattern gets a hint
 
 People who are listed together share equally, and you may say so with "equally" or "in equal
 shares", before "to" or after the names. Names have capitals, or else go in quotes. A name in quotes
-is always just a name.
+is always just a name. Without them, "Nobody", "No One", "No-One" and "None" are refused.
+
+There's no list of people, so any other words with capitals are a name, with no warning: "to Ann.
+Maybe." makes a new person. The margin shows how each name was read.
 
 The remainder is whatever the specific gifts leave, including "anything else" that you haven't
 named. It can also be called "my residuary estate" or "the balance". A gift of "everything" is a
@@ -38,13 +41,14 @@ gift of each thing, named or not, and so is one of "my estate", "my entire estat
 estate", "all (of) my property" or "all (of) my assets". Only the whole phrase counts, so "my
 property in Spain" is a thing.
 
-A gift or a substitute's share that's left "jointly", "in trust" or "for life" isn't counted. That's
-a matter for the lawyer.
+A gift or a substitute's share that's left "jointly", "in trust", "for life", "per stirpes" or
+"per capita" isn't counted. That's a matter for the lawyer.
 
 Any other wording is taken as a thing's name, and only a list of what you own lets the editor
-question it. So write one. Once there's any counted "I own" or "I have" sentence, even of money
-alone, each thing that's given but not listed draws a warning, and still counts. The status line
-names the lines to check.
+question it. With no list, "I leave twenty percent of savings to Ann" gives her a thing of that
+name, with no warning. So write one. Once there's any counted "I own" or "I have" sentence, even of
+money alone, each thing that's given but not listed draws a warning, and still counts. The status
+line names the lines to check.
 
 | Key | What it does |
 |-|-|

@@ -31,6 +31,9 @@ const reserved: [Str] = [
   "rest", "some", "than", "then", "to", "unless", "until", "when", "while", "without",
 ]
 
+// These are the keys of other ways to say "nobody". They may be part of a name, but not all of it.
+const nobodies: [Str] = ["no one", "no-one", "none"]
+
 // These may be in lower case inside a person's name, as in "the Friends of the Library".
 const particles: [Str] = [
   "al", "bin", "da", "de", "del", "den", "der", "di", "du", "la", "of", "the", "van", "von",
@@ -61,7 +64,7 @@ pub fn person(words: [Word]) -> Name? {
     and not words[0].is_one_of(suffixes)
     and not words.all(is_qualification)
     and words.all(word => is_plain(word) and (is_capitalized(word) or word.is_one_of(particles)))
-  if is_name { joined(words) } else { none }
+  if is_name { unquoted_name(words) } else { none }
 }
 
 // A thing's name leaves out the "my" or "the" that it may begin with.
@@ -75,10 +78,13 @@ pub fn thing(words: [Word]) -> Name? {
   if own_words is [only] and only.is_quoted { return Name(only.text) }
   is_name = not own_words.is_empty()
     and own_words.all(word => is_plain(word) and not word.is_one_of(determiners))
-  if is_name { joined(own_words) } else { none }
+  if is_name { unquoted_name(own_words) } else { none }
 }
 
-fn joined(words: [Word]) -> Name { Name(words.map(word => word.text).join(" ")) }
+fn unquoted_name(words: [Word]) -> Name? {
+  name = Name(words.map(word => word.text).join(" "))
+  if nobodies.has(name.key) { none } else { name }
+}
 
 fn is_qualification(word: Word) -> Bool {
   Word { ..word, text: word.text.replace(".", "") }.is_one_of(qualifications)

@@ -107,7 +107,7 @@ fn read_thing(edit words: Words) -> Name {
   names.thing(words.take_until(thing_ends)) else fail Unreadable.no_thing
 }
 
-const legal_terms: [Str] = ["jointly", "in trust", "for life"]
+const legal_terms: [Str] = ["jointly", "in trust", "for life", "per stirpes", "per capita"]
 
 // Before any other word, a term is part of a name, as in "my shares in Trust Bank".
 const legal_term_ends: [Str] = [
