@@ -153,3 +153,11 @@ test "each gap is beside each of its sentences, or is counted there" (seed: u64)
     expect margin.beside(line).filter(note => note.tone is :gap).map(note => note.text) == expected
   }
 }
+
+test "money in another currency is told to use the worth's, and not to give a second worth" {
+  gift = "I leave €500 from my savings to Ann."
+  expect notes([gift, "I have $60,000 in savings."])
+    == ["? Not counted. Use $, as the worth of savings does. Money isn't converted."]
+  expect notes([gift, "I own my savings."])
+    == [`? Not counted. First say what it's worth, as in "I have €900 in savings".`]
+}
