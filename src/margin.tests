@@ -161,3 +161,40 @@ test "money in another currency is told to use the worth's, and not to give a se
   expect notes([gift, "I own my savings."])
     == [`? Not counted. First say what it's worth, as in "I have €900 in savings".`]
 }
+
+table Currency | sign: Str {
+  dollar       | "$"
+  pound        | "£"
+  euro         | "€"
+  yen          | "¥"
+  rupee        | "₹"
+}
+
+type Amount = Int where 0 <= it <= 2
+
+test "doing what the hint beside a sum of money says gets it counted" (
+  worth: (Currency, Amount)?,
+  currency: Currency,
+) {
+  thing = each("savings", "Swiss account")
+  var gift = "I leave {currency.sign}1 from my {thing} to Ann.", owned = List<Text>()
+  if worth is some((own, amount)) { owned.push("I have {own.sign}{amount} in {thing}.") }
+
+  // A sum may have both the wrong currency and nothing to come from.
+  for _ in 0..2 {
+    plan = Plan.of(([gift] + owned).join("\n"))
+    (_, remark) = plan.remarks.first() else break
+    hint = wording.remark(plan, remark)
+    if hint.cut_text("Use ").1 is some(rest) {
+      sign = rest.cut(',').0
+      expect rest == "{sign}, as the worth of {thing} does. Money isn't converted."
+      gift = gift.replace(currency.sign, sign)
+    } else {
+      if hint.contains("in place of") { owned.clear() }
+      owned.push(hint.split('"').get(1) else break)
+    }
+  }
+
+  plan = Plan.of(([gift] + owned).join("\n"))
+  expect plan.remarks.is_empty() and plan.properties[plan.property_ids()[0]].gifts.size == 1
+}
