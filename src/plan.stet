@@ -61,6 +61,8 @@ pub fn Substitute.covers(self, pot: Pot) -> Bool { @pot is none or @pot == pot }
 pub type Remark =
   | unreadable(Unreadable)
   | unknown_worth(thing: Text, currency: Char)
+  | other_currency(thing: Text, currency: Char)
+  | zero_worth(thing: Text, currency: Char)
   | second_worth(thing: Text)
   | unknown_thing(thing: Text)
   | not_listed(thing: Text)
@@ -70,7 +72,8 @@ pub type Remark =
 // Returns true if the sentence was left out of the plan, and false if this is only a warning.
 pub fn Remark.is_refusal(self) -> Bool {
   match self {
-    :unreadable(_) | :unknown_worth(..) | :second_worth(_) | :unknown_thing(_) => true
+    :unreadable(_) | :second_worth(_) | :unknown_thing(_) => true
+    :unknown_worth(..) | :other_currency(..) | :zero_worth(..) => true
     :not_listed(_) | :has_no_share(..) | :no_remainder => false
   }
 }
@@ -318,7 +321,9 @@ fn Plan.add_things_given(edit self, line: Line, items: [Item]) {
 
 fn Plan.add_gifts(edit self, line: Line, items: [Item], recipient_names: [Name]) {
   claim identical(@remarks, old @remarks)
-  claim if fails remark { remark is :unknown_worth(..) }
+  claim if fails remark {
+    remark is :unknown_worth(..) | :other_currency(..) | :zero_worth(..)
+  }
 
   // This may fail, so it comes first, and a sentence is never half added.
   parts = items.flat_map(item => @parts_of(item))
@@ -350,14 +355,10 @@ fn Plan.parts_of(self, item: Item) -> List<(Pot, Fraction)> {
 
 fn Plan.fraction_worth(self, pot: Pot, money: Money) -> Fraction {
   :property(id) = pot else panic("money is only read from a named thing")
-  property = @properties[id]
-  if property.worth is some(worth)
-      and worth.currency == money.currency
-      and money.amount.div(worth.amount) is some(fraction) {
-    return fraction
-  }
-
-  fail Remark.unknown_worth(property.name.text, money.currency)
+  thing = @properties[id].name.text
+  worth = @properties[id].worth else fail Remark.unknown_worth(thing, money.currency)
+  if worth.currency != money.currency { fail Remark.other_currency(thing, worth.currency) }
+  money.amount.div(worth.amount) else fail Remark.zero_worth(thing, worth.currency)
 }
 
 fn Property.fill_in_rest(edit self) {

@@ -38,9 +38,14 @@ test "a person is one person in any spelling" {
 }
 
 test "a sentence with money from a thing of unknown worth is left out whole" {
-  worth = each("I own my savings", "I have €900 in savings", "I have $0 in savings")
+  (worth, remark) = each(
+    ("I own my savings", Remark.unknown_worth("savings", '$')),
+    ("I have €900 in savings", Remark.other_currency("savings", '€')),
+    ("I have $0 in savings", Remark.zero_worth("savings", '$')),
+  )
+
   plan = Plan.of("{worth} and my car.\nI leave my car and $5 from my savings to Ann.")
-  expect plan.remarks == [(1, :unknown_worth("savings", '$'))]
+  expect plan.remarks == [(1, remark)]
   expect plan.people.is_empty() and plan.properties.all(property => property.gifts.is_empty())
 }
 

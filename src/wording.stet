@@ -84,8 +84,11 @@ pub const nothing_left = "The other gifts leave nothing for this."
 pub fn remark(plan: Plan, said: Remark) -> Text {
   detail: Text = match said {
     :unreadable(problem) => problem.hint
-    :unknown_worth(thing, currency) =>
-      "First say what it's worth, as in \"I have {currency}900 in {thing}\"."
+    :unknown_worth(thing, currency) => asking_worth(thing, currency)
+    :other_currency(thing, currency) =>
+      "Use {currency}, as the worth of {thing} does. Money isn't converted."
+    :zero_worth(thing, currency) =>
+      "{asking_worth(thing, currency)} Put that in place of the {currency}0."
     :second_worth(thing) => "The worth of {thing} is given more than once."
     :unknown_thing(thing) => "You don't list or give \"{thing}\". Check the spelling."
     :not_listed(thing) => "\"{thing}\" isn't among the things you own. Check the spelling."
@@ -96,4 +99,8 @@ pub fn remark(plan: Plan, said: Remark) -> Text {
   }
 
   if said.is_refusal() { "Not counted. {detail}" } else { detail }
+}
+
+fn asking_worth(thing: Str, currency: Char) -> Text {
+  "First say what it's worth, as in \"I have {currency}900 in {thing}\"."
 }
