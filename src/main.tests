@@ -115,3 +115,22 @@ test "it says so if there's no terminal" with scenarios {
     expect result.exit_code == 1 and result.stderr.contains("can't use the terminal")
   })
 }
+
+test "Ctrl-Q saves and quits from the patterns, and from an item in full" with scenarios {
+  (keys, title) = each(("\x1bOP", "Patterns: one sentence"), ("\tm", "In full"))
+  is_full = each(false, true)
+  scenarios.run(main, autostart: false, () => {
+    if is_full { set_disk_fault(:full) }
+    sentence = "I leave my car to Ann."
+    editor = start_typing(sentence)
+    editor.type_text(keys)
+    expect shows(editor, title)
+
+    editor.type_text(quit)
+    if is_full {
+      expect editor.wait_for_exit(1s) == 1 and shows(editor, sentence) and not shows(editor, title)
+    } else {
+      expect editor.wait_for_exit(1s) == 0 and read_file("wishes.txt") == sentence
+    }
+  })
+}
