@@ -178,6 +178,17 @@ test "whatever is pressed, what's shown is for the text as it stands" (
   expect desk.app.roster == fresh.roster and desk.app.margin == fresh.margin
 }
 
+test "after any key in any part of the screen, Ctrl-Q quits, and leaves the text as it is" {
+  var desk = Desk(car_wishes, (60, 16))
+  _ = desk.press(each("", "\t", "\t\t"))
+  _ = desk.press(each(some_keys))
+  _ = desk.press(each("", "\x1bOP", "m"))
+  text = desk.app.page.text()
+  expect not desk.session.has_quit()
+  _ = desk.press("\x11")
+  expect desk.session.has_quit() and desk.app.page.text() == text
+}
+
 // Returns the rows of "Who gets what".
 fn Desk.shares(self) -> List<Text> {
   rows = @app.roster.entries.map(entry => "{@app.plan().people[entry.person].text}: {entry.gets}")
