@@ -59,7 +59,7 @@ line names the lines to check.
 | Down, Up | At the end of a sentence whose notes don't fit: scroll through them first |
 | F1 | Show the patterns |
 | Ctrl-Z, Ctrl-R | Undo; redo |
-| Ctrl-S, Ctrl-Q | Save now; save and quit |
+| Ctrl-S, Ctrl-Q | Save now; save and quit, even from the patterns or an item in full |
 | Ctrl-O | Overwrite the file, if another program has changed it |
 
 ## Circles

@@ -28,7 +28,7 @@ pub fn show(edit app: App) {
 
   if ui.is_pressed(:char('r'), mods: :ctrl) { app.redo() }
   if ui.is_pressed(:function(1), help: "patterns") { app.shows_help = true }
-  if ui.is_pressed(:char('q'), mods: :ctrl, help: "quit") { ui.quit() }
+  quit_key()
   ui.key_help()
   if app.shows_help { help.dialog(edit app.shows_help) }
   if not app.in_full.is_empty() { in_full_dialog(edit app.in_full) }
@@ -36,6 +36,17 @@ pub fn show(edit app: App) {
   // A dialog may cover the status line, and still leave some figures in sight.
   if has_dialog { ui.overlay(:bottom_left, () => estimate_warnings(app)) }
   if not app.survey.is_done() and ui.every("survey", 1ms) { app.continue_survey() }
+}
+
+// A dialog shuts out ordinary shortcuts, so the key is intercepted, and `is_pressed` only lists it.
+fn quit_key() {
+  ui.intercept_keys(event => {
+    if event is not :key(:char('q'), :ctrl) { return false }
+    ui.quit()
+    true
+  })
+
+  _ = ui.is_pressed(:char('q'), mods: :ctrl, help: "quit")
 }
 
 // Tab goes from the text to the people, to the gaps and back. The two panels take turns in one
