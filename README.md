@@ -30,7 +30,7 @@ Put one sentence on each line. A sentence that doesn't fit a pattern gets a hint
 
 People who are listed together share equally, and you may say so with "equally" or "in equal
 shares", before "to" or after the names. Names have capitals, or else go in quotes. A name in quotes
-is always just a name. Without them, "Nobody", "No One", "No-One" and "None" are refused.
+is always just a name. Without quotes, "Nobody", "No One", "No-One" and "None" are refused.
 
 There's no list of people, so any other words with capitals are a name, with no warning: "to Ann.
 Maybe." makes a new person. The margin shows how each name was read.
@@ -99,7 +99,7 @@ about the numbers and lists behind the screen, and about calls that finish.
 - Once the survey is done, each gap with everyone present, or with any one or two people absent, is
   listed with its reason and its whole size, under those absences or some of them.
 - Each listed gap happens under the absences that it names, with that reason, and with the size that
-  marking those people absent gives it. Past the limit on routes, both are the same estimate.
+  marking those people absent gives it. Past the limit on routes, that size may not be exact.
 - The editor only concludes that there are no gaps if the survey is done, and all of each thing goes
   to people whichever one or two are absent.
 - Whenever the search finds a circle, some share really goes round a circle with those people

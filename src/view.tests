@@ -541,15 +541,20 @@ fn Desk.finish_survey(edit self) {
   while not @app.survey.is_done() { @app.continue_survey() }
 }
 
-// Returns the rows of the item that's shown in full, without what's on either side of them.
+// Returns the rows of the "In full" dialog, without what's around it.
 fn in_dialog(screen: Str) -> Text {
   rows = screen.lines()
-  top = rows.find_where(row => row.contains("╭ In full")) else panic("it isn't open")
-  left = rows[top].cut_text("╭ In full").0.char_count()
-  width = (rows[top].cut_text("╭ In full").1 else "").cut_text("╮").0.char_count() + 9
-  rows[top + 1..top + 5]
-    .map(row => row.char_list()[left..left + width].map(char => "{char}").join(""))
-    .join("\n")
+  top = rows.find_where(row => row.contains("In full")) else panic("it isn't open")
+  border = rows[top].char_list()
+  (some(left), some(right)) = (border.find('╭'), border.find('╮')) else panic("it has corners")
+  var inside = ""
+  for row in rows[top + 1..] {
+    cells = row.char_list()
+    if cells[left] == '╰' { break }
+    for cell in cells[left..right] { inside.push_char(cell) }
+  }
+
+  inside
 }
 
 test "a gap that the limit on routes has changed says so, wherever its size is shown" {
