@@ -41,6 +41,7 @@ pub fn fate(plan: Plan, found: Fate) -> model.Fate {
         :promised_twice(:property(id)) => "{plan.properties[id].name.text} promised twice"
         :promised_twice(:remainder) => "the remainder promised twice"
         :no_substitute(id) => "no substitute for {plan.people[id].text}"
+        :no_others => "no others"
         :passed_on_twice(id) => "two substitutes for {plan.people[id].text}"
         :circle => "circle"
       }

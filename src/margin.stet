@@ -112,6 +112,7 @@ fn reading(plan: Plan, substitute: Substitute) -> Text {
   heirs: List<Text> = substitute.heirs.map(heir => match heir {
     :person(id) => plan.people[id].text
     :remainder => "the remainder"
+    :others => "the others"
   })
 
   "{wording.listed(heirs)} in place of {wording.people(plan, substitute.absent)}"

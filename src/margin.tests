@@ -45,6 +45,14 @@ test "a substitute's sentence shows the gaps that it's part of" {
   ]
 }
 
+test "a share that goes to the others says how that was read, and when there are none" {
+  expect notes(["If Ann dies first, her share goes to the survivors.", "I leave my car to Ann."])
+    == [
+      "· the others in place of Ann",
+      "! Left to nobody if Ann is absent: car. None of the others is there to take it.",
+    ]
+}
+
 test "a gap that no sentence causes is at the end" {
   expect notes([""]) == ["! Left to nobody: anything else. No gift of the remainder covers it."]
   expect notes(["", ""]).is_empty()

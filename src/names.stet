@@ -34,6 +34,9 @@ const reserved: [Str] = [
 // These are the keys of other ways to say "nobody". They may be part of a name, but not all of it.
 const nobodies: [Str] = ["no one", "no-one", "none"]
 
+// These are the keys of "the others", who are never one person.
+const others: [Str] = ["others", "survivors"]
+
 // These may be in lower case inside a person's name, as in "the Friends of the Library".
 const particles: [Str] = [
   "al", "bin", "da", "de", "del", "den", "der", "di", "du", "la", "of", "the", "van", "von",
@@ -64,7 +67,9 @@ pub fn person(words: [Word]) -> Name? {
     and not words[0].is_one_of(suffixes)
     and not words.all(is_qualification)
     and words.all(word => is_plain(word) and (is_capitalized(word) or word.is_one_of(particles)))
-  if is_name { unquoted_name(words) } else { none }
+  if not is_name { return none }
+  name = try unquoted_name(words)
+  if others.has(name.key) { none } else { name }
 }
 
 // A thing's name leaves out the "my" or "the" that it may begin with.

@@ -3,7 +3,9 @@ import ./due { Case, Claimant, has_no_circle, reaches_circle }
 import ./fraction { Fraction, sum_of }
 import ./plan { Gift, Heir, Line, PersonId, Plan, Pot, PropertyId, Substitute }
 import ./ratio { Ratio, average, one, total, zero }
-import ./shares { Shares, all_to, apportion, evenly, is_all_to, is_even, is_subdivision }
+import ./shares {
+  Shares, all_to, apportion, evenly, in_proportion, is_all_to, is_even, is_subdivision,
+}
 
 part proofs/outcome, proofs/going_round, proofs/agreement
 
@@ -17,12 +19,19 @@ pub type Cause =
   | not_given                  // The gifts of the remainder don't cover all of it.
   | promised_twice(Pot)        // The pot's gifts come to more than all of it.
   | no_substitute(PersonId)    // No sentence passes on this part of an absent person's share.
+  | no_others                  // The share is sent to the others, and none of them is present.
   | passed_on_twice(PersonId)  // The substitutes are given more than all of that share.
   | circle                     // The share would go back to where it has already been.
 
 // One pot in one circumstance. `remainder` is how the remainder is divided, or none if that's the
-// pot.
-data Setting { plan: read Plan, absent: [PersonId], pot: Pot, remainder: read Shares<Fate>? }
+// pot. `gift` is the one whose shares are being followed, if any.
+data Setting {
+  plan: read Plan,
+  absent: [PersonId],
+  pot: Pot,
+  remainder: read Shares<Fate>?,
+  gift: read Gift? = none,
+}
 
 // A person may inherit only if they're present, and a sentence that applies names them for it.
 pub spec fn may_inherit(plan: Plan, absent: [PersonId], pot: Pot, person: PersonId) -> Bool {
@@ -294,8 +303,9 @@ fn Setting.follow_gift(self, gift: Gift) -> Shares<Fate> {
 
   claim @follows_gift(result, gift), @shows_circle_of_gift(result, gift)
 
+  within = Setting { ..self, gift }
   by_person = evenly(gift.recipients)
-  divisions = by_person.list_holders().map(person => @follow_share(person, gift.line))
+  divisions = by_person.list_holders().map(person => within.follow_share(person, gift.line))
   divided = by_person.subdivide(divisions)
   proof recipients_are_allowed(self, gift, by_person, divisions, divided)
   proof gift_is_followed(self, gift, by_person, divisions, divided)
@@ -303,13 +313,18 @@ fn Setting.follow_gift(self, gift: Gift) -> Shares<Fate> {
   divided
 }
 
-// The absent people and the sentences that a share has passed through.
-data Trail { passed: List<PersonId> = [], lines: List<Line> = [] }
+// The absent people and the sentences that a share has passed through. `companions` are the present
+// people who were listed with its holder, if she has it as a substitute.
+data Trail { passed: List<PersonId> = [], lines: List<Line> = [], companions: List<PersonId> = [] }
 
 fn Trail.join(self, other: Trail) -> Trail {
   claim every person in result.passed { @passed.has(person) or other.passed.has(person) }
 
-  Trail { passed: sorted_set(@passed + other.passed), lines: sorted_set(@lines + other.lines) }
+  Trail {
+    ..self,
+    passed: sorted_set(@passed + other.passed),
+    lines: sorted_set(@lines + other.lines),
+  }
 }
 
 type Stop = settled(Fate) | waiting(PersonId, Trail)
@@ -429,7 +444,7 @@ fn count_meetings(stops: Shares<Stop>) -> Size {
 }
 
 // Parts that have come to one person through the same people go on together, since they'll fare
-// alike.
+// alike, except that each keeps its own companions.
 fn join_trails(stops: Shares<Stop>, is_crowded: Bool) -> Shares<Stop> {
   claim every fate: Fate {
     if result.has(:settled(fate)) { stops.has(:settled(fate)) }
@@ -449,8 +464,10 @@ fn join_trails(stops: Shares<Stop>, is_crowded: Bool) -> Shares<Stop> {
 
   divisions = stops.list_holders().map(stop => match stop {
     :settled(_) => all_to(stop)
-    :waiting(person, trail) =>
-      all_to(Stop.waiting(person, trails[meeting(person, trail, is_crowded)]))
+    :waiting(person, own) => {
+      trail = Trail { ..trails[meeting(person, own, is_crowded)], companions: own.companions }
+      all_to(Stop.waiting(person, trail))
+    }
   })
 
   divided = stops.subdivide(divisions)
@@ -499,7 +516,11 @@ fn Setting.carry_out(self, substitute: Substitute, trail: Trail) -> Shares<Stop>
 
   claim @carries_out(result, substitute, trail), @sticks_with_heirs(result, substitute)
 
-  onward = trail.join(Trail { lines: [substitute.line] })
+  onward = Trail {
+    ..trail.join(Trail { lines: [substitute.line] }),
+    companions: @companions_after(substitute, trail),
+  }
+
   by_heir = evenly(substitute.heirs)
   divisions = by_heir.list_holders().map(heir => @hand_to(heir, onward))
   divided = by_heir.subdivide(divisions)
@@ -507,6 +528,19 @@ fn Setting.carry_out(self, substitute: Substitute, trail: Trail) -> Shares<Stop>
   proof sentence_is_carried_out(self, substitute, trail, onward, by_heir, divisions, divided)
   proof heirs_stick(self, substitute, by_heir, divisions, divided)
   divided
+}
+
+// The others are the companions of the one who is replaced, and any other heir has new ones.
+fn Setting.companions_after(self, substitute: Substitute, trail: Trail) -> List<PersonId> {
+  if substitute.heirs.has(:others) { return trail.companions }
+
+  // Companions keep a share's parts apart, which is slow, so they're left out if nothing uses them.
+  if not @plan.substitutes.any(other => other.heirs.has(:others)) { return [] }
+  @present(substitute.heirs.filter_map(heir => if heir is :person(id) { id } else { none }))
+}
+
+fn Setting.present(self, people: [PersonId]) -> List<PersonId> {
+  people.filter(person => not @absent.has(person))
 }
 
 fn Setting.hand_to(self, heir: Heir, trail: Trail) -> Shares<Stop> {
@@ -521,6 +555,8 @@ fn Setting.hand_to(self, heir: Heir, trail: Trail) -> Shares<Stop> {
   stops = match heir {
     :remainder if @remainder is some(remainder) => settled(reached_by(remainder, trail.lines))
     :remainder => lose(:circle, trail.lines)
+    :others if @others(trail.companions) is some(people) => settled_on(people)
+    :others => lose(:no_others, trail.lines)
     :person(id) if not @absent.has(id) => all_to(Stop.settled(:person(id)))
     :person(id) if trail.passed.has(id) => lose(:circle, trail.lines)
     :person(id) => all_to(Stop.waiting(id, trail))
@@ -529,6 +565,26 @@ fn Setting.hand_to(self, heir: Heir, trail: Trail) -> Shares<Stop> {
   proof heir_is_handed_to(self, heir, trail, stops)
   proof heir_sticks(self, heir, trail, stops)
   stops
+}
+
+// Returns how the others divide a share, or none if there aren't any.
+fn Setting.others(self, companions: [PersonId]) -> Shares<PersonId>? {
+  if not companions.is_empty() { return evenly(companions) }
+  gift = @gift else panic("a share begins in a gift")
+  if gift.is_money { return in_proportion(@stakes_in(gift)) }
+
+  var stakes = List<(PersonId, Fraction)>()
+  for other in @plan.gifts_from(@pot) {
+    if not other.is_money { stakes.append(@stakes_in(other)) }
+  }
+
+  in_proportion(stakes)
+}
+
+// Returns how much of the pot a gift itself gives to each of its recipients who is present.
+fn Setting.stakes_in(self, gift: Gift) -> List<(PersonId, Fraction)> {
+  stake = gift.fraction.mul(Fraction.of(1, u64(gift.recipients.size)))
+  @present(gift.recipients).map(person => (person, stake))
 }
 
 // Returns the sentences that say where this absent person's share of the pot goes.
@@ -618,6 +674,10 @@ fn settled(fates: Shares<Fate>) -> Shares<Stop> {
   divided = fates.subdivide(divisions)
   proof fates_are_settled(fates, divisions, divided)
   divided
+}
+
+fn settled_on(people: Shares<PersonId>) -> Shares<Stop> {
+  people.subdivide(people.list_holders().map(person => all_to(Stop.settled(:person(person)))))
 }
 
 fn lose(cause: Cause, lines: [Line]) -> Shares<Stop> {

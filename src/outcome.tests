@@ -10,6 +10,7 @@ fn shown(plan: Plan, fate: Fate) -> Text {
         :not_given => "not given"
         :promised_twice(_) => "promised twice"
         :no_substitute(id) => "no substitute for {plan.people[id].text}"
+        :no_others => "no others"
         :passed_on_twice(id) => "two substitutes for {plan.people[id].text}"
         :circle => "circle"
       }
@@ -137,6 +138,84 @@ test "a share of a thing isn't a share of the remainder" {
     "If Ann dies first, her share of the remainder goes to Cy.",
   ]
   expect car(lines, ["Ann"]) == "1/2 Bob, 1/2 Cy"
+}
+
+test "the others take in proportion to their gifts, if they're present" {
+  lines = [
+    "I own my car.",
+    "I leave 50% of the remainder to Ann.",
+    "I leave 30% of the remainder to Bob.",
+    "I leave 20% of the remainder to Cy.",
+  ]
+
+  all = "If Ann dies first, her share goes to the survivors."
+  expect car(lines + [all], ["Ann"]) == "3/5 Bob, 2/5 Cy"
+  expect car(lines + [all], ["Ann", "Bob"]) == "7/10 Cy, 3/10 (no substitute for Bob at 3)"
+
+  half = "If Ann dies first, half of her share goes to the survivors."
+  expect car(lines + [half], ["Ann"]) == "9/20 Bob, 3/10 Cy, 1/4 (no substitute for Ann at 2 5)"
+}
+
+test "the others are neither those of another thing nor those whose gift is nothing" {
+  lines = [
+    car_to_ann,
+    passes("Ann", "the others"),
+    each(
+      "I leave my boat to Bob.",
+      "I leave the remainder to Bob.",
+      "I leave the rest of my car to Bob.",
+    ),
+  ]
+
+  expect car(lines, ["Ann"]) == "1 (no others at 1 2)"
+}
+
+test "a sum of money has others of its own, and is no part of another gift's" {
+  lines = [
+    "I have $100 in my car.",
+    "I leave $20 from my car and a tenth of my car to Ann and Bob.",
+    "I leave $55 from my car to Cy.",
+    "I leave the rest of my car to Di.",
+    passes("Ann", "the others"),
+  ]
+
+  // Bob has Ann's $10, and a quarter of her other $5.
+  expect car(lines, ["Ann"]) == "21/80 Bob, 3/16 Di, 11/20 Cy"
+}
+
+test "a share that's sent to the remainder has the remainder's others" {
+  lines = [
+    "I leave my car to Ann and Bob.",
+    "I leave the remainder to Cy and Di.",
+    passes("Ann", "the remainder"),
+    passes("Cy", "the others"),
+  ]
+
+  expect car(lines, ["Ann", "Cy"]) == "1/2 Di, 1/2 Bob"
+}
+
+test "a substitute's others are those listed with her, and not with someone before her" {
+  lines = [
+    "I leave my car to Ann and Bob.",
+    passes("Ann", "Cy, Di and Ed"),
+    passes("Cy", "the others"),
+    passes("Di", "Flo"),
+    passes("Flo", "the others"),
+  ]
+
+  expect car(lines, ["Ann", "Cy"]) == "1/4 Di, 1/4 Ed, 1/2 Bob"
+  expect car(lines, ["Ann", "Di", "Flo"]) == "1/6 Cy, 2/3 Bob, 1/6 Ed"
+}
+
+test "parts that reach one person by different sentences each have their own others" {
+  lines = [
+    car_to_ann,
+    "If Ann dies first, a third of her share goes to Bob and Cy.",
+    "If Ann dies first, two thirds of her share goes to Bob and Di.",
+    passes("Bob", "the others"),
+  ]
+
+  expect car(lines, ["Ann", "Bob"]) == "1/3 Cy, 2/3 Di"
 }
 
 test "a large family with many routes through it is worked out quickly" {

@@ -41,7 +41,7 @@ pub fn Property.lines(self) -> List<Line> {
 pub type Pot = property(PropertyId) | remainder
 
 // A fraction of a pot, which the recipients share equally.
-pub data Gift { line: Line, fraction: Fraction, recipients: List<PersonId> }
+pub data Gift { line: Line, fraction: Fraction, recipients: List<PersonId>, is_money: Bool }
   where not recipients.is_empty()
 
 // If all of `absent` are, `heirs` equally share this fraction of what any of them would get from
@@ -54,7 +54,7 @@ pub data Substitute {
   heirs: List<Heir>,
 } where not heirs.is_empty() and not fraction.is_zero()
 
-pub type Heir = person(PersonId) | remainder
+pub type Heir = person(PersonId) | remainder | others
 
 pub fn Substitute.covers(self, pot: Pot) -> Bool { @pot is none or @pot == pot }
 
@@ -326,10 +326,10 @@ fn Plan.add_gifts(edit self, line: Line, items: [Item], recipient_names: [Name])
   }
 
   // This may fail, so it comes first, and a sentence is never half added.
-  parts = items.flat_map(item => @parts_of(item))
+  parts = items.flat_map(item => @parts_of(item).map(part => (part, item.portion is :money(_))))
   recipients = recipient_names.map(name => @person_id(name))
-  for (pot, fraction) in parts {
-    gift = Gift { line, fraction, recipients }
+  for ((pot, fraction), is_money) in parts {
+    gift = Gift { line, fraction, recipients, is_money }
     match pot {
       :property(id) => @properties[id].gifts.push(gift)
       :remainder => @remainder_gifts.push(gift)
@@ -383,6 +383,7 @@ fn Plan.add_substitute(edit self, line: Line, said: Substitution) {
   heirs: List<Heir> = match said.heirs {
     :people(people) => people.map(name => Heir.person(@person_id(name)))
     :remainder => [:remainder]
+    :others => [:others]
   }
 
   @substitutes.push(Substitute { line, absent, pot, fraction: said.fraction, heirs })

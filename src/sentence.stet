@@ -22,7 +22,7 @@ pub type Subject = thing(Name) | everything | remainder
 // If all of the `absent` die first, this fraction of their shares of `subject` goes to `heirs`.
 pub data Substitution { absent: List<Name>, fraction: Fraction, subject: Subject, heirs: Heirs }
 
-pub type Heirs = people(List<Name>) | remainder
+pub type Heirs = people(List<Name>) | remainder | others
 
 pub table Unreadable | hint: Str {
   unknown_start      | `Begin with "I own", "I leave" or "If", or with # for a note.`
@@ -219,15 +219,25 @@ fn read_substitution(edit words: Words) -> Substitution {
   }
 
   subject: Subject = if words.accept(["of"]) { read_subject(edit words) } else { :everything }
+  Substitution { absent, fraction, subject, heirs: read_heirs(edit words) }
+}
+
+fn read_heirs(edit words: Words) -> Heirs {
   if not (words.accept(["goes", "go"]) and words.accept(to_phrases)) { fail Unreadable.no_heir }
 
   // "The rest" isn't allowed here, since it could also mean the other people.
   is_to_remainder = words.accept(["the remainder", "the residue"])
     or words.accept_whole(remainder_synonyms, ["instead"])
-  heirs: Heirs = if is_to_remainder { :remainder } else { :people(read_recipients(edit words)) }
+  heirs: Heirs = if is_to_remainder {
+    :remainder
+  } else if words.accept_whole(["the others", "the survivors"], ["instead"]) {
+    :others
+  } else {
+    :people(read_recipients(edit words))
+  }
 
   _ = words.accept(["instead"])
-  Substitution { absent, fraction, subject, heirs }
+  heirs
 }
 
 const conditions: [Str] = [

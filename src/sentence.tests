@@ -30,7 +30,12 @@ fn reading(line: Str) -> Text {
     :owns(possessions) => "owns {possessions.map(shown_possession).join("; ")}"
     :gives(items, recipients) => "{items.map(shown_item).join("; ")} > {listed(recipients)}"
     :substitutes(said) => {
-      heirs = if said.heirs is :people(people) { listed(people) } else { "REMAINDER" }
+      heirs: Text = match said.heirs {
+        :people(people) => listed(people)
+        :remainder => "REMAINDER"
+        :others => "OTHERS"
+      }
+
       "{listed(said.absent)}: {said.fraction} {shown_subject(said.subject)} > {heirs}"
     }
   }
@@ -353,4 +358,43 @@ test "each legal term is read as \"for life\" is, wherever it stands" {
         == reading(line.replace("@", "FOR LIFE")).replace("FOR LIFE", term)
     }
   }
+}
+
+test "a share can go to the others wherever it can go to the remainder" {
+  others = each("the others", "the survivors", "The Others", "THE SURVIVORS")
+  for line in [
+    "If Ann dies first, her share goes to @.",
+    "If Ann is absent then half of her share of my car goes to @ instead.",
+    "If Ann and Bob both die first, their shares of the rest go equally to @.",
+  ] {
+    expect reading(line.replace("@", others))
+      == reading(line.replace("@", "the remainder")).replace("> REMAINDER", "> OTHERS")
+  }
+}
+
+test "the others aren't a person, in a gift or in a list of names" (capitals: u16) {
+  word = in_mixed_case(each("others", "survivors"), capitals)
+  for line in [
+    "I leave my car to @.",
+    "I leave my car to Ann, @, and Bob.",
+    "If @ die first, their shares go to Bob.",
+    "If Ann and @ both die first, their shares go to Bob.",
+    "If Ann dies first, her share goes to Bob and @.",
+    "If Ann dies first, her share goes to @ and Bob.",
+  ] {
+    expect reading(line.replace("@", word)) == "no_name"
+    expect reading(line.replace("@", "the {word}")) == "no_name"
+  }
+
+  expect reading("If Ann dies first, her share goes to {word}.") == "no_name"
+}
+
+test "those words can be in quotes, in a longer name, or a thing's name" {
+  expect reading("I leave my car to the Survivors Trust.") == "1 car > the Survivors Trust"
+  expect reading(`I leave my car to "The Others".`) == "1 car > The Others"
+  expect reading("I leave my Survivors to Ann.") == "1 Survivors > Ann"
+
+  passed = "If Ann dies first, her share goes to"
+  expect reading("{passed} the Survivors Trust.") == "Ann: 1 EVERYTHING > the Survivors Trust"
+  expect reading("{passed} \"The Others\".") == "Ann: 1 EVERYTHING > The Others"
 }

@@ -148,6 +148,16 @@ pub fn apportion<T: Key + Copy + Owned>(promises: [(T, Fraction)], leftover: T) 
   Shares { whole, units }
 }
 
+// Divides a whole in proportion to the promises. Returns none if they come to nothing.
+pub fn in_proportion<T: Key + Copy + Owned>(promises: [(T, Fraction)]) -> Shares<T>? {
+  sum = fraction.total(promises.map(promise => promise.1))
+  factor = try Fraction.of(1).div(sum)
+  scaled = promises.map(promise => (promise.0, factor.mul(promise.1)))
+
+  // These come to exactly the whole, so there's nothing left over for the first.
+  apportion(scaled, promises[0].0)
+}
+
 // `divided` is `shares`, with each holder's divided in the way that's at its position in
 // `divisions`.
 pub spec fn is_subdivision<T: Key, U: Key>(

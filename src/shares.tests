@@ -29,6 +29,12 @@ test "shares that reach one holder by two routes are added" {
   expect shown(divided) == "2: 2/3, 3: 1/6, 4: 1/6"
 }
 
+test "a whole can be divided in proportion to promises of any size, unless they're nothing" {
+  promises = [(1, Fraction.of(0)), (2, Fraction.of(3, 2)), (3, Fraction.of(1)), (2, Fraction.of(1))]
+  expect shown(in_proportion(promises)) == "2: 5/7, 3: 2/7"
+  expect in_proportion(promises[..each(0, 1)]) is none
+}
+
 type Small = u8 where 1 <= it <= 12
 
 test "each holder gets exactly what was promised" (denominators: List<Small>) {

@@ -57,7 +57,7 @@ fn with_worth(plan: Plan, pot: Pot, fraction: Fraction) -> Text {
 pub fn finding(plan: Plan, found: Finding) -> Text {
   headline = match found.gap.cause {
     :promised_twice(_) | :passed_on_twice(_) => "Promised twice"
-    :not_given | :no_substitute(_) | :circle => "Left to nobody"
+    :not_given | :no_substitute(_) | :no_others | :circle => "Left to nobody"
   }
 
   condition = if found.absent.is_empty() { "" } else { " if {absence(plan, found.absent)}" }
@@ -74,6 +74,7 @@ pub fn reason(plan: Plan, cause: Cause) -> Text {
       "The gifts of {pot_name(plan, pot)} come to {total} times the whole."
     }
     :no_substitute(id) => "{plan.people[id].text} has no substitute for it."
+    :no_others => "None of the others is there to take it."
     :passed_on_twice(id) => "The substitutes for {plan.people[id].text} overlap."
     :circle => "The substitutes go in a circle."
   }

@@ -307,6 +307,7 @@ spec fn Setting.sticks_with(self, next: Shares<Stop>, heir: Heir) -> Bool {
 proof fn heir_sticks(setting: Setting, heir: Heir, trail: Trail, next: Shares<Stop>) {
   require match heir {
     :remainder => if setting.remainder_goes_round() { has_settled_circle(next) }
+    :others => true
     :person(id) => if setting.absent.has(id) {
       has_settled_circle(next) or next.has(:waiting(id, trail))
     }

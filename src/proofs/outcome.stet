@@ -944,6 +944,7 @@ proof fn heir_is_handed_to(setting: Setting, heir: Heir, trail: Trail, next: Sha
   require match heir {
     :remainder if setting.remainder is not none => setting.is_as_remainder(next)
     :remainder => is_lost(next, :circle)
+    :others => true
     :person(id) if not setting.absent.has(id) => is_all_to(next, :settled(:person(id)))
     :person(id) if trail.passed.has(id) => is_lost(next, :circle)
     :person(id) => is_all_to(next, :waiting(id, trail))
