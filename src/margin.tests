@@ -140,7 +140,9 @@ test "the margin's shares add up to the list of people's, as they're worded" (
   seed: u64,
   marks: u8,
 ) {
-  for wishes in model.samples(seed) { compare_with_roster(wishes, marks) }
+  for wishes in model.samples(seed) + model.fallback_samples(seed) {
+    compare_with_roster(wishes, marks)
+  }
 }
 
 test "each gap is beside each of its sentences, or is counted there" (seed: u64) {

@@ -6,8 +6,9 @@ import random
 pub const people: [Str] = ["Ann", "Bob", "Cy", "Di", "Ed"]
 pub const things: [Str] = ["car", "boat", "anything else"]
 
-// A share is divided by a factor of 36 at each of at most 16 steps, so this always divides.
-pub const whole = i128(36.pow(8)) * 36.pow(8)
+// A share is divided by a factor of 36 at each of at most 16 steps, and then perhaps among the
+// others, by any number up to 36. So this always divides.
+pub const whole = i128(36.pow(8)) * 36.pow(9) * (25 * 7 * 11 * 13 * 17 * 19 * 23 * 29 * 31)
 
 type Portion = one_over(Int) | cents(Int) | rest
 
@@ -15,7 +16,8 @@ fn worth_in_cents(thing: Str) -> Int {
   if thing == "car" { 600_00 } else { 1_200_30 }
 }
 
-// A source is "car", "boat", "everything" or "the remainder", and so may a lone heir be the last.
+// A source is "car", "boat", "everything" or "the remainder". A lone heir may be "the remainder"
+// or "the others".
 data Bequest { source: Text, size: Portion, heirs: List<Text>, line: Int = 0 }
 data Fallback { condition: List<Text>, bequest: Bequest }
 pub type Wishes { gifts: List<Bequest>, fallbacks: List<Fallback> }
@@ -132,6 +134,16 @@ pub fn Wishes.with_money(take self, seed: u64) -> Wishes {
   @numbered()
 }
 
+// Sends the shares of about a third of the substitute sentences to the others.
+pub fn Wishes.with_others(take self, seed: u64) -> Wishes {
+  var rng = random.new(seed +% 1)
+  for edit fallback in @fallbacks {
+    if rng.below(3) == 0 { fallback.bequest.heirs = ["the others"] }
+  }
+
+  self
+}
+
 // The list of things is on line 0.
 fn Wishes.numbered(take self) -> Wishes {
   for at in 0..@gifts.size { @gifts[at].line = 1 + at }
@@ -188,7 +200,7 @@ fn Tally.credit(edit self, name: Str, amount: i128) {
 
 fn Tally.share_out(edit self, source: Str, amount: i128) {
   gifts = @wishes.gifts_of(source)
-  left = @carry_out(gifts, source, amount, []) else return @credit("nobody", amount)
+  left = @carry_out(gifts, source, amount, [], []) else return @credit("nobody", amount)
   if source == "the remainder" {
     @credit("nobody", left)
   } else {
@@ -197,17 +209,20 @@ fn Tally.share_out(edit self, source: Str, amount: i128) {
 }
 
 // Returns what the bequests leave, or does nothing and returns none if they ask for too much.
+// `history` is the gift that the amount began in, and the sentences that have passed it on since.
 fn Tally.carry_out(
   edit self,
   bequests: [Bequest],
   source: Str,
   amount: i128,
   route: [Text],
+  history: [Bequest],
 ) -> i128? {
   if bequests.sum(bequest => sixths(bequest, bequests)) > 6 { return none }
   for bequest in bequests {
     for heir in bequest.heirs {
-      @give(heir, source, amount / 6 * sixths(bequest, bequests) / bequest.heirs.size, route)
+      share = amount / 6 * sixths(bequest, bequests) / bequest.heirs.size
+      @give(heir, source, share, route, history + [bequest])
     }
   }
 
@@ -223,7 +238,7 @@ fn sixths(bequest: Bequest, all: [Bequest]) -> Int {
   }
 }
 
-fn Tally.give(edit self, heir: Text, source: Str, amount: i128, route: [Text]) {
+fn Tally.give(edit self, heir: Text, source: Str, amount: i128, route: [Text], history: [Bequest]) {
   if route.has(heir) or heir == source {
     if amount > 0 {
       @circles.push_unique(route[(route.find(heir) else 0)..].sorted())
@@ -233,10 +248,46 @@ fn Tally.give(edit self, heir: Text, source: Str, amount: i128, route: [Text]) {
   }
 
   if heir == "the remainder" { return @share_out(heir, amount) }
+  if heir == "the others" {
+    listed: List<Text> = if history.size > 2 { history[history.size - 2].heirs } else { [] }
+    others = @wishes.among_others(amount, listed, history[0], source, @absent)
+    if others.is_empty() { @credit("nobody", amount) }
+    for (name, share) in others { @credit(name, share) }
+    return
+  }
+
   if not @absent.has(heir) { return @credit(heir, amount) }
 
   bequests = @wishes.fallbacks_of(heir, source, @absent)
-  @credit("nobody", @carry_out(bequests, source, amount, route + [heir]) else amount)
+  @credit("nobody", @carry_out(bequests, source, amount, route + [heir], history) else amount)
+}
+
+// Divides an amount that began in `gift`. `listed` are the substitutes that its last holder was
+// one of. The list is empty if there are no others.
+fn Wishes.among_others(
+  self,
+  amount: i128,
+  listed: [Text],
+  gift: Bequest,
+  source: Str,
+  absent: [Text],
+) -> List<(Text, i128)> {
+  gifts = @gifts_of(source)
+  weights: List<(Text, Int)> = if listed.any(name => not absent.has(name)) {
+    listed.map(name => (copy name, 1))
+  } else if gift.size is :cents(_) {
+    gift.heirs.map(name => (copy name, 1))
+  } else {
+    gifts.filter(other => other.size is not :cents(_)).flat_map(other => {
+      other.heirs.map(name => (copy name, 6 * sixths(other, gifts) / other.heirs.size))
+    })
+  }
+
+  in_ratio(amount, weights.filter(((name, weight)) => weight > 0 and not absent.has(name)))
+}
+
+fn in_ratio(amount: i128, weights: [(Text, Int)]) -> List<(Text, i128)> {
+  weights.map(((name, weight)) => (copy name, amount / weights.sum(each => each.1) * weight))
 }
 
 fn Wishes.gifts_of(self, source: Str) -> List<Bequest> {
@@ -283,8 +334,15 @@ pub fn Wishes.most_routes(self, thing: Str, absent: [Text]) -> Int {
 
 type Ledger { wishes: read Wishes, absent: [Text], amounts: Map<Fate, i128>, most_routes: Int = 0 }
 
-// An amount that has come to `holder`, through these absent people and these sentences.
-data Part { holder: Text, amount: i128, passed: List<Text>, lines: List<Int> }
+// An amount that has come to `holder`, through these absent people and these sentences. `listed`
+// are the substitutes that the last person to have it was one of.
+data Part {
+  holder: Text,
+  amount: i128,
+  passed: List<Text>,
+  lines: List<Int>,
+  listed: List<Text> = [],
+}
 
 fn Ledger.credit(edit self, fate: Fate, amount: i128) {
   if amount > 0 { @amounts.get_or_insert(fate, 0) += amount }
@@ -304,7 +362,12 @@ fn Ledger.share_out(edit self, source: Str, amount: i128, sent_by: List<Int>) {
   for gift in gifts {
     for holder in gift.heirs {
       share = amount / 6 * sixths(gift, gifts) / gift.heirs.size
-      @follow(source, Part { holder, amount: share, passed: [], lines: sent_by + [gift.line] })
+      @follow(source, gift, Part {
+        holder,
+        amount: share,
+        passed: [],
+        lines: sent_by + [gift.line],
+      })
     }
   }
 
@@ -315,7 +378,7 @@ fn Ledger.share_out(edit self, source: Str, amount: i128, sent_by: List<Int>) {
   }
 }
 
-fn Ledger.follow(edit self, source: Str, share: Part) {
+fn Ledger.follow(edit self, source: Str, gift: Bequest, share: Part) {
   var parts: List<Part> = [share]
   while not parts.is_empty() {
     var waiting = List<Part>()
@@ -324,6 +387,10 @@ fn Ledger.follow(edit self, source: Str, share: Part) {
         @lose("circle", part.lines, part.amount)
       } else if part.holder == "the remainder" {
         @share_out(part.holder, part.amount, part.lines)
+      } else if part.holder == "the others" {
+        others = @wishes.among_others(part.amount, part.listed, gift, source, @absent)
+        if others.is_empty() { @lose("no others", part.lines, part.amount) }
+        for (name, amount) in others { @credit(:person(name), amount) }
       } else if @absent.has(part.holder) {
         waiting.push(part)
       } else {
@@ -334,17 +401,18 @@ fn Ledger.follow(edit self, source: Str, share: Part) {
     routes = waiting.group_by(part => (copy part.holder, part.passed.sorted()))
     if share.amount > 0 { @most_routes = max(@most_routes, routes.size) }
     parts = []
-    for _, met in routes { parts.append(@pass_on(source, together(met))) }
+    for _, met in routes {
+      for part in together(met, @absent) { parts.append(@pass_on(source, part)) }
+    }
   }
 }
 
-fn together(parts: [Part]) -> Part {
-  Part {
-    holder: parts[0].holder,
-    amount: parts.sum(part => part.amount),
-    passed: parts[0].passed,
-    lines: parts.flat_map(part => part.lines),
-  }
+// Parts that meet have all of each other's lines, and are one if they have the same others.
+fn together(parts: [Part], absent: [Text]) -> List<Part> {
+  lines = Set.of(parts.flat_map(part => part.lines)).keys()
+  parts
+    .group_by(part => part.listed.filter(name => not absent.has(name)).sorted())
+    .map((_, alike) => Part { ..alike[0], amount: alike.sum(part => part.amount), lines })
 }
 
 fn Ledger.pass_on(edit self, source: Str, part: Part) -> List<Part> {
@@ -362,6 +430,7 @@ fn Ledger.pass_on(edit self, source: Str, part: Part) -> List<Part> {
     amount: part.amount / 6 * sixths(bequest, bequests) / bequest.heirs.size,
     passed: part.passed + [part.holder],
     lines: part.lines + [bequest.line],
+    listed: if holder == "the others" { part.listed } else { bequest.heirs },
   }))
 }
 
@@ -388,4 +457,9 @@ fn Wishes.lines_of(self, thing: Str) -> List<Int> {
 pub fn samples(seed: u64) -> List<Wishes> {
   plain = [random_wishes(seed), chained_wishes(seed)]
   plain + plain.map(wishes => wishes.with_money(seed))
+}
+
+// Returns wishes that also fall back on the others.
+pub fn fallback_samples(seed: u64) -> List<Wishes> {
+  samples(seed).map(wishes => wishes.with_others(seed))
 }

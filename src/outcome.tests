@@ -287,6 +287,10 @@ test "so do long chains of substitutes" (seed: u64) {
   compare_whoever_is_absent(model.chained_wishes(seed))
 }
 
+test "so do wishes with fallbacks" (seed: u64) {
+  compare_whoever_is_absent(model.fallback_samples(seed)[seed % 4])
+}
+
 // Returns what each person gets of each thing, by their names, since ids follow the text's order.
 fn by_name(lines: [Str], absent_names: [Str]) -> Map<Text, Map<Text, i128>> {
   plan = Plan.of(lines.join("\n"))
@@ -299,7 +303,7 @@ fn by_name(lines: [Str], absent_names: [Str]) -> Map<Text, Map<Text, i128>> {
 
 test "the order of the sentences makes no difference to anyone's share" (seed: u64) {
   var rng = random.new(seed)
-  for wishes in model.samples(seed) {
+  for wishes in model.samples(seed) + model.fallback_samples(seed) {
     text = wishes.text()
     var shuffled = text.lines()
     rng.shuffle(edit shuffled)

@@ -114,6 +114,10 @@ test "the findings have all of each loss, once, with its size, reason and lines"
   for wishes in model.samples(seed) { compare_findings_with_model(wishes) }
 }
 
+test "so have those of wishes with fallbacks" (seed: u64) {
+  for wishes in model.fallback_samples(seed) { compare_findings_with_model(wishes) }
+}
+
 fn compare_circles_with_model(wishes: model.Wishes) {
   plan = Plan.of(wishes.text())
   var listed_people = Set<Text>()
@@ -169,6 +173,10 @@ test "the circles are the model's, however many are absent" (seed: u64) {
 test "sums of money and the rest of a thing reach just the model's circles" (seed: u64) {
   compare_circles_with_model(model.random_wishes(seed).with_money(seed))
   compare_circles_with_model(model.chained_wishes(seed).with_money(seed))
+}
+
+test "wishes with fallbacks have just the model's circles" (seed: u64) {
+  compare_circles_with_model(model.fallback_samples(seed)[seed % 4])
 }
 
 test "a circle isn't listed again under absences that only another one needs" {
