@@ -66,6 +66,12 @@ test "an overlap stops a circle, unless a further absence ends the overlap" {
   expect found(lines + [narrower]) == ["Sam+A+X+B+Y+Z"]
 }
 
+test "a circle may be reached by a sentence about anyone, or go through one" {
+  expect found(to_sam + [passed("anyone", "A")] + ring(["A", "B"])) == ["Sam+A+B"]
+  expect found(to_sam + [passed("anyone", "A"), passed("A", "B")]) == ["Sam+A+B"]
+  expect found(to_sam + [passed("anyone", each("Sam and A", "the others"))]).is_empty()
+}
+
 test "a long ring is found, however many of its people have gifts" {
   names = family(routes_per_place + 10)
   gift = "I leave everything to {names.first_items(each(1, names.size)).join(" and ")}."

@@ -115,7 +115,13 @@ fn reading(plan: Plan, substitute: Substitute) -> Text {
     :others => "the others"
   })
 
-  "{wording.listed(heirs)} in place of {wording.people(plan, substitute.absent)}"
+  replaced: Text = if substitute.is_for_anyone() {
+    "anyone"
+  } else {
+    wording.people(plan, substitute.absent)
+  }
+
+  "{wording.listed(heirs)} in place of {replaced}"
 }
 
 // A gap that no sentence is responsible for goes where the missing sentence would: at the end.

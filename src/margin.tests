@@ -53,6 +53,19 @@ test "a share that goes to the others says how that was read, and when there are
     ]
 }
 
+test "a sentence about anyone says how it was read, and is questioned if its thing has no gift" {
+  owned = "I own my car and my boat.\nI leave my car to Ann."
+  expect notes([
+    each(
+      "If anyone dies first, their share goes to Bob and Cy.",
+      "If anyone dies first, their share of my car goes to Bob and Cy.",
+    ),
+    owned,
+  ])[0] == "· Bob and Cy in place of anyone"
+  expect notes(["If anyone dies first, their share of my boat goes to the others.", owned])
+    == ["? No gift of boat reaches anyone.", "· the others in place of anyone"]
+}
+
 test "a gap that no sentence causes is at the end" {
   expect notes([""]) == ["! Left to nobody: anything else. No gift of the remainder covers it."]
   expect notes(["", ""]).is_empty()

@@ -611,22 +611,19 @@ pub fn in_force(
     substitutes.filter(rule => due.governs(substitutes, absent, pot, person, rule)),
   )
 
-  applicable = substitutes.filter(substitute => {
-    substitute.absent.has(person)
-      and substitute.absent.all(other => absent.has(other))
-      and substitute.covers(pot)
-  })
-
+  applicable = substitutes.filter(substitute => substitute.applies(absent, pot, person))
   prove identical(applicable, substitutes.filter(rule => due.applies(rule, absent, pot, person)))
   narrowest = applicable.filter(rule => not applicable.any(other => is_exception(other, rule)))
   proof due.narrowest_govern(substitutes, absent, pot, person)
   narrowest
 }
 
-// A sentence is an exception to one that covers all of its cases and more.
+// A sentence is an exception to one that covers all of its cases and more. One that names who is
+// absent always is to one about "anyone".
 fn is_exception(narrow: Substitute, broad: Substitute) -> Bool {
   claim result == due.is_narrower(narrow, broad)
 
+  if narrow.is_for_anyone() != broad.is_for_anyone() { return broad.is_for_anyone() }
   includes(broad, narrow) and not includes(narrow, broad)
 }
 

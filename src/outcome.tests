@@ -218,6 +218,31 @@ test "parts that reach one person by different sentences each have their own oth
   expect car(lines, ["Ann", "Bob"]) == "1/3 Cy, 2/3 Di"
 }
 
+test "anyone covers a share only if no sentence about its holder applies to any of it" {
+  lines = [
+    car_to_ann,
+    "If Ann dies first, half of her share goes to Bob.",
+    "If anyone dies first, their share of my car goes to Cy.",
+  ]
+
+  expect car(lines, ["Ann"]) == "1/2 Bob, 1/2 (no substitute for Ann at 1 2)"
+  expect car(lines, ["Ann", "Bob"]) == "1/2 Cy, 1/2 (no substitute for Ann at 1 2)"
+  expect car(lines, ["Ann", "Bob", "Cy"])
+    == "1/2 (no substitute for Cy at 1 2 3), 1/2 (no substitute for Ann at 1 2)"
+
+  not_applying =
+    each(passes("Ann and Di", "Ed"), "If Ann dies first, her share of the rest goes to Ed.")
+  expect car([car_to_ann, not_applying, passes("anyone", "Cy")], ["Ann"]) == "1 Cy"
+}
+
+test "among sentences about anyone, one about a thing is an exception, and others all count" {
+  lines = [car_to_ann, passes("anyone", "Bob")]
+  of_car = "If anyone dies first, their share of my car goes to Cy."
+  expect car(lines + [of_car], ["Ann"]) == "1 Cy"
+  expect car(lines + [of_car], ["Ann", "Cy"]) == "1 Bob"
+  expect car(lines + [passes("anyone", "Cy")], ["Ann"]) == "1 (two substitutes for Ann at 1 2 3)"
+}
+
 test "a large family with many routes through it is worked out quickly" {
   family = List.filled_by(25, at => "P{at}")
   chain = List.filled_by(24, at => passes(family[at], family[at + 1..].join(" and ")))

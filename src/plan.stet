@@ -2,6 +2,7 @@
 import graph
 import ./fraction { Fraction }
 import ./names { Name }
+import ./outcome
 import ./quantity { Money }
 import ./sentence { Item, Possession, Sentence, Substitution, Unreadable }
 
@@ -45,7 +46,7 @@ pub data Gift { line: Line, fraction: Fraction, recipients: List<PersonId>, is_m
   where not recipients.is_empty()
 
 // If all of `absent` are, `heirs` equally share this fraction of what any of them would get from
-// `pot`, or from any pot if that's none.
+// `pot`, or from any pot if that's none. A sentence about "anyone" has no `absent`.
 pub data Substitute {
   line: Line,
   absent: List<PersonId>,
@@ -58,6 +59,21 @@ pub type Heir = person(PersonId) | remainder | others
 
 pub fn Substitute.covers(self, pot: Pot) -> Bool { @pot is none or @pot == pot }
 
+pub fn Substitute.is_for_anyone(self) -> Bool { @absent.is_empty() }
+
+// Returns true if this applies to the person's share of the pot, though it may have an exception.
+pub fn Substitute.applies(self, absent: [PersonId], pot: Pot, person: PersonId) -> Bool {
+  if not @is_for_anyone() {
+    return @absent.has(person) and @absent.all(other => absent.has(other)) and @covers(pot)
+  }
+
+  // "Anyone" never sends a share to where it already is.
+  absent.has(person)
+    and @covers(pot)
+    and not @heirs.has(:person(person))
+    and not (pot is :remainder and @heirs.has(:remainder))
+}
+
 pub type Remark =
   | unreadable(Unreadable)
   | unknown_worth(thing: Text, currency: Char)
@@ -67,6 +83,7 @@ pub type Remark =
   | unknown_thing(thing: Text)
   | not_listed(thing: Text)
   | has_no_share(PersonId, Pot?)
+  | has_no_gift(Pot)
   | no_remainder
 
 // Returns true if the sentence was left out of the plan, and false if this is only a warning.
@@ -74,7 +91,7 @@ pub fn Remark.is_refusal(self) -> Bool {
   match self {
     :unreadable(_) | :second_worth(_) | :unknown_thing(_) => true
     :unknown_worth(..) | :other_currency(..) | :zero_worth(..) => true
-    :not_listed(_) | :has_no_share(..) | :no_remainder => false
+    :not_listed(_) | :has_no_share(..) | :has_no_gift(_) | :no_remainder => false
   }
 }
 
@@ -391,10 +408,14 @@ fn Plan.add_substitute(edit self, line: Line, said: Substitution) {
 
 // A substitute for someone who is never given anything is usually a misspelled name.
 fn Plan.idle_substitutes(self) -> List<(Line, Remark)> {
-  claim every remark in result { remark.1 is :has_no_share(..) }
+  claim every remark in result { remark.1 is :has_no_share(..) | :has_no_gift(_) }
 
   reached = Map.of(@pots(), pot => (pot, @possible_heirs(pot)))
   @substitutes.filter_map(substitute => {
+    if substitute.is_for_anyone() and substitute.pot is some(pot) and @gifts_from(pot).is_empty() {
+      return (substitute.line, Remark.has_no_gift(pot))
+    }
+
     person = try substitute.absent.first_where(person => {
       not reached.any((pot, heirs) => substitute.covers(pot) and heirs.has(:person(person)))
     })
@@ -424,6 +445,11 @@ fn Plan.possible_heirs(self, pot: Pot) -> Set<Heir> {
     :person(id) = heir else return next
     for substitute in @substitutes {
       if substitute.covers(pot) and substitute.absent.has(id) { next.extend(substitute.heirs) }
+    }
+
+    // If "anyone" doesn't cover her when she alone is absent, it never does.
+    for substitute in outcome.in_force(@substitutes, [id], pot, id) {
+      if substitute.is_for_anyone() { next.extend(substitute.heirs) }
     }
 
     next

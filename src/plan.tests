@@ -194,3 +194,19 @@ test "a gift of the remainder is questioned just if no absences bring it anythin
 
   expect plan.remarks.any(((line, remark)) => line == 0 and not remark.is_refusal()) != may_get
 }
+
+const anyone_to_cy = "I leave my car to Ann.\nIf anyone dies first, their share goes to Cy."
+
+test "someone who stands in for anyone may have a substitute, if anyone is covered" {
+  text = "{anyone_to_cy}\nIf Cy dies first, his share goes to Di."
+  expect Plan.of(text).remarks.is_empty()
+  expect Plan.of("{text}\nIf Ann dies first, her share goes to the others.").remarks
+    is [(2, :has_no_share(_, none))]
+}
+
+test "anyone's share can be sent to a remainder that would otherwise be nothing" {
+  gifts = "I leave everything to Ann.\nI leave the remainder to Bob.\n"
+  passed = "If anyone dies first, their share goes to"
+  expect Plan.of("{gifts}{passed} the remainder.").remarks.is_empty()
+  expect Plan.of("{gifts}{passed} the others.").remarks == [(1, :no_remainder)]
+}

@@ -21,7 +21,7 @@ pub type Routes {
   pub readonly plan: ProofOnly<Plan>,
   // Where the shares are before anyone's absence moves them.
   pub readonly sources: Set<Place>,
-  // The sentences that suppose each person to be absent.
+  // The sentences that name each person as absent, or are about anyone.
   substitutes: Map<PersonId, List<Substitute>>,
   // These have only the places that the sources lead to.
   outgoing: Map<Place, List<Link>> = Map(),
@@ -39,7 +39,7 @@ pub fn Routes.new(plan: Plan) -> Routes {
   var routes = Routes {
     plan: proof_only(plan),
     sources: sources(plan),
-    substitutes: by_person(plan.substitutes),
+    substitutes: by_person(plan),
   }
 
   _ = graph.reachable(routes.sources.keys(), place => {
@@ -54,28 +54,15 @@ pub fn Routes.new(plan: Plan) -> Routes {
   routes
 }
 
-fn by_person(substitutes: [Substitute]) -> Map<PersonId, List<Substitute>> {
-  claim are_by_person(result, substitutes)
+fn by_person(plan: Plan) -> Map<PersonId, List<Substitute>> {
+  claim are_by_person(result, plan.substitutes)
 
   var grouped = Map<PersonId, List<Substitute>>()
-  for _at, substitute in substitutes {
-    invariant are_by_person(grouped, substitutes[.._at])
+  for person in plan.person_ids() {
+    invariant are_by_person(grouped, plan.substitutes)
 
-    spec before = grouped
-    people = Set.of(substitute.absent)
-    for person in people {
-      invariant every other: PersonId {
-        identical(
-          about(grouped, other),
-          about(before, other)
-            + if people.has(other) and not _rest.has(other) { [substitute] } else { [] },
-        )
-      }
-
-      grouped.get_or_insert(person, []).push(substitute)
-    }
-
-    prove identical(substitutes[.._at + 1], substitutes[.._at] + [substitute])
+    grouped[person] =
+      plan.substitutes.filter(rule => rule.is_for_anyone() or rule.absent.has(person))
   }
 
   grouped
@@ -153,7 +140,8 @@ fn Routes.find_links(self, plan: Plan, from: Place) -> List<Link> {
       link = Link { from, to, line: substitute.line }
 
       // A share that goes any further finds the heir absent too.
-      absent = if heir is :person(id) { substitute.absent + [id] } else { substitute.absent }
+      supposed = supposed_by(substitute, from)
+      absent = if heir is :person(id) { supposed + [id] } else { supposed }
       if @is_open(link, absent) { links.push(link) }
     }
   }
@@ -173,13 +161,18 @@ pub fn Routes.links_to(self, place: Place) -> [Link] {
 
 pub fn Routes.substitutes_at(self, place: Place) -> [Substitute] {
   :person(person) = place.holder else return []
-  @substitutes.get(person) else []
+  @substitutes[person]
 }
 
 // Returns who has to be absent for the link's sentence to apply.
-pub fn Routes.condition(self, link: Link) -> [PersonId] {
+pub fn Routes.condition(self, link: Link) -> List<PersonId> {
   substitute = @substitutes_at(link.from).first_where(substitute => substitute.line == link.line)
     else return []
+  supposed_by(substitute, link.from)
+}
+
+fn supposed_by(substitute: Substitute, from: Place) -> List<PersonId> {
+  if substitute.is_for_anyone() and from.holder is :person(holder) { return [holder] }
   substitute.absent
 }
 

@@ -20,6 +20,7 @@ pub type Portion = fraction(Fraction) | money(Money) | rest
 pub type Subject = thing(Name) | everything | remainder
 
 // If all of the `absent` die first, this fraction of their shares of `subject` goes to `heirs`.
+// A sentence about "anyone" has no `absent`.
 pub data Substitution { absent: List<Name>, fraction: Fraction, subject: Subject, heirs: Heirs }
 
 pub type Heirs = people(List<Name>) | remainder | others
@@ -205,7 +206,8 @@ fn read_subject(edit words: Words) -> Subject {
 
 fn read_substitution(edit words: Words) -> Substitution {
   if has_legal_term(words) { fail Unreadable.needs_lawyer }
-  absent = read_people(edit words, ["dies", "die", "is", "are", "both", "all"])
+  is_for_anyone = words.accept_whole(["anyone"], absent_ends)
+  absent: List<Name> = if is_for_anyone { [] } else { read_people(edit words, absent_ends) }
   _ = words.accept(["both", "all"])
   if not words.accept(conditions) { fail Unreadable.no_condition }
   _ = words.accept([", then", ",", "then"])
@@ -239,6 +241,8 @@ fn read_heirs(edit words: Words) -> Heirs {
   _ = words.accept(["instead"])
   heirs
 }
+
+const absent_ends: [Str] = ["dies", "die", "is", "are", "both", "all"]
 
 const conditions: [Str] = [
   "dies first", "die first", "dies before me", "die before me", "is absent", "are absent",

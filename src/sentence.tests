@@ -36,7 +36,8 @@ fn reading(line: Str) -> Text {
         :others => "OTHERS"
       }
 
-      "{listed(said.absent)}: {said.fraction} {shown_subject(said.subject)} > {heirs}"
+      absent: Text = if said.absent.is_empty() { "ANYONE" } else { listed(said.absent) }
+      "{absent}: {said.fraction} {shown_subject(said.subject)} > {heirs}"
     }
   }
 }
@@ -397,4 +398,21 @@ test "those words can be in quotes, in a longer name, or a thing's name" {
   passed = "If Ann dies first, her share goes to"
   expect reading("{passed} the Survivors Trust.") == "Ann: 1 EVERYTHING > the Survivors Trust"
   expect reading("{passed} \"The Others\".") == "Ann: 1 EVERYTHING > The Others"
+}
+
+test "a sentence about anyone is read as one about a person is" {
+  condition = each("dies first,", "dies before me then", "is absent,", "dies,")
+  share = each("their share", "half of her share of my car", "their gifts of the rest", "my car")
+  heirs =
+    each("Bob and Cy equally", "the remainder", "the others instead", "Bob for life", "anyone")
+  rest = "{condition} {share} goes to {heirs}."
+  for anyone in ["anyone", "Anyone"] {
+    expect reading("If {anyone} {rest}") == reading("If Ann {rest}").replace("Ann:", "ANYONE:")
+  }
+}
+
+test "anyone can't be listed with names" {
+  absent = each("anyone and Ann", "Ann and anyone", "anyone, Ann and Bob", "anyone else")
+  expect reading("If {absent} both die first, their shares go to Di.") == "no_name"
+  expect reading(`If "Anyone" dies first, her share goes to Di.`) == "Anyone: 1 EVERYTHING > Di"
 }

@@ -4,7 +4,7 @@ import ./circles { Circle, Search }
 import ./due
 import ./fraction { Fraction }
 import ./outcome { Fate, Gap }
-import ./plan { PersonId, Plan, PropertyId }
+import ./plan { Line, PersonId, Plan, PropertyId }
 import ./ratio { Ratio }
 import ./routes
 import ./shares { Shares }
@@ -282,14 +282,27 @@ fn own_gaps(plan: Plan, circle: Circle, gaps: [Gap]) -> List<Gap> {
 
   by_fit = gaps.filter(gap => gap.cause is :circle).group_by(gap => {
     lines = Set.of(gap.lines)
-    supposed = plan.substitutes
-      .filter(substitute => lines.has(substitute.line))
-      .flat_map(substitute => substitute.absent)
-    (circle.lines.count(line => lines.has(line)), Set.of(supposed).size)
+    (circle.lines.count(line => lines.has(line)), supposed_by(plan, lines, circle.absent).size)
   })
 
   // There are none only if the circle's losses are all listed already, under fewer absences.
   by_fit[by_fit.keys().max() else return []]
+}
+
+// Returns the people whose absence the sentences on these lines suppose. "Anyone" stands for those
+// of the `absent` that these sentences give something to.
+fn supposed_by(plan: Plan, lines: Set<Line>, absent: [PersonId]) -> Set<PersonId> {
+  substitutes = plan.substitutes.filter(substitute => lines.has(substitute.line))
+  var supposed = Set.of(substitutes.flat_map(substitute => substitute.absent))
+  if not substitutes.any(substitute => substitute.is_for_anyone()) { return supposed }
+
+  gifts = plan.pots().flat_map(pot => plan.gifts_from(pot).filter(gift => lines.has(gift.line)))
+  supposed.extend(absent.filter(person => {
+    gifts.any(gift => gift.recipients.has(person))
+      or substitutes.any(substitute => substitute.heirs.has(:person(person)))
+  }))
+
+  supposed
 }
 
 fn Survey.add_new_losses(

@@ -198,3 +198,14 @@ test "a circle of four whose routes meet is listed with the loss that marking th
   compare_circles_with_model(model.random_wishes(207731400022875066))
   compare_findings_with_model(model.random_wishes(207731400022875066))
 }
+
+test "a circle is listed for what anyone's sentence sends it, as well as for what a person's does" {
+  expect listed([
+    "I leave everything to Ann.",
+    "If Ann dies first, her share of my car goes to Bob.",
+    "If anyone dies first, their share goes to Bob.",
+    "If Bob dies first, his share goes to Cy.",
+    "If Cy dies first, his share goes to Bob.",
+    "I own my car.",
+  ]) == ["Ann+Bob+Cy: 1 car at 1 2 4 5", "Ann+Bob+Cy: 1 anything else at 1 3 4 5"]
+}

@@ -96,6 +96,7 @@ pub fn remark(plan: Plan, said: Remark) -> Text {
     :has_no_share(id, none) => "Nothing is left to {plan.people[id].text}. Check the spelling."
     :has_no_share(id, some(pot)) =>
       "No gift of {pot_name(plan, pot)} reaches {plan.people[id].text}."
+    :has_no_gift(pot) => "No gift of {pot_name(plan, pot)} reaches anyone."
     :no_remainder => nothing_left
   }
 
