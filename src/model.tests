@@ -17,7 +17,7 @@ fn worth_in_cents(thing: Str) -> Int {
 }
 
 // A source is "car", "boat", "everything" or "the remainder". A lone heir may be "the remainder"
-// or "the others".
+// or "the others", and a lone condition "anyone".
 data Bequest { source: Text, size: Portion, heirs: List<Text>, line: Int = 0 }
 data Fallback { condition: List<Text>, bequest: Bequest }
 pub type Wishes { gifts: List<Bequest>, fallbacks: List<Fallback> }
@@ -142,6 +142,19 @@ pub fn Wishes.with_others(take self, seed: u64) -> Wishes {
   }
 
   self
+}
+
+// Makes one or two of the substitute sentences about anyone, and drops some, to leave shares for
+// them to cover.
+pub fn Wishes.with_anyone(take self, seed: u64) -> Wishes {
+  var rng = random.new(seed +% 2)
+  @fallbacks.retain(_ => rng.below(4) > 0)
+  if @fallbacks.is_empty() { return self }
+  for _ in 0..=rng.below(2) {
+    @fallbacks[rng.below(@fallbacks.size)].condition = ["anyone"]
+  }
+
+  @numbered()
 }
 
 // The list of things is on line 0.
@@ -297,11 +310,17 @@ fn Wishes.gifts_of(self, source: Str) -> List<Bequest> {
 }
 
 fn Wishes.fallbacks_of(self, person: Text, source: Str, absent: [Text]) -> List<Bequest> {
-  relevant = @fallbacks.filter(fallback => {
-    fallback.condition.has(person)
-      and Set.of(absent).has_all(Set.of(fallback.condition))
-      and (fallback.bequest.source == source or fallback.bequest.source == "everything")
+  of_source = @fallbacks.filter(fallback => [source, "everything"].has(fallback.bequest.source))
+  var relevant = of_source.filter(fallback => {
+    fallback.condition.has(person) and Set.of(absent).has_all(Set.of(fallback.condition))
   })
+
+  if relevant.is_empty() {
+    relevant = of_source.filter(fallback => {
+      fallback.condition == ["anyone"]
+        and not fallback.bequest.heirs.any(heir => heir == person or heir == source)
+    })
+  }
 
   narrowest = relevant.filter(fallback => not relevant.any(other => {
     demands(other).size > demands(fallback).size and demands(other).has_all(demands(fallback))
@@ -459,7 +478,12 @@ pub fn samples(seed: u64) -> List<Wishes> {
   plain + plain.map(wishes => wishes.with_money(seed))
 }
 
-// Returns wishes that also fall back on the others.
+// Returns wishes that also fall back on the others, or are about anyone.
 pub fn fallback_samples(seed: u64) -> List<Wishes> {
-  samples(seed).map(wishes => wishes.with_others(seed))
+  var rng = random.new(seed +% 3)
+  samples(seed).map(wishes => match rng.below(3) {
+    0 => wishes.with_others(seed)
+    1 => wishes.with_anyone(seed)
+    else => wishes.with_others(seed).with_anyone(seed)
+  })
 }

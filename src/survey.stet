@@ -4,7 +4,7 @@ import ./circles { Circle, Search }
 import ./due
 import ./fraction { Fraction }
 import ./outcome { Fate, Gap }
-import ./plan { Line, PersonId, Plan, PropertyId }
+import ./plan { PersonId, Plan, PropertyId }
 import ./ratio { Ratio }
 import ./routes
 import ./shares { Shares }
@@ -252,7 +252,7 @@ fn Survey.continue_trial(edit self, take trial: Trial) {
   }
 
   spec earlier = @found
-  gaps = own_gaps(@plan, trial.circle, trial.losses.keys())
+  gaps = own_gaps(@plan, trial.circle, trial.losses)
   for _at, gap in gaps {
     invariant @trial is none and keeps_all(@found, earlier)
     invariant _at == 0 or lists_circle(@found, absent)
@@ -276,33 +276,43 @@ fn Survey.record(edit self, take finding: Finding) {
 
 // A circle's absences may also set off other circles, which don't need them all. Its own gaps are
 // those with the most of its sentences, and then those whose sentences suppose the most absences.
-fn own_gaps(plan: Plan, circle: Circle, gaps: [Gap]) -> List<Gap> {
-  claim every gap in result { gap.cause is :circle and gaps.has(gap) }
-  claim if (any gap in gaps { gap.cause is :circle }) { result.size > 0 }
-
-  by_fit = gaps.filter(gap => gap.cause is :circle).group_by(gap => {
-    lines = Set.of(gap.lines)
-    (circle.lines.count(line => lines.has(line)), supposed_by(plan, lines, circle.absent).size)
-  })
+fn own_gaps(plan: Plan, circle: Circle, losses: Losses) -> List<Gap> {
+  claim every gap in result { gap.cause is :circle and losses.has(gap) }
+  claim if (any gap, _ in losses { gap.cause is :circle }) { result.size > 0 }
 
   // There are none only if the circle's losses are all listed already, under fewer absences.
-  by_fit[by_fit.keys().max() else return []]
+  closest = with_most(losses.keys().filter(gap => gap.cause is :circle), gap => {
+    lines = Set.of(gap.lines)
+    circle.lines.count(line => lines.has(line))
+  })
+
+  with_most(closest, gap => count_supposed(plan, circle.absent, gap, losses[gap]))
 }
 
-// Returns the people whose absence the sentences on these lines suppose. "Anyone" stands for those
-// of the `absent` that these sentences give something to.
-fn supposed_by(plan: Plan, lines: Set<Line>, absent: [PersonId]) -> Set<PersonId> {
+fn with_most(gaps: [Gap], count: fn(Gap) -> Int) -> List<Gap> {
+  claim every gap in result { gaps.has(gap) }
+  claim if gaps.size > 0 { result.size > 0 }
+
+  if gaps.size <= 1 { return copy gaps }
+  by_count = gaps.group_by(count)
+  by_count[by_count.keys().max() else panic("there are some gaps")]
+}
+
+// Returns how many of these absences the gap's sentences suppose. One about "anyone" doesn't say
+// whose, so the gap is tried without each of those that aren't named.
+fn count_supposed(plan: Plan, absent: [PersonId], gap: Gap, lost: [Loss]) -> Int {
+  lines = Set.of(gap.lines)
   substitutes = plan.substitutes.filter(substitute => lines.has(substitute.line))
-  var supposed = Set.of(substitutes.flat_map(substitute => substitute.absent))
-  if not substitutes.any(substitute => substitute.is_for_anyone()) { return supposed }
+  named = Set.of(substitutes.flat_map(substitute => substitute.absent))
+  if not substitutes.any(substitute => substitute.is_for_anyone()) { return named.size }
 
-  gifts = plan.pots().flat_map(pot => plan.gifts_from(pot).filter(gift => lines.has(gift.line)))
-  supposed.extend(absent.filter(person => {
-    gifts.any(gift => gift.recipients.has(person))
-      or substitutes.any(substitute => substitute.heirs.has(:person(person)))
-  }))
-
-  supposed
+  absent.count(
+    person => named.has(person) or lost.any(((id, size)) => {
+      fewer = absent.filter(other => other != person)
+      division = outcome.divide_property(plan, fewer, id, outcome.divide_remainder(plan, fewer))
+      not division.fractions().has((:gap(gap), size))
+    })
+  )
 }
 
 fn Survey.add_new_losses(

@@ -132,7 +132,13 @@ fn compare_circles_with_model(wishes: model.Wishes) {
     absent = finding.absent.map(id => plan.people[id].text)
     replaced = plan.substitutes
       .filter(substitute => finding.gap.lines.has(substitute.line))
-      .flat_map(substitute => substitute.absent.map(id => plan.people[id].text))
+      .flat_map(substitute => {
+        in_model.names(
+          plan,
+          if substitute.is_for_anyone() { finding.absent } else { substitute.absent },
+        )
+      })
+
     for (id, _) in finding.losses {
       circles = wishes.circles(model.things[Int(id)], absent)
         .filter(circle => circle.all(name => replaced.has(name)))
@@ -208,4 +214,9 @@ test "a circle is listed for what anyone's sentence sends it, as well as for wha
     "If Cy dies first, his share goes to Bob.",
     "I own my car.",
   ]) == ["Ann+Bob+Cy: 1 car at 1 2 4 5", "Ann+Bob+Cy: 1 anything else at 1 3 4 5"]
+}
+
+test "a circle through a sentence about anyone isn't listed under absences that it doesn't need" {
+  // In these wishes, one such sentence is part of a circle of two, and of a longer one.
+  for wishes in model.fallback_samples(each(13464, 146457)) { compare_circles_with_model(wishes) }
 }
