@@ -46,7 +46,7 @@
 - A circle of three or more absences is listed by the way in that takes the fewest, with what it loses under just those absences. The people on the way in aren't part of it, so separate circles behind one first choice are each listed.
 - A very large or tangled text is surveyed between keys. Its gaps appear when that's done, and the status line shows the progress.
 - A substitute for someone whom no gift or chain of substitutes leads to draws a warning and still counts. So does a gift of the rest of a thing when there's none, or of the remainder when everything is given and no share can be sent there. The status line names those lines too.
-- A sentence about "anyone" draws that warning only if it's about a thing, or the remainder, of which there's no gift. A substitute for someone who is only a last resort draws one that says it isn't used. Neither is about spelling.
+- A sentence about "anyone" draws that warning only if it's about a thing, or the remainder, of which there's no gift. A sentence whose absent people are all only a last resort draws one that says it isn't used. Neither is about spelling.
 - Marks of absence aren't saved.
 - The text is saved within a second of a change, and at the end. If it can't be, the top row says so, and on quitting the text is printed and the exit code is 1.
 - Another program's change to the file, or its removal, is noticed at the next save: after a change, at Ctrl-S or at the end. My text then counts as not saved, even if I haven't changed it.

@@ -45,6 +45,10 @@ pub fn Margin.new(plan: Plan, absent: [PersonId], findings: [Finding], last_line
     margin.add(substitute.line, :reading, reading(plan, substitute))
   }
 
+  if plan.last_resort is some(last) {
+    margin.add(last.line, :reading, "{wording.people(plan, last.people)} as a last resort")
+  }
+
   margin.add_findings(plan, findings, last_line)
   margin
 }

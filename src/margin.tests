@@ -66,6 +66,24 @@ test "a sentence about anyone says how it was read, and is questioned if its thi
     == ["? No gift of boat reaches anyone.", "· the others in place of anyone"]
 }
 
+const to_oxfam = "If all else fails, everything goes to Oxfam."
+
+test "a last resort says how it was read, and a gift shows what reaches it" {
+  gift = "I leave everything to Ann."
+  expect notes([to_oxfam, gift]) == [
+    "· Oxfam as a last resort",
+    "! Left to nobody if Oxfam and Ann are absent: anything else. Ann has no substitute for it.",
+  ]
+  expect notes([gift, to_oxfam], [0])[0] == "→ Oxfam: anything else"
+}
+
+test "a second last resort, and a last resort's substitute, say why they do nothing" {
+  expect notes([to_oxfam, to_oxfam])
+    == ["? Not counted. There's more than one last resort. Keep just one."]
+  expect notes(["If Oxfam is absent, its share goes to Al.", to_oxfam])[0]
+    == "? No such gift reaches Oxfam, and a last resort's substitutes aren't used."
+}
+
 test "a gap that no sentence causes is at the end" {
   expect notes([""]) == ["! Left to nobody: anything else. No gift of the remainder covers it."]
   expect notes(["", ""]).is_empty()

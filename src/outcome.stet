@@ -496,7 +496,7 @@ fn Setting.pass_on(self, person: PersonId, trail: Trail) -> Shares<Stop> {
   onward = trail.join(Trail { passed: [person] })
   divisions = by_substitute.list_holders().map(position => match position {
     some(at) => @carry_out(substitutes[at], onward)
-    none => lose(:no_substitute(person), lines)
+    none => @fall_back(:no_substitute(person), lines)
   })
 
   divided = by_substitute.subdivide(divisions)
@@ -556,7 +556,7 @@ fn Setting.hand_to(self, heir: Heir, trail: Trail) -> Shares<Stop> {
     :remainder if @remainder is some(remainder) => settled(reached_by(remainder, trail.lines))
     :remainder => lose(:circle, trail.lines)
     :others if @others(trail.companions) is some(people) => settled_on(people)
-    :others => lose(:no_others, trail.lines)
+    :others => @fall_back(:no_others, trail.lines)
     :person(id) if not @absent.has(id) => all_to(Stop.settled(:person(id)))
     :person(id) if trail.passed.has(id) => lose(:circle, trail.lines)
     :person(id) => all_to(Stop.waiting(id, trail))
@@ -565,6 +565,13 @@ fn Setting.hand_to(self, heir: Heir, trail: Trail) -> Shares<Stop> {
   proof heir_is_handed_to(self, heir, trail, stops)
   proof heir_sticks(self, heir, trail, stops)
   stops
+}
+
+// Gives a share that has nowhere else to go to the last resort, or else loses it for this reason.
+fn Setting.fall_back(self, cause: Cause, lines: [Line]) -> Shares<Stop> {
+  last = @plan.last_resort else return lose(cause, lines)
+  people = @present(last.people)
+  if people.is_empty() { lose(cause, lines + [last.line]) } else { settled_on(evenly(people)) }
 }
 
 // Returns how the others divide a share, or none if there aren't any.

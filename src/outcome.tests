@@ -243,6 +243,35 @@ test "among sentences about anyone, one about a thing is an exception, and other
   expect car(lines + [passes("anyone", "Cy")], ["Ann"]) == "1 (two substitutes for Ann at 1 2 3)"
 }
 
+const to_charities = "If all else fails, everything goes to Oxfam and Unicef."
+
+test "a last resort's people who are present share what has no substitute, or no others" {
+  lines = [
+    car_to_ann,
+    "If Ann dies first, half of her share goes to Bob.",
+    "If anyone dies first, their share of my car goes to Cy.",
+    to_charities,
+  ]
+
+  expect car(lines, ["Ann"]) == "1/2 Bob, 1/4 Oxfam, 1/4 Unicef"
+  expect car(lines, ["Ann", "Oxfam"]) == "1/2 Bob, 1/2 Unicef"
+  expect car([car_to_ann, passes("Ann", "the others"), to_charities], ["Ann"])
+    == "1/2 Oxfam, 1/2 Unicef"
+}
+
+test "with none of a last resort's people, the gap keeps its reason, and their substitutes wait" {
+  lines = [car_to_ann, to_charities, passes("Oxfam", "Bob")]
+  absent = ["Ann", "Oxfam", "Unicef"]
+  expect car(lines, absent) == "1 (no substitute for Ann at 1 2)"
+  expect car(lines + [passes("Ann", "the others")], absent) == "1 (no others at 1 2 4)"
+}
+
+test "a last resort doesn't take a share that's promised twice, or that the remainder leaves" {
+  lines = [car_to_ann, to_charities, passes("Ann", "the remainder")]
+  expect car(lines, ["Ann"]) == "1 (not given at 1 3)"
+  expect car(lines + [passes("Ann", "Bob")], ["Ann"]) == "1 (two substitutes for Ann at 1 3 4)"
+}
+
 test "a large family with many routes through it is worked out quickly" {
   family = List.filled_by(25, at => "P{at}")
   chain = List.filled_by(24, at => passes(family[at], family[at + 1..].join(" and ")))

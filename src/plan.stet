@@ -19,6 +19,7 @@ pub data Plan {
   properties: List<Property> = [],
   remainder_gifts: List<Gift> = [],
   substitutes: List<Substitute> = [],
+  last_resort: LastResort? = none,
   remarks: List<(Line, Remark)> = [],
 }
 
@@ -74,6 +75,9 @@ pub fn Substitute.applies(self, absent: [PersonId], pot: Pot, person: PersonId) 
     and not (pot is :remainder and @heirs.has(:remainder))
 }
 
+// Those of `people` who are present equally share whatever has no substitute, or no others.
+pub data LastResort { line: Line, people: List<PersonId> }
+
 pub type Remark =
   | unreadable(Unreadable)
   | unknown_worth(thing: Text, currency: Char)
@@ -81,17 +85,20 @@ pub type Remark =
   | zero_worth(thing: Text, currency: Char)
   | second_worth(thing: Text)
   | unknown_thing(thing: Text)
+  | second_last_resort
   | not_listed(thing: Text)
   | has_no_share(PersonId, Pot?)
+  | only_last_resort(PersonId)
   | has_no_gift(Pot)
   | no_remainder
 
 // Returns true if the sentence was left out of the plan, and false if this is only a warning.
 pub fn Remark.is_refusal(self) -> Bool {
   match self {
-    :unreadable(_) | :second_worth(_) | :unknown_thing(_) => true
+    :unreadable(_) | :second_worth(_) | :unknown_thing(_) | :second_last_resort => true
     :unknown_worth(..) | :other_currency(..) | :zero_worth(..) => true
-    :not_listed(_) | :has_no_share(..) | :has_no_gift(_) | :no_remainder => false
+    :not_listed(_) | :has_no_share(..) | :only_last_resort(_) | :has_no_gift(_) | :no_remainder =>
+      false
   }
 }
 
@@ -256,12 +263,15 @@ fn Plan.add_instructions(edit self, sentences: [Sentence]) {
   // This has no key, so that a thing in quotes is never taken for it.
   @properties.push(Property { name: Name { text: "anything else", key: "" } })
 
+  last_resorts = sentences.count(parsed => parsed is :last_resort(_))
   for line, parsed in sentences {
     invariant only_adds(@remarks, old @remarks)
 
     match parsed {
       :gives(items, recipients) => @add_gifts(line, items, recipients)
       :substitutes(substitution) => @add_substitute(line, substitution)
+      :last_resort(_) if last_resorts > 1 => @remarks.push((line, :second_last_resort))
+      :last_resort(people) => @set_last_resort(line, people)
       :owns(_) | :note => {}
     } catch remark {
       @remarks.push((line, remark))
@@ -406,9 +416,18 @@ fn Plan.add_substitute(edit self, line: Line, said: Substitution) {
   @substitutes.push(Substitute { line, absent, pot, fraction: said.fraction, heirs })
 }
 
+fn Plan.set_last_resort(edit self, line: Line, names: [Name]) {
+  claim identical(@remarks, old @remarks)
+
+  people = names.map(name => @person_id(name))
+  @last_resort = LastResort { line, people }
+}
+
 // A substitute for someone who is never given anything is usually a misspelled name.
 fn Plan.idle_substitutes(self) -> List<(Line, Remark)> {
-  claim every remark in result { remark.1 is :has_no_share(..) | :has_no_gift(_) }
+  claim every remark in result {
+    remark.1 is :has_no_share(..) | :only_last_resort(_) | :has_no_gift(_)
+  }
 
   reached = Map.of(@pots(), pot => (pot, @possible_heirs(pot)))
   @substitutes.filter_map(substitute => {
@@ -416,12 +435,22 @@ fn Plan.idle_substitutes(self) -> List<(Line, Remark)> {
       return (substitute.line, Remark.has_no_gift(pot))
     }
 
-    person = try substitute.absent.first_where(person => {
+    idle = substitute.absent.filter(person => {
       not reached.any((pot, heirs) => substitute.covers(pot) and heirs.has(:person(person)))
     })
 
-    (substitute.line, Remark.has_no_share(person, substitute.pot))
+    if idle.first_where(person => not @is_last_resort(person)) is some(person) {
+      return (substitute.line, Remark.has_no_share(person, substitute.pot))
+    }
+
+    // A last resort's absence may be part of the condition for passing on someone else's share.
+    if idle.size < substitute.absent.size { return none }
+    (substitute.line, Remark.only_last_resort(try idle.first()))
   })
+}
+
+fn Plan.is_last_resort(self, person: PersonId) -> Bool {
+  @last_resort is some(last) and last.people.has(person)
 }
 
 // There's no remainder if all of everything is given, and no substitute sends a share back to it.

@@ -210,3 +210,21 @@ test "anyone's share can be sent to a remainder that would otherwise be nothing"
   expect Plan.of("{gifts}{passed} the remainder.").remarks.is_empty()
   expect Plan.of("{gifts}{passed} the others.").remarks == [(1, :no_remainder)]
 }
+
+const to_oxfam = "If all else fails, everything goes to Oxfam."
+
+test "neither of two last resorts is counted, but one that can't be read isn't one" {
+  plan = Plan.of("{to_oxfam}\nIf all else fails, everything goes to Unicef.")
+  expect plan.remarks == [(0, :second_last_resort), (1, :second_last_resort)]
+  expect plan.last_resort is none and plan.people.is_empty()
+  expect Plan.of("{to_oxfam}\nIf all else fails, everything goes to").last_resort?.line == 0
+}
+
+test "a last resort's substitute isn't questioned if it has some gift to pass on" {
+  passed = "If Oxfam is absent, its share goes to Al."
+  expect Plan.of("{to_oxfam}\n{passed}\nI leave my car to Oxfam.").remarks.is_empty()
+
+  both = "If Oxfam and Ann are both absent, their shares go to Al."
+  expect Plan.of("{to_oxfam}\n{both}\nI leave my car to Ann.").remarks.is_empty()
+  expect Plan.of("{to_oxfam}\n{both}").remarks is [(1, :has_no_share(_, none))]
+}

@@ -9,6 +9,7 @@ pub type Sentence =
   | owns(List<Possession>)
   | gives(items: List<Item>, recipients: List<Name>)
   | substitutes(Substitution)
+  | last_resort(List<Name>)
 
 pub data Possession { name: Name, worth: Money? = none }
 
@@ -43,6 +44,7 @@ pub table Unreadable | hint: Str {
   no_share           | `Go on with "her share", or "his share of my car".`
   not_their_share    | `Write "their shares", since this is about more than one person.`
   no_heir            | `Go on with "goes to" and a name, or "goes to the remainder".`
+  no_last_resort     | `Go on with "everything goes to" and a name.`
   extra_words        | "The sentence should end after its last name."
 }
 
@@ -56,6 +58,8 @@ pub fn parse(line: Str) -> Sentence {
     :owns(read_list(edit words, (edit rest) => read_possession(edit rest)))
   } else if words.accept(["i leave", "i give"]) {
     read_gift(edit words)
+  } else if words.accept(["if all else fails"]) {
+    :last_resort(read_last_resort(edit words))
   } else if words.accept(["if"]) {
     :substitutes(read_substitution(edit words))
   } else {
@@ -210,7 +214,7 @@ fn read_substitution(edit words: Words) -> Substitution {
   absent: List<Name> = if is_for_anyone { [] } else { read_people(edit words, absent_ends) }
   _ = words.accept(["both", "all"])
   if not words.accept(conditions) { fail Unreadable.no_condition }
-  _ = words.accept([", then", ",", "then"])
+  _ = words.accept(condition_ends)
 
   fraction = read_fraction_of(edit words) else Fraction.of(1)
   is_singular = words.accept(["her", "his", "its"])
@@ -222,6 +226,18 @@ fn read_substitution(edit words: Words) -> Substitution {
 
   subject: Subject = if words.accept(["of"]) { read_subject(edit words) } else { :everything }
   Substitution { absent, fraction, subject, heirs: read_heirs(edit words) }
+}
+
+fn read_last_resort(edit words: Words) -> List<Name> {
+  if has_legal_term(words) { fail Unreadable.needs_lawyer }
+  _ = words.accept(condition_ends)
+  if not words.accept_whole(everything_phrases + everything_synonyms, ["goes", "go"]) {
+    fail Unreadable.no_last_resort
+  }
+
+  heirs = read_heirs(edit words) catch :no_heir { fail Unreadable.no_last_resort }
+  :people(people) = heirs else fail Unreadable.no_name
+  people
 }
 
 fn read_heirs(edit words: Words) -> Heirs {
@@ -248,6 +264,8 @@ const conditions: [Str] = [
   "dies first", "die first", "dies before me", "die before me", "is absent", "are absent",
   "are both absent", "are all absent",
 ]
+
+const condition_ends: [Str] = [", then", ",", "then"]
 
 fn read_recipients(edit words: Words) -> List<Name> {
   recipients = read_people(edit words, ["equally", "in", "instead"])

@@ -29,6 +29,7 @@ fn reading(line: Str) -> Text {
     :note => "note"
     :owns(possessions) => "owns {possessions.map(shown_possession).join("; ")}"
     :gives(items, recipients) => "{items.map(shown_item).join("; ")} > {listed(recipients)}"
+    :last_resort(people) => "LAST > {listed(people)}"
     :substitutes(said) => {
       heirs: Text = match said.heirs {
         :people(people) => listed(people)
@@ -110,7 +111,15 @@ test reading {
 }
 
 test "any text is read or refused" (line: Text) {
-  start = each("", "I own ", "I leave ", "I leave my car to ", "If ", "If Ann dies first, ")
+  start = each(
+    "",
+    "I own ",
+    "I leave ",
+    "I leave my car to ",
+    "If ",
+    "If Ann dies first, ",
+    "If all else fails, ",
+  )
   expect not reading("{start}{line}").is_empty()
 }
 
@@ -415,4 +424,26 @@ test "anyone can't be listed with names" {
   absent = each("anyone and Ann", "Ann and anyone", "anyone, Ann and Bob", "anyone else")
   expect reading("If {absent} both die first, their shares go to Di.") == "no_name"
   expect reading(`If "Anyone" dies first, her share goes to Di.`) == "Anyone: 1 EVERYTHING > Di"
+}
+
+test "a last resort" {
+  expect reading("If all else fails, everything goes to Oxfam.") == "LAST > Oxfam"
+  expect reading("if all else fails then my estate goes equally to Oxfam, Al and the Zoo instead")
+    == "LAST > Oxfam+Al+the Zoo"
+}
+
+fn last_resort_reading(ending: Str) -> Text { reading("If all else fails, {ending}") }
+
+test last_resort_reading {
+  "everything goes to the others."        => "no_name"
+  "everything goes to Al and the Others." => "no_name"
+  "everything goes to the remainder."     => "no_name"
+  "everything goes to anyone."            => "no_name"
+  "everything goes to Al and AL."         => "repeated_name"
+  "everything goes to Al in trust."       => "needs_lawyer"
+  "everything goes to Al in June."        => "extra_words"
+  "everything else goes to Al."           => "no_last_resort"
+  "half of everything goes to Al."        => "no_last_resort"
+  "my car goes to Al."                    => "no_last_resort"
+  "everything goes"                       => "no_last_resort"
 }

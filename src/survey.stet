@@ -310,7 +310,8 @@ fn count_supposed(plan: Plan, absent: [PersonId], gap: Gap, lost: [Loss]) -> Int
     person => named.has(person) or lost.any(((id, size)) => {
       fewer = absent.filter(other => other != person)
       division = outcome.divide_property(plan, fewer, id, outcome.divide_remainder(plan, fewer))
-      not division.fractions().has((:gap(gap), size))
+      not division.fractions()
+        .any(((fate, share)) => fate is :gap(found) and found == gap and share == size)
     })
   )
 }

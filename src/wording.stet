@@ -92,10 +92,13 @@ pub fn remark(plan: Plan, said: Remark) -> Text {
       "{asking_worth(thing, currency)} Put that in place of the {currency}0."
     :second_worth(thing) => "The worth of {thing} is given more than once."
     :unknown_thing(thing) => "You don't list or give \"{thing}\". Check the spelling."
+    :second_last_resort => "There's more than one last resort. Keep just one."
     :not_listed(thing) => "\"{thing}\" isn't among the things you own. Check the spelling."
     :has_no_share(id, none) => "Nothing is left to {plan.people[id].text}. Check the spelling."
     :has_no_share(id, some(pot)) =>
       "No gift of {pot_name(plan, pot)} reaches {plan.people[id].text}."
+    :only_last_resort(id) =>
+      "No such gift reaches {plan.people[id].text}, and a last resort's substitutes aren't used."
     :has_no_gift(pot) => "No gift of {pot_name(plan, pot)} reaches anyone."
     :no_remainder => nothing_left
   }
