@@ -7,7 +7,7 @@ pub const people: [Str] = ["Ann", "Bob", "Cy", "Di", "Ed"]
 pub const things: [Str] = ["car", "boat", "anything else"]
 
 // A share is divided by a factor of 36 at each of at most 16 steps, and then perhaps among the
-// others, by any number up to 36. So this always divides.
+// others or the last resort, by any number up to 36. So this always divides.
 pub const whole = i128(36.pow(8)) * 36.pow(9) * (25 * 7 * 11 * 13 * 17 * 19 * 23 * 29 * 31)
 
 type Portion = one_over(Int) | cents(Int) | rest
@@ -20,7 +20,7 @@ fn worth_in_cents(thing: Str) -> Int {
 // or "the others", and a lone condition "anyone".
 data Bequest { source: Text, size: Portion, heirs: List<Text>, line: Int = 0 }
 data Fallback { condition: List<Text>, bequest: Bequest }
-pub type Wishes { gifts: List<Bequest>, fallbacks: List<Fallback> }
+pub type Wishes { gifts: List<Bequest>, fallbacks: List<Fallback>, last_resort: List<Text> = [] }
 
 fn some_people(edit rng: random.Rng, most: Int, among: [Str] = people) -> List<Text> {
   var chosen = among.map(name => copy name)
@@ -157,7 +157,13 @@ pub fn Wishes.with_anyone(take self, seed: u64) -> Wishes {
   @numbered()
 }
 
-// The list of things is on line 0.
+// Its people may have gifts and substitutes of their own, or not.
+pub fn Wishes.with_last_resort(take self, seed: u64) -> Wishes {
+  var rng = random.new(seed +% 4)
+  Wishes { ..self, last_resort: some_people(edit rng, 3, larger_family) }
+}
+
+// The list of things is on line 0, and any last resort is on the last line.
 fn Wishes.numbered(take self) -> Wishes {
   for at in 0..@gifts.size { @gifts[at].line = 1 + at }
   for at in 0..@fallbacks.size { @fallbacks[at].bequest.line = 1 + @gifts.size + at }
@@ -173,6 +179,10 @@ pub fn Wishes.text(self) -> Text {
   for Fallback { condition, bequest } in @fallbacks {
     text.add("If {condition.join(" and ")} die first, {written(bequest.size)} their shares")
     text.add(" of {bequest.source} go to {bequest.heirs.join(" and ")}.\n")
+  }
+
+  if not @last_resort.is_empty() {
+    text.add("If all else fails, everything goes to {@last_resort.join(" and ")}.\n")
   }
 
   text
@@ -264,7 +274,7 @@ fn Tally.give(edit self, heir: Text, source: Str, amount: i128, route: [Text], h
   if heir == "the others" {
     listed: List<Text> = if history.size > 2 { history[history.size - 2].heirs } else { [] }
     others = @wishes.among_others(amount, listed, history[0], source, @absent)
-    if others.is_empty() { @credit("nobody", amount) }
+    if others.is_empty() { @lapse(amount) }
     for (name, share) in others { @credit(name, share) }
     return
   }
@@ -272,7 +282,15 @@ fn Tally.give(edit self, heir: Text, source: Str, amount: i128, route: [Text], h
   if not @absent.has(heir) { return @credit(heir, amount) }
 
   bequests = @wishes.fallbacks_of(heir, source, @absent)
-  @credit("nobody", @carry_out(bequests, source, amount, route + [heir], history) else amount)
+  left = @carry_out(bequests, source, amount, route + [heir], history)
+    else return @credit("nobody", amount)
+  @lapse(left)
+}
+
+fn Tally.lapse(edit self, amount: i128) {
+  present = @wishes.last_resort.filter(name => not @absent.has(name))
+  if present.is_empty() { @credit("nobody", amount) }
+  for name in present { @credit(name, amount / present.size) }
 }
 
 // Divides an amount that began in `gift`. `listed` are the substitutes that its last holder was
@@ -371,6 +389,14 @@ fn Ledger.lose(edit self, reason: Str, lines: [Int], amount: i128) {
   @credit(:gap(reason, Set.of(lines).keys().sorted()), amount)
 }
 
+fn Ledger.lapse(edit self, reason: Str, lines: [Int], amount: i128) {
+  if @wishes.last_resort.is_empty() { return @lose(reason, lines, amount) }
+  present = @wishes.last_resort.filter(name => not @absent.has(name))
+  last_line = 1 + @wishes.gifts.size + @wishes.fallbacks.size
+  if present.is_empty() { @lose(reason, lines + [last_line], amount) }
+  for name in present { @credit(:person(name), amount / present.size) }
+}
+
 // `sent_by` are the sentences that brought the amount to this source.
 fn Ledger.share_out(edit self, source: Str, amount: i128, sent_by: List<Int>) {
   gifts = @wishes.gifts_of(source)
@@ -408,7 +434,7 @@ fn Ledger.follow(edit self, source: Str, gift: Bequest, share: Part) {
         @share_out(part.holder, part.amount, part.lines)
       } else if part.holder == "the others" {
         others = @wishes.among_others(part.amount, part.listed, gift, source, @absent)
-        if others.is_empty() { @lose("no others", part.lines, part.amount) }
+        if others.is_empty() { @lapse("no others", part.lines, part.amount) }
         for (name, amount) in others { @credit(:person(name), amount) }
       } else if @absent.has(part.holder) {
         waiting.push(part)
@@ -443,7 +469,7 @@ fn Ledger.pass_on(edit self, source: Str, part: Part) -> List<Part> {
     return []
   }
 
-  @lose("no substitute for {part.holder}", lines, part.amount / 6 * left)
+  @lapse("no substitute for {part.holder}", lines, part.amount / 6 * left)
   bequests.flat_map(bequest => bequest.heirs.map(holder => Part {
     holder,
     amount: part.amount / 6 * sixths(bequest, bequests) / bequest.heirs.size,
@@ -478,12 +504,14 @@ pub fn samples(seed: u64) -> List<Wishes> {
   plain + plain.map(wishes => wishes.with_money(seed))
 }
 
-// Returns wishes that also fall back on the others, or are about anyone.
+// Returns wishes that also fall back on the others, or are about anyone. Half have a last resort.
 pub fn fallback_samples(seed: u64) -> List<Wishes> {
   var rng = random.new(seed +% 3)
-  samples(seed).map(wishes => match rng.below(3) {
+  varied = samples(seed).map(wishes => match rng.below(3) {
     0 => wishes.with_others(seed)
     1 => wishes.with_anyone(seed)
     else => wishes.with_others(seed).with_anyone(seed)
   })
+
+  varied.map(wishes => if rng.below(2) == 0 { wishes.with_last_resort(seed) } else { copy wishes })
 }

@@ -345,6 +345,35 @@ test "so do wishes with fallbacks" (seed: u64) {
   compare_whoever_is_absent(model.fallback_samples(seed)[seed % 4])
 }
 
+// Returns how each thing is divided in the model's terms, with these people absent.
+fn fates_under(plan: Plan, absent_names: [Text]) -> List<Map<model.Fate, i128>> {
+  absent = plan.person_ids().filter(id => absent_names.has(plan.people[id].text))
+  divide(plan, absent).map(division => in_model.fates(plan, division))
+}
+
+fn is_lapse(fate: model.Fate) -> Bool {
+  fate is :gap(reason, _) and (reason == "no others" or reason.starts_with("no substitute"))
+}
+
+test "a last resort lessens no share, and changes no gap but for want of someone to take" (
+  seed: u64,
+) {
+  wishes = model.samples(seed)[seed % 4].with_others(seed).with_anyone(seed)
+  without = in_model.plan_of(wishes)
+  plan = in_model.plan_of(wishes.with_last_resort(seed))
+  expect fates_under(plan, []) == fates_under(without, [])
+  for absent in in_model.absences(plan) {
+    names = in_model.names(plan, absent)
+    after = fates_under(plan, names)
+    for at, before in fates_under(without, names) {
+      for fate, amount in before {
+        now = after[at].get(fate) else 0
+        expect if fate is :person(_) { now >= amount } else { is_lapse(fate) or now == amount }
+      }
+    }
+  }
+}
+
 // Returns what each person gets of each thing, by their names, since ids follow the text's order.
 fn by_name(lines: [Str], absent_names: [Str]) -> Map<Text, Map<Text, i128>> {
   plan = Plan.of(lines.join("\n"))

@@ -651,3 +651,112 @@ test "the margin's estimate has a warning even if nobody gets any of it, unless 
   var idle = Desk("I leave the rest of my car to Ann.\n{family}\nI leave my car to Zed.")
   expect not says(idle.press(marking(8)), "Too many")
 }
+
+const three_children = """
+  I have $90,000 in savings.
+  I leave everything to Ann, Bob and Cy.
+  If anyone dies first, their share goes to the others.
+  """
+
+const to_oxfam = "If all else fails, everything goes to Oxfam."
+
+// Marks just these people absent, and returns the rows of those who get something.
+fn Desk.without(edit self, names: [Str]) -> List<Text> {
+  plan = copy @app.plan()
+  @app.set_absent(plan.person_ids().filter(id => names.has(plan.people[id].text)))
+  @shares().filter(row => not row.ends_with(": "))
+}
+
+test "three children, or whichever of them outlive her, and then a last resort" {
+  var desk = Desk(three_children)
+  expect desk.press("").contains("No gaps, whichever") and desk.lines_noting("?").is_empty()
+
+  half = "1/2 each of savings ($45,000) and anything else"
+  all = "savings ($90,000) and anything else"
+  expect desk.without(["Ann"]) == ["Bob: {half}", "Cy: {half}"]
+  expect desk.lines_noting("→ Bob and Cy, each: {half}") == [2]
+  expect desk.without(["Ann", "Bob"]) == ["Cy: {all}"]
+  expect desk.without(["Ann", "Bob", "Cy"]) == ["Nobody: {all}"]
+  expect desk.lines_noting("Nobody: {all}. None of the others is there to take it.") == [2]
+
+  var safe = Desk("{three_children}\n{to_oxfam}")
+  expect row_with(safe.press(""), "[ ] Oxfam").contains("nothing")
+  expect safe.without(["Ann", "Bob", "Cy"]) == ["Oxfam: {all}"]
+  expect safe.lines_noting("→ Oxfam: {all}") == [2]
+  for names in [["Ann", "Bob"], ["Ann", "Cy"], ["Bob", "Cy"]] {
+    expect safe.without(names) == desk.without(names)
+    expect safe.without(names[..1]) == desk.without(names[..1])
+  }
+}
+
+test "each sum of money has its own others" {
+  var desk = with_savings([
+    "I leave $6,000 from my savings to Di and Ed.",
+    "I leave $3,000 from my savings to the Library.",
+    "I leave the rest of my savings to Ann and Bob.",
+    "If anyone dies first, their share goes to the others.",
+  ])
+
+  expect desk.without(["Ann"]).has("Bob: 17/20 of savings ($51,000)")
+  expect desk.without(["Di"]).has("Ed: 1/10 of savings ($6,000)")
+  reason = "None of the others is there to take it."
+  expect desk.gaps()[1..] == [
+    "Left to nobody if the Library is absent: 1/20 of savings ($3,000). {reason}",
+    "Left to nobody if Di and Ed are absent: 1/10 of savings ($6,000). {reason}",
+    "Left to nobody if Ann and Bob are absent: 17/20 of savings ($51,000). {reason}",
+  ]
+}
+
+test "a child's substitutes take each other's parts, and no part of another child's" {
+  var desk = Desk("{three_children}\nIf Ann dies first, her share goes to Di and Ed.")
+  third = "1/3 each of savings ($30,000) and anything else"
+  half = "1/2 each of savings ($45,000) and anything else"
+  sixth = "1/6 each of savings ($15,000) and anything else"
+  expect desk.without(["Ann", "Di"]) == ["Bob: {third}", "Cy: {third}", "Ed: {third}"]
+  expect desk.without(["Ann", "Di", "Ed"]) == ["Bob: {half}", "Cy: {half}"]
+  expect desk.without(["Ann", "Bob"])
+    == ["Cy: 2/3 each of savings ($60,000) and anything else", "Di: {sixth}", "Ed: {sixth}"]
+}
+
+test "anyone's share goes to the remainder, but not the remainder's own" {
+  wishes = """
+    I leave my car to Di.
+    I leave the remainder to Ann and Bob.
+    If anyone dies first, their share goes to the remainder.
+    """
+
+  var desk = Desk(wishes)
+  half = "1/2 each of car and anything else"
+  expect desk.without(["Di"]) == ["Ann: {half}", "Bob: {half}"]
+  expect desk.gaps()[0]
+    == "Left to nobody if Ann is absent: 1/2 of anything else. Ann has no substitute for it."
+  expect desk.lines_noting("circle").is_empty()
+
+  var closed =
+    Desk("{wishes}\nIf anyone dies first, their share of the remainder goes to the others.")
+  expect closed.without(["Di", "Ann"]) == ["Bob: car and anything else"]
+}
+
+test "a last resort leaves a circle, a double promise and what isn't given as gaps" {
+  var desk = Desk("""
+    I leave my car to Ann.
+    If Ann dies first, her share goes to Bob.
+    If Bob dies first, his share goes to Ann.
+    I leave my boat to Cy.
+    I leave my boat to Di.
+    I leave half of the remainder to Ed.
+    {to_oxfam}
+    """)
+
+  both =
+    "Left to nobody if Ed and Oxfam are absent: 1/2 of anything else. Ed has no substitute for it."
+  expect desk.gaps() == [
+    "Promised twice: boat. The gifts of boat come to 2 times the whole.",
+    "Left to nobody: 1/2 of anything else. No gift of the remainder covers it.",
+    "Left to nobody if Ann and Bob are absent: car. The substitutes go in a circle.",
+    both,
+  ]
+
+  expect desk.lines_noting(both) == [6, 7]
+  expect desk.without(["Ed"]).has("Oxfam: 1/2 of anything else")
+}
