@@ -26,11 +26,15 @@ Put one sentence on each line. A sentence that doesn't fit a pattern gets a hint
     If Cy dies first, half of his share goes to Di.
     If "Save the Children" is absent, its share goes to the remainder.
     If Ann and Bob both die first, their shares go to Di.
+    If Bob dies first, his share goes to the others.
+    If anyone dies first, their share goes to the survivors.
+    If all else fails, everything goes to Oxfam.
     # A line like this is a note.
 
 People who are listed together share equally, and you may say so with "equally" or "in equal
 shares", before "to" or after the names. Names have capitals, or else go in quotes. A name in quotes
-is always just a name. Without quotes, "Nobody", "No One", "No-One" and "None" are refused.
+is always just a name. Without quotes, "Nobody", "No One", "No-One" and "None" are refused, and so
+are "Others" and "Survivors" as a person's whole name.
 
 There's no list of people, so any other words with capitals are a name, with no warning: "to Ann.
 Maybe." makes a new person. The margin shows how each name was read.
@@ -61,6 +65,34 @@ line names the lines to check.
 | Ctrl-Z, Ctrl-R | Undo; redo |
 | Ctrl-S, Ctrl-Q | Save now; save and quit, even from the patterns or an item in full |
 | Ctrl-O | Overwrite the file, if another program has changed it |
+
+## Fallbacks
+These two sentences leave everything to three children, or whichever of them outlive you:
+
+    I leave everything to Ann, Bob and Cy.
+    If anyone dies first, their share goes to the others.
+
+**"The others"**, or "the survivors", are only ever people who are present, so they make no circle.
+- If she had the share as a substitute, they're those who were listed with her in that sentence, and
+  they share it equally.
+- If she didn't, or none of those is present, it depends on the gift that the share began in. For a
+  sum of money, they're those who share that sum, equally.
+- For any other gift, they're the people with gifts of the same thing, sums of money aside, in
+  proportion to what those gifts give each, even if you write "equally to the others". An absent
+  person's substitutes aren't among them.
+- The remainder is a thing of its own. A share that's sent there begins again in its gifts.
+- With no others, it's a gap.
+
+**"Anyone"** stands in place of one name, and can't be listed with names. The sentence covers a
+person's share only if no sentence that names her as absent applies to it, even to part of it. It
+doesn't cover the recipients that it names, or shares of the remainder if it sends them to the
+remainder. Of the "anyone" sentences that cover a share, one about a single thing or the remainder
+is an exception to a general one. Otherwise all of them count, and may promise it twice.
+
+**A last resort**, "If all else fails, everything goes to …", names one or more people. Those who
+are present equally share what an absence would leave to nobody for want of a substitute or of
+others. Their own substitutes aren't used, so if none of them is present, the gap stays. A circle, a
+double promise and what you never gave away remain gaps. If you write two, neither is counted.
 
 ## Circles
 A circle of substitutes that a gift can reach is listed as a gap, however many absences it takes.

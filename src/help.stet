@@ -34,6 +34,9 @@ const sections = [
       "If Cy dies first, half of his share goes to Di.",
       "If the City Library is absent, its share goes to the remainder.",
       "If Ann and Bob both die first, their shares go to Di.",
+      "If Bob dies first, his share goes to the others.",
+      "If anyone dies first, their share goes to the survivors.",
+      "If all else fails, everything goes to Oxfam.",
     ],
   },
   Section { title: "Notes", examples: ["# Ask the lawyer about tax."] },

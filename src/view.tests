@@ -120,6 +120,10 @@ test "a blank page shows how to begin, and F1 shows every pattern" {
   expect desk.press("").contains("I leave my photo archive to Ann.")
   patterns = desk.press("\x1bOP")
   expect patterns.contains("What you own") and patterns.contains("# Ask the lawyer")
+  for fallback in ["goes to the others.", "If anyone dies first", "If all else fails", "close"] {
+    expect patterns.contains(fallback)
+  }
+
   expect not desk.press("\x1b").contains("What you own")
 }
 

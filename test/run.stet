@@ -1,7 +1,8 @@
 // Types into the built program, PROGRAM, on a terminal of its own, and checks what it draws.
 //
 // The text is far larger than a real one: 61 people, 30 things and 1,892 circumstances to try.
-// Then a circle of 60 more people is added.
+// Then a circle of 60 more people is added, and a gift to another 60 that falls back on
+// the others and a last resort.
 import exec
 import io
 import net
@@ -45,6 +46,13 @@ fn long_circle() -> Text {
   text
 }
 
+// The only gap that this adds is the hat, if Al and Oxfam are absent.
+fn shared_gift() -> Text {
+  names = List.filled_by(people, at => "R{at}").join(" and ")
+  "I leave my boat to {names}.\nIf anyone dies first, their share goes to the others.\n"
+    + "If all else fails, everything goes to Oxfam.\nI leave my hat to Al.\n"
+}
+
 fn main() {
   io.save("wishes.txt", large_wishes())
   program = settings.program("PROGRAM") else panic("PROGRAM isn't set")
@@ -69,6 +77,8 @@ fn main() {
   // Without P0 and P1, three gifts reach the circle: theirs of the remainder, and thing1.
   terminal.add("\x1b[200~{long_circle().replace("\n", "\r")}\x1b[201~".bytes)
   wait_for(terminal, edit screen, "4 gaps found")
+  terminal.add("\x1b[200~{shared_gift().replace("\n", "\r")}\x1b[201~".bytes)
+  wait_for(terminal, edit screen, "5 gaps found")
   terminal.add("\t ".bytes)
   wait_for(terminal, edit screen, "Who gets what if P9 is absent")
   terminal.add("\x11".bytes)
@@ -76,7 +86,7 @@ fn main() {
   // Read to the end, since it can't end while the terminal's buffer is full.
   while tasks.limit_waits(10s, () => terminal.next()) is not none {}
   if not exec.wait_for_end(child) is :exited(0) { panic("it didn't end cleanly") }
-  if io.read_text("wishes.txt") != "{gift}\n{long_circle()}{large_wishes()}" {
+  if io.read_text("wishes.txt") != "{gift}\n{long_circle()}{shared_gift()}{large_wishes()}" {
     panic("it didn't save the text")
   }
 }
