@@ -23,8 +23,9 @@ pub spec fn reaches_circle(plan: Plan, absent: [PersonId], id: PropertyId) -> Bo
 // One pot, with these people absent.
 pub spec data Case { plan: Plan, absent: [PersonId], pot: Pot }
 
-// A person, and how much she gets of whatever goes from the pot to the remainder.
-pub spec data Claimant { person: PersonId, of_remainder: Ratio }
+// A person, and how much she gets of whatever goes from the pot to the remainder, and of whatever
+// goes to the others of the gift in question.
+pub spec data Claimant { person: PersonId, of_remainder: Ratio, of_others: Ratio = zero() }
 
 // What goes from the remainder back to the remainder reaches nobody.
 pub spec fn Claimant.of(plan: Plan, absent: [PersonId], pot: Pot, person: PersonId) -> Claimant {
@@ -56,14 +57,69 @@ pub spec fn Case.due(self, claimant: Claimant) -> Ratio {
 
 // A share with no circle ahead of it passes through each absent person at most once.
 pub spec fn Case.due_from_gift(self, gift: Gift, claimant: Claimant) -> Ratio {
-  average(gift.recipients, recipient => @due_from(:person(recipient), claimant, @absent.size))
+  within = Claimant { ..claimant, of_others: @due_as_other(gift, claimant.person) }
+  average(gift.recipients, recipient => @due_from(:person(recipient), [], within, @absent.size))
+}
+
+pub spec fn Case.present(self, people: [PersonId]) -> [PersonId] {
+  people.filter(person => not @absent.has(person))
+}
+
+pub spec fn equal_part(people: [PersonId], person: PersonId) -> Ratio {
+  if people.size == 0 { zero() } else { ratio(people.count_of(person), people.size) }
+}
+
+// Her part of a share that has no substitute, or no others.
+pub spec fn Case.due_as_last_resort(self, person: PersonId) -> Ratio {
+  if @plan.last_resort is some(last) { equal_part(@present(last.people), person) } else { zero() }
+}
+
+// Her part of a share of this gift that goes to its others.
+pub spec fn Case.due_as_other(self, gift: Gift, person: PersonId) -> Ratio {
+  if not @has_others(gift) { return @due_as_last_resort(person) }
+  if gift.is_money { return equal_part(@present(gift.recipients), person) }
+  @stakes(@gifts(), none).inverse().times(@stakes(@gifts(), person))
+}
+
+pub spec fn Case.has_others(self, gift: Gift) -> Bool {
+  if gift.is_money { @present(gift.recipients).size > 0 } else { @stakes(@gifts(), none) != zero() }
+}
+
+// What these gifts themselves give to someone who is present, or to all such people for none.
+pub spec fn Case.stakes(self, gifts: [Gift], whose: PersonId?) -> Ratio {
+  total(gifts, gift => if gift.is_money { zero() } else { @stake(gift, whose) })
+}
+
+pub spec fn Case.stake(self, gift: Gift, whose: PersonId?) -> Ratio {
+  part = part_each(gift)
+  total(@present(gift.recipients), recipient => if whose is none or whose == recipient {
+    part
+  } else {
+    zero()
+  })
+}
+
+pub spec fn part_each(gift: Gift) -> Ratio {
+  if gift.recipients.size == 0 { return zero() }
+  gift.fraction.value().times(ratio(1, gift.recipients.size))
 }
 
 // How much of an heir's share reaches the claimant, by way of at most `steps` absent people.
-pub spec fn Case.due_from(self, heir: Heir, claimant: Claimant, steps: Int) -> Ratio {
+// `listed` are the present people who were named with the last person to have it as a substitute.
+pub spec fn Case.due_from(
+  self,
+  heir: Heir,
+  listed: [PersonId],
+  claimant: Claimant,
+  steps: Int,
+) -> Ratio {
   opaque
 
   decreases (max(steps, 0), 0, 0)
+
+  if heir is :others {
+    return if listed.size > 0 { equal_part(listed, claimant.person) } else { claimant.of_others }
+  }
 
   :person(holder) = heir else return claimant.of_remainder
   if not @absent.has(holder) {
@@ -71,28 +127,48 @@ pub spec fn Case.due_from(self, heir: Heir, claimant: Claimant, steps: Int) -> R
   }
 
   if steps <= 0 or @passed_on(holder).is_over_one() { return zero() }
-  @due_by(@governing(holder), claimant, steps - 1)
+  @due_by(@governing(holder), listed, claimant, steps - 1)
+    .plus(@passed_on(holder).rest().times(@due_as_last_resort(claimant.person)))
 }
 
 // Each sentence's heirs have equal parts of its fraction.
-pub spec fn Case.due_by(self, substitutes: [Substitute], claimant: Claimant, steps: Int) -> Ratio {
+pub spec fn Case.due_by(
+  self,
+  substitutes: [Substitute],
+  listed: [PersonId],
+  claimant: Claimant,
+  steps: Int,
+) -> Ratio {
   opaque
 
   decreases (max(steps, 0), 2, substitutes.size)
 
   last = substitutes.last() else return zero()
-  per_heir = ratio(1, last.heirs.size).times(@due_from_each(last.heirs, claimant, steps))
-  @due_by(substitutes[..substitutes.size - 1], claimant, steps)
+  per_heir = ratio(1, last.heirs.size)
+    .times(@due_from_each(last.heirs, @listed_after(last, listed), claimant, steps))
+  @due_by(substitutes[..substitutes.size - 1], listed, claimant, steps)
     .plus(last.fraction.value().times(per_heir))
 }
 
-spec fn Case.due_from_each(self, heirs: [Heir], claimant: Claimant, steps: Int) -> Ratio {
+pub spec fn Case.listed_after(self, substitute: Substitute, listed: [PersonId]) -> [PersonId] {
+  if substitute.heirs.has(:others) { return listed }
+  @present(substitute.heirs.filter_map(heir => if heir is :person(id) { id } else { none }))
+}
+
+spec fn Case.due_from_each(
+  self,
+  heirs: [Heir],
+  listed: [PersonId],
+  claimant: Claimant,
+  steps: Int,
+) -> Ratio {
   opaque
 
   decreases (max(steps, 0), 1, heirs.size)
 
   last = heirs.last() else return zero()
-  @due_from_each(heirs[..heirs.size - 1], claimant, steps).plus(@due_from(last, claimant, steps))
+  @due_from_each(heirs[..heirs.size - 1], listed, claimant, steps)
+    .plus(@due_from(last, listed, claimant, steps))
 }
 
 pub spec fn Case.passed_on(self, holder: PersonId) -> Ratio {
@@ -117,14 +193,25 @@ pub spec fn governs(
   }
 }
 
-pub spec fn applies(rule: Substitute, absent: [PersonId], pot: Pot, holder: PersonId) -> Bool {
-  rule.absent.has(holder)
-    and (every person in rule.absent { absent.has(person) })
-    and (rule.pot is none or rule.pot == pot)
+// It names the holder as absent, or names nobody, being about anyone.
+pub spec fn concerns(rule: Substitute, holder: PersonId) -> Bool {
+  rule.absent.size == 0 or rule.absent.has(holder)
 }
 
-// It asks all that the other does, and also another absence, or one piece of property.
+pub spec fn applies(rule: Substitute, absent: [PersonId], pot: Pot, holder: PersonId) -> Bool {
+  concerns(rule, holder)
+    and absent.has(holder)
+    and (every person in rule.absent { absent.has(person) })
+    and (rule.pot is none or rule.pot == pot)
+    and if rule.absent.size == 0 {
+      not rule.heirs.has(:person(holder)) and if rule.heirs.has(:remainder) { pot != :remainder }
+    }
+}
+
+// It names someone, and the other is about anyone. Or it asks all that the other does, and also
+// another absence, or one piece of property.
 pub spec fn is_narrower(narrow: Substitute, broad: Substitute) -> Bool {
+  if narrow.absent.size > 0 and broad.absent.size == 0 { return true }
   (every person in broad.absent { narrow.absent.has(person) })
     and (broad.pot is none or broad.pot == narrow.pot)
     and (broad.pot != narrow.pot or any person in narrow.absent { not broad.absent.has(person) })
@@ -179,7 +266,7 @@ pub spec fn Case.goes_round(self, heir: Heir, in_remainder: Bool, steps: Int) ->
 
   decreases steps
 
-  :person(holder) = heir else return in_remainder
+  :person(holder) = heir else return heir is :remainder and in_remainder
   if steps <= 0 { return @absent.has(holder) }
   any next: Heir {
     @passes(holder, next) and @goes_round(next, in_remainder, steps - 1)
@@ -195,34 +282,80 @@ pub spec fn Case.depth(self, holder: PersonId, steps: Int) -> Int {
 pub spec fn Case.due_from_heirs(
   self,
   substitute: Substitute,
+  listed: [PersonId],
   claimant: Claimant,
   steps: Int,
 ) -> Ratio {
-  average(substitute.heirs, heir => @due_from(heir, claimant, steps))
+  average(
+    substitute.heirs,
+    heir => @due_from(heir, @listed_after(substitute, listed), claimant, steps),
+  )
 }
 
 // A recursion can't go through `total`, so `due_by` and `due_from_each` do their own adding.
 pub proof fn due_by_as_total(
   case: Case,
   substitutes: [Substitute],
+  listed: [PersonId],
   claimant: Claimant,
   steps: Int,
 ) {
-  claim case.due_by(substitutes, claimant, steps) == total(substitutes, substitute => {
-    substitute.fraction.value().times(case.due_from_heirs(substitute, claimant, steps))
+  claim case.due_by(substitutes, listed, claimant, steps) == total(substitutes, substitute => {
+    substitute.fraction.value().times(case.due_from_heirs(substitute, listed, claimant, steps))
   })
 
-  if substitutes.size == 0 { return }
-  due_by_as_total(case, substitutes[..substitutes.size - 1], claimant, steps)
-  due_from_each_as_total(case, substitutes[substitutes.size - 1].heirs, claimant, steps)
+  last = substitutes.last() else return
+  due_by_as_total(case, substitutes[..substitutes.size - 1], listed, claimant, steps)
+  due_from_each_as_total(case, last.heirs, case.listed_after(last, listed), claimant, steps)
 }
 
-proof fn due_from_each_as_total(case: Case, heirs: [Heir], claimant: Claimant, steps: Int) {
-  claim case.due_from_each(heirs, claimant, steps)
-    == total(heirs, heir => case.due_from(heir, claimant, steps))
+proof fn due_from_each_as_total(
+  case: Case,
+  heirs: [Heir],
+  listed: [PersonId],
+  claimant: Claimant,
+  steps: Int,
+) {
+  claim case.due_from_each(heirs, listed, claimant, steps)
+    == total(heirs, heir => case.due_from(heir, listed, claimant, steps))
 
   if heirs.size > 0 {
-    due_from_each_as_total(case, heirs[..heirs.size - 1], claimant, steps)
+    due_from_each_as_total(case, heirs[..heirs.size - 1], listed, claimant, steps)
+  }
+}
+
+pub spec fn none_to_others(substitutes: [Substitute]) -> Bool {
+  every substitute in substitutes { not substitute.heirs.has(:others) }
+}
+
+// Who was listed with an heir makes no difference if no sentence sends a share to the others.
+pub proof fn listed_is_unused(
+  case: Case,
+  heir: Heir,
+  listed: [PersonId],
+  claimant: Claimant,
+  steps: Int,
+) {
+  require none_to_others(case.plan.substitutes), heir is not :others
+  claim case.due_from(heir, listed, claimant, steps) == case.due_from(heir, [], claimant, steps)
+
+  :person(holder) = heir else return
+  listed_is_unused_by(case, case.governing(holder), listed, claimant, steps - 1)
+}
+
+proof fn listed_is_unused_by(
+  case: Case,
+  substitutes: [Substitute],
+  listed: [PersonId],
+  claimant: Claimant,
+  steps: Int,
+) {
+  require none_to_others(substitutes)
+  claim case.due_by(substitutes, listed, claimant, steps)
+    == case.due_by(substitutes, [], claimant, steps)
+
+  if substitutes.size > 0 {
+    listed_is_unused_by(case, substitutes[..substitutes.size - 1], listed, claimant, steps)
   }
 }
 
@@ -279,10 +412,10 @@ pub proof fn narrowest_govern(all: [Substitute], absent: [PersonId], pot: Pot, h
   )
 }
 
-// Only the sentences that suppose the holder to be absent have any say in who governs.
+// Only the sentences that concern the holder have any say in who governs.
 pub proof fn only_own_govern(case: Case, holder: PersonId) {
   spec all = case.plan.substitutes
-  spec own = all.filter(rule => rule.absent.has(holder))
+  spec own = all.filter(rule => concerns(rule, holder))
   claim identical(
     own.filter(rule => governs(own, case.absent, case.pot, holder, rule)),
     case.governing(holder),
@@ -290,7 +423,7 @@ pub proof fn only_own_govern(case: Case, holder: PersonId) {
 
   filter_twice(
     all,
-    rule => rule.absent.has(holder),
+    rule => concerns(rule, holder),
     rule => governs(own, case.absent, case.pot, holder, rule),
     rule => governs(all, case.absent, case.pot, holder, rule),
   )

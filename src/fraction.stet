@@ -39,6 +39,7 @@ fn divide_exactly(number: Nat, divisor: Nat) -> Nat {
 
 pub fn Fraction.of(numerator: u64, denominator: u64 = 1) -> Fraction {
   require denominator > 0
+  claim result.value() == ratio(numerator, denominator)
 
   Fraction(Nat.from_u64(numerator), Nat.from_u64(denominator))
 }
@@ -82,6 +83,19 @@ pub fn Fraction.mul(self, other: Fraction) -> Fraction {
 
 // Returns none if `other` is 0.
 pub fn Fraction.div(self, other: Fraction) -> Fraction? {
+  claim (result is none) == (other.value() == ratio.zero())
+  claim if result is some(quotient) {
+    quotient.value() == @value().times(other.value().inverse())
+  } by {
+    ratio.inverse_terms(other.numerator.value(), other.denominator.value())
+    ratio.multiply_terms(
+      @numerator.value(),
+      @denominator.value(),
+      other.denominator.value(),
+      other.numerator.value(),
+    )
+  }
+
   if other.is_zero() { return none }
   Fraction(@numerator.mul(other.denominator), @denominator.mul(other.numerator))
 }

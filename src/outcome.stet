@@ -33,10 +33,17 @@ data Setting {
   gift: read Gift? = none,
 }
 
-// A person may inherit only if they're present, and a sentence that applies names them for it.
+// A person may inherit only if they're present, and a sentence that applies names them for it, or
+// they're a last resort. So "the others" are never anyone new.
 pub spec fn may_inherit(plan: Plan, absent: [PersonId], pot: Pot, person: PersonId) -> Bool {
   not absent.has(person)
-    and (is_named(plan, absent, pot, person) or is_named(plan, absent, :remainder, person))
+    and (is_named(plan, absent, pot, person)
+      or is_named(plan, absent, :remainder, person)
+      or is_last_resort(plan, person))
+}
+
+pub spec fn is_last_resort(plan: Plan, person: PersonId) -> Bool {
+  plan.last_resort is some(last) and last.people.has(person)
 }
 
 pub spec fn is_named(plan: Plan, absent: [PersonId], pot: Pot, person: PersonId) -> Bool {
@@ -251,13 +258,32 @@ spec fn Setting.names(self, heir: Heir) -> Bool {
 
 // The fates that a share of this pot may have.
 spec fn Setting.allows(self, fate: Fate) -> Bool {
-  (if fate is :person(person) {
-    not @absent.has(person) and is_named(@plan, @absent, @pot, person)
-  }) or @remainder is some(remainder) and remainder.has(fate)
+  (if fate is :person(person) { @may_take(person) })
+    or @remainder is some(remainder) and remainder.has(fate)
+}
+
+spec fn Setting.may_take(self, person: PersonId) -> Bool {
+  not @absent.has(person)
+    and (is_named(@plan, @absent, @pot, person)
+      or is_last_resort(@plan, person)
+      or @gift is some(gift) and gift.recipients.has(person))
+}
+
+spec fn Setting.may_all_take(self, people: [PersonId]) -> Bool {
+  every person in people { @may_take(person) }
 }
 
 spec fn Setting.allows_stop(self, stop: Stop) -> Bool {
-  if stop is :settled(fate) { @allows(fate) }
+  match stop {
+    :settled(fate) => @allows(fate)
+    :waiting(_, trail) => @may_all_take(trail.companions)
+  }
+}
+
+spec fn Setting.allows_all(self, stops: Shares<Stop>) -> Bool {
+  every stop: Stop {
+    if stops.has(stop) { @allows_stop(stop) }
+  }
 }
 
 fn Setting.divide_pot(self) -> Shares<Fate> {
@@ -307,9 +333,9 @@ fn Setting.follow_gift(self, gift: Gift) -> Shares<Fate> {
   by_person = evenly(gift.recipients)
   divisions = by_person.list_holders().map(person => within.follow_share(person, gift.line))
   divided = by_person.subdivide(divisions)
-  proof recipients_are_allowed(self, gift, by_person, divisions, divided)
-  proof gift_is_followed(self, gift, by_person, divisions, divided)
-  proof gift_shows_circle(self, gift, by_person, divisions, divided)
+  proof recipients_are_allowed(self, within, gift, by_person, divisions, divided)
+  proof gift_is_followed(self, within, gift, by_person, divisions, divided)
+  proof gift_shows_circle(within, gift, by_person, divisions, divided)
   divided
 }
 
@@ -319,6 +345,7 @@ data Trail { passed: List<PersonId> = [], lines: List<Line> = [], companions: Li
 
 fn Trail.join(self, other: Trail) -> Trail {
   claim every person in result.passed { @passed.has(person) or other.passed.has(person) }
+  claim identical(result.companions, @companions)
 
   Trail {
     ..self,
@@ -354,9 +381,7 @@ fn Setting.follow_share(self, recipient: PersonId, line: Line) -> Shares<Fate> {
 
   // Each step adds an absent person to every trail, and no trail has anyone twice.
   for _done, _ in @absent {
-    invariant every stop: Stop {
-      if stops.has(stop) { @allows_stop(stop) }
-    }
+    invariant @allows_all(stops)
 
     // With no circle ahead, what each person has, plus what they're still due, never changes.
     invariant steps_left == @absent.size - _done and @is_under_way(stops, recipient, steps_left)
@@ -368,6 +393,7 @@ fn Setting.follow_share(self, recipient: PersonId, line: Line) -> Shares<Fate> {
     is_crowded = count_meetings(stops) > most_meetings
     if is_crowded { was_crowded = true }
     joined = join_trails(stops, is_crowded)
+    proof joining_is_allowed(self, joined, stops)
     next = @step(joined)
     proof share_goes_on(self, recipient, stops, joined, next, steps_left)
     proof stuck_stays_stuck(self, stops, joined, next, steps_left)
@@ -388,10 +414,7 @@ fn Setting.follow_share(self, recipient: PersonId, line: Line) -> Shares<Fate> {
 }
 
 fn Setting.step(self, stops: Shares<Stop>) -> Shares<Stop> {
-  claim every stop: Stop {
-    if result.has(stop) { stops.has(stop) or @allows_stop(stop) }
-  }
-
+  claim if @allows_all(stops) { @allows_all(result) }
   claim @is_next_step(result, stops), @keeps_stuck(result, stops)
 
   divisions = stops.list_holders().map(stop => match stop {
@@ -446,10 +469,6 @@ fn count_meetings(stops: Shares<Stop>) -> Size {
 // Parts that have come to one person through the same people go on together, since they'll fare
 // alike, except that each keeps its own companions.
 fn join_trails(stops: Shares<Stop>, is_crowded: Bool) -> Shares<Stop> {
-  claim every fate: Fate {
-    if result.has(:settled(fate)) { stops.has(:settled(fate)) }
-  }
-
   claim is_joined(result, stops)
 
   var trails = Map<Meeting, Trail>()
@@ -477,10 +496,7 @@ fn join_trails(stops: Shares<Stop>, is_crowded: Bool) -> Shares<Stop> {
 
 // Divides an absent person's share among their substitutes.
 fn Setting.pass_on(self, person: PersonId, trail: Trail) -> Shares<Stop> {
-  claim every stop: Stop {
-    if result.has(stop) { @allows_stop(stop) }
-  }
-
+  claim if @may_all_take(trail.companions) { @allows_all(result) }
   claim @passes_on(result, person, trail), @sticks_after(result, person)
 
   substitutes = @substitutes_for(person)
@@ -508,10 +524,8 @@ fn Setting.pass_on(self, person: PersonId, trail: Trail) -> Shares<Stop> {
 }
 
 fn Setting.carry_out(self, substitute: Substitute, trail: Trail) -> Shares<Stop> {
-  claim if (every heir in substitute.heirs { @names(heir) }) {
-    every stop: Stop {
-      if result.has(stop) { @allows_stop(stop) }
-    }
+  claim if @may_all_take(trail.companions) and (every heir in substitute.heirs { @names(heir) }) {
+    @allows_all(result)
   }
 
   claim @carries_out(result, substitute, trail), @sticks_with_heirs(result, substitute)
@@ -524,7 +538,7 @@ fn Setting.carry_out(self, substitute: Substitute, trail: Trail) -> Shares<Stop>
   by_heir = evenly(substitute.heirs)
   divisions = by_heir.list_holders().map(heir => @hand_to(heir, onward))
   divided = by_heir.subdivide(divisions)
-  proof heirs_are_allowed(self, substitute, by_heir, divisions, divided)
+  proof heirs_are_allowed(self, substitute, onward, by_heir, divisions, divided)
   proof sentence_is_carried_out(self, substitute, trail, onward, by_heir, divisions, divided)
   proof heirs_stick(self, substitute, by_heir, divisions, divided)
   divided
@@ -532,6 +546,12 @@ fn Setting.carry_out(self, substitute: Substitute, trail: Trail) -> Shares<Stop>
 
 // The others are the companions of the one who is replaced, and any other heir has new ones.
 fn Setting.companions_after(self, substitute: Substitute, trail: Trail) -> List<PersonId> {
+  claim if @may_all_take(trail.companions) and (every heir in substitute.heirs { @names(heir) }) {
+    @may_all_take(result)
+  }
+
+  claim @are_companions_after(result, substitute, trail)
+
   if substitute.heirs.has(:others) { return trail.companions }
 
   // Companions keep a share's parts apart, which is slow, so they're left out if nothing uses them.
@@ -540,16 +560,13 @@ fn Setting.companions_after(self, substitute: Substitute, trail: Trail) -> List<
 }
 
 fn Setting.present(self, people: [PersonId]) -> List<PersonId> {
+  claim identical(result, @case().present(people))
+
   people.filter(person => not @absent.has(person))
 }
 
 fn Setting.hand_to(self, heir: Heir, trail: Trail) -> Shares<Stop> {
-  claim if @names(heir) {
-    every stop: Stop {
-      if result.has(stop) { @allows_stop(stop) }
-    }
-  }
-
+  claim if @names(heir) and @may_all_take(trail.companions) { @allows_all(result) }
   claim @hands_to(result, heir, trail), @sticks_with(result, heir)
 
   stops = match heir {
@@ -569,6 +586,8 @@ fn Setting.hand_to(self, heir: Heir, trail: Trail) -> Shares<Stop> {
 
 // Gives a share that has nowhere else to go to the last resort, or else loses it for this reason.
 fn Setting.fall_back(self, cause: Cause, lines: [Line]) -> Shares<Stop> {
+  claim @allows_all(result), @is_as_last_resort(result)
+
   last = @plan.last_resort else return lose(cause, lines)
   people = @present(last.people)
   if people.is_empty() { lose(cause, lines + [last.line]) } else { settled_on(evenly(people)) }
@@ -576,22 +595,42 @@ fn Setting.fall_back(self, cause: Cause, lines: [Line]) -> Shares<Stop> {
 
 // Returns how the others divide a share, or none if there aren't any.
 fn Setting.others(self, companions: [PersonId]) -> Shares<PersonId>? {
-  if not companions.is_empty() { return evenly(companions) }
-  gift = @gift else panic("a share begins in a gift")
-  if gift.is_money { return in_proportion(@stakes_in(gift)) }
-
-  var stakes = List<(PersonId, Fraction)>()
-  for other in @plan.gifts_from(@pot) {
-    if not other.is_money { stakes.append(@stakes_in(other)) }
+  claim if result is some(people) and @may_all_take(companions) { @may_all_take(people.holders()) }
+  claim every person: PersonId {
+    @due_as_other(companions, person)
+      == if result is some(people) {
+        people.share(person)
+      } else {
+        @case().due_as_last_resort(person)
+      }
   }
 
-  in_proportion(stakes)
+  if not companions.is_empty() { return evenly(companions) }
+  gift = @gift else panic("a share begins in a gift")
+  if not gift.is_money { return in_proportion(@stakes()) }
+  sharers = @present(gift.recipients)
+  if sharers.is_empty() { none } else { evenly(sharers) }
 }
 
-// Returns how much of the pot a gift itself gives to each of its recipients who is present.
-fn Setting.stakes_in(self, gift: Gift) -> List<(PersonId, Fraction)> {
-  stake = gift.fraction.mul(Fraction.of(1, u64(gift.recipients.size)))
-  @present(gift.recipients).map(person => (person, stake))
+// Returns how much each of the pot's gifts, sums of money aside, gives to each present recipient.
+fn Setting.stakes(self) -> List<(PersonId, Fraction)> {
+  claim every stake in result { @may_take(stake.0) }
+  claim @are_stakes(result, @case().gifts())
+
+  gifts = @plan.gifts_from(@pot)
+  var all = List<(PersonId, Fraction)>()
+  for _at, gift in gifts {
+    invariant (every stake in all { @may_take(stake.0) }) and @are_stakes(all, gifts[.._at])
+
+    part = gift.fraction.mul(Fraction.of(1, u64(gift.recipients.size)))
+    people: List<PersonId> = if gift.is_money { [] } else { @present(gift.recipients) }
+    stakes = people.map(person => (person, part))
+    proof one_more_gift(self, all, gifts[.._at], stakes, gift)
+    prove gifts[.._at + 1] == gifts[.._at] + [gift]
+    all.append(stakes)
+  }
+
+  all
 }
 
 // Returns the sentences that say where this absent person's share of the pot goes.
@@ -681,11 +720,28 @@ fn settled(fates: Shares<Fate>) -> Shares<Stop> {
 }
 
 fn settled_on(people: Shares<PersonId>) -> Shares<Stop> {
-  people.subdivide(people.list_holders().map(person => all_to(Stop.settled(:person(person)))))
+  claim every stop: Stop {
+    if result.has(stop) { stop is :settled(:person(person)) and people.has(person) }
+  }
+
+  claim every person: PersonId {
+    result.share(:settled(:person(person))) == people.share(person)
+  }
+
+  divisions = people.list_holders().map(person => all_to(Stop.settled(:person(person))))
+  divided = people.subdivide(divisions)
+  prove every person: PersonId {
+    divided.share(:settled(:person(person))) == people.share(person)
+  } by {
+    shares.share_of_renamed(divided, people, divisions, :settled(:person(person)), person)
+  }
+
+  divided
 }
 
 fn lose(cause: Cause, lines: [Line]) -> Shares<Stop> {
   claim is_lost(result, cause), has_settled_circle(result) == (cause is :circle)
+  claim every person: PersonId { result.share(:settled(:person(person))) == zero() }
 
   all_to(Stop.settled(:gap(Gap { cause, lines: sorted_set(lines) })))
 }

@@ -65,6 +65,12 @@ pub spec fn Ratio.rest(self) -> Ratio {
   ratio(max(@below - @above, 0), @below)
 }
 
+// Returns one over this, or zero for zero.
+pub spec fn Ratio.inverse(self) -> Ratio {
+  opaque
+  if @above == 0 { zero() } else { ratio(@below, @above) }
+}
+
 pub spec fn total<T: Exact>(items: [T], term: fn(T) -> Ratio) -> Ratio {
   if items.size == 0 { return zero() }
   total(items[..items.size - 1], term).plus(term(items[items.size - 1]))
@@ -116,6 +122,24 @@ pub proof fn rest_terms(a: Int, b: Int) {
 
   x = ratio(a, b)
   same_ratio(max(x.below - x.above, 0), x.below, max(b - a, 0), b)
+}
+
+pub proof fn inverse_terms(a: Int, b: Int) {
+  require a > 0, b > 0
+  claim ratio(a, b).inverse() == ratio(b, a)
+
+  x = ratio(a, b)
+  same_ratio(x.below, x.above, b, a)
+}
+
+pub proof fn inverse_cancels(x: Ratio) {
+  require x != zero()
+  claim x.inverse().times(x) == one()
+
+  own_terms(x)
+  zero_terms(x.above, x.below)
+  multiply_terms(x.below, x.above, x.above, x.below)
+  same_ratio(x.below * x.above, x.above * x.below, 1, 1)
 }
 
 pub proof fn zero_terms(a: Int, b: Int) {

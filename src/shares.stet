@@ -150,9 +150,27 @@ pub fn apportion<T: Key + Copy + Owned>(promises: [(T, Fraction)], leftover: T) 
 
 // Divides a whole in proportion to the promises. Returns none if they come to nothing.
 pub fn in_proportion<T: Key + Copy + Owned>(promises: [(T, Fraction)]) -> Shares<T>? {
-  sum = fraction.total(promises.map(promise => promise.1))
-  factor = try Fraction.of(1).div(sum)
+  claim (result is none) == (promised(promises) == zero())
+  claim if result is some(shares) {
+    every holder: T {
+      shares.share(holder) == promised(promises).inverse().times(promised_to(promises, holder))
+        and if shares.has(holder) {
+          any promise in promises { promise.0 == holder }
+        }
+    }
+  }
+
+  fractions = promises.map(promise => promise.1)
+  proof ratio.matching_totals(
+    promises,
+    promise => promise.1.value(),
+    fractions,
+    part => part.value(),
+  )
+  factor = try Fraction.of(1).div(fraction.total(fractions))
+  proof ratio.times_zero_or_one(promised(promises).inverse())
   scaled = promises.map(promise => (promise.0, factor.mul(promise.1)))
+  proof scaled_to_one(promises, scaled)
 
   // These come to exactly the whole, so there's nothing left over for the first.
   apportion(scaled, promises[0].0)

@@ -109,6 +109,7 @@ spec fn by_gifts_of(
 }
 
 proof fn setting_of_pot(setting: Setting, remainder: Shares<Fate>) {
+  require setting.gift is none
   require if setting.pot is :remainder {
     setting.remainder is none
   } else {

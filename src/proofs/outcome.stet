@@ -14,7 +14,13 @@ spec fn Setting.claimant(self, person: PersonId) -> Claimant {
     } else {
       zero()
     },
+    of_others: if @gift is some(gift) { @case().due_as_other(gift, person) } else { zero() },
   }
+}
+
+// It's this setting, for the shares of one gift.
+spec fn Setting.is_within(self, outer: Setting, gift: Gift) -> Bool {
+  identical(self, Setting { ..outer, gift })
 }
 
 // Dividing among sentences
@@ -234,14 +240,16 @@ spec fn Setting.follows_gift(self, fates: Shares<Fate>, gift: Gift) -> Bool {
 
 proof fn gift_is_followed(
   setting: Setting,
+  within: Setting,
   gift: Gift,
   by_person: Shares<PersonId>,
   divisions: [Shares<Fate>],
   divided: Shares<Fate>,
 ) {
   require is_even(by_person, gift.recipients), is_subdivision(divided, by_person, divisions)
+  require within.is_within(setting, gift)
   require every at, recipient in by_person.holders() {
-    setting.follows_share(divisions[at], recipient)
+    within.follows_share(divisions[at], recipient)
   }
 
   claim setting.follows_gift(divided, gift)
@@ -255,18 +263,18 @@ proof fn gift_is_followed(
   prove every person: PersonId {
     divided.share(:person(person)) == case.due_from_gift(gift, setting.claimant(person))
   } by {
-    claimant = setting.claimant(person)
+    claimant = within.claimant(person)
     shares.share_of_subdivided(
       divided,
       by_person,
       divisions,
       :person(person),
-      recipient => case.due_from(:person(recipient), claimant, case.absent.size),
+      recipient => case.due_from(:person(recipient), [], claimant, case.absent.size),
     )
     shares.mean_of_even(
       by_person,
       gift.recipients,
-      recipient => case.due_from(:person(recipient), claimant, case.absent.size),
+      recipient => case.due_from(:person(recipient), [], claimant, case.absent.size),
     )
   }
 }
@@ -277,7 +285,7 @@ spec fn Setting.follows_share(self, fates: Shares<Fate>, recipient: PersonId) ->
   if @case().settles(recipient, @absent.size) {
     every person: PersonId {
       fates.share(:person(person))
-        == @case().due_from(:person(recipient), @claimant(person), @absent.size)
+        == @case().due_from(:person(recipient), [], @claimant(person), @absent.size)
     }
   }
 }
@@ -285,7 +293,7 @@ spec fn Setting.follows_share(self, fates: Shares<Fate>, recipient: PersonId) ->
 proof fn unfold_for_present(setting: Setting, recipient: PersonId) {
   claim every person: PersonId {
     if not setting.absent.has(recipient) {
-      setting.case().due_from(:person(recipient), setting.claimant(person), setting.absent.size)
+      setting.case().due_from(:person(recipient), [], setting.claimant(person), setting.absent.size)
         == if recipient == person { one() } else { zero() }
     }
   }
@@ -299,7 +307,8 @@ proof fn unfold_for_present(setting: Setting, recipient: PersonId) {
 spec fn Setting.owed_at(self, stop: Stop, person: PersonId, steps: Int) -> Ratio {
   match stop {
     :settled(fate) => if fate == :person(person) { one() } else { zero() }
-    :waiting(holder, _) => @case().due_from(:person(holder), @claimant(person), steps)
+    :waiting(holder, trail) =>
+      @case().due_from(:person(holder), trail.companions, @claimant(person), steps)
   }
 }
 
@@ -330,14 +339,17 @@ spec fn Setting.is_under_way(self, stops: Shares<Stop>, recipient: PersonId, ste
   if @case().settles(recipient, @absent.size) {
     @are_on_course(stops, steps) and every person: PersonId {
       @owed(stops, person, steps)
-        == @case().due_from(:person(recipient), @claimant(person), @absent.size)
+        == @case().due_from(:person(recipient), [], @claimant(person), @absent.size)
     }
   }
 }
 
 proof fn share_sets_out(setting: Setting, recipient: PersonId, start: Stop, stops: Shares<Stop>) {
   require setting.absent.has(recipient), is_all_to(stops, start)
-  require start is :waiting(holder, trail) and holder == recipient and trail.passed.size == 0
+  require start is :waiting(holder, trail)
+    and holder == recipient
+    and trail.passed.size == 0
+    and trail.companions.size == 0
   claim setting.is_under_way(stops, recipient, setting.absent.size)
 
   owed_at_one_stop(setting, stops, start, setting.absent.size)
@@ -424,6 +436,25 @@ proof fn owed_once_settled(setting: Setting, stops: Shares<Stop>, fates: Shares<
   }
 }
 
+spec fn are_settled(stops: Shares<Stop>) -> Bool {
+  every stop: Stop {
+    if stops.has(stop) { stop is :settled(_) }
+  }
+}
+
+proof fn owed_if_settled(setting: Setting, stops: Shares<Stop>, steps: Int) {
+  require are_settled(stops)
+  claim every person: PersonId {
+    setting.owed(stops, person, steps) == stops.share(:settled(:person(person)))
+  } by {
+    shares.mean_for_one(
+      stops,
+      :settled(:person(person)),
+      stop => setting.owed_at(stop, person, steps),
+    )
+  }
+}
+
 spec fn is_lost(stops: Shares<Stop>, cause: Cause) -> Bool {
   every stop: Stop {
     if stops.has(stop) { stop is :settled(:gap(found)) and found.cause == cause }
@@ -457,7 +488,7 @@ spec fn has_come_through(stops: Shares<Stop>, holder: PersonId, earlier: PersonI
 spec fn rejoined(stop: Stop, how: Joining) -> Stop {
   if stop is :waiting(holder, own)
       and how.trails.get(meeting(holder, own, how.is_crowded)) is some(trail) {
-    :waiting(holder, trail)
+    :waiting(holder, Trail { ..trail, companions: own.companions })
   } else {
     stop
   }
@@ -485,6 +516,18 @@ proof fn trails_are_joined(
 ) {
   require is_joined_by(joined, stops, Joining { trails, is_crowded, divisions })
   claim is_joined(joined, stops)
+}
+
+proof fn joining_is_allowed(setting: Setting, joined: Shares<Stop>, stops: Shares<Stop>) {
+  require is_joined(joined, stops), setting.allows_all(stops)
+  claim setting.allows_all(joined)
+
+  prove every how: Joining {
+    if is_joined_by(joined, stops, how) { setting.allows_all(joined) }
+  } by {
+    prove every stop in stops.holders() { setting.allows_stop(rejoined(stop, how)) }
+    prove every at in 0..how.divisions.size { setting.allows_all(how.divisions[at]) }
+  }
 }
 
 proof fn joining_keeps_course(
@@ -652,9 +695,16 @@ proof fn move_keeps_course(setting: Setting, next: Shares<Stop>, stop: Stop, ste
 
 // One absent person's substitutes
 
-spec fn Setting.is_passed_on(self, next: Shares<Stop>, holder: PersonId, steps: Int) -> Bool {
+spec fn Setting.is_passed_on(
+  self,
+  next: Shares<Stop>,
+  holder: PersonId,
+  listed: [PersonId],
+  steps: Int,
+) -> Bool {
   @are_on_course(next, steps - 1) and every person: PersonId {
-    @owed(next, person, steps - 1) == @case().due_from(:person(holder), @claimant(person), steps)
+    @owed(next, person, steps - 1)
+      == @case().due_from(:person(holder), listed, @claimant(person), steps)
   }
 }
 
@@ -662,7 +712,7 @@ spec fn Setting.passes_on(self, next: Shares<Stop>, holder: PersonId, trail: Tra
   opaque
   every steps in 1..=@absent.size {
     if @absent.has(holder) and @is_on_course(holder, trail, steps) {
-      @is_passed_on(next, holder, steps)
+      @is_passed_on(next, holder, trail.companions, steps)
     }
   }
 }
@@ -672,13 +722,14 @@ proof fn overlap_is_lost(setting: Setting, holder: PersonId, trail: Trail, lost:
   claim setting.passes_on(lost, holder, trail)
 
   prove every steps in 1..=setting.absent.size {
-    if setting.absent.has(holder) { setting.is_passed_on(lost, holder, steps) }
+    if setting.absent.has(holder) { setting.is_passed_on(lost, holder, trail.companions, steps) }
   } by {
     owed_once_lost(setting, lost, :passed_on_twice(holder), steps - 1)
   }
 }
 
-// Each of the holder's governing sentences has been carried out, and what they leave is lost.
+// Each of the holder's governing sentences has been carried out, and what they leave goes to the
+// last resort.
 spec fn Setting.is_by_substitute(
   self,
   holder: PersonId,
@@ -697,7 +748,7 @@ spec fn Setting.is_by_substitute(
       if position is some(index) {
         0 <= index < governing.size and @carries_out(divisions[at], governing[index], onward)
       } else {
-        is_lost(divisions[at], :no_substitute(holder))
+        @is_as_last_resort(divisions[at])
       }
     }
 }
@@ -715,11 +766,12 @@ proof fn share_is_passed_on(
   require setting.is_by_substitute(holder, onward, fractions, by_substitute, divisions)
   require is_subdivision(next, by_substitute, divisions)
   require every earlier in onward.passed { earlier == holder or trail.passed.has(earlier) }
+  require identical(onward.companions, trail.companions)
   claim setting.passes_on(next, holder, trail)
 
   prove every steps in 1..=setting.absent.size {
     if setting.absent.has(holder) and setting.is_on_course(holder, trail, steps) {
-      setting.is_passed_on(next, holder, steps)
+      setting.is_passed_on(next, holder, trail.companions, steps)
     }
   } by {
     substitutes_keep_course(
@@ -742,16 +794,17 @@ proof fn substitutes_keep_course(
   require is_subdivision(next, by_substitute, divisions), 1 <= steps <= setting.absent.size
   require setting.absent.has(holder), setting.case().settles(holder, steps)
   require every earlier in onward.passed { setting.depth(earlier) >= setting.depth(holder) }
-  claim setting.is_passed_on(next, holder, steps)
+  claim setting.is_passed_on(next, holder, onward.companions, steps)
 
   case = setting.case()
   governing = case.governing(holder)
+  listed = onward.companions
   prove every at, position in by_substitute.holders() {
     setting.are_on_course(divisions[at], steps - 1) and every person: PersonId {
       setting.owed(divisions[at], person, steps - 1) == value_at(
         governing,
-        substitute => case.due_from_heirs(substitute, setting.claimant(person), steps - 1),
-        zero(),
+        substitute => case.due_from_heirs(substitute, listed, setting.claimant(person), steps - 1),
+        case.due_as_last_resort(person),
         position,
       )
     }
@@ -759,13 +812,13 @@ proof fn substitutes_keep_course(
     if position is some(index) {
       substitute_keeps_course(setting, holder, onward, governing[index], divisions[at], steps)
     } else {
-      owed_once_lost(setting, divisions[at], :no_substitute(holder), steps - 1)
+      owed_if_settled(setting, divisions[at], steps - 1)
     }
   }
 
   prove every person: PersonId {
     setting.owed(next, person, steps - 1)
-      == case.due_from(:person(holder), setting.claimant(person), steps)
+      == case.due_from(:person(holder), listed, setting.claimant(person), steps)
   } by {
     claimant = setting.claimant(person)
     shares.mean_of_subdivided(
@@ -776,8 +829,8 @@ proof fn substitutes_keep_course(
       position => {
         value_at(
           governing,
-          substitute => case.due_from_heirs(substitute, claimant, steps - 1),
-          zero(),
+          substitute => case.due_from_heirs(substitute, listed, claimant, steps - 1),
+          case.due_as_last_resort(person),
           position,
         )
       },
@@ -788,17 +841,16 @@ proof fn substitutes_keep_course(
       fractions,
       position => value_at(
         governing,
-        substitute => case.due_from_heirs(substitute, claimant, steps - 1),
-        zero(),
+        substitute => case.due_from_heirs(substitute, listed, claimant, steps - 1),
+        case.due_as_last_resort(person),
         position,
       ),
       governing,
       substitute => substitute.fraction.value()
-        .times(case.due_from_heirs(substitute, claimant, steps - 1)),
+        .times(case.due_from_heirs(substitute, listed, claimant, steps - 1)),
     )
-    due.due_by_as_total(case, governing, claimant, steps - 1)
-    ratio.zero_times_anything()
-    ratio.plus_zero(case.due_from(:person(holder), claimant, steps))
+    due.due_by_as_total(case, governing, listed, claimant, steps - 1)
+    substitutes_add_up(case, holder, fractions)
   }
 }
 
@@ -819,7 +871,7 @@ proof fn substitute_keeps_course(
   require case.governing(holder).has(substitute), substitute.fraction.value() != zero()
   require every earlier in onward.passed { setting.depth(earlier) >= setting.depth(holder) }
 
-  claim setting.is_carried_out(next, substitute, steps - 1)
+  claim setting.is_carried_out(next, substitute, onward.companions, steps - 1)
 
   prove every heir in substitute.heirs { setting.heir_is_on_course(heir, onward, steps - 1) } by {
     if heir is :person(id) { due.each_step_is_nearer(case, holder, id, steps) }
@@ -836,10 +888,12 @@ spec fn Setting.is_carried_out(
   self,
   next: Shares<Stop>,
   substitute: Substitute,
+  listed: [PersonId],
   steps: Int,
 ) -> Bool {
   @are_on_course(next, steps) and every person: PersonId {
-    @owed(next, person, steps) == @case().due_from_heirs(substitute, @claimant(person), steps)
+    @owed(next, person, steps)
+      == @case().due_from_heirs(substitute, listed, @claimant(person), steps)
   }
 }
 
@@ -852,9 +906,22 @@ spec fn Setting.carries_out(
   opaque
   every steps in 0..@absent.size {
     if (every heir in substitute.heirs { @heir_is_on_course(heir, trail, steps) }) {
-      @is_carried_out(next, substitute, steps)
+      @is_carried_out(next, substitute, trail.companions, steps)
     }
   }
+}
+
+// They're as due.stet has them, or else there are none, and nothing would use them.
+spec fn Setting.are_companions_after(
+  self,
+  companions: [PersonId],
+  substitute: Substitute,
+  trail: Trail,
+) -> Bool {
+  identical(companions, @case().listed_after(substitute, trail.companions))
+    or companions.size == 0
+      and due.none_to_others(@plan.substitutes)
+      and not substitute.heirs.has(:others)
 }
 
 proof fn sentence_is_carried_out(
@@ -869,40 +936,57 @@ proof fn sentence_is_carried_out(
   require is_even(by_heir, substitute.heirs), is_subdivision(next, by_heir, divisions)
   require every at, heir in by_heir.holders() { setting.hands_to(divisions[at], heir, onward) }
   require every earlier in onward.passed { trail.passed.has(earlier) }
+  require setting.are_companions_after(onward.companions, substitute, trail)
   claim setting.carries_out(next, substitute, trail)
 
   case = setting.case()
+  listed = case.listed_after(substitute, trail.companions)
   prove every steps in 0..setting.absent.size {
     if (every heir in substitute.heirs { setting.heir_is_on_course(heir, trail, steps) }) {
-      setting.is_carried_out(next, substitute, steps)
+      setting.is_carried_out(next, substitute, trail.companions, steps)
     }
   } by {
     prove every at, heir in by_heir.holders() {
-      setting.is_handed_to(divisions[at], heir, steps)
+      setting.is_handed_to(divisions[at], heir, listed, steps)
     } by {
       unfold setting.hands_to(divisions[at], heir, onward)
+      prove setting.is_handed_to(divisions[at], heir, onward.companions, steps)
+      if not identical(onward.companions, listed) {
+        prove every person: PersonId {
+          case.due_from(heir, listed, setting.claimant(person), steps)
+            == case.due_from(heir, onward.companions, setting.claimant(person), steps)
+        } by {
+          due.listed_is_unused(case, heir, listed, setting.claimant(person), steps)
+        }
+      }
     }
 
-    heirs_keep_course(setting, substitute, by_heir, divisions, next, steps)
+    heirs_keep_course(setting, substitute, trail.companions, by_heir, divisions, next, steps)
   }
 }
 
 proof fn heirs_keep_course(
   setting: Setting,
   substitute: Substitute,
+  before: [PersonId],
   by_heir: Shares<Heir>,
   divisions: [Shares<Stop>],
   next: Shares<Stop>,
   steps: Int,
 ) {
+  spec listed = setting.case().listed_after(substitute, before)
+
   require is_even(by_heir, substitute.heirs), is_subdivision(next, by_heir, divisions)
-  require every at, heir in by_heir.holders() { setting.is_handed_to(divisions[at], heir, steps) }
-  claim setting.is_carried_out(next, substitute, steps)
+  require every at, heir in by_heir.holders() {
+    setting.is_handed_to(divisions[at], heir, listed, steps)
+  }
+
+  claim setting.is_carried_out(next, substitute, before, steps)
 
   case = setting.case()
   prove every person: PersonId {
     setting.owed(next, person, steps)
-      == case.due_from_heirs(substitute, setting.claimant(person), steps)
+      == case.due_from_heirs(substitute, before, setting.claimant(person), steps)
   } by {
     claimant = setting.claimant(person)
     shares.mean_of_subdivided(
@@ -910,41 +994,48 @@ proof fn heirs_keep_course(
       by_heir,
       divisions,
       stop => setting.owed_at(stop, person, steps),
-      heir => case.due_from(heir, claimant, steps),
+      heir => case.due_from(heir, listed, claimant, steps),
     )
-    shares.mean_of_even(by_heir, substitute.heirs, heir => case.due_from(heir, claimant, steps))
+    shares.mean_of_even(
+      by_heir,
+      substitute.heirs,
+      heir => case.due_from(heir, listed, claimant, steps),
+    )
   }
 }
 
 // One heir
 
-spec fn Setting.is_handed_to(self, next: Shares<Stop>, heir: Heir, steps: Int) -> Bool {
+spec fn Setting.is_handed_to(
+  self,
+  next: Shares<Stop>,
+  heir: Heir,
+  listed: [PersonId],
+  steps: Int,
+) -> Bool {
   @are_on_course(next, steps) and every person: PersonId {
-    @owed(next, person, steps) == @case().due_from(heir, @claimant(person), steps)
+    @owed(next, person, steps) == @case().due_from(heir, listed, @claimant(person), steps)
   }
 }
 
 spec fn Setting.hands_to(self, next: Shares<Stop>, heir: Heir, trail: Trail) -> Bool {
   opaque
   every steps in 0..@absent.size {
-    if @heir_is_on_course(heir, trail, steps) { @is_handed_to(next, heir, steps) }
+    if @heir_is_on_course(heir, trail, steps) { @is_handed_to(next, heir, trail.companions, steps) }
   }
 }
 
 spec fn Setting.is_as_remainder(self, next: Shares<Stop>) -> Bool {
-  (every stop: Stop {
-    if next.has(stop) { stop is :settled(_) }
-  })
-    and every person: PersonId {
-      next.share(:settled(:person(person))) == @claimant(person).of_remainder
-    }
+  are_settled(next) and every person: PersonId {
+    next.share(:settled(:person(person))) == @claimant(person).of_remainder
+  }
 }
 
 proof fn heir_is_handed_to(setting: Setting, heir: Heir, trail: Trail, next: Shares<Stop>) {
   require match heir {
     :remainder if setting.remainder is not none => setting.is_as_remainder(next)
     :remainder => is_lost(next, :circle)
-    :others => true
+    :others => setting.is_as_others(next, trail.companions)
     :person(id) if not setting.absent.has(id) => is_all_to(next, :settled(:person(id)))
     :person(id) if trail.passed.has(id) => is_lost(next, :circle)
     :person(id) => is_all_to(next, :waiting(id, trail))
@@ -953,11 +1044,13 @@ proof fn heir_is_handed_to(setting: Setting, heir: Heir, trail: Trail, next: Sha
   claim setting.hands_to(next, heir, trail)
 
   prove every steps in 0..setting.absent.size {
-    if setting.heir_is_on_course(heir, trail, steps) { setting.is_handed_to(next, heir, steps) }
+    if setting.heir_is_on_course(heir, trail, steps) {
+      setting.is_handed_to(next, heir, trail.companions, steps)
+    }
   } by {
     prove every person: PersonId {
       setting.owed(next, person, steps)
-        == setting.case().due_from(heir, setting.claimant(person), steps)
+        == setting.case().due_from(heir, trail.companions, setting.claimant(person), steps)
     } by {
       if heir is :person(id) {
         owed_at_one_stop(
@@ -967,30 +1060,111 @@ proof fn heir_is_handed_to(setting: Setting, heir: Heir, trail: Trail, next: Sha
           steps,
         )
       } else {
-        shares.mean_for_one(
-          next,
-          :settled(:person(person)),
-          stop => setting.owed_at(stop, person, steps),
-        )
+        owed_if_settled(setting, next, steps)
       }
     }
   }
+}
+
+// The others, and the last resort
+
+spec fn Setting.is_as_last_resort(self, next: Shares<Stop>) -> Bool {
+  are_settled(next) and every person: PersonId {
+    next.share(:settled(:person(person))) == @case().due_as_last_resort(person)
+  }
+}
+
+spec fn Setting.due_as_other(self, companions: [PersonId], person: PersonId) -> Ratio {
+  if companions.size > 0 { due.equal_part(companions, person) } else { @claimant(person).of_others }
+}
+
+spec fn Setting.is_as_others(self, next: Shares<Stop>, companions: [PersonId]) -> Bool {
+  are_settled(next) and every person: PersonId {
+    next.share(:settled(:person(person))) == @due_as_other(companions, person)
+  }
+}
+
+spec fn Setting.are_stakes(self, stakes: [(PersonId, Fraction)], gifts: [Gift]) -> Bool {
+  shares.promised(stakes) == @case().stakes(gifts, none) and every person: PersonId {
+    shares.promised_to(stakes, person) == @case().stakes(gifts, person)
+  }
+}
+
+proof fn one_more_gift(
+  setting: Setting,
+  all: [(PersonId, Fraction)],
+  gifts: [Gift],
+  stakes: [(PersonId, Fraction)],
+  gift: Gift,
+) {
+  spec case = setting.case()
+  spec people = case.present(gift.recipients)
+  spec part = due.part_each(gift)
+
+  require setting.are_stakes(all, gifts)
+  require stakes.size == if gift.is_money { 0 } else { people.size }
+  require every at, stake in stakes { stake.0 == people[at] and stake.1.value() == part }
+
+  claim setting.are_stakes(all + stakes, gifts + [gift])
+
+  prove shares.promised(all + stakes) == case.stakes(gifts + [gift], none) by {
+    ratio.joined_totals(all, stakes, stake => stake.1.value())
+    if not gift.is_money {
+      ratio.matching_totals(stakes, stake => stake.1.value(), people, _ => part)
+    }
+  }
+
+  prove every person: PersonId {
+    shares.promised_to(all + stakes, person) == case.stakes(gifts + [gift], person)
+  } by {
+    ratio.joined_totals(all, stakes, stake => if stake.0 == person {
+      stake.1.value()
+    } else {
+      zero()
+    })
+
+    if not gift.is_money { stakes_of_one(case, stakes, gift, person) }
+    prove shares.promised_to(all + stakes, person)
+      == shares.promised_to(all, person).plus(shares.promised_to(stakes, person))
+    prove case.stakes(gifts + [gift], person) == case.stakes(gifts, person)
+      .plus(if gift.is_money { zero() } else { case.stake(gift, person) })
+  }
+}
+
+proof fn stakes_of_one(case: Case, stakes: [(PersonId, Fraction)], gift: Gift, person: PersonId) {
+  spec people = case.present(gift.recipients)
+  spec part = due.part_each(gift)
+
+  require stakes.size == people.size
+  require every at, stake in stakes { stake.0 == people[at] and stake.1.value() == part }
+
+  claim shares.promised_to(stakes, person) == case.stake(gift, person)
+
+  whose = some(person)
+  ratio.matching_totals(
+    stakes,
+    stake => if stake.0 == person { stake.1.value() } else { zero() },
+    people,
+    recipient => if whose is none or whose == recipient { part } else { zero() },
+  )
 }
 
 // Who may get something
 
 proof fn recipients_are_allowed(
   setting: Setting,
+  within: Setting,
   gift: Gift,
   by_person: Shares<PersonId>,
   divisions: [Shares<Fate>],
   divided: Shares<Fate>,
 ) {
   require is_even(by_person, gift.recipients), is_subdivision(divided, by_person, divisions)
+  require within.is_within(setting, gift)
   require every at, person in by_person.holders() {
     if setting.names(:person(person)) {
       every fate: Fate {
-        if divisions[at].has(fate) { setting.allows(fate) }
+        if divisions[at].has(fate) { within.allows(fate) }
       }
     }
   }
@@ -1008,23 +1182,21 @@ proof fn recipients_are_allowed(
 proof fn heirs_are_allowed(
   setting: Setting,
   substitute: Substitute,
+  trail: Trail,
   by_heir: Shares<Heir>,
   divisions: [Shares<Stop>],
   next: Shares<Stop>,
 ) {
   require is_even(by_heir, substitute.heirs), is_subdivision(next, by_heir, divisions)
   require every at, heir in by_heir.holders() {
-    if setting.names(heir) {
-      every stop: Stop {
-        if divisions[at].has(stop) { setting.allows_stop(stop) }
-      }
+    if setting.names(heir) and setting.may_all_take(trail.companions) {
+      setting.allows_all(divisions[at])
     }
   }
 
-  claim if (every heir in substitute.heirs { setting.names(heir) }) {
-    every stop: Stop {
-      if next.has(stop) { setting.allows_stop(stop) }
-    }
+  claim if setting.may_all_take(trail.companions)
+      and (every heir in substitute.heirs { setting.names(heir) }) {
+    setting.allows_all(next)
   }
 
   // This is slow to find unaided.

@@ -3,13 +3,9 @@ part of routes
 // What the places and links mean, in the terms of due.stet, and why a share that enters a closed
 // set of open links goes round.
 
-spec fn about(grouped: Map<PersonId, List<Substitute>>, person: PersonId) -> [Substitute] {
-  if grouped.get(person) is some(own) { own } else { [] }
-}
-
 spec fn are_by_person(grouped: Map<PersonId, List<Substitute>>, all: [Substitute]) -> Bool {
-  every person: PersonId {
-    identical(about(grouped, person), all.filter(rule => rule.absent.has(person)))
+  every person, own in grouped {
+    identical(own, all.filter(rule => due.concerns(rule, person)))
   }
 }
 

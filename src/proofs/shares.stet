@@ -75,6 +75,42 @@ proof fn with_leftover<T: Key>(units: Map<T, Nat>, whole: Int, remaining: Int) {
   }
 }
 
+proof fn scaled_to_one<T: Key>(promises: [(T, Fraction)], scaled: [(T, Fraction)]) {
+  spec factor = promised(promises).inverse()
+
+  require promised(promises) != zero(), scaled.size == promises.size
+  require every at, promise in promises {
+    scaled[at].0 == promise.0 and scaled[at].1.value() == factor.times(promise.1.value())
+  }
+
+  claim not promised(scaled).is_over_one() and promised(scaled).rest() == zero()
+  claim every holder: T {
+    promised_to(scaled, holder).plus(zero()) == factor.times(promised_to(promises, holder))
+  } by {
+    ratio.zero_times_anything()
+    ratio.plus_zero(promised_to(scaled, holder))
+    scaled_terms(
+      promises,
+      promise => if promise.0 == holder { promise.1.value() } else { zero() },
+      factor,
+      scaled,
+    )
+  }
+
+  scaled_terms(promises, promise => promise.1.value(), factor, scaled)
+  ratio.inverse_cancels(promised(promises))
+  ratio.rest_terms(1, 1)
+}
+
+proof fn scaled_terms<T: Exact>(items: [T], term: fn(T) -> Ratio, factor: Ratio, scaled: [T]) {
+  require scaled.size == items.size
+  require every at, item in items { term(scaled[at]) == factor.times(term(item)) }
+  claim total(scaled, term) == factor.times(total(items, term))
+
+  ratio.matching_totals(scaled, term, items, item => factor.times(term(item)))
+  ratio.scaled_total(items, factor, term, item => factor.times(term(item)))
+}
+
 // The first `count` holders' shares, each with the way that it's divided.
 spec fn paired<T: Key, U: Key>(
   shares: Shares<T>,
