@@ -119,11 +119,14 @@ about the numbers and lists behind the screen, and about calls that finish.
 - For each thing, the assigned and unassigned shares add up to exactly the whole.
 - Someone who is absent gets nothing.
 - Nobody gets part of a thing unless a gift names them for it or for the remainder, or they're named
-  as a substitute for it or for the remainder in a sentence whose people are all absent.
-- Each person gets exactly what the gifts, the substitutes and the remainder give them, as
-  src/due.stet sets that out. This stops at circles: if a gift of the thing or of the remainder
-  leads to a circle of absent people, the sizes of that thing's shares are only tested.
-- If any part of a thing can reach a circle, that thing has a gap whose reason is a circle.
+  as a substitute for it or for the remainder in a sentence that's about anyone or whose people are
+  all absent, or the last resort names them. So "the others" are never anyone new.
+- Each person gets exactly what the gifts, the substitutes, the others, the remainder and the last
+  resort give them, as src/due.stet sets that out, and never less than without the last resort. This
+  stops at circles: if a gift of the thing or of the remainder leads to a circle of absent people,
+  the sizes of that thing's shares are only tested.
+- If any part of a thing can reach a circle, that thing has a gap whose reason is a circle, even
+  with a last resort.
 - The margin and the list of people agree, circles or not. What a person gets of a thing is what its
   gifts give them, plus what the remainder's gifts give them of the rest.
 
@@ -146,10 +149,13 @@ about the numbers and lists behind the screen, and about calls that finish.
 
 ## What's only tested, or checked as it runs
 - Reading each sentence, and turning it into gifts, including sums of money, "the rest of" a
-  thing, which lists are counted, and when two names are the same.
+  thing, which lists and last resorts are counted, and when two names are the same.
 - The sizes of shares where there's a circle, and each gap's reason and lines. These are compared
   exactly with a plain model, on random wishes of up to seven people, under every set of absences.
   The list of gaps is compared with it too, including that none is listed twice.
+- That a last resort changes nothing while everyone is present, leaves each circle and each double
+  promise just as it was, and lessens no share even where there's a circle. Random wishes are
+  compared with and without one, under every set of absences.
 - That a figure is exact unless the screen warns of it, and that it warns only past the limit on
   routes. This is compared with the model on tangles of up to nine absent people.
 - That every circle that a gift can reach is listed, or shares a person with one that is, that it

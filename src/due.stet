@@ -3,6 +3,8 @@
 import ./plan { Gift, Heir, PersonId, Plan, Pot, PropertyId, Substitute }
 import ./ratio { Ratio, average, one, ratio, total, zero }
 
+part proofs/last_resort
+
 // The fraction of a property that's due to a person.
 pub spec fn due(plan: Plan, absent: [PersonId], id: PropertyId, person: PersonId) -> Ratio {
   Case { plan, absent, pot: :property(id) }.due(Claimant.of(plan, absent, :property(id), person))

@@ -56,6 +56,11 @@ pub spec fn Ratio.times(self, other: Ratio) -> Ratio {
 
 pub spec fn Ratio.is_over_one(self) -> Bool { @above > @below }
 
+pub spec fn Ratio.is_at_most(self, other: Ratio) -> Bool {
+  opaque
+  @above * other.below <= other.above * @below
+}
+
 // Returns what this leaves of the whole, which is nothing if it's over one.
 pub spec fn Ratio.rest(self) -> Ratio {
   opaque
@@ -196,6 +201,59 @@ pub proof fn times_a_sum(x: Ratio, y: Ratio, z: Ratio) {
     x.above * y.above * (x.below * z.below) + x.above * z.above * (x.below * y.below),
     x.below * y.below * (x.below * z.below),
   )
+}
+
+proof fn at_most_terms(a: Int, b: Int, c: Int, d: Int) {
+  require a >= 0, b > 0, c >= 0, d > 0, a * d <= c * b
+  claim ratio(a, b).is_at_most(ratio(c, d))
+}
+
+pub proof fn least_and_same(x: Ratio) { claim zero().is_at_most(x) and x.is_at_most(x) }
+
+pub proof fn plus_at_most(x: Ratio, y: Ratio, more_x: Ratio, more_y: Ratio) {
+  require x.is_at_most(more_x), y.is_at_most(more_y)
+  claim x.plus(y).is_at_most(more_x.plus(more_y))
+
+  at_most_terms(
+    x.above * y.below + y.above * x.below,
+    x.below * y.below,
+    more_x.above * more_y.below + more_y.above * more_x.below,
+    more_x.below * more_y.below,
+  )
+}
+
+pub proof fn times_at_most(factor: Ratio, x: Ratio, more: Ratio) {
+  require x.is_at_most(more)
+  claim factor.times(x).is_at_most(factor.times(more))
+
+  at_most_terms(
+    factor.above * x.above,
+    factor.below * x.below,
+    factor.above * more.above,
+    factor.below * more.below,
+  )
+}
+
+pub proof fn total_at_most<T: Exact>(items: [T], f: fn(T) -> Ratio, more: fn(T) -> Ratio) {
+  require every item in items { f(item).is_at_most(more(item)) }
+  claim total(items, f).is_at_most(total(items, more))
+
+  least_and_same(zero())
+  if items.size == 0 { return }
+  earlier = items[..items.size - 1]
+  last = items[items.size - 1]
+  total_at_most(earlier, f, more)
+  plus_at_most(total(earlier, f), f(last), total(earlier, more), more(last))
+}
+
+pub proof fn average_at_most<T: Exact>(items: [T], f: fn(T) -> Ratio, more: fn(T) -> Ratio) {
+  require every item in items { f(item).is_at_most(more(item)) }
+  claim average(items, f).is_at_most(average(items, more))
+
+  total_at_most(items, f, more)
+  if items.size > 0 {
+    times_at_most(ratio(1, items.size), total(items, f), total(items, more))
+  }
 }
 
 pub proof fn one_more_term<T: Exact>(items: [T], item: T, f: fn(T) -> Ratio) {

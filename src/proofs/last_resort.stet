@@ -1,0 +1,186 @@
+part of due
+
+// Why a last resort does no harm. Each lemma compares a case with the same one, less that sentence.
+
+// A last resort never lessens what anyone is due.
+pub proof fn last_resort_lessens_nothing(
+  plan: Plan,
+  absent: [PersonId],
+  id: PropertyId,
+  person: PersonId,
+) {
+  spec without = Plan { ..plan, last_resort: none }
+  claim due(without, absent, id, person).is_at_most(due(plan, absent, id, person))
+
+  ratio.least_and_same(zero())
+  in_remainder = Claimant { person, of_remainder: zero() }
+  pot_is_no_less(Case { plan, absent, pot: :remainder }, in_remainder, in_remainder)
+  pot_is_no_less(
+    Case { plan, absent, pot: :property(id) },
+    Claimant.of(without, absent, :property(id), person),
+    Claimant.of(plan, absent, :property(id), person),
+  )
+}
+
+spec fn Case.bare(self) -> Case { Case { ..self, plan: Plan { ..@plan, last_resort: none } } }
+
+spec fn Claimant.is_at_most(self, other: Claimant) -> Bool {
+  @person == other.person
+    and @of_remainder.is_at_most(other.of_remainder)
+    and @of_others.is_at_most(other.of_others)
+}
+
+proof fn pot_is_no_less(case: Case, less: Claimant, more: Claimant) {
+  spec bare = case.bare()
+
+  require less.is_at_most(more)
+
+  claim bare.due(less).is_at_most(case.due(more))
+
+  ratio.least_and_same(zero())
+  prove every gift in case.gifts() {
+    gift.fraction.value()
+      .times(bare.due_from_gift(gift, less))
+      .is_at_most(gift.fraction.value().times(case.due_from_gift(gift, more)))
+  } by {
+    gift_is_no_less(case, gift, less, more)
+    ratio.times_at_most(
+      gift.fraction.value(),
+      bare.due_from_gift(gift, less),
+      case.due_from_gift(gift, more),
+    )
+  }
+
+  ratio.total_at_most(
+    case.gifts(),
+    gift => gift.fraction.value().times(bare.due_from_gift(gift, less)),
+    gift => gift.fraction.value().times(case.due_from_gift(gift, more)),
+  )
+  ratio.times_at_most(case.given().rest(), less.of_remainder, more.of_remainder)
+  ratio.plus_at_most(
+    total(case.gifts(), gift => gift.fraction.value().times(bare.due_from_gift(gift, less))),
+    case.given().rest().times(less.of_remainder),
+    total(case.gifts(), gift => gift.fraction.value().times(case.due_from_gift(gift, more))),
+    case.given().rest().times(more.of_remainder),
+  )
+}
+
+proof fn others_are_no_less(case: Case, gift: Gift, person: PersonId) {
+  claim case.bare().due_as_other(gift, person).is_at_most(case.due_as_other(gift, person))
+
+  ratio.least_and_same(case.due_as_other(gift, person))
+  prove every whose: PersonId? {
+    case.bare().stakes(case.gifts(), whose) == case.stakes(case.gifts(), whose)
+  } by {
+    ratio.same_total(
+      case.gifts(),
+      other => if other.is_money { zero() } else { case.bare().stake(other, whose) },
+      other => if other.is_money { zero() } else { case.stake(other, whose) },
+    )
+  }
+}
+
+proof fn gift_is_no_less(case: Case, gift: Gift, less: Claimant, more: Claimant) {
+  spec bare = case.bare()
+
+  require less.is_at_most(more)
+
+  claim bare.due_from_gift(gift, less).is_at_most(case.due_from_gift(gift, more))
+
+  others_are_no_less(case, gift, less.person)
+  lower = Claimant { ..less, of_others: bare.due_as_other(gift, less.person) }
+  higher = Claimant { ..more, of_others: case.due_as_other(gift, more.person) }
+  steps = case.absent.size
+  prove every recipient in gift.recipients {
+    bare.due_from(:person(recipient), [], lower, steps)
+      .is_at_most(case.due_from(:person(recipient), [], higher, steps))
+  } by {
+    share_is_no_less(case, :person(recipient), [], lower, higher, steps)
+  }
+
+  ratio.average_at_most(
+    gift.recipients,
+    recipient => bare.due_from(:person(recipient), [], lower, steps),
+    recipient => case.due_from(:person(recipient), [], higher, steps),
+  )
+}
+
+proof fn share_is_no_less(
+  case: Case,
+  heir: Heir,
+  listed: [PersonId],
+  less: Claimant,
+  more: Claimant,
+  steps: Int,
+) {
+  spec bare = case.bare()
+
+  require less.is_at_most(more)
+  decreases (max(steps, 0), 0, 0)
+
+  claim bare.due_from(heir, listed, less, steps)
+    .is_at_most(case.due_from(heir, listed, more, steps))
+
+  ratio.least_and_same(case.due_from(heir, listed, more, steps))
+  :person(holder) = heir else return
+  if steps <= 0 { return }
+  governing = case.governing(holder)
+  prove identical(bare.governing(holder), governing)
+  sentences_are_no_less(case, governing, listed, less, more, steps - 1)
+
+  left = case.passed_on(holder).rest()
+  ratio.least_and_same(case.due_as_last_resort(more.person))
+  ratio.times_at_most(left, zero(), case.due_as_last_resort(more.person))
+  ratio.plus_at_most(
+    bare.due_by(governing, listed, less, steps - 1),
+    left.times(zero()),
+    case.due_by(governing, listed, more, steps - 1),
+    left.times(case.due_as_last_resort(more.person)),
+  )
+}
+
+proof fn sentences_are_no_less(
+  case: Case,
+  substitutes: [Substitute],
+  listed: [PersonId],
+  less: Claimant,
+  more: Claimant,
+  steps: Int,
+) {
+  spec bare = case.bare()
+
+  require less.is_at_most(more)
+  decreases (max(steps, 0), 1, substitutes.size)
+
+  claim bare.due_by(substitutes, listed, less, steps)
+    .is_at_most(case.due_by(substitutes, listed, more, steps))
+
+  ratio.least_and_same(zero())
+  last = substitutes.last() else return
+  earlier = substitutes[..substitutes.size - 1]
+  sentences_are_no_less(case, earlier, listed, less, more, steps)
+
+  after = case.listed_after(last, listed)
+  prove every heir in last.heirs {
+    bare.due_from(heir, after, less, steps).is_at_most(case.due_from(heir, after, more, steps))
+  } by {
+    share_is_no_less(case, heir, after, less, more, steps)
+  }
+
+  ratio.average_at_most(
+    last.heirs,
+    heir => bare.due_from(heir, after, less, steps),
+    heir => case.due_from(heir, after, more, steps),
+  )
+  due_from_each_as_total(bare, last.heirs, after, less, steps)
+  due_from_each_as_total(case, last.heirs, after, more, steps)
+  lower = bare.due_from_heirs(last, listed, less, steps)
+  higher = case.due_from_heirs(last, listed, more, steps)
+  ratio.times_at_most(last.fraction.value(), lower, higher)
+  ratio.plus_at_most(
+    bare.due_by(earlier, listed, less, steps),
+    last.fraction.value().times(lower),
+    case.due_by(earlier, listed, more, steps),
+    last.fraction.value().times(higher),
+  )
+}
