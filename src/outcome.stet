@@ -381,6 +381,7 @@ fn Setting.follow_share(self, recipient: PersonId, line: Line) -> Shares<Fate> {
 
   // Each step adds an absent person to every trail, and no trail has anyone twice.
   for _done, _ in @absent {
+    // Whoever has a part, or may get one as a companion, is present and named by a sentence.
     invariant @allows_all(stops)
 
     // With no circle ahead, what each person has, plus what they're still due, never changes.
@@ -620,13 +621,13 @@ fn Setting.stakes(self) -> List<(PersonId, Fraction)> {
   gifts = @plan.gifts_from(@pot)
   var all = List<(PersonId, Fraction)>()
   for _at, gift in gifts {
-    invariant (every stake in all { @may_take(stake.0) }) and @are_stakes(all, gifts[.._at])
+    // The stakes so far add up as due.stet has them, in all and for each person.
+    invariant @are_stakes(all, gifts[.._at])
 
     part = gift.fraction.mul(Fraction.of(1, u64(gift.recipients.size)))
     people: List<PersonId> = if gift.is_money { [] } else { @present(gift.recipients) }
     stakes = people.map(person => (person, part))
     proof one_more_gift(self, all, gifts[.._at], stakes, gift)
-    prove gifts[.._at + 1] == gifts[.._at] + [gift]
     all.append(stakes)
   }
 

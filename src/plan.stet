@@ -265,8 +265,6 @@ fn Plan.add_instructions(edit self, sentences: [Sentence]) {
 
   last_resorts = sentences.count(parsed => parsed is :last_resort(_))
   for line, parsed in sentences {
-    invariant only_adds(@remarks, old @remarks)
-
     match parsed {
       :gives(items, recipients) => @add_gifts(line, items, recipients)
       :substitutes(substitution) => @add_substitute(line, substitution)

@@ -142,7 +142,6 @@ pub proof fn inverse_cancels(x: Ratio) {
   claim x.inverse().times(x) == one()
 
   own_terms(x)
-  zero_terms(x.above, x.below)
   multiply_terms(x.below, x.above, x.above, x.below)
   same_ratio(x.below * x.above, x.above * x.below, 1, 1)
 }
@@ -238,7 +237,6 @@ pub proof fn total_at_most<T: Exact>(items: [T], f: fn(T) -> Ratio, more: fn(T) 
   require every item in items { f(item).is_at_most(more(item)) }
   claim total(items, f).is_at_most(total(items, more))
 
-  least_and_same(zero())
   if items.size == 0 { return }
   earlier = items[..items.size - 1]
   last = items[items.size - 1]

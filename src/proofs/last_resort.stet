@@ -12,7 +12,6 @@ pub proof fn last_resort_lessens_nothing(
   spec without = Plan { ..plan, last_resort: none }
   claim due(without, absent, id, person).is_at_most(due(plan, absent, id, person))
 
-  ratio.least_and_same(zero())
   in_remainder = Claimant { person, of_remainder: zero() }
   pot_is_no_less(Case { plan, absent, pot: :remainder }, in_remainder, in_remainder)
   pot_is_no_less(
@@ -37,7 +36,6 @@ proof fn pot_is_no_less(case: Case, less: Claimant, more: Claimant) {
 
   claim bare.due(less).is_at_most(case.due(more))
 
-  ratio.least_and_same(zero())
   prove every gift in case.gifts() {
     gift.fraction.value()
       .times(bare.due_from_gift(gift, less))
@@ -56,28 +54,12 @@ proof fn pot_is_no_less(case: Case, less: Claimant, more: Claimant) {
     gift => gift.fraction.value().times(bare.due_from_gift(gift, less)),
     gift => gift.fraction.value().times(case.due_from_gift(gift, more)),
   )
-  ratio.times_at_most(case.given().rest(), less.of_remainder, more.of_remainder)
   ratio.plus_at_most(
     total(case.gifts(), gift => gift.fraction.value().times(bare.due_from_gift(gift, less))),
     case.given().rest().times(less.of_remainder),
     total(case.gifts(), gift => gift.fraction.value().times(case.due_from_gift(gift, more))),
     case.given().rest().times(more.of_remainder),
   )
-}
-
-proof fn others_are_no_less(case: Case, gift: Gift, person: PersonId) {
-  claim case.bare().due_as_other(gift, person).is_at_most(case.due_as_other(gift, person))
-
-  ratio.least_and_same(case.due_as_other(gift, person))
-  prove every whose: PersonId? {
-    case.bare().stakes(case.gifts(), whose) == case.stakes(case.gifts(), whose)
-  } by {
-    ratio.same_total(
-      case.gifts(),
-      other => if other.is_money { zero() } else { case.bare().stake(other, whose) },
-      other => if other.is_money { zero() } else { case.stake(other, whose) },
-    )
-  }
 }
 
 proof fn gift_is_no_less(case: Case, gift: Gift, less: Claimant, more: Claimant) {
@@ -87,7 +69,6 @@ proof fn gift_is_no_less(case: Case, gift: Gift, less: Claimant, more: Claimant)
 
   claim bare.due_from_gift(gift, less).is_at_most(case.due_from_gift(gift, more))
 
-  others_are_no_less(case, gift, less.person)
   lower = Claimant { ..less, of_others: bare.due_as_other(gift, less.person) }
   higher = Claimant { ..more, of_others: case.due_as_other(gift, more.person) }
   steps = case.absent.size
@@ -121,15 +102,12 @@ proof fn share_is_no_less(
   claim bare.due_from(heir, listed, less, steps)
     .is_at_most(case.due_from(heir, listed, more, steps))
 
-  ratio.least_and_same(case.due_from(heir, listed, more, steps))
   :person(holder) = heir else return
   if steps <= 0 { return }
   governing = case.governing(holder)
-  prove identical(bare.governing(holder), governing)
   sentences_are_no_less(case, governing, listed, less, more, steps - 1)
 
   left = case.passed_on(holder).rest()
-  ratio.least_and_same(case.due_as_last_resort(more.person))
   ratio.times_at_most(left, zero(), case.due_as_last_resort(more.person))
   ratio.plus_at_most(
     bare.due_by(governing, listed, less, steps - 1),
@@ -155,7 +133,6 @@ proof fn sentences_are_no_less(
   claim bare.due_by(substitutes, listed, less, steps)
     .is_at_most(case.due_by(substitutes, listed, more, steps))
 
-  ratio.least_and_same(zero())
   last = substitutes.last() else return
   earlier = substitutes[..substitutes.size - 1]
   sentences_are_no_less(case, earlier, listed, less, more, steps)
@@ -173,7 +150,6 @@ proof fn sentences_are_no_less(
     heir => case.due_from(heir, after, more, steps),
   )
   due_from_each_as_total(bare, last.heirs, after, less, steps)
-  due_from_each_as_total(case, last.heirs, after, more, steps)
   lower = bare.due_from_heirs(last, listed, less, steps)
   higher = case.due_from_heirs(last, listed, more, steps)
   ratio.times_at_most(last.fraction.value(), lower, higher)

@@ -1126,8 +1126,6 @@ proof fn one_more_gift(
     if not gift.is_money { stakes_of_one(case, stakes, gift, person) }
     prove shares.promised_to(all + stakes, person)
       == shares.promised_to(all, person).plus(shares.promised_to(stakes, person))
-    prove case.stakes(gifts + [gift], person) == case.stakes(gifts, person)
-      .plus(if gift.is_money { zero() } else { case.stake(gift, person) })
   }
 }
 

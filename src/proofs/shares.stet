@@ -99,7 +99,6 @@ proof fn scaled_to_one<T: Key>(promises: [(T, Fraction)], scaled: [(T, Fraction)
 
   scaled_terms(promises, promise => promise.1.value(), factor, scaled)
   ratio.inverse_cancels(promised(promises))
-  ratio.rest_terms(1, 1)
 }
 
 proof fn scaled_terms<T: Exact>(items: [T], term: fn(T) -> Ratio, factor: Ratio, scaled: [T]) {
