@@ -22,11 +22,10 @@
 - A gift that fails is a gap, and doesn't fall into the remainder unless a sentence sends it there. Nor do the others who share a gift take an absent person's part, unless a sentence says so.
 - Property that's promised more than once over goes to nobody. All of it is unassigned until the sentences agree, whoever is absent.
 - A substitute sentence that names more absent people, or one piece of property, is an exception to a broader one. If neither of two is narrower in that way, both count, and the share may be promised twice.
-- A share that goes to "the others" goes to the present people who were listed with its holder in the sentence that made her a substitute, equally. Only that last sentence counts, and not those before it. Failing them, a sum of money goes equally to those who share that sum, and any other gift to the people with gifts of the same thing, sums aside, in proportion to those gifts. Someone whose gift comes to nothing isn't one of the others.
-- Each sum in a sentence is a gift of its own, and a gift of "everything" is a gift of each thing. The remainder is a thing of its own, and a share that's sent there begins again in its gifts.
-- A sentence about "anyone" covers a share only if no sentence that names its holder applies to any of it. It doesn't cover its own recipients, or the remainder if it sends shares there. Of those that do cover a share, one about a single thing or the remainder is an exception to a general one.
-- A last resort takes just the gaps for want of a substitute or of others. Its people who are present share equally, and their substitutes aren't used. If none is present, the gap keeps its reason, and stands beside the last resort too.
-- If two or more last resorts can be read, none is counted, and their people aren't listed. One that can't be read doesn't stop another from counting.
+- A substitute's "others" come only from the sentence that made her one, and not from those before it. Someone whose gift comes to nothing isn't one of the others.
+- In finding "the others", each sum in a sentence is a gift of its own, and a gift of "everything" is a gift of each thing.
+- If none of a last resort's people is present, the gap keeps its reason, and stands beside the last resort too.
+- The people of a last resort that isn't counted aren't listed. One that can't be read doesn't stop another from counting. Its "everything" may have any of that word's other names.
 - A circle loses only the part of a share that would come back to someone it has already passed through. What the same sentences send to people who are present still reaches them.
 - The order of the sentences makes no difference to anyone's share.
 - Names match whatever their case, a leading "the", the periods after abbreviations or the spaces between initials. An organization can be absent, just as a person can.
