@@ -1,7 +1,7 @@
 # Notes
 
 ## Open questions about the spec
-- Should "her share goes equally to the others" be refused? It's counted, since "the remainder" can stand there, and it means the same as "goes to the others". So people whose gifts are unequal take in proportion, in spite of the "equally".
+- May a rounded total leave out "about"? The ticket rounds totals, and doesn't mark them. But a total is a whole share, and rule 10 has the screen say when a share isn't exact. So a figure that rounding has changed reads "Total about $33", and an exact one reads "Total $100".
 
 ## Rules that must always hold
 1. For each thing I own, what people get and what nobody gets add up to exactly the whole.
@@ -17,6 +17,8 @@
 11. A last resort never lessens anyone's share, changes nothing while everyone is present, and never hides a circle or a double promise.
 12. "The others" are always present, and already named by a sentence for that thing or for the remainder.
 13. A text without "the others", "the survivors", "anyone" or a last resort has the shares and gaps that it had before there were such patterns.
+14. A total counts each of that row's shares that has a worth, once, and nothing else.
+15. Different currencies are never added together.
 
 ## Other rules
 - A gift that fails is a gap, and doesn't fall into the remainder unless a sentence sends it there. Nor do the others who share a gift take an absent person's part, unless a sentence says so.
@@ -33,7 +35,8 @@
 - "No One", "No-One" and "None" can't be the whole name of a person or a thing without quotes, even after "the".
 - "Others" and "Survivors" can't be the whole name of a person without quotes, even after "the". They can still be a thing's.
 - "Jointly", "in trust", "for life", "per stirpes" and "per capita" are part of a name if the name goes on after them, as in "my shares in Trust Bank". Going on with "for", "with", "in", "until", "equally" or "instead", as in "in trust for Ann", is still a matter for the lawyer. A name that ends in one, such as "Water For Life", needs quotes.
-- A share can go "equally to" its substitutes, as a gift can. Like "everything" and "the remainder", their other names can't be listed as things that I own, or have money taken from them.
+- "Equally" or "in equal shares" with "the others" or "the survivors" is refused with its own hint, even after a comma or "instead". Where the others can't stand at all, as in a gift, a last resort or a list of names, the hint is still the one about names.
+- A share can go "equally to" named substitutes or the remainder, as a gift can. Like "everything" and "the remainder", their other names can't be listed as things that I own, or have money taken from them.
 - "Her share" includes what she'd get as someone else's substitute. "Her share of my savings" is only what she'd get from gifts of the savings, and not through the remainder.
 - A share that's sent from the remainder back to the remainder is a circle.
 - Parts of one share that reach the same absent person through the same people go on together, and a gap of theirs stands beside all of their sentences. Each part still has its own "others".
