@@ -78,10 +78,11 @@ These two sentences leave everything to three children, or whichever of them out
 - If she didn't, or none of those is present, it depends on the gift that the share began in. For a
   sum of money, they're those who share that sum, equally.
 - For any other gift, they're the people with gifts of the same thing, sums of money aside, in
-  proportion to what those gifts give each, even if you write "equally to the others". An absent
-  person's substitutes aren't among them.
+  proportion to what those gifts give each. An absent person's substitutes aren't among them.
 - The remainder is a thing of its own. A share that's sent there begins again in its gifts.
 - With no others, it's a gap.
+- A sentence with "equally" or "in equal shares" before or after "the others" or "the survivors"
+  isn't counted, whatever the gifts. Leave those words out, or name the people.
 
 **"Anyone"** stands in place of one name, and can't be listed with names. The sentence covers a
 person's share only if no sentence that names her as absent applies to it, even to part of it. It

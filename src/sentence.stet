@@ -44,6 +44,7 @@ pub table Unreadable | hint: Str {
   no_share           | `Go on with "her share", or "his share of my car".`
   not_their_share    | `Write "their shares", since this is about more than one person.`
   no_heir            | `Go on with "goes to" and a name, or "goes to the remainder".`
+  equal_others       | "The others share in proportion to their gifts. Leave out the equal sharing, or name the people."
   no_last_resort     | `Go on with "everything goes to" and a name.`
   extra_words        | "The sentence should end after its last name."
 }
@@ -235,26 +236,42 @@ fn read_last_resort(edit words: Words) -> List<Name> {
     fail Unreadable.no_last_resort
   }
 
-  heirs = read_heirs(edit words) catch :no_heir { fail Unreadable.no_last_resort }
+  heirs = read_heirs(edit words) catch problem {
+    fail match problem {
+      :no_heir => Unreadable.no_last_resort
+      // The others can't be a last resort, so it wouldn't help to leave out the equal sharing.
+      :equal_others => Unreadable.no_name
+      else => problem
+    }
+  }
+
   :people(people) = heirs else fail Unreadable.no_name
   people
 }
 
+const equal_endings: [Str] = ["equally", "in equal shares", ", equally", ", in equal shares"]
+
 fn read_heirs(edit words: Words) -> Heirs {
-  if not (words.accept(["goes", "go"]) and words.accept(to_phrases)) { fail Unreadable.no_heir }
+  if not words.accept(["goes", "go"]) { fail Unreadable.no_heir }
+  is_equally_to = not words.starts_with("to")
+  if not words.accept(to_phrases) { fail Unreadable.no_heir }
 
   // "The rest" isn't allowed here, since it could also mean the other people.
   is_to_remainder = words.accept(["the remainder", "the residue"])
     or words.accept_whole(remainder_synonyms, ["instead"])
   heirs: Heirs = if is_to_remainder {
     :remainder
-  } else if words.accept_whole(["the others", "the survivors"], ["instead"]) {
+  } else if words.accept_whole(["the others", "the survivors"], ["instead"] + equal_endings) {
     :others
   } else {
     :people(read_recipients(edit words))
   }
 
   _ = words.accept(["instead"])
+  if heirs is :others and (is_equally_to or words.accept(equal_endings)) {
+    fail Unreadable.equal_others
+  }
+
   heirs
 }
 

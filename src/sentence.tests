@@ -375,10 +375,61 @@ test "a share can go to the others wherever it can go to the remainder" {
   for line in [
     "If Ann dies first, her share goes to @.",
     "If Ann is absent then half of her share of my car goes to @ instead.",
-    "If Ann and Bob both die first, their shares of the rest go equally to @.",
+    "If Ann and Bob both die first, their shares of the rest go to @.",
   ] {
     expect reading(line.replace("@", others))
       == reading(line.replace("@", "the remainder")).replace("> REMAINDER", "> OTHERS")
+  }
+}
+
+// Each way to say that those at @ share equally.
+const equal_sharings: [Str] = [
+  "equally to @",
+  "in equal shares to @",
+  "to @ equally",
+  "to @ in equal shares",
+  "to @, equally",
+  "to @, in equal shares",
+  "equally to @ instead",
+  "to @ equally instead",
+  "to @ instead in equal shares",
+  "equally to @ in equal shares",
+]
+
+test "the others can't share equally, and leaving that out mends the sentence" (capitals: u16) {
+  others = each("the others", "the survivors")
+  for start in [
+    "If Ann dies first, her share goes",
+    "If anyone is absent then half of their share of my car goes",
+    "If Ann and Bob both die first, their shares of the rest go",
+  ] {
+    for sharing in equal_sharings {
+      ending = in_mixed_case(sharing.replace("@", others), capitals)
+      expect reading("{start} {ending}.") == "equal_others"
+    }
+
+    expect reading("{start} to {others}.").ends_with("> OTHERS")
+  }
+}
+
+test "where the others can't stand at all, equal sharing doesn't change the hint" {
+  sharing = each(equal_sharings)
+  for (start, heirs) in [
+    ("I leave my car", "the others"),
+    ("If all else fails, everything goes", "the survivors"),
+    ("If Ann dies first, her share goes", "the others and Bob"),
+    ("If Ann dies first, her share goes", "Bob and the others"),
+  ] {
+    expect reading("{start} {sharing.replace("@", heirs)}.") == "no_name"
+  }
+}
+
+test "the remainder, and a name that's like the others, can still share equally" {
+  passed = "If Ann dies first, her share goes"
+  expect reading("{passed} equally to the remainder.") == "Ann: 1 EVERYTHING > REMAINDER"
+  for sharing in equal_sharings[..4] {
+    expect reading("{passed} {sharing.replace("@", "the Survivors Trust and \"The Others\"")}.")
+      == "Ann: 1 EVERYTHING > the Survivors Trust+The Others"
   }
 }
 

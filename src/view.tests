@@ -764,3 +764,31 @@ test "a last resort leaves a circle, a double promise and what isn't given as ga
   expect desk.lines_noting(both) == [6, 7]
   expect desk.without(["Ed"]).has("Oxfam: 1/2 of anything else")
 }
+
+test "a share that goes equally to the others isn't counted, though the gifts are equal" {
+  gift = "I leave everything to Ann, Bob and Cy."
+  refused = each(
+    "If Ann dies first, her share goes equally to the others.",
+    "If Ann dies first, her share goes to the survivors in equal shares.",
+    "If anyone dies first, their share goes to the others equally.",
+  )
+
+  var desk = Desk("{gift}\n{refused}")
+  hint = "The others share in proportion to their gifts. "
+    + "Leave out the equal sharing, or name the people."
+  expect desk.lines_noting("? Not counted. {hint}") == [2]
+  expect desk.without(["Ann"]).last() == "Nobody: 1/3 of anything else"
+}
+
+test "named substitutes and a last resort still share equally" {
+  var desk = Desk("""
+    I leave everything to Ann.
+    If Ann dies first, her share goes equally to Bob and Cy.
+    If all else fails, everything goes equally to Oxfam and Unicef.
+    """)
+
+  half = "1/2 of anything else"
+  expect desk.lines_noting("?").is_empty()
+  expect desk.without(["Ann"]) == ["Bob: {half}", "Cy: {half}"]
+  expect desk.without(["Ann", "Bob", "Cy"]) == ["Oxfam: {half}", "Unicef: {half}"]
+}
