@@ -66,6 +66,21 @@ line names the lines to check.
 | Ctrl-S, Ctrl-Q | Save now; save and quit, even from the patterns or an item in full |
 | Ctrl-O | Overwrite the file, if another program has changed it |
 
+## Totals
+Each row of the list of people, and Nobody's, begins with its whole share in money. So does a row
+that m shows in full.
+
+    Tom   Total $440,000: 1/8 of savings ($30,000); house ($410,000)
+    Ann   Total $900 + about £13 + unvalued: bonds ($900), cash (£12.50) and car
+
+- A total adds up the row's shares of things whose worth you've given, under the absences that
+  you've marked. A worth of 0 is a worth. A row with no share of such a thing has no total.
+- The exact shares are added first, and then rounded to the nearest whole dollar, pound and so on,
+  with a half going up. A figure that this changes says "about".
+- Money isn't converted. Each currency has its own figure, in the order $, £, €, ¥, ₹.
+- "+ unvalued" means that the row also has a share of something with no worth given, which may be
+  "anything else".
+
 ## Fallbacks
 These two sentences leave everything to three children, or whichever of them outlive you:
 

@@ -110,6 +110,13 @@ pub fn Fraction.complement(self) -> Fraction? {
   Fraction(try @denominator.checked_sub(@numerator), @denominator)
 }
 
+// Returns the nearest whole number. A half goes up.
+pub fn Fraction.rounded(self) -> Nat {
+  division = @numerator.div_rem(@denominator) else panic("a denominator isn't 0")
+  is_under_half = division.remainder.add(division.remainder).compare(@denominator) < 0
+  if is_under_half { division.quotient } else { division.quotient.add(Nat.from_u64(1)) }
+}
+
 pub spec fn sum_of(fractions: [Fraction]) -> Ratio {
   ratio.total(fractions, fraction => fraction.value())
 }

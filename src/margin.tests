@@ -111,6 +111,9 @@ fn portion_of(pot: Str, portions: Str) -> Fraction {
   Fraction.of(above.to_u64() else panic("a number"), below.to_u64() else panic("a number"))
 }
 
+// Returns a row of the list of people, without any total that it begins with.
+fn after_total(row: Str) -> Str { row.cut_text(": ").1 else row }
+
 // Adds up how much of a pot the notes give to a person, or to "Nobody".
 fn noted(all: [Note], name: Str, pot: Str) -> Fraction {
   fraction.total(all.filter_map(note => {
@@ -143,7 +146,7 @@ fn compare_with_roster(wishes: model.Wishes, marks: u8) {
     is_void = fates.any((fate, _) => fate is :gap(why, _) and why == "{thing} promised twice")
     var shown = List<Fraction>()
     for at, name in people {
-      gets = portion_of(thing, roster.entries[at].gets)
+      gets = portion_of(thing, after_total(roster.entries[at].gets))
       expect in_model.amount(gets) == (fates.get(:person(name)) else 0)
       expect gets
         == if is_void {
@@ -155,7 +158,8 @@ fn compare_with_roster(wishes: model.Wishes, marks: u8) {
       shown.push(gets)
     }
 
-    expect fraction.total(shown + [portion_of(thing, roster.unassigned else "")]).is_one()
+    lost = portion_of(thing, after_total(roster.unassigned else ""))
+    expect fraction.total(shown + [lost]).is_one()
   }
 
   // With its losses, the margin accounts for all of each gift, unless the pot is promised twice.

@@ -109,6 +109,13 @@ pub fn Plan.gifts_from(self, pot: Pot) -> [Gift] {
   }
 }
 
+// Returns what this fraction of the pot comes to, or none if no worth is given.
+pub fn Plan.worth_of(self, pot: Pot, fraction: Fraction) -> Money? {
+  :property(id) = pot else return none
+  worth = try @properties[id].worth
+  Money { ..worth, amount: worth.amount.mul(fraction) }
+}
+
 pub fn Plan.person_ids(self) -> List<PersonId> {
   List.filled_by(@people.size, at => PersonId.at(@people, at))
 }

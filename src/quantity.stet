@@ -3,20 +3,32 @@ import big { Nat }
 import ./fraction { Fraction }
 import ./words { Words }
 
-pub data Money { currency: Char, amount: Fraction }
+// Totals show them in this order.
+pub const currencies = ['$', '£', '€', '¥', '₹']
+
+pub type Currency = Char where currencies.has(it)
+
+pub data Money { currency: Currency, amount: Fraction }
 
 // Money is shown to the nearest cent, and says so if that isn't exact.
 pub Money is Shown {
   fn text(self) -> Text {
     exact_cents = @amount.mul(Fraction.of(100))
-    rounded = exact_cents.add(Fraction.of(1, 2))
-    cents = rounded.numerator.div_rem(rounded.denominator) else panic("a denominator isn't 0")
-    digits = cents.quotient.decimal().pad_start(3, '0')
+    digits = exact_cents.rounded().decimal().pad_start(3, '0')
     point = digits.size - 2
-    about = if exact_cents.denominator.to_u64() == 1 { "" } else { "about " }
     decimals = if digits.ends_with("00") { "" } else { ".{digits[point..]}" }
-    "{about}{@currency}{with_commas(digits[..point])}{decimals}"
+    "{about(exact_cents)}{@currency}{with_commas(digits[..point])}{decimals}"
   }
+}
+
+// Shows money to the nearest whole dollar, pound and so on, and says so if that isn't exact.
+pub fn Money.without_cents(self) -> Text {
+  "{about(@amount)}{@currency}{with_commas(@amount.rounded().decimal())}"
+}
+
+// Returns what goes before a number once it's rounded.
+fn about(exact: Fraction) -> Str {
+  if exact.denominator.to_u64() == 1 { "" } else { "about " }
 }
 
 fn with_commas(digits: Str) -> Text {
@@ -28,8 +40,6 @@ fn with_commas(digits: Str) -> Text {
 
   grouped
 }
-
-const currencies = ['$', '£', '€', '¥', '₹']
 
 // Reads a sum such as $5,000 or €12.50, if one comes next.
 pub fn read_money(edit words: Words) -> Money? {

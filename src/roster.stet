@@ -27,12 +27,16 @@ pub fn Roster.new(plan: Plan, absent: [PersonId]) -> Roster {
   entries = plan.person_ids().map(person => Entry {
     person,
     is_absent: absent.has(person),
-    gets: wording.portions(plan, held.get(person) else []),
+    gets: wording.portions_with_total(plan, held.get(person) else []),
   })
 
   Roster {
     entries,
-    unassigned: if unassigned.is_empty() { none } else { wording.portions(plan, unassigned) },
+    unassigned: if unassigned.is_empty() {
+      none
+    } else {
+      wording.portions_with_total(plan, unassigned)
+    },
     has_estimates: divisions.any(division => division.is_estimate),
   }
 }

@@ -6,8 +6,10 @@ const wishes = """
 
 test "a person's gifts and their share of the remainder are added up" {
   roster = Roster(Plan.of(wishes), [])
-  expect roster.entries[0].gets == "5/9 of savings ($500); photos; 1/3 of anything else"
-  expect roster.entries[1].gets == "2/9 of savings ($200); 1/3 of anything else"
+  expect roster.entries[0].gets
+    == "Total $500 + unvalued: 5/9 of savings ($500); photos; 1/3 of anything else"
+  expect roster.entries[1].gets
+    == "Total $200 + unvalued: 2/9 of savings ($200); 1/3 of anything else"
   expect roster.unassigned is none
 }
 
@@ -16,5 +18,40 @@ test "all of a thing's gaps are added up" {
   roster = Roster(plan, plan.person_ids()[..2])
   expect roster.entries.map(entry => entry.is_absent) == [true, true, false]
   expect roster.entries[0].gets.is_empty()
-  expect roster.unassigned == "7/9 of savings ($700); photos; 2/3 of anything else"
+  expect roster.unassigned
+    == "Total $700 + unvalued: 7/9 of savings ($700); photos; 2/3 of anything else"
+}
+
+// Returns the total of the first person, who has this gift.
+fn total_of(owned: Str, gift: Str) -> Text {
+  Roster(Plan.of("I have {owned}.\nI leave {gift} to Ann."), []).entries[0].gets.cut(':').0
+}
+
+test "a total is added up first and then rounded, with a half going up" {
+  expect total_of("$0.40 in cash and $0.60 in bonds", "cash and bonds") == "Total $1"
+  expect total_of("$0.30 in cash and $0.30 in bonds", "cash and bonds") == "Total about $1"
+  expect total_of("$0.50 in cash and $0.50 in bonds", "cash and bonds") == "Total $1"
+  expect total_of("$5 in cash", "half of cash") == "Total about $3"
+  expect total_of("$999.50 in cash", "cash") == "Total about $1,000"
+  expect total_of("$0.49 in cash", "cash") == "Total about $0"
+
+  // This is $2.495, which would go up if it were rounded to a cent on the way.
+  expect total_of("$4.99 in cash", "half of cash") == "Total about $2"
+}
+
+test "each currency has its own figure, in one order" {
+  owned = "₹5 in gold, ¥4.25 in art, €0 in cash, £2 in bonds and $1.75 in savings"
+  expect total_of(owned, "everything") == "Total about $2 + £2 + €0 + about ¥4 + ₹5 + unvalued"
+  expect total_of(owned, "gold and bonds") == "Total £2 + ₹5"
+}
+
+test "a total outgrows 64 bits" {
+  zeros = ",000".repeat(9)
+  expect total_of("$9{zeros} in cash and $8{zeros} in bonds", "cash and bonds")
+    == "Total $17{zeros}"
+}
+
+test "a worth that isn't counted isn't in a total" {
+  owned = "$1 in bonds.\nI have $5 in cash.\nI have $7 in cash"
+  expect total_of(owned, "cash and bonds") == "Total $1 + unvalued"
 }

@@ -214,15 +214,16 @@ test "savings that are left equally to two people reach them" {
     "I leave the remainder to Cy.",
   ])
 
-  expect desk.shares()
-    == ["Ann: 1/2 of savings ($30,000)", "Bob: 1/2 of savings ($30,000)", "Cy: anything else"]
+  half = "Total $30,000: 1/2 of savings ($30,000)"
+  expect desk.shares() == ["Ann: {half}", "Bob: {half}", "Cy: anything else"]
   expect desk.lines_noting("?").is_empty()
 }
 
 test "a gift of my entire estate promises the savings too" {
   desk = with_savings(["I leave my entire estate to Ann.", "I leave my savings to Bob."])
   expect desk.lines_noting("Promised twice: savings") == [2, 3]
-  expect desk.shares() == ["Ann: anything else", "Bob: ", "Nobody: savings ($60,000)"]
+  expect desk.shares()
+    == ["Ann: anything else", "Bob: ", "Nobody: Total $60,000: savings ($60,000)"]
 }
 
 test "a gift in trust isn't counted, so its savings go with the balance" {
@@ -232,7 +233,7 @@ test "a gift in trust isn't counted, so its savings go with the balance" {
   ])
 
   expect desk.lines_noting("Not counted. This is a matter for the lawyer.") == [2]
-  half = "1/2 each of savings ($30,000) and anything else"
+  half = "Total $30,000 + unvalued: 1/2 each of savings ($30,000) and anything else"
   expect desk.shares() == ["Bob: {half}", "Cy: {half}"]
 }
 
@@ -251,7 +252,10 @@ test "a gift that's missing from a list of money alone is pointed out, and still
   var desk =
     with_savings(["I leave my savings account to Ann.", "I leave my residuary estate to Bob."])
 
-  expect desk.shares() == ["Ann: savings account", "Bob: savings ($60,000) and anything else"]
+  expect desk.shares() == [
+    "Ann: savings account",
+    "Bob: Total $60,000 + unvalued: savings ($60,000) and anything else",
+  ]
   expect desk.lines_noting("isn't among the things you own. Check the spelling.") == [2]
   expect desk.press("").contains("Check line 2.")
 }
@@ -677,15 +681,16 @@ test "three children, or whichever of them outlive her, and then a last resort" 
 
   half = "1/2 each of savings ($45,000) and anything else"
   all = "savings ($90,000) and anything else"
-  expect desk.without(["Ann"]) == ["Bob: {half}", "Cy: {half}"]
+  (half_row, all_row) = ("Total $45,000 + unvalued: {half}", "Total $90,000 + unvalued: {all}")
+  expect desk.without(["Ann"]) == ["Bob: {half_row}", "Cy: {half_row}"]
   expect desk.lines_noting("→ Bob and Cy, each: {half}") == [2]
-  expect desk.without(["Ann", "Bob"]) == ["Cy: {all}"]
-  expect desk.without(["Ann", "Bob", "Cy"]) == ["Nobody: {all}"]
+  expect desk.without(["Ann", "Bob"]) == ["Cy: {all_row}"]
+  expect desk.without(["Ann", "Bob", "Cy"]) == ["Nobody: {all_row}"]
   expect desk.lines_noting("Nobody: {all}. None of the others is there to take it.") == [2]
 
   var safe = Desk("{three_children}\n{to_oxfam}")
   expect row_with(safe.press(""), "[ ] Oxfam").contains("nothing")
-  expect safe.without(["Ann", "Bob", "Cy"]) == ["Oxfam: {all}"]
+  expect safe.without(["Ann", "Bob", "Cy"]) == ["Oxfam: {all_row}"]
   expect safe.lines_noting("→ Oxfam: {all}") == [2]
   for names in [["Ann", "Bob"], ["Ann", "Cy"], ["Bob", "Cy"]] {
     expect safe.without(names) == desk.without(names)
@@ -701,8 +706,8 @@ test "each sum of money has its own others" {
     "If anyone dies first, their share goes to the others.",
   ])
 
-  expect desk.without(["Ann"]).has("Bob: 17/20 of savings ($51,000)")
-  expect desk.without(["Di"]).has("Ed: 1/10 of savings ($6,000)")
+  expect desk.without(["Ann"]).has("Bob: Total $51,000: 17/20 of savings ($51,000)")
+  expect desk.without(["Di"]).has("Ed: Total $6,000: 1/10 of savings ($6,000)")
   reason = "None of the others is there to take it."
   expect desk.gaps()[1..] == [
     "Left to nobody if the Library is absent: 1/20 of savings ($3,000). {reason}",
@@ -713,13 +718,13 @@ test "each sum of money has its own others" {
 
 test "a child's substitutes take each other's parts, and no part of another child's" {
   var desk = Desk("{three_children}\nIf Ann dies first, her share goes to Di and Ed.")
-  third = "1/3 each of savings ($30,000) and anything else"
-  half = "1/2 each of savings ($45,000) and anything else"
-  sixth = "1/6 each of savings ($15,000) and anything else"
+  third = "Total $30,000 + unvalued: 1/3 each of savings ($30,000) and anything else"
+  half = "Total $45,000 + unvalued: 1/2 each of savings ($45,000) and anything else"
+  sixth = "Total $15,000 + unvalued: 1/6 each of savings ($15,000) and anything else"
+  two_thirds = "Total $60,000 + unvalued: 2/3 each of savings ($60,000) and anything else"
   expect desk.without(["Ann", "Di"]) == ["Bob: {third}", "Cy: {third}", "Ed: {third}"]
   expect desk.without(["Ann", "Di", "Ed"]) == ["Bob: {half}", "Cy: {half}"]
-  expect desk.without(["Ann", "Bob"])
-    == ["Cy: 2/3 each of savings ($60,000) and anything else", "Di: {sixth}", "Ed: {sixth}"]
+  expect desk.without(["Ann", "Bob"]) == ["Cy: {two_thirds}", "Di: {sixth}", "Ed: {sixth}"]
 }
 
 test "anyone's share goes to the remainder, but not the remainder's own" {
@@ -791,4 +796,69 @@ test "named substitutes and a last resort still share equally" {
   expect desk.lines_noting("?").is_empty()
   expect desk.without(["Ann"]) == ["Bob: {half}", "Cy: {half}"]
   expect desk.without(["Ann", "Bob", "Cy"]) == ["Oxfam: {half}", "Unicef: {half}"]
+}
+
+const house_wishes = """
+  I have $240,000 in savings and $410,000 in my house.
+  I leave my house to Tom.
+  I leave $30,000 from my savings to Tom.
+  I leave the remainder to Ann and Bob.
+  """
+
+test "each row begins with its total, in the list and in full, but the margin has none" {
+  var desk = Desk(house_wishes)
+  toms = "Total $440,000: 1/8 of savings ($30,000); house ($410,000)"
+  half = "Total $105,000 + unvalued: 7/16 of savings ($105,000); 1/2 of anything else"
+  expect desk.shares() == ["Tom: {toms}", "Ann: {half}", "Bob: {half}"]
+  expect row_with(desk.press("\t"), "[ ] Tom").contains(toms)
+  expect says(in_dialog(desk.press("m")), "Tom: {toms}")
+  expect desk.lines_noting("Total").is_empty() and not desk.gaps().any(gap => gap.contains("Total"))
+}
+
+test "totals follow the marks of absence" {
+  var desk = Desk(house_wishes)
+  screen = desk.press("\t ")
+  expect says(screen, "[x] Tom absent [ ] Ann") and says(screen, "Nobody Total $440,000: 1/8")
+  expect says(in_dialog(desk.press("m")), "Tom: absent Nobody: Total $440,000: 1/8")
+
+  _ = desk.press("m\x1b")
+  passed_on = desk.press("\x1b[1;5F\rIf Tom dies first, his share goes to the remainder.")
+  for name in ["Ann", "Bob"] {
+    expect says(passed_on, "[ ] {name} Total $325,000 + unvalued: ")
+  }
+
+  expect desk.app.roster.unassigned is none
+}
+
+test "dollars come before pounds, and aren't added to them" {
+  desk = Desk("""
+    I have £9,000 in bonds, $60,000 in savings and £1,000 in cash.
+    I leave everything to Ann and Bob.
+    """)
+
+  half = "Total $30,000 + £5,000 + unvalued: "
+    + "1/2 each of bonds (£4,500), savings ($30,000), cash (£500) and anything else"
+  expect desk.shares() == ["Ann: {half}", "Bob: {half}"]
+}
+
+test "three thirds make an exact total" {
+  gifts = ["savings", "bonds", "cash"].map(thing => "I leave my {thing} to Ann, Bob and Cy.")
+  desk = Desk("I have $100 in savings, $100 in bonds and $100 in cash.\n{gifts.join("\n")}")
+  third =
+    "Total $100: 1/3 each of savings (about $33.33), bonds (about $33.33) and cash (about $33.33)"
+  expect desk.shares() == ["Ann: {third}", "Bob: {third}", "Cy: {third}", "Nobody: anything else"]
+}
+
+test "a worth of 0 has a total, and a row with no worth has none" {
+  var desk = Desk("""
+    I have $0 in savings, $800 in bonds and my car.
+    I leave my car to Ann.
+    I leave my savings to Bob.
+    I leave my bonds to Cy.
+    I leave my bonds to Di.
+    """)
+
+  rows = "[ ] Ann car [ ] Bob Total $0: savings ($0) [ ] Cy nothing [ ] Di nothing "
+    + "✗ Nobody Total $800 + unvalued: bonds ($800) and anything else"
+  expect says(desk.press(""), rows)
 }

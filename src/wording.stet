@@ -2,8 +2,8 @@
 import ./fraction { Fraction }
 import ./outcome { Cause }
 import ./plan { Line, PersonId, Plan, Pot, Remark }
-import ./quantity { Money }
 import ./survey { Finding }
+import ./totals { Total }
 
 // Returns "A", "A and B" or "A, B and C".
 pub fn listed(items: [Text]) -> Text {
@@ -47,11 +47,17 @@ pub fn portions(plan: Plan, held: [(Pot, Fraction)]) -> Text {
 }
 
 fn with_worth(plan: Plan, pot: Pot, fraction: Fraction) -> Text {
-  if pot is :property(id) and plan.properties[id].worth is some(worth) {
-    return "{pot_name(plan, pot)} ({Money { ..worth, amount: worth.amount.mul(fraction) }})"
-  }
+  worth = plan.worth_of(pot, fraction) else return pot_name(plan, pot)
+  "{pot_name(plan, pot)} ({worth})"
+}
 
-  pot_name(plan, pot)
+// Returns a text such as "Total $500 + unvalued: car; 1/2 of savings ($500)". There's no total if
+// none of the things has a worth.
+pub fn portions_with_total(plan: Plan, held: [(Pot, Fraction)]) -> Text {
+  total = Total(plan, held)
+  if total.sums.is_empty() { return portions(plan, held) }
+  figures = total.sums.map(sum => sum.without_cents()).join(" + ")
+  "Total {figures}{if total.has_unvalued { " + unvalued" } else { "" }}: {portions(plan, held)}"
 }
 
 pub fn finding(plan: Plan, found: Finding) -> Text {
