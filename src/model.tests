@@ -1,6 +1,7 @@
 // Random wishes, and a slow, plain account of who gets what under them. It uses none of the
 // program's code, and counts in whole numbers. It gives that account twice: `who_gets` follows each
 // route by itself, and `fates` joins routes through the same people, to find each gap's lines.
+import big { Integer }
 import random
 
 pub const people: [Str] = ["Ann", "Bob", "Cy", "Di", "Ed"]
@@ -20,7 +21,14 @@ fn worth_in_cents(thing: Str) -> Int {
 // or "the others", and a lone condition "anyone".
 data Bequest { source: Text, size: Portion, heirs: List<Text>, line: Int = 0 }
 data Fallback { condition: List<Text>, bequest: Bequest }
-pub type Wishes { gifts: List<Bequest>, fallbacks: List<Fallback>, last_resort: List<Text> = [] }
+
+pub type Wishes {
+  gifts: List<Bequest>,
+  fallbacks: List<Fallback>,
+  last_resort: List<Text> = [],
+  car_sign: Char = '$',
+  boat_sign: Char = '$',
+}
 
 fn some_people(edit rng: random.Rng, most: Int, among: [Str] = people) -> List<Text> {
   var chosen = among.map(name => copy name)
@@ -163,6 +171,20 @@ pub fn Wishes.with_last_resort(take self, seed: u64) -> Wishes {
   Wishes { ..self, last_resort: some_people(edit rng, 3, larger_family) }
 }
 
+const signs = ['$', '£', '€', '¥', '₹']
+
+// The car and the boat are in the same currency about half of the time.
+pub fn Wishes.with_currencies(take self, seed: u64) -> Wishes {
+  var rng = random.new(seed +% 5)
+  @car_sign = signs[rng.below(5)]
+  @boat_sign = if rng.below(3) == 0 { @car_sign } else { signs[rng.below(5)] }
+  self
+}
+
+fn Wishes.sign_of(self, thing: Str) -> Char {
+  if thing == "car" { @car_sign } else { @boat_sign }
+}
+
 // The list of things is on line 0, and any last resort is on the last line.
 fn Wishes.numbered(take self) -> Wishes {
   for at in 0..@gifts.size { @gifts[at].line = 1 + at }
@@ -171,13 +193,13 @@ fn Wishes.numbered(take self) -> Wishes {
 }
 
 pub fn Wishes.text(self) -> Text {
-  var text = "I have $600 in my car and $1,200.30 in my boat.\n"
+  var text = "I have {@car_sign}600 in my car and {@boat_sign}1,200.30 in my boat.\n"
   for gift in @gifts {
-    text.add("I leave {written(gift.size)} {gift.source} to {gift.heirs.join(" and ")}.\n")
+    text.add("I leave {@written(gift)} {gift.source} to {gift.heirs.join(" and ")}.\n")
   }
 
   for Fallback { condition, bequest } in @fallbacks {
-    text.add("If {condition.join(" and ")} die first, {written(bequest.size)} their shares")
+    text.add("If {condition.join(" and ")} die first, {@written(bequest)} their shares")
     text.add(" of {bequest.source} go to {bequest.heirs.join(" and ")}.\n")
   }
 
@@ -188,10 +210,10 @@ pub fn Wishes.text(self) -> Text {
   text
 }
 
-fn written(size: Portion) -> Text {
-  match size {
+fn Wishes.written(self, bequest: Bequest) -> Text {
+  match bequest.size {
     :one_over(divisor) => "1/{divisor} of"
-    :cents(cents) => "${cents / 100}.{(cents % 100).zero_pad(2)} from"
+    :cents(cents) => "{@sign_of(bequest.source)}{cents / 100}.{(cents % 100).zero_pad(2)} from"
     :rest => "the rest of"
   }
 }
@@ -201,6 +223,34 @@ pub fn Wishes.who_gets(self, thing: Str, absent: [Text]) -> Map<Text, i128> {
   var tally = Tally { wishes: self, absent, amounts: Map() }
   tally.share_out(thing, whole)
   tally.amounts
+}
+
+// Returns the total that a person's row, or that of "nobody", begins with.
+pub fn Wishes.total(self, name: Text, absent: [Text]) -> Text? {
+  var figures = List<Text>()
+  for sign in signs {
+    // This counts in cents over `whole`, which is too fine for 128 bits.
+    var sum = Integer.from_int(0), has_share = false
+    for thing in ["car", "boat"].filter(thing => @sign_of(thing) == sign) {
+      amount = @who_gets(thing, absent).get(name) else continue
+      sum = sum.add(Integer.from_i128(amount).mul_int(worth_in_cents(thing)))
+      has_share = true
+    }
+
+    if has_share { figures.push(figure(sign, sum)) }
+  }
+
+  if figures.is_empty() { return none }
+  if @who_gets("anything else", absent).has(name) { figures.push("unvalued") }
+  "Total {figures.join(" + ")}"
+}
+
+fn figure(sign: Char, sum: Integer) -> Text {
+  cent = Integer.from_i128(whole)
+  division = sum.add(cent.mul_int(50)).div_rem_floor(cent.mul_int(100)) else panic("it isn't 0")
+  dollars = division.quotient.to_int() else panic("it's no more than both things are worth")
+  about = if cent.mul_int(100 * dollars) == sum { "" } else { "about " }
+  "{about}{sign}{dollars.with_commas()}"
 }
 
 // Returns the people in each circle that some part of a thing goes round.

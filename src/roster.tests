@@ -1,3 +1,6 @@
+import ./in_model
+import ./model
+
 const wishes = """
   I have $900 in savings and my photos.
   I leave $300 from my savings and all of my photos to Ann.
@@ -22,9 +25,14 @@ test "all of a thing's gaps are added up" {
     == "Total $700 + unvalued: 7/9 of savings ($700); photos; 2/3 of anything else"
 }
 
-// Returns the total of the first person, who has this gift.
-fn total_of(owned: Str, gift: Str) -> Text {
-  Roster(Plan.of("I have {owned}.\nI leave {gift} to Ann."), []).entries[0].gets.cut(':').0
+fn total_in(row: Str) -> Text? {
+  (total, some(_)) = row.cut_text(": ") else return none
+  total
+}
+
+// Returns the total of someone who has just this gift.
+fn total_of(owned: Str, gift: Str) -> Text? {
+  total_in(Roster(Plan.of("I have {owned}.\nI leave {gift} to Ann."), []).entries[0].gets)
 }
 
 test "a total is added up first and then rounded, with a half going up" {
@@ -54,4 +62,19 @@ test "a total outgrows 64 bits" {
 test "a worth that isn't counted isn't in a total" {
   owned = "$1 in bonds.\nI have $5 in cash.\nI have $7 in cash"
   expect total_of(owned, "cash and bonds") == "Total $1 + unvalued"
+}
+
+test "each row's total is the model's" (seed: u64, marks: u8) {
+  for sample in model.samples(seed) + model.fallback_samples(seed) {
+    drawn = sample.with_currencies(seed)
+    plan = in_model.plan_of(drawn)
+    absent = plan.person_ids().filter(id => (marks >> Int(id)) % 2 == 1)
+    names = in_model.names(plan, absent)
+    roster = Roster(plan, absent)
+    for entry in roster.entries {
+      expect total_in(entry.gets) == drawn.total(plan.people[entry.person].text, names)
+    }
+
+    expect total_in(roster.unassigned else "") == drawn.total("nobody", names)
+  }
 }
