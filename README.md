@@ -146,6 +146,13 @@ about the numbers and lists behind the screen, and about calls that finish.
 - The margin and the list of people agree, circles or not. What a person gets of a thing is what its
   gifts give them, plus what the remainder's gifts give them of the rest.
 
+**Totals**
+- Given a row's shares, its total has one sum for each currency in which any of them has a worth.
+  That sum counts each share in that currency exactly once, and nothing else, so different
+  currencies are never added together. The total is marked as having something unvalued just when
+  one of the shares has no worth. Gathering a row's shares, and wording its total, are only tested.
+- Rounding gives the nearest whole number, with a half going up.
+
 **Gaps**
 - Once the survey is done, each gap with everyone present, or with any one or two people absent, is
   listed with its reason and its whole size, under those absences or some of them.
@@ -176,8 +183,10 @@ about the numbers and lists behind the screen, and about calls that finish.
   routes. This is compared with the model on tangles of up to nine absent people.
 - That every circle that a gift can reach is listed, or shares a person with one that is, that it
   needs all of the absences that it names, and that the search ends. This uses the same model.
+- That each row shows the total of its own shares, with its currencies in order and "about" where
+  it's rounded. This is compared with the model too.
 - That the survey is of the text as it stands, the other warnings, and all that's on the screen: the
-  totals, wording and money, the status line, and the lines that a gap is put beside.
+  added-up shares, wording and money, the status line, and the lines that a gap is put beside.
 - The rest of saving, including a full disk, a power cut, a signal and two editors on one file.
 - Each call checks that a fraction reduces exactly, and that a share has stopped moving after one
   step for each absent person.

@@ -112,6 +112,10 @@ pub fn Fraction.complement(self) -> Fraction? {
 
 // Returns the nearest whole number. A half goes up.
 pub fn Fraction.rounded(self) -> Nat {
+  // This fraction is at most a half below the result, and less than a half above it.
+  claim (2 * result.value() - 1) * @denominator.value() <= 2 * @numerator.value()
+  claim 2 * @numerator.value() < (2 * result.value() + 1) * @denominator.value()
+
   division = @numerator.div_rem(@denominator) else panic("a denominator isn't 0")
   is_under_half = division.remainder.add(division.remainder).compare(@denominator) < 0
   if is_under_half { division.quotient } else { division.quotient.add(Nat.from_u64(1)) }
