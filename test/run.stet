@@ -2,7 +2,7 @@
 //
 // The text is far larger than a real one: 61 people, 30 things and 1,892 circumstances to try.
 // Then a circle of 60 more people is added, and a gift to another 60 that falls back on
-// the others and a last resort.
+// the others and a last resort. Last, each of the 30 things is given a worth.
 import exec
 import io
 import net
@@ -53,6 +53,13 @@ fn shared_gift() -> Text {
     + "If all else fails, everything goes to Oxfam.\nI leave my hat to Al.\n"
 }
 
+// Each thing is worth 1,000,000, and each currency has six of them.
+fn worths() -> Text {
+  signs = ['$', '£', '€', '¥', '₹']
+  owned = List.filled_by(people / 2, at => "{signs[at % 5]}1,000,000 in my thing{at}")
+  "I have {owned.join(" and ")}.\n"
+}
+
 fn main() {
   io.save("wishes.txt", large_wishes())
   program = settings.program("PROGRAM") else panic("PROGRAM isn't set")
@@ -79,6 +86,10 @@ fn main() {
   wait_for(terminal, edit screen, "4 gaps found")
   terminal.add("\x1b[200~{shared_gift().replace("\n", "\r")}\x1b[201~".bytes)
   wait_for(terminal, edit screen, "5 gaps found")
+
+  // P9 has 1/120 of each thing but thing0, which is promised twice, and half of thing9 besides.
+  terminal.add("\x1b[200~{worths().replace("\n", "\r")}\x1b[201~".bytes)
+  wait_for(terminal, edit screen, "Total about $41,667 + £50,000 + €50,000 + ¥50,000 + ₹550,000")
   terminal.add("\t ".bytes)
   wait_for(terminal, edit screen, "Who gets what if P9 is absent")
   terminal.add("\x11".bytes)
@@ -86,7 +97,8 @@ fn main() {
   // Read to the end, since it can't end while the terminal's buffer is full.
   while tasks.limit_waits(10s, () => terminal.next()) is not none {}
   if not exec.wait_for_end(child) is :exited(0) { panic("it didn't end cleanly") }
-  if io.read_text("wishes.txt") != "{gift}\n{long_circle()}{shared_gift()}{large_wishes()}" {
+  if io.read_text("wishes.txt")
+      != "{gift}\n{long_circle()}{shared_gift()}{worths()}{large_wishes()}" {
     panic("it didn't save the text")
   }
 }
