@@ -128,47 +128,51 @@ line says "Too many routes: shares may be too small." A listed gap that it may h
 "This size is an estimate.", and the status line says that there are such gaps.
 
 ## What's proved
-These hold for any sentences, once they've been read, and for any set of absent people. They're
-about the numbers and lists behind the screen, and about calls that finish.
+These hold for any sentences, and whoever is absent. They're about the numbers and lists that the
+editor works out. Reading your sentences rightly and showing the results are only tested, and so is
+that the work always finishes.
 
 **Shares**
 - For each thing, the assigned and unassigned shares add up to exactly the whole.
 - Someone who is absent gets nothing.
-- Nobody gets part of a thing unless a gift names them for it or for the remainder, or they're named
-  as a substitute for it or for the remainder in a sentence that's about anyone or whose people are
-  all absent, or the last resort names them. So "the others" are never anyone new.
-- Each person gets exactly what the gifts, the substitutes, the others, the remainder and the last
-  resort give them, as src/due.stet sets that out, and never less than without the last resort. This
-  stops at circles: if a gift of the thing or of the remainder leads to a circle of absent people,
-  the sizes of that thing's shares are only tested.
+- A person gets part of a thing only if a sentence names them: as a recipient or a substitute, for
+  that thing or for the remainder, or as a last resort. A substitute's sentence has to be about
+  "anyone", or about people who are all absent. So "the others" are never anyone new.
+- Each person gets exactly what the sentences give them, by the rules in src/due.stet, and a last
+  resort never lessens that. But if a gift of a thing or of the remainder leads to a circle of
+  absent people, both are only tested for that thing.
 - If any part of a thing can reach a circle, that thing has a gap whose reason is a circle, even
   with a last resort.
-- The margin and the list of people agree, circles or not. What a person gets of a thing is what its
-  gifts give them, plus what the remainder's gifts give them of the rest.
+- A person's share of a thing is what its gifts give them, plus their part of what it leaves to the
+  remainder, circles or not. So the margin and the list of people start from figures that agree.
 
 **Totals**
-- Given a row's shares, its total has one sum for each currency in which any of them has a worth.
-  That sum counts each share in that currency exactly once, and nothing else, so different
-  currencies are never added together. The total is marked as having something unvalued just when
-  one of the shares has no worth. Gathering a row's shares, and wording its total, are only tested.
+- A total counts each of a row's shares that has a worth, once, and nothing else. Gathering the
+  row's shares is only tested.
+- Each currency among those shares has one sum, and different currencies are never added together.
+- A total is marked "unvalued" if one of the shares has no worth, and only then.
 - Rounding gives the nearest whole number, with a half going up.
 
 **Gaps**
-- Once the survey is done, each gap with everyone present, or with any one or two people absent, is
-  listed with its reason and its whole size, under those absences or some of them.
-- Each listed gap happens under the absences that it names, with that reason, and with the size that
-  marking those people absent gives it. Past the limit on routes, that size may not be exact.
-- The editor only concludes that there are no gaps if the survey is done, and all of each thing goes
-  to people whichever one or two are absent.
-- Whenever the search finds a circle, some share really goes round a circle with those people
-  absent. That it's the same circle is only tested.
+- Once the editor has finished looking, it lists each gap that there is with everyone present, or
+  with any one or two people absent. It's listed under those absences, or some of them.
+- Each listed gap happens when you mark the people that it names as absent.
+- A gap is listed with the same reason and size as marking those people gives it. That the reason is
+  the right one is only tested, and so is how a thing's loss is split among several gaps. Past the
+  limit on routes, a size may not be exact.
+- The editor concludes that there are no gaps only if all of each thing goes to people, whichever
+  one or two are absent.
+- Whenever it finds a circle, some share really goes round a circle with those people absent. That
+  it's the same circle is only tested.
 
 **Reading and saving**
-- A line that the reader refuses gets a remark.
-- Once any list of what you own is counted, each gift of a thing that's on no such list gets one.
-- An ordinary save that reports no problem has just written the text to the file, or found it
-  there. It writes only that text, and only by the call that first checks that the file is as the
-  editor last read or wrote it.
+- A line that's refused for not fitting a pattern gets a hint.
+- Once any list of what you own is counted, each gift of a thing that's on no such list gets a
+  warning.
+- A save that reports no problem has just written your text to the file, or found it there. It
+  writes nothing else, and first checks the file against the copy that the editor remembers. That
+  this copy is what it last read or wrote is only tested, and so is Ctrl-O. A change that another
+  program makes between the check and the write can be lost.
 
 ## What's only tested, or checked as it runs
 - Reading each sentence, and turning it into gifts, including sums of money, "the rest of" a
@@ -185,8 +189,9 @@ about the numbers and lists behind the screen, and about calls that finish.
   needs all of the absences that it names, and that the search ends. This uses the same model.
 - That each row shows the total of its own shares, with its currencies in order and "about" where
   it's rounded. This is compared with the model too.
-- That the survey is of the text as it stands, the other warnings, and all that's on the screen: the
-  added-up shares, wording and money, the status line, and the lines that a gap is put beside.
+- That the gaps are those of the text as it stands, the other warnings, and all that's on the
+  screen: the added-up shares, wording and money, the status line, and the lines that a gap is put
+  beside.
 - The rest of saving, including a full disk, a power cut, a signal and two editors on one file.
 - Each call checks that a fraction reduces exactly, and that a share has stopped moving after one
   step for each absent person.
