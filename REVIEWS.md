@@ -62,3 +62,67 @@ These follow README.md or NOTES.md, or neither rules them out, but each could hu
   Without Ann, Oxfam has $90,000.
 - **A gift that isn't counted can still add its thing.** "I leave $5 from my savngs to Cy." is
   refused, but "savngs" then appears in the remainder's rows and gaps.
+
+## 2027-01-09, a second look, at 067f3e2
+
+The code hasn't changed, so all of the above still stands. I ran the built program on a terminal,
+and looked at the warnings, the editing keys, odd files and speed. I also wrote a model of my own
+from README.md, and compared the rows and totals on the screen with it, for 200 random texts under
+four sets of absences each. None differed. After each of 160 runs of 300 random keys, pastes and
+clicks, undo brought back the first text and redo the last, and no panic was printed. I tried about
+100 more sentences, 40 editing keys, two editors on one file, a dangling link, a loop of links, a
+folder, a pipe, a BOM and UTF-16. With 1,000 things, 5,000 lines of prose, or a ring of 20
+substitutes, the editor kept up. A file that I may not write still wasn't tried.
+
+### Bugs
+Both are missing warnings. The shares are right.
+
+1. **A gift of the rest of a thing, when there's none, draws no warning if its sentence gives
+   something else too.**
+
+       I have $60,000 in savings and my car.
+       I leave $60,000 from my savings to Ann.
+       I leave my car and the rest of my savings to Bob.
+       I leave the remainder to Cy, Di and Ed.
+       If anyone dies first, their share goes to the others.
+       If all else fails, everything goes to Oxfam, Unicef and Shelter.
+
+   - **Right:** line 3 has a warning, and the status line says "Check line 3." NOTES.md says that
+     "a gift of the rest of a thing when there's none" draws one. Written as two sentences, the same
+     gifts do get "The other gifts leave nothing for this."
+   - **Seen:** line 3's margin says only "→ Bob: car", and the status line only "No gaps, whichever
+     one or two people are absent." Nothing says that Bob's gift of savings is empty. "I leave the
+     rest of my savings and all of my car to Bob." has no warning either.
+
+2. **A substitute that can never be used draws no warning, if an exception cuts off the way to it.**
+
+       I leave my car to Ann.
+       If Ann dies first, her share goes to Ed.
+       If Ann dies first, her share of my car goes to Di.
+       If Ed dies first, his share of my car goes to Cy.
+
+   - **Right:** line 4 has the warning "No gift of car reaches Ed." Line 3 is an exception to line
+     2, so the car never reaches Ed, whoever is absent. NOTES.md says that "a substitute for someone
+     whom no gift or chain of substitutes leads to draws a warning".
+   - **Seen:** line 4's margin says only "· Cy in place of Ed", and there's no line to check.
+
+### For the owner to decide
+- **Ctrl-O discards the other program's change unseen, and for good.** Add a line to the file while
+  it's open, type something, and press Ctrl-O. It doesn't ask or show what differs, no copy is kept,
+  and undo doesn't bring that line back. In many editors that key opens a file.
+- **Prose that begins "I have" becomes property.** "I have left Ed out on purpose." gives whoever has
+  the remainder a thing called "left Ed out on purpose". In "I have $410,000 in my house. Ann lives
+  there.", the worth goes to a thing called "house. Ann lives there", and not to the house. The
+  margin shows each reading, but neither line has a warning.
+- **Some ordinary wording is refused with a hint that leads away from the cure.**
+  - "I have ₹10,00,000 in gold.", as rupees are usually written, and "I have $1.5 million in shares."
+    are told to name a thing, or to use quotes.
+  - "I leave my car to Ann and Bob, in equal shares." is told to give a name with capitals. The
+    trouble is the comma.
+  - "I leave half of the rest of my savings to Bob." is told to go on with "to" and a name. Doing so
+    after "the rest" gives him half of the remainder, which is another gift.
+- **A long row for Nobody crowds out the people.** At 80 by 24, with 22 things and two people, mark
+  one absent. The list then shows one person at a time, cut to one row with no "…". m shows the rest.
+- **Long names can look the same in the list.** "The Royal National Lifeboat Institution Dover" and
+  "… Poole" are both cut to "the Royal National Lifeb…", so it's easy to mark the wrong one.
+- **A save parts a file from its hard links.** The other name keeps the old wishes, with no warning.
