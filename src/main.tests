@@ -1,4 +1,5 @@
 // These tests run the real main on a simulated machine.
+import file_details
 import extra/tui
 import server/scenarios {
   HostProcess, becomes_true, read_file, read_file_bytes, run_command, set_disk_fault, start_command,
@@ -132,5 +133,51 @@ test "Ctrl-Q saves and quits from the patterns, and from an item in full" with s
     } else {
       expect editor.wait_for_exit(1s) == 0 and read_file("wishes.txt") == sentence
     }
+  })
+}
+
+const car = "I leave my car to Ann.\n"
+const boat = "I leave my boat to Bob.\n"
+const house = "I leave my house to Cy.\n"
+
+// Another program adds the boat to the file, and then I type the house.
+fn start_conflict() -> HostProcess {
+  write_file("wishes.txt", car)
+  editor = start_command("wishes.txt", has_terminal: true)
+  expect shows(editor, "Who Gets What")
+  write_file("wishes.txt", car + boat)
+  editor.type_text(house.replace("\n", "\r"))
+  expect shows(editor, "Not saved")
+  editor
+}
+
+fn is_private(path: Path) -> Bool { file_details.metadata(path, false)?.mode == 0o600 }
+
+test "closing the terminal keeps what isn't saved in a private copy" with scenarios {
+  scenarios.run(main, autostart: false, () => {
+    editor = start_conflict()
+    editor.signal(:hup)
+    expect editor.wait_for_exit(6s) == 129 and read_file("wishes.txt") == car + boat
+    expect read_file("wishes.txt.unsaved") == house + car and is_private("wishes.txt.unsaved")
+  })
+}
+
+test "a copy takes the next name if one is taken, and the message names it" with scenarios {
+  scenarios.run(main, autostart: false, () => {
+    write_file("wishes.txt.unsaved", "old")
+    editor = start_conflict()
+    editor.type_text(quit)
+    expect editor.wait_for_exit(1s) == 1 and read_file("wishes.txt.unsaved") == "old"
+    expect read_file("wishes.txt.unsaved.2") == house + car
+    expect shows(editor, house.trim()) and shows(editor, "a copy is in wishes.txt.unsaved.2")
+  })
+}
+
+test "there's no copy once the file is overwritten" with scenarios {
+  scenarios.run(main, autostart: false, () => {
+    editor = start_conflict()
+    editor.type_text("\x0f{quit}")
+    expect editor.wait_for_exit(1s) == 0 and read_file("wishes.txt") == house + car
+    expect read_file("wishes.txt.unsaved") is none
   })
 }
