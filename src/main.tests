@@ -99,6 +99,8 @@ test "the reason that it couldn't be saved is given in plain words" with scenari
     editor.type_text("# one{quit}")
     expect editor.wait_for_exit(1s) == 1
     expect editor.terminal_output().contains(`printed above: "gone/w.txt": no such file or folder`)
+    expect editor.terminal_output()
+      .contains(`no copy could be written: "gone/w.txt.unsaved": no such`)
   })
 }
 
@@ -179,5 +181,102 @@ test "there's no copy once the file is overwritten" with scenarios {
     editor.type_text("\x0f{quit}")
     expect editor.wait_for_exit(1s) == 0 and read_file("wishes.txt") == house + car
     expect read_file("wishes.txt.unsaved") is none
+  })
+}
+
+table Ending   | code_if_saved: Int | code_if_not: Int {
+  ctrl_q       | 0                  | 1
+  ctrl_c       | 130                | 1
+  ctrl_c_twice | 130                | 1
+  end_of_input | 130                | 1
+  terminated   | 143                | 143
+  hung_up      | 129                | 129
+}
+
+fn end(editor: HostProcess, ending: Ending) {
+  match ending {
+    :ctrl_q => editor.type_text(quit)
+    :ctrl_c => editor.type_text("\x03")
+    :ctrl_c_twice => {
+      // The second comes during the last save, when the terminal makes a signal of it.
+      set_disk_fault(:slow(100ms), optional: true)
+      editor.type_text("\x03")
+      expect editor.wait_for_exit(50ms) is none
+      editor.signal(:int)
+    }
+    :end_of_input => editor.close_input()
+    :terminated => editor.signal(:term)
+    :hung_up => editor.signal(:hup)
+  }
+}
+
+type Trouble = no_trouble | changed | removed | read_only
+
+fn cause(trouble: Trouble) {
+  match trouble {
+    :no_trouble => {}
+    :changed => write_file("wishes.txt", boat)
+    :removed => io.remove("wishes.txt")
+    :read_only => file_details.chmod("wishes.txt", 0o400)
+  }
+}
+
+// What may already have the name that a copy would take.
+type Occupant = file | same_text | folder | broken_link | link_to_wishes | link_outside
+type Occupants = List<Occupant> where it.size <= 3
+
+const copy_names: [Str] = [
+  "wishes.txt.unsaved", "wishes.txt.unsaved.2", "wishes.txt.unsaved.3", "wishes.txt.unsaved.4",
+]
+
+fn occupy(name: Str, occupant: Occupant) {
+  match occupant {
+    :file => write_file(name, "old")
+    :same_text => write_file(name, "# mine{car}")
+    :folder => io.make_folders("./{name}")
+    :broken_link => file_details.make_symlink("nowhere", "./{name}")
+    :link_to_wishes => file_details.make_symlink("wishes.txt", "./{name}")
+    :link_outside => file_details.make_symlink("/tmp/elsewhere", "./{name}")
+  }
+}
+
+// Returns each name in the folder, with its identity, size and time.
+fn listing() -> Map<Text, io.Stat> { Map.of(io.list("."), entry => (entry.name, entry.stat)) }
+
+test "however it ends, my text is in my file or a new copy, and nothing else is touched" (
+  occupants: Occupants,
+) with scenarios {
+  (ending, trouble) = (each(Ending.all), each(Trouble.all))
+  scenarios.run(main, autostart: false, () => {
+    write_file("wishes.txt", car)
+    for at, occupant in occupants { occupy(copy_names[at], occupant) }
+    editor = start_typing("# mine")
+    cause(trouble)
+    before = listing()
+
+    end(editor, ending)
+    is_saved = trouble is :no_trouble
+    expect editor.wait_for_exit(6s)
+      == if is_saved { ending.code_if_saved } else { ending.code_if_not }
+
+    holder = if is_saved { "wishes.txt" } else { copy_names[occupants.size] }
+    expect read_file(holder) == "# mine{car}"
+    var after = listing()
+    after.retain((name, stat) => before.get(name) != stat)
+    expect after.keys() == [holder] and before.keys().all(name => listing().has(name))
+    if not is_saved {
+      expect is_private("./{holder}") and editor.terminal_output().contains("a copy is in {holder}")
+    }
+  })
+}
+
+test "two editors that end at once each keep a copy of their own" with scenarios {
+  scenarios.run(main, autostart: false, () => {
+    set_disk_fault(:slow(10ms))
+    editors = [start_typing("#a"), start_typing("#b")]
+    write_file("wishes.txt", "# theirs")
+    for editor in editors { editor.type_text(quit) }
+    for editor in editors { expect editor.wait_for_exit(3s) == 1 }
+    expect copy_names.filter_map(name => read_file(name)).sorted() == ["#a", "#b"]
   })
 }
