@@ -10,7 +10,7 @@
 4. A circle of substitutes that a gift can reach is reported as a gap, and never hangs the editor. If there are too many routes to try, I'm told so.
 5. If one or two absences would leave something to nobody, or promise it twice, I'm told so beside the sentences that cause it.
 6. A sentence that the editor can't read is pointed out, and never guessed at.
-7. What I type isn't lost, and doesn't silently overwrite someone else's changes to the file.
+7. What I type isn't lost, and doesn't silently overwrite someone else's changes to the file. When the editor ends, it's in my file or in the copy, if either can be written. A copy never replaces an existing file.
 8. If I've listed what I own, a gift of something that isn't on the list is always pointed out.
 9. No gap is listed that doesn't happen under the absences that it names.
 10. Every share and every gap's size on the screen is exact, or the screen says that it may not be.
@@ -50,6 +50,7 @@
 - A substitute for someone whom no gift or chain of substitutes leads to draws a warning and still counts. So does a gift of the rest of a thing when there's none, or of the remainder when everything is given and no share can be sent there. The status line names those lines too.
 - A sentence about "anyone" draws that warning only if it's about a thing, or the remainder, of which there's no gift. A sentence whose absent people are all only a last resort draws one that says it isn't used. Neither is about spelling.
 - Marks of absence aren't saved.
-- The text is saved within a second of a change, and at the end. If it can't be, the top row says so, and on quitting the text is printed and the exit code is 1.
+- The text is saved within a second of a change, and at the end. If it can't be, the top row says so, and on quitting the exit code is 1. Ctrl-C, SIGTERM and a closed terminal are ignored during the last save and the copy.
+- A copy's name is taken if anything has it, even a folder, a broken link or a copy of the same text. Copies are never read or removed.
 - Another program's change to the file, or its removal, is noticed at the next save: after a change, at Ctrl-S or at the end. My text then counts as not saved, even if I haven't changed it.
 - A new file can be read only by its owner. A file that isn't UTF-8 is refused, and an edited one is saved with LF line endings.

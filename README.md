@@ -12,6 +12,11 @@ isn't a will.
 
 The file is plain text. It's created if it's missing, and saved as you type.
 
+If the editor ends with your text not saved, by quitting, Ctrl-C, SIGTERM or a closed terminal, it
+keeps the whole text in a new file beside yours, such as my-wishes.txt.unsaved. If that name is
+taken, it adds .2, then .3, and so on. Only you can read the copy. The text is printed too, with a
+message that names the copy, or says that none could be written.
+
 ## Writing
 Put one sentence on each line. A sentence that doesn't fit a pattern gets a hint, and isn't counted.
 
@@ -173,6 +178,10 @@ that the work always finishes.
   writes nothing else, and first checks the file against the copy that the editor remembers. That
   this copy is what it last read or wrote is only tested, and so is Ctrl-O. A change that another
   program makes between the check and the write can be lost.
+- Once editing has ended, the editor doesn't finish without trying a last save. If that has a
+  problem, it writes the same text to a new file, or else fails to for some reason other than a name
+  that's taken. A copy never replaces a file, and there's none if the save has no problem. That the
+  text is all that you typed is only tested, and so are the copy's name and who can read it.
 
 ## What's only tested, or checked as it runs
 - Reading each sentence, and turning it into gifts, including sums of money, "the rest of" a

@@ -2,5 +2,8 @@ stet 55 sha384:26ddffcae810c9e652173bd82c143449b901fbec22662ef3d37be99e9c436ea6b
 
 // All that this program may access. If its code needs more, stet check says what to add.
 limits src/main.stet
-  may edit $1
+  // It edits only FILE and the copies beside it, such as FILE.unsaved.2. A narrower line can name
+  // those only if FILE is in the working folder.
+  may edit anything
+  only src/draft_file, test/ may use files
   may run nothing

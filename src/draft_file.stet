@@ -1,6 +1,7 @@
 // The plain text file that holds the wishes.
 import file_changes { Snapshot }
 import io
+import system
 
 pub type DraftFile {
   // What the file held when it was last read or written, and the same as text for the editor.
@@ -79,6 +80,41 @@ fn DraftFile.replace(edit self, path: Path, text: Str) {
   }
 
   self = DraftFile { on_disk: Snapshot { bytes: copy text.bytes }, text }
+}
+
+// Where the text is at the end, and why it isn't in the file, or in a copy.
+pub type Kept = in_file | in_copy(Problem, Path) | nowhere(Problem, io.Error)
+
+// Saves the text for the last time, or else keeps it in a copy.
+pub fn DraftFile.close(edit self, path: Path, text: Str) -> Kept {
+  claim match result {
+    :in_file => DraftFile.save called and @problem is none and @text == text
+    :in_copy(_, name) => any io.save_new(saved, written) returned _ {
+      saved.bytes == name.bytes and written == text.bytes
+    }
+    :nowhere(..) => any io.save_new failed e { e.reason is not :exists }
+  }
+
+  claim if result is :in_file { io.save_new never called }
+
+  // `save_new` never replaces anything.
+  claim never uses files except [DraftFile.save, io.save_new]
+
+  @save(path, text)
+  problem = @problem else return :in_file
+
+  system.private_file_modes()
+  var number = 1
+  loop {
+    name: Path = if number == 1 { "{path}.unsaved" } else { "{path}.unsaved.{number}" }
+    io.save_new(name, text) catch e {
+      if e.reason is not :exists { return :nowhere(problem, e) }
+      number += 1
+      continue
+    }
+
+    return :in_copy(problem, name)
+  }
 }
 
 fn problem_of(error: io.Error) -> Problem {

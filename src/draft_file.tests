@@ -85,3 +85,18 @@ test "whatever others do, saved text is in the file, and theirs isn't lost" (act
     }
   }
 }
+
+test "whichever step of a copy fails, an older one stays, and the text is where it's said to be" {
+  var file = DraftFile.open("w.txt")
+  io.save("w.txt", "theirs")
+  io.save("w.txt.unsaved", "old")
+  (before, step) = (Fs.changes_tried, each(0..20))
+  Fs.failing_changes = [step]
+  match file.close("w.txt", "mine") {
+    :in_copy(_, name) => expect io.read_text(name) == "mine"
+    :nowhere(..) => expect Fs.changes_tried > before + step
+    :in_file => panic("the file is theirs")
+  }
+
+  expect io.read_text("w.txt") == "theirs" and io.read_text("w.txt.unsaved") == "old"
+}

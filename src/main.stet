@@ -5,12 +5,13 @@ import cli
 import io
 import printf
 import screen_io { ScreenIo }
+import sockets
 import system
 import terminal
 import extra/term_ui as ui
 import extra/tui { Style }
 import ./app { App }
-import ./draft_file { DraftFile }
+import ./draft_file { DraftFile, Problem }
 import ./view
 
 // Edits gift instructions, shows who gets what, and finds what would be left to nobody.
@@ -62,25 +63,35 @@ fn run_on_screen(path: Path, edit state: State) -> ui.Ending {
 }
 
 fn main() -> u8 {
+  // However the editing ends, the text is then kept.
+  claim after run_on_screen returned _ { DraftFile.close called }
+  claim after run_on_screen failed _ { DraftFile.close called }
+
   options = cli.read<Options>("who-gets-what") catch e { return cli.report(e) }
   path = options.file.path()
   file = DraftFile.open(path) catch e { return io.report(1, "who-gets-what: can't read {e}") }
 
   var state = State { app: App(file.text), file }
-  ending = run_on_screen(path, edit state) catch e {
-    return io.report(1, "who-gets-what: can't use the terminal: {e}")
-  }
-
-  text = state.app.page.text()
-  state.file.save(path, text)
-  if state.file.problem is some(problem) {
-    for line in text.lines() { Console.print(printf.replace_control_chars(line)) }
-    reason = system.unquoted_line("{problem}")
-    return io.report(1, "who-gets-what: not saved, so your text is printed above: {reason}")
-  }
-
-  match ending {
+  exit_code: u8 = match run_on_screen(path, edit state) {
     :quit => 0
     :interrupted => 130  // as a shell reports Ctrl-C
+  } catch e {
+    io.report(1, "who-gets-what: can't use the terminal: {e}")
   }
+
+  // The text is put on the disk before it's printed, since the terminal may have gone.
+  text = state.app.page.text()
+  match sockets.ignore_signals([:int, :term, :hup], () => state.file.close(path, text)) {
+    :in_file => exit_code
+    :in_copy(problem, name) =>
+      report_unsaved(text, problem, "a copy is in {name.display().trim_prefix("./")}")
+    :nowhere(problem, e) => report_unsaved(text, problem, "no copy could be written: {e}")
+  }
+}
+
+fn report_unsaved(text: Str, problem: Problem, about_copy: Str) -> u8 {
+  for line in text.lines() { Console.print(printf.replace_control_chars(line)) }
+  reason = system.unquoted_line("{problem}")
+  Log.line("who-gets-what: not saved, so your text is printed above: {reason}")
+  io.report(1, "who-gets-what: {system.unquoted_line(about_copy)}")
 }

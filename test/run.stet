@@ -5,18 +5,10 @@
 // the others and a last resort. Last, each of the 30 things is given a worth.
 import exec
 import io
-import net
 import settings
 import tasks
 import extra/tui
-
-// Plays the program's output on `screen`, which is a terminal emulator, until that shows `text`.
-fn wait_for(terminal: net.Conn, edit screen: tui.Pane, text: Str) {
-  while not screen.frame(0).text().contains(text) {
-    output = tasks.limit_waits(10s, () => terminal.next()) catch _ { none }
-    _ = screen.push(output else panic("it didn't show {text}, but {screen.frame(0).text()}"))
-  }
-}
+import ./watching { wait_for }
 
 const people = 60
 
