@@ -8,12 +8,14 @@ import server/scenarios {
 
 const quit = "\x11"
 
+fn screen(editor: HostProcess) -> Text {
+  var pane = tui.Pane.new(80, 24, 0)
+  _ = pane.push(editor.terminal_output().bytes)
+  pane.frame(0).text()
+}
+
 fn shows(editor: HostProcess, text: Str) -> Bool {
-  becomes_true(3s, () => {
-    var pane = tui.Pane.new(80, 24, 0)
-    _ = pane.push(editor.terminal_output().bytes)
-    pane.frame(0).text().contains(text)
-  })
+  becomes_true(3s, () => screen(editor).contains(text))
 }
 
 fn start_typing(text: Str) -> HostProcess {
@@ -278,5 +280,47 @@ test "two editors that end at once each keep a copy of their own" with scenarios
     for editor in editors { editor.type_text(quit) }
     for editor in editors { expect editor.wait_for_exit(3s) == 1 }
     expect copy_names.filter_map(name => read_file(name)).sorted() == ["#a", "#b"]
+  })
+}
+
+const soft_breaks: [Str] = ["\x0b", "\x0c", "\u{85}", "\u{2028}", "\u{2029}"]
+
+fn paste(editor: HostProcess, text: Str) { editor.type_text("\x1b[200~{text}\x1b[201~") }
+
+// Returns true if these stand in one row of the screen.
+fn shows_row(editor: HostProcess, start: Str, note: Str) -> Bool {
+  shows(editor, note)
+    and screen(editor).lines().any(row => row.starts_with(start) and row.contains(note))
+}
+
+test "a gift after a note and a soft line break counts, in a file or a paste" with scenarios {
+  text = "# The car{each(soft_breaks)}{car}I leave everything to Bob, Cy and Di.\n"
+    + "If anyone dies first, their share goes to the others.\n"
+  is_pasted = each(false, true)
+  scenarios.run(main, autostart: false, () => {
+    if not is_pasted { write_file("wishes.txt", text) }
+    editor = start_command("wishes.txt", has_terminal: true)
+    expect shows(editor, "Who Gets What")
+    if is_pasted { paste(editor, text) }
+    expect shows(editor, "1 gap found")
+    expect shows_row(editor, " 2 I leave my car to Ann.", "Promised twice: car.")
+    expect shows_row(editor, " 3 I leave everything", "Promised twice: car.")
+
+    editor.type_text(quit)
+    expect editor.wait_for_exit(1s) == 0
+    if not is_pasted { expect read_file("wishes.txt") == text }
+  })
+}
+
+test "two gifts with a soft line break between them count, and are saved with LF" with scenarios {
+  scenarios.run(main, autostart: false, () => {
+    write_file("wishes.txt", "I leave my boat to Ed.\u{2028}{car}")
+    editor = start_command("wishes.txt", has_terminal: true)
+    expect shows_row(editor, " 1 I leave my boat to Ed.", "→ Ed: boat")
+    expect shows_row(editor, " 2 I leave my car to Ann.", "→ Ann: car")
+
+    editor.type_text(" {quit}")
+    expect editor.wait_for_exit(1s) == 0
+    expect read_file("wishes.txt") == " I leave my boat to Ed.\n{car}"
   })
 }
