@@ -324,3 +324,40 @@ test "two gifts with a soft line break between them count, and are saved with LF
     expect read_file("wishes.txt") == " I leave my boat to Ed.\n{car}"
   })
 }
+
+const breaks: List<Str> = ["\n", "\r\n", "\r"] + soft_breaks
+const some_lines: [Str] = ["", "# A note", "I own my hat.", "I leave my car to Ann.", "Hello"]
+
+type Picks = List<(u8, u8)> where it.size <= 5
+
+test "a text is shown and saved as it is with LF, whichever line breaks it has" (picks: Picks)
+    with scenarios {
+  var text = "", plain = ""
+  for (line_pick, break_pick) in picks {
+    line = some_lines[line_pick % some_lines.size]
+    piece = "{line}{breaks[break_pick % breaks.size]}"
+
+    // A CR and then an LF are one break.
+    if not (text.ends_with("\r") and piece == "\n") { plain.add("{line}\n") }
+    text.add(piece)
+  }
+
+  is_pasted = each(false, true)
+  scenarios.run(main, autostart: false, () => {
+    screens = [plain, text].map(written => {
+      write_file("wishes.txt", if is_pasted { "" } else { written })
+      editor = start_command("wishes.txt", has_terminal: true)
+      expect shows(editor, "Who Gets What")
+      if is_pasted { paste(editor, written) }
+      editor.type_text("\x1b[1;5F# end\x13")
+      expect shows(editor, "# end") and shows(editor, "· saved")
+      shown = screen(editor)
+
+      editor.type_text(quit)
+      expect editor.wait_for_exit(1s) == 0 and read_file("wishes.txt") == "{plain}# end"
+      shown
+    })
+
+    expect screens[0] == screens[1]
+  })
+}

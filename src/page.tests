@@ -116,3 +116,21 @@ test "going down shows every note, with the cursor in view" (gifts: Gifts, acros
 
   expect unseen.is_empty()
 }
+
+test "no character that's typed or pasted begins a row without beginning a line" {
+  for code in u32(0)..0x3000 {
+    char = Char.of(code) else continue
+    for event in [key(:char(char)), :paste("{char}")] {
+      // Each row has its line's number.
+      rows = drawn("", [key(:char('a')), event, key(:char('b')), key(:char('c'))])
+      expect rows.all(row => row[1].is_digit())
+    }
+  }
+}
+
+test "a paste that comes in pieces has the same lines, wherever it's cut" {
+  chars = "a\r\n\r\x0b\n\x0c\r\u{85}\u{2028}\n\u{2029}b".char_list()
+  cut = each(0..chars.size)
+  pieces = [chars[..cut], chars[cut..]].map(piece => piece.map(char => "{char}").join(""))
+  expect drawn("", pieces.map(piece => tui.Event.paste(piece)), rows: 12).last() == "11 b|"
+}
