@@ -19,6 +19,7 @@
 13. A text without "the others", "the survivors", "anyone" or a last resort has the shares and gaps that it had before there were such patterns.
 14. A total counts each of that row's shares that has a worth, once, and nothing else.
 15. Different currencies are never added together.
+16. A text has the same shares, gaps and warnings, whichever line breaks it has.
 
 ## Other rules
 - A gift that fails is a gap, and doesn't fall into the remainder unless a sentence sends it there. Nor do the others who share a gift take an absent person's part, unless a sentence says so.
@@ -53,4 +54,4 @@
 - The text is saved within a second of a change, and at the end. If it can't be, the top row says so, and on quitting the exit code is 1. Ctrl-C, SIGTERM and a closed terminal are ignored during the last save and the copy.
 - A copy's name is taken if anything has it, even a folder, a broken link or a copy of the same text. Copies are never read or removed.
 - Another program's change to the file, or its removal, is noticed at the next save: after a change, at Ctrl-S or at the end. My text then counts as not saved, even if I haven't changed it.
-- A new file can be read only by its owner. A file that isn't UTF-8 is refused, and an edited one is saved with LF line endings.
+- A new file can be read only by its owner. A file that isn't UTF-8 is refused, and an edited one is saved with LF for every line break. An unedited one is left alone.

@@ -19,6 +19,8 @@ message that names the copy, or says that none could be written.
 
 ## Writing
 Put one sentence on each line. A sentence that doesn't fit a pattern gets a hint, and isn't counted.
+In a file or a paste, a word processor's soft line break ends a line too: a vertical tab, a form
+feed, U+0085, U+2028 or U+2029.
 
     I have $60,000 in savings, my photo archive and my domain names.
     I leave my photo archive to Ann.
@@ -186,6 +188,7 @@ that the work always finishes.
 ## What's only tested, or checked as it runs
 - Reading each sentence, and turning it into gifts, including sums of money, "the rest of" a
   thing, which lists and last resorts are counted, and when two names are the same.
+- That a text is read the same whichever line breaks it has.
 - The sizes of shares where there's a circle, and each gap's reason and lines. These are compared
   exactly with a plain model, on random wishes of up to seven people, under every set of absences.
   The list of gaps is compared with it too, including that none is listed twice.

@@ -2,6 +2,7 @@
 import file_changes { Snapshot }
 import io
 import system
+import ./line_breaks
 
 pub type DraftFile {
   // What the file held when it was last read or written, and the same as text for the editor.
@@ -26,7 +27,7 @@ pub fn DraftFile.open(path: Path) -> DraftFile {
 // Returns none if the file isn't UTF-8.
 fn text_in(file: Snapshot) -> Text? {
   text = try (file.bytes else []).utf8()
-  text.trim_prefix("\u{feff}").replace("\r\n", "\n").replace("\r", "\n")
+  line_breaks.as_lf(text.trim_prefix("\u{feff}"))
 }
 
 // Saves the text, unless another program has changed the file. A failure is kept in `problem`,

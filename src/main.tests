@@ -287,10 +287,13 @@ const soft_breaks: [Str] = ["\x0b", "\x0c", "\u{85}", "\u{2028}", "\u{2029}"]
 
 fn paste(editor: HostProcess, text: Str) { editor.type_text("\x1b[200~{text}\x1b[201~") }
 
-// Returns true if these stand in one row of the screen.
-fn shows_row(editor: HostProcess, start: Str, note: Str) -> Bool {
-  shows(editor, note)
-    and screen(editor).lines().any(row => row.starts_with(start) and row.contains(note))
+// Returns true if the note stands beside the line whose first row begins in this way.
+fn shows_beside(editor: HostProcess, start: Str, note: Str) -> Bool {
+  if not shows(editor, note) { return false }
+  rows = screen(editor).lines().map(row => copy row)
+  first = rows.find_where(row => row.starts_with(start)) else return false
+  more = rows[first + 1..].find_where(row => not row.starts_with("  ")) else return false
+  rows[first..first + 1 + more].any(row => row.contains(note))
 }
 
 test "a gift after a note and a soft line break counts, in a file or a paste" with scenarios {
@@ -303,8 +306,8 @@ test "a gift after a note and a soft line break counts, in a file or a paste" wi
     expect shows(editor, "Who Gets What")
     if is_pasted { paste(editor, text) }
     expect shows(editor, "1 gap found")
-    expect shows_row(editor, " 2 I leave my car to Ann.", "Promised twice: car.")
-    expect shows_row(editor, " 3 I leave everything", "Promised twice: car.")
+    expect shows_beside(editor, " 2 I leave my car to Ann.", "Promised twice: car.")
+    expect shows_beside(editor, " 3 I leave everything", "Promised twice: car.")
 
     editor.type_text(quit)
     expect editor.wait_for_exit(1s) == 0
@@ -316,8 +319,8 @@ test "two gifts with a soft line break between them count, and are saved with LF
   scenarios.run(main, autostart: false, () => {
     write_file("wishes.txt", "I leave my boat to Ed.\u{2028}{car}")
     editor = start_command("wishes.txt", has_terminal: true)
-    expect shows_row(editor, " 1 I leave my boat to Ed.", "→ Ed: boat")
-    expect shows_row(editor, " 2 I leave my car to Ann.", "→ Ann: car")
+    expect shows_beside(editor, " 1 I leave my boat to Ed.", "→ Ed: boat")
+    expect shows_beside(editor, " 2 I leave my car to Ann.", "→ Ann: car")
 
     editor.type_text(" {quit}")
     expect editor.wait_for_exit(1s) == 0

@@ -2,6 +2,7 @@
 // view.
 import unicode
 import extra/tui { Editor, Frame, Run, Style }
+import ./line_breaks
 import ./margin { Margin }
 import ./plan { Line }
 
@@ -151,11 +152,11 @@ pub fn Page.handle(edit self, event: tui.Event, layout: Layout) -> Bool {
 
   (@goal_column, @note_scroll) = (none, 0)
   match event {
-    :key(:enter, _) => {
-      at = @editor.before_cursor.size
-      _ = @editor.replace(at, at, "\n")
-      @editor.end_undo_step()
-    }
+    :key(:enter, _) => @break_line()
+    // Some terminals send a paste as keys.
+    :key(:char(char), :plain) if line_breaks.is_break(char) => @break_line()
+    // The editor converts CR and CR LF itself, even if a paste is cut between the two.
+    :paste(text) => return @editor.handle_event(:paste(line_breaks.hardened(text)))
     :key(:home, :ctrl) => @editor.set_cursor(0)
     :key(:end, :ctrl) => @editor.set_cursor(@text().size)
     :mouse(mouse) if mouse.act is :press(:left) => {
@@ -167,6 +168,12 @@ pub fn Page.handle(edit self, event: tui.Event, layout: Layout) -> Bool {
   }
 
   true
+}
+
+fn Page.break_line(edit self) {
+  at = @editor.before_cursor.size
+  _ = @editor.replace(at, at, "\n")
+  @editor.end_undo_step()
 }
 
 // These return false if there's nothing to undo or redo.
