@@ -498,3 +498,15 @@ test last_resort_reading {
   "my car goes to Al."                    => "no_last_resort"
   "everything goes"                       => "no_last_resort"
 }
+
+fn list_reading(list: Str) -> Text { reading("I have {list}.").trim_prefix("owns ") }
+
+test list_reading {
+  "$60,000 in savings and my car"       => "savings=$60,000; car"
+  "$900 in savings, my car and boat"    => "savings=$900; car; boat"
+  "$800 in stocks and $200 in bonds"    => "stocks=$800; bonds=$200"
+  "my car and boat"                     => "car; boat"
+  `$60,000 in "stocks and bonds"`       => "stocks and bonds=$60,000"
+  "$5 in cash and"                      => "no_thing"
+  "$5 in cash and $1.5 million in gold" => "no_thing"
+}

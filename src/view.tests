@@ -862,3 +862,12 @@ test "a worth of 0 has a total, and a row with no worth has none" {
     + "✗ Nobody Total $800 + unvalued: bonds ($800) and anything else"
   expect says(desk.press(""), rows)
 }
+
+test "a worth that may be of two things isn't counted" {
+  owned = each("I have $60,000 in stocks and bonds.", "I have $5 in cash, gold and silver.")
+  var desk = Desk("{owned}\nI leave my stocks to Ann.")
+  hint = `Give each thing its own worth, or put "my" before one that has none.`
+  expect desk.lines_noting("? Not counted. {hint}") == [1]
+  expect desk.shares() == ["Ann: stocks", "Nobody: anything else"]
+  expect desk.press("").contains("Not counted: line 1.")
+}
