@@ -510,3 +510,41 @@ test list_reading {
   "$5 in cash and"                      => "no_thing"
   "$5 in cash and $1.5 million in gold" => "no_thing"
 }
+
+// Ways to write a thing in a list, and whether a worth before it could be taken to cover it too.
+table Listing | written: Str    | shown: Str      | may_share_worth: Bool {
+  valued      | "$5 in cash"    | "cash=$5"       | false
+  valued_mine | "£0 in my gold" | "gold=£0"       | false
+  mine        | "my car"        | "car"           | false
+  ours        | "Our house"     | "house"         | false
+  definite    | "THE boat"      | "boat"          | false
+  mine_quoted | `my "R and D"`  | "R and D"       | false
+  bare        | "bonds"         | "bonds"         | true
+  like_the    | "theatre seats" | "theatre seats" | true
+  quoted      | `"my way"`      | "my way"        | true
+  quoted_the  | `"the"`         | "the"           | true
+}
+
+type Listings = List<Listing> where 1 <= it.size <= 5
+
+test "a list is counted just if each worth in it can only be of one thing" (listings: Listings) {
+  (start, comma) = (each("I own", "I have"), each(", ", " and ", ", and "))
+  written = listings.map(listing => listing.written)
+  last = written.size - 1
+  list: Text = if last == 0 {
+    written[0]
+  } else {
+    "{written[..last].join(comma)} and {written[last]}"
+  }
+
+  is_unclear = any at in 0..last {
+    listings[at].shown.has('=') and listings[at + 1].may_share_worth
+  }
+
+  expect reading("{start} {list}.")
+    == if is_unclear {
+      "unclear_worth"
+    } else {
+      "owns {listings.map(listing => listing.shown).join("; ")}"
+    }
+}
