@@ -44,6 +44,7 @@
 - A share that passes the limit on routes counts as an estimate only if some of it goes to nobody. The status line then warns even if only the margin shows that share. A listed gap is an estimate if any share of one of its things is.
 - The warnings about estimates have rows of their own, wrap on a narrow screen, and stay in sight while the patterns or an item in full are showing.
 - A sum of money is a fraction of what the thing is said to be worth, in the same currency. A gift in another currency isn't counted, and its hint gives the worth's sign. Nor is one from a worth of 0, whose hint says to replace that worth. Shares are exact, and money that's rounded to a cent says "about".
+- A name in quotes straight after a thing with a worth needs "my", "our" or "the" outside the quotes. Words there that can't be a thing at all get the hint about naming one.
 - If a thing's worth is given more than once, none of the sentences that give it is counted.
 - A gap is listed under the fewest absences that cause it. The margin shows three for each sentence, and the list of gaps has them all. One that no sentence causes stands beside the last line.
 - A circle of three or more absences is listed by the way in that takes the fewest, with what it loses under just those absences. The people on the way in aren't part of it, so separate circles behind one first choice are each listed.

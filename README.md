@@ -46,6 +46,10 @@ are "Others" and "Survivors" as a person's whole name.
 There's no list of people, so any other words with capitals are a name, with no warning: "to Ann.
 Maybe." makes a new person. The margin shows how each name was read.
 
+A worth belongs only to the one thing after it. So in a list of what you own, the next thing must
+have its own worth, or begin with "my", "our" or "the". "I have $60,000 in stocks and bonds." isn't
+counted. If they're one thing, put them in quotes.
+
 The remainder is whatever the specific gifts leave, including "anything else" that you haven't
 named. It can also be called "my residuary estate" or "the balance". A gift of "everything" is a
 gift of each thing, named or not, and so is one of "my estate", "my entire estate", "my whole

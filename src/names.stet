@@ -51,7 +51,7 @@ const qualifications: [Str] = [
   "md", "obe", "phd", "plc", "qc", "rn",
 ]
 
-const determiners: [Str] = ["my", "our", "the"]
+pub const determiners: [Str] = ["my", "our", "the"]
 
 // What begins with one of these, as "a dog" or "no children" does, isn't one particular thing.
 const vague_starts: [Str] = [

@@ -33,6 +33,7 @@ pub table Unreadable | hint: Str {
   no_thing           | `Name a thing, as in "my savings". Put an unusual name in quotes.`
   no_source          | `Say where the money is, as in "$500 from my savings".`
   no_place           | `Say where the money is, as in "$500 in savings".`
+  unclear_worth      | `Give each thing its own worth, or put "my" before one that has none.`
   needs_lawyer       | "This is a matter for the lawyer. Only outright gifts are worked out here."
   zero_portion       | "A gift has to be more than nothing."
   unclear_portion    | `Say how much of each thing, as in "half of my car and all of my boat".`
@@ -56,7 +57,7 @@ pub fn parse(line: Str) -> Sentence {
   if has_second_sentence(words) { fail Unreadable.two_sentences }
 
   sentence: Sentence = if words.accept(["i own", "i have"]) {
-    :owns(read_list(edit words, (edit rest) => read_possession(edit rest)))
+    :owns(read_possessions(edit words))
   } else if words.accept(["i leave", "i give"]) {
     read_gift(edit words)
   } else if words.accept(["if all else fails"]) {
@@ -94,10 +95,19 @@ fn read_list<T: Owned>(
   items
 }
 
-fn read_possession(edit words: Words) -> Possession {
-  worth = read_money(edit words)
-  if worth is not none and not words.accept(["in"]) { fail Unreadable.no_place }
-  Possession { name: read_thing(edit words), worth }
+fn read_possessions(edit words: Words) -> List<Possession> {
+  var follows_worth = false
+  read_list(edit words, (edit rest) => {
+    worth = read_money(edit rest)
+    if worth is not none and not rest.accept(["in"]) { fail Unreadable.no_place }
+    is_bare = worth is none and not names.determiners.any(word => rest.starts_with(word))
+    name = read_thing(edit rest)
+
+    // In "$5 in stocks and bonds", the worth may or may not be of the bonds too.
+    if is_bare and follows_worth { fail Unreadable.unclear_worth }
+    follows_worth = worth is not none
+    Possession { name, worth }
+  })
 }
 
 // Whoever comes after any of these shares equally.

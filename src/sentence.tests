@@ -48,8 +48,8 @@ test "notes and blank lines" {
 }
 
 test "what she owns" {
-  expect reading("I have $60,000 in savings, a.com, and my photo archive.")
-    == "owns savings=$60,000; a.com; photo archive"
+  expect reading("I have $60,000 in savings, my photo archive, and a.com.")
+    == "owns savings=$60,000; photo archive; a.com"
 }
 
 test "gifts" {
