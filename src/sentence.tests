@@ -548,3 +548,8 @@ test "a list is counted just if each worth in it can only be of one thing" (list
       "owns {listings.map(listing => listing.shown).join("; ")}"
     }
 }
+
+test "my estate is still everything before equal shares, and a trust is still for the lawyer" {
+  expect reading("I leave my estate in equal shares to Ann and Bob.") == "1 EVERYTHING > Ann+Bob"
+  expect reading("I leave my estate in trust to Ann.") == "needs_lawyer"
+}

@@ -871,3 +871,22 @@ test "a worth that may be of two things isn't counted" {
   expect desk.shares() == ["Ann: stocks", "Nobody: anything else"]
   expect desk.press("").contains("Not counted: line 1.")
 }
+
+test "things whose names begin with \"estate\" can be given and passed on" {
+  var desk = Desk("""
+    I own my estate in Scotland, my estate car and my property in Spain.
+    I leave half of my estate in Scotland to Ann.
+    I leave the rest of my estate in Scotland to Di.
+    I leave my estate car to Ann.
+    I leave the rest of my estate to Bob.
+    If Ann dies first, her share of my estate car goes to Cy.
+    """)
+
+  expect desk.lines_noting("?").is_empty()
+  expect desk.without(["Ann"]) == [
+    "Di: 1/2 of estate in Scotland",
+    "Bob: property in Spain and anything else",
+    "Cy: estate car",
+    "Nobody: 1/2 of estate in Scotland",
+  ]
+}
