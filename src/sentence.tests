@@ -553,3 +553,33 @@ test "my estate is still everything before equal shares, and a trust is still fo
   expect reading("I leave my estate in equal shares to Ann and Bob.") == "1 EVERYTHING > Ann+Bob"
   expect reading("I leave my estate in trust to Ann.") == "needs_lawyer"
 }
+
+// Each place where a thing can stand is marked with @.
+const thing_places: [Str] = [
+  "I have $5 in @ and my hat.",
+  "I leave @ to Ann.",
+  "I leave my hat and @ in equal shares to Ann and Bob.",
+  "I leave all of @ to Ann.",
+  "I leave half of @ to Ann.",
+  "I leave 10% @ to Ann.",
+  "I leave $5 from @ to Ann.",
+  "I leave the rest of @ to Ann.",
+  "I leave the remainder of @, my hat and my boat to Ann.",
+  "I leave the residue of @ to Ann.",
+  "I leave half of the rest of @ to Ann.",
+  "If Ann dies first, her share of @ goes to Bob.",
+  "If Ann dies first, her share of the rest of @ goes to Bob.",
+  "If all else fails, @ goes to Bob.",
+]
+
+test "a listed thing whose name begins like a phrase is read as any other thing, wherever it is" {
+  ending = each("car", "in Scotland", "in equal parts", "for sale", "2")
+  for phrase in not_things {
+    said = "{phrase.trim_prefix("all ").trim_prefix("of ")} {ending}"
+    thing = copy (reading("I own {said}.").strip_prefix("owns ") else continue)
+    for place in thing_places {
+      expect reading(place.replace("@", said))
+        == reading(place.replace("@", "my zither")).replace("zither", thing)
+    }
+  }
+}
