@@ -54,7 +54,7 @@ The remainder is whatever the specific gifts leave, including "anything else" th
 named. It can also be called "my residuary estate" or "the balance". A gift of "everything" is a
 gift of each thing, named or not, and so is one of "my estate", "my entire estate", "my whole
 estate", "all (of) my property" or "all (of) my assets". Only the whole phrase counts, so "my
-property in Spain" is a thing.
+property in Spain" and "my estate car" are things, and "the rest of my estate car" is part of one.
 
 A gift or a substitute's share that's left "jointly", "in trust", "for life", "per stirpes" or
 "per capita" isn't counted. That's a matter for the lawyer.

@@ -116,7 +116,7 @@ const to_phrases: [Str] = ["to", "equally to", "in equal shares to"]
 const thing_ends: List<Str> = [",", "and", "goes", "go"] + to_phrases
 
 const not_things: List<Str> =
-  everything_phrases + everything_synonyms + remainder_phrases + remainder_synonyms
+  everything_phrases + everything_synonyms + remainder_phrases + remainder_synonyms + rest_of_estate
 
 fn read_thing(edit words: Words) -> Name {
   if words.starts_with_whole(not_things, thing_ends) { fail Unreadable.no_thing }
@@ -157,25 +157,26 @@ fn read_gift(edit words: Words) -> Sentence {
   :gives(items, read_recipients(edit words))
 }
 
+// No thing's name can begin with one of these.
 const remainder_phrases: [Str] = [
-  "the remainder of my estate",
-  "the residue of my estate",
-  "the rest of my estate",
-  "the remainder",
-  "the residue",
-  "the rest",
-  "everything else",
-  "anything else",
+  "the remainder", "the residue", "the rest", "everything else", "anything else",
 ]
 
-const everything_phrases: [Str] = ["everything i own", "everything", "my estate"]
+const everything_phrases: [Str] = ["everything i own", "everything"]
 
 // These count only as whole phrases, since they may begin a thing, as in "the balance bike".
 const remainder_synonyms: [Str] = ["my residuary estate", "the balance"]
 
 const everything_synonyms: [Str] = [
-  "my entire estate", "my whole estate", "all my property", "all of my property", "all my assets",
-  "all of my assets",
+  "my estate", "my entire estate", "my whole estate", "all my property", "all of my property",
+  "all my assets", "all of my assets",
+]
+
+// So do these, since "the rest of my estate car" is part of a thing.
+const rest_of_estate: [Str] = [
+  "the remainder of my estate",
+  "the residue of my estate",
+  "the rest of my estate",
 ]
 
 // Returns none if the words don't say how much.
@@ -197,11 +198,8 @@ fn read_portion(edit words: Words) -> Portion? {
 
   if read_fraction_of(edit words) is some(fraction) { return :fraction(fraction) }
 
-  for phrase in ["the rest of", "the remainder of"] {
-    if not words.starts_with("{phrase} my estate") and words.accept([phrase]) { return :rest }
-  }
-
-  none
+  if words.starts_with_whole(rest_of_estate, thing_ends) { return none }
+  if words.accept(["the rest of", "the remainder of"]) { :rest } else { none }
 }
 
 fn read_fraction_of(edit words: Words) -> Fraction? {
@@ -212,10 +210,10 @@ fn read_fraction_of(edit words: Words) -> Fraction? {
 }
 
 fn read_subject(edit words: Words) -> Subject {
+  if words.accept_whole(remainder_synonyms + rest_of_estate, thing_ends) { return :remainder }
+  if words.accept_whole(everything_synonyms, thing_ends) { return :everything }
   if words.accept(remainder_phrases) { return :remainder }
   if words.accept(everything_phrases) { return :everything }
-  if words.accept_whole(remainder_synonyms, thing_ends) { return :remainder }
-  if words.accept_whole(everything_synonyms, thing_ends) { return :everything }
   :thing(read_thing(edit words))
 }
 

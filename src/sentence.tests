@@ -284,8 +284,7 @@ test "my estate isn't a thing that can be listed" {
 }
 
 test "whatever can be listed as a thing is that thing when it's given" {
-  phrases = everything_phrases + everything_synonyms + remainder_phrases + remainder_synonyms
-  for said in subjects.map(subject => subject.0) + phrases {
+  for said in subjects.map(subject => subject.0) + not_things {
     given = reading("I leave {said} to Ann.")
     if reading("I own {said}.").strip_prefix("owns ") is some(thing) {
       expect given == "1 {thing} > Ann"
