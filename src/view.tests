@@ -890,3 +890,35 @@ test "things whose names begin with \"estate\" can be given and passed on" {
     "Nobody: 1/2 of estate in Scotland",
   ]
 }
+
+fn after_sum_for_ann(sum: Str, gift: Str) -> Desk {
+  Desk("I have $60,000 in savings and my car.\nI leave {sum} from my savings to Ann.\n{gift}")
+}
+
+test "an empty gift beside another is named, and the sentence still counts" {
+  gift = each(
+    "I leave my car and the rest of my savings to Bob.",
+    "I leave the rest of my savings and all of my car to Bob.",
+  )
+
+  var desk = after_sum_for_ann("$60,000", gift)
+  expect desk.lines_noting("? The other gifts leave nothing of savings.") == [3]
+  expect desk.lines_noting("→ Bob: car") == [3] and desk.press("").contains("Check line 3.")
+
+  enough = after_sum_for_ann("$50,000", gift)
+  expect enough.lines_noting("?").is_empty()
+  expect enough.shares()[1] == "Bob: Total $10,000 + unvalued: 1/6 of savings ($10,000); car"
+}
+
+test "an empty gift by itself has a warning, even if the others come to too much" {
+  sum = each("$60,000", "$70,000")
+  var desk = after_sum_for_ann(sum, "I leave the rest of my savings to Bob.")
+  expect desk.lines_noting("? The other gifts leave nothing for this.") == [3]
+  expect desk.press("").contains("Check line 3.")
+}
+
+test "an empty gift of the remainder beside another is named too" {
+  desk =
+    Desk("I leave half of everything to Ann.\nI leave the remainder and half of everything to Bob.")
+  expect desk.lines_noting("? The other gifts leave nothing of the remainder.") == [2]
+}
