@@ -922,3 +922,52 @@ test "an empty gift of the remainder beside another is named too" {
     Desk("I leave half of everything to Ann.\nI leave the remainder and half of everything to Bob.")
   expect desk.lines_noting("? The other gifts leave nothing of the remainder.") == [2]
 }
+
+type Part = all_of(Thing) | half_of(Thing) | sum_from(Thing) | rest_of(Thing) | half_of_everything
+type Parts = List<Part> where 1 <= it.size <= 3
+type Sentences = List<Parts> where it.size <= 4
+
+fn Part.text(self) -> Text {
+  match self {
+    :all_of(thing) => "all of my {thing}"
+    :half_of(thing) => "half of my {thing}"
+    :sum_from(thing) => "$1 from my {thing}"
+    :rest_of(thing) => "the rest of my {thing}"
+    :half_of_everything => "half of everything"
+  }
+}
+
+// Each thing is worth $4.
+fn Part.dollars_of(self, thing: Thing) -> Int {
+  match self {
+    :all_of(given) if given == thing => 4
+    :half_of(given) if given == thing => 2
+    :sum_from(given) if given == thing => 1
+    :half_of_everything => 2
+    else => 0
+  }
+}
+
+test "a gift of the rest has a warning just if there's none, whatever it's written with" (
+  sentences: Sentences,
+) {
+  gifts = sentences.map(parts => "I leave {parts.map(part => part.text()).join(" and ")} to Ann.\n")
+  var desk = Desk("{gifts.join("")}I have $4 in savings, $4 in cash and $4 in my car.", (200, 30))
+  _ = desk.without(each([], ["Ann"]))
+
+  var warned = List<Line>()
+  for line, parts in sentences {
+    expected = parts.filter_map(part => {
+      :rest_of(thing) = part else return none
+      if sentences.sum(all => all.sum(other => other.dollars_of(thing))) < 4 { return none }
+      "The other gifts leave nothing {if parts.size == 1 { "for this" } else { "of {thing}" }}."
+    })
+
+    warnings = desk.app.margin.beside(line).filter(note => note.tone is :warning | :refusal)
+    expect warnings.map(note => note.text).sorted() == expected.sorted()
+    if not expected.is_empty() { warned.push(line) }
+  }
+
+  status: Text = if warned.is_empty() { "Check line" } else { "Check {wording.lines(warned)}." }
+  expect desk.press("").contains(status) != warned.is_empty()
+}
