@@ -20,6 +20,7 @@
 14. A total counts each of that row's shares that has a worth, once, and nothing else.
 15. Different currencies are never added together.
 16. A text has the same shares, gaps and warnings, whichever line breaks it has.
+17. A gift of the rest of a thing, when there's none, always draws a warning.
 
 ## Other rules
 - A gift that fails is a gap, and doesn't fall into the remainder unless a sentence sends it there. Nor do the others who share a gift take an absent person's part, unless a sentence says so.
@@ -50,6 +51,7 @@
 - A circle of three or more absences is listed by the way in that takes the fewest, with what it loses under just those absences. The people on the way in aren't part of it, so separate circles behind one first choice are each listed.
 - A very large or tangled text is surveyed between keys. Its gaps appear when that's done, and the status line shows the progress.
 - A substitute for someone whom no gift or chain of substitutes leads to draws a warning and still counts. So does a gift of the rest of a thing when there's none, or of the remainder when everything is given and no share can be sent there. The status line names those lines too.
+- There's no rest of a thing if its other gifts come to the whole, or to more. Where a sentence has several gifts, each empty one's warning names its thing, or the remainder.
 - A sentence about "anyone" draws that warning only if it's about a thing, or the remainder, of which there's no gift. A sentence whose absent people are all only a last resort draws one that says it isn't used. Neither is about spelling.
 - Marks of absence aren't saved.
 - The text is saved within a second of a change, and at the end. If it can't be, the top row says so, and on quitting the exit code is 1. Ctrl-C, SIGTERM and a closed terminal are ignored during the last save and the copy.

@@ -180,6 +180,8 @@ that the work always finishes.
 - A line that's refused for not fitting a pattern gets a hint.
 - Once any list of what you own is counted, each gift of a thing that's on no such list gets a
   warning.
+- Each gift of a thing that's worked out to be nothing gets a warning. Working out that there's no
+  "rest of" the thing is only tested.
 - A save that reports no problem has just written your text to the file, or found it there. It
   writes nothing else, and first checks the file against the copy that the editor remembers. That
   this copy is what it last read or wrote is only tested, and so is Ctrl-O. A change that another

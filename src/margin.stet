@@ -99,8 +99,6 @@ fn Margin.add_fates(edit self, plan: Plan, line: Line, by_fate: Map<Fate, Map<Po
     }
   }
 
-  if receivers.is_empty() and losses.is_empty() { @add(line, :warning, wording.nothing_left) }
-
   for what, ids in receivers {
     @add(
       line,

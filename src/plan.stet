@@ -90,15 +90,15 @@ pub type Remark =
   | has_no_share(PersonId, Pot?)
   | only_last_resort(PersonId)
   | has_no_gift(Pot)
-  | no_remainder
+  | nothing_left(Pot?)  // The pot is named if the sentence has several gifts.
 
 // Returns true if the sentence was left out of the plan, and false if this is only a warning.
 pub fn Remark.is_refusal(self) -> Bool {
   match self {
     :unreadable(_) | :second_worth(_) | :unknown_thing(_) | :second_last_resort => true
     :unknown_worth(..) | :other_currency(..) | :zero_worth(..) => true
-    :not_listed(_) | :has_no_share(..) | :only_last_resort(_) | :has_no_gift(_) | :no_remainder =>
-      false
+    :not_listed(_) | :has_no_share(..) | :only_last_resort(_) | :has_no_gift(_) => false
+    :nothing_left(_) => false
   }
 }
 
@@ -140,6 +140,7 @@ pub fn Plan.of(text: Str) -> Plan {
   }
 
   claim points_out_unlisted(result.remarks, read_lines(text).0)
+  claim result.points_out_empty(result.remarks)
 
   (sentences, refusals) = read_lines(text)
   Plan.from(sentences, refusals)
@@ -210,11 +211,23 @@ spec fn has_warning(remarks: [(Line, Remark)], line: Int, name: Name) -> Bool {
   }
 }
 
+// Each gift of a thing that comes to nothing has a remark.
+spec fn Plan.points_out_empty(self, remarks: [(Line, Remark)]) -> Bool {
+  every property in @properties {
+    every gift in property.gifts {
+      if gift.fraction.is_zero() {
+        any remark in remarks { remark.0 == gift.line and remark.1 is :nothing_left(_) }
+      }
+    }
+  }
+}
+
 // The order of the sentences doesn't matter, so all of the property is found before any gift.
 fn Plan.from(sentences: [Sentence], take refusals: List<(Line, Remark)>) -> Plan {
   proved require every remark in refusals { remark.1 is :unreadable(_) }
   claim every remark in refusals { result.remarks.has(remark) }
   claim points_out_unlisted(result.remarks, sentences)
+  claim result.points_out_empty(result.remarks)
 
   var plan = Plan { remarks: refusals }
   plan.add_lists(sentences)
@@ -266,6 +279,7 @@ fn Plan.add_all_things_given(edit self, sentences: [Sentence]) {
 
 fn Plan.add_instructions(edit self, sentences: [Sentence]) {
   claim only_adds(@remarks, old @remarks)
+  claim @points_out_empty(@remarks)
 
   // This has no key, so that a thing in quotes is never taken for it.
   @properties.push(Property { name: Name { text: "anything else", key: "" } })
@@ -285,7 +299,7 @@ fn Plan.add_instructions(edit self, sentences: [Sentence]) {
 
   for edit property in @properties { property.fill_in_rest() }
   @remarks.append(@idle_substitutes())
-  @remarks.append(@idle_remainder_gifts())
+  @remarks.append(@empty_gifts(sentences))
 }
 
 fn Plan.find_property(self, name: Name) -> PropertyId? {
@@ -458,17 +472,40 @@ fn Plan.is_last_resort(self, person: PersonId) -> Bool {
   @last_resort is some(last) and last.people.has(person)
 }
 
-// There's no remainder if all of everything is given, and no substitute sends a share back to it.
-fn Plan.idle_remainder_gifts(self) -> List<(Line, Remark)> {
-  claim every remark in result { remark.1 is :no_remainder }
+// Finds the gifts of the rest of a thing, or of the remainder, when there's none.
+fn Plan.empty_gifts(self, sentences: [Sentence]) -> List<(Line, Remark)> {
+  claim every remark in result { remark.1 is :nothing_left(_) }
+  claim @points_out_empty(result)
 
+  var found = List<(Line, Remark)>()
+  for at, property in @properties {
+    pot = Pot.property(PropertyId.at(@properties, at))
+    for gift in property.gifts {
+      if gift.fraction.is_zero() { found.push(nothing_left(sentences, gift.line, pot)) }
+    }
+  }
+
+  if not @has_remainder() {
+    for gift in @remainder_gifts { found.push(nothing_left(sentences, gift.line, :remainder)) }
+  }
+
+  found
+}
+
+fn nothing_left(sentences: [Sentence], line: Line, pot: Pot) -> (Line, Remark) {
+  has_several = sentences[line] is :gives(items, _) and items.size > 1
+  (line, :nothing_left(if has_several { pot } else { none }))
+}
+
+// There's no remainder if all of everything is given, and no substitute sends a share back to it.
+fn Plan.has_remainder(self) -> Bool {
   for id in @property_ids() {
     left =
       fraction.total(@properties[id].gifts.map(gift => gift.fraction)).complement() else continue
-    if not left.is_zero() or @possible_heirs(:property(id)).has(:remainder) { return [] }
+    if not left.is_zero() or @possible_heirs(:property(id)).has(:remainder) { return true }
   }
 
-  @remainder_gifts.map(gift => (gift.line, Remark.no_remainder))
+  false
 }
 
 // Returns those whom the pot's gifts name, their substitutes for it, and so on.

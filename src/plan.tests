@@ -208,7 +208,7 @@ test "anyone's share can be sent to a remainder that would otherwise be nothing"
   gifts = "I leave everything to Ann.\nI leave the remainder to Bob.\n"
   passed = "If anyone dies first, their share goes to"
   expect Plan.of("{gifts}{passed} the remainder.").remarks.is_empty()
-  expect Plan.of("{gifts}{passed} the others.").remarks == [(1, :no_remainder)]
+  expect Plan.of("{gifts}{passed} the others.").remarks == [(1, :nothing_left(none))]
 }
 
 const to_oxfam = "If all else fails, everything goes to Oxfam."

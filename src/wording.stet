@@ -86,8 +86,6 @@ pub fn reason(plan: Plan, cause: Cause) -> Text {
   }
 }
 
-pub const nothing_left = "The other gifts leave nothing for this."
-
 pub fn remark(plan: Plan, said: Remark) -> Text {
   detail: Text = match said {
     :unreadable(problem) => problem.hint
@@ -106,7 +104,8 @@ pub fn remark(plan: Plan, said: Remark) -> Text {
     :only_last_resort(id) =>
       "No such gift reaches {plan.people[id].text}, and a last resort's substitutes aren't used."
     :has_no_gift(pot) => "No gift of {pot_name(plan, pot)} reaches anyone."
-    :no_remainder => nothing_left
+    :nothing_left(none) => "The other gifts leave nothing for this."
+    :nothing_left(some(pot)) => "The other gifts leave nothing of {pot_name(plan, pot)}."
   }
 
   if said.is_refusal() { "Not counted. {detail}" } else { detail }
