@@ -1,7 +1,7 @@
 # Notes
 
 ## Open questions about the spec
-- May a rounded total leave out "about"? The ticket rounds totals, and doesn't mark them. But a total is a whole share, and rule 10 has the screen say when a share isn't exact. So a figure that rounding has changed reads "Total about $33", and an exact one reads "Total $100".
+None.
 
 ## Rules that must always hold
 1. For each thing I own, what people get and what nobody gets add up to exactly the whole.

@@ -138,6 +138,12 @@ others' shares as too small. While that may be so for the people you've marked a
 line says "Too many routes: shares may be too small." A listed gap that it may have changed says
 "This size is an estimate.", and the status line says that there are such gaps.
 
+## Limits
+- Debts aren't subtracted, and whatever follows "I have" is taken as property. Debts and remarks
+  belong in notes.
+- Ctrl-O keeps no copy of what it overwrites, and a save parts a file from its hard links.
+- The warning about an unreachable substitute takes no account of exceptions.
+
 ## What's proved
 These hold for any sentences, and whoever is absent. They're about the numbers and lists that the
 editor works out. Reading your sentences rightly and showing the results are only tested, and so is
