@@ -88,15 +88,14 @@ pub type Kept = in_file | in_copy(Problem, Path) | nowhere(Problem, io.Error)
 
 // Saves the text for the last time, or else keeps it in a copy.
 pub fn DraftFile.close(edit self, path: Path, text: Str) -> Kept {
+  claim DraftFile.save called and (result is :in_file) == (@problem is none)
   claim match result {
-    :in_file => DraftFile.save called and @problem is none and @text == text
+    :in_file => @text == text and io.save_new never called
     :in_copy(_, name) => any io.save_new(saved, written) returned _ {
       saved.bytes == name.bytes and written == text.bytes
     }
     :nowhere(..) => any io.save_new failed e { e.reason is not :exists }
   }
-
-  claim if result is :in_file { io.save_new never called }
 
   // `save_new` never replaces anything.
   claim never uses files except [DraftFile.save, io.save_new]
@@ -104,7 +103,7 @@ pub fn DraftFile.close(edit self, path: Path, text: Str) -> Kept {
   @save(path, text)
   problem = @problem else return :in_file
 
-  system.private_file_modes()
+  system.private_file_modes()  // `save_new` takes no mode.
   var number = 1
   loop {
     name: Path = if number == 1 { "{path}.unsaved" } else { "{path}.unsaved.{number}" }
