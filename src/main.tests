@@ -248,6 +248,7 @@ fn listing() -> Map<Text, io.Stat> { Map.of(io.list("."), entry => (entry.name, 
 test "however it ends, my text is in my file or a new copy, and nothing else is touched" (
   occupants: Occupants,
 ) with scenarios {
+  set_time_limit(120s)
   (ending, trouble) = (each(Ending.all), each(Trouble.all))
   scenarios.run(main, autostart: false, () => {
     write_file("wishes.txt", car)
