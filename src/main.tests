@@ -5,8 +5,7 @@ import server/scenarios {
   HostProcess, becomes_true, read_file, read_file_bytes, run_command, set_disk_fault, start_command,
   write_file,
 }
-
-const quit = "\x11"
+import /test/keys { ctrl_c, ctrl_end, ctrl_o, ctrl_q, ctrl_s, enter, f1, pasted, tab }
 
 fn screen(editor: HostProcess) -> Text {
   var pane = tui.Pane.new(80, 24, 0)
@@ -29,11 +28,11 @@ fn start_typing(text: Str) -> HostProcess {
 test "the last keys are saved at Ctrl-Q or Ctrl-C, and are there the next time" with scenarios {
   scenarios.run(main, autostart: false, () => {
     first = start_typing("# one")
-    first.type_text(quit)
+    first.type_text(ctrl_q)
     expect first.wait_for_exit(1s) == 0 and read_file("wishes.txt") == "# one"
 
     second = start_typing("# two")
-    second.type_text("\x03")
+    second.type_text(ctrl_c)
     expect second.wait_for_exit(1s) == 130 and read_file("wishes.txt") == "# two# one"
   })
 }
@@ -59,13 +58,13 @@ test "what's shown as saved survives a power cut" with scenarios {
 test "of two editors that save at once, one is told, and may overwrite" with scenarios {
   scenarios.run(main, autostart: false, () => {
     editors = [start_typing("#a"), start_typing("#b")]
-    for editor in editors { editor.type_text("\x13") }
+    for editor in editors { editor.type_text(ctrl_s) }
     expect becomes_true(3s, () => read_file("wishes.txt") is not none)
 
     (loser, text) = if read_file("wishes.txt") == "#b" { (0, "#a") } else { (1, "#b") }
     expect shows(editors[loser], "Not saved: another program changed the file")
     expect read_file("wishes.txt") != text
-    editors[loser].type_text("\x0f")
+    editors[loser].type_text(ctrl_o)
     expect shows(editors[loser], "· saved") and read_file("wishes.txt") == text
   })
 }
@@ -75,10 +74,10 @@ test "saved text that another program replaces isn't given up without a word" wi
     editor = start_typing("# mine")
     expect shows(editor, "· saved")
     write_file("wishes.txt", "# theirs")
-    editor.type_text("\x13")
+    editor.type_text(ctrl_s)
     expect shows(editor, "Not saved: another program changed the file")
 
-    editor.type_text(quit)
+    editor.type_text(ctrl_q)
     expect editor.wait_for_exit(1s) == 1 and shows(editor, "# mine") and not shows(editor, "quit")
     expect read_file("wishes.txt") == "# theirs"
   })
@@ -89,7 +88,7 @@ test "text that can't be saved is printed at the end" with scenarios {
     set_disk_fault(:full)
     editor = start_typing("# one")
     expect shows(editor, "Not saved")
-    editor.type_text(quit)
+    editor.type_text(ctrl_q)
     expect editor.wait_for_exit(1s) == 1 and shows(editor, "# one") and not shows(editor, "quit")
   })
 }
@@ -98,7 +97,7 @@ test "the reason that it couldn't be saved is given in plain words" with scenari
   scenarios.run(main, autostart: false, () => {
     editor = start_command("gone/w.txt", has_terminal: true)
     expect shows(editor, "Who Gets What")
-    editor.type_text("# one{quit}")
+    editor.type_text("# one{ctrl_q}")
     expect editor.wait_for_exit(1s) == 1
     expect editor.terminal_output().contains(`printed above: "gone/w.txt": no such file or folder`)
     expect editor.terminal_output()
@@ -122,7 +121,7 @@ test "it says so if there's no terminal" with scenarios {
 }
 
 test "Ctrl-Q saves and quits from the patterns, and from an item in full" with scenarios {
-  (keys, title) = each(("\x1bOP", "Patterns: one sentence"), ("\tm", "In full"))
+  (keys, title) = each((f1, "Patterns: one sentence"), ("{tab}m", "In full"))
   is_full = each(false, true)
   scenarios.run(main, autostart: false, () => {
     if is_full { set_disk_fault(:full) }
@@ -131,7 +130,7 @@ test "Ctrl-Q saves and quits from the patterns, and from an item in full" with s
     editor.type_text(keys)
     expect shows(editor, title)
 
-    editor.type_text(quit)
+    editor.type_text(ctrl_q)
     if is_full {
       expect editor.wait_for_exit(1s) == 1 and shows(editor, sentence) and not shows(editor, title)
     } else {
@@ -150,7 +149,7 @@ fn start_conflict() -> HostProcess {
   editor = start_command("wishes.txt", has_terminal: true)
   expect shows(editor, "Who Gets What")
   write_file("wishes.txt", car + boat)
-  editor.type_text(house.replace("\n", "\r"))
+  editor.type_text(house.replace("\n", enter))
   expect shows(editor, "Not saved")
   editor
 }
@@ -170,7 +169,7 @@ test "a copy takes the next name if one is taken, and the message names it" with
   scenarios.run(main, autostart: false, () => {
     write_file("wishes.txt.unsaved", "old")
     editor = start_conflict()
-    editor.type_text(quit)
+    editor.type_text(ctrl_q)
     expect editor.wait_for_exit(1s) == 1 and read_file("wishes.txt.unsaved") == "old"
     expect read_file("wishes.txt.unsaved.2") == house + car
     expect shows(editor, house.trim()) and shows(editor, "a copy is in wishes.txt.unsaved.2")
@@ -180,7 +179,7 @@ test "a copy takes the next name if one is taken, and the message names it" with
 test "there's no copy once the file is overwritten" with scenarios {
   scenarios.run(main, autostart: false, () => {
     editor = start_conflict()
-    editor.type_text("\x0f{quit}")
+    editor.type_text("{ctrl_o}{ctrl_q}")
     expect editor.wait_for_exit(1s) == 0 and read_file("wishes.txt") == house + car
     expect read_file("wishes.txt.unsaved") is none
   })
@@ -197,12 +196,12 @@ table Ending   | code_if_saved: Int | code_if_not: Int {
 
 fn end(editor: HostProcess, ending: Ending) {
   match ending {
-    :ctrl_q => editor.type_text(quit)
-    :ctrl_c => editor.type_text("\x03")
+    :ctrl_q => editor.type_text(ctrl_q)
+    :ctrl_c => editor.type_text(ctrl_c)
     :ctrl_c_twice => {
       // The second comes during the last save, when the terminal makes a signal of it.
       set_disk_fault(:slow(100ms), optional: true)
-      editor.type_text("\x03")
+      editor.type_text(ctrl_c)
       expect editor.wait_for_exit(50ms) is none
       editor.signal(:int)
     }
@@ -278,15 +277,13 @@ test "two editors that end at once each keep a copy of their own" with scenarios
     set_disk_fault(:slow(10ms))
     editors = [start_typing("#a"), start_typing("#b")]
     write_file("wishes.txt", "# theirs")
-    for editor in editors { editor.type_text(quit) }
+    for editor in editors { editor.type_text(ctrl_q) }
     for editor in editors { expect editor.wait_for_exit(3s) == 1 }
     expect copy_names.filter_map(name => read_file(name)).sorted() == ["#a", "#b"]
   })
 }
 
 const soft_breaks: [Str] = ["\x0b", "\x0c", "\u{85}", "\u{2028}", "\u{2029}"]
-
-fn paste(editor: HostProcess, text: Str) { editor.type_text("\x1b[200~{text}\x1b[201~") }
 
 // Returns true if the note stands beside the line whose first row begins in this way.
 fn shows_beside(editor: HostProcess, start: Str, note: Str) -> Bool {
@@ -305,12 +302,12 @@ test "a gift after a note and a soft line break counts, in a file or a paste" wi
     if not is_pasted { write_file("wishes.txt", text) }
     editor = start_command("wishes.txt", has_terminal: true)
     expect shows(editor, "Who Gets What")
-    if is_pasted { paste(editor, text) }
+    if is_pasted { editor.type_text(pasted(text)) }
     expect shows(editor, "1 gap found")
     expect shows_beside(editor, " 2 I leave my car to Ann.", "Promised twice: car.")
     expect shows_beside(editor, " 3 I leave everything", "Promised twice: car.")
 
-    editor.type_text(quit)
+    editor.type_text(ctrl_q)
     expect editor.wait_for_exit(1s) == 0
     if not is_pasted { expect read_file("wishes.txt") == text }
   })
@@ -323,7 +320,7 @@ test "two gifts with a soft line break between them count, and are saved with LF
     expect shows_beside(editor, " 1 I leave my boat to Ed.", "→ Ed: boat")
     expect shows_beside(editor, " 2 I leave my car to Ann.", "→ Ann: car")
 
-    editor.type_text(" {quit}")
+    editor.type_text(" {ctrl_q}")
     expect editor.wait_for_exit(1s) == 0
     expect read_file("wishes.txt") == " I leave my boat to Ed.\n{car}"
   })
@@ -352,12 +349,12 @@ test "a text is shown and saved as it is with LF, whichever line breaks it has" 
       write_file("wishes.txt", if is_pasted { "" } else { written })
       editor = start_command("wishes.txt", has_terminal: true)
       expect shows(editor, "Who Gets What")
-      if is_pasted { paste(editor, written) }
-      editor.type_text("\x1b[1;5F# end\x13")
+      if is_pasted { editor.type_text(pasted(written)) }
+      editor.type_text("{ctrl_end}# end{ctrl_s}")
       expect shows(editor, "# end") and shows(editor, "· saved")
       shown = screen(editor)
 
-      editor.type_text(quit)
+      editor.type_text(ctrl_q)
       expect editor.wait_for_exit(1s) == 0 and read_file("wishes.txt") == "{plain}# end"
       shown
     })

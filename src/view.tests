@@ -1,4 +1,8 @@
 // A Session runs the view with no terminal.
+import /test/keys {
+  backspace, ctrl_e, ctrl_end, ctrl_k, ctrl_q, ctrl_r, ctrl_u, ctrl_w, ctrl_z, delete, down, enter,
+  escape, f1, page_down, page_up, space, tab, up,
+}
 import ./in_model
 import ./model
 import ./outcome
@@ -20,14 +24,14 @@ fn Desk.press(edit self, keys: Str) -> Text {
 
 test "what's typed is on the screen" {
   var desk = Desk("")
-  screen = desk.press("# quiz\r# next")
+  screen = desk.press("# quiz{enter}# next")
   expect screen.contains(" 1 # quiz") and screen.contains(" 2 # next")
   expect not desk.session.has_quit()
 }
 
 test "Ctrl-Q quits" {
   var desk = Desk("")
-  _ = desk.press("\x11")
+  _ = desk.press(ctrl_q)
   expect desk.session.has_quit()
 }
 
@@ -41,15 +45,15 @@ test "the margin follows the text as it's typed" {
   expect row_with(desk.press("I leave my car"), "I leave").contains("? Not counted.")
   expect row_with(desk.press(" to Ann"), "I leave").contains("→ Ann: car")
   expect row_with(desk.press(" and Bob."), "I leave").contains("→ Ann and Bob, each: 1/2 of car")
-  expect row_with(desk.press("\rI leave my car to Cy."), "Ann and Bob.")
+  expect row_with(desk.press("{enter}I leave my car to Cy."), "Ann and Bob.")
     .contains("! Promised twice: car.")
 }
 
 test "Up and Down skip the rows that have only notes" {
   var desk = Desk("I leave my car to Ann and Bob.\n# two")
-  _ = desk.press("\x1b[B")
+  _ = desk.press(down)
   expect desk.app.page.cursor_line() == 1
-  _ = desk.press("\x1b[A")
+  _ = desk.press(up)
   expect desk.app.page.cursor_line() == 0
 }
 
@@ -73,38 +77,38 @@ test "marking people absent changes the shares, and not the text" {
   var desk = Desk(car_wishes)
   expect row_with(desk.press(""), "[ ] Cy").contains("nothing")
 
-  without_ann = desk.press("\t ")
+  without_ann = desk.press("{tab}{space}")
   expect without_ann.contains("Who gets what if Ann is absent") and without_ann.contains("[x] Ann")
   expect row_with(without_ann, "[ ] Cy").contains("1/2 of anything else")
   expect row_with(without_ann, "I leave").contains("→ Cy and Bob, each: 1/2 of anything else")
 
-  expect desk.press("\x1b[B ").contains("✗  Nobody  1/2 of anything else")
-  expect not desk.press(" ").contains("Nobody")
+  expect desk.press("{down}{space}").contains("✗  Nobody  1/2 of anything else")
+  expect not desk.press(space).contains("Nobody")
   expect not desk.press("c").contains("[x]")
   expect desk.app.page.text() == car_wishes
 }
 
 test "a mark stays with its person as the text changes" {
   var desk = Desk(car_wishes)
-  _ = desk.press("\t \x1b")
-  screen = desk.press("\rI leave my hat to Di.\r")
+  _ = desk.press("{tab}{space}{escape}")
+  screen = desk.press("{enter}I leave my hat to Di.{enter}")
   expect screen.contains("[ ] Di") and screen.contains("[x] Ann")
 }
 
 test "a gap can be tried from the list" {
   var desk = Desk(car_wishes, (120, 30))
   expect desk.press("").contains("2 gaps found")
-  expect row_with(desk.press("\t\t"), "(lines 1 and 2)").contains("if Ann and Cy are absent")
+  expect row_with(desk.press("{tab}{tab}"), "(lines 1 and 2)").contains("if Ann and Cy are absent")
 
-  screen = desk.press("\x1b[B\r")
+  screen = desk.press("{down}{enter}")
   expect screen.contains("Who gets what if Ann and Cy are absent") and screen.contains("Nobody")
   expect desk.app.page.cursor_line() == 1 and desk.session.focused_name() == "text"
 }
 
 test "Tab goes round, even when the lists are empty" {
   var desk = Desk("")
-  expect desk.press("\t\t").contains("Gaps")
-  expect desk.press("\t# back").contains("# back")
+  expect desk.press("{tab}{tab}").contains("Gaps")
+  expect desk.press("{tab}# back").contains("# back")
 }
 
 test "there's no all-clear while a sentence isn't counted" {
@@ -112,58 +116,59 @@ test "there's no all-clear while a sentence isn't counted" {
   expect desk.press("").contains("No gaps, whichever")
   screen = desk.press("Perhaps ")
   expect screen.contains("Not counted: line 1.") and not screen.contains("No gaps, whichever")
-  expect desk.press("\r").contains("Not counted: line 1. No gaps in the other sentences.")
+  expect desk.press(enter).contains("Not counted: line 1. No gaps in the other sentences.")
 }
 
 test "a blank page shows how to begin, and F1 shows every pattern" {
   var desk = Desk("", (80, 24))
   expect desk.press("").contains("I leave my photo archive to Ann.")
-  patterns = desk.press("\x1bOP")
+  patterns = desk.press(f1)
   expect patterns.contains("What you own") and patterns.contains("# Ask the lawyer")
   for fallback in ["goes to the others.", "If anyone dies first", "If all else fails", "close"] {
     expect patterns.contains(fallback)
   }
 
-  expect not desk.press("\x1b").contains("What you own")
+  expect not desk.press(escape).contains("What you own")
 }
 
 test "an edit can be undone and redone, wherever the focus is" {
   var desk = Desk("I leave my car to Ann.")
-  expect desk.press("\x05\x7f\rx").contains("→ Ann: car")
+  expect desk.press("{ctrl_e}{backspace}{enter}x").contains("→ Ann: car")
   expect desk.app.page.text() == "I leave my car to Ann\nx"
 
-  _ = desk.press(each("", "\t"))
-  _ = desk.press("\x1a\x1a")
+  _ = desk.press(each("", tab))
+  _ = desk.press("{ctrl_z}{ctrl_z}")
   expect desk.app.page.text() == "I leave my car to Ann"
-  expect not desk.press("\x12\x12").contains("No gaps") and desk.app.page.text().ends_with("Ann\nx")
+  expect not desk.press("{ctrl_r}{ctrl_r}").contains("No gaps")
+    and desk.app.page.text().ends_with("Ann\nx")
 }
 
 const sample = embed "../examples/wishes.txt"
 
 const some_keys: [Str] = [
-  "\t",
-  "\t",
-  " ",
-  " ",
+  tab,
+  tab,
+  space,
+  space,
   "c",
   "m",
-  "\r",
-  "\x1b",
-  "\x1b[A",
-  "\x1b[B",
-  "\x1b[B",
-  "\x1b[6~",
-  "\x1b[1;5F",
-  "\x05",
-  "\x0b",
-  "\x15",
-  "\x17",
-  "\x7f",
-  "\x1b[3~",
-  "\x1a",
-  "\x12",
-  "\x1bOP",
-  "I leave half of my hat to Zoë.\r",
+  enter,
+  escape,
+  up,
+  down,
+  down,
+  page_down,
+  ctrl_end,
+  ctrl_e,
+  ctrl_k,
+  ctrl_u,
+  ctrl_w,
+  backspace,
+  delete,
+  ctrl_z,
+  ctrl_r,
+  f1,
+  "I leave half of my hat to Zoë.{enter}",
 ]
 
 type Choices = List<u8> where it.size <= 30
@@ -184,12 +189,12 @@ test "whatever is pressed, what's shown is for the text as it stands" (
 
 test "after any key in any part of the screen, Ctrl-Q quits, and leaves the text as it is" {
   var desk = Desk(car_wishes, (60, 16))
-  _ = desk.press(each("", "\t", "\t\t"))
+  _ = desk.press(each("", tab, "{tab}{tab}"))
   _ = desk.press(each(some_keys))
-  _ = desk.press(each("", "\x1bOP", "m"))
+  _ = desk.press(each("", f1, "m"))
   text = desk.app.page.text()
   expect not desk.session.has_quit()
-  _ = desk.press("\x11")
+  _ = desk.press(ctrl_q)
   expect desk.session.has_quit() and desk.app.page.text() == text
 }
 
@@ -341,8 +346,8 @@ test "a circle that takes three absences is listed, and can be tried" {
     "Left to nobody if Ann, Bob and Cy are absent: anything else. The substitutes go in a circle."
   expect desk.gaps() == [gap] and desk.lines_noting(gap) == [1, 2, 3, 4]
   expect desk.press("").contains("1 gap found")
-  expect desk.press("\t\t").contains("{gap} (lines 1, 2, 3 and 4)")
-  expect desk.press("\r").contains("Who gets what if Ann, Bob and Cy are absent")
+  expect desk.press("{tab}{tab}").contains("{gap} (lines 1, 2, 3 and 4)")
+  expect desk.press(enter).contains("Who gets what if Ann, Bob and Cy are absent")
 
   var closed = Desk("{wishes}\nIf Ann, Bob and Cy all die first, their shares go to Di.")
   expect closed.press("").contains("No gaps")
@@ -415,10 +420,10 @@ test "Down reaches the end of notes that are taller than the screen, and Up come
     """
 
   var desk = Desk(wishes, (80, 24))
-  before = desk.press("\x1b[1;5F")
+  before = desk.press(ctrl_end)
   expect not before.contains("And 1 more")
-  expect desk.press("\x1b[B".repeat(9)).contains("And 1 more, under Gaps.")
-  expect desk.press("\x1b[5~") == before
+  expect desk.press(down.repeat(9)).contains("And 1 more, under Gaps.")
+  expect desk.press(page_up) == before
 }
 
 test "a crowded status line still says that not every circle was tried" {
@@ -457,24 +462,24 @@ fn partly_given(things: Int) -> Text {
 
 test "a share that's too long for its panel can be read in full" {
   var desk = Desk(partly_given(12), (80, 24))
-  expect not desk.press("\t").contains("collection11 ($12)")
+  expect not desk.press(tab).contains("collection11 ($12)")
   expect desk.press("m").contains("collection11 ($12)")
-  _ = desk.press("\x1b")
-  expect desk.press(" ").contains("[x] Ann")
+  _ = desk.press(escape)
+  expect desk.press(space).contains("[x] Ann")
 }
 
 type ThingCount = Int where 1 <= it <= 40
 
 test "all of a share, of what nobody gets and of a gap can be seen" (
   things: ThingCount,
-  across: u8,
-  down: u8,
+  extra_columns: u8,
+  extra_rows: u8,
 ) {
-  var desk = Desk(partly_given(things), (40 + Int(across % 60), 12 + Int(down % 20)))
+  var desk = Desk(partly_given(things), (40 + Int(extra_columns % 60), 12 + Int(extra_rows % 20)))
   roster = copy desk.app.roster
   (keys, wanted) = each(
-    ("\t", "Ann {roster.entries[0].gets} Nobody {roster.unassigned else ""}"),
-    ("\t\t", "{desk.gaps()[0]} (line 2)"),
+    (tab, "Ann {roster.entries[0].gets} Nobody {roster.unassigned else ""}"),
+    ("{tab}{tab}", "{desk.gaps()[0]} (line 2)"),
   )
 
   // Its words come into view in order, at least by scrolling down.
@@ -488,7 +493,7 @@ test "all of a share, of what nobody gets and of a gap can be seen" (
     }
 
     if unseen.is_empty() { break }
-    screen = desk.press("\x1b[B")
+    screen = desk.press(down)
   }
 
   expect unseen.is_empty()
@@ -509,7 +514,7 @@ fn standing_in(family: [Str]) -> Text {
 }
 
 // Marks the first people in the list, and leaves the last of them selected.
-fn marking(count: Int) -> Text { "\t " + "\x1b[B ".repeat(count - 1) }
+fn marking(count: Int) -> Text { "{tab}{space}" + "{down}{space}".repeat(count - 1) }
 
 // Returns true if the screen has this text, on one row or wrapped over several.
 fn says(screen: Str, text: Str) -> Bool {
@@ -519,11 +524,11 @@ fn says(screen: Str, text: Str) -> Bool {
 test "shares that the limit on routes has changed have a warning, while they're shown" {
   var desk = Desk("I leave everything to Ann.\n{standing_in(eight)}", (each(40, 100), 30))
   expect says(desk.press(marking(8)), shares_warning)
-  expect not says(desk.press(" "), "Too many")
-  expect says(desk.press(" "), shares_warning)
+  expect not says(desk.press(space), "Too many")
+  expect says(desk.press(space), shares_warning)
 
   // The gift becomes a note.
-  _ = desk.press("\x1b")
+  _ = desk.press(escape)
   expect not says(desk.press("#"), "Too many")
 }
 
@@ -571,23 +576,23 @@ test "a gap that the limit on routes has changed says so, wherever its size is s
   estimate = "1559/2187 of anything else. {size_warning}"
   expect desk.gaps().map(gap => gap.contains(size_warning)) == [false, true]
   expect desk.lines_noting(estimate) == [1, 2]
-  expect says(desk.press("\t\t").cut_text("Gaps").1 else "", estimate)
+  expect says(desk.press("{tab}{tab}").cut_text("Gaps").1 else "", estimate)
 
   first = in_dialog(desk.press("m"))
   expect says(first, "if Ann is absent") and not first.contains("estimate")
-  _ = desk.press("m\x1b[B")
+  _ = desk.press("m{down}")
   expect says(in_dialog(desk.press("m")), estimate)
   _ = desk.press("m")
-  expect says(desk.press("\r"), shares_warning)
+  expect says(desk.press(enter), shares_warning)
 }
 
 test "the shares are the model's or have a warning, which needs over 100 routes" (
   seed: u64,
-  across: u8,
-  down: u8,
+  extra_columns: u8,
+  extra_rows: u8,
 ) {
   wishes = model.tangled_wishes(seed)
-  var desk = Desk(wishes.text(), (20 + Int(across % 100), 12 + Int(down % 20)))
+  var desk = Desk(wishes.text(), (20 + Int(extra_columns % 100), 12 + Int(extra_rows % 20)))
   plan = copy desk.app.plan()
   absent = plan.person_ids().filter(id => model.clan.has(plan.people[id].text))
   desk.app.set_absent(absent)
@@ -631,17 +636,17 @@ test "a listed gap's size is the model's or is called an estimate, which needs o
 
 test "no estimate is on the screen without a warning, however it's cut off, scrolled or covered" (
   choices: Choices,
-  across: u8,
-  down: u8,
+  extra_columns: u8,
+  extra_rows: u8,
 ) {
   things = List.filled_by(3, at => "${at + 1} in my collection{at}").join(" and ")
   text = "I leave everything to Ann.\n{all_eight_absent}\nI have {things}."
-  var desk = Desk(text, (40 + Int(across % 100), 12 + Int(down % 20)))
+  var desk = Desk(text, (40 + Int(extra_columns % 100), 12 + Int(extra_rows % 20)))
   desk.finish_survey()
   is_marked = each(false, true)
   if is_marked { desk.app.set_absent(desk.app.findings[1].absent) }
 
-  keys = ["\t", "\t", "\x1b[B", "\x1b[B", "\x1b[6~", "m", "\x1b", "\x1bOP"]
+  keys = [tab, tab, down, down, page_down, "m", escape, f1]
   for key in choices.map(choice => keys[choice % keys.size]) {
     if key == "m" and desk.session.focused_name() == "text" { continue }
     screen = desk.press(key)
@@ -810,19 +815,19 @@ test "each row begins with its total, in the list and in full, but the margin ha
   toms = "Total $440,000: 1/8 of savings ($30,000); house ($410,000)"
   half = "Total $105,000 + unvalued: 7/16 of savings ($105,000); 1/2 of anything else"
   expect desk.shares() == ["Tom: {toms}", "Ann: {half}", "Bob: {half}"]
-  expect row_with(desk.press("\t"), "[ ] Tom").contains(toms)
+  expect row_with(desk.press(tab), "[ ] Tom").contains(toms)
   expect says(in_dialog(desk.press("m")), "Tom: {toms}")
   expect desk.lines_noting("Total").is_empty() and not desk.gaps().any(gap => gap.contains("Total"))
 }
 
 test "totals follow the marks of absence" {
   var desk = Desk(house_wishes)
-  screen = desk.press("\t ")
+  screen = desk.press("{tab}{space}")
   expect says(screen, "[x] Tom absent [ ] Ann") and says(screen, "Nobody Total $440,000: 1/8")
   expect says(in_dialog(desk.press("m")), "Tom: absent Nobody: Total $440,000: 1/8")
 
-  _ = desk.press("m\x1b")
-  passed_on = desk.press("\x1b[1;5F\rIf Tom dies first, his share goes to the remainder.")
+  _ = desk.press("m{escape}")
+  passed_on = desk.press("{ctrl_end}{enter}If Tom dies first, his share goes to the remainder.")
   for name in ["Ann", "Bob"] {
     expect says(passed_on, "[ ] {name} Total $325,000 + unvalued: ")
   }

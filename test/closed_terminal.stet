@@ -7,6 +7,7 @@ import net
 import settings
 import tasks
 import extra/tui
+import ./keys { enter }
 import ./watching { wait_for }
 
 fn main() {
@@ -30,7 +31,7 @@ fn main() {
   var screen = tui.Pane.new(80, 24, 0)
   wait_for(terminal, edit screen, "Who Gets What")
   io.save("wishes.txt", "# theirs")
-  terminal.add("# mine\r".bytes)
+  terminal.add("# mine{enter}".bytes)
   wait_for(terminal, edit screen, "Not saved")
   wait_for(terminal, edit screen, " 2 # A long")
   _ = Net.close(terminal)

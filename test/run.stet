@@ -8,6 +8,7 @@ import io
 import settings
 import tasks
 import extra/tui
+import ./keys { ctrl_q, enter, pasted, space, tab }
 import ./watching { wait_for }
 
 const people = 60
@@ -69,22 +70,22 @@ fn main() {
   wait_for(terminal, edit screen, "No gaps, whichever")
 
   gift = "I leave my thing0 to P9."
-  terminal.add("{gift}\r".bytes)
+  terminal.add("{gift}{enter}".bytes)
   wait_for(terminal, edit screen, "Promised twice: thing0.")
   wait_for(terminal, edit screen, "1 gap found")
 
   // Without P0 and P1, three gifts reach the circle: theirs of the remainder, and thing1.
-  terminal.add("\x1b[200~{long_circle().replace("\n", "\r")}\x1b[201~".bytes)
+  terminal.add(pasted(long_circle().replace("\n", enter)).bytes)
   wait_for(terminal, edit screen, "4 gaps found")
-  terminal.add("\x1b[200~{shared_gift().replace("\n", "\r")}\x1b[201~".bytes)
+  terminal.add(pasted(shared_gift().replace("\n", enter)).bytes)
   wait_for(terminal, edit screen, "5 gaps found")
 
   // P9 has 1/120 of each thing but thing0, which is promised twice, and half of thing9 besides.
-  terminal.add("\x1b[200~{worths().replace("\n", "\r")}\x1b[201~".bytes)
+  terminal.add(pasted(worths().replace("\n", enter)).bytes)
   wait_for(terminal, edit screen, "Total about $41,667 + £50,000 + €50,000 + ¥50,000 + ₹550,000")
-  terminal.add("\t ".bytes)
+  terminal.add("{tab}{space}".bytes)
   wait_for(terminal, edit screen, "Who gets what if P9 is absent")
-  terminal.add("\x11".bytes)
+  terminal.add(ctrl_q.bytes)
 
   // Read to the end, since it can't end while the terminal's buffer is full.
   while tasks.limit_waits(10s, () => terminal.next()) is not none {}
