@@ -13,13 +13,6 @@ pub fn plan_of(wishes: model.Wishes) -> Plan {
   plan
 }
 
-// Returns each set of people who might be absent.
-pub fn absences(plan: Plan) -> List<List<PersonId>> {
-  List.filled_by(1 << plan.people.size, marks => {
-    plan.person_ids().filter(id => (marks >> Int(id)) % 2 == 1)
-  })
-}
-
 pub fn names(plan: Plan, people: [PersonId]) -> List<Text> {
   people.map(id => plan.people[id].text)
 }

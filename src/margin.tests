@@ -1,14 +1,12 @@
+import ./helpers { findings_of, marked_by, to_oxfam }
 import ./in_model
 import ./model
 import ./roster { Roster }
-import ./survey { Survey }
 
 // Returns the notes beside the first line, with the people at these positions absent.
 fn notes(lines: [Str], absent: [Int] = []) -> List<Text> {
   plan = Plan.of(lines.join("\n"))
-  var survey = Survey(plan)
-  survey.advance(survey.circumstances.size)
-  margin = Margin(plan, absent.map(at => plan.person_ids()[at]), survey.findings(), lines.size - 1)
+  margin = Margin(plan, absent.map(at => plan.person_ids()[at]), findings_of(plan), lines.size - 1)
   margin.beside(0).map(note => "{note.tone.mark} {note.text}")
 }
 
@@ -65,8 +63,6 @@ test "a sentence about anyone says how it was read, and is questioned if its thi
   expect notes(["If anyone dies first, their share of my boat goes to the others.", owned])
     == ["? No gift of boat reaches anyone.", "· the others in place of anyone"]
 }
-
-const to_oxfam = "If all else fails, everything goes to Oxfam."
 
 test "a last resort says how it was read, and a gift shows what reaches it" {
   gift = "I leave everything to Ann."
@@ -136,7 +132,7 @@ fn total_noted(all: [Note], names: [Text], name: Str, thing: Str) -> Fraction {
 
 fn compare_with_roster(wishes: model.Wishes, marks: u8) {
   plan = in_model.plan_of(wishes)
-  absent = plan.person_ids().filter(id => (marks >> Int(id)) % 2 == 1)
+  absent = marked_by(plan, marks)
   margin = Margin(plan, absent, [], 0)
   roster = Roster(plan, absent)
   all = margin.notes.values().flat_map(beside => beside)
@@ -184,9 +180,7 @@ test "each gap is beside each of its sentences, or is counted there" (seed: u64)
   wishes = model.random_wishes(seed).with_money(seed)
   plan = in_model.plan_of(wishes)
   last_line = wishes.text().lines().size
-  var survey = Survey(plan)
-  while not survey.is_done() { survey.advance(9) }
-  findings = survey.findings()
+  findings = findings_of(plan, batch: 9)
   margin = Margin(plan, [], findings, last_line)
   for line in 0..=last_line {
     here = findings.filter(finding => {

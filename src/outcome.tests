@@ -1,22 +1,12 @@
 import random
+import ./helpers { absences, handover, people_named }
 import ./in_model
 import ./model
 
 fn shown(plan: Plan, fate: Fate) -> Text {
-  match fate {
-    :person(id) => plan.people[id].text
-    :gap(found) => {
-      cause = match found.cause {
-        :not_given => "not given"
-        :promised_twice(_) => "promised twice"
-        :no_substitute(id) => "no substitute for {plan.people[id].text}"
-        :no_others => "no others"
-        :passed_on_twice(id) => "two substitutes for {plan.people[id].text}"
-        :circle => "circle"
-      }
-
-      "({cause} at {found.lines.map(line => "{line + 1}").join(" ")})"
-    }
+  match in_model.fate(plan, fate) {
+    :person(name) => name
+    :gap(reason, lines) => "({reason} at {lines.map(line => "{line + 1}").join(" ")})"
   }
 }
 
@@ -53,13 +43,13 @@ test "what no sentence gives goes to nobody" {
 
 test "neither of two promises wins, whoever is absent" {
   lines = ["I leave my car to Ann.", "I leave 1% of my car to Bob.", "I leave the rest to Cy."]
-  expect car(lines) == "1 (promised twice at 1 2)"
-  expect car(lines, ["Bob"]) == "1 (promised twice at 1 2)"
+  expect car(lines) == "1 (car promised twice at 1 2)"
+  expect car(lines, ["Bob"]) == "1 (car promised twice at 1 2)"
 }
 
 test "a remainder that's promised twice doesn't spoil the other gifts" {
   lines = ["I leave half of my car to Ann.", "I leave the rest to Bob.", "I leave the rest to Cy."]
-  expect car(lines) == "1/2 Ann, 1/2 (promised twice at 2 3)"
+  expect car(lines) == "1/2 Ann, 1/2 (the remainder promised twice at 2 3)"
 }
 
 test "an absent person's share goes neither to the others nor to the remainder" {
@@ -67,12 +57,10 @@ test "an absent person's share goes neither to the others nor to the remainder" 
   expect car(lines, ["Ann"]) == "1/2 (no substitute for Ann at 1), 1/2 Bob"
 }
 
-fn passes(from: Str, to: Str) -> Text { "If {from} dies first, their share goes to {to}." }
-
 const car_to_ann = "I leave my car to Ann."
 
 test "a share follows a chain of substitutes as far as it has to" {
-  lines = [car_to_ann, passes("Ann", "Bob and Cy"), passes("Bob", "Di")]
+  lines = [car_to_ann, handover("Ann", "Bob and Cy"), handover("Bob", "Di")]
   expect car(lines, ["Bob"]) == "1 Ann"
   expect car(lines, ["Ann"]) == "1/2 Bob, 1/2 Cy"
   expect car(lines, ["Ann", "Bob"]) == "1/2 Di, 1/2 Cy"
@@ -80,47 +68,47 @@ test "a share follows a chain of substitutes as far as it has to" {
 }
 
 test "a circle of substitutes is a gap" {
-  lines = [car_to_ann, passes("Ann", "Bob"), passes("Bob", "Ann")]
+  lines = [car_to_ann, handover("Ann", "Bob"), handover("Bob", "Ann")]
   expect car(lines, ["Ann"]) == "1 Bob"
   expect car(lines, ["Ann", "Bob"]) == "1 (circle at 1 2 3)"
-  expect car([car_to_ann, passes("Ann", "Ann")], ["Ann"]) == "1 (circle at 1 2)"
+  expect car([car_to_ann, handover("Ann", "Ann")], ["Ann"]) == "1 (circle at 1 2)"
 }
 
 test "what leaves a circle still arrives" {
-  lines = [car_to_ann, passes("Ann", "Bob"), passes("Bob", "Ann and Cy")]
+  lines = [car_to_ann, handover("Ann", "Bob"), handover("Bob", "Ann and Cy")]
   expect car(lines, ["Ann", "Bob"]) == "1/2 (circle at 1 2 3), 1/2 Cy"
 }
 
 test "two routes to one person aren't a circle" {
-  lines = [car_to_ann, passes("Ann", "Bob and Cy"), passes("Bob", "Cy"), passes("Cy", "Di")]
+  lines = [car_to_ann, handover("Ann", "Bob and Cy"), handover("Bob", "Cy"), handover("Cy", "Di")]
   expect car(lines, ["Ann", "Bob", "Cy"]) == "1 Di"
 }
 
 test "a part that has never been to Bob reaches his substitute, though another part has" {
   lines = [
     car_to_ann,
-    passes("Ann", "Bob and Cy"),
-    passes("Bob", "Di and Ed"),
-    passes("Cy", "Di"),
-    passes("Di", "Bob"),
+    handover("Ann", "Bob and Cy"),
+    handover("Bob", "Di and Ed"),
+    handover("Cy", "Di"),
+    handover("Di", "Bob"),
   ]
   expect car(lines, ["Ann", "Bob", "Cy", "Di"]).contains("1/2 Ed")
 }
 
 test "a share can be sent to the remainder, but not out of it and back" {
-  lines = [car_to_ann, passes("Ann", "the remainder"), "I leave the rest to Ann and Bob."]
+  lines = [car_to_ann, handover("Ann", "the remainder"), "I leave the rest to Ann and Bob."]
   expect car(lines, ["Ann"]) == "1/2 (circle at 1 2 3), 1/2 Bob"
 }
 
 test "substitutes may be given too little of a share, or too much" {
   half = "If Ann dies first, half of her share goes to Bob."
   expect car([car_to_ann, half], ["Ann"]) == "1/2 Bob, 1/2 (no substitute for Ann at 1 2)"
-  expect car([car_to_ann, half, passes("Ann", "Cy")], ["Ann"])
+  expect car([car_to_ann, half, handover("Ann", "Cy")], ["Ann"])
     == "1 (two substitutes for Ann at 1 2 3)"
 }
 
 test "a narrower sentence is an exception to a broader one" {
-  broad = passes("Ann", "Bob")
+  broad = handover("Ann", "Bob")
   of_car = "If Ann dies first, her share of my car goes to Cy."
   of_both = "If Ann and Bob both die first, their shares go to Di."
   expect car([car_to_ann, broad, of_car], ["Ann"]) == "1 Cy"
@@ -159,7 +147,7 @@ test "the others take in proportion to their gifts, if they're present" {
 test "the others are neither those of another thing nor those whose gift is nothing" {
   lines = [
     car_to_ann,
-    passes("Ann", "the others"),
+    handover("Ann", "the others"),
     each(
       "I leave my boat to Bob.",
       "I leave the remainder to Bob.",
@@ -176,7 +164,7 @@ test "a sum of money has others of its own, and is no part of another gift's" {
     "I leave $20 from my car and a tenth of my car to Ann and Bob.",
     "I leave $55 from my car to Cy.",
     "I leave the rest of my car to Di.",
-    passes("Ann", "the others"),
+    handover("Ann", "the others"),
   ]
 
   // Bob has Ann's $10, and a quarter of her other $5.
@@ -187,8 +175,8 @@ test "a share that's sent to the remainder has the remainder's others" {
   lines = [
     "I leave my car to Ann and Bob.",
     "I leave the remainder to Cy and Di.",
-    passes("Ann", "the remainder"),
-    passes("Cy", "the others"),
+    handover("Ann", "the remainder"),
+    handover("Cy", "the others"),
   ]
 
   expect car(lines, ["Ann", "Cy"]) == "1/2 Di, 1/2 Bob"
@@ -197,10 +185,10 @@ test "a share that's sent to the remainder has the remainder's others" {
 test "a substitute's others are those listed with her, and not with someone before her" {
   lines = [
     "I leave my car to Ann and Bob.",
-    passes("Ann", "Cy, Di and Ed"),
-    passes("Cy", "the others"),
-    passes("Di", "Flo"),
-    passes("Flo", "the others"),
+    handover("Ann", "Cy, Di and Ed"),
+    handover("Cy", "the others"),
+    handover("Di", "Flo"),
+    handover("Flo", "the others"),
   ]
 
   expect car(lines, ["Ann", "Cy"]) == "1/4 Di, 1/4 Ed, 1/2 Bob"
@@ -212,7 +200,7 @@ test "parts that reach one person by different sentences each have their own oth
     car_to_ann,
     "If Ann dies first, a third of her share goes to Bob and Cy.",
     "If Ann dies first, two thirds of her share goes to Bob and Di.",
-    passes("Bob", "the others"),
+    handover("Bob", "the others"),
   ]
 
   expect car(lines, ["Ann", "Bob"]) == "1/3 Cy, 2/3 Di"
@@ -231,16 +219,16 @@ test "anyone covers a share only if no sentence about its holder applies to any 
     == "1/2 (no substitute for Cy at 1 2 3), 1/2 (no substitute for Ann at 1 2)"
 
   not_applying =
-    each(passes("Ann and Di", "Ed"), "If Ann dies first, her share of the rest goes to Ed.")
-  expect car([car_to_ann, not_applying, passes("anyone", "Cy")], ["Ann"]) == "1 Cy"
+    each(handover("Ann and Di", "Ed"), "If Ann dies first, her share of the rest goes to Ed.")
+  expect car([car_to_ann, not_applying, handover("anyone", "Cy")], ["Ann"]) == "1 Cy"
 }
 
 test "among sentences about anyone, one about a thing is an exception, and others all count" {
-  lines = [car_to_ann, passes("anyone", "Bob")]
+  lines = [car_to_ann, handover("anyone", "Bob")]
   of_car = "If anyone dies first, their share of my car goes to Cy."
   expect car(lines + [of_car], ["Ann"]) == "1 Cy"
   expect car(lines + [of_car], ["Ann", "Cy"]) == "1 Bob"
-  expect car(lines + [passes("anyone", "Cy")], ["Ann"]) == "1 (two substitutes for Ann at 1 2 3)"
+  expect car(lines + [handover("anyone", "Cy")], ["Ann"]) == "1 (two substitutes for Ann at 1 2 3)"
 }
 
 const to_charities = "If all else fails, everything goes to Oxfam and Unicef."
@@ -255,29 +243,29 @@ test "a last resort's people who are present share what has no substitute, or no
 
   expect car(lines, ["Ann"]) == "1/2 Bob, 1/4 Oxfam, 1/4 Unicef"
   expect car(lines, ["Ann", "Oxfam"]) == "1/2 Bob, 1/2 Unicef"
-  expect car([car_to_ann, passes("Ann", "the others"), to_charities], ["Ann"])
+  expect car([car_to_ann, handover("Ann", "the others"), to_charities], ["Ann"])
     == "1/2 Oxfam, 1/2 Unicef"
 }
 
 test "with none of a last resort's people, the gap keeps its reason, and their substitutes wait" {
-  lines = [car_to_ann, to_charities, passes("Oxfam", "Bob")]
+  lines = [car_to_ann, to_charities, handover("Oxfam", "Bob")]
   absent = ["Ann", "Oxfam", "Unicef"]
   expect car(lines, absent) == "1 (no substitute for Ann at 1 2)"
-  expect car(lines + [passes("Ann", "the others")], absent) == "1 (no others at 1 2 4)"
+  expect car(lines + [handover("Ann", "the others")], absent) == "1 (no others at 1 2 4)"
 }
 
 test "a last resort doesn't take a share that's promised twice, or that the remainder leaves" {
-  lines = [car_to_ann, to_charities, passes("Ann", "the remainder")]
+  lines = [car_to_ann, to_charities, handover("Ann", "the remainder")]
   expect car(lines, ["Ann"]) == "1 (not given at 1 3)"
-  expect car(lines + [passes("Ann", "Bob")], ["Ann"]) == "1 (two substitutes for Ann at 1 3 4)"
+  expect car(lines + [handover("Ann", "Bob")], ["Ann"]) == "1 (two substitutes for Ann at 1 3 4)"
 }
 
 test "a large family with many routes through it is worked out quickly" {
   family = List.filled_by(25, at => "P{at}")
-  chain = List.filled_by(24, at => passes(family[at], family[at + 1..].join(" and ")))
+  chain = List.filled_by(24, at => handover(family[at], family[at + 1..].join(" and ")))
   expect car(["I leave my car to P0."] + chain, family[..24].map(name => name[..])) == "1 P24"
 
-  circle = family.map(name => passes(name, family.join(" and ")))
+  circle = family.map(name => handover(name, family.join(" and ")))
   expect car(["I leave my car to P0."] + circle, family[..24].map(name => name[..]))
     .contains("circle")
 }
@@ -285,7 +273,8 @@ test "a large family with many routes through it is worked out quickly" {
 test "the last of a family who all stand in for each other gets her share, up to the limit" {
   others = each(1..=10)
   family = List.filled_by(others + 1, at => "P{at}")
-  handovers = family.map(name => passes(name, family.filter(other => other != name).join(" and ")))
+  handovers =
+    family.map(name => handover(name, family.filter(other => other != name).join(" and ")))
   plan = Plan.of((["I leave my car to P0."] + handovers).join("\n"))
   last = Fate.person(plan.person_ids()[others])
   division = divide(plan, plan.person_ids()[..others])[0]
@@ -326,7 +315,7 @@ fn compare_with_model(wishes: model.Wishes, plan: Plan, absent: [PersonId]) {
 
 fn compare_whoever_is_absent(wishes: model.Wishes) {
   plan = in_model.plan_of(wishes)
-  for absent in in_model.absences(plan) { compare_with_model(wishes, plan, absent) }
+  for absent in absences(plan) { compare_with_model(wishes, plan, absent) }
 }
 
 test "shares agree with the model, whoever is absent" (seed: u64) {
@@ -362,7 +351,7 @@ test "a last resort lessens no share, and changes no gap but for want of someone
   without = in_model.plan_of(wishes)
   plan = in_model.plan_of(wishes.with_last_resort(seed))
   expect fates_under(plan, []) == fates_under(without, [])
-  for absent in in_model.absences(plan) {
+  for absent in absences(plan) {
     names = in_model.names(plan, absent)
     after = fates_under(plan, names)
     for at, before in fates_under(without, names) {
@@ -377,8 +366,7 @@ test "a last resort lessens no share, and changes no gap but for want of someone
 // Returns what each person gets of each thing, by their names, since ids follow the text's order.
 fn by_name(lines: [Str], absent_names: [Str]) -> Map<Text, Map<Text, i128>> {
   plan = Plan.of(lines.join("\n"))
-  absent = plan.person_ids().filter(id => absent_names.has(plan.people[id].text))
-  divisions = divide(plan, absent)
+  divisions = divide(plan, people_named(plan, absent_names))
   Map.of(plan.property_ids(), id => {
     (copy plan.properties[id].name.text, amounts(plan, divisions[Int(id)]))
   })
@@ -425,6 +413,6 @@ test "an estimate of the remainder makes one of just the things that go with it"
 
 test "a share that all reaches people is no estimate, however many routes it takes" {
   family = List.filled_by(12, at => "P{at}") + ["Zed"]
-  chain = List.filled_by(12, at => passes(family[at], family[at + 1..].join(" and ")))
+  chain = List.filled_by(12, at => handover(family[at], family[at + 1..].join(" and ")))
   expect estimated(chain + ["I leave my car to P0."]).is_empty()
 }

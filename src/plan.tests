@@ -1,5 +1,5 @@
 import random
-import ./in_model
+import ./helpers { absences, to_oxfam }
 import ./outcome { Fate }
 
 // Lists each property, and the fractions of it that are given.
@@ -163,7 +163,7 @@ test "a substitute is questioned just if no absences bring anything to pass on" 
 ) {
   gifts = "I leave my cash to {first.heir}.\nI leave my car to {second.heir}.\n"
   plan = Plan.of(gifts + handovers.map(handover_text).join("\n"))
-  divided = in_model.absences(plan).flat_map(absent => outcome.divide_gifts(plan, absent))
+  divided = absences(plan).flat_map(absent => outcome.divide_gifts(plan, absent))
   expect plan.substitutes.size == handovers.size
   for substitute in plan.substitutes {
     person = substitute.absent[0]
@@ -188,7 +188,7 @@ test "a gift of the remainder is questioned just if no absences bring it anythin
 
   plan = Plan.of(lines.join("\n"))
   zoe = Fate.person(plan.person_ids()[0])
-  may_get = in_model.absences(plan).any(absent => {
+  may_get = absences(plan).any(absent => {
     outcome.divide(plan, absent).any(division => division.has(zoe))
   })
 
@@ -210,8 +210,6 @@ test "anyone's share can be sent to a remainder that would otherwise be nothing"
   expect Plan.of("{gifts}{passed} the remainder.").remarks.is_empty()
   expect Plan.of("{gifts}{passed} the others.").remarks == [(1, :nothing_left(none))]
 }
-
-const to_oxfam = "If all else fails, everything goes to Oxfam."
 
 test "neither of two last resorts is counted, but one that can't be read isn't one" {
   plan = Plan.of("{to_oxfam}\nIf all else fails, everything goes to Unicef.")

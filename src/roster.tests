@@ -1,3 +1,4 @@
+import ./helpers { marked_by }
 import ./in_model
 import ./model
 
@@ -68,7 +69,7 @@ test "each row's total is the model's" (seed: u64, marks: u8) {
   for sample in model.samples(seed) + model.fallback_samples(seed) {
     drawn = sample.with_currencies(seed)
     plan = in_model.plan_of(drawn)
-    absent = plan.person_ids().filter(id => (marks >> Int(id)) % 2 == 1)
+    absent = marked_by(plan, marks)
     names = in_model.names(plan, absent)
     roster = Roster(plan, absent)
     for entry in roster.entries {

@@ -1,11 +1,6 @@
+import ./helpers { absences, findings_of }
 import ./in_model
 import ./model
-
-fn findings_of(plan: Plan) -> List<Finding> {
-  var survey = Survey(plan)
-  while not survey.is_done() { survey.advance(3) }
-  survey.findings()
-}
 
 // Lists who is absent, what's lost, and the responsible lines.
 fn listed(lines: [Str]) -> List<Text> {
@@ -48,7 +43,9 @@ test "a sentence about both people closes their circle" {
   expect listed(circle + ["If Ann and Bob both die first, their shares go to Cy."]).is_empty()
 }
 
-test "the findings are the model's losses" (seed: u64) {
+// The exact comparison below doesn't cover this. It reads only the model's `fates`, and this reads
+// its other account, `who_gets`.
+test "the findings are the losses that following each route by itself gives" (seed: u64) {
   wishes = model.random_wishes(seed)
   plan = Plan.of(wishes.text())
   findings = findings_of(plan)
@@ -93,7 +90,7 @@ fn new_losses(wishes: model.Wishes, absent: [Text]) -> List<model.Loss> {
 fn compare_findings_with_model(wishes: model.Wishes) {
   plan = in_model.plan_of(wishes)
   findings = findings_of(plan)
-  for absent in in_model.absences(plan) {
+  for absent in absences(plan) {
     here = findings.filter(finding => finding.absent == absent)
     if absent.size > 2 and here.is_empty() { continue }
 
@@ -106,7 +103,7 @@ fn compare_findings_with_model(wishes: model.Wishes) {
     expect Set.of(gaps).size == gaps.size and here.all(finding => not finding.losses.is_empty())
   }
 
-  expect findings.all(finding => in_model.absences(plan).has(finding.absent))
+  expect findings.all(finding => absences(plan).has(finding.absent))
   expect findings.map(finding => finding.absent.size).is_sorted()
 }
 
@@ -154,11 +151,9 @@ fn compare_circles_with_model(wishes: model.Wishes) {
   }
 
   // And whoever is absent, each circle shares a person with one that's listed.
-  for marks in 0..(1 << plan.people.size) {
-    absent =
-      plan.person_ids().filter(id => (marks >> Int(id)) % 2 == 1).map(id => plan.people[id].text)
+  for absent in absences(plan) {
     for thing in model.things {
-      for circle in wishes.circles(thing, absent) {
+      for circle in wishes.circles(thing, in_model.names(plan, absent)) {
         expect circle.any(name => listed_people.has(name))
       }
     }

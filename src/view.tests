@@ -3,6 +3,7 @@ import /test/keys {
   backspace, ctrl_e, ctrl_end, ctrl_k, ctrl_q, ctrl_r, ctrl_u, ctrl_w, ctrl_z, delete, down, enter,
   escape, f1, page_down, page_up, space, tab, up,
 }
+import ./helpers { people_named, to_oxfam }
 import ./in_model
 import ./model
 import ./outcome
@@ -60,11 +61,7 @@ test "Up and Down skip the rows that have only notes" {
 test "a long survey goes on between keys" {
   var desk = Desk("I leave everything to {List.filled_by(40, at => "P{at}").join(" and ")}.")
   expect desk.press("").contains("Trying absences")
-  while not desk.app.survey.is_done() {
-    desk.session.advance(1ms)
-    _ = desk.press("")
-  }
-
+  desk.finish_survey()
   expect desk.press("").contains("And 37 more")
 }
 
@@ -392,11 +389,7 @@ fn tangled_wishes() -> Text {
 test "the search for circles goes on between keys, and says if it left routes untried" {
   var desk = Desk(tangled_wishes(), (80, 24))
   expect desk.press("").contains("Looking for circles…") and not desk.press("").contains("No gaps")
-  while not desk.app.survey.is_done() {
-    desk.session.advance(1ms)
-    _ = desk.press("")
-  }
-
+  desk.finish_survey()
   expect desk.press("")
     .contains("Not every circle was tried. No gaps, whichever one or two people are absent.")
   var small = Desk(two_behind_sam)
@@ -550,8 +543,12 @@ test "a plain chain of ten absent people has no warning" {
 const all_eight_absent = "If Ann, Bob, Cy, Di, Ed, Flo, Gus and Hal all die first, their shares "
   + "go to Ann, Bob, Cy, Di, Ed, Flo, Gus, Hal and Zed."
 
+// Lets time pass until the survey is done.
 fn Desk.finish_survey(edit self) {
-  while not @app.survey.is_done() { @app.continue_survey() }
+  while not @app.survey.is_done() {
+    @session.advance(1ms)
+    _ = @press("")
+  }
 }
 
 // Returns the rows of the "In full" dialog, without what's around it.
@@ -594,7 +591,7 @@ test "the shares are the model's or have a warning, which needs over 100 routes"
   wishes = model.tangled_wishes(seed)
   var desk = Desk(wishes.text(), (20 + Int(extra_columns % 100), 12 + Int(extra_rows % 20)))
   plan = copy desk.app.plan()
-  absent = plan.person_ids().filter(id => model.clan.has(plan.people[id].text))
+  absent = people_named(plan, model.clan)
   desk.app.set_absent(absent)
   is_warned = says(desk.press(""), shares_warning)
 
@@ -671,12 +668,9 @@ const three_children = """
   If anyone dies first, their share goes to the others.
   """
 
-const to_oxfam = "If all else fails, everything goes to Oxfam."
-
 // Marks just these people absent, and returns the rows of those who get something.
 fn Desk.without(edit self, names: [Str]) -> List<Text> {
-  plan = copy @app.plan()
-  @app.set_absent(plan.person_ids().filter(id => names.has(plan.people[id].text)))
+  @app.set_absent(people_named(@app.plan(), names))
   @shares().filter(row => not row.ends_with(": "))
 }
 
