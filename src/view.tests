@@ -1,27 +1,13 @@
-// A Session runs the view with no terminal.
 import /test/keys {
   backspace, ctrl_e, ctrl_end, ctrl_k, ctrl_q, ctrl_r, ctrl_u, ctrl_w, ctrl_z, delete, down, enter,
   escape, f1, page_down, page_up, space, tab, up,
 }
+import ./desk { Desk, in_dialog, row_with, says }
 import ./helpers { people_named, to_oxfam }
 import ./in_model
 import ./model
 import ./outcome
 import ./plan { Line }
-
-type Desk { app: App, session: ui.Session }
-
-fn Desk.new(text: Str, size: (Int, Int) = (100, 30)) -> Desk {
-  var desk = Desk { app: App(text), session: ui.Session.new(size) }
-  _ = desk.press("")
-  desk
-}
-
-// Types the keys, and returns the text on the screen.
-fn Desk.press(edit self, keys: Str) -> Text {
-  @session.send_keys(keys)
-  @session.render((edit provider) => with ui.View = edit provider { show(edit @app) }).text()
-}
 
 test "what's typed is on the screen" {
   var desk = Desk("")
@@ -34,11 +20,6 @@ test "Ctrl-Q quits" {
   var desk = Desk("")
   _ = desk.press(ctrl_q)
   expect desk.session.has_quit()
-}
-
-// Returns the row of the screen that has this text.
-fn row_with(screen: Str, text: Str) -> Text {
-  screen.lines().first_where(row => row.contains(text)) else ""
 }
 
 test "the margin follows the text as it's typed" {
@@ -195,19 +176,6 @@ test "after any key in any part of the screen, Ctrl-Q quits, and leaves the text
   expect desk.session.has_quit() and desk.app.page.text() == text
 }
 
-// Returns the rows of "Who gets what".
-fn Desk.shares(self) -> List<Text> {
-  rows = @app.roster.entries.map(entry => "{@app.plan().people[entry.person].text}: {entry.gets}")
-  if @app.roster.unassigned is some(lost) { rows + ["Nobody: {lost}"] } else { rows }
-}
-
-// Returns the numbers of the lines that have a note with this text beside them.
-fn Desk.lines_noting(self, text: Str) -> List<Int> {
-  List.filled_by(@app.page.last_line() + 1, line => line + 1).filter(number => {
-    @app.margin.beside(number - 1).any(note => "{note.tone.mark} {note.text}".contains(text))
-  })
-}
-
 fn with_savings(gifts: [Str]) -> Desk { Desk("I have $60,000 in savings.\n{gifts.join("\n")}") }
 
 test "savings that are left equally to two people reach them" {
@@ -324,10 +292,6 @@ test "the status line names the lines with each kind of warning, apart from the 
   ])
 
   expect desk.press("").contains("Not counted: line 6. Check lines 2, 4 and 5. 3 gaps found")
-}
-
-fn Desk.gaps(self) -> List<Text> {
-  @app.findings.map(found => wording.finding(@app.plan(), found))
 }
 
 test "a circle that takes three absences is listed, and can be tried" {
@@ -509,11 +473,6 @@ fn standing_in(family: [Str]) -> Text {
 // Marks the first people in the list, and leaves the last of them selected.
 fn marking(count: Int) -> Text { "{tab}{space}" + "{down}{space}".repeat(count - 1) }
 
-// Returns true if the screen has this text, on one row or wrapped over several.
-fn says(screen: Str, text: Str) -> Bool {
-  screen.replace("│", " ").words().list().join(" ").contains(text)
-}
-
 test "shares that the limit on routes has changed have a warning, while they're shown" {
   var desk = Desk("I leave everything to Ann.\n{standing_in(eight)}", (each(40, 100), 30))
   expect says(desk.press(marking(8)), shares_warning)
@@ -542,30 +501,6 @@ test "a plain chain of ten absent people has no warning" {
 
 const all_eight_absent = "If Ann, Bob, Cy, Di, Ed, Flo, Gus and Hal all die first, their shares "
   + "go to Ann, Bob, Cy, Di, Ed, Flo, Gus, Hal and Zed."
-
-// Lets time pass until the survey is done.
-fn Desk.finish_survey(edit self) {
-  while not @app.survey.is_done() {
-    @session.advance(1ms)
-    _ = @press("")
-  }
-}
-
-// Returns the rows of the "In full" dialog, without what's around it.
-fn in_dialog(screen: Str) -> Text {
-  rows = screen.lines()
-  top = rows.find_where(row => row.contains("In full")) else panic("it isn't open")
-  border = rows[top].char_list()
-  (some(left), some(right)) = (border.find('╭'), border.find('╮')) else panic("it has corners")
-  var inside = ""
-  for row in rows[top + 1..] {
-    cells = row.char_list()
-    if cells[left] == '╰' { break }
-    for cell in cells[left..right] { inside.push_char(cell) }
-  }
-
-  inside
-}
 
 test "a gap that the limit on routes has changed says so, wherever its size is shown" {
   var desk = Desk("I leave everything to Ann.\n{all_eight_absent}", (140, 30))
@@ -667,12 +602,6 @@ const three_children = """
   I leave everything to Ann, Bob and Cy.
   If anyone dies first, their share goes to the others.
   """
-
-// Marks just these people absent, and returns the rows of those who get something.
-fn Desk.without(edit self, names: [Str]) -> List<Text> {
-  @app.set_absent(people_named(@app.plan(), names))
-  @shares().filter(row => not row.ends_with(": "))
-}
 
 test "three children, or whichever of them outlive her, and then a last resort" {
   var desk = Desk(three_children)
