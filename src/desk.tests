@@ -76,3 +76,6 @@ pub fn in_dialog(screen: Str) -> Text {
 
   inside
 }
+
+// Each of these picks a key to press.
+pub type Choices = List<u8> where it.size <= 30

@@ -148,7 +148,7 @@ fn gaps_panel(edit app: App, height: ui.Length) {
   })
 }
 
-fn gap_text(app: App, finding: Finding) -> Text {
+pub fn gap_text(app: App, finding: Finding) -> Text {
   "{Tone.gap.mark} {wording.finding(app.plan(), finding)} ({wording.lines(finding.gap.lines)})"
 }
 
