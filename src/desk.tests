@@ -13,6 +13,10 @@ pub fn Desk.new(text: Str, size: (Int, Int) = (100, 30)) -> Desk {
   desk
 }
 
+pub fn Desk.with_savings(gifts: [Str]) -> Desk {
+  Desk("I have $60,000 in savings.\n{gifts.join("\n")}")
+}
+
 // Types the keys, and returns the text on the screen.
 pub fn Desk.press(edit self, keys: Str) -> Text {
   @session.send_keys(keys)
