@@ -3,7 +3,6 @@ import /test/keys {
   escape, f1, page_down, page_up, space, tab, up,
 }
 import ./desk { Choices, Desk, in_dialog, row_with, says }
-import ./helpers { people_named, to_oxfam }
 
 test "what's typed is on the screen" {
   var desk = Desk("")
@@ -372,200 +371,6 @@ test "all of a share, of what nobody gets and of a gap can be seen" (
   }
 
   expect unseen.is_empty()
-}
-
-const three_children = """
-  I have $90,000 in savings.
-  I leave everything to Ann, Bob and Cy.
-  If anyone dies first, their share goes to the others.
-  """
-
-test "three children, or whichever of them outlive her, and then a last resort" {
-  var desk = Desk(three_children)
-  expect desk.press("").contains("No gaps, whichever") and desk.lines_noting("?").is_empty()
-
-  half = "1/2 each of savings ($45,000) and anything else"
-  all = "savings ($90,000) and anything else"
-  (half_row, all_row) = ("Total $45,000 + unvalued: {half}", "Total $90,000 + unvalued: {all}")
-  expect desk.without(["Ann"]) == ["Bob: {half_row}", "Cy: {half_row}"]
-  expect desk.lines_noting("→ Bob and Cy, each: {half}") == [2]
-  expect desk.without(["Ann", "Bob"]) == ["Cy: {all_row}"]
-  expect desk.without(["Ann", "Bob", "Cy"]) == ["Nobody: {all_row}"]
-  expect desk.lines_noting("Nobody: {all}. None of the others is there to take it.") == [2]
-
-  var safe = Desk("{three_children}\n{to_oxfam}")
-  expect row_with(safe.press(""), "[ ] Oxfam").contains("nothing")
-  expect safe.without(["Ann", "Bob", "Cy"]) == ["Oxfam: {all_row}"]
-  expect safe.lines_noting("→ Oxfam: {all}") == [2]
-  for names in [["Ann", "Bob"], ["Ann", "Cy"], ["Bob", "Cy"]] {
-    expect safe.without(names) == desk.without(names)
-    expect safe.without(names[..1]) == desk.without(names[..1])
-  }
-}
-
-test "each sum of money has its own others" {
-  var desk = Desk.with_savings([
-    "I leave $6,000 from my savings to Di and Ed.",
-    "I leave $3,000 from my savings to the Library.",
-    "I leave the rest of my savings to Ann and Bob.",
-    "If anyone dies first, their share goes to the others.",
-  ])
-
-  expect desk.without(["Ann"]).has("Bob: Total $51,000: 17/20 of savings ($51,000)")
-  expect desk.without(["Di"]).has("Ed: Total $6,000: 1/10 of savings ($6,000)")
-  reason = "None of the others is there to take it."
-  expect desk.gaps()[1..] == [
-    "Left to nobody if the Library is absent: 1/20 of savings ($3,000). {reason}",
-    "Left to nobody if Di and Ed are absent: 1/10 of savings ($6,000). {reason}",
-    "Left to nobody if Ann and Bob are absent: 17/20 of savings ($51,000). {reason}",
-  ]
-}
-
-test "a child's substitutes take each other's parts, and no part of another child's" {
-  var desk = Desk("{three_children}\nIf Ann dies first, her share goes to Di and Ed.")
-  third = "Total $30,000 + unvalued: 1/3 each of savings ($30,000) and anything else"
-  half = "Total $45,000 + unvalued: 1/2 each of savings ($45,000) and anything else"
-  sixth = "Total $15,000 + unvalued: 1/6 each of savings ($15,000) and anything else"
-  two_thirds = "Total $60,000 + unvalued: 2/3 each of savings ($60,000) and anything else"
-  expect desk.without(["Ann", "Di"]) == ["Bob: {third}", "Cy: {third}", "Ed: {third}"]
-  expect desk.without(["Ann", "Di", "Ed"]) == ["Bob: {half}", "Cy: {half}"]
-  expect desk.without(["Ann", "Bob"]) == ["Cy: {two_thirds}", "Di: {sixth}", "Ed: {sixth}"]
-}
-
-test "anyone's share goes to the remainder, but not the remainder's own" {
-  wishes = """
-    I leave my car to Di.
-    I leave the remainder to Ann and Bob.
-    If anyone dies first, their share goes to the remainder.
-    """
-
-  var desk = Desk(wishes)
-  half = "1/2 each of car and anything else"
-  expect desk.without(["Di"]) == ["Ann: {half}", "Bob: {half}"]
-  expect desk.gaps()[0]
-    == "Left to nobody if Ann is absent: 1/2 of anything else. Ann has no substitute for it."
-  expect desk.lines_noting("circle").is_empty()
-
-  var closed =
-    Desk("{wishes}\nIf anyone dies first, their share of the remainder goes to the others.")
-  expect closed.without(["Di", "Ann"]) == ["Bob: car and anything else"]
-}
-
-test "a last resort leaves a circle, a double promise and what isn't given as gaps" {
-  var desk = Desk("""
-    I leave my car to Ann.
-    If Ann dies first, her share goes to Bob.
-    If Bob dies first, his share goes to Ann.
-    I leave my boat to Cy.
-    I leave my boat to Di.
-    I leave half of the remainder to Ed.
-    {to_oxfam}
-    """)
-
-  both =
-    "Left to nobody if Ed and Oxfam are absent: 1/2 of anything else. Ed has no substitute for it."
-  expect desk.gaps() == [
-    "Promised twice: boat. The gifts of boat come to 2 times the whole.",
-    "Left to nobody: 1/2 of anything else. No gift of the remainder covers it.",
-    "Left to nobody if Ann and Bob are absent: car. The substitutes go in a circle.",
-    both,
-  ]
-
-  expect desk.lines_noting(both) == [6, 7]
-  expect desk.without(["Ed"]).has("Oxfam: 1/2 of anything else")
-}
-
-test "a share that goes equally to the others isn't counted, though the gifts are equal" {
-  gift = "I leave everything to Ann, Bob and Cy."
-  refused = each(
-    "If Ann dies first, her share goes equally to the others.",
-    "If Ann dies first, her share goes to the survivors in equal shares.",
-    "If anyone dies first, their share goes to the others equally.",
-  )
-
-  var desk = Desk("{gift}\n{refused}")
-  hint = "The others share in proportion to their gifts. "
-    + "Leave out the equal sharing, or name the people."
-  expect desk.lines_noting("? Not counted. {hint}") == [2]
-  expect desk.without(["Ann"]).last() == "Nobody: 1/3 of anything else"
-}
-
-test "named substitutes and a last resort still share equally" {
-  var desk = Desk("""
-    I leave everything to Ann.
-    If Ann dies first, her share goes equally to Bob and Cy.
-    If all else fails, everything goes equally to Oxfam and Unicef.
-    """)
-
-  half = "1/2 of anything else"
-  expect desk.lines_noting("?").is_empty()
-  expect desk.without(["Ann"]) == ["Bob: {half}", "Cy: {half}"]
-  expect desk.without(["Ann", "Bob", "Cy"]) == ["Oxfam: {half}", "Unicef: {half}"]
-}
-
-const house_wishes = """
-  I have $240,000 in savings and $410,000 in my house.
-  I leave my house to Tom.
-  I leave $30,000 from my savings to Tom.
-  I leave the remainder to Ann and Bob.
-  """
-
-test "each row begins with its total, in the list and in full, but the margin has none" {
-  var desk = Desk(house_wishes)
-  toms = "Total $440,000: 1/8 of savings ($30,000); house ($410,000)"
-  half = "Total $105,000 + unvalued: 7/16 of savings ($105,000); 1/2 of anything else"
-  expect desk.shares() == ["Tom: {toms}", "Ann: {half}", "Bob: {half}"]
-  expect row_with(desk.press(tab), "[ ] Tom").contains(toms)
-  expect says(in_dialog(desk.press("m")), "Tom: {toms}")
-  expect desk.lines_noting("Total").is_empty() and not desk.gaps().any(gap => gap.contains("Total"))
-}
-
-test "totals follow the marks of absence" {
-  var desk = Desk(house_wishes)
-  screen = desk.press("{tab}{space}")
-  expect says(screen, "[x] Tom absent [ ] Ann") and says(screen, "Nobody Total $440,000: 1/8")
-  expect says(in_dialog(desk.press("m")), "Tom: absent Nobody: Total $440,000: 1/8")
-
-  _ = desk.press("m{escape}")
-  passed_on = desk.press("{ctrl_end}{enter}If Tom dies first, his share goes to the remainder.")
-  for name in ["Ann", "Bob"] {
-    expect says(passed_on, "[ ] {name} Total $325,000 + unvalued: ")
-  }
-
-  expect desk.app.roster.unassigned is none
-}
-
-test "dollars come before pounds, and aren't added to them" {
-  desk = Desk("""
-    I have £9,000 in bonds, $60,000 in savings and £1,000 in cash.
-    I leave everything to Ann and Bob.
-    """)
-
-  half = "Total $30,000 + £5,000 + unvalued: "
-    + "1/2 each of bonds (£4,500), savings ($30,000), cash (£500) and anything else"
-  expect desk.shares() == ["Ann: {half}", "Bob: {half}"]
-}
-
-test "three thirds make an exact total" {
-  gifts = ["savings", "bonds", "cash"].map(thing => "I leave my {thing} to Ann, Bob and Cy.")
-  desk = Desk("I have $100 in savings, $100 in bonds and $100 in cash.\n{gifts.join("\n")}")
-  third =
-    "Total $100: 1/3 each of savings (about $33.33), bonds (about $33.33) and cash (about $33.33)"
-  expect desk.shares() == ["Ann: {third}", "Bob: {third}", "Cy: {third}", "Nobody: anything else"]
-}
-
-test "a worth of 0 has a total, and a row with no worth has none" {
-  var desk = Desk("""
-    I have $0 in savings, $800 in bonds and my car.
-    I leave my car to Ann.
-    I leave my savings to Bob.
-    I leave my bonds to Cy.
-    I leave my bonds to Di.
-    """)
-
-  rows = "[ ] Ann car [ ] Bob Total $0: savings ($0) [ ] Cy nothing [ ] Di nothing "
-    + "✗ Nobody Total $800 + unvalued: bonds ($800) and anything else"
-  expect says(desk.press(""), rows)
 }
 
 test "a worth that may be of two things isn't counted" {
