@@ -4,6 +4,14 @@ import ./survey { Finding, Survey }
 
 pub const to_oxfam = "If all else fails, everything goes to Oxfam."
 
+// Ann and Bob are a circle, which takes three absences to reach.
+pub const two_behind_sam = """
+  I leave everything to Sam.
+  If Sam dies first, his share goes to Ann and Bob.
+  If Ann dies first, her share goes to Bob.
+  If Bob dies first, his share goes to Ann.
+  """
+
 pub fn handover(from: Str, to: Str) -> Text { "If {from} dies first, their share goes to {to}." }
 
 // Returns those of the plan's people who have one of these names.
