@@ -63,12 +63,6 @@ test "gifts" {
     == "1 car > Ann+Bob+Save the Children"
 }
 
-test "gifts of the remainder" {
-  remainder = each("the remainder", "the rest", "everything else", "the rest of my estate")
-  expect reading("I leave {remainder} to Ann.") == "1 REMAINDER > Ann"
-  expect reading("I leave two thirds of {remainder} to Ann.") == "2/3 REMAINDER > Ann"
-}
-
 test "substitutes" {
   expect reading("If Ann dies first, her share goes to Bob.") == "Ann: 1 EVERYTHING > Bob"
   expect reading(
@@ -123,115 +117,6 @@ test "any text is read or refused" (line: Text) {
   expect not reading("{start}{line}").is_empty()
 }
 
-// Each way to write what's given, and what it means.
-const subjects: [(Str, Str)] = [
-  ("my savings", "savings"),
-  ("everything", "EVERYTHING"),
-  ("my estate", "EVERYTHING"),
-  ("my entire estate", "EVERYTHING"),
-  ("My Whole Estate", "EVERYTHING"),
-  ("all my property", "EVERYTHING"),
-  ("all of my property", "EVERYTHING"),
-  ("all my assets", "EVERYTHING"),
-  ("all of my assets", "EVERYTHING"),
-  ("the remainder", "REMAINDER"),
-  ("the rest of my estate", "REMAINDER"),
-  ("my residuary estate", "REMAINDER"),
-  ("the balance", "REMAINDER"),
-  // These only look like other wording.
-  ("my property", "property"),
-  ("my property in Spain", "property in Spain"),
-  ("my whole estate in Spain", "whole estate in Spain"),
-  ("the balance bike", "balance bike"),
-  ("my jointly owned boat", "jointly owned boat"),
-  ("my equally old car", "equally old car"),
-  ("my shares in Trust Bank", "shares in Trust Bank"),
-  ("my policy for life insurance", "policy for life insurance"),
-  (`"the balance"`, "the balance"),
-  (`"all my assets"`, "all my assets"),
-  (`my "savings equally"`, "savings equally"),
-  (`"Art for Life"`, "Art for Life"),
-]
-
-test "what's given means the same wherever it's written, and however it's shared" {
-  (said, meant) = each(subjects)
-  all_of_it = if said == "my property" { "EVERYTHING" } else { meant }
-  for to in ["to", "equally to", "in equal shares to"] {
-    expect reading("I leave {said} {to} Ann and Bob.") == "1 {meant} > Ann+Bob"
-    expect reading("I leave half of {said} {to} Ann and Bob.") == "1/2 {meant} > Ann+Bob"
-    expect reading("I leave all of {said} {to} Ann and Bob.") == "1 {all_of_it} > Ann+Bob"
-    expect reading("I leave my car and {said} {to} Ann and Bob.") == "1 car; 1 {meant} > Ann+Bob"
-    expect reading("I leave {said}, my car and my hat {to} Ann.") == "1 {meant}; 1 car; 1 hat > Ann"
-    expect reading("If Cy dies first, his share of {said} goes {to} Ann and Bob.")
-      == "Cy: 1 {meant} > Ann+Bob"
-  }
-}
-
-test "no gift is counted on terms that need a lawyer, whatever is given" {
-  (said, _) = each(subjects)
-  for terms in ["jointly", "in trust", "For Life", "equally in trust", "for life in equal shares"] {
-    for ending in ["to Ann and Bob", "and my car to Ann", "for Ann", "with Bob to Ann", ""] {
-      expect reading("I leave {said} {terms} {ending}.") == "needs_lawyer"
-      expect reading("I leave half of {said}, {terms}, {ending}.") == "needs_lawyer"
-    }
-  }
-}
-
-test "a share can go to the remainder in other words, but a name stays a name" {
-  passed = "If Ann dies first, her share goes to"
-  for heir in ["the balance", "my residuary estate", "the balance instead"] {
-    expect reading("{passed} {heir}.") == "Ann: 1 EVERYTHING > REMAINDER"
-  }
-
-  expect reading("{passed} the Balance Fund.") == "Ann: 1 EVERYTHING > the Balance Fund"
-  expect reading("{passed} \"the balance\".") == "Ann: 1 EVERYTHING > the balance"
-}
-
-test "other words for everything or the remainder are never a thing that's owned or drawn on" {
-  said = each("everything", "my entire estate", "all my assets", "the remainder", "the balance")
-  expect reading("I own {said}.") == "no_thing"
-  expect reading("I have $5 in {said} and my car.") == "no_thing"
-  expect reading("I leave $5 from {said} to Ann.") == "no_thing"
-  expect reading("I leave the rest of {said} to Ann.") == "no_thing"
-}
-
-test "all of a property that's named is only that property" {
-  expect reading("I leave {each("all", "all of")} my property in Spain equally to Ann and Bob.")
-    == "1 property in Spain > Ann+Bob"
-}
-
-test "a legal term in capitals isn't part of the recipient's name" {
-  expect reading("I LEAVE MY HOUSE TO ANN FOR LIFE.") == "needs_lawyer"
-  expect reading("I leave my boat to Ann and Bob Jointly.") == "needs_lawyer"
-}
-
-test "no share is counted on terms that need a lawyer, after whichever name they stand" {
-  terms = each(
-    "jointly",
-    "Jointly",
-    "in trust",
-    "In Trust",
-    "for life",
-    "For Life",
-    "per stirpes",
-    "Per Stirpes",
-    "per capita",
-    "Per Capita",
-  )
-  start = each("I leave my car to", "If Cy dies first, his share goes to")
-  for heirs in ["Ann {terms}", "Ann {terms} and Bob", "Ann, {terms}, and Bob", `"Al" ` + terms] {
-    for ending in [".", " equally.", " instead."] {
-      line = "{start} {heirs}{ending}"
-      expect reading(line) == "needs_lawyer" and reading(line.upper_ascii()) == "needs_lawyer"
-    }
-  }
-}
-
-test "a recipient's name may have a legal term in it, if it goes on or is in quotes" {
-  expect reading("I leave my car to the Fit For Life Club.") == "1 car > the Fit For Life Club"
-  expect reading(`I leave my car to "Water For Life".`) == "1 car > Water For Life"
-}
-
 test "the letters after a name aren't another person" {
   expect reading("I leave my car to John Smith, III and Bob.") == "no_name"
   expect reading("I leave my car to Ann Lee, M.D. and Bob.") == "no_name"
@@ -277,28 +162,6 @@ test "however the letters after a name are written, and wherever, they aren't a 
 test "a name may begin like the letters after one, or be initials" {
   expect reading("I leave my car to Ann, Md. Rahman, JJ and MIT.")
     == "1 car > Ann+Md. Rahman+JJ+MIT"
-}
-
-test "my estate isn't a thing that can be listed" {
-  expect reading("I own my estate and my car.") == "no_thing"
-}
-
-test "whatever can be listed as a thing is that thing when it's given" {
-  for said in subjects.map(subject => subject.0) + not_things {
-    given = reading("I leave {said} to Ann.")
-    if reading("I own {said}.").strip_prefix("owns ") is some(thing) {
-      expect given == "1 {thing} > Ann"
-    } else {
-      expect given == "1 EVERYTHING > Ann" or given == "1 REMAINDER > Ann"
-    }
-  }
-}
-
-test "per stirpes and per capita are matters for the lawyer, and not part of a person" {
-  expect reading("I leave my boat to Ann per stirpes.") == "needs_lawyer"
-  expect reading("I leave my boat to Ann Per Stirpes.") == "needs_lawyer"
-  expect reading("If Ann dies first, her share goes to Bob and Cy per capita.") == "needs_lawyer"
-  expect reading("I leave my Per Capita Fund shares to Ann.") == "1 Per Capita Fund shares > Ann"
 }
 
 test "No One isn't a person" {
@@ -354,17 +217,6 @@ test "each word for nobody is refused as Nobody is, wherever it stands and in an
     ] {
       expect reading(usual.replace("@", written))
         == reading(usual.replace("@", "Zed")).replace("Zed", name)
-    }
-  }
-}
-
-test "each legal term is read as \"for life\" is, wherever it stands" {
-  term = each("PER STIRPES", "PER CAPITA")
-  for place in name_places {
-    for name in ["@", "Al @", "Al, @,", "@ Fund", "Al @ With Cy", "Al @ For Cy", `"Al @"`] {
-      line = place.replace("@", name)
-      expect reading(line.replace("@", term))
-        == reading(line.replace("@", "FOR LIFE")).replace("FOR LIFE", term)
     }
   }
 }
@@ -548,9 +400,99 @@ test "a list is counted just if each worth in it can only be of one thing" (list
     }
 }
 
+// Phrases for everything and for the remainder
+
+test "gifts of the remainder" {
+  remainder = each("the remainder", "the rest", "everything else", "the rest of my estate")
+  expect reading("I leave {remainder} to Ann.") == "1 REMAINDER > Ann"
+  expect reading("I leave two thirds of {remainder} to Ann.") == "2/3 REMAINDER > Ann"
+}
+
+// Each way to write what's given, and what it means.
+const subjects: [(Str, Str)] = [
+  ("my savings", "savings"),
+  ("everything", "EVERYTHING"),
+  ("my estate", "EVERYTHING"),
+  ("my entire estate", "EVERYTHING"),
+  ("My Whole Estate", "EVERYTHING"),
+  ("all my property", "EVERYTHING"),
+  ("all of my property", "EVERYTHING"),
+  ("all my assets", "EVERYTHING"),
+  ("all of my assets", "EVERYTHING"),
+  ("the remainder", "REMAINDER"),
+  ("the rest of my estate", "REMAINDER"),
+  ("my residuary estate", "REMAINDER"),
+  ("the balance", "REMAINDER"),
+  // These only look like other wording.
+  ("my property", "property"),
+  ("my property in Spain", "property in Spain"),
+  ("my whole estate in Spain", "whole estate in Spain"),
+  ("the balance bike", "balance bike"),
+  ("my jointly owned boat", "jointly owned boat"),
+  ("my equally old car", "equally old car"),
+  ("my shares in Trust Bank", "shares in Trust Bank"),
+  ("my policy for life insurance", "policy for life insurance"),
+  (`"the balance"`, "the balance"),
+  (`"all my assets"`, "all my assets"),
+  (`my "savings equally"`, "savings equally"),
+  (`"Art for Life"`, "Art for Life"),
+]
+
+test "what's given means the same wherever it's written, and however it's shared" {
+  (said, meant) = each(subjects)
+  all_of_it = if said == "my property" { "EVERYTHING" } else { meant }
+  for to in ["to", "equally to", "in equal shares to"] {
+    expect reading("I leave {said} {to} Ann and Bob.") == "1 {meant} > Ann+Bob"
+    expect reading("I leave half of {said} {to} Ann and Bob.") == "1/2 {meant} > Ann+Bob"
+    expect reading("I leave all of {said} {to} Ann and Bob.") == "1 {all_of_it} > Ann+Bob"
+    expect reading("I leave my car and {said} {to} Ann and Bob.") == "1 car; 1 {meant} > Ann+Bob"
+    expect reading("I leave {said}, my car and my hat {to} Ann.") == "1 {meant}; 1 car; 1 hat > Ann"
+    expect reading("If Cy dies first, his share of {said} goes {to} Ann and Bob.")
+      == "Cy: 1 {meant} > Ann+Bob"
+  }
+}
+
+test "a share can go to the remainder in other words, but a name stays a name" {
+  passed = "If Ann dies first, her share goes to"
+  for heir in ["the balance", "my residuary estate", "the balance instead"] {
+    expect reading("{passed} {heir}.") == "Ann: 1 EVERYTHING > REMAINDER"
+  }
+
+  expect reading("{passed} the Balance Fund.") == "Ann: 1 EVERYTHING > the Balance Fund"
+  expect reading("{passed} \"the balance\".") == "Ann: 1 EVERYTHING > the balance"
+}
+
+test "other words for everything or the remainder are never a thing that's owned or drawn on" {
+  said = each("everything", "my entire estate", "all my assets", "the remainder", "the balance")
+  expect reading("I own {said}.") == "no_thing"
+  expect reading("I have $5 in {said} and my car.") == "no_thing"
+  expect reading("I leave $5 from {said} to Ann.") == "no_thing"
+  expect reading("I leave the rest of {said} to Ann.") == "no_thing"
+}
+
+test "my estate isn't a thing that can be listed" {
+  expect reading("I own my estate and my car.") == "no_thing"
+}
+
+test "all of a property that's named is only that property" {
+  expect reading("I leave {each("all", "all of")} my property in Spain equally to Ann and Bob.")
+    == "1 property in Spain > Ann+Bob"
+}
+
 test "my estate is still everything before equal shares, and a trust is still for the lawyer" {
   expect reading("I leave my estate in equal shares to Ann and Bob.") == "1 EVERYTHING > Ann+Bob"
   expect reading("I leave my estate in trust to Ann.") == "needs_lawyer"
+}
+
+test "whatever can be listed as a thing is that thing when it's given" {
+  for said in subjects.map(subject => subject.0) + not_things {
+    given = reading("I leave {said} to Ann.")
+    if reading("I own {said}.").strip_prefix("owns ") is some(thing) {
+      expect given == "1 {thing} > Ann"
+    } else {
+      expect given == "1 EVERYTHING > Ann" or given == "1 REMAINDER > Ann"
+    }
+  }
 }
 
 // Each place where a thing can stand is marked with @.
@@ -579,6 +521,68 @@ test "a listed thing whose name begins like a phrase is read as any other thing,
     for place in thing_places {
       expect reading(place.replace("@", said))
         == reading(place.replace("@", "my zither")).replace("zither", thing)
+    }
+  }
+}
+
+// Legal terms
+
+test "no gift is counted on terms that need a lawyer, whatever is given" {
+  (said, _) = each(subjects)
+  for terms in ["jointly", "in trust", "For Life", "equally in trust", "for life in equal shares"] {
+    for ending in ["to Ann and Bob", "and my car to Ann", "for Ann", "with Bob to Ann", ""] {
+      expect reading("I leave {said} {terms} {ending}.") == "needs_lawyer"
+      expect reading("I leave half of {said}, {terms}, {ending}.") == "needs_lawyer"
+    }
+  }
+}
+
+test "no share is counted on terms that need a lawyer, after whichever name they stand" {
+  terms = each(
+    "jointly",
+    "Jointly",
+    "in trust",
+    "In Trust",
+    "for life",
+    "For Life",
+    "per stirpes",
+    "Per Stirpes",
+    "per capita",
+    "Per Capita",
+  )
+  start = each("I leave my car to", "If Cy dies first, his share goes to")
+  for heirs in ["Ann {terms}", "Ann {terms} and Bob", "Ann, {terms}, and Bob", `"Al" ` + terms] {
+    for ending in [".", " equally.", " instead."] {
+      line = "{start} {heirs}{ending}"
+      expect reading(line) == "needs_lawyer" and reading(line.upper_ascii()) == "needs_lawyer"
+    }
+  }
+}
+
+test "a legal term in capitals isn't part of the recipient's name" {
+  expect reading("I LEAVE MY HOUSE TO ANN FOR LIFE.") == "needs_lawyer"
+  expect reading("I leave my boat to Ann and Bob Jointly.") == "needs_lawyer"
+}
+
+test "a recipient's name may have a legal term in it, if it goes on or is in quotes" {
+  expect reading("I leave my car to the Fit For Life Club.") == "1 car > the Fit For Life Club"
+  expect reading(`I leave my car to "Water For Life".`) == "1 car > Water For Life"
+}
+
+test "per stirpes and per capita are matters for the lawyer, and not part of a person" {
+  expect reading("I leave my boat to Ann per stirpes.") == "needs_lawyer"
+  expect reading("I leave my boat to Ann Per Stirpes.") == "needs_lawyer"
+  expect reading("If Ann dies first, her share goes to Bob and Cy per capita.") == "needs_lawyer"
+  expect reading("I leave my Per Capita Fund shares to Ann.") == "1 Per Capita Fund shares > Ann"
+}
+
+test "each legal term is read as \"for life\" is, wherever it stands" {
+  term = each("PER STIRPES", "PER CAPITA")
+  for place in name_places {
+    for name in ["@", "Al @", "Al, @,", "@ Fund", "Al @ With Cy", "Al @ For Cy", `"Al @"`] {
+      line = place.replace("@", name)
+      expect reading(line.replace("@", term))
+        == reading(line.replace("@", "FOR LIFE")).replace("FOR LIFE", term)
     }
   }
 }

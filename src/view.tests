@@ -2,8 +2,8 @@ import /test/keys {
   backspace, ctrl_e, ctrl_end, ctrl_k, ctrl_q, ctrl_r, ctrl_u, ctrl_w, ctrl_z, delete, down, enter,
   escape, f1, page_down, page_up, space, tab, up,
 }
+import ./desk { Choices, Desk, row_with }
 import ./helpers { two_behind_sam }
-import ./desk { Choices, Desk, in_dialog, row_with, says }
 
 const car_wishes = """
   I leave everything to Ann and Bob.
