@@ -43,13 +43,10 @@ fn reading(line: Str) -> Text {
   }
 }
 
+// Each pattern, and each hint
+
 test "notes and blank lines" {
   expect reading(each("", " \t", `# Ask about "tax`, "  # I leave my car to Ann.")) == "note"
-}
-
-test "what she owns" {
-  expect reading("I have $60,000 in savings, my photo archive, and a.com.")
-    == "owns savings=$60,000; photo archive; a.com"
 }
 
 test "gifts" {
@@ -116,6 +113,65 @@ test "any text is read or refused" (line: Text) {
   )
   expect not reading("{start}{line}").is_empty()
 }
+
+// Lists of what I own
+
+test "what she owns" {
+  expect reading("I have $60,000 in savings, my photo archive, and a.com.")
+    == "owns savings=$60,000; photo archive; a.com"
+}
+
+fn list_reading(list: Str) -> Text { reading("I have {list}.").trim_prefix("owns ") }
+
+test list_reading {
+  "$60,000 in savings and my car"       => "savings=$60,000; car"
+  "$900 in savings, my car and boat"    => "savings=$900; car; boat"
+  "$800 in stocks and $200 in bonds"    => "stocks=$800; bonds=$200"
+  "my car and boat"                     => "car; boat"
+  `$60,000 in "stocks and bonds"`       => "stocks and bonds=$60,000"
+  "$5 in cash and"                      => "no_thing"
+  "$5 in cash and $1.5 million in gold" => "no_thing"
+}
+
+// Ways to write a thing in a list, and whether a worth before it could be taken to cover it too.
+table Listing | written: Str    | shown: Str      | may_share_worth: Bool {
+  valued      | "$5 in cash"    | "cash=$5"       | false
+  valued_mine | "£0 in my gold" | "gold=£0"       | false
+  mine        | "my car"        | "car"           | false
+  ours        | "Our house"     | "house"         | false
+  definite    | "THE boat"      | "boat"          | false
+  mine_quoted | `my "R and D"`  | "R and D"       | false
+  bare        | "bonds"         | "bonds"         | true
+  like_the    | "theatre seats" | "theatre seats" | true
+  quoted      | `"my way"`      | "my way"        | true
+  quoted_the  | `"the"`         | "the"           | true
+}
+
+type Listings = List<Listing> where 1 <= it.size <= 5
+
+test "a list is counted just if each worth in it can only be of one thing" (listings: Listings) {
+  (start, comma) = (each("I own", "I have"), each(", ", " and ", ", and "))
+  written = listings.map(listing => listing.written)
+  last = written.size - 1
+  list: Text = if last == 0 {
+    written[0]
+  } else {
+    "{written[..last].join(comma)} and {written[last]}"
+  }
+
+  is_unclear = any at in 0..last {
+    listings[at].shown.has('=') and listings[at + 1].may_share_worth
+  }
+
+  expect reading("{start} {list}.")
+    == if is_unclear {
+      "unclear_worth"
+    } else {
+      "owns {listings.map(listing => listing.shown).join("; ")}"
+    }
+}
+
+// Names
 
 test "the letters after a name aren't another person" {
   expect reading("I leave my car to John Smith, III and Bob.") == "no_name"
@@ -221,6 +277,8 @@ test "each word for nobody is refused as Nobody is, wherever it stands and in an
   }
 }
 
+// The others
+
 test "a share can go to the others wherever it can go to the remainder" {
   others = each("the others", "the survivors", "The Others", "THE SURVIVORS")
   for line in [
@@ -311,6 +369,8 @@ test "those words can be in quotes, in a longer name, or a thing's name" {
   expect reading("{passed} \"The Others\".") == "Ann: 1 EVERYTHING > The Others"
 }
 
+// Anyone, and a last resort
+
 test "a sentence about anyone is read as one about a person is" {
   condition = each("dies first,", "dies before me then", "is absent,", "dies,")
   share = each("their share", "half of her share of my car", "their gifts of the rest", "my car")
@@ -348,56 +408,6 @@ test last_resort_reading {
   "half of everything goes to Al."        => "no_last_resort"
   "my car goes to Al."                    => "no_last_resort"
   "everything goes"                       => "no_last_resort"
-}
-
-fn list_reading(list: Str) -> Text { reading("I have {list}.").trim_prefix("owns ") }
-
-test list_reading {
-  "$60,000 in savings and my car"       => "savings=$60,000; car"
-  "$900 in savings, my car and boat"    => "savings=$900; car; boat"
-  "$800 in stocks and $200 in bonds"    => "stocks=$800; bonds=$200"
-  "my car and boat"                     => "car; boat"
-  `$60,000 in "stocks and bonds"`       => "stocks and bonds=$60,000"
-  "$5 in cash and"                      => "no_thing"
-  "$5 in cash and $1.5 million in gold" => "no_thing"
-}
-
-// Ways to write a thing in a list, and whether a worth before it could be taken to cover it too.
-table Listing | written: Str    | shown: Str      | may_share_worth: Bool {
-  valued      | "$5 in cash"    | "cash=$5"       | false
-  valued_mine | "£0 in my gold" | "gold=£0"       | false
-  mine        | "my car"        | "car"           | false
-  ours        | "Our house"     | "house"         | false
-  definite    | "THE boat"      | "boat"          | false
-  mine_quoted | `my "R and D"`  | "R and D"       | false
-  bare        | "bonds"         | "bonds"         | true
-  like_the    | "theatre seats" | "theatre seats" | true
-  quoted      | `"my way"`      | "my way"        | true
-  quoted_the  | `"the"`         | "the"           | true
-}
-
-type Listings = List<Listing> where 1 <= it.size <= 5
-
-test "a list is counted just if each worth in it can only be of one thing" (listings: Listings) {
-  (start, comma) = (each("I own", "I have"), each(", ", " and ", ", and "))
-  written = listings.map(listing => listing.written)
-  last = written.size - 1
-  list: Text = if last == 0 {
-    written[0]
-  } else {
-    "{written[..last].join(comma)} and {written[last]}"
-  }
-
-  is_unclear = any at in 0..last {
-    listings[at].shown.has('=') and listings[at + 1].may_share_worth
-  }
-
-  expect reading("{start} {list}.")
-    == if is_unclear {
-      "unclear_worth"
-    } else {
-      "owns {listings.map(listing => listing.shown).join("; ")}"
-    }
 }
 
 // Phrases for everything and for the remainder
