@@ -93,7 +93,7 @@ test "text that can't be saved is printed at the end" with scenarios {
   })
 }
 
-test "the reason that it couldn't be saved is given in plain words" with scenarios {
+test "the reason that the text couldn't be saved is given in plain words" with scenarios {
   scenarios.run(main, autostart: false, () => {
     editor = start_command("gone/w.txt", has_terminal: true)
     expect shows(editor, "Who Gets What")
@@ -113,7 +113,7 @@ test "a file that isn't text is left alone" with scenarios {
   })
 }
 
-test "it says so if there's no terminal" with scenarios {
+test "with no terminal, the editor says so and exits with 1" with scenarios {
   scenarios.run(main, autostart: false, () => {
     result = run_command("wishes.txt")
     expect result.exit_code == 1 and result.stderr.contains("can't use the terminal")

@@ -322,15 +322,15 @@ test "shares agree with the model, whoever is absent" (seed: u64) {
   compare_whoever_is_absent(model.random_wishes(seed))
 }
 
-test "so do sums of money, and gifts of the rest of a thing" (seed: u64) {
+test "shares agree with the model for sums of money, and gifts of the rest of a thing" (seed: u64) {
   compare_whoever_is_absent(model.random_wishes(seed).with_money(seed))
 }
 
-test "so do long chains of substitutes" (seed: u64) {
+test "shares agree with the model along long chains of substitutes" (seed: u64) {
   compare_whoever_is_absent(model.chained_wishes(seed))
 }
 
-test "so do wishes with fallbacks" (seed: u64) {
+test "shares agree with the model for the others, anyone and a last resort" (seed: u64) {
   compare_whoever_is_absent(model.fallback_samples(seed)[seed % 4])
 }
 

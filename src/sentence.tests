@@ -45,11 +45,11 @@ fn reading(line: Str) -> Text {
 
 // Each pattern, and each hint
 
-test "notes and blank lines" {
+test "a note or a blank line says nothing" {
   expect reading(each("", " \t", `# Ask about "tax`, "  # I leave my car to Ann.")) == "note"
 }
 
-test "gifts" {
+test "a gift is read as its portions, things and recipients" {
   expect reading("I leave my photo archive to Ann.") == "1 photo archive > Ann"
   expect reading("i give my car and boat to Ann") == "1 car; 1 boat > Ann"
   expect reading("I leave $500 from my savings to Ann.") == "$500 savings > Ann"
@@ -60,7 +60,7 @@ test "gifts" {
     == "1 car > Ann+Bob+Save the Children"
 }
 
-test "substitutes" {
+test "a substitute's sentence is read as who is absent, which share and its heirs" {
   expect reading("If Ann dies first, her share goes to Bob.") == "Ann: 1 EVERYTHING > Bob"
   expect reading(
     "If Al dies before me then half of his share of my car goes to Bob and Cy instead."
@@ -116,7 +116,7 @@ test "any text is read or refused" (line: Text) {
 
 // Lists of what I own
 
-test "what she owns" {
+test "a list gives each thing that I own, and any worth" {
   expect reading("I have $60,000 in savings, my photo archive, and a.com.")
     == "owns savings=$60,000; photo archive; a.com"
 }
@@ -359,7 +359,7 @@ test "the others aren't a person, in a gift or in a list of names" (capitals: u1
   expect reading("If Ann dies first, her share goes to {word}.") == "no_name"
 }
 
-test "those words can be in quotes, in a longer name, or a thing's name" {
+test "\"Others\" and \"Survivors\" can be in quotes, in a longer name, or a thing's name" {
   expect reading("I leave my car to the Survivors Trust.") == "1 car > the Survivors Trust"
   expect reading(`I leave my car to "The Others".`) == "1 car > The Others"
   expect reading("I leave my Survivors to Ann.") == "1 Survivors > Ann"
@@ -388,7 +388,7 @@ test "anyone can't be listed with names" {
   expect reading(`If "Anyone" dies first, her share goes to Di.`) == "Anyone: 1 EVERYTHING > Di"
 }
 
-test "a last resort" {
+test "a last resort is read as its people" {
   expect reading("If all else fails, everything goes to Oxfam.") == "LAST > Oxfam"
   expect reading("if all else fails then my estate goes equally to Oxfam, Al and the Zoo instead")
     == "LAST > Oxfam+Al+the Zoo"
@@ -412,7 +412,7 @@ test last_resort_reading {
 
 // Phrases for everything and for the remainder
 
-test "gifts of the remainder" {
+test "all or part of the remainder can be given, by any of its names" {
   remainder = each("the remainder", "the rest", "everything else", "the rest of my estate")
   expect reading("I leave {remainder} to Ann.") == "1 REMAINDER > Ann"
   expect reading("I leave two thirds of {remainder} to Ann.") == "2/3 REMAINDER > Ann"

@@ -111,7 +111,7 @@ test "the findings have all of each loss, once, with its size, reason and lines"
   for wishes in model.samples(seed) { compare_findings_with_model(wishes) }
 }
 
-test "so have those of wishes with fallbacks" (seed: u64) {
+test "the findings have all of each loss, with the others, anyone and a last resort" (seed: u64) {
   for wishes in model.fallback_samples(seed) { compare_findings_with_model(wishes) }
 }
 
