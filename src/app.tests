@@ -73,6 +73,51 @@ test "a worth that may be of two things isn't counted" {
   expect desk.press("").contains("Not counted: line 1.")
 }
 
+test "the residue is the remainder, in a gift and in a substitute's sentence" {
+  var desk = Desk("""
+    I leave my car to Ann.
+    If Ann dies first, her share goes to the residue.
+    I leave the residue of my estate to Bob.
+    """)
+
+  expect desk.lines_noting("?").is_empty()
+  expect desk.lines_noting("the remainder in place of Ann") == [2]
+  expect desk.without(["Ann"]) == ["Bob: car and anything else"]
+}
+
+test "everything I own is everything, in a gift and in a last resort" {
+  var desk = Desk("""
+    I leave everything I own to Bob.
+    If all else fails, everything I own goes to Oxfam.
+    """)
+
+  expect desk.gaps()
+    == ["Left to nobody if Bob and Oxfam are absent: anything else. Bob has no substitute for it."]
+  expect desk.without(["Bob"]) == ["Oxfam: anything else"]
+}
+
+test "the remainder of a thing is the rest of it, but the residue of a thing isn't counted" {
+  desk = Desk("""
+    I have $900 in savings.
+    I leave $300 from my savings to Ann.
+    I leave the remainder of my savings to Bob.
+    I leave the residue of my savings to Cy.
+    """)
+
+  expect desk.shares() == [
+    "Ann: Total $300: 1/3 of savings ($300)",
+    "Bob: Total $600: 2/3 of savings ($600)",
+    "Nobody: anything else",
+  ]
+  expect desk.lines_noting(`Not counted. Go on with "to" and a name.`) == [4]
+}
+
+test "a debt is taken as property, as README.md's limits say" {
+  desk = Desk("I own my car.\nI have $20,000 in credit card debt.\nI leave everything to Ann.")
+  expect desk.shares()
+    == ["Ann: Total $20,000 + unvalued: car, credit card debt ($20,000) and anything else"]
+}
+
 // Circles
 
 test "a circle that takes three absences is listed, and can be tried" {

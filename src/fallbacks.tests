@@ -1,5 +1,5 @@
 // Who gets what by way of "the others", "anyone" and a last resort, in the whole editor.
-import ./desk { Desk, row_with }
+import ./desk { Desk, row_with, says }
 import ./helpers { to_oxfam }
 
 const three_children = """
@@ -101,6 +101,20 @@ test "a last resort leaves a circle, a double promise and what isn't given as ga
 
   expect desk.lines_noting(both) == [6, 7]
   expect desk.without(["Ed"]).has("Oxfam: 1/2 of anything else")
+}
+
+test "a sum with no others goes to the last resort, and not to those with an empty gift" {
+  var desk = Desk("""
+    I have $900 in savings.
+    I leave $900 from my savings to Ann.
+    I leave the rest of my savings to Bob and Cy.
+    If anyone dies first, their share goes to the others.
+    {to_oxfam}
+    """)
+
+  expect desk.without(["Ann"]) == ["Oxfam: Total $900: savings ($900)", "Nobody: anything else"]
+  expect says(desk.press(""), "[ ] Bob nothing [ ] Cy nothing")
+  expect desk.lines_noting("? The other gifts leave nothing for this.") == [3]
 }
 
 test "a share that goes equally to the others isn't counted, though the gifts are equal" {

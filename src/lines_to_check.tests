@@ -1,4 +1,4 @@
-// The warnings about gifts, as the margin and the status line give them.
+// The warnings about gifts and substitutes, as the margin and the status line give them.
 import ./desk { Desk }
 import ./plan { Line }
 import ./wording
@@ -160,4 +160,18 @@ test "a gift of the rest has a warning just if there's none, whatever it's writt
 
   status: Text = if warned.is_empty() { "Check line" } else { "Check {wording.lines(warned)}." }
   expect desk.press("").contains(status) != warned.is_empty()
+}
+
+// Substitutes
+
+test "a substitute whom an exception cuts off has no warning, as README.md's limits say" {
+  var desk = Desk("""
+    I leave my car to Ann.
+    If Ann dies first, her share goes to Ed.
+    If Ann dies first, her share of my car goes to Di.
+    If Ed dies first, his share of my car goes to Cy.
+    """)
+
+  expect desk.lines_noting("Cy in place of Ed") == [4] and desk.lines_noting("?").is_empty()
+  expect not desk.press("").contains("Check line")
 }

@@ -185,6 +185,30 @@ test "there's no copy once the file is overwritten" with scenarios {
   })
 }
 
+test "text that I haven't changed is kept in a copy if another program replaces it" with scenarios {
+  scenarios.run(main, autostart: false, () => {
+    write_file("wishes.txt", car)
+    editor = start_command("wishes.txt", has_terminal: true)
+    expect shows(editor, "Who Gets What")
+    write_file("wishes.txt", "# theirs")
+    editor.type_text(ctrl_q)
+    expect editor.wait_for_exit(1s) == 1 and read_file("wishes.txt") == "# theirs"
+    expect read_file("wishes.txt.unsaved") == car
+  })
+}
+
+test "a symbolic link is saved through, and stays a link" with scenarios {
+  scenarios.run(main, autostart: false, () => {
+    write_file("real.txt", car)
+    file_details.make_symlink("real.txt", "w.txt")
+    editor = start_command("w.txt", has_terminal: true)
+    expect shows(editor, "Who Gets What")
+    editor.type_text("# x{enter}{ctrl_q}")
+    expect editor.wait_for_exit(1s) == 0 and read_file("real.txt") == "# x\n{car}"
+    expect listing().get("w.txt")?.kind == :link
+  })
+}
+
 table Ending   | code_if_saved: Int | code_if_not: Int {
   ctrl_q       | 0                  | 1
   ctrl_c       | 130                | 1
