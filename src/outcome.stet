@@ -2,6 +2,7 @@
 import ./due { Case, Claimant, has_no_circle, reaches_circle }
 import ./fraction { Fraction, sum_of }
 import ./plan { Gift, Heir, Line, PersonId, Plan, Pot, PropertyId, Substitute }
+import ./precedence
 import ./ratio { Ratio, average, one, total, zero }
 import ./shares {
   Shares, all_to, apportion, evenly, in_proportion, is_all_to, is_even, is_subdivision,
@@ -642,41 +643,7 @@ fn Setting.substitutes_for(self, person: PersonId) -> List<Substitute> {
 
   claim identical(result, @case().governing(person))
 
-  in_force(@plan.substitutes, @absent, @pot, person)
-}
-
-// Returns those of the `substitutes` that apply to this person's share, and have no exception that
-// does.
-pub fn in_force(
-  substitutes: [Substitute],
-  absent: [PersonId],
-  pot: Pot,
-  person: PersonId,
-) -> List<Substitute> {
-  claim identical(
-    result,
-    substitutes.filter(rule => due.governs(substitutes, absent, pot, person, rule)),
-  )
-
-  applicable = substitutes.filter(substitute => substitute.applies(absent, pot, person))
-  prove identical(applicable, substitutes.filter(rule => due.applies(rule, absent, pot, person)))
-  narrowest = applicable.filter(rule => not applicable.any(other => is_exception(other, rule)))
-  proof due.narrowest_govern(substitutes, absent, pot, person)
-  narrowest
-}
-
-// A sentence is an exception to one that covers all of its cases and more. One that names who is
-// absent always is to one about "anyone".
-fn is_exception(narrow: Substitute, broad: Substitute) -> Bool {
-  claim result == due.is_narrower(narrow, broad)
-
-  if narrow.is_for_anyone() != broad.is_for_anyone() { return broad.is_for_anyone() }
-  includes(broad, narrow) and not includes(narrow, broad)
-}
-
-fn includes(outer: Substitute, inner: Substitute) -> Bool {
-  outer.absent.all(person => inner.absent.has(person))
-    and (outer.pot is none or outer.pot == inner.pot)
+  precedence.in_force(@plan.substitutes, @absent, @pot, person)
 }
 
 // Makes the sentences that led to these shares responsible for their gaps too.

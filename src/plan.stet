@@ -2,7 +2,7 @@
 import graph
 import ./fraction { Fraction }
 import ./names { Name }
-import ./outcome
+import ./precedence
 import ./quantity { Money }
 import ./sentence { Item, Possession, Sentence, Substitution, Unreadable }
 
@@ -61,19 +61,6 @@ pub type Heir = person(PersonId) | remainder | others
 pub fn Substitute.covers(self, pot: Pot) -> Bool { @pot is none or @pot == pot }
 
 pub fn Substitute.is_for_anyone(self) -> Bool { @absent.is_empty() }
-
-// Returns true if this applies to the person's share of the pot, though it may have an exception.
-pub fn Substitute.applies(self, absent: [PersonId], pot: Pot, person: PersonId) -> Bool {
-  if not @is_for_anyone() {
-    return @absent.has(person) and @absent.all(other => absent.has(other)) and @covers(pot)
-  }
-
-  // "Anyone" never sends a share to where it already is.
-  absent.has(person)
-    and @covers(pot)
-    and not @heirs.has(:person(person))
-    and not (pot is :remainder and @heirs.has(:remainder))
-}
 
 // Those of `people` who are present equally share whatever has no substitute, or no others.
 pub data LastResort { line: Line, people: List<PersonId> }
@@ -519,7 +506,7 @@ fn Plan.possible_heirs(self, pot: Pot) -> Set<Heir> {
     }
 
     // If "anyone" doesn't cover her when she alone is absent, it never does.
-    for substitute in outcome.in_force(@substitutes, [id], pot, id) {
+    for substitute in precedence.in_force(@substitutes, [id], pot, id) {
       if substitute.is_for_anyone() { next.extend(substitute.heirs) }
     }
 

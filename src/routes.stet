@@ -4,6 +4,7 @@ import ./due { Case, reaches_circle }
 import ./fraction { Fraction }
 import ./outcome
 import ./plan { Gift, Heir, Line, PersonId, Plan, Pot, PropertyId, Substitute }
+import ./precedence
 import ./ratio { zero }
 
 part proofs/routes
@@ -207,5 +208,5 @@ fn Routes.in_force(self, place: Place, absent: [PersonId]) -> List<Substitute> {
 
   :person(person) = place.holder else return []
   proof due.only_own_govern(Case { plan: @plan, absent, pot: place.pot }, person)
-  outcome.in_force(@substitutes_at(place), absent, place.pot, person)
+  precedence.in_force(@substitutes_at(place), absent, place.pot, person)
 }
