@@ -4,6 +4,7 @@ import ./fraction { Fraction }
 import ./names { Name }
 import ./precedence
 import ./quantity { Money }
+import ./ratio { Ratio }
 import ./sentence { Item, Possession, Sentence, Substitution, Unreadable }
 
 part proofs/plan
@@ -94,6 +95,29 @@ pub fn Plan.gifts_from(self, pot: Pot) -> [Gift] {
     :property(id) => @properties[id].gifts
     :remainder => @remainder_gifts
   }
+}
+
+// Returns what the pot's gifts come to, as a fraction of it. That's over 1 if it's promised twice.
+pub fn Plan.total_given(self, pot: Pot) -> Fraction {
+  claim result.value() == sum_of_gifts(@gifts_from(pot))
+
+  gifts = @gifts_from(pot)
+  fractions = gifts.map(gift => gift.fraction)
+  proof ratio.matching_totals(fractions, part => part.value(), gifts, gift => gift.fraction.value())
+  fraction.total(fractions)
+}
+
+// Returns what the pot's gifts leave of it, or none if it's promised twice.
+pub fn Plan.left_in(self, pot: Pot) -> Fraction? {
+  spec given = sum_of_gifts(@gifts_from(pot))
+  claim (result is none) == given.is_over_one()
+  claim if result is some(left) { left.value() == given.rest() }
+
+  @total_given(pot).complement()
+}
+
+pub spec fn sum_of_gifts(gifts: [Gift]) -> Ratio {
+  ratio.total(gifts, gift => gift.fraction.value())
 }
 
 // Returns what this fraction of the pot comes to, or none if no worth is given.
@@ -284,7 +308,7 @@ fn Plan.add_instructions(edit self, sentences: [Sentence]) {
     }
   }
 
-  for edit property in @properties { property.fill_in_rest() }
+  for id in @property_ids() { @fill_in_rest(id) }
   @remarks.append(@idle_substitutes())
   @remarks.append(@empty_gifts(sentences))
 }
@@ -394,10 +418,10 @@ fn Plan.fraction_worth(self, pot: Pot, money: Money) -> Fraction {
   money.amount.div(worth.amount) else fail Remark.zero_worth(thing, worth.currency)
 }
 
-fn Property.fill_in_rest(edit self) {
+fn Plan.fill_in_rest(edit self, id: PropertyId) {
   // If the other gifts come to more than the whole, there's no rest.
-  rest = fraction.total(@gifts.map(gift => gift.fraction)).complement() else return
-  for edit gift in @gifts {
+  rest = @left_in(:property(id)) else return
+  for edit gift in @properties[id].gifts {
     if gift.fraction.is_zero() { gift.fraction = rest }
   }
 }
@@ -487,8 +511,7 @@ fn nothing_left(sentences: [Sentence], line: Line, pot: Pot) -> (Line, Remark) {
 // There's no remainder if all of everything is given, and no substitute sends a share back to it.
 fn Plan.has_remainder(self) -> Bool {
   for id in @property_ids() {
-    left =
-      fraction.total(@properties[id].gifts.map(gift => gift.fraction)).complement() else continue
+    left = @left_in(:property(id)) else continue
     if not left.is_zero() or @possible_heirs(:property(id)).has(:remainder) { return true }
   }
 

@@ -94,7 +94,7 @@ fn sources(plan: Plan) -> Set<Place> {
     }
 
     gifts = plan.properties[id].gifts
-    left = left_by(plan, :property(id)) else continue
+    left = plan.left_in(:property(id)) else continue
     for gift in gifts {
       places = recipients(gift, pot)
       found.extend(places)
@@ -104,17 +104,6 @@ fn sources(plan: Plan) -> Set<Place> {
   }
 
   found
-}
-
-// Returns what the pot's gifts leave, or none if it's promised twice.
-fn left_by(plan: Plan, pot: Pot) -> Fraction? {
-  spec given = Case { plan, absent: [], pot }.given()
-  claim (result is none) == given.is_over_one()
-  claim if result is some(left) { left.value() == given.rest() }
-
-  fractions = plan.gifts_from(pot).map(gift => gift.fraction)
-  proof outcome.gifts_add_up(Case { plan, absent: [], pot }, fractions)
-  fraction.total(fractions).complement()
 }
 
 fn recipients(gift: Gift, pot: Pot) -> List<Place> {
@@ -128,7 +117,7 @@ fn Routes.find_links(self, plan: Plan, from: Place) -> List<Link> {
   claim every link in result { is_link(plan, link) }
 
   if from == in_remainder {
-    if left_by(plan, :remainder) is none { return [] }
+    if plan.left_in(:remainder) is none { return [] }
     return plan.remainder_gifts.flat_map(gift => {
       recipients(gift, :remainder).map(to => Link { from, to, line: gift.line })
     })

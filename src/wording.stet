@@ -75,10 +75,8 @@ pub fn finding(plan: Plan, found: Finding) -> Text {
 pub fn reason(plan: Plan, cause: Cause) -> Text {
   match cause {
     :not_given => "No gift of the remainder covers it."
-    :promised_twice(pot) => {
-      total = fraction.total(plan.gifts_from(pot).map(gift => gift.fraction))
-      "The gifts of {pot_name(plan, pot)} come to {total} times the whole."
-    }
+    :promised_twice(pot) =>
+      "The gifts of {pot_name(plan, pot)} come to {plan.total_given(pot)} times the whole."
     :no_substitute(id) => "{plan.people[id].text} has no substitute for it."
     :no_others => "None of the others is there to take it."
     :passed_on_twice(id) => "The substitutes for {plan.people[id].text} overlap."
