@@ -1,11 +1,10 @@
 // What a whole text says: its people, its property and its gifts, with every name looked up.
-import graph
 import ./fraction { Fraction }
 import ./names { Name }
-import ./precedence
 import ./quantity { Money }
 import ./ratio { Ratio }
 import ./sentence { Item, Possession, Sentence, Substitution, Unreadable }
+import ./warnings { has_warning, points_out_empty, warns_of }
 
 part proofs/plan
 
@@ -44,8 +43,14 @@ pub fn Property.lines(self) -> List<Line> {
 pub type Pot = property(PropertyId) | remainder
 
 // A fraction of a pot, which the recipients share equally.
-pub data Gift { line: Line, fraction: Fraction, recipients: List<PersonId>, is_money: Bool }
-  where not recipients.is_empty()
+pub data Gift {
+  line: Line,
+  fraction: Fraction,
+  recipients: List<PersonId>,
+  is_money: Bool,
+  // Its sentence names something else to give too.
+  is_one_of_several: Bool,
+} where not recipients.is_empty()
 
 // If all of `absent` are, `heirs` equally share this fraction of what any of them would get from
 // `pot`, or from any pot if that's none. A sentence about "anyone" has no `absent`.
@@ -151,7 +156,7 @@ pub fn Plan.of(text: Str) -> Plan {
   }
 
   claim points_out_unlisted(result.remarks, read_lines(text).0)
-  claim result.points_out_empty(result.remarks)
+  claim points_out_empty(result, result.remarks)
 
   (sentences, refusals) = read_lines(text)
   Plan.from(sentences, refusals)
@@ -216,34 +221,20 @@ spec fn is_listed(remarks: [(Line, Remark)], sentences: [Sentence], name: Name) 
   }
 }
 
-spec fn has_warning(remarks: [(Line, Remark)], line: Int, name: Name) -> Bool {
-  any remark in remarks {
-    remark.0 == line and remark.1 is :not_listed(thing) and thing == name.text
-  }
-}
-
-// Each gift of a thing that comes to nothing has a remark.
-spec fn Plan.points_out_empty(self, remarks: [(Line, Remark)]) -> Bool {
-  every property in @properties {
-    every gift in property.gifts {
-      if gift.fraction.is_zero() {
-        any remark in remarks { remark.0 == gift.line and remark.1 is :nothing_left(_) }
-      }
-    }
-  }
-}
-
 // The order of the sentences doesn't matter, so all of the property is found before any gift.
 fn Plan.from(sentences: [Sentence], take refusals: List<(Line, Remark)>) -> Plan {
   proved require every remark in refusals { remark.1 is :unreadable(_) }
   claim every remark in refusals { result.remarks.has(remark) }
   claim points_out_unlisted(result.remarks, sentences)
-  claim result.points_out_empty(result.remarks)
+  claim points_out_empty(result, result.remarks)
 
   var plan = Plan { remarks: refusals }
   plan.add_lists(sentences)
-  plan.add_all_things_given(sentences)
+  plan.remarks.append(warnings.unlisted_things(plan, sentences))
+  plan.add_things_given(sentences)
   plan.add_instructions(sentences)
+  plan.remarks.append(warnings.idle_substitutes(plan))
+  plan.remarks.append(warnings.empty_gifts(plan))
   plan
 }
 
@@ -275,22 +266,20 @@ fn count_worths(sentences: [Sentence]) -> Map<Text, Int> {
   counts
 }
 
-fn Plan.add_all_things_given(edit self, sentences: [Sentence]) {
-  claim only_adds(@remarks, old @remarks)
-  claim every line, said in sentences {
-    if said is :gives(items, _) { (old self).warns_of(@remarks, line, items) }
-  }
+// A thing needn't be listed before it's given.
+fn Plan.add_things_given(edit self, sentences: [Sentence]) {
+  claim identical(@remarks, old @remarks)
 
-  for line, parsed in sentences {
-    invariant only_adds(@remarks, old @remarks) and @has_same_list(old self)
-
-    if parsed is :gives(items, _) { @add_things_given(line, items) }
+  for parsed in sentences {
+    :gives(items, _) = parsed else continue
+    for item in items {
+      if item.subject is :thing(name) { _ = @property_id(name) }
+    }
   }
 }
 
 fn Plan.add_instructions(edit self, sentences: [Sentence]) {
   claim only_adds(@remarks, old @remarks)
-  claim @points_out_empty(@remarks)
 
   // This has no key, so that a thing in quotes is never taken for it.
   @properties.push(Property { name: Name { text: "anything else", key: "" } })
@@ -309,8 +298,6 @@ fn Plan.add_instructions(edit self, sentences: [Sentence]) {
   }
 
   for id in @property_ids() { @fill_in_rest(id) }
-  @remarks.append(@idle_substitutes())
-  @remarks.append(@empty_gifts(sentences))
 }
 
 fn Plan.find_property(self, name: Name) -> PropertyId? {
@@ -360,22 +347,6 @@ fn Plan.add_possessions(edit self, line: Line, possessions: [Possession], worths
   }
 }
 
-// A thing needn't be listed before it's given. But where there is a list, a thing that's missing
-// from it may be a misspelling or wording that we don't know, which would hide a double promise.
-fn Plan.add_things_given(edit self, line: Line, items: [Item]) {
-  claim only_adds(@remarks, old @remarks) and @has_same_list(old self)
-  claim (old self).warns_of(@remarks, line, items)
-
-  has_list = @properties.any(property => property.listed_at is not none)
-  for item in items {
-    :thing(name) = item.subject else continue
-    id = @property_id(name)
-    if has_list and @properties[id].listed_at is none {
-      @remarks.push((line, :not_listed(name.text)))
-    }
-  }
-}
-
 fn Plan.add_gifts(edit self, line: Line, items: [Item], recipient_names: [Name]) {
   claim identical(@remarks, old @remarks)
   claim if fails remark {
@@ -386,7 +357,7 @@ fn Plan.add_gifts(edit self, line: Line, items: [Item], recipient_names: [Name])
   parts = items.flat_map(item => @parts_of(item).map(part => (part, item.portion is :money(_))))
   recipients = recipient_names.map(name => @person_id(name))
   for ((pot, fraction), is_money) in parts {
-    gift = Gift { line, fraction, recipients, is_money }
+    gift = Gift { line, fraction, recipients, is_money, is_one_of_several: items.size > 1 }
     match pot {
       :property(id) => @properties[id].gifts.push(gift)
       :remainder => @remainder_gifts.push(gift)
@@ -451,88 +422,4 @@ fn Plan.set_last_resort(edit self, line: Line, names: [Name]) {
 
   people = names.map(name => @person_id(name))
   @last_resort = LastResort { line, people }
-}
-
-// A substitute for someone who is never given anything is usually a misspelled name.
-fn Plan.idle_substitutes(self) -> List<(Line, Remark)> {
-  claim every remark in result {
-    remark.1 is :has_no_share(..) | :only_last_resort(_) | :has_no_gift(_)
-  }
-
-  reached = Map.of(@pots(), pot => (pot, @possible_heirs(pot)))
-  @substitutes.filter_map(substitute => {
-    if substitute.is_for_anyone() and substitute.pot is some(pot) and @gifts_from(pot).is_empty() {
-      return (substitute.line, Remark.has_no_gift(pot))
-    }
-
-    idle = substitute.absent.filter(person => {
-      not reached.any((pot, heirs) => substitute.covers(pot) and heirs.has(:person(person)))
-    })
-
-    if idle.first_where(person => not @is_last_resort(person)) is some(person) {
-      return (substitute.line, Remark.has_no_share(person, substitute.pot))
-    }
-
-    // A last resort's absence may be part of the condition for passing on someone else's share.
-    if idle.size < substitute.absent.size { return none }
-    (substitute.line, Remark.only_last_resort(try idle.first()))
-  })
-}
-
-fn Plan.is_last_resort(self, person: PersonId) -> Bool {
-  @last_resort is some(last) and last.people.has(person)
-}
-
-// Finds the gifts of the rest of a thing, or of the remainder, when there's none.
-fn Plan.empty_gifts(self, sentences: [Sentence]) -> List<(Line, Remark)> {
-  claim every remark in result { remark.1 is :nothing_left(_) }
-  claim @points_out_empty(result)
-
-  var found = List<(Line, Remark)>()
-  for at, property in @properties {
-    pot = Pot.property(PropertyId.at(@properties, at))
-    for gift in property.gifts {
-      if gift.fraction.is_zero() { found.push(nothing_left(sentences, gift.line, pot)) }
-    }
-  }
-
-  if not @has_remainder() {
-    for gift in @remainder_gifts { found.push(nothing_left(sentences, gift.line, :remainder)) }
-  }
-
-  found
-}
-
-fn nothing_left(sentences: [Sentence], line: Line, pot: Pot) -> (Line, Remark) {
-  has_several = sentences[line] is :gives(items, _) and items.size > 1
-  (line, :nothing_left(if has_several { pot } else { none }))
-}
-
-// There's no remainder if all of everything is given, and no substitute sends a share back to it.
-fn Plan.has_remainder(self) -> Bool {
-  for id in @property_ids() {
-    left = @left_in(:property(id)) else continue
-    if not left.is_zero() or @possible_heirs(:property(id)).has(:remainder) { return true }
-  }
-
-  false
-}
-
-// Returns those whom the pot's gifts name, their substitutes for it, and so on.
-fn Plan.possible_heirs(self, pot: Pot) -> Set<Heir> {
-  named = @gifts_from(pot).flat_map(gift => gift.recipients.map(id => Heir.person(id)))
-  graph.reachable(named, heir => {
-    var next = List<Heir>()
-    :person(id) = heir else return next
-    for substitute in @substitutes {
-      if substitute.covers(pot) and substitute.absent.has(id) { next.extend(substitute.heirs) }
-    }
-
-    // If "anyone" doesn't cover her when she alone is absent, it never does.
-    for substitute in precedence.in_force(@substitutes, [id], pot, id) {
-      if substitute.is_for_anyone() { next.extend(substitute.heirs) }
-    }
-
-    next
-  })
 }

@@ -2,19 +2,11 @@ part of plan
 
 // Why a gift of something that isn't listed is pointed out.
 
-spec fn Plan.has_list(self) -> Bool {
-  any property in @properties { property.listed_at is not none }
-}
-
-spec fn Plan.lists(self, key: Text) -> Bool {
-  any property in @properties { property.listed_at is not none and property.name.key == key }
-}
-
 spec fn Plan.has_added(self, earlier: Plan, possessions: [Possession]) -> Bool {
-  (if earlier.has_list() or possessions.size > 0 { @has_list() })
+  (if warnings.has_list(earlier) or possessions.size > 0 { warnings.has_list(self) })
     and every property in @properties {
       if property.listed_at is not none {
-        earlier.lists(property.name.key)
+        warnings.lists(earlier, property.name.key)
           or any owned in possessions { owned.name.key == property.name.key }
       }
     }
@@ -24,7 +16,7 @@ spec fn Plan.has_added(self, earlier: Plan, possessions: [Possession]) -> Bool {
 // things.
 spec fn Plan.has_lists(self, sentences: [Sentence], count: Int) -> Bool {
   (every line in 0..count {
-    if counted_list(@remarks, sentences, line).size > 0 { @has_list() }
+    if counted_list(@remarks, sentences, line).size > 0 { warnings.has_list(self) }
   })
     and every property in @properties {
       if property.listed_at is not none {
@@ -44,27 +36,8 @@ spec fn is_listed_before(
   }
 }
 
-// Any property that has been added isn't on a list.
-spec fn Plan.has_same_list(self, earlier: Plan) -> Bool {
-  @properties.size >= earlier.properties.size and every at, property in @properties {
-    if earlier.properties.get(at) is some(known) {
-      identical(property, known)
-    } else {
-      property.listed_at is none
-    }
-  }
-}
-
 // No remark is lost, and no more lists are refused.
 spec fn only_adds(remarks: [(Line, Remark)], earlier: [(Line, Remark)]) -> Bool {
   (every remark in earlier { remarks.has(remark) })
     and every remark in remarks { remark.1 is not :second_worth(_) or earlier.has(remark) }
-}
-
-spec fn Plan.warns_of(self, remarks: [(Line, Remark)], line: Int, items: [Item]) -> Bool {
-  every item in items {
-    if @has_list() and item.subject is :thing(name) and not @lists(name.key) {
-      has_warning(remarks, line, name)
-    }
-  }
 }
