@@ -4,6 +4,7 @@ import ./margin { Margin }
 import ./outcome
 import ./page { Layout, Page }
 import ./plan { PersonId, Plan }
+import ./planner
 import ./roster { Roster }
 import ./survey { Finding, Survey }
 
@@ -35,7 +36,7 @@ pub type App {
 const shares_per_batch = 20_000
 
 pub fn App.new(text: Str) -> App {
-  var app = App { page: Page(text), survey: Frozen.of(Survey(Plan.of(text))) }
+  var app = App { page: Page(text), survey: Frozen.of(Survey(planner.plan_of(text))) }
   app.try_batch()
   app.update_shares()
   app
@@ -63,7 +64,7 @@ pub fn App.redo(edit self) {
 pub fn App.scroll_to_cursor(edit self, layout: Layout) { @page.scroll_to_cursor(layout) }
 
 fn App.reread(edit self) {
-  plan = Plan.of(@page.text())
+  plan = planner.plan_of(@page.text())
   if plan != @plan() {
     @survey = Frozen.of(Survey(plan))
     @findings = Frozen.of([])

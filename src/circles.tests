@@ -1,4 +1,5 @@
 import ./helpers { handover }
+import ./planner
 
 fn ring(names: [Text]) -> List<Text> {
   List.filled_by(names.size, at => handover(names[at], names[(at + 1) % names.size]))
@@ -8,7 +9,7 @@ fn family(size: Int) -> List<Text> { List.filled_by(size, at => "P{at}") }
 
 // Lists who is absent for each circle, and then "partial" if the limit may have hidden one.
 fn found(lines: [Text]) -> List<Text> {
-  plan = Plan.of(lines.join("\n"))
+  plan = planner.plan_of(lines.join("\n"))
   expect not plan.remarks.any(((_, remark)) => remark.is_refusal())
   var search = Search(plan), circles = List<Text>(), effort = 0
   while not search.is_done() {

@@ -4,11 +4,12 @@ import ./fraction { Fraction }
 import ./model
 import ./outcome { Fate }
 import ./plan { PersonId, Plan }
+import ./planner
 import ./shares { Shares }
 
 // Returns the plan that the wishes are read as, with none of them refused.
 pub fn plan_of(wishes: model.Wishes) -> Plan {
-  plan = Plan.of(wishes.text())
+  plan = planner.plan_of(wishes.text())
   expect not plan.remarks.any(((_, remark)) => remark.is_refusal())
   plan
 }

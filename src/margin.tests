@@ -1,11 +1,12 @@
 import ./helpers { findings_of, marked_by, to_oxfam }
 import ./in_model
 import ./model
+import ./planner
 import ./roster { Roster }
 
 // Returns the notes beside the first line, with the people at these positions absent.
 fn notes(lines: [Str], absent: [Int] = []) -> List<Text> {
-  plan = Plan.of(lines.join("\n"))
+  plan = planner.plan_of(lines.join("\n"))
   margin = Margin(plan, absent.map(at => plan.person_ids()[at]), findings_of(plan), lines.size - 1)
   margin.beside(0).map(note => "{note.tone.mark} {note.text}")
 }
@@ -221,7 +222,7 @@ test "doing what the hint beside a sum of money says gets it counted" (
 
   // A sum may have both the wrong currency and nothing to come from.
   for _ in 0..2 {
-    plan = Plan.of(([gift] + owned).join("\n"))
+    plan = planner.plan_of(([gift] + owned).join("\n"))
     (_, remark) = plan.remarks.first() else break
     hint = wording.remark(plan, remark)
     if hint.cut_text("Use ").1 is some(rest) {
@@ -234,6 +235,6 @@ test "doing what the hint beside a sum of money says gets it counted" (
     }
   }
 
-  plan = Plan.of(([gift] + owned).join("\n"))
+  plan = planner.plan_of(([gift] + owned).join("\n"))
   expect plan.remarks.is_empty() and plan.properties[plan.property_ids()[0]].gifts.size == 1
 }

@@ -2,6 +2,7 @@ import random
 import ./helpers { absences, handover, people_named }
 import ./in_model
 import ./model
+import ./planner
 
 fn shown(plan: Plan, fate: Fate) -> Text {
   match in_model.fate(plan, fate) {
@@ -12,7 +13,7 @@ fn shown(plan: Plan, fate: Fate) -> Text {
 
 // Returns who gets the car, which each text here mentions first.
 fn car(lines: [Str], absent_names: [Str] = []) -> Text {
-  plan = Plan.of(lines.join("\n"))
+  plan = planner.plan_of(lines.join("\n"))
   absent = absent_names.map(name => {
     PersonId.at(
       plan.people,
@@ -275,7 +276,7 @@ test "the last of a family who all stand in for each other gets her share, up to
   family = List.filled_by(others + 1, at => "P{at}")
   handovers =
     family.map(name => handover(name, family.filter(other => other != name).join(" and ")))
-  plan = Plan.of((["I leave my car to P0."] + handovers).join("\n"))
+  plan = planner.plan_of((["I leave my car to P0."] + handovers).join("\n"))
   last = Fate.person(plan.person_ids()[others])
   division = divide(plan, plan.person_ids()[..others])[0]
   got = division.fractions().first_where(held => held.0 == last)
@@ -365,7 +366,7 @@ test "a last resort lessens no share, and changes no gap but for want of someone
 
 // Returns what each person gets of each thing, by their names, since ids follow the text's order.
 fn by_name(lines: [Str], absent_names: [Str]) -> Map<Text, Map<Text, i128>> {
-  plan = Plan.of(lines.join("\n"))
+  plan = planner.plan_of(lines.join("\n"))
   divisions = divide(plan, people_named(plan, absent_names))
   Map.of(plan.property_ids(), id => {
     (copy plan.properties[id].name.text, amounts(plan, divisions[Int(id)]))
@@ -392,7 +393,7 @@ fn tangle(source: Str) -> List<Text> {
 
 // Returns the things whose shares are estimates when all but Zed are absent.
 fn estimated(lines: [Text]) -> List<Text> {
-  plan = Plan.of(lines.join("\n"))
+  plan = planner.plan_of(lines.join("\n"))
   divisions = divide(plan, plan.person_ids().filter(id => plan.people[id].text != "Zed"))
   plan.property_ids()
     .filter(id => divisions[Int(id)].is_estimate)

@@ -1,6 +1,7 @@
 import ./helpers { marked_by }
 import ./in_model
 import ./model
+import ./planner
 
 const wishes = """
   I have $900 in savings and my photos.
@@ -9,7 +10,7 @@ const wishes = """
   """
 
 test "a person's gifts and their share of the remainder are added up" {
-  roster = Roster(Plan.of(wishes), [])
+  roster = Roster(planner.plan_of(wishes), [])
   expect roster.entries[0].gets
     == "Total $500 + unvalued: 5/9 of savings ($500); photos; 1/3 of anything else"
   expect roster.entries[1].gets
@@ -18,7 +19,7 @@ test "a person's gifts and their share of the remainder are added up" {
 }
 
 test "all of a thing's gaps are added up" {
-  plan = Plan.of(wishes)
+  plan = planner.plan_of(wishes)
   roster = Roster(plan, plan.person_ids()[..2])
   expect roster.entries.map(entry => entry.is_absent) == [true, true, false]
   expect roster.entries[0].gets.is_empty()
@@ -33,7 +34,7 @@ fn total_in(row: Str) -> Text? {
 
 // Returns the total of someone who has just this gift.
 fn total_of(owned: Str, gift: Str) -> Text? {
-  total_in(Roster(Plan.of("I have {owned}.\nI leave {gift} to Ann."), []).entries[0].gets)
+  total_in(Roster(planner.plan_of("I have {owned}.\nI leave {gift} to Ann."), []).entries[0].gets)
 }
 
 test "a total is added up first and then rounded, with a half going up" {

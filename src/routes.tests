@@ -1,6 +1,8 @@
+import ./planner
+
 // Lists the links between people, in any pot, by the line that makes each.
 fn links(lines: [Str]) -> List<Text> {
-  plan = Plan.of(lines.join("\n"))
+  plan = planner.plan_of(lines.join("\n"))
   routes = Routes(plan)
   routes.places().flat_map(place => routes.links_from(place).map(link => {
     "{holder(plan, link.from)} > {holder(plan, link.to)} at {link.line + 1}"

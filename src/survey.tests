@@ -1,10 +1,11 @@
 import ./helpers { absences, findings_of }
 import ./in_model
 import ./model
+import ./planner
 
 // Lists who is absent, what's lost, and the responsible lines.
 fn listed(lines: [Str]) -> List<Text> {
-  plan = Plan.of(lines.join("\n"))
+  plan = planner.plan_of(lines.join("\n"))
   findings_of(plan).map(finding => {
     who = finding.absent.map(id => plan.people[id].text).join("+")
     what = finding.losses.map(((id, fraction)) => "{fraction} {plan.properties[id].name.text}")
@@ -47,7 +48,7 @@ test "a sentence about both people closes their circle" {
 // its other account, `who_gets`.
 test "the findings are the losses that following each route by itself gives" (seed: u64) {
   wishes = model.random_wishes(seed)
-  plan = Plan.of(wishes.text())
+  plan = planner.plan_of(wishes.text())
   findings = findings_of(plan)
   names = findings.map(finding => finding.absent.map(id => plan.people[id].text))
 
@@ -116,7 +117,7 @@ test "the findings have all of each loss, with the others, anyone and a last res
 }
 
 fn compare_circles_with_model(wishes: model.Wishes) {
-  plan = Plan.of(wishes.text())
+  plan = planner.plan_of(wishes.text())
   var listed_people = Set<Text>()
 
   // Each listed circle happens, and needs all of its absences. No other gap needs more than two.

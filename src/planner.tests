@@ -4,7 +4,7 @@ import ./outcome { Fate }
 
 // Lists each property, and the fractions of it that are given.
 fn promised(text: Str) -> Text {
-  plan = Plan.of(text)
+  plan = plan_of(text)
   plan.properties
     .map(
       property => "{property.name.text} {property.gifts.map(gift => "{gift.fraction}").join("+")}"
@@ -33,7 +33,7 @@ test "everything includes what's named later, and what isn't named at all" {
 }
 
 test "a person is one person in any spelling" {
-  plan = Plan.of("I leave my car to the Red Cross.\nI leave my boat to RED CROSS and Ann.")
+  plan = plan_of("I leave my car to the Red Cross.\nI leave my boat to RED CROSS and Ann.")
   expect plan.people.map(person => person.text) == ["the Red Cross", "Ann"]
 }
 
@@ -44,43 +44,43 @@ test "a sentence with money from a thing of unknown worth is left out whole" {
     ("I have $0 in savings", Remark.zero_worth("savings", '$')),
   )
 
-  plan = Plan.of("{worth} and my car.\nI leave my car and $5 from my savings to Ann.")
+  plan = plan_of("{worth} and my car.\nI leave my car and $5 from my savings to Ann.")
   expect plan.remarks == [(1, remark)]
   expect plan.people.is_empty() and plan.properties.all(property => property.gifts.is_empty())
 }
 
 test "a thing has one worth" {
-  expect Plan.of("I have $5 in cash.\nI have $6 in cash.").remarks
+  expect plan_of("I have $5 in cash.\nI have $6 in cash.").remarks
     == [(0, :second_worth("cash")), (1, :second_worth("cash"))]
-  expect Plan.of("I have $5 in cash and $6 in cash.").remarks == [(0, :second_worth("cash"))]
-  expect Plan.of("I own my cash.\nI have $6 in cash.").remarks.is_empty()
+  expect plan_of("I have $5 in cash and $6 in cash.").remarks == [(0, :second_worth("cash"))]
+  expect plan_of("I own my cash.\nI have $6 in cash.").remarks.is_empty()
 }
 
 test "a thing that's missing from her list is pointed out" {
-  expect Plan.of("I own my photos.\nI leave my fotos to Ann.").remarks
+  expect plan_of("I own my photos.\nI leave my fotos to Ann.").remarks
     == [(1, :not_listed("fotos"))]
-  expect Plan.of("I leave my fotos to Ann.").remarks.is_empty()
+  expect plan_of("I leave my fotos to Ann.").remarks.is_empty()
 }
 
 test "a line that can't be read is pointed out, and gives nothing" {
-  plan = Plan.of("# A note\n\nI leave my car to Ann, maybe.")
+  plan = plan_of("# A note\n\nI leave my car to Ann, maybe.")
   expect plan.remarks == [(2, :unreadable(:no_name))] and plan.people.is_empty()
 }
 
 test "a substitute for someone who has no such share is pointed out" {
   gifts = "I leave my car to Ann.\nI leave the rest to Bob.\n"
-  expect Plan.of("{gifts}If Ann dies first, her share of my car goes to Bob.").remarks.is_empty()
-  expect Plan.of("{gifts}If Anne dies first, her share goes to Bob.").remarks
+  expect plan_of("{gifts}If Ann dies first, her share of my car goes to Bob.").remarks.is_empty()
+  expect plan_of("{gifts}If Anne dies first, her share goes to Bob.").remarks
     is [(2, :has_no_share(_, none))]
-  expect Plan.of("{gifts}If Bob dies first, his share of my car goes to Ann.").remarks
+  expect plan_of("{gifts}If Bob dies first, his share of my car goes to Ann.").remarks
     is [(2, :has_no_share(_, some(:property(_))))]
-  expect Plan.of("{gifts}If Ann dies first, her share of my cat goes to Bob.").remarks
+  expect plan_of("{gifts}If Ann dies first, her share of my cat goes to Bob.").remarks
     == [(2, :unknown_thing("cat"))]
 }
 
 test "\"anything else\" in quotes is just a name" {
   passed = `If Ann dies first, her share of "anything else" goes to Bob.`
-  expect Plan.of("I leave everything to Ann.\n{passed}").remarks
+  expect plan_of("I leave everything to Ann.\n{passed}").remarks
     == [(1, :unknown_thing("anything else"))]
 }
 
@@ -111,7 +111,7 @@ fn Statement.text(self) -> Text {
 
 // Returns what's made of the sentences, in terms that don't depend on where each one stands.
 fn conclusions(lines: [Text]) -> List<Text> {
-  plan = Plan.of(lines.join("\n"))
+  plan = plan_of(lines.join("\n"))
   var found = plan.remarks.map(((line, remark)) => "{lines[line]} {remark.is_refusal()}")
   for property in plan.properties {
     if property.worth is some(worth) { found.push("{property.name.text} {worth}") }
@@ -129,7 +129,7 @@ test "the same lists and sums are counted in any order" (said: Statements, seed:
 }
 
 test "a substitute for a share that the first choice never has is pointed out" {
-  plan = Plan.of("""
+  plan = plan_of("""
     I leave my car to Ann.
     I leave my boat to Ed.
     If Ann dies first, her share goes to Bob.
@@ -162,7 +162,7 @@ test "a substitute is questioned just if no absences bring anything to pass on" 
   handovers: Handovers,
 ) {
   gifts = "I leave my cash to {first.heir}.\nI leave my car to {second.heir}.\n"
-  plan = Plan.of(gifts + handovers.map(handover_text).join("\n"))
+  plan = plan_of(gifts + handovers.map(handover_text).join("\n"))
   divided = absences(plan).flat_map(absent => outcome.divide_gifts(plan, absent))
   expect plan.substitutes.size == handovers.size
   for substitute in plan.substitutes {
@@ -186,7 +186,7 @@ test "a gift of the remainder is questioned just if no absences bring it anythin
     lines.push(handover_text((from, thing, :di)).replace("to Di", "to the remainder"))
   }
 
-  plan = Plan.of(lines.join("\n"))
+  plan = plan_of(lines.join("\n"))
   zoe = Fate.person(plan.person_ids()[0])
   may_get = absences(plan).any(absent => {
     outcome.divide(plan, absent).any(division => division.has(zoe))
@@ -199,30 +199,30 @@ const anyone_to_cy = "I leave my car to Ann.\nIf anyone dies first, their share 
 
 test "someone who stands in for anyone may have a substitute, if anyone is covered" {
   text = "{anyone_to_cy}\nIf Cy dies first, his share goes to Di."
-  expect Plan.of(text).remarks.is_empty()
-  expect Plan.of("{text}\nIf Ann dies first, her share goes to the others.").remarks
+  expect plan_of(text).remarks.is_empty()
+  expect plan_of("{text}\nIf Ann dies first, her share goes to the others.").remarks
     is [(2, :has_no_share(_, none))]
 }
 
 test "anyone's share can be sent to a remainder that would otherwise be nothing" {
   gifts = "I leave everything to Ann.\nI leave the remainder to Bob.\n"
   passed = "If anyone dies first, their share goes to"
-  expect Plan.of("{gifts}{passed} the remainder.").remarks.is_empty()
-  expect Plan.of("{gifts}{passed} the others.").remarks == [(1, :nothing_left(none))]
+  expect plan_of("{gifts}{passed} the remainder.").remarks.is_empty()
+  expect plan_of("{gifts}{passed} the others.").remarks == [(1, :nothing_left(none))]
 }
 
 test "neither of two last resorts is counted, but one that can't be read isn't one" {
-  plan = Plan.of("{to_oxfam}\nIf all else fails, everything goes to Unicef.")
+  plan = plan_of("{to_oxfam}\nIf all else fails, everything goes to Unicef.")
   expect plan.remarks == [(0, :second_last_resort), (1, :second_last_resort)]
   expect plan.last_resort is none and plan.people.is_empty()
-  expect Plan.of("{to_oxfam}\nIf all else fails, everything goes to").last_resort?.line == 0
+  expect plan_of("{to_oxfam}\nIf all else fails, everything goes to").last_resort?.line == 0
 }
 
 test "a last resort's substitute isn't questioned if it has some gift to pass on" {
   passed = "If Oxfam is absent, its share goes to Al."
-  expect Plan.of("{to_oxfam}\n{passed}\nI leave my car to Oxfam.").remarks.is_empty()
+  expect plan_of("{to_oxfam}\n{passed}\nI leave my car to Oxfam.").remarks.is_empty()
 
   both = "If Oxfam and Ann are both absent, their shares go to Al."
-  expect Plan.of("{to_oxfam}\n{both}\nI leave my car to Ann.").remarks.is_empty()
-  expect Plan.of("{to_oxfam}\n{both}").remarks is [(1, :has_no_share(_, none))]
+  expect plan_of("{to_oxfam}\n{both}\nI leave my car to Ann.").remarks.is_empty()
+  expect plan_of("{to_oxfam}\n{both}").remarks is [(1, :has_no_share(_, none))]
 }

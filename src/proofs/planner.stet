@@ -1,12 +1,12 @@
-part of plan
+part of planner
 
 // Why a gift of something that isn't listed is pointed out.
 
-spec fn Plan.has_added(self, earlier: Plan, possessions: [Possession]) -> Bool {
-  (if warnings.has_list(earlier) or possessions.size > 0 { warnings.has_list(self) })
-    and every property in @properties {
+spec fn has_added(plan: Plan, earlier: Plan, possessions: [Possession]) -> Bool {
+  (if has_list(earlier) or possessions.size > 0 { has_list(plan) })
+    and every property in plan.properties {
       if property.listed_at is not none {
-        warnings.lists(earlier, property.name.key)
+        lists(earlier, property.name.key)
           or any owned in possessions { owned.name.key == property.name.key }
       }
     }
@@ -14,13 +14,13 @@ spec fn Plan.has_added(self, earlier: Plan, possessions: [Possession]) -> Bool {
 
 // The plan has a list if one of the first `count` lines is a counted one, and lists only their
 // things.
-spec fn Plan.has_lists(self, sentences: [Sentence], count: Int) -> Bool {
+spec fn has_lists(plan: Plan, sentences: [Sentence], count: Int) -> Bool {
   (every line in 0..count {
-    if counted_list(@remarks, sentences, line).size > 0 { warnings.has_list(self) }
+    if counted_list(plan.remarks, sentences, line).size > 0 { has_list(plan) }
   })
-    and every property in @properties {
+    and every property in plan.properties {
       if property.listed_at is not none {
-        is_listed_before(@remarks, sentences, count, property.name.key)
+        is_listed_before(plan.remarks, sentences, count, property.name.key)
       }
     }
 }
