@@ -40,7 +40,8 @@ pub fn Property.lines(self) -> List<Line> {
 // What a gift comes out of. The remainder is whatever each property's own gifts leave.
 pub type Pot = property(PropertyId) | remainder
 
-// A fraction of a pot, which the recipients share equally.
+// A fraction of a pot, which the recipients share equally. It's 0 only for a gift of the rest of a
+// thing, when there's none.
 pub data Gift {
   line: Line,
   fraction: Fraction,

@@ -50,6 +50,12 @@ fn read_lines(text: Str) -> (List<Sentence>, List<(Line, Remark)>) {
   (sentences, refusals)
 }
 
+// A gift of the rest of a thing has no fraction until the thing's other gifts are all known, so it
+// waits outside the plan. `position` is how many of those gifts come before it.
+data Rest { position: Size, line: Line, recipients: List<PersonId>, is_one_of_several: Bool }
+
+type Rests = Map<Pot, List<Rest>>
+
 // The order of the sentences doesn't matter, so all of the property is found before any gift.
 fn plan_from(sentences: [Sentence], take refusals: List<(Line, Remark)>) -> Plan {
   proved require every remark in refusals { remark.1 is :unreadable(_) }
@@ -61,7 +67,9 @@ fn plan_from(sentences: [Sentence], take refusals: List<(Line, Remark)>) -> Plan
   add_lists(edit plan, sentences)
   plan.remarks.append(warnings.unlisted_things(plan, sentences))
   add_things_given(edit plan, sentences)
-  add_instructions(edit plan, sentences)
+  plan.properties.push(anything_else())
+  rests = add_instructions(edit plan, sentences)
+  for pot, waiting in rests { add_rests(edit plan, pot, waiting) }
   plan.remarks.append(warnings.idle_substitutes(plan))
   plan.remarks.append(warnings.empty_gifts(plan))
   plan
@@ -98,6 +106,28 @@ fn count_worths(sentences: [Sentence]) -> Map<Text, Int> {
   counts
 }
 
+fn add_possessions(edit plan: Plan, line: Line, possessions: [Possession], worths: Map<Text, Int>) {
+  claim identical(plan.remarks, old plan.remarks)
+  claim if fails remark {
+    remark is :second_worth(_) and identical(plan.properties, old plan.properties)
+  }
+
+  claim if succeeds { has_added(plan, old plan, possessions) }
+
+  for owned in possessions {
+    if owned.worth is not none and worths[owned.name.key] > 1 {
+      fail Remark.second_worth(owned.name.text)
+    }
+  }
+
+  for owned in possessions {
+    id = property_id(edit plan, owned.name)
+    edit property = plan.properties[id]
+    property.worth = property.worth else owned.worth
+    property.listed_at = property.listed_at else line
+  }
+}
+
 // A thing needn't be listed before it's given.
 fn add_things_given(edit plan: Plan, sentences: [Sentence]) {
   claim identical(plan.remarks, old plan.remarks)
@@ -110,16 +140,18 @@ fn add_things_given(edit plan: Plan, sentences: [Sentence]) {
   }
 }
 
-fn add_instructions(edit plan: Plan, sentences: [Sentence]) {
+// Its name has no key, so that a thing in quotes is never taken for it.
+fn anything_else() -> Property { Property { name: Name { text: "anything else", key: "" } } }
+
+// Adds the gifts, substitutes and last resort, except for gifts of the rest, which it returns.
+fn add_instructions(edit plan: Plan, sentences: [Sentence]) -> Rests {
   claim only_adds(plan.remarks, old plan.remarks)
 
-  // This has no key, so that a thing in quotes is never taken for it.
-  plan.properties.push(Property { name: Name { text: "anything else", key: "" } })
-
+  var rests: Rests = Map()
   last_resorts = sentences.count(parsed => parsed is :last_resort(_))
   for line, parsed in sentences {
     match parsed {
-      :gives(items, recipients) => add_gifts(edit plan, line, items, recipients)
+      :gives(items, recipients) => add_gifts(edit plan, edit rests, line, items, recipients)
       :substitutes(substitution) => add_substitute(edit plan, line, substitution)
       :last_resort(_) if last_resorts > 1 => plan.remarks.push((line, :second_last_resort))
       :last_resort(people) => set_last_resort(edit plan, line, people)
@@ -129,7 +161,111 @@ fn add_instructions(edit plan: Plan, sentences: [Sentence]) {
     }
   }
 
-  for id in plan.property_ids() { fill_in_rest(edit plan, id) }
+  rests
+}
+
+fn add_gifts(
+  edit plan: Plan,
+  edit rests: Rests,
+  line: Line,
+  items: [Item],
+  recipient_names: [Name],
+) {
+  claim identical(plan.remarks, old plan.remarks)
+  claim if fails remark {
+    remark is :unknown_worth(..) | :other_currency(..) | :zero_worth(..)
+  }
+
+  // This may fail, so it comes first, and a sentence is never half added.
+  parts =
+    items.flat_map(item => parts_of(plan, item).map(part => (part, item.portion is :money(_))))
+  recipients = recipient_names.map(name => person_id(edit plan, name))
+  is_one_of_several = items.size > 1
+  for ((pot, stated), is_money) in parts {
+    fraction = stated else {
+      rest = Rest { position: plan.gifts_from(pot).size, line, recipients, is_one_of_several }
+      rests.get_or_insert(pot, []).push(rest)
+      continue
+    }
+
+    gift = Gift { line, fraction, recipients, is_money, is_one_of_several }
+    match pot {
+      :property(id) => plan.properties[id].gifts.push(gift)
+      :remainder => plan.remainder_gifts.push(gift)
+    }
+  }
+}
+
+// Returns each pot that an item stands for, with its fraction, or with none for "the rest".
+fn parts_of(plan: Plan, item: Item) -> List<(Pot, Fraction?)> {
+  pots: List<Pot> = match item.subject {
+    :thing(name) => [
+      :property(find_property(plan, name) else panic("things are added before gifts")),
+    ]
+    :everything => plan.property_ids().map(id => Pot.property(id))
+    :remainder => [:remainder]
+  }
+
+  pots.map(pot => match item.portion {
+    :fraction(fraction) => (pot, some(fraction))
+    :money(money) => (pot, some(fraction_worth(plan, pot, money)))
+    :rest => (pot, none)
+  })
+}
+
+fn fraction_worth(plan: Plan, pot: Pot, money: Money) -> Fraction {
+  :property(id) = pot else panic("money is only read from a named thing")
+  thing = plan.properties[id].name.text
+  worth = plan.properties[id].worth else fail Remark.unknown_worth(thing, money.currency)
+  if worth.currency != money.currency { fail Remark.other_currency(thing, worth.currency) }
+  money.amount.div(worth.amount) else fail Remark.zero_worth(thing, worth.currency)
+}
+
+// Puts the gifts of the rest of a thing among its other gifts, in the order of the text.
+fn add_rests(edit plan: Plan, pot: Pot, rests: [Rest]) {
+  claim identical(plan.remarks, old plan.remarks)
+
+  :property(id) = pot else panic("the rest is only read of a named thing")
+
+  // If the other gifts come to more than the whole, there's no rest.
+  fraction = plan.left_in(pot) else Fraction.of(0)
+  others = plan.gifts_from(pot)
+  var gifts = List<Gift>(), placed = 0
+  for Rest { position, line, recipients, is_one_of_several } in rests {
+    gifts.extend(others[placed..position])
+    gifts.push(Gift { line, fraction, recipients, is_money: false, is_one_of_several })
+    placed = position
+  }
+
+  gifts.extend(others[placed..])
+  plan.properties[id].gifts = gifts
+}
+
+fn add_substitute(edit plan: Plan, line: Line, said: Substitution) {
+  claim identical(plan.remarks, old plan.remarks)
+  claim if fails remark { remark is :unknown_thing(_) }
+
+  pot: Pot? = match said.subject {
+    :thing(name) => :property(find_property(plan, name) else fail Remark.unknown_thing(name.text))
+    :remainder => :remainder
+    :everything => none
+  }
+
+  absent = said.absent.map(name => person_id(edit plan, name))
+  heirs: List<Heir> = match said.heirs {
+    :people(people) => people.map(name => Heir.person(person_id(edit plan, name)))
+    :remainder => [:remainder]
+    :others => [:others]
+  }
+
+  plan.substitutes.push(Substitute { line, absent, pot, fraction: said.fraction, heirs })
+}
+
+fn set_last_resort(edit plan: Plan, line: Line, names: [Name]) {
+  claim identical(plan.remarks, old plan.remarks)
+
+  people = names.map(name => person_id(edit plan, name))
+  plan.last_resort = LastResort { line, people }
 }
 
 fn find_property(plan: Plan, name: Name) -> PropertyId? {
@@ -158,106 +294,4 @@ fn person_id(edit plan: Plan, name: Name) -> PersonId {
 
   plan.people.push(name)
   PersonId.at(plan.people, plan.people.size - 1)
-}
-
-fn add_possessions(edit plan: Plan, line: Line, possessions: [Possession], worths: Map<Text, Int>) {
-  claim identical(plan.remarks, old plan.remarks)
-  claim if fails remark {
-    remark is :second_worth(_) and identical(plan.properties, old plan.properties)
-  }
-
-  claim if succeeds { has_added(plan, old plan, possessions) }
-
-  for owned in possessions {
-    if owned.worth is not none and worths[owned.name.key] > 1 {
-      fail Remark.second_worth(owned.name.text)
-    }
-  }
-
-  for owned in possessions {
-    id = property_id(edit plan, owned.name)
-    edit property = plan.properties[id]
-    property.worth = property.worth else owned.worth
-    property.listed_at = property.listed_at else line
-  }
-}
-
-fn add_gifts(edit plan: Plan, line: Line, items: [Item], recipient_names: [Name]) {
-  claim identical(plan.remarks, old plan.remarks)
-  claim if fails remark {
-    remark is :unknown_worth(..) | :other_currency(..) | :zero_worth(..)
-  }
-
-  // This may fail, so it comes first, and a sentence is never half added.
-  parts =
-    items.flat_map(item => parts_of(plan, item).map(part => (part, item.portion is :money(_))))
-  recipients = recipient_names.map(name => person_id(edit plan, name))
-  for ((pot, fraction), is_money) in parts {
-    gift = Gift { line, fraction, recipients, is_money, is_one_of_several: items.size > 1 }
-    match pot {
-      :property(id) => plan.properties[id].gifts.push(gift)
-      :remainder => plan.remainder_gifts.push(gift)
-    }
-  }
-}
-
-// Returns the fraction of each pot that an item stands for. "The rest" is 0 until `fill_in_rest`,
-// and no other gift can be.
-fn parts_of(plan: Plan, item: Item) -> List<(Pot, Fraction)> {
-  pots: List<Pot> = match item.subject {
-    :thing(name) => [
-      :property(find_property(plan, name) else panic("things are added before gifts")),
-    ]
-    :everything => plan.property_ids().map(id => Pot.property(id))
-    :remainder => [:remainder]
-  }
-
-  pots.map(pot => match item.portion {
-    :fraction(fraction) => (pot, fraction)
-    :money(money) => (pot, fraction_worth(plan, pot, money))
-    :rest => (pot, Fraction.of(0))
-  })
-}
-
-fn fraction_worth(plan: Plan, pot: Pot, money: Money) -> Fraction {
-  :property(id) = pot else panic("money is only read from a named thing")
-  thing = plan.properties[id].name.text
-  worth = plan.properties[id].worth else fail Remark.unknown_worth(thing, money.currency)
-  if worth.currency != money.currency { fail Remark.other_currency(thing, worth.currency) }
-  money.amount.div(worth.amount) else fail Remark.zero_worth(thing, worth.currency)
-}
-
-fn fill_in_rest(edit plan: Plan, id: PropertyId) {
-  // If the other gifts come to more than the whole, there's no rest.
-  rest = plan.left_in(:property(id)) else return
-  for edit gift in plan.properties[id].gifts {
-    if gift.fraction.is_zero() { gift.fraction = rest }
-  }
-}
-
-fn add_substitute(edit plan: Plan, line: Line, said: Substitution) {
-  claim identical(plan.remarks, old plan.remarks)
-  claim if fails remark { remark is :unknown_thing(_) }
-
-  pot: Pot? = match said.subject {
-    :thing(name) => :property(find_property(plan, name) else fail Remark.unknown_thing(name.text))
-    :remainder => :remainder
-    :everything => none
-  }
-
-  absent = said.absent.map(name => person_id(edit plan, name))
-  heirs: List<Heir> = match said.heirs {
-    :people(people) => people.map(name => Heir.person(person_id(edit plan, name)))
-    :remainder => [:remainder]
-    :others => [:others]
-  }
-
-  plan.substitutes.push(Substitute { line, absent, pot, fraction: said.fraction, heirs })
-}
-
-fn set_last_resort(edit plan: Plan, line: Line, names: [Name]) {
-  claim identical(plan.remarks, old plan.remarks)
-
-  people = names.map(name => person_id(edit plan, name))
-  plan.last_resort = LastResort { line, people }
 }

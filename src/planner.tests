@@ -27,6 +27,15 @@ test "the rest of a thing is what its other gifts leave" {
   expect promised("{rest}{rest}") == "savings 1+1, anything else"
 }
 
+test "a gift of the rest keeps its place among the thing's gifts, even within a sentence" {
+  expect promised("""
+    I leave a tenth of my car, the rest of my car and a quarter of my car to Ann.
+    I leave the rest of my car to Bob.
+    I leave half of my car to Cy.
+    """)
+    == "car 1/10+3/20+1/4+3/20+1/2, anything else"
+}
+
 test "everything includes what's named later, and what isn't named at all" {
   expect promised("I leave half of everything to Ann.\nI leave my car to Bob.")
     == "car 1/2+1, anything else 1/2"
