@@ -1,6 +1,7 @@
 // Reads one line as one sentence. A line that doesn't fit a pattern exactly is refused with a hint.
 import ./fraction { Fraction }
 import ./names { Name }
+import ./phrases
 import ./quantity { Money, read_fraction, read_money }
 import ./words { Words }
 
@@ -101,7 +102,7 @@ fn read_possessions(edit words: Words) -> List<Possession> {
     worth = read_money(edit rest)
     if worth is not none and not rest.accept(["in"]) { fail Unreadable.no_place }
     is_bare = worth is none and not names.determiners.any(word => rest.starts_with(word))
-    name = read_thing(edit rest)
+    :thing(name) = read_subject(edit rest) else fail Unreadable.no_thing
 
     // In "$5 in stocks and bonds", the worth may or may not be of the bonds too.
     if is_bare and follows_worth { fail Unreadable.unclear_worth }
@@ -114,14 +115,6 @@ fn read_possessions(edit words: Words) -> List<Possession> {
 const to_phrases: [Str] = ["to", "equally to", "in equal shares to"]
 
 const thing_ends: List<Str> = [",", "and", "goes", "go"] + to_phrases
-
-const not_things: List<Str> =
-  everything_phrases + everything_synonyms + remainder_phrases + remainder_synonyms + rest_of_estate
-
-fn read_thing(edit words: Words) -> Name {
-  if words.starts_with_whole(not_things, thing_ends) { fail Unreadable.no_thing }
-  names.thing(words.take_until(thing_ends)) else fail Unreadable.no_thing
-}
 
 const legal_terms: [Str] = ["jointly", "in trust", "for life", "per stirpes", "per capita"]
 
@@ -157,39 +150,15 @@ fn read_gift(edit words: Words) -> Sentence {
   :gives(items, read_recipients(edit words))
 }
 
-// No thing's name can begin with one of these.
-const remainder_phrases: [Str] = [
-  "the remainder", "the residue", "the rest", "everything else", "anything else",
-]
-
-const everything_phrases: [Str] = ["everything i own", "everything"]
-
-// These count only as whole phrases, since they may begin a thing, as in "the balance bike".
-const remainder_synonyms: [Str] = ["my residuary estate", "the balance"]
-
-const everything_synonyms: [Str] = [
-  "my estate", "my entire estate", "my whole estate", "all my property", "all of my property",
-  "all my assets", "all of my assets",
-]
-
-// So do these, since "the rest of my estate car" is part of a thing.
-const rest_of_estate: [Str] = [
-  "the remainder of my estate",
-  "the residue of my estate",
-  "the rest of my estate",
-]
-
 // Returns none if the words don't say how much.
 fn read_portion(edit words: Words) -> Portion? {
-  if words.starts_with("all") {
-    // In "all my property", the subject needs the "all" too.
-    if not words.starts_with_whole(everything_synonyms, thing_ends) {
-      _ = words.accept(["all of", "all"])
-    }
-
-    return :fraction(Fraction.of(1))
+  // "All my property" and "the rest of my estate" begin as portions do, but the subject needs all
+  // of their words.
+  if phrases.next(words, thing_ends) is some(phrase) and phrase.whole_only {
+    return if words.starts_with("all") { :fraction(Fraction.of(1)) } else { none }
   }
 
+  if words.accept(["all of", "all"]) { return :fraction(Fraction.of(1)) }
   if read_money(edit words) is some(money) {
     if money.amount.is_zero() { fail Unreadable.zero_portion }
     if not words.accept(["from", "of"]) { fail Unreadable.no_source }
@@ -197,8 +166,6 @@ fn read_portion(edit words: Words) -> Portion? {
   }
 
   if read_fraction_of(edit words) is some(fraction) { return :fraction(fraction) }
-
-  if words.starts_with_whole(rest_of_estate, thing_ends) { return none }
   if words.accept(["the rest of", "the remainder of"]) { :rest } else { none }
 }
 
@@ -210,11 +177,11 @@ fn read_fraction_of(edit words: Words) -> Fraction? {
 }
 
 fn read_subject(edit words: Words) -> Subject {
-  if words.accept_whole(remainder_synonyms + rest_of_estate, thing_ends) { return :remainder }
-  if words.accept_whole(everything_synonyms, thing_ends) { return :everything }
-  if words.accept(remainder_phrases) { return :remainder }
-  if words.accept(everything_phrases) { return :everything }
-  :thing(read_thing(edit words))
+  match phrases.accept(edit words, thing_ends) {
+    some(:remainder) => :remainder
+    some(:everything) => :everything
+    none => :thing(names.thing(words.take_until(thing_ends)) else fail Unreadable.no_thing)
+  }
 }
 
 fn read_substitution(edit words: Words) -> Substitution {
@@ -240,9 +207,7 @@ fn read_substitution(edit words: Words) -> Substitution {
 fn read_last_resort(edit words: Words) -> List<Name> {
   if has_legal_term(words) { fail Unreadable.needs_lawyer }
   _ = words.accept(condition_ends)
-  if not words.accept_whole(everything_phrases + everything_synonyms, ["goes", "go"]) {
-    fail Unreadable.no_last_resort
-  }
+  if phrases.accept(edit words, ["goes", "go"]) != :everything { fail Unreadable.no_last_resort }
 
   heirs = read_heirs(edit words) catch problem {
     fail match problem {
@@ -264,10 +229,7 @@ fn read_heirs(edit words: Words) -> Heirs {
   is_equally_to = not words.starts_with("to")
   if not words.accept(to_phrases) { fail Unreadable.no_heir }
 
-  // "The rest" isn't allowed here, since it could also mean the other people.
-  is_to_remainder = words.accept(["the remainder", "the residue"])
-    or words.accept_whole(remainder_synonyms, ["instead"])
-  heirs: Heirs = if is_to_remainder {
+  heirs: Heirs = if phrases.accept_heir(edit words, ["instead"]) {
     :remainder
   } else if words.accept_whole(["the others", "the survivors"], ["instead"] + equal_endings) {
     :others

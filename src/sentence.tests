@@ -412,6 +412,8 @@ test last_resort_reading {
 
 // Phrases for everything and for the remainder
 
+fn all_phrases() -> List<Str> { phrases.Phrase.all.map(phrase => phrase.text) }
+
 test "all or part of the remainder can be given, by any of its names" {
   remainder = each("the remainder", "the rest", "everything else", "the rest of my estate")
   expect reading("I leave {remainder} to Ann.") == "1 REMAINDER > Ann"
@@ -495,7 +497,7 @@ test "my estate is still everything before equal shares, and a trust is still fo
 }
 
 test "whatever can be listed as a thing is that thing when it's given" {
-  for said in subjects.map(subject => subject.0) + not_things {
+  for said in subjects.map(subject => subject.0) + all_phrases() {
     given = reading("I leave {said} to Ann.")
     if reading("I own {said}.").strip_prefix("owns ") is some(thing) {
       expect given == "1 {thing} > Ann"
@@ -525,7 +527,7 @@ const thing_places: [Str] = [
 
 test "a listed thing whose name begins like a phrase is read as any other thing, wherever it is" {
   ending = each("car", "in Scotland", "in equal parts", "for sale", "2")
-  for phrase in not_things {
+  for phrase in all_phrases() {
     said = "{phrase.trim_prefix("all ").trim_prefix("of ")} {ending}"
     thing = copy (reading("I own {said}.").strip_prefix("owns ") else continue)
     for place in thing_places {
