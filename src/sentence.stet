@@ -51,22 +51,34 @@ pub table Unreadable | hint: Str {
   extra_words        | "The sentence should end after its last name."
 }
 
+// The first row that fits is taken.
+table Opening | text: Str {
+  own         | "i own"
+  have        | "i have"
+  leave       | "i leave"
+  give        | "i give"
+  last_resort | "if all else fails"
+  condition   | "if"
+}
+
 pub fn parse(line: Str) -> Sentence {
   if line.trim().starts_with("#") { return :note }
   var words = Words.of(line) else fail Unreadable.open_quote
   if words.is_done() { return :note }
   if has_second_sentence(words) { fail Unreadable.two_sentences }
 
-  sentence: Sentence = if words.accept(["i own", "i have"]) {
-    :owns(read_possessions(edit words))
-  } else if words.accept(["i leave", "i give"]) {
-    read_gift(edit words)
-  } else if words.accept(["if all else fails"]) {
-    :last_resort(read_last_resort(edit words))
-  } else if words.accept(["if"]) {
-    :substitutes(read_substitution(edit words))
-  } else {
-    fail Unreadable.unknown_start
+  opening = Opening.all.first_where(opening => words.starts_with(opening.text))
+    else fail Unreadable.unknown_start
+  _ = words.accept([opening.text])
+
+  // A list of what I own gives nothing on any terms, so there they're only part of a name.
+  if opening is not :own | :have and has_legal_term(words) { fail Unreadable.needs_lawyer }
+
+  sentence: Sentence = match opening {
+    :own | :have => :owns(read_possessions(edit words))
+    :leave | :give => read_gift(edit words)
+    :last_resort => :last_resort(read_last_resort(edit words))
+    :condition => :substitutes(read_substitution(edit words))
   }
 
   if not words.is_done() { fail Unreadable.extra_words }
@@ -114,7 +126,9 @@ fn read_possessions(edit words: Words) -> List<Possession> {
 // Whoever comes after any of these shares equally.
 const to_phrases: [Str] = ["to", "equally to", "in equal shares to"]
 
-const thing_ends: List<Str> = [",", "and", "goes", "go"] + to_phrases
+const goes: [Str] = ["goes", "go"]
+
+const thing_ends: List<Str> = [",", "and"] + goes + to_phrases
 
 const legal_terms: [Str] = ["jointly", "in trust", "for life", "per stirpes", "per capita"]
 
@@ -133,7 +147,6 @@ fn has_legal_term(take words: Words) -> Bool {
 }
 
 fn read_gift(edit words: Words) -> Sentence {
-  if has_legal_term(words) { fail Unreadable.needs_lawyer }
   var follows_portion = false
   items = read_list(edit words, (edit rest) => {
     portion = read_portion(edit rest)
@@ -185,7 +198,6 @@ fn read_subject(edit words: Words) -> Subject {
 }
 
 fn read_substitution(edit words: Words) -> Substitution {
-  if has_legal_term(words) { fail Unreadable.needs_lawyer }
   is_for_anyone = words.accept_whole(["anyone"], absent_ends)
   absent: List<Name> = if is_for_anyone { [] } else { read_people(edit words, absent_ends) }
   _ = words.accept(["both", "all"])
@@ -205,27 +217,23 @@ fn read_substitution(edit words: Words) -> Substitution {
 }
 
 fn read_last_resort(edit words: Words) -> List<Name> {
-  if has_legal_term(words) { fail Unreadable.needs_lawyer }
   _ = words.accept(condition_ends)
-  if phrases.accept(edit words, ["goes", "go"]) != :everything { fail Unreadable.no_last_resort }
+  is_pattern = phrases.accept(edit words, goes) == :everything
+    and words.accept(goes)
+    and words.accept(to_phrases)
+  if not is_pattern { fail Unreadable.no_last_resort }
 
-  heirs = read_heirs(edit words) catch problem {
-    fail match problem {
-      :no_heir => Unreadable.no_last_resort
-      // The others can't be a last resort, so it wouldn't help to leave out the equal sharing.
-      :equal_others => Unreadable.no_name
-      else => problem
-    }
-  }
-
-  :people(people) = heirs else fail Unreadable.no_name
+  // "The Balance" would otherwise pass for a name.
+  if phrases.accept_heir(edit words, ["instead"]) { fail Unreadable.no_name }
+  people = read_recipients(edit words)
+  _ = words.accept(["instead"])
   people
 }
 
 const equal_endings: [Str] = ["equally", "in equal shares", ", equally", ", in equal shares"]
 
 fn read_heirs(edit words: Words) -> Heirs {
-  if not words.accept(["goes", "go"]) { fail Unreadable.no_heir }
+  if not words.accept(goes) { fail Unreadable.no_heir }
   is_equally_to = not words.starts_with("to")
   if not words.accept(to_phrases) { fail Unreadable.no_heir }
 

@@ -400,6 +400,7 @@ test last_resort_reading {
   "everything goes to the others."        => "no_name"
   "everything goes to Al and the Others." => "no_name"
   "everything goes to the remainder."     => "no_name"
+  "everything goes to The Balance."       => "no_name"
   "everything goes to anyone."            => "no_name"
   "everything goes to Al and AL."         => "repeated_name"
   "everything goes to Al in trust."       => "needs_lawyer"
