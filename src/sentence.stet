@@ -51,7 +51,7 @@ pub table Unreadable | hint: Str {
   extra_words        | "The sentence should end after its last name."
 }
 
-// The first row that fits is taken.
+// How a sentence may begin. The first row that fits is taken.
 table Opening | text: Str {
   own         | "i own"
   have        | "i have"
@@ -60,6 +60,38 @@ table Opening | text: Str {
   last_resort | "if all else fails"
   condition   | "if"
 }
+
+// People who are listed together share equally, and any of these may say so.
+const equal_sharing: [Str] = ["equally", "in equal shares"]
+
+const equally_to: List<Text> = equal_sharing.map(sharing => "{sharing} to")
+const comma_equally: List<Text> = equal_sharing.map(sharing => ", {sharing}")
+
+const to_phrases: List<Str> = ["to"] + equally_to.map(phrase => phrase[..])
+const equal_endings: List<Str> = equal_sharing + comma_equally.map(phrase => phrase[..])
+
+// "In" ends a name whatever follows it, so that "to Ann in June" is told where to stop.
+const recipient_ends: List<Str> = ["in", "instead"] + equal_sharing
+
+const goes: [Str] = ["goes", "go"]
+
+const thing_ends: List<Str> = [",", "and"] + goes + to_phrases
+
+const absent_ends: [Str] = ["dies", "die", "is", "are", "both", "all"]
+
+const conditions: [Str] = [
+  "dies first", "die first", "dies before me", "die before me", "is absent", "are absent",
+  "are both absent", "are all absent",
+]
+
+const condition_ends: [Str] = [", then", ",", "then"]
+
+const legal_terms: [Str] = ["jointly", "in trust", "for life", "per stirpes", "per capita"]
+
+// Before any other word, a term is part of a name, as in "my shares in Trust Bank".
+const legal_term_ends: [Str] = [
+  ",", "and", "to", "equally", "for", "in", "instead", "until", "with",
+]
 
 pub fn parse(line: Str) -> Sentence {
   if line.trim().starts_with("#") { return :note }
@@ -122,20 +154,6 @@ fn read_possessions(edit words: Words) -> List<Possession> {
     Possession { name, worth }
   })
 }
-
-// Whoever comes after any of these shares equally.
-const to_phrases: [Str] = ["to", "equally to", "in equal shares to"]
-
-const goes: [Str] = ["goes", "go"]
-
-const thing_ends: List<Str> = [",", "and"] + goes + to_phrases
-
-const legal_terms: [Str] = ["jointly", "in trust", "for life", "per stirpes", "per capita"]
-
-// Before any other word, a term is part of a name, as in "my shares in Trust Bank".
-const legal_term_ends: [Str] = [
-  ",", "and", "to", "equally", "for", "in", "instead", "until", "with",
-]
 
 fn has_legal_term(take words: Words) -> Bool {
   while not words.is_done() {
@@ -230,8 +248,6 @@ fn read_last_resort(edit words: Words) -> List<Name> {
   people
 }
 
-const equal_endings: [Str] = ["equally", "in equal shares", ", equally", ", in equal shares"]
-
 fn read_heirs(edit words: Words) -> Heirs {
   if not words.accept(goes) { fail Unreadable.no_heir }
   is_equally_to = not words.starts_with("to")
@@ -253,18 +269,9 @@ fn read_heirs(edit words: Words) -> Heirs {
   heirs
 }
 
-const absent_ends: [Str] = ["dies", "die", "is", "are", "both", "all"]
-
-const conditions: [Str] = [
-  "dies first", "die first", "dies before me", "die before me", "is absent", "are absent",
-  "are both absent", "are all absent",
-]
-
-const condition_ends: [Str] = [", then", ",", "then"]
-
 fn read_recipients(edit words: Words) -> List<Name> {
-  recipients = read_people(edit words, ["equally", "in", "instead"])
-  _ = words.accept(["equally", "in equal shares"])
+  recipients = read_people(edit words, recipient_ends)
+  _ = words.accept(equal_sharing)
   recipients
 }
 
