@@ -1,4 +1,7 @@
 // Works out who gets what when certain people are absent.
+//
+// A pot is divided among its gifts, and a gift among its recipients. An absent recipient's share
+// then moves from substitute to substitute, until all of it is with someone present or in a gap.
 import ./due { Case, Claimant, has_no_circle, reaches_circle }
 import ./fraction { Fraction, sum_of }
 import ./plan { Gift, Heir, Line, PersonId, Plan, Pot, PropertyId, Substitute }
@@ -34,6 +37,8 @@ data Setting {
   gift: read Gift? = none,
 }
 
+// A pot and its gifts
+
 // Returns the division of each of the plan's properties.
 pub fn divide(plan: Plan, absent: [PersonId]) -> List<Shares<Fate>> {
   claim result.size == plan.properties.size
@@ -62,15 +67,11 @@ pub fn divide(plan: Plan, absent: [PersonId]) -> List<Shares<Fate>> {
   plan.property_ids().map(id => divide_property(plan, absent, id, remainder))
 }
 
-// Returns the division of one property, for claims to refer to. To a proof, it's none if the call
-// doesn't return.
-pub fn division_of(plan: Plan, absent: [PersonId], id: PropertyId) -> Shares<Fate>? {
-  divide_property(plan, absent, id, try remainder_of(plan, absent))
-}
+pub fn divide_remainder(plan: Plan, absent: [PersonId]) -> Shares<Fate> {
+  claim is_remainder(plan, absent, result)
+  claim Setting { plan, absent, pot: :remainder, remainder: none }.is_sum_of_gifts(result)
 
-// The same for the remainder.
-pub fn remainder_of(plan: Plan, absent: [PersonId]) -> Shares<Fate>? {
-  divide_remainder(plan, absent)
+  Setting { plan, absent, pot: :remainder, remainder: none }.divide_pot()
 }
 
 // `remainder` is what `divide_remainder` returns for the same absences.
@@ -91,71 +92,10 @@ pub fn divide_property(
   Setting { plan, absent, pot: :property(id), remainder }.divide_pot()
 }
 
-pub data DividedGift { pot: Pot, gift: Gift, shares: Shares<Fate> }
-
-// Returns how each gift is divided. Those from a pot that's promised twice don't take effect, and
-// are left out.
-pub fn divide_gifts(plan: Plan, absent: [PersonId]) -> List<DividedGift> {
-  claim every divided in result { goes_as_written(plan, absent, divided) }
-  claim every divided in result { gift_is_as_due(plan, absent, divided) }
-
-  // The margin agrees with the list of people, even where there's a circle.
-  claim every at, division in divide(plan, absent) {
-    add_up_to(result, plan, PropertyId.at(plan.properties, at), division)
-  } by {
-    gifts_agree(plan, absent, divide_remainder(plan, absent), result)
-  }
-
-  remainder = divide_remainder(plan, absent)
-  pots = plan.pots()
-  var all = List<DividedGift>()
-  for at, pot in pots {
-    invariant every divided in all {
-      goes_as_written(plan, absent, divided) and gift_is_as_due(plan, absent, divided)
-    }
-
-    invariant has_gifts_of(all, pots[..at], plan, absent, remainder)
-
-    setting = Setting {
-      plan,
-      absent,
-      pot,
-      remainder: if pot is :remainder { none } else { remainder },
-    }
-
-    gifts = setting.divide_gifts()
-    proof setting_of_pot(setting, remainder)
-    proof one_more_pot(all, pots[..at], plan, absent, remainder, pot, gifts)
-    prove pots[..at + 1] == pots[..at] + [pot]
-    all.append(gifts)
-  }
-
-  all
-}
-
-fn Setting.divide_gifts(self) -> List<DividedGift> {
-  claim every divided in result {
-    divided.pot == @pot and @follows_gift(divided.shares, divided.gift) and every fate: Fate {
-      if divided.shares.has(fate) { @allows(fate) }
-    }
-  }
-
-  claim every person: PersonId { given_by(result, @pot, person) == @by_gifts(person) }
-
-  gifts = @plan.gifts_from(@pot)
-  fractions = gifts.map(gift => gift.fraction)
-  proof gifts_add_up(@case(), fractions)
-  if by_sentence(fractions) is none { return [] }
-  all = gifts.map(gift => DividedGift { pot: @pot, gift, shares: @follow_gift(gift) })
-  proof gifts_are_listed(self, all)
-  all
-}
-
-pub fn divide_remainder(plan: Plan, absent: [PersonId]) -> Shares<Fate> {
-  claim is_remainder(plan, absent, result)
-  claim Setting { plan, absent, pot: :remainder, remainder: none }.is_sum_of_gifts(result)
-
-  Setting { plan, absent, pot: :remainder, remainder: none }.divide_pot()
+// Returns the division of one property, for claims to refer to. To a proof, it's none if the call
+// doesn't return.
+pub fn division_of(plan: Plan, absent: [PersonId], id: PropertyId) -> Shares<Fate>? {
+  divide_property(plan, absent, id, divide_remainder(plan, absent))
 }
 
 fn Setting.divide_pot(self) -> Shares<Fate> {
@@ -210,6 +150,8 @@ fn Setting.follow_gift(self, gift: Gift) -> Shares<Fate> {
   proof gift_shows_circle(within, gift, by_person, divisions, divided)
   divided
 }
+
+// One recipient's share
 
 // Moves one recipient's share from substitute to substitute, a step at a time, until all of it has
 // settled.
@@ -301,6 +243,8 @@ fn fates_of(stops: Shares<Stop>) -> Shares<Fate> {
   divided
 }
 
+// An absent person's substitutes
+
 // Divides an absent person's share among their substitutes.
 fn Setting.pass_on(self, person: PersonId, trail: Trail) -> Shares<Stop> {
   claim if @may_all_take(trail.companions) { @allows_all(result) }
@@ -328,6 +272,17 @@ fn Setting.pass_on(self, person: PersonId, trail: Trail) -> Shares<Stop> {
   )
   proof substitutes_stick(self, person, fractions, by_substitute, divisions, divided)
   divided
+}
+
+// Returns the sentences that say where this absent person's share of the pot goes.
+fn Setting.substitutes_for(self, person: PersonId) -> List<Substitute> {
+  claim every substitute in result {
+    every heir in substitute.heirs { @names(heir) }
+  }
+
+  claim identical(result, @case().governing(person))
+
+  precedence.in_force(@plan.substitutes, @absent, @pot, person)
 }
 
 fn Setting.carry_out(self, substitute: Substitute, trail: Trail) -> Shares<Stop> {
@@ -391,6 +346,8 @@ fn Setting.hand_to(self, heir: Heir, trail: Trail) -> Shares<Stop> {
   stops
 }
 
+// The last resort, and the others
+
 // Gives a share that has nowhere else to go to the last resort, or else loses it for this reason.
 fn Setting.fall_back(self, cause: Cause, lines: [Line]) -> Shares<Stop> {
   claim @allows_all(result), @is_as_last_resort(result)
@@ -440,16 +397,69 @@ fn Setting.stakes(self) -> List<(PersonId, Fraction)> {
   all
 }
 
-// Returns the sentences that say where this absent person's share of the pot goes.
-fn Setting.substitutes_for(self, person: PersonId) -> List<Substitute> {
-  claim every substitute in result {
-    every heir in substitute.heirs { @names(heir) }
+// Each gift by itself, for the margin
+
+pub data DividedGift { pot: Pot, gift: Gift, shares: Shares<Fate> }
+
+// Returns how each gift is divided. Those from a pot that's promised twice don't take effect, and
+// are left out.
+pub fn divide_gifts(plan: Plan, absent: [PersonId]) -> List<DividedGift> {
+  claim every divided in result { goes_as_written(plan, absent, divided) }
+  claim every divided in result { gift_is_as_due(plan, absent, divided) }
+
+  // The margin agrees with the list of people, even where there's a circle.
+  claim every at, division in divide(plan, absent) {
+    add_up_to(result, plan, PropertyId.at(plan.properties, at), division)
+  } by {
+    gifts_agree(plan, absent, divide_remainder(plan, absent), result)
   }
 
-  claim identical(result, @case().governing(person))
+  remainder = divide_remainder(plan, absent)
+  pots = plan.pots()
+  var all = List<DividedGift>()
+  for at, pot in pots {
+    invariant every divided in all {
+      goes_as_written(plan, absent, divided) and gift_is_as_due(plan, absent, divided)
+    }
 
-  precedence.in_force(@plan.substitutes, @absent, @pot, person)
+    invariant has_gifts_of(all, pots[..at], plan, absent, remainder)
+
+    setting = Setting {
+      plan,
+      absent,
+      pot,
+      remainder: if pot is :remainder { none } else { remainder },
+    }
+
+    gifts = setting.divide_gifts()
+    proof setting_of_pot(setting, remainder)
+    proof one_more_pot(all, pots[..at], plan, absent, remainder, pot, gifts)
+    prove pots[..at + 1] == pots[..at] + [pot]
+    all.append(gifts)
+  }
+
+  all
 }
+
+fn Setting.divide_gifts(self) -> List<DividedGift> {
+  claim every divided in result {
+    divided.pot == @pot and @follows_gift(divided.shares, divided.gift) and every fate: Fate {
+      if divided.shares.has(fate) { @allows(fate) }
+    }
+  }
+
+  claim every person: PersonId { given_by(result, @pot, person) == @by_gifts(person) }
+
+  gifts = @plan.gifts_from(@pot)
+  fractions = gifts.map(gift => gift.fraction)
+  proof gifts_add_up(@case(), fractions)
+  if by_sentence(fractions) is none { return [] }
+  all = gifts.map(gift => DividedGift { pot: @pot, gift, shares: @follow_gift(gift) })
+  proof gifts_are_listed(self, all)
+  all
+}
+
+// Where shares end
 
 // Makes the sentences that led to these shares responsible for their gaps too.
 fn reached_by(fates: Shares<Fate>, lines: [Line]) -> Shares<Fate> {

@@ -207,8 +207,6 @@ proof fn at_most_terms(a: Int, b: Int, c: Int, d: Int) {
   claim ratio(a, b).is_at_most(ratio(c, d))
 }
 
-pub proof fn least_and_same(x: Ratio) { claim zero().is_at_most(x) and x.is_at_most(x) }
-
 pub proof fn plus_at_most(x: Ratio, y: Ratio, more_x: Ratio, more_y: Ratio) {
   require x.is_at_most(more_x), y.is_at_most(more_y)
   claim x.plus(y).is_at_most(more_x.plus(more_y))

@@ -130,7 +130,8 @@ spec fn all_happen(plan: Plan, absent: [PersonId], losses: Losses) -> Bool {
 }
 
 spec fn is_fair(plan: Plan, trial: Trial) -> Bool {
-  identical(some(trial.remainder), outcome.remainder_of(plan, trial.circle.absent))
+  outcome.divide_remainder(plan, trial.circle.absent) returns _
+    and identical(trial.remainder, outcome.divide_remainder(plan, trial.circle.absent))
     and outcome.is_remainder(plan, trial.circle.absent, trial.remainder)
     and all_happen(plan, trial.circle.absent, trial.losses)
 }
