@@ -107,11 +107,12 @@ pub spec fn part_each(gift: Gift) -> Ratio {
 }
 
 // How much of an heir's share reaches the claimant, by way of at most `steps` absent people.
-// `listed` are the present people who were named with the last person to have it as a substitute.
+// `companions` are the present people who were named with the last person to have it as a
+// substitute.
 pub spec fn Case.due_from(
   self,
   heir: Heir,
-  listed: [PersonId],
+  companions: [PersonId],
   claimant: Claimant,
   steps: Int,
 ) -> Ratio {
@@ -120,7 +121,11 @@ pub spec fn Case.due_from(
   decreases (max(steps, 0), 0, 0)
 
   if heir is :others {
-    return if listed.size > 0 { equal_part(listed, claimant.person) } else { claimant.of_others }
+    return if companions.size > 0 {
+      equal_part(companions, claimant.person)
+    } else {
+      claimant.of_others
+    }
   }
 
   :person(holder) = heir else return claimant.of_remainder
@@ -129,7 +134,7 @@ pub spec fn Case.due_from(
   }
 
   if steps <= 0 or @passed_on(holder).is_over_one() { return zero() }
-  @due_by(@governing(holder), listed, claimant, steps - 1)
+  @due_by(@governing(holder), companions, claimant, steps - 1)
     .plus(@passed_on(holder).rest().times(@due_as_last_resort(claimant.person)))
 }
 
@@ -137,7 +142,7 @@ pub spec fn Case.due_from(
 pub spec fn Case.due_by(
   self,
   substitutes: [Substitute],
-  listed: [PersonId],
+  companions: [PersonId],
   claimant: Claimant,
   steps: Int,
 ) -> Ratio {
@@ -147,20 +152,24 @@ pub spec fn Case.due_by(
 
   last = substitutes.last() else return zero()
   per_heir = ratio(1, last.heirs.size)
-    .times(@due_from_each(last.heirs, @listed_after(last, listed), claimant, steps))
-  @due_by(substitutes[..substitutes.size - 1], listed, claimant, steps)
+    .times(@due_from_each(last.heirs, @companions_after(last, companions), claimant, steps))
+  @due_by(substitutes[..substitutes.size - 1], companions, claimant, steps)
     .plus(last.fraction.value().times(per_heir))
 }
 
-pub spec fn Case.listed_after(self, substitute: Substitute, listed: [PersonId]) -> [PersonId] {
-  if substitute.heirs.has(:others) { return listed }
+pub spec fn Case.companions_after(
+  self,
+  substitute: Substitute,
+  companions: [PersonId],
+) -> [PersonId] {
+  if substitute.heirs.has(:others) { return companions }
   @present(substitute.heirs.filter_map(heir => if heir is :person(id) { id } else { none }))
 }
 
 spec fn Case.due_from_each(
   self,
   heirs: [Heir],
-  listed: [PersonId],
+  companions: [PersonId],
   claimant: Claimant,
   steps: Int,
 ) -> Ratio {
@@ -169,8 +178,8 @@ spec fn Case.due_from_each(
   decreases (max(steps, 0), 1, heirs.size)
 
   last = heirs.last() else return zero()
-  @due_from_each(heirs[..heirs.size - 1], listed, claimant, steps)
-    .plus(@due_from(last, listed, claimant, steps))
+  @due_from_each(heirs[..heirs.size - 1], companions, claimant, steps)
+    .plus(@due_from(last, companions, claimant, steps))
 }
 
 pub spec fn Case.passed_on(self, holder: PersonId) -> Ratio {
@@ -284,13 +293,13 @@ pub spec fn Case.depth(self, holder: PersonId, steps: Int) -> Int {
 pub spec fn Case.due_from_heirs(
   self,
   substitute: Substitute,
-  listed: [PersonId],
+  companions: [PersonId],
   claimant: Claimant,
   steps: Int,
 ) -> Ratio {
   average(
     substitute.heirs,
-    heir => @due_from(heir, @listed_after(substitute, listed), claimant, steps),
+    heir => @due_from(heir, @companions_after(substitute, companions), claimant, steps),
   )
 }
 
@@ -298,31 +307,31 @@ pub spec fn Case.due_from_heirs(
 pub proof fn due_by_as_total(
   case: Case,
   substitutes: [Substitute],
-  listed: [PersonId],
+  companions: [PersonId],
   claimant: Claimant,
   steps: Int,
 ) {
-  claim case.due_by(substitutes, listed, claimant, steps) == total(substitutes, substitute => {
-    substitute.fraction.value().times(case.due_from_heirs(substitute, listed, claimant, steps))
+  claim case.due_by(substitutes, companions, claimant, steps) == total(substitutes, substitute => {
+    substitute.fraction.value().times(case.due_from_heirs(substitute, companions, claimant, steps))
   })
 
   last = substitutes.last() else return
-  due_by_as_total(case, substitutes[..substitutes.size - 1], listed, claimant, steps)
-  due_from_each_as_total(case, last.heirs, case.listed_after(last, listed), claimant, steps)
+  due_by_as_total(case, substitutes[..substitutes.size - 1], companions, claimant, steps)
+  due_from_each_as_total(case, last.heirs, case.companions_after(last, companions), claimant, steps)
 }
 
 proof fn due_from_each_as_total(
   case: Case,
   heirs: [Heir],
-  listed: [PersonId],
+  companions: [PersonId],
   claimant: Claimant,
   steps: Int,
 ) {
-  claim case.due_from_each(heirs, listed, claimant, steps)
-    == total(heirs, heir => case.due_from(heir, listed, claimant, steps))
+  claim case.due_from_each(heirs, companions, claimant, steps)
+    == total(heirs, heir => case.due_from(heir, companions, claimant, steps))
 
   if heirs.size > 0 {
-    due_from_each_as_total(case, heirs[..heirs.size - 1], listed, claimant, steps)
+    due_from_each_as_total(case, heirs[..heirs.size - 1], companions, claimant, steps)
   }
 }
 
@@ -330,34 +339,34 @@ pub spec fn none_to_others(substitutes: [Substitute]) -> Bool {
   every substitute in substitutes { not substitute.heirs.has(:others) }
 }
 
-// Who was listed with an heir makes no difference if no sentence sends a share to the others.
-pub proof fn listed_is_unused(
+// An heir's companions make no difference if no sentence sends a share to the others.
+pub proof fn companions_are_unused(
   case: Case,
   heir: Heir,
-  listed: [PersonId],
+  companions: [PersonId],
   claimant: Claimant,
   steps: Int,
 ) {
   require none_to_others(case.plan.substitutes), heir is not :others
-  claim case.due_from(heir, listed, claimant, steps) == case.due_from(heir, [], claimant, steps)
+  claim case.due_from(heir, companions, claimant, steps) == case.due_from(heir, [], claimant, steps)
 
   :person(holder) = heir else return
-  listed_is_unused_by(case, case.governing(holder), listed, claimant, steps - 1)
+  companions_are_unused_by(case, case.governing(holder), companions, claimant, steps - 1)
 }
 
-proof fn listed_is_unused_by(
+proof fn companions_are_unused_by(
   case: Case,
   substitutes: [Substitute],
-  listed: [PersonId],
+  companions: [PersonId],
   claimant: Claimant,
   steps: Int,
 ) {
   require none_to_others(substitutes)
-  claim case.due_by(substitutes, listed, claimant, steps)
+  claim case.due_by(substitutes, companions, claimant, steps)
     == case.due_by(substitutes, [], claimant, steps)
 
   if substitutes.size > 0 {
-    listed_is_unused_by(case, substitutes[..substitutes.size - 1], listed, claimant, steps)
+    companions_are_unused_by(case, substitutes[..substitutes.size - 1], companions, claimant, steps)
   }
 }
 

@@ -322,8 +322,8 @@ fn Tally.give(edit self, heir: Text, source: Str, amount: i128, route: [Text], h
 
   if heir == "the remainder" { return @share_out(heir, amount) }
   if heir == "the others" {
-    listed: List<Text> = if history.size > 2 { history[history.size - 2].heirs } else { [] }
-    others = @wishes.among_others(amount, listed, history[0], source, @absent)
+    companions: List<Text> = if history.size > 2 { history[history.size - 2].heirs } else { [] }
+    others = @wishes.among_others(amount, companions, history[0], source, @absent)
     if others.is_empty() { @lapse(amount) }
     for (name, share) in others { @credit(name, share) }
     return
@@ -343,19 +343,19 @@ fn Tally.lapse(edit self, amount: i128) {
   for name in present { @credit(name, amount / present.size) }
 }
 
-// Divides an amount that began in `gift`. `listed` are the substitutes that its last holder was
+// Divides an amount that began in `gift`. `companions` are the substitutes that its last holder was
 // one of. The list is empty if there are no others.
 fn Wishes.among_others(
   self,
   amount: i128,
-  listed: [Text],
+  companions: [Text],
   gift: Bequest,
   source: Str,
   absent: [Text],
 ) -> List<(Text, i128)> {
   gifts = @gifts_of(source)
-  weights: List<(Text, Int)> = if listed.any(name => not absent.has(name)) {
-    listed.map(name => (copy name, 1))
+  weights: List<(Text, Int)> = if companions.any(name => not absent.has(name)) {
+    companions.map(name => (copy name, 1))
   } else if gift.size is :cents(_) {
     gift.heirs.map(name => (copy name, 1))
   } else {
@@ -421,14 +421,14 @@ pub fn Wishes.most_routes(self, thing: Str, absent: [Text]) -> Int {
 
 type Ledger { wishes: read Wishes, absent: [Text], amounts: Map<Fate, i128>, most_routes: Int = 0 }
 
-// An amount that has come to `holder`, through these absent people and these sentences. `listed`
-// are the substitutes that the last person to have it was one of.
+// An amount that has come to `holder`, through these absent people and these sentences.
+// `companions` are the substitutes that the last person to have it was one of.
 data Part {
   holder: Text,
   amount: i128,
   passed: List<Text>,
   lines: List<Int>,
-  listed: List<Text> = [],
+  companions: List<Text> = [],
 }
 
 fn Ledger.credit(edit self, fate: Fate, amount: i128) {
@@ -483,7 +483,7 @@ fn Ledger.follow(edit self, source: Str, gift: Bequest, share: Part) {
       } else if part.holder == "the remainder" {
         @share_out(part.holder, part.amount, part.lines)
       } else if part.holder == "the others" {
-        others = @wishes.among_others(part.amount, part.listed, gift, source, @absent)
+        others = @wishes.among_others(part.amount, part.companions, gift, source, @absent)
         if others.is_empty() { @lapse("no others", part.lines, part.amount) }
         for (name, amount) in others { @credit(:person(name), amount) }
       } else if @absent.has(part.holder) {
@@ -506,7 +506,7 @@ fn Ledger.follow(edit self, source: Str, gift: Bequest, share: Part) {
 fn together(parts: [Part], absent: [Text]) -> List<Part> {
   lines = Set.of(parts.flat_map(part => part.lines)).keys()
   parts
-    .group_by(part => part.listed.filter(name => not absent.has(name)).sorted())
+    .group_by(part => part.companions.filter(name => not absent.has(name)).sorted())
     .map((_, alike) => Part { ..alike[0], amount: alike.sum(part => part.amount), lines })
 }
 
@@ -525,7 +525,7 @@ fn Ledger.pass_on(edit self, source: Str, part: Part) -> List<Part> {
     amount: part.amount / 6 * sixths(bequest, bequests) / bequest.heirs.size,
     passed: part.passed + [part.holder],
     lines: part.lines + [bequest.line],
-    listed: if holder == "the others" { part.listed } else { bequest.heirs },
+    companions: if holder == "the others" { part.companions } else { bequest.heirs },
   }))
 }
 

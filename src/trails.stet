@@ -3,7 +3,7 @@ part of outcome
 // The routes that the parts of a share take, how they meet, and the limit on them.
 
 // The absent people and the sentences that a share has passed through. `companions` are the present
-// people who were listed with its holder, if she has it as a substitute.
+// people who were named with its holder, if she has it as a substitute.
 data Trail { passed: List<PersonId> = [], lines: List<Line> = [], companions: List<PersonId> = [] }
 
 fn Trail.join(self, other: Trail) -> Trail {

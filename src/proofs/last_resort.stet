@@ -89,7 +89,7 @@ proof fn gift_is_no_less(case: Case, gift: Gift, less: Claimant, more: Claimant)
 proof fn share_is_no_less(
   case: Case,
   heir: Heir,
-  listed: [PersonId],
+  companions: [PersonId],
   less: Claimant,
   more: Claimant,
   steps: Int,
@@ -99,20 +99,20 @@ proof fn share_is_no_less(
   require less.is_at_most(more)
   decreases (max(steps, 0), 0, 0)
 
-  claim bare.due_from(heir, listed, less, steps)
-    .is_at_most(case.due_from(heir, listed, more, steps))
+  claim bare.due_from(heir, companions, less, steps)
+    .is_at_most(case.due_from(heir, companions, more, steps))
 
   :person(holder) = heir else return
   if steps <= 0 { return }
   governing = case.governing(holder)
-  sentences_are_no_less(case, governing, listed, less, more, steps - 1)
+  sentences_are_no_less(case, governing, companions, less, more, steps - 1)
 
   left = case.passed_on(holder).rest()
   ratio.times_at_most(left, zero(), case.due_as_last_resort(more.person))
   ratio.plus_at_most(
-    bare.due_by(governing, listed, less, steps - 1),
+    bare.due_by(governing, companions, less, steps - 1),
     left.times(zero()),
-    case.due_by(governing, listed, more, steps - 1),
+    case.due_by(governing, companions, more, steps - 1),
     left.times(case.due_as_last_resort(more.person)),
   )
 }
@@ -120,7 +120,7 @@ proof fn share_is_no_less(
 proof fn sentences_are_no_less(
   case: Case,
   substitutes: [Substitute],
-  listed: [PersonId],
+  companions: [PersonId],
   less: Claimant,
   more: Claimant,
   steps: Int,
@@ -130,14 +130,14 @@ proof fn sentences_are_no_less(
   require less.is_at_most(more)
   decreases (max(steps, 0), 1, substitutes.size)
 
-  claim bare.due_by(substitutes, listed, less, steps)
-    .is_at_most(case.due_by(substitutes, listed, more, steps))
+  claim bare.due_by(substitutes, companions, less, steps)
+    .is_at_most(case.due_by(substitutes, companions, more, steps))
 
   last = substitutes.last() else return
   earlier = substitutes[..substitutes.size - 1]
-  sentences_are_no_less(case, earlier, listed, less, more, steps)
+  sentences_are_no_less(case, earlier, companions, less, more, steps)
 
-  after = case.listed_after(last, listed)
+  after = case.companions_after(last, companions)
   prove every heir in last.heirs {
     bare.due_from(heir, after, less, steps).is_at_most(case.due_from(heir, after, more, steps))
   } by {
@@ -150,13 +150,13 @@ proof fn sentences_are_no_less(
     heir => case.due_from(heir, after, more, steps),
   )
   due_from_each_as_total(bare, last.heirs, after, less, steps)
-  lower = bare.due_from_heirs(last, listed, less, steps)
-  higher = case.due_from_heirs(last, listed, more, steps)
+  lower = bare.due_from_heirs(last, companions, less, steps)
+  higher = case.due_from_heirs(last, companions, more, steps)
   ratio.times_at_most(last.fraction.value(), lower, higher)
   ratio.plus_at_most(
-    bare.due_by(earlier, listed, less, steps),
+    bare.due_by(earlier, companions, less, steps),
     last.fraction.value().times(lower),
-    case.due_by(earlier, listed, more, steps),
+    case.due_by(earlier, companions, more, steps),
     last.fraction.value().times(higher),
   )
 }

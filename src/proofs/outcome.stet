@@ -699,12 +699,12 @@ spec fn Setting.is_passed_on(
   self,
   next: Shares<Stop>,
   holder: PersonId,
-  listed: [PersonId],
+  companions: [PersonId],
   steps: Int,
 ) -> Bool {
   @are_on_course(next, steps - 1) and every person: PersonId {
     @owed(next, person, steps - 1)
-      == @case().due_from(:person(holder), listed, @claimant(person), steps)
+      == @case().due_from(:person(holder), companions, @claimant(person), steps)
   }
 }
 
@@ -798,12 +798,17 @@ proof fn substitutes_keep_course(
 
   case = setting.case()
   governing = case.governing(holder)
-  listed = onward.companions
+  companions = onward.companions
   prove every at, position in by_substitute.holders() {
     setting.are_on_course(divisions[at], steps - 1) and every person: PersonId {
       setting.owed(divisions[at], person, steps - 1) == value_at(
         governing,
-        substitute => case.due_from_heirs(substitute, listed, setting.claimant(person), steps - 1),
+        substitute => case.due_from_heirs(
+          substitute,
+          companions,
+          setting.claimant(person),
+          steps - 1,
+        ),
         case.due_as_last_resort(person),
         position,
       )
@@ -818,7 +823,7 @@ proof fn substitutes_keep_course(
 
   prove every person: PersonId {
     setting.owed(next, person, steps - 1)
-      == case.due_from(:person(holder), listed, setting.claimant(person), steps)
+      == case.due_from(:person(holder), companions, setting.claimant(person), steps)
   } by {
     claimant = setting.claimant(person)
     shares.mean_of_subdivided(
@@ -829,7 +834,7 @@ proof fn substitutes_keep_course(
       position => {
         value_at(
           governing,
-          substitute => case.due_from_heirs(substitute, listed, claimant, steps - 1),
+          substitute => case.due_from_heirs(substitute, companions, claimant, steps - 1),
           case.due_as_last_resort(person),
           position,
         )
@@ -841,15 +846,15 @@ proof fn substitutes_keep_course(
       fractions,
       position => value_at(
         governing,
-        substitute => case.due_from_heirs(substitute, listed, claimant, steps - 1),
+        substitute => case.due_from_heirs(substitute, companions, claimant, steps - 1),
         case.due_as_last_resort(person),
         position,
       ),
       governing,
       substitute => substitute.fraction.value()
-        .times(case.due_from_heirs(substitute, listed, claimant, steps - 1)),
+        .times(case.due_from_heirs(substitute, companions, claimant, steps - 1)),
     )
-    due.due_by_as_total(case, governing, listed, claimant, steps - 1)
+    due.due_by_as_total(case, governing, companions, claimant, steps - 1)
     substitutes_add_up(case, holder, fractions)
   }
 }
@@ -888,12 +893,12 @@ spec fn Setting.is_carried_out(
   self,
   next: Shares<Stop>,
   substitute: Substitute,
-  listed: [PersonId],
+  companions: [PersonId],
   steps: Int,
 ) -> Bool {
   @are_on_course(next, steps) and every person: PersonId {
     @owed(next, person, steps)
-      == @case().due_from_heirs(substitute, listed, @claimant(person), steps)
+      == @case().due_from_heirs(substitute, companions, @claimant(person), steps)
   }
 }
 
@@ -918,7 +923,7 @@ spec fn Setting.are_companions_after(
   substitute: Substitute,
   trail: Trail,
 ) -> Bool {
-  identical(companions, @case().listed_after(substitute, trail.companions))
+  identical(companions, @case().companions_after(substitute, trail.companions))
     or companions.size == 0
       and due.none_to_others(@plan.substitutes)
       and not substitute.heirs.has(:others)
@@ -940,23 +945,23 @@ proof fn sentence_is_carried_out(
   claim setting.carries_out(next, substitute, trail)
 
   case = setting.case()
-  listed = case.listed_after(substitute, trail.companions)
+  companions = case.companions_after(substitute, trail.companions)
   prove every steps in 0..setting.absent.size {
     if (every heir in substitute.heirs { setting.heir_is_on_course(heir, trail, steps) }) {
       setting.is_carried_out(next, substitute, trail.companions, steps)
     }
   } by {
     prove every at, heir in by_heir.holders() {
-      setting.is_handed_to(divisions[at], heir, listed, steps)
+      setting.is_handed_to(divisions[at], heir, companions, steps)
     } by {
       unfold setting.hands_to(divisions[at], heir, onward)
       prove setting.is_handed_to(divisions[at], heir, onward.companions, steps)
-      if not identical(onward.companions, listed) {
+      if not identical(onward.companions, companions) {
         prove every person: PersonId {
-          case.due_from(heir, listed, setting.claimant(person), steps)
+          case.due_from(heir, companions, setting.claimant(person), steps)
             == case.due_from(heir, onward.companions, setting.claimant(person), steps)
         } by {
-          due.listed_is_unused(case, heir, listed, setting.claimant(person), steps)
+          due.companions_are_unused(case, heir, companions, setting.claimant(person), steps)
         }
       }
     }
@@ -974,11 +979,11 @@ proof fn heirs_keep_course(
   next: Shares<Stop>,
   steps: Int,
 ) {
-  spec listed = setting.case().listed_after(substitute, before)
+  spec companions = setting.case().companions_after(substitute, before)
 
   require is_even(by_heir, substitute.heirs), is_subdivision(next, by_heir, divisions)
   require every at, heir in by_heir.holders() {
-    setting.is_handed_to(divisions[at], heir, listed, steps)
+    setting.is_handed_to(divisions[at], heir, companions, steps)
   }
 
   claim setting.is_carried_out(next, substitute, before, steps)
@@ -994,12 +999,12 @@ proof fn heirs_keep_course(
       by_heir,
       divisions,
       stop => setting.owed_at(stop, person, steps),
-      heir => case.due_from(heir, listed, claimant, steps),
+      heir => case.due_from(heir, companions, claimant, steps),
     )
     shares.mean_of_even(
       by_heir,
       substitute.heirs,
-      heir => case.due_from(heir, listed, claimant, steps),
+      heir => case.due_from(heir, companions, claimant, steps),
     )
   }
 }
@@ -1010,11 +1015,11 @@ spec fn Setting.is_handed_to(
   self,
   next: Shares<Stop>,
   heir: Heir,
-  listed: [PersonId],
+  companions: [PersonId],
   steps: Int,
 ) -> Bool {
   @are_on_course(next, steps) and every person: PersonId {
-    @owed(next, person, steps) == @case().due_from(heir, listed, @claimant(person), steps)
+    @owed(next, person, steps) == @case().due_from(heir, companions, @claimant(person), steps)
   }
 }
 
