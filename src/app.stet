@@ -1,12 +1,13 @@
 // The editor's state, and what the user can do to it. There are no ports here.
 import extra/tui
+import ./findings { Finding }
 import ./margin { Margin }
 import ./outcome
 import ./page { Layout, Page }
 import ./plan { PersonId, Plan }
 import ./planner
 import ./roster { Roster }
-import ./survey { Finding, Survey }
+import ./survey { Survey }
 
 pub type Panel = people | gaps
 
@@ -28,7 +29,7 @@ pub type App {
   pub selected_finding: Size = 0,
 }
   // The gaps that are shown are the survey's, and are never left over from an earlier text.
-  claim every finding in @findings.value { survey.is_true(@survey.plan.value, finding) }
+  claim every finding in @findings.value { findings.is_true(@survey.plan.value, finding) }
   claim if @survey.is_done() { survey.is_complete(@survey.plan.value, @findings.value) }
 
 // Roughly how many shares are worked out between one key and the next. It's enough to survey an

@@ -1,6 +1,7 @@
 // The sentences, absences and surveys that the tests of several modules need.
+import ./findings { Finding }
 import ./plan { PersonId, Plan }
-import ./survey { Finding, Survey }
+import ./survey { Survey }
 
 pub const to_oxfam = "If all else fails, everything goes to Oxfam."
 

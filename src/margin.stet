@@ -1,9 +1,9 @@
 // The notes that stand beside each sentence: who gets what by it, and what's wrong with it.
 import extra/tui { Style }
+import ./findings { Finding }
 import ./fraction { Fraction }
 import ./outcome { Fate }
 import ./plan { Line, PersonId, Plan, Pot, Substitute }
-import ./survey { Finding }
 import ./wording
 
 // The marks tell notes apart where there's no color.

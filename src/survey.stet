@@ -2,82 +2,17 @@
 // absences, and collects the gaps.
 import ./circles { Circle, Search }
 import ./due
-import ./fraction { Fraction }
+import ./findings {
+  Finding, Found, Loss, Losses, add_new_losses, all_happen, has, holds, is_found, is_met, is_true,
+  keeps_losses, reports, stays_met,
+}
 import ./outcome { Fate, Gap }
 import ./plan { PersonId, Plan, PropertyId }
 import ./ratio { Ratio }
 import ./routes
 import ./shares { Shares }
 
-part proofs/survey
-
-// What goes to nobody, for one reason, when these people are absent.
-pub data Finding {
-  absent: List<PersonId>,
-  gap: Gap,
-  losses: List<Loss>,
-  // Only a circle's trial has enough absences to pass the limit on routes.
-  is_estimate: Bool = false,
-}
-
-pub type Loss = (PropertyId, Fraction)
-
-// Marking these people absent shows this gap, and it takes exactly this much of the property.
-pub spec fn happens(plan: Plan, absent: [PersonId], gap: Gap, loss: Loss) -> Bool {
-  Int(loss.0) < plan.properties.size
-    and outcome.division_of(plan, absent, loss.0) is some(division)
-    and any fate in division.holders() {
-      fate is :gap(found) and is_listed_as(found, gap) and loss.1.value() == division.share(fate)
-    }
-}
-
-// A gap that no sentence causes is listed with the property's own lines.
-pub spec fn is_listed_as(found: Gap, listed: Gap) -> Bool {
-  listed.cause == found.cause and (found.lines.size == 0 or listed.lines == found.lines)
-}
-
-pub spec fn is_true(plan: Plan, finding: Finding) -> Bool {
-  finding.losses.size > 0
-    and every loss in finding.losses { happens(plan, finding.absent, finding.gap, loss) }
-}
-
-pub spec fn is_complete(plan: Plan, findings: [Finding]) -> Bool {
-  every absent: List<PersonId> {
-    if is_to_be_tried(plan, absent) { are_reported(plan, absent, findings) }
-  }
-}
-
-// Each gap that these absences leave is among the findings, in full, under them or some of them.
-pub spec fn are_reported(plan: Plan, absent: [PersonId], findings: [Finding]) -> Bool {
-  every id: PropertyId {
-    if Int(id) < plan.properties.size {
-      outcome.division_of(plan, absent, id) is some(division) and every fate in division.holders() {
-        if fate is :gap(found) {
-          any finding in findings { reports(finding, absent, found, id, division.share(fate)) }
-        }
-      }
-    }
-  }
-}
-
-pub spec fn reports(
-  finding: Finding,
-  absent: [PersonId],
-  found: Gap,
-  id: PropertyId,
-  size: Ratio,
-) -> Bool {
-  (every person in finding.absent { absent.has(person) })
-    and is_listed_as(found, finding.gap)
-    and any loss in finding.losses { loss.0 == id and loss.1.value() == size }
-}
-
-// Nobody is absent, or one or two of the plan's people are, in the order that it has them.
-pub spec fn is_to_be_tried(plan: Plan, absent: [PersonId]) -> Bool {
-  absent.size <= 2
-    and (every person in absent { Int(person) < plan.people.size })
-    and if absent.size == 2 { absent[0] < absent[1] }
-}
+part specs/survey, proofs/survey
 
 // A survey is done in batches, so that a long one doesn't hold up typing.
 pub type Survey {
@@ -104,10 +39,6 @@ pub type Survey {
   claim every method {
     identical(@plan, old @plan) and identical(@circumstances, old @circumstances)
   }
-
-type Found = Map<List<PersonId>, List<Finding>>
-
-type Losses = Map<Gap, List<Loss>>
 
 // What a circle loses. With many people absent that's slow to work out, so it's done a property at
 // a time.
@@ -163,7 +94,7 @@ pub fn Survey.findings(self) -> List<Finding> {
   // Whatever one or two absences would leave to nobody, or promise twice, is listed.
   claim if @is_done() { is_complete(@plan.value, result) }
 
-  all = @found.values().flat_map(findings => findings).sorted_by(finding => finding.absent.size)
+  all = @found.values().flat_map(listed => listed).sorted_by(finding => finding.absent.size)
   proof findings_are_listed(self, all)
   all
 }
@@ -193,7 +124,14 @@ fn Survey.try_next(edit self) {
     }
 
     spec before = losses
-    @add_new_losses(edit losses, absent, PropertyId.at(@plan.properties, at), division)
+    add_new_losses(
+      @plan,
+      @found,
+      edit losses,
+      absent,
+      PropertyId.at(@plan.properties, at),
+      division,
+    )
     proof still_met(@plan.value, @found, before, losses, absent)
   }
 
@@ -242,7 +180,7 @@ fn Survey.continue_trial(edit self, take trial: Trial) {
   id = PropertyId.at(@plan.properties, trial.divided)
   division = outcome.divide_property(@plan, absent, id, trial.remainder)
   spec before = trial
-  @add_new_losses(edit trial.losses, absent, id, division)
+  add_new_losses(@plan, @found, edit trial.losses, absent, id, division)
   if division.is_estimate { trial.estimated.add(id) }
   trial.divided += 1
   proof trial_goes_on(@plan.value, @found, before, trial, id, division)
@@ -314,68 +252,4 @@ fn count_supposed(plan: Plan, absent: [PersonId], gap: Gap, lost: [Loss]) -> Int
         .any(((fate, share)) => fate is :gap(found) and found == gap and share == size)
     })
   )
-}
-
-fn Survey.add_new_losses(
-  self,
-  edit losses: Losses,
-  absent: [PersonId],
-  id: PropertyId,
-  division: Shares<Fate>,
-) {
-  proved require Int(id) < @plan.properties.size
-  proved require identical(outcome.division_of(@plan.value, absent, id), some(division))
-  proved require all_happen(@plan.value, absent, losses)
-  claim all_happen(@plan.value, absent, losses) and keeps_losses(losses, old losses)
-  claim every fate in division.holders() {
-    is_met(@found, losses, absent, id, fate, division.share(fate))
-  }
-
-  for fate, units in division.units {
-    invariant all_happen(@plan.value, absent, losses) and keeps_losses(losses, old losses)
-    invariant every done in division.holders() {
-      _rest.has(done) or is_met(@found, losses, absent, id, done, division.share(done))
-    }
-
-    :gap(found) = fate else continue
-    gap = if found.lines.is_empty() {
-      Gap { ..found, lines: @plan.properties[id].lines() }
-    } else {
-      found
-    }
-
-    loss = (id, Fraction(units, division.whole))
-    prove division.holders().has(fate) and loss.1.value() == division.share(fate)
-    prove happens(@plan.value, absent, gap, loss)
-    spec before = losses
-    if not @is_known(absent, gap, loss) { add_loss(edit losses, gap, loss) }
-    proof one_more_loss(@plan.value, absent, @found, before, losses, found, gap, loss)
-  }
-}
-
-fn add_loss(edit losses: Losses, gap: Gap, loss: Loss) {
-  claim is_with_loss(losses, old losses, gap, loss)
-
-  losses.get_or_insert(gap, []).push(loss)
-}
-
-// Returns true if the same loss happens with fewer of these absences.
-fn Survey.is_known(self, absent: [PersonId], gap: Gap, loss: Loss) -> Bool {
-  claim if result { is_covered(@found, absent, gap, loss.0, loss.1.value()) }
-
-  @has_loss([], gap, loss) or absent.any(person => @has_loss([person], gap, loss))
-}
-
-fn Survey.has_loss(self, absent: [PersonId], gap: Gap, loss: Loss) -> Bool {
-  claim if result {
-    any finding: Finding {
-      holds(@found, finding)
-        and finding.absent == absent
-        and finding.gap == gap
-        and finding.losses.has(loss)
-    }
-  }
-
-  findings = @found.get(absent) else return false
-  findings.any(finding => finding.gap == gap and finding.losses.has(loss))
 }

@@ -2,10 +2,10 @@
 import extra/term_ui as ui
 import extra/tui { Style }
 import ./app { App }
+import ./findings { Finding }
 import ./help
 import ./margin { Tone }
 import ./roster { Entry }
-import ./survey { Finding }
 import ./wording
 
 // This runs several times for each key or timer.

@@ -1,8 +1,8 @@
 // Puts shares, gaps and remarks into words.
+import ./findings { Finding }
 import ./fraction { Fraction }
 import ./outcome { Cause }
 import ./plan { Line, PersonId, Plan, Pot, Remark }
-import ./survey { Finding }
 import ./totals { Total }
 
 // Returns "A", "A and B" or "A, B and C".
