@@ -1,16 +1,14 @@
 // Tries everyone present, each single absence and each pair, and then each circle that takes more
 // absences, and collects the gaps.
-import ./circles { Circle, Search }
-import ./due
+import ./circles { Search }
 import ./findings {
-  Finding, Found, Loss, Losses, add_new_losses, all_happen, has, holds, is_found, is_met, is_true,
+  Finding, Found, Losses, add_new_losses, all_happen, holds, is_found, is_met, is_true,
   keeps_losses, reports, stays_met,
 }
 import ./outcome { Fate, Gap }
 import ./plan { PersonId, Plan, PropertyId }
 import ./ratio { Ratio }
-import ./routes
-import ./shares { Shares }
+import ./trials { Trial, is_fair, is_on_track, lists_circle }
 
 part specs/survey, proofs/survey
 
@@ -39,16 +37,6 @@ pub type Survey {
   claim every method {
     identical(@plan, old @plan) and identical(@circumstances, old @circumstances)
   }
-
-// What a circle loses. With many people absent that's slow to work out, so it's done a property at
-// a time.
-data Trial {
-  circle: Circle,
-  remainder: Shares<Fate>,
-  divided: Size = 0,
-  losses: Losses = Map(),
-  estimated: Set<PropertyId> = Set(),
-}
 
 // Roughly how many moves of a share are looked at for circles in one batch.
 const moves_per_batch = 5_000
@@ -162,7 +150,7 @@ fn Survey.look_for_circles(edit self) {
       break
     } else if search.step(edit moves) is some(circle) and circle.absent.size > 2 {
       moves += circle.absent.size * @plan.people.size
-      @trial = Trial { remainder: outcome.divide_remainder(@plan, circle.absent), circle }
+      @trial = Trial(@plan, circle)
     }
   }
 
@@ -176,28 +164,18 @@ fn Survey.continue_trial(edit self, take trial: Trial) {
   // The search and the shares agree: by the end of its trial, a circle is listed.
   claim if @trial is none { lists_circle(@found, trial.circle.absent) }
 
-  absent = trial.circle.absent
-  id = PropertyId.at(@plan.properties, trial.divided)
-  division = outcome.divide_property(@plan, absent, id, trial.remainder)
-  spec before = trial
-  add_new_losses(@plan, @found, edit trial.losses, absent, id, division)
-  if division.is_estimate { trial.estimated.add(id) }
-  trial.divided += 1
-  proof trial_goes_on(@plan.value, @found, before, trial, id, division)
-  if trial.divided < @plan.properties.size {
+  trial.divide_next(@plan, @found)
+  if not trial.is_done(@plan) {
     @trial = trial
     return
   }
 
   spec earlier = @found
-  gaps = own_gaps(@plan, trial.circle, trial.losses)
-  for _at, gap in gaps {
+  for _at, finding in trial.findings(@plan) {
     invariant @trial is none and keeps_all(@found, earlier)
-    invariant _at == 0 or lists_circle(@found, absent)
+    invariant _at == 0 or lists_circle(@found, trial.circle.absent)
 
-    losses = trial.losses[gap]
-    is_estimate = losses.any(loss => trial.estimated.has(loss.0))
-    @record(Finding { absent, gap, losses, is_estimate })
+    @record(finding)
   }
 }
 
@@ -210,46 +188,4 @@ fn Survey.record(edit self, take finding: Finding) {
   @found.get_or_insert(finding.absent, []).push_unique(finding)
   proof still_covered(@plan.value, @circumstances.value[..@tried], before, @found)
   proof if @trial is some(trial) { still_on_track(@plan.value, before, @found, trial) }
-}
-
-// A circle's absences may also set off other circles, which don't need them all. Its own gaps are
-// those with the most of its sentences, and then those whose sentences suppose the most absences.
-fn own_gaps(plan: Plan, circle: Circle, losses: Losses) -> List<Gap> {
-  claim every gap in result { gap.cause is :circle and losses.has(gap) }
-  claim if (any gap, _ in losses { gap.cause is :circle }) { result.size > 0 }
-
-  // There are none only if the circle's losses are all listed already, under fewer absences.
-  closest = with_most(losses.keys().filter(gap => gap.cause is :circle), gap => {
-    lines = Set.of(gap.lines)
-    circle.lines.count(line => lines.has(line))
-  })
-
-  with_most(closest, gap => count_supposed(plan, circle.absent, gap, losses[gap]))
-}
-
-fn with_most(gaps: [Gap], count: fn(Gap) -> Int) -> List<Gap> {
-  claim every gap in result { gaps.has(gap) }
-  claim if gaps.size > 0 { result.size > 0 }
-
-  if gaps.size <= 1 { return copy gaps }
-  by_count = gaps.group_by(count)
-  by_count[by_count.keys().max() else panic("there are some gaps")]
-}
-
-// Returns how many of these absences the gap's sentences suppose. One about "anyone" doesn't say
-// whose, so the gap is tried without each of those that aren't named.
-fn count_supposed(plan: Plan, absent: [PersonId], gap: Gap, lost: [Loss]) -> Int {
-  lines = Set.of(gap.lines)
-  substitutes = plan.substitutes.filter(substitute => lines.has(substitute.line))
-  named = Set.of(substitutes.flat_map(substitute => substitute.absent))
-  if not substitutes.any(substitute => substitute.is_for_anyone()) { return named.size }
-
-  absent.count(
-    person => named.has(person) or lost.any(((id, size)) => {
-      fewer = absent.filter(other => other != person)
-      division = outcome.divide_property(plan, fewer, id, outcome.divide_remainder(plan, fewer))
-      not division.fractions()
-        .any(((fate, share)) => fate is :gap(found) and found == gap and share == size)
-    })
-  )
 }

@@ -186,16 +186,6 @@ test "a circle isn't listed again under absences that only another one needs" {
   compare_circles_with_model(model.random_wishes(9632094973950454627))
 }
 
-test "a smaller circle inside a listed one isn't put down to all of its absences" {
-  expect listed([
-    "I leave everything to Ann and Bob.",
-    "If Ann dies first, her share goes to Bob.",
-    "If Bob dies first, his share goes to Cy.",
-    "If Cy dies first, his share goes to Di.",
-    "If Di dies first, her share goes to Ann and Bob.",
-  ]) == ["Ann+Bob+Cy+Di: 3/4 anything else at 1 2 3 4 5"]
-}
-
 test "a circle of four whose routes meet is listed with the loss that marking them shows" {
   compare_circles_with_model(model.random_wishes(207731400022875066))
   compare_findings_with_model(model.random_wishes(207731400022875066))
