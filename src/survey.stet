@@ -15,8 +15,8 @@ part specs/survey, proofs/survey
 // A survey is done in batches, so that a long one doesn't hold up typing.
 pub type Survey {
   pub readonly plan: Frozen<Plan>,
-  pub readonly circumstances: Frozen<List<List<PersonId>>>,
-  pub readonly tried: Size = 0,
+  circumstances: Frozen<List<List<PersonId>>>,
+  tried: Size = 0,
   // This starts once the circumstances have all been tried.
   search: Search? = none,
   trial: Trial? = none,
@@ -38,8 +38,8 @@ pub type Survey {
     identical(@plan, old @plan) and identical(@circumstances, old @circumstances)
   }
 
-// Roughly how many moves of a share are looked at for circles in one batch.
-const moves_per_batch = 5_000
+// Roughly how many links are looked at for circles in one batch, as `Search.step` counts them.
+const effort_per_batch = 5_000
 
 pub fn Survey.new(take plan: Plan) -> Survey {
   claim identical(result.plan.value, plan) and not result.is_done()
@@ -69,6 +69,13 @@ fn circumstances(people: [PersonId]) -> List<List<PersonId>> {
 
 pub fn Survey.is_done(self) -> Bool {
   @search is some(search) and search.is_done() and @trial is none
+}
+
+pub type Stage = trying_absences(tried: Size, total: Size) | looking_for_circles | done
+
+pub fn Survey.stage(self) -> Stage {
+  if @tried < @circumstances.size { return :trying_absences(@tried, @circumstances.size) }
+  if @is_done() { :done } else { :looking_for_circles }
 }
 
 // Returns true if there were too many routes to be sure that every circle was found.
@@ -141,15 +148,15 @@ fn Survey.look_for_circles(edit self) {
   require @tried == @circumstances.size
   claim @tried == old @tried
 
-  var search = @search.take() else Search(@plan), moves = 0
-  while moves < moves_per_batch {
+  var search = @search.take() else Search(@plan), effort = 0
+  while effort < effort_per_batch {
     if @trial.take() is some(trial) {
-      moves += trial.circle.absent.size * @plan.people.size
+      effort += trial.circle.absent.size * @plan.people.size
       @continue_trial(trial)
     } else if search.is_done() {
       break
-    } else if search.step(edit moves) is some(circle) and circle.absent.size > 2 {
-      moves += circle.absent.size * @plan.people.size
+    } else if search.step(edit effort) is some(circle) and circle.absent.size > 2 {
+      effort += circle.absent.size * @plan.people.size
       @trial = Trial(@plan, circle)
     }
   }

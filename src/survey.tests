@@ -34,6 +34,14 @@ test "a sentence that sends a share to the remainder is responsible for it too" 
   ]) == ["Bob: 1 anything else at 2", "Ann+Bob: 1 car at 1 2 3"]
 }
 
+test "a survey says how many circumstances it has tried, until it's done" {
+  var survey = Survey(planner.plan_of("I leave everything to Ann and Bob."))
+  survey.advance(3)
+  expect survey.stage() == :trying_absences(3, 4)
+  survey.advance(1)
+  expect survey.stage() == :done
+}
+
 test "a sentence about both people closes their circle" {
   circle: List<Str> = [
     "I leave everything to Ann and Bob.",

@@ -167,23 +167,16 @@ fn in_full_dialog(edit paragraphs: List<Text>) {
 fn status_line(app: App) {
   uncounted = app.margin.lines_with(:refusal)
   warned = app.margin.lines_with(:warning)
-  total = app.survey.circumstances.size
-  (summary, style) = if app.survey.tried < total {
-    (
-      "Trying absences: {app.survey.tried.with_commas()} of {total.with_commas()}…",
-      Tone.reading.style,
-    )
-  } else if not app.survey.is_done() {
-    ("Looking for circles…", Tone.reading.style)
-  } else if not app.has_no_gaps() {
-    (
+  (summary, style) = match app.survey.stage() {
+    :trying_absences(tried, total) =>
+      ("Trying absences: {tried.with_commas()} of {total.with_commas()}…", Tone.reading.style)
+    :looking_for_circles => ("Looking for circles…", Tone.reading.style)
+    :done if not app.has_no_gaps() => (
       "{app.findings.size.with_noun("gap", "gaps")} found, trying each absence and each pair.",
       Tone.gap.style,
     )
-  } else if not uncounted.is_empty() {
-    ("No gaps in the other sentences.", Tone.refusal.style)
-  } else {
-    ("No gaps, whichever one or two people are absent.", Tone.share.style)
+    :done if not uncounted.is_empty() => ("No gaps in the other sentences.", Tone.refusal.style)
+    :done => ("No gaps, whichever one or two people are absent.", Tone.share.style)
   }
 
   var parts = List<(Text, Style)>()
