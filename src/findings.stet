@@ -36,7 +36,7 @@ pub fn add_new_losses(
 ) {
   proved require Int(id) < plan.properties.size
   proved require identical(outcome.division_of(plan, absent, id), some(division))
-  proved require all_happen(plan, absent, losses)
+  proved require is_filed(found) and all_happen(plan, absent, losses)
   claim all_happen(plan, absent, losses) and keeps_losses(losses, old losses)
   claim every fate in division.holders() {
     is_met(found, losses, absent, id, fate, division.share(fate))
@@ -69,12 +69,14 @@ fn add_loss(edit losses: Losses, gap: Gap, loss: Loss) {
 // Returns true if the same loss was found with everyone present, or with just one of these people
 // absent. Larger sets aren't tried, so a circle's trial has to pick out its own gaps.
 fn is_known(found: Found, absent: [PersonId], gap: Gap, loss: Loss) -> Bool {
+  proved require is_filed(found)
   claim if result { is_covered(found, absent, gap, loss.0, loss.1.value()) }
 
   has_loss(found, [], gap, loss) or absent.any(person => has_loss(found, [person], gap, loss))
 }
 
 fn has_loss(found: Found, absent: [PersonId], gap: Gap, loss: Loss) -> Bool {
+  proved require is_filed(found)
   claim if result {
     any finding: Finding {
       holds(found, finding)

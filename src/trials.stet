@@ -2,7 +2,7 @@
 import ./circles { Circle }
 import ./due
 import ./findings {
-  Finding, Found, Loss, Losses, add_new_losses, all_happen, has, holds, is_met, is_true,
+  Finding, Found, Loss, Losses, add_new_losses, all_happen, has, holds, is_filed, is_met, is_true,
   keeps_losses,
 }
 import ./outcome { Fate, Gap }
@@ -31,7 +31,7 @@ pub fn Trial.is_done(self, plan: Plan) -> Bool { @divided >= plan.properties.siz
 
 // Divides one more property. `found` is what the survey has found so far.
 pub fn Trial.divide_next(edit self, plan: Plan, found: Found) {
-  proved require is_fair(plan, self) and is_on_track(plan, found, self)
+  proved require is_filed(found) and is_fair(plan, self) and is_on_track(plan, found, self)
   claim is_fair(plan, self) and is_on_track(plan, found, self) and identical(@circle, old @circle)
 
   id = PropertyId.at(plan.properties, @divided)

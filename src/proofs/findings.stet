@@ -2,6 +2,13 @@ part of findings
 
 // Why each loss is true, and is either added or known already.
 
+// Each finding is kept under its own absences.
+pub spec fn is_filed(found: Found) -> Bool {
+  every absent, listed in found {
+    every finding in listed { finding.absent == absent }
+  }
+}
+
 pub spec fn holds(found: Found, finding: Finding) -> Bool {
   found.get(finding.absent) is some(findings) and findings.has(finding)
 }
