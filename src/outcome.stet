@@ -422,6 +422,7 @@ pub fn divide_gifts(plan: Plan, absent: [PersonId]) -> List<DividedGift> {
       goes_as_written(plan, absent, divided) and gift_is_as_due(plan, absent, divided)
     }
 
+    // The gifts so far are just those of the pots so far.
     invariant has_gifts_of(all, pots[..at], plan, absent, remainder)
 
     setting = Setting {
@@ -434,7 +435,6 @@ pub fn divide_gifts(plan: Plan, absent: [PersonId]) -> List<DividedGift> {
     gifts = setting.divide_gifts()
     proof setting_of_pot(setting, remainder)
     proof one_more_pot(all, pots[..at], plan, absent, remainder, pot, gifts)
-    prove pots[..at + 1] == pots[..at] + [pot]
     all.append(gifts)
   }
 

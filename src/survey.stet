@@ -177,9 +177,7 @@ fn Survey.continue_trial(edit self, take trial: Trial) {
     return
   }
 
-  spec earlier = @found
   for _at, finding in trial.findings(@plan) {
-    invariant @trial is none and keeps_all(@found, earlier)
     invariant _at == 0 or lists_circle(@found, trial.circle.absent)
 
     @record(finding)
