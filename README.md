@@ -1,26 +1,88 @@
 # Who Gets What
 
-A terminal editor for plain-language gift instructions. As you type, the margin shows each
-recipient's share. The editor also tries each single absence and each pair, and looks for circles of
-substitutes. It lists whatever would be left to nobody, or promised twice, beside the sentences
-responsible. It assumes no legal default. It's for preparing to meet a lawyer, and what it saves
-isn't a will.
+Who Gets What is a terminal editor for drafting who should inherit your things, before you meet a
+lawyer. You write your wishes in plain sentences, and it shows each person's share as you type. It
+also tries the absence of each person and each pair, and points out each *gap*: something that would
+be left to nobody, or promised twice. It assumes no legal default, and what it saves isn't a will.
+
+The arithmetic of the shares, and the search for gaps under one or two absences, are proved. Reading
+your sentences and drawing the screen are only tested. The last two sections give the details.
+
+## A first run
+Build the editor, and open a copy of the first example:
 
     stet build
-    cp examples/wishes.txt my-wishes.txt    # It has a few gaps to find.
+    cp examples/first.txt my-wishes.txt
     tmp/main my-wishes.txt
 
-The file is plain text. It's created if it's missing, and saved as you type.
+On a terminal of 80 columns and 24 rows, you'll see this:
 
-If the editor ends with your text not saved, by quitting, Ctrl-C, SIGTERM or a closed terminal, it
-keeps the whole text in a new file beside yours, such as my-wishes.txt.unsaved. If that name is
-taken, it adds .2, then .3, and so on. Only you can read the copy. The text is printed too, with a
-message that names the copy, or says that none could be written.
+     Who Gets What · my-wishes.txt · saved
+     1 I have $60,000 in savings and my     │ · savings; car
+       car.                                 │
+     2 I leave my car to Ann.               │ → Ann: car
+                                            │ ! Left to nobody if Ann is absent:
+                                            │   car. None of the others is there to
+                                            │   take it.
+     3 I leave the remainder to Ann, Bob    │ → Ann, Bob and Cy, each: 1/3 of the
+       and Cy.                              │   remainder
+     4 If anyone dies first, their share    │ · the others in place of anyone
+       goes to the others.                  │ ! Left to nobody if Ann is absent:
+                                            │   car. None of the others is there to
+                                            │   take it.
+    ╭ Who gets what ───────────────────────────────────────────────────────────────╮
+    │[ ] Ann     Total $20,000 + unvalued: 1/3 each of savings ($20,000) and       │
+    │            anything else; car                                                │
+    │[ ] Bob     Total $20,000 + unvalued: 1/3 each of savings ($20,000) and       │
+    │            anything else                                                     │
+    │[ ] Cy      Total $20,000 + unvalued: 1/3 each of savings ($20,000) and       │
+    │            anything else                                                     │
+    │                                                                              │
+    ╰──────────────────────────────────────────────────────────────────────────────╯
+     1 gap found, trying each absence and each pair.
+    tab people  ctrl+z undo  f1 patterns  ctrl+q quit
 
-## Writing
-Put one sentence on each line. A sentence that doesn't fit a pattern gets a hint, and isn't counted.
-In a file or a paste, a word processor's soft line break ends a line too: a vertical tab, a form
-feed, U+0085, U+2028 or U+2029.
+Your sentences are on the left. The margin beside them shows who gets what by each one, and marks a
+gap with "!". Below them is each person's whole share, and then the status line.
+
+**Mark someone absent.** Press Tab to go to the people, and Space to mark Ann. Her share of the
+remainder goes to the others, Bob and Cy. But she shared the car with no one, so it goes to nobody:
+
+    ╭ Who gets what if Ann is absent ──────────────────────────────────────────────╮
+    │[x] Ann     absent                                                            │
+    │[ ] Bob     Total $30,000 + unvalued: 1/2 each of savings ($30,000) and       │
+    │            anything else                                                     │
+    │[ ] Cy      Total $30,000 + unvalued: 1/2 each of savings ($30,000) and       │
+    │            anything else                                                     │
+    │                                                                              │
+    │ ✗  Nobody  car                                                               │
+    ╰──────────────────────────────────────────────────────────────────────────────╯
+
+**Mend the gap.** Press Esc to go back to the text. Type this sentence, and press Enter. The order of
+the sentences doesn't matter, so it can go at the top.
+
+    If Ann dies first, her share of my car goes to the remainder.
+
+The margin now shows "Bob and Cy, each: 1/2 of car" beside the gift to Ann, and the status line says
+"No gaps, whichever one or two people are absent." Press Ctrl-Q to quit. Your text is saved as you
+type. For more practice, examples/wishes.txt has several gaps to find.
+
+## Keys
+| Key | What it does |
+|-|-|
+| Tab, Esc | Go from the text to the people and the gaps; go back to the text |
+| Space, c | Among the people: mark one as absent or present; clear the marks |
+| Enter | Among the gaps: mark the people who cause it, and go to its sentence |
+| m | Among the people or the gaps: show the selected one in full |
+| Down, Up | At the end of a sentence whose notes don't fit: scroll through them first |
+| F1 | Show the patterns |
+| Ctrl-Z, Ctrl-R | Undo; redo |
+| Ctrl-S, Ctrl-Q | Save now; save and quit, even from the patterns or an item in full |
+| Ctrl-O | Overwrite the file, if another program has changed it |
+
+## Writing sentences
+Put one sentence on each line, in any of these patterns. A sentence that doesn't fit a pattern gets a
+hint, and isn't counted.
 
     I have $60,000 in savings, my photo archive and my domain names.
     I leave my photo archive to Ann.
@@ -65,32 +127,8 @@ name, with no warning. So write one. Once there's any counted "I own" or "I have
 money alone, each thing that's given but not listed draws a warning, and still counts. The status
 line names the lines to check.
 
-| Key | What it does |
-|-|-|
-| Tab, Esc | Go from the text to the people and the gaps; go back to the text |
-| Space, c | Among the people: mark one as absent or present; clear the marks |
-| Enter | Among the gaps: mark the people who cause it, and go to its sentence |
-| m | Among the people or the gaps: show the selected one in full |
-| Down, Up | At the end of a sentence whose notes don't fit: scroll through them first |
-| F1 | Show the patterns |
-| Ctrl-Z, Ctrl-R | Undo; redo |
-| Ctrl-S, Ctrl-Q | Save now; save and quit, even from the patterns or an item in full |
-| Ctrl-O | Overwrite the file, if another program has changed it |
-
-## Totals
-Each row of the list of people, and Nobody's, begins with its whole share in money. So does a row
-that m shows in full.
-
-    Tom   Total $440,000: 1/8 of savings ($30,000); house ($410,000)
-    Ann   Total $900 + about £13 + unvalued: bonds ($900), cash (£12.50) and car
-
-- A total adds up the row's shares of things whose worth you've given, under the absences that
-  you've marked. A worth of 0 is a worth. A row with no share of such a thing has no total.
-- The exact shares are added first, and then rounded to the nearest whole dollar, pound and so on,
-  with a half going up. A figure that this changes says "about".
-- Money isn't converted. Each currency has its own figure, in the order $, £, €, ¥, ₹.
-- "+ unvalued" means that the row also has a share of something with no worth given, which may be
-  "anything else".
+In a file or a paste, a word processor's soft line break ends a line too. That's a vertical tab, a
+form feed, U+0085, U+2028 or U+2029.
 
 ## Fallbacks
 These two sentences leave everything to three children, or whichever of them outlive you:
@@ -122,32 +160,73 @@ others. Their own substitutes aren't used, so if none of them is present, the ga
 double promise and what you never gave away remain gaps. If you write two, neither is counted.
 
 ## Circles
-A circle of substitutes that a gift can reach is listed as a gap, however many absences it takes.
-Where circles share a person, one of them may stand for the others. No other gap that takes three or
-more absences is listed, though you can still mark people absent to see one.
+Substitutes make a circle if a share would come back to someone it has already passed through, as
+when Ann and Bob stand in for each other and both are absent. A circle that a gift can reach is
+listed as a gap, however many absences it takes. Where circles share a person, one of them may stand
+for the others.
 
-There are two limits. In looking for a person's circle, the editor follows only the first 100 routes
-that it finds through any one person. It counts them separately for each thing, and for the circle
-itself and the way to it from a gift. If that may have hidden a circle, the status line says "Not
-every circle was tried."
+## Totals
+Each row of the list of people, and Nobody's, begins with its whole share in money. So does a row
+that m shows in full.
 
-The other takes eight or more absent people. If a share is on its way by over 100 routes at once,
-counting those to one person through the same people as one, the parts that meet are taken to have
-passed through everyone that any of them did. A circle's gap may then be shown as too large, and the
-others' shares as too small. While that may be so for the people you've marked absent, the status
-line says "Too many routes: shares may be too small." A listed gap that it may have changed says
-"This size is an estimate.", and the status line says that there are such gaps.
+    Tom   Total $440,000: 1/8 of savings ($30,000); house ($410,000)
+    Ann   Total $900 + about £13 + unvalued: bonds ($900), cash (£12.50) and car
+
+- A total adds up the row's shares of things whose worth you've given, under the absences that
+  you've marked. A worth of 0 is a worth. A row with no share of such a thing has no total.
+- The exact shares are added first, and then rounded to the nearest whole dollar, pound and so on,
+  with a half going up. A figure that this changes says "about".
+- Money isn't converted. Each currency has its own figure, in the order $, £, €, ¥, ₹.
+- "+ unvalued" means that the row also has a share of something with no worth given, which may be
+  "anything else".
+
+## Saving
+The file is plain text. It's created if it's missing, and saved as you type. If it can't be saved,
+or another program has changed it, the top row says so.
+
+If the editor ends with your text not saved, by quitting, Ctrl-C, SIGTERM or a closed terminal, it
+keeps the whole text in a new file beside yours, such as my-wishes.txt.unsaved. If that name is
+taken, it adds .2, then .3, and so on. Only you can read the copy. The text is printed too, with a
+message that names the copy, or says that none could be written.
 
 ## Limits
+**Reading**
 - Debts aren't subtracted, and whatever follows "I have" is taken as property. Debts and remarks
   belong in notes.
+- The warning about a substitute whom no gift reaches takes no account of exceptions. So it's missing
+  if a narrower sentence is all that keeps the gift from her.
+- A terminal that doesn't mark its pastes sends a vertical tab or a form feed as a key, Ctrl-K or
+  Ctrl-L, so there it doesn't end a line.
+
+**Gaps and shares**
+- Apart from circles, no gap that takes three or more absences is listed. You can still mark people
+  absent to see one.
+- In looking for a person's circle, the editor follows only the first 100 routes that it finds
+  through any one person. It counts them separately for each thing, and for the circle itself and
+  the way to it from a gift. If that may have hidden a circle, the status line says "Not every
+  circle was tried."
+- With eight or more people absent, some figures may be estimates. If a share is on its way by over
+  100 routes at once, counting those to one person through the same people as one, the parts that
+  meet are taken to have passed through everyone that any of them did. A circle's gap may then be
+  shown as too large, and the others' shares as too small. While that may be so for the people
+  you've marked absent, the status line says "Too many routes: shares may be too small." A listed
+  gap that it may have changed says "This size is an estimate.", and the status line says that there
+  are such gaps.
+
+**Files**
 - Ctrl-O keeps no copy of what it overwrites, and a save parts a file from its hard links.
-- The warning about an unreachable substitute takes no account of exceptions.
+- A save checks that the file hasn't changed, and then writes it. A change that another program makes
+  between the two can be lost.
+- After SIGTERM or a closed terminal, a last save that stalls for five seconds leaves no copy.
+- package.stet doesn't restrict which files the program may edit. That's because of the copy, since
+  it has no way to allow just a file beside yours.
 
 ## What's proved
-These hold for any sentences, and whoever is absent. They're about the numbers and lists that the
-editor works out. Reading your sentences rightly and showing the results are only tested, and so is
-that the work always finishes.
+`stet prove` checks the proofs, and `stet test --scripts` runs the tests.
+
+What follows holds for any sentences, and whoever is absent. It's about the numbers and lists that
+the editor works out. Reading your sentences rightly and showing the results are only tested, and so
+is that the work always finishes.
 
 **Shares**
 - For each thing, the assigned and unassigned shares add up to exactly the whole.
@@ -190,32 +269,32 @@ that the work always finishes.
   "rest of" the thing is only tested.
 - A save that reports no problem has just written your text to the file, or found it there. It
   writes nothing else, and first checks the file against the copy that the editor remembers. That
-  this copy is what it last read or wrote is only tested, and so is Ctrl-O. A change that another
-  program makes between the check and the write can be lost.
+  this copy is what it last read or wrote is only tested, and so is Ctrl-O.
 - Once editing has ended, the editor doesn't finish without trying a last save. If that has a
   problem, it writes the same text to a new file, or else fails to for some reason other than a name
   that's taken. A copy never replaces a file, and there's none if the save has no problem. That the
   text is all that you typed is only tested, and so are the copy's name and who can read it.
 
 ## What's only tested, or checked as it runs
-- Reading each sentence, and turning it into gifts, including sums of money, "the rest of" a
-  thing, which lists and last resorts are counted, and when two names are the same.
-- That a text is read the same whichever line breaks it has.
-- The sizes of shares where there's a circle, and each gap's reason and lines. These are compared
-  exactly with a plain model, on random wishes of up to seven people, under every set of absences.
-  The list of gaps is compared with it too, including that none is listed twice.
-- That a last resort changes nothing while everyone is present, leaves each circle and each double
-  promise just as it was, and lessens no share even where there's a circle. Random wishes are
-  compared with and without one, under every set of absences.
-- That a figure is exact unless the screen warns of it, and that it warns only past the limit on
-  routes. This is compared with the model on tangles of up to nine absent people.
-- That every circle that a gift can reach is listed, or shares a person with one that is, that it
-  needs all of the absences that it names, and that the search ends. This uses the same model.
-- That each row shows the total of its own shares, with its currencies in order and "about" where
-  it's rounded. This is compared with the model too.
-- That the gaps are those of the text as it stands, the other warnings, and all that's on the
-  screen: the added-up shares, wording and money, the status line, and the lines that a gap is put
-  beside.
-- The rest of saving, including a full disk, a power cut, a signal and two editors on one file.
-- Each call checks that a fraction reduces exactly, and that a share has stopped moving after one
-  step for each absent person.
+- Tests cover reading each sentence and turning it into gifts. That includes sums of money, "the rest
+  of" a thing, which lists and last resorts are counted, and when two names are the same. They also
+  check that a text is read the same whichever line breaks it has.
+- The sizes of shares where there's a circle, and each gap's reason and lines, are compared exactly
+  with a plain model. That's done on random wishes of up to seven people, under every set of
+  absences. The list of gaps is compared with it too, including that none is listed twice.
+- Random wishes are compared with and without a last resort, under every set of absences. That tests
+  that it changes nothing while everyone is present, leaves each circle and each double promise just
+  as it was, and lessens no share even where there's a circle.
+- Tangles of up to nine absent people are compared with the model. That tests that a figure is exact
+  unless the screen warns of it, and that it warns only past the limit on routes.
+- The same model is used to test that every circle that a gift can reach is listed, or shares a
+  person with one that is, that it needs all of the absences that it names, and that the search ends.
+- Each row's total is compared with the model too. It has to be the total of that row's own shares,
+  with its currencies in order and "about" where it's rounded.
+- Tests check that the gaps are those of the text as it stands. They also cover the other warnings,
+  and all that's on the screen: the added-up shares, wording and money, the status line, and the
+  lines that a gap is put beside.
+- The rest of saving is tested, including a full disk, a power cut, a signal and two editors on one
+  file.
+- As it runs, the editor checks that each fraction reduces exactly, and that a share has stopped
+  moving after one step for each absent person.

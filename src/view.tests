@@ -10,6 +10,21 @@ const car_wishes = """
   If Ann dies first, her share goes to Cy.
   """
 
+const first_example = embed "../examples/first.txt"
+
+test "README.md's first run shows a gap, tries it and mends it" {
+  var desk = Desk(first_example.utf8() else panic("it's text"), (80, 24))
+  expect desk.gaps()
+    == ["Left to nobody if Ann is absent: car. None of the others is there to take it."]
+  expect desk.press("").contains("1 gap found")
+  expect desk.press("{tab}{space}").contains("✗  Nobody  car")
+
+  _ = desk.press(escape)
+  mended = desk.press("If Ann dies first, her share of my car goes to the remainder.{enter}")
+  expect row_with(mended, "I leave my car").contains("→ Bob and Cy, each: 1/2 of car")
+  expect mended.contains("No gaps, whichever one or two people are absent.")
+}
+
 // Typing and keys
 
 test "what's typed is on the screen" {
