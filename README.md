@@ -5,8 +5,9 @@ lawyer. You write your wishes in plain sentences, and it shows each person's sha
 also tries the absence of each person and each pair, and points out each *gap*: something that would
 be left to nobody, or promised twice. It assumes no legal default, and what it saves isn't a will.
 
-The arithmetic of the shares, and the search for gaps under one or two absences, are proved. Reading
-your sentences and drawing the screen are only tested. The last two sections give the details.
+It's proved that the shares and gaps of each thing add up to exactly the whole, and that no gap
+under one or two absences is missed. Reading your sentences and drawing the screen are only tested.
+The last two sections give the details.
 
 ## A first run
 Build the editor, and open a copy of the first example:
@@ -58,8 +59,8 @@ remainder goes to the others, Bob and Cy. But she shared the car with no one, so
     │ ✗  Nobody  car                                                               │
     ╰──────────────────────────────────────────────────────────────────────────────╯
 
-**Mend the gap.** Press Esc to go back to the text. Type this sentence, and press Enter. The order of
-the sentences doesn't matter, so it can go at the top.
+**Mend the gap.** Press Esc to go back to the text. Type this sentence, and press Enter. The order
+of the sentences doesn't matter, so it can go at the top.
 
     If Ann dies first, her share of my car goes to the remainder.
 
@@ -81,8 +82,8 @@ type. For more practice, examples/wishes.txt has several gaps to find.
 | Ctrl-O | Overwrite the file, if another program has changed it |
 
 ## Writing sentences
-Put one sentence on each line, in any of these patterns. A sentence that doesn't fit a pattern gets a
-hint, and isn't counted.
+Put one sentence on each line, in any of these patterns. A sentence that doesn't fit a pattern gets
+a hint, and isn't counted.
 
     I have $60,000 in savings, my photo archive and my domain names.
     I leave my photo archive to Ann.
@@ -193,8 +194,8 @@ message that names the copy, or says that none could be written.
 **Reading**
 - Debts aren't subtracted, and whatever follows "I have" is taken as property. Debts and remarks
   belong in notes.
-- The warning about a substitute whom no gift reaches takes no account of exceptions. So it's missing
-  if a narrower sentence is all that keeps the gift from her.
+- The warning about a substitute whom no gift reaches takes no account of exceptions. So it's
+  missing if a narrower sentence is all that keeps the gift from her.
 - A terminal that doesn't mark its pastes sends a vertical tab or a form feed as a key, Ctrl-K or
   Ctrl-L, so there it doesn't end a line.
 
@@ -215,8 +216,8 @@ message that names the copy, or says that none could be written.
 
 **Files**
 - Ctrl-O keeps no copy of what it overwrites, and a save parts a file from its hard links.
-- A save checks that the file hasn't changed, and then writes it. A change that another program makes
-  between the two can be lost.
+- A save checks that the file hasn't changed, and then writes it. A change that another program
+  makes between the two can be lost.
 - After SIGTERM or a closed terminal, a last save that stalls for five seconds leaves no copy.
 - package.stet doesn't restrict which files the program may edit. That's because of the copy, since
   it has no way to allow just a file beside yours.
@@ -276,9 +277,9 @@ is that the work always finishes.
   text is all that you typed is only tested, and so are the copy's name and who can read it.
 
 ## What's only tested, or checked as it runs
-- Tests cover reading each sentence and turning it into gifts. That includes sums of money, "the rest
-  of" a thing, which lists and last resorts are counted, and when two names are the same. They also
-  check that a text is read the same whichever line breaks it has.
+- Tests cover reading each sentence and turning it into gifts. That includes sums of money, "the
+  rest of" a thing, which lists and last resorts are counted, and when two names are the same. They
+  also check that a text is read the same whichever line breaks it has.
 - The sizes of shares where there's a circle, and each gap's reason and lines, are compared exactly
   with a plain model. That's done on random wishes of up to seven people, under every set of
   absences. The list of gaps is compared with it too, including that none is listed twice.
@@ -288,7 +289,8 @@ is that the work always finishes.
 - Tangles of up to nine absent people are compared with the model. That tests that a figure is exact
   unless the screen warns of it, and that it warns only past the limit on routes.
 - The same model is used to test that every circle that a gift can reach is listed, or shares a
-  person with one that is, that it needs all of the absences that it names, and that the search ends.
+  person with one that is, that it needs all of the absences that it names, and that the search
+  ends.
 - Each row's total is compared with the model too. It has to be the total of that row's own shares,
   with its currencies in order and "about" where it's rounded.
 - Tests check that the gaps are those of the text as it stands. They also cover the other warnings,
